@@ -1,0 +1,62 @@
+// A list of numbers that spends only as many bits on each as the largest one needs.
+
+// One 64-bit load has to reach a whole number, wherever in a byte it starts.
+const max_width = 56
+
+pub type Number = Int where 0 <= it < 1 << max_width
+type Width = Int where 0 <= it <= max_width
+
+// The numbers are stored lowest bit first. Eight spare bytes follow them, so that even the last can
+// be read with a single load.
+pub type Packed { bytes: List<u8>, width: Width, pub readonly size: Size }
+
+// Packs number_at(0) to number_at(size - 1), none of which may be above `largest`.
+pub fn Packed.of(size: Size, largest: Number, number_at: fn(Int) -> Int) -> Packed {
+  claim result.size == size
+
+  width = u64(largest).bit_width()
+  var bytes = List.filled(size * width / 8 + 8, u8(0))
+  var pending = u64(0), pending_bits = 0, written = 0
+  for i in 0..size {
+    number = number_at(i)
+    if not 0 <= number <= largest { panic("a number is outside the range that was promised") }
+    pending |= u64(number) << pending_bits
+    pending_bits += width
+    bytes.store_le64(written, pending)
+    whole_bytes = pending_bits / 8
+    written += whole_bytes
+    pending >>= 8 * whole_bytes
+    pending_bits %= 8
+  }
+
+  Packed { bytes, width, size }
+}
+
+pub fn Packed.of_list(numbers: [Int]) -> Packed {
+  Packed.of(numbers.size, numbers.max() else 0, i => numbers[i])
+}
+
+pub inline fn Packed.at(self, i: Int) -> Size {
+  require 0 <= i < @size
+
+  bit = i * @width
+  Int((@bytes.load_le64(bit / 8) >> (bit % 8)) & ((u64(1) << @width) - 1))
+}
+
+// Searches low..high, where is_before holds for some first positions and for none after them.
+// Returns the first position at which it doesn't hold, or high.
+pub fn partition_point(low: Size, high: Size, is_before: fn(Size) -> Bool) -> Size {
+  require low <= high
+
+  var start = low, end = high
+  while start < end {
+    decreases end - start
+
+    middle = start + (end - start) / 2
+    if is_before(middle) { start = middle + 1 } else { end = middle }
+  }
+
+  start
+}
+
+pub fn Packed.size_in_bytes(self) -> Size { @bytes.size }
