@@ -1,0 +1,48 @@
+test starts {
+  ""            => []
+  " \t\n"       => []
+  "one"         => [0]
+  "  a,  b\tc " => [2, 6, 8]
+  "في\u{a0}غزة" => [0, 6]
+}
+
+test "the ways of typing one word share a key" {
+  (first, second) = each(
+    ("Nations", "NATIONS"),
+    ("Nations", "(“Nations”),"),
+    ("U.S.", "u.s"),
+    ("Erdoğan", "Erdogan"),
+    ("Lebanon’s", "Lebanon's"),
+    ("الأُمَمُ", "الامم"),
+    ("إيران", "ايران"),
+    ("آسيا", "ٱسيا"),
+    ("غـــزة", "«غزة»،"),
+    ("غزة", "\u{200f}غزة؟\u{200f}"),
+    ("\u{fefb}", "لا"),
+    ("رئيس", "ري\u{654}يس"),
+    ("٢٠٢٧", "2027"),
+  )
+
+  expect key(first) == key(second)
+}
+
+test "different words have different keys" {
+  (first, second) = each(
+    ("على", "علي"),
+    ("كرة", "كره"),
+    ("بئر", "بير"),
+    ("لبنان", "ولبنان"),
+    ("U.S.", "us"),
+    ("5%", "5"),
+    (".5", "5"),
+    ("-5", "5"),
+    (",", "."),
+    ("\u{200f}", "\u{64e}"),
+  )
+
+  expect key(first) != key(second)
+}
+
+test "only the empty word has an empty key" (word: Text) {
+  expect key(word).is_empty() == word.is_empty()
+}
