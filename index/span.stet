@@ -1,0 +1,12 @@
+// The positions from `start` up to, but not including, `end`.
+pub data Span { start: Size, end: Size }
+
+pub fn Span.size(self) -> Int { @end - @start }
+
+pub fn Span.covers(self, other: Span) -> Bool { @start <= other.start and other.end <= @end }
+
+// Returns the shortest span that covers this one, and `other` too if there is one.
+pub fn Span.joined(self, other: Span?) -> Span {
+  more = other else return self
+  Span { start: min(@start, more.start), end: max(@end, more.end) }
+}
