@@ -1,0 +1,127 @@
+// All the sentences of one language, as one run of form numbers under a suffix array.
+//
+// A *boundary* comes before each sentence and after the last. Its form is any whitespace that the
+// sentence starts with, and its key is the empty one. No word has that key, so no phrase matches
+// across it. Positions count boundaries as well as words.
+import ./packed { Packed }
+import ./span { Span }
+import ./suffixes
+import ./vocabulary { Vocabulary }
+
+// The last boundary takes a position too.
+pub const max_positions = suffixes.max_size - 1
+
+pub type Corpus {
+  vocabulary: Vocabulary,
+  forms: Packed,
+  // Every position, sorted by the keys from there on.
+  sorted_positions: Packed,
+  // The positions that have key k are from key_ranks[k] up to key_ranks[k + 1] in that order.
+  key_ranks: Packed,
+  boundaries: Packed,
+}
+
+// Until it's finished, forms are numbered in the order that they were first seen.
+pub type Writer {
+  numbers: Map<Text, u32> = Map(),
+  forms: List<u32> = [],
+  boundaries: List<u32> = [],
+}
+
+// The number of positions so far, which is where the next sentence's boundary will be.
+pub fn Writer.size(self) -> Size { @forms.size }
+
+// `word_starts` has the byte offset of each word.
+pub fn Writer.push(edit self, sentence: Str, word_starts: [Size]) {
+  @boundaries.push(u32(@forms.size))
+  var start = 0
+  for end in word_starts {
+    @push_form(sentence[start..end])
+    start = end
+  }
+
+  @push_form(sentence[start..])
+}
+
+fn Writer.push_form(edit self, form: Str) {
+  number = @numbers.get_or_insert(form, u32(@numbers.size))
+  @forms.push(number)
+}
+
+pub fn Writer.finish(take self) -> Corpus {
+  @push("", [])
+  (numbered, final_numbers) =
+    vocabulary.number_forms(List.filled_by(@numbers.size, i => @numbers.key_at(i)[..]))
+
+  size = @forms.size
+  forms = Packed.of(size, numbered.form_count() - 1, at => final_numbers[@forms[at]])
+
+  // The list is reused, since it's the largest thing here.
+  var keys = take @forms
+  key_numbers = final_numbers.map(form => u32(numbered.key_of(form)))
+  for edit item in keys { item = key_numbers[item] }
+  key_ranks = suffixes.bucket_bounds(keys, numbered.key_count())
+  sorted_positions = suffixes.sort(keys, numbered.key_count())
+  Corpus {
+    vocabulary: numbered,
+    forms,
+    sorted_positions: pack(sorted_positions, size),
+    key_ranks: pack(key_ranks, size),
+    boundaries: pack(@boundaries, size),
+  }
+}
+
+fn pack(numbers: [u32], largest: Size) -> Packed {
+  Packed.of(numbers.size, largest, i => numbers[i])
+}
+
+// Returns each position at which these words come in a row, in increasing order.
+pub fn Corpus.find(self, phrase: [Str]) -> List<u32> {
+  ranks = @find_ranks(phrase) else return []
+  var positions = List.filled_by(ranks.size(), i => u32(@sorted_positions.at(ranks.start + i)))
+  positions.sort()
+  positions
+}
+
+// The suffixes that match so far are sorted by their next key, so each word narrows their range.
+fn Corpus.find_ranks(self, phrase: [Str]) -> Span? {
+  first_key = try @vocabulary.find_key(try phrase.first())
+  var low = @key_ranks.at(first_key), high = @key_ranks.at(first_key + 1)
+  for offset in 1..phrase.size {
+    wanted = @vocabulary.forms_of(try @vocabulary.find_key(phrase[offset]))
+    low = packed.partition_point(low, high, rank => @form_after(rank, offset) < wanted.start)
+    high = packed.partition_point(low, high, rank => @form_after(rank, offset) < wanted.end)
+  }
+
+  Span { start: low, end: high }
+}
+
+fn Corpus.form_after(self, rank: Size, offset: Size) -> Size {
+  @forms.at(@sorted_positions.at(rank) + offset)
+}
+
+// Returns what was written at these positions, with the whitespace after the last word.
+pub fn Corpus.text(self, positions: Span) -> Text {
+  var text = ""
+  for at in positions.start..positions.end { text.add(@vocabulary.text(@forms.at(at))) }
+  text
+}
+
+pub fn Corpus.sentence_count(self) -> Size { @boundaries.size - 1 }
+
+// Returns the positions of a sentence's boundary and its words.
+pub fn Corpus.sentence(self, number: Size) -> Span {
+  Span { start: @boundaries.at(number), end: @boundaries.at(number + 1) }
+}
+
+pub fn Corpus.sentence_at(self, position: Size) -> Size {
+  packed.partition_point(0, @sentence_count(), number => @boundaries.at(number + 1) <= position)
+}
+
+pub fn Corpus.size_in_bytes(self) -> Size {
+  @vocabulary.size_in_bytes()
+    + @forms.size_in_bytes()
+    + @sorted_positions.size_in_bytes()
+    + @key_ranks.size_in_bytes()
+    + @boundaries.size_in_bytes()
+}

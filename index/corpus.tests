@@ -1,0 +1,31 @@
+import ./words
+
+fn corpus_of(sentences: [Text]) -> Corpus {
+  var writer = Writer {}
+  for sentence in sentences { writer.push(sentence, words.starts(sentence)) }
+  writer.finish()
+}
+
+test "a phrase is found however it's written, but not across sentences" {
+  corpus = corpus_of(["The talks ended", "Talks ended. THE  TALKS, then the", "talks"])
+  expect corpus.find(["the", "talks"]) == [1, 7]
+  expect corpus.find(["talks"]) == [2, 5, 8, 12]
+  expect corpus.find(["ended", "talks"]) == [] and corpus.find(["talks", "talks"]) == []
+  expect corpus.find(["the", "war"]) == [] and corpus.find([]) == []
+}
+
+test "occurrences may overlap" { expect corpus_of(["no no no"]).find(["no", "no"]) == [1, 2] }
+
+test "a corpus may be empty" {
+  expect corpus_of([]).find(["a"]) == [] and corpus_of([]).sentence_count() == 0
+}
+
+test "any sentence reads back byte for byte" (sentences: List<Text>) {
+  corpus = corpus_of(sentences)
+  expect corpus.sentence_count() == sentences.size
+  for number, sentence in sentences {
+    positions = corpus.sentence(number)
+    expect corpus.text(positions) == sentence
+    for at in positions.start..positions.end { expect corpus.sentence_at(at) == number }
+  }
+}
