@@ -3,10 +3,12 @@
 // A *boundary* comes before each sentence and after the last. Its form is any whitespace that the
 // sentence starts with, and its key is the empty one. No word has that key, so no phrase matches
 // across it. Positions count boundaries as well as words.
+import unicode
 import ./packed { Packed }
 import ./span { Span }
 import ./suffixes
 import ./vocabulary { Vocabulary }
+import ./words
 
 // The last boundary takes a position too.
 pub const max_positions = suffixes.max_size - 1
@@ -106,6 +108,20 @@ pub fn Corpus.text(self, positions: Span) -> Text {
   for at in positions.start..positions.end { text.add(@vocabulary.text(@forms.at(at))) }
   text
 }
+
+// Returns the words at these positions, without the sentence's punctuation around them.
+pub fn Corpus.wording(self, positions: Span) -> Text {
+  text = @text(positions)
+  bytes = @find_wording(positions, text)
+  text[bytes.start..bytes.end]
+}
+
+// `text` is what was written at these positions.
+fn Corpus.find_wording(self, positions: Span, text: Str) -> Span {
+  words.wording(unicode.trim(text), @word(positions.start), @word(positions.end - 1))
+}
+
+fn Corpus.word(self, position: Size) -> Str { unicode.trim(@vocabulary.text(@forms.at(position))) }
 
 pub fn Corpus.sentence_count(self) -> Size { @boundaries.size - 1 }
 

@@ -29,3 +29,22 @@ test "any sentence reads back byte for byte" (sentences: List<Text>) {
     for at in positions.start..positions.end { expect corpus.sentence_at(at) == number }
   }
 }
+
+fn wording_of(sentence: Text) -> Text {
+  corpus = corpus_of([sentence])
+  corpus.wording(Span { start: 1, end: corpus.sentence(0).end })
+}
+
+test wording_of {
+  "Gaza. "               => "Gaza"
+  "(“United Nations”),"  => "United Nations"
+  "«الأُمم المتحدة»،"     => "الأُمم المتحدة"
+  "Washington, D.C.,"    => "Washington, D.C."
+  "3.5."                 => "3.5"
+  "example.com."         => "example.com"
+  "“Lebanon’s army”."    => "Lebanon’s army"
+  "United Nations (UN)," => "United Nations (UN)"
+  "«حماس» الفلسطينية."   => "«حماس» الفلسطينية"
+  "yes ,"                => "yes ,"
+  "..."                  => "..."
+}

@@ -1,5 +1,6 @@
 // Says what a word is, and when two words count as the same.
 import unicode
+import ./span { Span }
 
 const hamza_above = '\u{654}'
 const tatweel = '\u{640}'
@@ -19,17 +20,44 @@ pub fn starts(sentence: Str) -> List<Size> {
 // Returns what a word is searched and counted by. It ignores the punctuation around the word, and
 // the ways in which one spelling gets typed. Only the empty word has an empty key.
 pub fn key(word: Str) -> Text {
-  folded = fold(trim_punctuation(word))
+  bare = core(word)
+  folded = fold(word[bare.start..bare.end])
   if folded.is_empty() { word } else { folded }
 }
 
-// Drops the quotes and brackets at both ends, and a comma or the like at the end. If nothing else
-// is there, it's all kept.
-fn trim_punctuation(text: Str) -> Str {
-  (_, rest) = unicode.split_prefix_where(text, char => encloses(char) or is_invisible(char))
-  (core, _) = unicode.split_suffix_where(rest, char => encloses(char) or ends_clause(char))
-  if core.is_empty() { text } else { core }
+// Returns the part of a stretch of text that's shown as its wording, which leaves out the
+// punctuation that belongs to the sentence around it. The stretch starts and ends with these words.
+pub fn wording(stretch: Str, first_word: Str, last_word: Str) -> Span {
+  last_start = stretch.size - last_word.size
+  last = core(last_word)
+  start = core(first_word).start
+  end = last_start + last.end
+
+  // Trimming "United Nations (UN)," as usual would leave its bracket open.
+  if stretch[start..end].chars.any(char => encloses(char) and not is_apostrophe(char)) {
+    (kept, _) = unicode.split_suffix_where(stretch[end..], ends_clause)
+    return Span { start: 0, end: end + kept.size }
+  }
+
+  has_own_stop = is_initials(last_word[last.start..last.end]) and stretch[end..].starts_with(".")
+  Span { start, end: end + Int(has_own_stop) }
 }
+
+// Returns the part of a word that's inside any quotes and brackets, and before a comma or the like.
+// If the word has nothing else, that's all of it.
+fn core(word: Str) -> Span {
+  (opening, rest) = unicode.split_prefix_where(word, char => encloses(char) or is_invisible(char))
+  (inner, _) = unicode.split_suffix_where(rest, char => encloses(char) or ends_clause(char))
+  if inner.is_empty() { return Span { start: 0, end: word.size } }
+  Span { start: opening.size, end: opening.size + inner.size }
+}
+
+// Whether this is something like "U.S" or "p.m".
+fn is_initials(word: Str) -> Bool {
+  word.has('.') and word.split('.').all(part => part.size == 1 and part[0].is_letter())
+}
+
+fn is_apostrophe(char: Char) -> Bool { char is '\'' | '’' }
 
 fn encloses(char: Char) -> Bool {
   char is '"' | '\''
