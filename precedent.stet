@@ -1,4 +1,171 @@
 // A compact index of paired Arabic and English sentences, which shows how a newsroom has translated
 // a phrase before.
+//
+//     var builder = precedent.Builder.new()
+//     builder.add("الأمم المتحدة", "United Nations", precedent.parse_links("0-1 1-0"))
+//     report = builder.finish().search(:english, "united nations")
 
 pub module
+
+import unicode
+import ./index/alignment
+import ./index/corpus { Corpus }
+import ./index/links
+import ./index/reaches { Reaches }
+import ./index/span
+import ./index/tally { Tally }
+import ./index/words
+
+pub type Language = arabic | english
+pub type Link = links.Link
+pub type BadLink = links.BadLink
+pub type Span = span.Span
+pub type Spelling = tally.Spelling
+
+// Why a pair wasn't added.
+pub type Refusal =
+  // The link names a word that its sentence in this language doesn't have.
+  | no_such_word(Language, Link)
+  // This language's words and sentences together would be more than 2,147,483,646.
+  | full(Language)
+
+Refusal is Shown {
+  fn text(self) -> Text {
+    match self {
+      :no_such_word(language, link) =>
+        "the link {link.arabic}-{link.english} is past the end of the {language.title()} sentence"
+      :full(language) => "the index can't hold more than {corpus.max_positions} {language.title()} words and sentences"
+    }
+  }
+}
+
+fn Language.title(self) -> Str {
+  match self {
+    :arabic => "Arabic"
+    :english => "English"
+  }
+}
+
+// What a search found. The translations' counts and the unclear count add up to `occurrences`.
+pub data Report {
+  occurrences: Size,
+  // The commonest comes first, and a tie goes to the one that was added first.
+  translations: List<Translation>,
+  unclear: Unclear,
+}
+
+// `text` is the commonest of the spellings, which are in the same order as a Report's translations.
+pub data Translation { text: Text, count: Size, spellings: List<Spelling> }
+
+// The occurrences that have no links, or whose stretch has a word that links outside the phrase.
+pub data Unclear { count: Size }
+
+// Reads the links that word aligners write, such as "0-0 1-2 2-1". The Arabic word's number comes
+// first in each.
+pub fn parse_links(line: Str) -> List<Link> fails BadLink { links.parse(line) }
+
+// Collects sentence pairs, and then makes an Index of them.
+pub type Builder { arabic: SideWriter, english: SideWriter, pair_count: Size, max_positions: Size }
+
+type SideWriter { text: corpus.Writer = corpus.Writer(), links: reaches.Writer = reaches.Writer() }
+
+pub fn Builder.new() -> Builder {
+  Builder {
+    arabic: SideWriter {},
+    english: SideWriter {},
+    pair_count: 0,
+    max_positions: corpus.max_positions,
+  }
+}
+
+// Adds a pair and returns its number, counting from 0. Words are whatever whitespace separates.
+pub fn Builder.add(edit self, arabic: Str, english: Str, word_links: [Link]) -> ignorable Size
+    fails Refusal {
+  arabic_starts = words.starts(arabic)
+  english_starts = words.starts(english)
+  for link in word_links {
+    if link.arabic >= arabic_starts.size { fail :no_such_word(:arabic, link) }
+    if link.english >= english_starts.size { fail :no_such_word(:english, link) }
+  }
+
+  first_arabic = @arabic.next_first_word()
+  first_english = @english.next_first_word()
+  if first_arabic + arabic_starts.size > @max_positions { fail :full(:arabic) }
+  if first_english + english_starts.size > @max_positions { fail :full(:english) }
+
+  pair = links.reaches(word_links, arabic_starts.size, english_starts.size)
+  @arabic.push(arabic, arabic_starts, pair.arabic, first_english)
+  @english.push(english, english_starts, pair.english, first_arabic)
+  @pair_count += 1
+  @pair_count - 1
+}
+
+// The next sentence's boundary comes before its first word.
+fn SideWriter.next_first_word(self) -> Size { @text.size() + 1 }
+
+// Links are stored as positions in the whole of the other language, so that a search can follow
+// them without finding the sentence first.
+fn SideWriter.push(
+  edit self,
+  sentence: Str,
+  word_starts: [Size],
+  word_reaches: [Span?],
+  other_first_word: Size,
+) {
+  @text.push(sentence, word_starts)
+  @links.push(none)  // This is for the boundary.
+  for reach in word_reaches {
+    @links.push(reach.map(linked => linked.moved(other_first_word)))
+  }
+}
+
+// Sorts the suffixes of both languages. The time that it takes grows in step with the words.
+pub fn Builder.finish(take self) -> Index {
+  Index { arabic: (take @arabic).finish(), english: (take @english).finish() }
+}
+
+fn SideWriter.finish(take self) -> Side {
+  Side { text: (take @text).finish(), links: (take @links).finish() }
+}
+
+// It never changes once it's built.
+pub type Index { arabic: Side, english: Side }
+
+// One language's sentences, and the links from their words to the other's.
+type Side { text: Corpus, links: Reaches }
+
+// Finds every occurrence of a phrase in this language, and counts what each was translated as.
+pub fn Index.search(self, language: Language, phrase: Str) -> Report {
+  match language {
+    :arabic => search_sides(@arabic, @english, phrase)
+    :english => search_sides(@english, @arabic, phrase)
+  }
+}
+
+fn search_sides(source: Side, target: Side, phrase: Str) -> Report {
+  phrase_words = unicode.words(phrase)
+  starts = source.text.find(phrase_words)
+  var counts = Tally()
+  for start in starts {
+    occurrence = Span { start, end: start + phrase_words.size }
+    counts.count(target.text, alignment.translation(source.links, target.links, occurrence))
+  }
+
+  translations = counts.groups.map((_, group) => {
+    spellings = group.commonest_spellings()
+    Translation { text: spellings[0].text, count: group.count, spellings }
+  })
+
+  Report {
+    occurrences: starts.size,
+    translations: translations.sorted_by(translation => -translation.count),
+    unclear: Unclear { count: counts.unclear.count },
+  }
+}
+
+pub fn Index.pair_count(self) -> Size { @arabic.text.sentence_count() }
+
+// The size of the index's data, which includes all of the sentences.
+pub fn Index.size_in_bytes(self) -> Size { @arabic.size_in_bytes() + @english.size_in_bytes() }
+
+fn Side.size_in_bytes(self) -> Size { @text.size_in_bytes() + @links.size_in_bytes() }

@@ -30,6 +30,8 @@ pub type Writer {
   boundaries: List<u32> = [],
 }
 
+pub fn Writer.new() -> Writer { Writer {} }
+
 // The number of positions so far, which is where the next sentence's boundary will be.
 pub fn Writer.size(self) -> Size { @forms.size }
 
@@ -101,6 +103,10 @@ fn Corpus.find_ranks(self, phrase: [Str]) -> Span? {
 fn Corpus.form_after(self, rank: Size, offset: Size) -> Size {
   @forms.at(@sorted_positions.at(rank) + offset)
 }
+
+pub inline fn Corpus.form_at(self, position: Size) -> u32 { u32(@forms.at(position)) }
+
+pub fn Corpus.key_of(self, form: u32) -> u32 { u32(@vocabulary.key_of(form)) }
 
 // Returns what was written at these positions, with the whitespace after the last word.
 pub fn Corpus.text(self, positions: Span) -> Text {

@@ -43,6 +43,8 @@ pub type Writer {
   previous: Size? = none,
 }
 
+pub fn Writer.new() -> Writer { Writer {} }
+
 // Adds the next word, whose reach is none if it has no links.
 pub fn Writer.push(edit self, reach: Span?) {
   slot = @size % block_size

@@ -10,3 +10,5 @@ pub fn Span.joined(self, other: Span?) -> Span {
   more = other else return self
   Span { start: min(@start, more.start), end: max(@end, more.end) }
 }
+
+pub fn Span.moved(self, offset: Int) -> Span { Span { start: @start + offset, end: @end + offset } }

@@ -1,0 +1,76 @@
+fn index_of(pairs: [(Str, Str, Str)]) -> Index {
+  var builder = Builder.new()
+  for (arabic, english, line) in pairs { builder.add(arabic, english, parse_links(line)) }
+  builder.finish()
+}
+
+fn newsroom() -> Index {
+  index_of([
+    ("قالت الأمم المتحدة", "The UN said", "0-2 1-0 1-1 2-1"),
+    ("دعت الأُمم المتحدة.", "the United Nations called.", "0-3 1-2 2-1"),
+    ("مقر «الامم المتحدة»", "UNITED NATIONS headquarters", "0-2 1-1 2-0"),
+    ("قوات الأمم المتحدة", "peacekeepers", "0-0 1-0 2-0"),
+    ("في الأمم المتحدة", "at the United Nations.", "0-0 1-3 2-2"),
+    ("أمام الأمم المتحدة", "before the body", "0-0"),
+  ])
+}
+
+fn Report.summary(self) -> Text {
+  counts = @translations.map(translation => "{translation.count} {translation.text}, ")
+  "{@occurrences}: {counts.join("")}{@unclear.count} unclear"
+}
+
+test "a phrase's translations are counted, commonest first" {
+  report = newsroom().search(:arabic, "الأمم المتحدة")
+  expect report.summary() == "6: 3 United Nations, 1 The UN, 2 unclear"
+  expect report.translations[0].spellings == [
+    Spelling { text: "United Nations", count: 2 },
+    Spelling { text: "UNITED NATIONS", count: 1 },
+  ]
+}
+
+test "English is searched in the same way" {
+  index = newsroom()
+  expect index.search(:english, " united\tnations ").summary() == "3: 3 الأُمم المتحدة, 0 unclear"
+  expect index.search(:english, "UN").summary() == "1: 1 unclear"
+  expect index.search(:english, "peacekeepers").summary() == "1: 1 قوات الأمم المتحدة, 0 unclear"
+}
+
+test "a phrase that isn't there has no occurrences" {
+  phrase = each("", "  ", "League", "Nations United", "said the", "الأمم")
+  expect newsroom().search(:english, phrase).summary() == "0: 0 unclear"
+  expect index_of([]).search(:english, phrase).summary() == "0: 0 unclear"
+}
+
+test "a pair with a link past its end is refused, and changes nothing" {
+  var builder = Builder.new()
+  expect builder.add("نعم", "yes", parse_links("0-0")) == 0
+  before = copy builder
+  expect builder.add("لا", "no", parse_links("0-0 1-0")) fails :no_such_word(:arabic, Link {
+    arabic: 1,
+    english: 0,
+  })
+
+  expect builder.add("لا", " ", parse_links("0-0")) fails :no_such_word(:english, _)
+  expect builder == before
+  expect builder.add("", "", []) == 1
+  expect builder.finish().pair_count() == 2
+}
+
+test "a pair that doesn't fit is refused, and changes nothing" {
+  var builder = Builder { ..Builder.new(), max_positions: 6 }
+  builder.add("نعم نعم", "yes yes", [])
+  before = copy builder
+  expect builder.add("لا لا لا", "no", []) fails :full(:arabic)
+  expect builder.add("لا", "no no no", []) fails :full(:english)
+  expect builder == before
+  expect builder.add("لا لا", "no no", []) == 1
+}
+
+test "a refusal says what's wrong" {
+  expect "{Refusal.no_such_word(:english, Link { arabic: 2, english: 7 })}"
+    == "the link 2-7 is past the end of the English sentence"
+
+  expect "{Refusal.full(:arabic)}"
+    == "the index can't hold more than 2147483646 Arabic words and sentences"
+}
