@@ -11,14 +11,16 @@ import unicode
 import ./index/alignment
 import ./index/corpus { Corpus }
 import ./index/links
+import ./index/quote
 import ./index/reaches { Reaches }
 import ./index/span
-import ./index/tally { Tally }
+import ./index/tally { Occurrence, Tally }
 import ./index/words
 
 pub type Language = arabic | english
 pub type Link = links.Link
 pub type BadLink = links.BadLink
+pub type Quote = quote.Quote
 pub type Span = span.Span
 pub type Spelling = tally.Spelling
 
@@ -55,10 +57,15 @@ pub data Report {
 }
 
 // `text` is the commonest of the spellings, which are in the same order as a Report's translations.
-pub data Translation { text: Text, count: Size, spellings: List<Spelling> }
+pub data Translation { text: Text, count: Size, spellings: List<Spelling>, examples: List<Example> }
 
 // The occurrences that have no links, or whose stretch has a word that links outside the phrase.
-pub data Unclear { count: Size }
+pub data Unclear { count: Size, examples: List<Example> }
+
+// One occurrence. `pair` is the number that `add` returned. `source` is the sentence in the
+// language that was searched, with the phrase marked. `target` has its translation marked, unless
+// that's unclear.
+pub data Example { pair: Size, source: Quote, target: Quote }
 
 // Reads the links that word aligners write, such as "0-0 1-2 2-1". The Arabic word's number comes
 // first in each.
@@ -134,33 +141,51 @@ pub type Index { arabic: Side, english: Side }
 // One language's sentences, and the links from their words to the other's.
 type Side { text: Corpus, links: Reaches }
 
-// Finds every occurrence of a phrase in this language, and counts what each was translated as.
-pub fn Index.search(self, language: Language, phrase: Str) -> Report {
+// Finds every occurrence of a phrase in this language, and counts what each was translated as. Each
+// translation, and the unclear ones together, get their first max_examples occurrences as examples.
+pub fn Index.search(self, language: Language, phrase: Str, max_examples: Size = 3) -> Report {
   match language {
-    :arabic => search_sides(@arabic, @english, phrase)
-    :english => search_sides(@english, @arabic, phrase)
+    :arabic => search_sides(@arabic, @english, phrase, max_examples)
+    :english => search_sides(@english, @arabic, phrase, max_examples)
   }
 }
 
-fn search_sides(source: Side, target: Side, phrase: Str) -> Report {
+fn search_sides(source: Side, target: Side, phrase: Str, max_examples: Size) -> Report {
   phrase_words = unicode.words(phrase)
   starts = source.text.find(phrase_words)
-  var counts = Tally()
+  var counts = Tally(max_examples)
   for start in starts {
-    occurrence = Span { start, end: start + phrase_words.size }
-    counts.count(target.text, alignment.translation(source.links, target.links, occurrence))
+    found = Span { start, end: start + phrase_words.size }
+    stretch = alignment.translation(source.links, target.links, found)
+    counts.count(target.text, Occurrence { phrase: found, stretch })
   }
 
   translations = counts.groups.map((_, group) => {
     spellings = group.commonest_spellings()
-    Translation { text: spellings[0].text, count: group.count, spellings }
+    examples = quote_all(source.text, target.text, group.examples)
+    Translation { text: spellings[0].text, count: group.count, spellings, examples }
   })
 
   Report {
     occurrences: starts.size,
     translations: translations.sorted_by(translation => -translation.count),
-    unclear: Unclear { count: counts.unclear.count },
+    unclear: Unclear {
+      count: counts.unclear.count,
+      examples: quote_all(source.text, target.text, counts.unclear.examples),
+    },
   }
+}
+
+// These are the only sentences that a search decodes.
+fn quote_all(source: Corpus, target: Corpus, occurrences: [Occurrence]) -> List<Example> {
+  occurrences.map(occurrence => {
+    pair = source.sentence_at(occurrence.phrase.start)
+    Example {
+      pair,
+      source: source.quote(pair, occurrence.phrase),
+      target: target.quote(pair, occurrence.stretch),
+    }
+  })
 }
 
 pub fn Index.pair_count(self) -> Size { @arabic.text.sentence_count() }

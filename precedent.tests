@@ -36,6 +36,34 @@ test "English is searched in the same way" {
   expect index.search(:english, "peacekeepers").summary() == "1: 1 قوات الأمم المتحدة, 0 unclear"
 }
 
+fn shown(examples: [Example]) -> List<Text> {
+  examples.map(found => "{found.pair}: {found.source.highlighted()} = {found.target.highlighted()}")
+}
+
+test "examples keep their wording, with the phrase and its translation marked" {
+  report = newsroom().search(:arabic, "الامم المتحدة", max_examples: 2)
+  expect shown(report.translations[0].examples) == [
+    "1: دعت [الأُمم المتحدة]. = the [United Nations] called.",
+    "2: مقر «[الامم المتحدة]» = [UNITED NATIONS] headquarters",
+  ]
+
+  expect shown(report.unclear.examples)
+    == ["3: قوات [الأمم المتحدة] = peacekeepers", "5: أمام [الأمم المتحدة] = before the body"]
+}
+
+test "examples keep their whitespace, and each occurrence in a sentence is its own" {
+  report = index_of([("\tلا  لا\n", "  No,\u{a0}no! ", "0-0 1-1")]).search(:english, "no")
+  expect shown(report.translations[0].examples)
+    == ["0:   [No],\u{a0}no!  = \t[لا]  لا\n", "0:   No,\u{a0}[no]!  = \tلا  [لا]\n"]
+}
+
+test "a search for no examples has the same counts" {
+  report = newsroom().search(:arabic, "الأمم المتحدة", max_examples: 0)
+  expect report.summary() == "6: 3 United Nations, 1 The UN, 2 unclear"
+  expect report.translations.all(found => found.examples.is_empty())
+    and report.unclear.examples == []
+}
+
 test "a phrase that isn't there has no occurrences" {
   phrase = each("", "  ", "League", "Nations United", "said the", "الأمم")
   expect newsroom().search(:english, phrase).summary() == "0: 0 unclear"

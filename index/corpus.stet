@@ -5,6 +5,7 @@
 // across it. Positions count boundaries as well as words.
 import unicode
 import ./packed { Packed }
+import ./quote { Quote }
 import ./span { Span }
 import ./suffixes
 import ./vocabulary { Vocabulary }
@@ -111,8 +112,12 @@ pub fn Corpus.key_of(self, form: u32) -> u32 { u32(@vocabulary.key_of(form)) }
 // Returns what was written at these positions, with the whitespace after the last word.
 pub fn Corpus.text(self, positions: Span) -> Text {
   var text = ""
-  for at in positions.start..positions.end { text.add(@vocabulary.text(@forms.at(at))) }
+  @write(positions, edit text)
   text
+}
+
+fn Corpus.write(self, positions: Span, edit out: Text) {
+  for at in positions.start..positions.end { out.add(@vocabulary.text(@forms.at(at))) }
 }
 
 // Returns the words at these positions, without the sentence's punctuation around them.
@@ -120,6 +125,18 @@ pub fn Corpus.wording(self, positions: Span) -> Text {
   text = @text(positions)
   bytes = @find_wording(positions, text)
   text[bytes.start..bytes.end]
+}
+
+// Returns a whole sentence, with the wording at these positions marked.
+pub fn Corpus.quote(self, number: Size, marked: Span?) -> Quote {
+  whole = @sentence(number)
+  positions = marked else return Quote { text: @text(whole), mark: none }
+  var text = @text(Span { start: whole.start, end: positions.start })
+  offset = text.size
+  @write(positions, edit text)
+  mark = @find_wording(positions, text[offset..]).moved(offset)
+  @write(Span { start: positions.end, end: whole.end }, edit text)
+  Quote { text, mark }
 }
 
 // `text` is what was written at these positions.

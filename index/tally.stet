@@ -5,13 +5,21 @@ import ./span { Span }
 // One way of writing a translation, and how often it was used.
 pub data Spelling { text: Text, count: Size }
 
-// The occurrences whose translations have the same keys.
-pub data Group { count: Size = 0, spellings: Map<Text, Int> = Map() }
+// Where a phrase is, and where its translation is, or none if that's unclear.
+pub data Occurrence { phrase: Span, stretch: Span? }
+
+// The occurrences whose translations have the same keys. The first few are kept as examples.
+pub data Group {
+  count: Size = 0,
+  spellings: Map<Text, Int> = Map(),
+  examples: List<Occurrence> = [],
+}
 
 // Where to count a stretch: positions in a Tally's groups, and in that group's spellings.
 type Place { group: Size, spelling: Size }
 
 pub type Tally {
+  max_examples: Size,
   // These are in the order that they were first seen.
   pub readonly groups: Map<List<u32>, Group> = Map(),
   pub readonly unclear: Group = Group {},
@@ -20,19 +28,20 @@ pub type Tally {
   scratch: List<u32> = [],
 }
 
-pub fn Tally.new() -> Tally { Tally {} }
+pub fn Tally.new(max_examples: Size) -> Tally { Tally { max_examples } }
 
-// Counts one occurrence, whose translation is this stretch of `target`, or none if it's unclear.
-pub fn Tally.count(edit self, target: Corpus, stretch: Span?) {
-  positions = stretch else {
-    @unclear.count += 1
-    return
-  }
-
-  place = @place_of(target, positions)
+// Counts one occurrence, whose stretch is in `target`.
+pub fn Tally.count(edit self, target: Corpus, occurrence: Occurrence) {
+  stretch = occurrence.stretch else return @unclear.add(occurrence, @max_examples)
+  place = @place_of(target, stretch)
   edit group = @groups.value_at(place.group)
-  group.count += 1
+  group.add(occurrence, @max_examples)
   group.spellings.value_at(place.spelling) += 1
+}
+
+inline fn Group.add(edit self, occurrence: Occurrence, max_examples: Size) {
+  if @count < max_examples { @examples.push(occurrence) }
+  @count += 1
 }
 
 fn Tally.place_of(edit self, target: Corpus, stretch: Span) -> Place {
