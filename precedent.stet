@@ -15,7 +15,7 @@ import ./index/quote
 import ./index/reaches { Reaches }
 import ./index/span
 import ./index/tally { Occurrence, Tally }
-import ./index/words
+import ./index/words { Sentence }
 
 pub type Language = arabic | english
 pub type Link = links.Link
@@ -88,21 +88,28 @@ pub fn Builder.new() -> Builder {
 // Adds a pair and returns its number, counting from 0. Words are whatever whitespace separates.
 pub fn Builder.add(edit self, arabic: Str, english: Str, word_links: [Link]) -> ignorable Size
     fails Refusal {
-  arabic_starts = words.starts(arabic)
-  english_starts = words.starts(english)
+  @add_sentences(words.split(arabic), words.split(english), word_links)
+}
+
+fn Builder.add_sentences(
+  edit self,
+  arabic: Sentence,
+  english: Sentence,
+  word_links: [Link],
+) -> Size {
   for link in word_links {
-    if link.arabic >= arabic_starts.size { fail :no_such_word(:arabic, link) }
-    if link.english >= english_starts.size { fail :no_such_word(:english, link) }
+    if link.arabic >= arabic.forms.size { fail Refusal.no_such_word(:arabic, link) }
+    if link.english >= english.forms.size { fail Refusal.no_such_word(:english, link) }
   }
 
   first_arabic = @arabic.next_first_word()
   first_english = @english.next_first_word()
-  if first_arabic + arabic_starts.size > @max_positions { fail :full(:arabic) }
-  if first_english + english_starts.size > @max_positions { fail :full(:english) }
+  if first_arabic + arabic.forms.size > @max_positions { fail Refusal.full(:arabic) }
+  if first_english + english.forms.size > @max_positions { fail Refusal.full(:english) }
 
-  pair = links.reaches(word_links, arabic_starts.size, english_starts.size)
-  @arabic.push(arabic, arabic_starts, pair.arabic, first_english)
-  @english.push(english, english_starts, pair.english, first_arabic)
+  pair = links.reaches(word_links, arabic.forms.size, english.forms.size)
+  @arabic.push(arabic, pair.arabic, first_english)
+  @english.push(english, pair.english, first_arabic)
   @pair_count += 1
   @pair_count - 1
 }
@@ -112,14 +119,8 @@ fn SideWriter.next_first_word(self) -> Size { @text.size() + 1 }
 
 // Links are stored as positions in the whole of the other language, so that a search can follow
 // them without finding the sentence first.
-fn SideWriter.push(
-  edit self,
-  sentence: Str,
-  word_starts: [Size],
-  word_reaches: [Span?],
-  other_first_word: Size,
-) {
-  @text.push(sentence, word_starts)
+fn SideWriter.push(edit self, sentence: Sentence, word_reaches: [Span?], other_first_word: Size) {
+  @text.push(sentence)
   @links.push(none)  // This is for the boundary.
   for reach in word_reaches {
     @links.push(reach.map(linked => linked.moved(other_first_word)))

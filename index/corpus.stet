@@ -9,7 +9,7 @@ import ./quote { Quote }
 import ./span { Span }
 import ./suffixes
 import ./vocabulary { Vocabulary }
-import ./words
+import ./words { Sentence }
 
 // The last boundary takes a position too.
 pub const max_positions = suffixes.max_size - 1
@@ -36,16 +36,10 @@ pub fn Writer.new() -> Writer { Writer {} }
 // The number of positions so far, which is where the next sentence's boundary will be.
 pub fn Writer.size(self) -> Size { @forms.size }
 
-// `word_starts` has the byte offset of each word.
-pub fn Writer.push(edit self, sentence: Str, word_starts: [Size]) {
+pub fn Writer.push(edit self, sentence: Sentence) {
   @boundaries.push(u32(@forms.size))
-  var start = 0
-  for end in word_starts {
-    @push_form(sentence[start..end])
-    start = end
-  }
-
-  @push_form(sentence[start..])
+  @push_form(sentence.indent)
+  for form in sentence.forms { @push_form(form) }
 }
 
 fn Writer.push_form(edit self, form: Str) {
@@ -54,7 +48,7 @@ fn Writer.push_form(edit self, form: Str) {
 }
 
 pub fn Writer.finish(take self) -> Corpus {
-  @push("", [])
+  @push(words.split(""))
   (numbered, final_numbers) =
     vocabulary.number_forms(List.filled_by(@numbers.size, i => @numbers.key_at(i)[..]))
 

@@ -1,8 +1,6 @@
-import ./words
-
 fn corpus_of(sentences: [Text]) -> Corpus {
   var writer = Writer {}
-  for sentence in sentences { writer.push(sentence, words.starts(sentence)) }
+  for sentence in sentences { writer.push(words.split(sentence)) }
   writer.finish()
 }
 

@@ -5,16 +5,28 @@ import ./span { Span }
 const hamza_above = '\u{654}'
 const tatweel = '\u{640}'
 
-// Returns the byte offset of each word. A word is a run of anything but whitespace.
-pub fn starts(sentence: Str) -> List<Size> {
-  var found = List<Size>(), follows_space = true
-  for (at, char) in unicode.char_indices(sentence) {
+// A sentence cut at the start of each word. `indent` is the whitespace before the first, and each
+// form is a word with the whitespace after it.
+pub data Sentence { indent: Str, forms: List<Str> }
+
+// Takes each run of anything but whitespace to be a word.
+pub fn split(text: Str) -> Sentence {
+  var starts = List<Size>(), follows_space = true
+  for (at, char) in unicode.char_indices(text) {
     is_space = char.is_space()
-    if follows_space and not is_space { found.push(at) }
+    if follows_space and not is_space { starts.push(at) }
     follows_space = is_space
   }
 
-  found
+  cut(text, starts)
+}
+
+fn cut(text: Str, take starts: List<Size>) -> Sentence {
+  starts.push(text.size)
+  Sentence {
+    indent: text[..starts[0]],
+    forms: List.filled_by(starts.size - 1, i => text[starts[i]..starts[i + 1]]),
+  }
 }
 
 // Returns what a word is searched and counted by. It ignores the punctuation around the word, and

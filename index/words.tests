@@ -1,9 +1,13 @@
-test starts {
-  ""            => []
-  " \t\n"       => []
-  "one"         => [0]
-  "  a,  b\tc " => [2, 6, 8]
-  "في\u{a0}غزة" => [0, 6]
+fn Sentence.cuts(self) -> Text { "{@indent}|{@forms.join("|")}" }
+
+fn cuts_of(text: Str) -> Text { split(text).cuts() }
+
+test cuts_of {
+  ""            => "|"
+  " \t\n"       => " \t\n|"
+  "one"         => "|one"
+  "  a,  b\tc " => "  |a,  |b\t|c "
+  "في\u{a0}غزة" => "|في\u{a0}|غزة"
 }
 
 test "the ways of typing one word share a key" {
