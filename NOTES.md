@@ -2,7 +2,8 @@
 
 ## Open questions
 - **What is a word?** SPEC.md doesn't say. Links number the words, so we split at whitespace, as
-  word aligners do. That makes ولبنان ("and Lebanon") a different word from لبنان.
+  word aligners do. That makes ولبنان ("and Lebanon") a different word from لبنان, unless the
+  caller cuts it with `add_segmented`. The package doesn't guess at prefixes itself.
 - **Which stretch is the translation?** SPEC.md only says which ones can't be. We take the shortest
   that holds every word that the phrase links to. So unlinked words count inside it but not at its
   ends, and a phrase with only some of its words linked still has a translation.

@@ -28,6 +28,8 @@ pub type Spelling = tally.Spelling
 pub type Refusal =
   // The link names a word that its sentence in this language doesn't have.
   | no_such_word(Language, Link)
+  // In this language, the words of a Segmented don't spell its text.
+  | words_differ(Language)
   // This language's words and sentences together would be more than 2,147,483,646.
   | full(Language)
 
@@ -36,6 +38,7 @@ Refusal is Shown {
     match self {
       :no_such_word(language, link) =>
         "the link {link.arabic}-{link.english} is past the end of the {language.title()} sentence"
+      :words_differ(language) => "the {language.title()} words don't spell their sentence"
       :full(language) => "the index can't hold more than {corpus.max_positions} {language.title()} words and sentences"
     }
   }
@@ -89,6 +92,23 @@ pub fn Builder.new() -> Builder {
 pub fn Builder.add(edit self, arabic: Str, english: Str, word_links: [Link]) -> ignorable Size
     fails Refusal {
   @add_sentences(words.split(arabic), words.split(english), word_links)
+}
+
+// A sentence as it was published, and as a word aligner saw it. `words` is the same text with
+// spaces added wherever a word was cut, as in "و لبنان ." for "ولبنان.".
+pub data Segmented { text: Str, words: Str }
+
+// Adds a pair whose links number the pieces that its words were cut into. A search then finds those
+// pieces as words, and examples still show the text.
+pub fn Builder.add_segmented(
+  edit self,
+  arabic: Segmented,
+  english: Segmented,
+  word_links: [Link],
+) -> ignorable Size fails Refusal {
+  arabic_words = words.split_as(arabic.text, arabic.words) else fail :words_differ(:arabic)
+  english_words = words.split_as(english.text, english.words) else fail :words_differ(:english)
+  @add_sentences(arabic_words, english_words, word_links)
 }
 
 fn Builder.add_sentences(

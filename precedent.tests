@@ -70,6 +70,32 @@ test "a phrase that isn't there has no occurrences" {
   expect index_of([]).search(:english, phrase).summary() == "0: 0 unclear"
 }
 
+test "a name is found behind a prefix that was cut off" {
+  var builder = Builder.new()
+  builder.add("لبنان", "Lebanon", parse_links("0-0"))
+  builder.add_segmented(
+    Segmented { text: "سوريا ولبنان.", words: "سوريا و لبنان ." },
+    Segmented { text: "Syria and Lebanon.", words: "Syria and Lebanon ." },
+    parse_links("0-0 1-1 2-2 3-3"),
+  )
+
+  index = builder.finish()
+  expect shown(index.search(:arabic, "لبنان").translations[0].examples)
+    == ["0: [لبنان] = [Lebanon]", "1: سوريا و[لبنان]. = Syria and [Lebanon]."]
+
+  expect index.search(:english, "and Lebanon").summary() == "1: 1 ولبنان, 0 unclear"
+  expect index.search(:arabic, "و لبنان").summary() == "1: 1 and Lebanon, 0 unclear"
+}
+
+test "words that don't spell their sentence are refused, and change nothing" {
+  var builder = Builder.new()
+  good = Segmented { text: "ab", words: "a b" }
+  bad = Segmented { text: "ab", words: "a+ b" }
+  expect builder.add_segmented(bad, good, []) fails :words_differ(:arabic)
+  expect builder.add_segmented(good, bad, []) fails :words_differ(:english)
+  expect builder == Builder.new()
+}
+
 test "a pair with a link past its end is refused, and changes nothing" {
   var builder = Builder.new()
   expect builder.add("نعم", "yes", parse_links("0-0")) == 0
@@ -99,6 +125,7 @@ test "a refusal says what's wrong" {
   expect "{Refusal.no_such_word(:english, Link { arabic: 2, english: 7 })}"
     == "the link 2-7 is past the end of the English sentence"
 
+  expect "{Refusal.words_differ(:arabic)}" == "the Arabic words don't spell their sentence"
   expect "{Refusal.full(:arabic)}"
     == "the index can't hold more than 2147483646 Arabic words and sentences"
 }

@@ -21,6 +21,22 @@ pub fn split(text: Str) -> Sentence {
   cut(text, starts)
 }
 
+// Takes the words from `spaced`, which has to be the text with more whitespace or with other
+// whitespace, and with no two of its words joined. Otherwise it returns none.
+pub fn split_as(text: Str, spaced: Str) -> Sentence? {
+  from text
+
+  var starts = List<Size>(), rest = skip_space(text)
+  for word in unicode.words(spaced) {
+    starts.push(text.size - rest.size)
+    rest = skip_space(try rest.strip_prefix(word))
+  }
+
+  if rest.is_empty() { cut(text, starts) } else { none }
+}
+
+fn skip_space(text: Str) -> Str { unicode.split_prefix_where(text, char => char.is_space()).1 }
+
 fn cut(text: Str, take starts: List<Size>) -> Sentence {
   starts.push(text.size)
   Sentence {

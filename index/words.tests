@@ -10,6 +10,21 @@ test cuts_of {
   "في\u{a0}غزة" => "|في\u{a0}|غزة"
 }
 
+fn cuts_as(text: Str, spaced: Str) -> Text? { split_as(text, spaced).map(found => found.cuts()) }
+
+test cuts_as {
+  " ولبنان،  أيضا\n", "و لبنان ، أيضا" => " |و|لبنان|،  |أيضا\n"
+  "", " "                              => "|"
+  "a b", "ab"                          => none
+  "a b", "a"                           => none
+  "a b", "a b c"                       => none
+  "a b", "A b"                         => none
+}
+
+test "a sentence splits as itself in the usual way" (text: Text) {
+  expect split_as(text, text) == split(text)
+}
+
 test "the ways of typing one word share a key" {
   (first, second) = each(
     ("Nations", "NATIONS"),
