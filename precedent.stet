@@ -7,6 +7,7 @@
 
 pub module
 
+import parallel
 import unicode
 import ./index/alignment
 import ./index/corpus { Corpus }
@@ -147,9 +148,14 @@ fn SideWriter.push(edit self, sentence: Sentence, word_reaches: [Span?], other_f
   }
 }
 
-// Sorts the suffixes of both languages. The time that it takes grows in step with the words.
+// Sorts the suffixes of both languages, on a core each.
 pub fn Builder.finish(take self) -> Index {
-  Index { arabic: (take @arabic).finish(), english: (take @english).finish() }
+  var arabic = take @arabic, english = take @english
+  sides = parallel.both_complete(
+    () => replace(edit arabic, SideWriter {}).finish(),
+    () => replace(edit english, SideWriter {}).finish(),
+  )
+  Index { arabic: take sides.0, english: take sides.1 }
 }
 
 fn SideWriter.finish(take self) -> Side {

@@ -11,6 +11,9 @@ pub const max_size = (1 << 31) - 1
 // No suffix is placed on account of suffix 0, so 0 can stand for an empty slot too.
 const empty: u32 = 0
 
+// A pass over the order reads the text at random, so it asks for it this many suffixes early.
+const lookahead = 32
+
 // Returns where each suffix starts, in sorted order. Every symbol has to be below alphabet_size.
 pub fn sort(take symbols: List<u32>, alphabet_size: Size) -> List<u32> {
   require symbols.size <= max_size, alphabet_size <= max_size
@@ -43,6 +46,7 @@ fn sort_into(edit text: [u32], alphabet_size: Size, edit order: [u32]) {
   order[valley_count..].fill(empty)
   tails.copy_from(bounds[1..])
   for rank in reverse 0..valley_count {
+    prefetch_suffix(text, order, rank - lookahead)
     at = replace(edit order[rank], empty)
     push_front(edit order, edit tails[text[at] >> 1], at)
   }
@@ -74,6 +78,10 @@ inline fn is_valley(text: [u32], at: Int) -> Bool {
   at > 0 and (rises(text[at]) & (not rises(text[at - 1])))
 }
 
+inline fn prefetch_suffix(text: [u32], order: [u32], rank: Int) {
+  if order.get(rank) is some(at) { text.prefetch(Int(at) - 1) }
+}
+
 inline fn push_front(edit order: [u32], edit tail: u32, at: u32) {
   tail -= 1
   order[tail] = at
@@ -93,6 +101,7 @@ fn induce(text: [u32], bounds: [u32], edit order: [u32]) {
   var cursors = copy bounds[..bounds.size - 1]
   push_back(edit order, edit cursors[text[last] >> 1], u32(last))
   for rank in 0..order.size {
+    prefetch_suffix(text, order, rank + lookahead)
     if order[rank] == empty { continue }
     at = order[rank] - 1
     if not rises(text[at]) { push_back(edit order, edit cursors[text[at] >> 1], at) }
@@ -100,6 +109,7 @@ fn induce(text: [u32], bounds: [u32], edit order: [u32]) {
 
   cursors.copy_from(bounds[1..])
   for rank in reverse 0..order.size {
+    prefetch_suffix(text, order, rank - lookahead)
     if order[rank] == empty { continue }
     at = order[rank] - 1
     if rises(text[at]) { push_front(edit order, edit cursors[text[at] >> 1], at) }
@@ -110,6 +120,7 @@ fn induce(text: [u32], bounds: [u32], edit order: [u32]) {
 fn keep_valleys(text: [u32], edit order: [u32]) -> Size {
   var count = 0
   for rank in 0..order.size {
+    prefetch_suffix(text, order, rank + lookahead)
     at = order[rank]
     order[count] = at
     count += Int(is_valley(text, at))
@@ -125,6 +136,7 @@ fn sort_valleys(text: [u32], count: Size, edit order: [u32]) {
   order[count..].fill(empty)
   var name_count: u32 = 0
   for rank in 0..count {
+    prefetch_suffix(text, order[..count], rank + lookahead)
     if rank == 0 or not same_to_next_valley(text, order[rank - 1], order[rank]) { name_count += 1 }
     order[count + Int(order[rank]) / 2] = name_count
   }
