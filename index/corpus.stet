@@ -4,6 +4,7 @@
 // sentence starts with, and its key is the empty one. No word has that key, so no phrase matches
 // across it. Positions count boundaries as well as words.
 import unicode
+import ./interner { Interner }
 import ./packed { Packed }
 import ./quote { Quote }
 import ./span { Span }
@@ -25,11 +26,7 @@ pub type Corpus {
 }
 
 // Until it's finished, forms are numbered in the order that they were first seen.
-pub type Writer {
-  numbers: Map<Text, u32> = Map(),
-  forms: List<u32> = [],
-  boundaries: List<u32> = [],
-}
+pub type Writer { seen: Interner = Interner(), forms: List<u32> = [], boundaries: List<u32> = [] }
 
 pub fn Writer.new() -> Writer { Writer {} }
 
@@ -38,20 +35,13 @@ pub fn Writer.size(self) -> Size { @forms.size }
 
 pub fn Writer.push(edit self, sentence: Sentence) {
   @boundaries.push(u32(@forms.size))
-  @push_form(sentence.indent)
-  for form in sentence.forms { @push_form(form) }
-}
-
-fn Writer.push_form(edit self, form: Str) {
-  number = @numbers.get_or_insert(form, u32(@numbers.size))
-  @forms.push(number)
+  @seen.number_all([sentence.indent], edit @forms)
+  @seen.number_all(sentence.forms, edit @forms)
 }
 
 pub fn Writer.finish(take self) -> Corpus {
   @push(words.split(""))
-  (numbered, final_numbers) =
-    vocabulary.number_forms(List.filled_by(@numbers.size, i => @numbers.key_at(i)[..]))
-
+  (numbered, final_numbers) = vocabulary.number_forms(@seen.texts())
   size = @forms.size
   forms = Packed.of(size, numbered.form_count() - 1, at => final_numbers[@forms[at]])
 
