@@ -181,7 +181,8 @@ fn search_sides(source: Side, target: Side, phrase: Str, max_examples: Size) -> 
   phrase_words = unicode.words(phrase)
   starts = source.text.find(phrase_words)
   var counts = Tally(max_examples)
-  for start in starts {
+  for i, start in starts {
+    prefetch_hits(source, target, starts[i..])
     found = Span { start, end: start + phrase_words.size }
     stretch = alignment.translation(source.links, target.links, found)
     counts.count(target.text, Occurrence { phrase: found, stretch })
@@ -200,6 +201,22 @@ fn search_sides(source: Side, target: Side, phrase: Str, max_examples: Size) -> 
       count: counts.unclear.count,
       examples: quote_all(source.text, target.text, counts.unclear.examples),
     },
+  }
+}
+
+// Following a hit takes three reads from memory, each of which says where the next one is. So each
+// is started for a hit that's some way ahead, and has arrived by the time that it's needed.
+inline fn prefetch_hits(source: Side, target: Side, upcoming: [u32]) {
+  if upcoming.get(12) is some(start) { source.links.prefetch_block(start) }
+  if upcoming.get(8) is some(start) {
+    source.links.prefetch_exceptions(start)
+    near = source.links.estimate(start)
+    target.links.prefetch_block(near)
+    target.text.prefetch_form(near)
+  }
+
+  if upcoming.get(4) is some(start) {
+    target.links.prefetch_exceptions(source.links.estimate(start))
   }
 }
 

@@ -91,6 +91,8 @@ fn Corpus.form_after(self, rank: Size, offset: Size) -> Size {
 
 pub inline fn Corpus.form_at(self, position: Size) -> u32 { u32(@forms.at(position)) }
 
+pub inline fn Corpus.prefetch_form(self, position: Size) { @forms.prefetch(position) }
+
 pub fn Corpus.key_of(self, form: u32) -> u32 { u32(@vocabulary.key_of(form)) }
 
 // Returns what was written at these positions, with the whitespace after the last word.
@@ -104,6 +106,12 @@ fn Corpus.write(self, positions: Span, edit out: Text) {
   for at in positions.start..positions.end { out.add(@vocabulary.text(@forms.at(at))) }
 }
 
+// A word's text is two dependent reads away. In separate passes, all the words wait together.
+fn Corpus.prefetch_text(self, positions: Span) {
+  for at in positions.start..positions.end { @vocabulary.prefetch_bounds(@forms.at(at)) }
+  for at in positions.start..positions.end { @vocabulary.prefetch_text(@forms.at(at)) }
+}
+
 // Returns the words at these positions, without the sentence's punctuation around them.
 pub fn Corpus.wording(self, positions: Span) -> Text {
   text = @text(positions)
@@ -114,6 +122,7 @@ pub fn Corpus.wording(self, positions: Span) -> Text {
 // Returns a whole sentence, with the wording at these positions marked.
 pub fn Corpus.quote(self, number: Size, marked: Span?) -> Quote {
   whole = @sentence(number)
+  @prefetch_text(whole)
   positions = marked else return Quote { text: @text(whole), mark: none }
   var text = @text(Span { start: whole.start, end: positions.start })
   offset = text.size

@@ -43,6 +43,9 @@ pub inline fn Packed.at(self, i: Int) -> Size {
   Int((@bytes.load_le64(bit / 8) >> (bit % 8)) & ((u64(1) << @width) - 1))
 }
 
+// Starts loading a number that will be read soon. Any i will do.
+pub inline fn Packed.prefetch(self, i: Size) { @bytes.prefetch(i * @width / 8) }
+
 // Searches low..high, where is_before holds for some first positions and for none after them.
 // Returns the first position at which it doesn't hold, or high.
 pub fn partition_point(low: Size, high: Size, is_before: fn(Size) -> Bool) -> Size {

@@ -110,4 +110,20 @@ inline fn Block.sum_steps(self, slots: u32) -> Int {
     - 8 * (@step_bits[3] & slots).count_ones()
 }
 
+// Starts loading what `at` will read first. Any position will do.
+pub inline fn Reaches.prefetch_block(self, position: Size) {
+  @blocks.prefetch(position / block_size)
+}
+
+// Starts loading what `at` may read next, which is only known once the block has arrived.
+pub inline fn Reaches.prefetch_exceptions(self, position: Size) {
+  block = @blocks.get(position / block_size) else return
+  @exceptions.prefetch(2 * Int(block.exceptions_before))
+}
+
+// Returns about where a word's links lead, from its block alone.
+pub inline fn Reaches.estimate(self, position: Size) -> Size {
+  Int(@blocks[position / block_size].base) + position % block_size
+}
+
 pub fn Reaches.size_in_bytes(self) -> Size { 32 * @blocks.size + @exceptions.size_in_bytes() }

@@ -63,6 +63,12 @@ pub fn Vocabulary.key_count(self) -> Size { @keys.count() }
 
 pub fn Vocabulary.text(self, form: Size) -> Str { @forms.at(form) }
 
+pub inline fn Vocabulary.prefetch_bounds(self, form: Size) { @forms.bounds.prefetch(form) }
+
+pub inline fn Vocabulary.prefetch_text(self, form: Size) {
+  @forms.joined.bytes.prefetch(@forms.bounds.at(form))
+}
+
 pub fn Vocabulary.key_of(self, form: Size) -> Size { @form_keys.at(form) }
 
 pub fn Vocabulary.forms_of(self, key: Size) -> Span {
