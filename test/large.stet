@@ -1,0 +1,78 @@
+// Checks indexes that are too large for an ordinary test.
+import precedent { Builder, Link, Report }
+import random
+import ../bench/archive
+
+data Wrong { what: Text }
+
+Wrong is Shown {
+  fn text(self) -> Text { "wrong answer: {@what}" }
+}
+
+fn check(holds: Bool, what: Str) {
+  if not holds { fail Wrong { what } }
+}
+
+fn counts(report: Report) -> List<Size> {
+  report.translations.map(translation => translation.count) + [report.unclear.count]
+}
+
+// The expected counts come from scanning each pair and its links as it goes by.
+fn check_archive() {
+  var builder = Builder.new(), rng = random.new(7)
+  var occurrences = 0, unclear = 0, first_sentence: Text? = none
+  word = archive.arabic_word(30)
+  for _ in 0..100_000 {
+    pair = archive.draw_pair(edit rng)
+    builder.add(pair.arabic, pair.english, pair.links)
+    for at, written in pair.arabic.words().list() {
+      if written.trim_suffix(".").trim_suffix("،") != word { continue }
+      occurrences += 1
+      if is_clear(pair.links, at) { continue }
+      unclear += 1
+      if first_sentence is none { first_sentence = pair.arabic }
+    }
+  }
+
+  report = builder.finish().search(:arabic, word)
+  check(occurrences > 1000 and report.occurrences == occurrences, "occurrences in the archive")
+  check(counts(report).sum() == occurrences, "the sum of the counts")
+  check(report.unclear.count == unclear, "unclear occurrences")
+  check(first_sentence == report.unclear.examples[0].source.text, "the first unclear example")
+}
+
+fn is_clear(links: [Link], word: Size) -> Bool {
+  linked = links.filter(link => link.arabic == word).map(link => link.english)
+  first = linked.min() else return false
+  last = linked.max() else return false
+  links.all(link => link.arabic == word or link.english < first or link.english > last)
+}
+
+// This is the worst case for a suffix sort that compares.
+fn check_repeats() {
+  var builder = Builder.new()
+  links = precedent.parse_links("0-1 1-0")
+  for _ in 0..200_000 { builder.add("خبر عاجل", "Breaking news", links) }
+  check(counts(builder.finish().search(:english, "breaking news")) == [200_000, 0], "repeats")
+}
+
+// Decoding the sentence's links for each hit would take hours.
+fn check_long_sentence() {
+  size = 300_000
+  arabic = "لا ".repeat(size)
+  links = List.filled_by(size, at => Link { arabic: at, english: at * 7919 % size })
+  var builder = Builder.new()
+  builder.add(arabic, "no ".repeat(size), links)
+  index = builder.finish()
+  report = index.search(:arabic, "لا")
+  check(counts(report) == [size, 0], "single words of a shuffled sentence")
+  check(report.translations[0].examples[0].source.text == arabic, "the long example")
+  check(counts(index.search(:arabic, "لا لا")) == [size - 1], "pairs of words that were shuffled")
+  check(counts(index.search(:arabic, arabic)) == [1, 0], "the whole sentence as a phrase")
+}
+
+fn main() {
+  check_archive()
+  check_repeats()
+  check_long_sentence()
+}
