@@ -60,6 +60,11 @@ pub data Report {
   unclear: Unclear,
 }
 
+// The number of occurrences that are under a translation or unclear.
+pub spec fn Report.counted(self) -> Int {
+  @translations.sum(translation => translation.count) + @unclear.count
+}
+
 // `text` is the commonest of the spellings, which are in the same order as a Report's translations.
 pub data Translation { text: Text, count: Size, spellings: List<Spelling>, examples: List<Example> }
 
@@ -92,6 +97,8 @@ pub fn Builder.new() -> Builder {
 // Adds a pair and returns its number, counting from 0. Words are whatever whitespace separates.
 pub fn Builder.add(edit self, arabic: Str, english: Str, word_links: [Link]) -> ignorable Size
     fails Refusal {
+  claim if fails { identical(self, old self) }
+
   @add_sentences(words.split(arabic), words.split(english), word_links)
 }
 
@@ -107,6 +114,8 @@ pub fn Builder.add_segmented(
   english: Segmented,
   word_links: [Link],
 ) -> ignorable Size fails Refusal {
+  claim if fails { identical(self, old self) }
+
   arabic_words = words.split_as(arabic.text, arabic.words) else fail :words_differ(:arabic)
   english_words = words.split_as(english.text, english.words) else fail :words_differ(:english)
   @add_sentences(arabic_words, english_words, word_links)
@@ -118,6 +127,16 @@ fn Builder.add_sentences(
   english: Sentence,
   word_links: [Link],
 ) -> Size {
+  claim if fails { identical(self, old self) }
+
+  // No pair is refused without cause.
+  claim succeeds
+    == (word_links.all(
+      link => link.arabic < arabic.forms.size and link.english < english.forms.size
+    )
+      and (old self).arabic.next_first_word() + arabic.forms.size <= old @max_positions
+      and (old self).english.next_first_word() + english.forms.size <= old @max_positions)
+
   for link in word_links {
     if link.arabic >= arabic.forms.size { fail Refusal.no_such_word(:arabic, link) }
     if link.english >= english.forms.size { fail Refusal.no_such_word(:english, link) }
@@ -171,6 +190,8 @@ type Side { text: Corpus, links: Reaches }
 // Finds every occurrence of a phrase in this language, and counts what each was translated as. Each
 // translation, and the unclear ones together, get their first max_examples occurrences as examples.
 pub fn Index.search(self, language: Language, phrase: Str, max_examples: Size = 3) -> Report {
+  claim result.counted() == result.occurrences
+
   match language {
     :arabic => search_sides(@arabic, @english, phrase, max_examples)
     :english => search_sides(@english, @arabic, phrase, max_examples)
@@ -178,10 +199,14 @@ pub fn Index.search(self, language: Language, phrase: Str, max_examples: Size = 
 }
 
 fn search_sides(source: Side, target: Side, phrase: Str, max_examples: Size) -> Report {
+  claim result.counted() == result.occurrences
+
   phrase_words = unicode.words(phrase)
   starts = source.text.find(phrase_words)
   var counts = Tally(max_examples)
   for i, start in starts {
+    invariant counts.translated() + counts.unclear.count == i
+
     prefetch_hits(source, target, starts[i..])
     found = Span { start, end: start + phrase_words.size }
     stretch = alignment.translation(source.links, target.links, found)

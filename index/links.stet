@@ -29,9 +29,21 @@ pub data PairReaches { arabic: List<Span?>, english: List<Span?> }
 pub fn reaches(links: [Link], arabic_size: Size, english_size: Size) -> PairReaches {
   require links.all(link => link.arabic < arabic_size and link.english < english_size)
 
+  // No link is lost, in either direction.
+  claim result.arabic.size == arabic_size and result.english.size == english_size
+  claim every link in links {
+    holds(result.arabic[link.arabic], link.english)
+      and holds(result.english[link.english], link.arabic)
+  }
+
   var arabic = List<Span?>.filled(arabic_size, none)
   var english = List<Span?>.filled(english_size, none)
-  for link in links {
+  for at, link in links {
+    invariant arabic.size == arabic_size and english.size == english_size
+    invariant every done in links[..at] {
+      holds(arabic[done.arabic], done.english) and holds(english[done.english], done.arabic)
+    }
+
     arabic[link.arabic] = only(link.english).joined(arabic[link.arabic])
     english[link.english] = only(link.arabic).joined(english[link.english])
   }
@@ -40,3 +52,7 @@ pub fn reaches(links: [Link], arabic_size: Size, english_size: Size) -> PairReac
 }
 
 fn only(word: Size) -> Span { Span { start: word, end: word + 1 } }
+
+spec fn holds(reach: Span?, word: Int) -> Bool {
+  reach is some(span) and span.start <= word < span.end
+}

@@ -24,6 +24,7 @@ pub fn sort(take symbols: List<u32>, alphabet_size: Size) -> List<u32> {
 }
 
 // `order` has to start out empty. `text` is used as scratch space.
+// allow(may-not-terminate): each level has at most half as many symbols as the one above.
 fn sort_into(edit text: [u32], alphabet_size: Size, edit order: [u32]) {
   require order.size == text.size
 

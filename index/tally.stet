@@ -28,10 +28,16 @@ pub type Tally {
   scratch: List<u32> = [],
 }
 
+// The number of occurrences that have been counted under some translation.
+pub spec fn Tally.translated(self) -> Int { @groups.values().sum(group => group.count) }
+
 pub fn Tally.new(max_examples: Size) -> Tally { Tally { max_examples } }
 
 // Counts one occurrence, whose stretch is in `target`.
 pub fn Tally.count(edit self, target: Corpus, occurrence: Occurrence) {
+  claim @unclear.count == old @unclear.count + Int(occurrence.stretch is none)
+  claim @translated() == (old self).translated() + Int(occurrence.stretch is not none)
+
   stretch = occurrence.stretch else return @unclear.add(occurrence, @max_examples)
   place = @place_of(target, stretch)
   edit group = @groups.value_at(place.group)
@@ -45,6 +51,8 @@ inline fn Group.add(edit self, occurrence: Occurrence, max_examples: Size) {
 }
 
 fn Tally.place_of(edit self, target: Corpus, stretch: Span) -> Place {
+  claim @translated() == (old self).translated()
+
   @scratch.clear()
   for at in stretch.start..stretch.end { @scratch.push(target.form_at(at)) }
   if @places.get(@scratch) is some(known) { return known }
