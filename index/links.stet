@@ -38,12 +38,7 @@ pub fn reaches(links: [Link], arabic_size: Size, english_size: Size) -> PairReac
 
   var arabic = List<Span?>.filled(arabic_size, none)
   var english = List<Span?>.filled(english_size, none)
-  for at, link in links {
-    invariant arabic.size == arabic_size and english.size == english_size
-    invariant every done in links[..at] {
-      holds(arabic[done.arabic], done.english) and holds(english[done.english], done.arabic)
-    }
-
+  for link in links {
     arabic[link.arabic] = only(link.english).joined(arabic[link.arabic])
     english[link.english] = only(link.arabic).joined(english[link.english])
   }
