@@ -129,3 +129,22 @@ test "a refusal says what's wrong" {
   expect "{Refusal.full(:arabic)}"
     == "the index can't hold more than 2147483646 Arabic words and sentences"
 }
+
+// The plain version in tests/ only has tidy words.
+test "any word of any text is found, and quoted as it was" (first: Text, second: Text) {
+  arabic = "{first} {second}"
+  english = "{second}\u{2003}{first}"
+  size = unicode.words(arabic).size
+  var builder = Builder.new()
+  builder.add(arabic, english, List.filled_by(size, at => Link { arabic: at, english: at }))
+  index = builder.finish()
+  for phrase in unicode.words(arabic) + [arabic[..]] {
+    report = index.search(:arabic, phrase)
+    expect (report.occurrences > 0) == (size > 0) and report.unclear.count == 0
+    for translation in report.translations {
+      example = translation.examples[0]
+      expect example.source.highlighted("", "") == arabic
+      expect example.target.highlighted("", "") == english
+    }
+  }
+}
