@@ -1,4 +1,86 @@
 # precedent
 
 A compact index of paired Arabic and English sentences, which shows how a newsroom has translated a
-phrase before.
+phrase before. Give it sentence pairs with the links that a word aligner found. Search a phrase in
+either language, and it returns each translation with a count and examples.
+
+## Using it
+Add it to your program with `stet add PATH/TO/THIS/FOLDER newsroom/precedent`.
+
+```stet
+import newsroom/precedent
+
+fn main() {
+  var builder = precedent.Builder.new()
+  builder.add("رحّبت الأُمم المتحدة", "The UN welcomed it", precedent.parse_links("0-2 1-1 2-1"))
+  builder.add("في الأمم المتحدة.", "At the United Nations.", precedent.parse_links("0-0 1-3 2-2"))
+  index = builder.finish()
+
+  report = index.search(:arabic, "الامم المتحدة")
+  for translation in report.translations {
+    example = translation.examples[0]
+    Console.print("{translation.count} × {translation.text}: {example.target.highlighted()}")
+  }
+
+  Console.print("{report.unclear.count} of {report.occurrences} are unclear")
+}
+```
+```text
+1 × UN: The [UN] welcomed it
+1 × United Nations: At the [United Nations].
+0 of 2 are unclear
+```
+
+| Call | What it does |
+|-|-|
+| `parse_links(line)` | Reads an aligner's output. In `1-3`, Arabic word 1 links to English word 3, counting from 0. |
+| `builder.add(arabic, english, links)` | Adds a pair, and returns the number that its examples will have. Words are whatever whitespace separates. It fails if a link is past the end of its sentence. |
+| `builder.add_segmented(arabic, english, links)` | The same, if you cut up words before aligning them. Each sentence is a `Segmented { text: "ولبنان.", words: "و لبنان ." }`. Put spaces in a phrase at the same places. |
+| `builder.finish()` | Makes the index, which is in memory and doesn't change. To take in more pairs, build another. |
+| `index.search(language, phrase, max_examples = 3)` | Returns the translations, commonest first, each with its spellings and its first examples. The unclear occurrences have a count and examples too. |
+| `index.pair_count()`, `index.size_in_bytes()` | Say how much it holds. |
+
+An occurrence's translation is the shortest stretch that holds every word that it links to. If it
+has no links, or a word of that stretch links outside the phrase, it's unclear.
+
+Words match whatever their case, accents, vowel marks, tatweel, form of alef, kind of digits, and
+the punctuation around them. So «الأُمَم» finds الامم. An attached prefix or suffix makes a different
+word, so لبنان only finds ولبنان if that was added in pieces.
+
+The demo searches a few sentences of news, or a file of your own in the format of demo/newsroom.tsv:
+
+    stet build demo/main.stet -o tmp/demo
+    tmp/demo
+    tmp/demo english "United Nations" demo/newsroom.tsv
+
+## How it works
+- **Words** are numbers, packed into as few bits as they need. Each exact spelling has its own, so
+  the numbers are the only copy of the text (index/vocabulary.stet).
+- **A suffix array** for each language finds a phrase by binary search (index/corpus.stet).
+- **Links** take a byte for each word, mostly for a short step from the previous word's. Long
+  moves go in a list of exceptions. Only a word's first and last links are kept, since those decide
+  the rule. Any word's can be read without decoding its neighbors' (index/reaches.stet).
+- **A search** reads the links of each hit and of its stretch, and decodes only the sentences that
+  it returns as examples (index/alignment.stet).
+
+bench/main.stet makes up a million pairs, with 48 million words and 25 million links. Their text
+alone is 328 MB. The index is 373 MB, with the text and links in it, and building it takes about
+8 seconds and 0.9 GB. The limit is about two billion words in each language.
+
+| Occurrences | 16 | 1,300 | 56,000 | 1,100,000 |
+|-|-|-|-|-|
+| Time for a search, with examples | 0.04 ms | 0.25 ms | 7 ms | 85 ms |
+
+## What's proved
+- Going by the links as they're read from the index, no word of a translation links outside the
+  phrase, and an occurrence is only unclear if the rule above says so.
+- A report's counts, with the unclear one, add up to its number of occurrences.
+- Reducing a word's links to the span from its first to its last leaves none of them out.
+- A pair that's refused leaves the builder as it was. Once its words have been split, it's only
+  refused for a link that's out of range, or for lack of room.
+
+The rest is only tested: packing links and reading them back, sorting suffixes, finding every
+occurrence, matching spellings, putting each occurrence under the right translation, and keeping the
+examples' wording. tests/model.tests compares whole reports with those of a plain version that keeps
+every link and scans every sentence, and test/large.stet checks large inputs. Indexes and sums that
+aren't proved to be in range are checked at run time.
