@@ -40,7 +40,10 @@ Refusal is Shown {
       :no_such_word(language, link) =>
         "the link {link.arabic}-{link.english} is past the end of the {language.title()} sentence"
       :words_differ(language) => "the {language.title()} words don't spell their sentence"
-      :full(language) => "the index can't hold more than {corpus.max_positions} {language.title()} words and sentences"
+      :full(language) => {
+        limit = corpus.max_positions
+        "the index can't hold more than {limit} {language.title()} words and sentences"
+      }
     }
   }
 }
@@ -130,12 +133,14 @@ fn Builder.add_sentences(
   claim if fails { identical(self, old self) }
 
   // No pair is refused without cause.
-  claim succeeds
-    == (word_links.all(
-      link => link.arabic < arabic.forms.size and link.english < english.forms.size
-    )
-      and (old self).arabic.next_first_word() + arabic.forms.size <= old @max_positions
-      and (old self).english.next_first_word() + english.forms.size <= old @max_positions)
+  spec are_links_valid = every link in word_links {
+    link.arabic < arabic.forms.size and link.english < english.forms.size
+  }
+
+  spec has_room = (old @arabic).next_first_word() + arabic.forms.size <= old @max_positions
+    and (old @english).next_first_word() + english.forms.size <= old @max_positions
+
+  claim succeeds == (are_links_valid and has_room)
 
   for link in word_links {
     if link.arabic >= arabic.forms.size { fail Refusal.no_such_word(:arabic, link) }
