@@ -1,73 +1,105 @@
-// Times building and searching an index of a made-up archive.
+// Times building an index of an archive and searching it. newsroom.stet makes up both files.
 //
-//     bench [PAIRS]
-import precedent { Builder, Index, Language }
-import random
-import ./archive
+//     bench ARCHIVE SEARCHES
+//
+// Reading the files isn't timed. The digest covers all of every report, so two builds that print
+// the same one gave the same answers.
+import io
+import precedent { Builder, Example, Index, Language, Report, Segmented }
+import streams
+import xxh
 
-const batch_size = 1000
+data BadLine { line: Text }
 
-fn build(pair_count: Size) -> Index {
-  var builder = Builder.new(), rng = random.new(1)
-  var adding = 0s, text_size = 0, word_count = 0, link_count = 0
-  for done in 0..pair_count by batch_size {
-    pairs = List.filled_by(min(batch_size, pair_count - done), _ => archive.draw_pair(edit rng))
+fn add_all(edit builder: Builder, rows: [List<Str>]) {
+  for row in rows {
+    match row {
+      [arabic, english, links] => builder.add(arabic, english, precedent.parse_links(links))
+      [arabic, english, links, arabic_words, english_words] => builder.add_segmented(
+        Segmented { text: arabic, words: arabic_words },
+        Segmented { text: english, words: english_words },
+        precedent.parse_links(links),
+      )
+      else => fail BadLine { line: row.join("\t") }
+    }
+  }
+}
+
+fn build(archive: Path) -> Index {
+  var builder = Builder.new(), adding = 0s
+  var file = io.reader(archive), batches = streams.LineReader.new_batching(1 << 30, 1 << 16)
+  while batches.next(() => file.next()) {
+    text = batches.line().utf8_lossy()
+    rows = text.lines().map(line => line.split('\t').list())
     start = Clock.monotonic()
-    for pair in pairs { builder.add(pair.arabic, pair.english, pair.links) }
+    add_all(edit builder, rows)
     adding += Clock.monotonic() - start
-    text_size += pairs.sum(pair => pair.arabic.size + pair.english.size)
-    word_count += pairs.sum(pair => pair.arabic.words().count() + pair.english.words().count())
-    link_count += pairs.sum(pair => pair.links.size)
   }
 
   start = Clock.monotonic()
   index = builder.finish()
-  finishing = Clock.monotonic() - start
-  Console.print("{pair_count} pairs, {word_count} words, {link_count} links")
-  Console.print(
-    "the text is {text_size / 1000} kB, and the index {index.size_in_bytes() / 1000} kB"
-  )
-  Console.print("adding took {adding}, and finishing {finishing}")
+  Console.print("adding took {adding}, and finishing {Clock.monotonic() - start}")
+  Console.print("{index.pair_count()} pairs take {index.size_in_bytes() / 1000} kB")
   index
 }
 
-fn time_searches(index: Index, title: Str, language: Language, phrases: [Text]) {
-  var occurrences = 0, translations = 0
-  start = Clock.monotonic()
-  for phrase in phrases {
-    report = index.search(language, phrase)
-    occurrences += report.occurrences
-    translations += report.translations.size
-  }
+data Totals { searches: Int = 0, occurrences: Int = 0, examples: Int = 0, time: Duration = 0s }
 
-  elapsed = Clock.monotonic() - start
-  n = phrases.size
-  Console.print(
-    "{title}: {elapsed / n} for {occurrences / n} hits and {translations / n} translations"
-  )
+fn examples_of(report: Report) -> List<Example> {
+  report.translations.flat_map(translation => translation.examples) + report.unclear.examples
 }
 
-fn requested_size() -> Size? {
-  match Env.args() {
-    [] => 1_000_000
-    [count] => Size.of(try count.to_int())
-    else => none
+fn add_to_digest(edit digest: xxh.Xxh64, report: Report) {
+  digest.add("{report.occurrences} {report.unclear.count}")
+  for translation in report.translations {
+    digest.add("{translation.text} {translation.count} {translation.examples.size}")
+    for spelling in translation.spellings { digest.add("{spelling.text} {spelling.count}") }
   }
+
+  for example in examples_of(report) {
+    digest.add("{example.pair} {example.source.highlighted()} {example.target.highlighted()}")
+  }
+}
+
+fn search_all(index: Index, searches: [(Language, Str)]) {
+  var ordinary = Totals {}, common = Totals {}
+  for (language, phrase) in searches {
+    start = Clock.monotonic()
+    (occurrences, examples) = sizes_of(index.search(language, phrase))
+    edit totals = if occurrences < 50_000 { ordinary } else { common }
+    totals.time += Clock.monotonic() - start
+    totals.searches += 1
+    totals.occurrences += occurrences
+    totals.examples += examples
+  }
+
+  for totals in [ordinary, common] {
+    found = "{totals.occurrences} occurrences and {totals.examples} examples"
+    Console.print("{totals.searches} searches took {totals.time}, for {found}")
+  }
+}
+
+fn sizes_of(report: Report) -> (Int, Int) {
+  examples = report.translations.sum(translation => translation.examples.size)
+  (report.occurrences, examples + report.unclear.examples.size)
 }
 
 fn main() -> u8 {
-  pair_count = requested_size() else {
-    Log.line("usage: bench [PAIRS]")
+  [archive, searches_path] = Env.args() else {
+    Log.line("usage: bench ARCHIVE SEARCHES")
     return 2
   }
 
-  index = build(pair_count)
-  for (first, count) in [(100_000, 2000), (1000, 500), (20, 20), (1, 1)] {
-    words = List.filled_by(count, i => archive.arabic_word(first + i))
-    time_searches(index, "a word of rank {first}", :arabic, words)
-  }
+  lines = io.read_text("{searches_path}")
+  searches = lines.lines().map(line => {
+    (name, phrase) = line.cut('\t')
+    (Language.from_name(name) else fail BadLine { line }, phrase else fail BadLine { line })
+  })
 
-  phrases = List.filled_by(2000, i => [3 + i % 40, 3 + i / 40].map(archive.english_word).join(" "))
-  time_searches(index, "two common words", :english, phrases)
+  index = build("{archive}")
+  search_all(index, searches)
+  var digest = xxh.Xxh64.new()
+  for (language, phrase) in searches { add_to_digest(edit digest, index.search(language, phrase)) }
+  Console.print("the answers' digest is {digest.digest().hex(16)}")
   0
 }
