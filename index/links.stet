@@ -1,4 +1,5 @@
 // Links as a word aligner gives them.
+import masks
 import ./span { Span }
 
 // Says that two words of a sentence pair correspond. Each sentence's first word is number 0.
@@ -13,8 +14,62 @@ BadLink is Shown {
 
 // Reads a line such as "0-0 1-2 2-1", in which the Arabic word's number comes first.
 pub fn parse(line: Str) -> List<Link> fails BadLink {
-  line.words().map(item => parse_link(item) else fail BadLink { item })
+  var links = List<Link>()
+  links.reserve_exact((line.size + 1) / 4)
+  done = parse_short_links(line, edit links)
+  for item in line[done..].words() { links.push(parse_link(item) else fail BadLink { item }) }
+  links
 }
+
+// Reads 64 bytes at a time, for as long as there are only spaces and links whose numbers have one
+// or two digits. Returns how many bytes that was.
+simd fn parse_short_links(line: [u8], edit links: List<Link>) -> Size {
+  var done = 0
+  while done < line.size {
+    piece = line[done..].first_items(64)
+    var padded = [u8(' '); 65]
+    padded[1..1 + piece.size].copy_from(piece)
+    spaces = masks.bitmask_x64(k => padded[k + 1] == ' ')
+    if spaces == 0 { return done }
+
+    // Whatever follows the last space may have been cut short, and is left for the next piece.
+    whole = u64.max_value() >> spaces.leading_zeros()
+    digits = masks.bitmask_x64(k => padded[k + 1] -% '0' < 10) & whole
+    var dashes = masks.bitmask_x64(k => padded[k + 1] == '-') & whole
+    var ends = spaces & (digits <<% 1)
+    starts = digits & ~((digits | dashes) <<% 1)
+    are_short_links = digits | dashes | spaces == whole
+      and digits & (digits >> 1) & (digits >> 2) == 0
+      and after_runs(digits, starts) == dashes
+      and after_runs(digits, dashes <<% 1) == ends
+
+    if not are_short_links { return done }
+
+    // This is the number that ends at each byte, if one does.
+    var numbers = [u8(0); 64]
+    for k in 0..64 {
+      tens = max(padded[k], '0') - '0'
+      numbers[k] = tens *% 10 +% padded[k + 1] -% '0'
+    }
+
+    dashes >>= 1
+    ends >>= 1
+    while dashes != 0 and ends != 0 {
+      arabic = numbers[dashes.trailing_zeros()]
+      links.push(Link { arabic, english: numbers[ends.trailing_zeros()] })
+      dashes &= dashes - 1
+      ends &= ends - 1
+    }
+
+    done += whole.count_ones()
+  }
+
+  line.size
+}
+
+// Moves each of `starts` to just after the run of set bits that it starts, by carrying through
+// them.
+inline fn after_runs(runs: u64, starts: u64) -> u64 { (runs +% starts) & ~runs }
 
 fn parse_link(item: Str) -> Link? {
   (arabic, english) = item.cut('-')
