@@ -32,7 +32,7 @@ pub type Vocabulary { forms: Texts, keys: Texts, form_keys: Packed, first_forms:
 
 // Returns a vocabulary of these forms, and the number that each of them has in it.
 pub fn number_forms(forms: [Str]) -> (Vocabulary, List<u32>) {
-  key_texts = forms.map(form => words.key(unicode.trim(form)))
+  key_texts = forms.map(form => words.key(unicode.trim(form)).into_text_lossy())
   order = List.filled_by(forms.size, i => i).sorted_by(i => key_texts[i][..])
   var numbers = List.filled(forms.size, u32(0))
   var keys = List<Str>(), form_keys = List<Int>(), first_forms = List<Int>()
@@ -77,7 +77,7 @@ pub fn Vocabulary.forms_of(self, key: Size) -> Span {
 
 // Returns the number of a word's key, or none if no form has that key.
 pub fn Vocabulary.find_key(self, word: Str) -> Size? {
-  wanted = words.key(word)
+  wanted = words.key(word).into_text_lossy()
   key = packed.partition_point(0, @keys.count(), key => @keys.at(key) < wanted)
   if key < @keys.count() and @keys.at(key) == wanted { key } else { none }
 }

@@ -1,9 +1,7 @@
 // Says what a word is, and when two words count as the same.
 import unicode
+import ./characters
 import ./span { Span }
-
-const hamza_above = '\u{654}'
-const tatweel = '\u{640}'
 
 // A sentence cut at the start of each word. `indent` is the whitespace before the first, and each
 // form is a word with the whitespace after it.
@@ -47,10 +45,18 @@ fn cut(text: Str, take starts: List<Size>) -> Sentence {
 
 // Returns what a word is searched and counted by. It ignores the punctuation around the word, and
 // the ways in which one spelling gets typed. Only the empty word has an empty key.
-pub fn key(word: Str) -> Text {
+pub fn key(word: Str) -> List<u8> {
+  var bytes = List<u8>()
+  write_key(word, edit bytes)
+  bytes
+}
+
+// Appends key(word) to `out`.
+pub fn write_key(word: Str, edit out: List<u8>) {
+  start = out.size
   bare = core(word)
-  folded = fold(word[bare.start..bare.end])
-  if folded.is_empty() { word } else { folded }
+  characters.write_folded(word[bare.start..bare.end], edit out)
+  if out.size == start { out.extend(word) }
 }
 
 // Returns the part of a stretch of text that's shown as its wording, which leaves out the
@@ -62,8 +68,10 @@ pub fn wording(stretch: Str, first_word: Str, last_word: Str) -> Span {
   end = last_start + last.end
 
   // Trimming "United Nations (UN)," as usual would leave its bracket open.
-  if stretch[start..end].chars.any(char => encloses(char) and not is_apostrophe(char)) {
-    (kept, _) = unicode.split_suffix_where(stretch[end..], ends_clause)
+  if stretch[start..end].chars.any(
+    char => characters.role(char).encloses and not is_apostrophe(char)
+  ) {
+    (kept, _) = unicode.split_suffix_where(stretch[end..], characters.ends_clause)
     return Span { start: 0, end: end + kept.size }
   }
 
@@ -74,8 +82,8 @@ pub fn wording(stretch: Str, first_word: Str, last_word: Str) -> Span {
 // Returns the part of a word that's inside any quotes and brackets, and before a comma or the like.
 // If the word has nothing else, that's all of it.
 fn core(word: Str) -> Span {
-  (opening, rest) = unicode.split_prefix_where(word, char => encloses(char) or is_invisible(char))
-  (inner, _) = unicode.split_suffix_where(rest, char => encloses(char) or ends_clause(char))
+  (opening, rest) = unicode.split_prefix_where(word, char => characters.role(char).can_lead)
+  (inner, _) = unicode.split_suffix_where(rest, char => characters.role(char).can_trail)
   if inner.is_empty() { return Span { start: 0, end: word.size } }
   Span { start: opening.size, end: opening.size + inner.size }
 }
@@ -86,43 +94,3 @@ fn is_initials(word: Str) -> Bool {
 }
 
 fn is_apostrophe(char: Char) -> Bool { char is '\'' | '’' }
-
-fn encloses(char: Char) -> Bool {
-  char is '"' | '\''
-    or unicode.category(char) is :open_punctuation | :close_punctuation | :initial_punctuation
-      | :final_punctuation
-}
-
-fn ends_clause(char: Char) -> Bool {
-  char is '.' | ',' | ';' | ':' | '!' | '?' | '…' | '،' | '؛' | '؟' or is_invisible(char)
-}
-
-// Text that mixes directions is full of marks that can't be seen.
-fn is_invisible(char: Char) -> Bool { unicode.is_default_ignorable(char) }
-
-// ى and ي stay apart, since على is "on" and علي is "Ali". So do ة and ه.
-fn fold(word: Str) -> Text {
-  if word.is_ascii() { return word.lower_ascii() }
-
-  var folded = ""
-  for char in unicode.fold_full(unicode.nfkd(word)).chars {
-    if unicode.category(char) is :nonspacing_mark {
-      // Typists often leave the hamza off an alef, but ؤ and ئ are letters of their own.
-      is_letter = char == hamza_above and (folded.ends_with("و") or folded.ends_with("ي"))
-      if is_letter { folded.push_char(char) }
-    } else if unicode.digit_value(char) is some(digit) {
-      folded.add_int(digit)
-    } else if char != tatweel and not is_invisible(char) {
-      folded.push_char(plain_form(char))
-    }
-  }
-
-  folded
-}
-
-table plain_form(char: Char) -> Char {
-  'ٱ'        => 'ا'
-  '‘' or '’' => '\''
-  '\u{2010}' => '-'
-  else       => char
-}

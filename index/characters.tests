@@ -1,0 +1,16 @@
+fn quick_fold(word: Str) -> Text? {
+  var out: List<u8> = ['>']
+  write_folded(word, edit out)
+  out.split_off(1).into_text()
+}
+
+test "the table folds each of its characters as Unicode's do, whatever is beside it" {
+  set_time_limit(120s)
+  (before, after) = each(("و", "\u{64e}"), ("ي\u{651}", "Z"), ("ؤ", "ئ"))
+  for code in 0..=table_size {
+    word = "{before}{char_at(code)}{after}"
+    expect quick_fold(word) == fold(word)
+  }
+}
+
+test "any text folds the same with the table" (word: Text) { expect quick_fold(word) == fold(word) }
