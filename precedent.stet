@@ -13,7 +13,6 @@ import ./index/alignment
 import ./index/corpus { Corpus }
 import ./index/links
 import ./index/quote
-import ./index/reaches { Reaches }
 import ./index/span
 import ./index/tally { Occurrence, Tally }
 import ./index/words { Sentence }
@@ -84,14 +83,17 @@ pub data Example { pair: Size, source: Quote, target: Quote }
 pub fn parse_links(line: Str) -> List<Link> fails BadLink { links.parse(line) }
 
 // Collects sentence pairs, and then makes an Index of them.
-pub type Builder { arabic: SideWriter, english: SideWriter, pair_count: Size, max_positions: Size }
-
-type SideWriter { text: corpus.Writer = corpus.Writer(), links: reaches.Writer = reaches.Writer() }
+pub type Builder {
+  arabic: corpus.Writer,
+  english: corpus.Writer,
+  pair_count: Size,
+  max_positions: Size,
+}
 
 pub fn Builder.new() -> Builder {
   Builder {
-    arabic: SideWriter {},
-    english: SideWriter {},
+    arabic: corpus.Writer(),
+    english: corpus.Writer(),
     pair_count: 0,
     max_positions: corpus.max_positions,
   }
@@ -137,8 +139,8 @@ fn Builder.add_sentences(
     link.arabic < arabic.forms.size and link.english < english.forms.size
   }
 
-  spec has_room = (old @arabic).next_first_word() + arabic.forms.size <= old @max_positions
-    and (old @english).next_first_word() + english.forms.size <= old @max_positions
+  spec has_room = (old @arabic).size() + 1 + arabic.forms.size <= old @max_positions
+    and (old @english).size() + 1 + english.forms.size <= old @max_positions
 
   claim succeeds == (are_links_valid and has_room)
 
@@ -147,50 +149,35 @@ fn Builder.add_sentences(
     if link.english >= english.forms.size { fail Refusal.no_such_word(:english, link) }
   }
 
-  first_arabic = @arabic.next_first_word()
-  first_english = @english.next_first_word()
+  first_arabic = @arabic.size() + 1
+  first_english = @english.size() + 1
   if first_arabic + arabic.forms.size > @max_positions { fail Refusal.full(:arabic) }
   if first_english + english.forms.size > @max_positions { fail Refusal.full(:english) }
 
-  pair = links.reaches(word_links, arabic.forms.size, english.forms.size)
-  @arabic.push(arabic, pair.arabic, first_english)
-  @english.push(english, pair.english, first_arabic)
+  // Links are stored as positions in the whole of the other language, so that a search can follow
+  // them without finding the sentence first.
+  ends =
+    word_links.map(link => [u32(first_arabic + link.arabic), u32(first_english + link.english)])
+  in_arabic = Span { start: first_arabic - 1, end: first_arabic + arabic.forms.size }
+  in_english = Span { start: first_english - 1, end: first_english + english.forms.size }
+  @arabic.push(arabic, links.reaches_of(ends, 0, in_arabic.start, in_arabic.size()), in_english)
+  @english.push(english, links.reaches_of(ends, 1, in_english.start, in_english.size()), in_arabic)
   @pair_count += 1
   @pair_count - 1
-}
-
-// The next sentence's boundary comes before its first word.
-fn SideWriter.next_first_word(self) -> Size { @text.size() + 1 }
-
-// Links are stored as positions in the whole of the other language, so that a search can follow
-// them without finding the sentence first.
-fn SideWriter.push(edit self, sentence: Sentence, word_reaches: [Span?], other_first_word: Size) {
-  @text.push(sentence)
-  @links.push(none)  // This is for the boundary.
-  for reach in word_reaches {
-    @links.push(reach.map(linked => linked.moved(other_first_word)))
-  }
 }
 
 // Sorts the suffixes of both languages, on a core each.
 pub fn Builder.finish(take self) -> Index {
   var arabic = take @arabic, english = take @english
   sides = parallel.both_complete(
-    () => replace(edit arabic, SideWriter {}).finish(),
-    () => replace(edit english, SideWriter {}).finish(),
+    () => replace(edit arabic, corpus.Writer()).finish(),
+    () => replace(edit english, corpus.Writer()).finish(),
   )
   Index { arabic: take sides.0, english: take sides.1 }
 }
 
-fn SideWriter.finish(take self) -> Side {
-  Side { text: (take @text).finish(), links: (take @links).finish() }
-}
-
 // It never changes once it's built.
-pub type Index { arabic: Side, english: Side }
-
-// One language's sentences, and the links from their words to the other's.
-type Side { text: Corpus, links: Reaches }
+pub type Index { arabic: Corpus, english: Corpus }
 
 // Finds every occurrence of a phrase in this language, and counts what each was translated as. Each
 // translation, and the unclear ones together, get their first max_examples occurrences as examples.
@@ -203,24 +190,24 @@ pub fn Index.search(self, language: Language, phrase: Str, max_examples: Size = 
   }
 }
 
-fn search_sides(source: Side, target: Side, phrase: Str, max_examples: Size) -> Report {
+fn search_sides(source: Corpus, target: Corpus, phrase: Str, max_examples: Size) -> Report {
   claim result.counted() == result.occurrences
 
   phrase_words = unicode.words(phrase)
-  starts = source.text.find(phrase_words)
+  starts = source.find(phrase_words)
   var counts = Tally(max_examples)
   for i, start in starts {
     invariant counts.translated() + counts.unclear.count == i
 
     prefetch_hits(source, target, starts[i..])
     found = Span { start, end: start + phrase_words.size }
-    stretch = alignment.translation(source.links, target.links, found)
-    counts.count(target.text, Occurrence { phrase: found, stretch })
+    stretch = alignment.translation(source.links(), target.links(), found)
+    counts.count(target, Occurrence { phrase: found, stretch })
   }
 
   translations = counts.groups.map((_, group) => {
     spellings = group.commonest_spellings()
-    examples = quote_all(source.text, target.text, group.examples)
+    examples = quote_all(source, target, group.examples)
     Translation { text: spellings[0].text, count: group.count, spellings, examples }
   })
 
@@ -229,24 +216,17 @@ fn search_sides(source: Side, target: Side, phrase: Str, max_examples: Size) -> 
     translations: translations.sorted_by(translation => -translation.count),
     unclear: Unclear {
       count: counts.unclear.count,
-      examples: quote_all(source.text, target.text, counts.unclear.examples),
+      examples: quote_all(source, target, counts.unclear.examples),
     },
   }
 }
 
-// Following a hit takes three reads from memory, each of which says where the next one is. So each
+// Following a hit takes two reads from memory, the first of which says where the second is. So each
 // is started for a hit that's some way ahead, and has arrived by the time that it's needed.
-inline fn prefetch_hits(source: Side, target: Side, upcoming: [u32]) {
-  if upcoming.get(12) is some(start) { source.links.prefetch_block(start) }
-  if upcoming.get(8) is some(start) {
-    source.links.prefetch_exceptions(start)
-    near = source.links.estimate(start)
-    target.links.prefetch_block(near)
-    target.text.prefetch_form(near)
-  }
-
-  if upcoming.get(4) is some(start) {
-    target.links.prefetch_exceptions(source.links.estimate(start))
+inline fn prefetch_hits(source: Corpus, target: Corpus, upcoming: [u32]) {
+  if upcoming.get(16) is some(start) { source.links().prefetch(start) }
+  if upcoming.get(8) is some(start) and source.links().at(start) is some(reach) {
+    target.links().prefetch(reach.start)
   }
 }
 
@@ -262,9 +242,7 @@ fn quote_all(source: Corpus, target: Corpus, occurrences: [Occurrence]) -> List<
   })
 }
 
-pub fn Index.pair_count(self) -> Size { @arabic.text.sentence_count() }
+pub fn Index.pair_count(self) -> Size { @arabic.sentence_count() }
 
 // The size of the index's data, which includes all of the sentences.
 pub fn Index.size_in_bytes(self) -> Size { @arabic.size_in_bytes() + @english.size_in_bytes() }
-
-fn Side.size_in_bytes(self) -> Size { @text.size_in_bytes() + @links.size_in_bytes() }

@@ -58,7 +58,7 @@ inline fn links_only_into(back: Reaches, stretch: Span, phrase: Span) -> Bool {
 // Whether all the links from these words lead into start..end.
 spec fn stays_inside(links: Reaches, words: Span, start: Int, end: Int) -> Bool {
   every word in words.start..words.end {
-    if word < links.size {
+    if word < links.cells.size {
       if links.at(word) returns some(reach) { start <= reach.start and reach.end <= end }
     }
   }
@@ -73,7 +73,7 @@ spec fn is_stretch_of(links: Reaches, phrase: Span, stretch: Span) -> Bool {
 
 spec fn is_unlinked(links: Reaches, start: Int, end: Int) -> Bool {
   every word in start..end {
-    if 0 <= word < links.size {
+    if 0 <= word < links.cells.size {
       if links.at(word) returns reach { reach is none }
     }
   }

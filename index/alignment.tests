@@ -2,9 +2,9 @@ import ./links { Link }
 import ./reaches
 
 fn translate(all: [Link], start: Size, end: Size) -> (Size, Size)? {
-  pair = links.reaches(all, 4, 4)
+  coded = [0, 1].map(side => reaches.code(links.reaches_of(all.map(links.ends), side, 0, 4)))
   phrase = Span { start, end }
-  stretch = try translation(reaches.pack(pair.arabic), reaches.pack(pair.english), phrase)
+  stretch = try translation(coded[0].reaches(), coded[1].reaches(), phrase)
   (stretch.start, stretch.end)
 }
 

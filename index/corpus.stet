@@ -4,9 +4,11 @@
 // sentence starts with, and its key is the empty one. No word has that key, so no phrase matches
 // across it. Positions count boundaries as well as words.
 import unicode
+import ./cells { Cells }
 import ./interner { Interner }
 import ./packed { Packed }
 import ./quote { Quote }
+import ./reaches { Reach, Reaches }
 import ./span { Span }
 import ./suffixes
 import ./vocabulary { Vocabulary }
@@ -17,7 +19,8 @@ pub const max_positions = suffixes.max_size - 1
 
 pub type Corpus {
   vocabulary: Vocabulary,
-  forms: Packed,
+  cells: Cells,
+  link_table: reaches.Table,
   // Every position, sorted by the keys from there on.
   sorted_positions: Packed,
   // The positions that have key k are from key_ranks[k] up to key_ranks[k + 1] in that order.
@@ -26,24 +29,35 @@ pub type Corpus {
 }
 
 // Until it's finished, forms are numbered in the order that they were first seen.
-pub type Writer { seen: Interner = Interner(), forms: List<u32> = [], boundaries: List<u32> = [] }
+pub type Writer {
+  seen: Interner = Interner(),
+  forms: List<u32> = [],
+  cells: Cells = Cells(),
+  link_table: reaches.Table = reaches.Table(),
+  boundaries: List<u32> = [],
+}
 
 pub fn Writer.new() -> Writer { Writer {} }
 
 // The number of positions so far, which is where the next sentence's boundary will be.
 pub fn Writer.size(self) -> Size { @forms.size }
 
-pub fn Writer.push(edit self, sentence: Sentence) {
+// `linked` has the reaches of the boundary and the words, which lead into `other`.
+pub fn Writer.push(edit self, sentence: Sentence, linked: [Reach], other: Span) {
+  var codes = List.filled(linked.size, u32(0))
+  @link_table.add_sentence(Span { start: @size(), end: @size() + linked.size }, other)
+  @link_table.add_exceptions(@link_table.encode(@size(), linked, edit codes))
+  @cells.extend(codes)
   @boundaries.push(u32(@forms.size))
   @seen.number_all([sentence.indent], edit @forms)
   @seen.number_all(sentence.forms, edit @forms)
 }
 
 pub fn Writer.finish(take self) -> Corpus {
-  @push(words.split(""))
+  @push(words.split(""), [Reach {}], Span { start: 0, end: 0 })
   (numbered, final_numbers) = vocabulary.number_forms(@seen.texts())
   size = @forms.size
-  forms = Packed.of(size, numbered.form_count() - 1, at => final_numbers[@forms[at]])
+  for at, form in @forms { @cells.set_form(at, final_numbers[form]) }
 
   // The list is reused, since it's the largest thing here.
   var keys = take @forms
@@ -53,7 +67,8 @@ pub fn Writer.finish(take self) -> Corpus {
   sorted_positions = suffixes.sort(keys, numbered.key_count())
   Corpus {
     vocabulary: numbered,
-    forms,
+    cells: take @cells,
+    link_table: take @link_table,
     sorted_positions: pack(sorted_positions, size),
     key_ranks: pack(key_ranks, size),
     boundaries: pack(@boundaries, size),
@@ -86,12 +101,12 @@ fn Corpus.find_ranks(self, phrase: [Str]) -> Span? {
 }
 
 fn Corpus.form_after(self, rank: Size, offset: Size) -> Size {
-  @forms.at(@sorted_positions.at(rank) + offset)
+  @cells.form_at(@sorted_positions.at(rank) + offset)
 }
 
-pub inline fn Corpus.form_at(self, position: Size) -> u32 { u32(@forms.at(position)) }
+pub inline fn Corpus.form_at(self, position: Size) -> u32 { @cells.form_at(position) }
 
-pub inline fn Corpus.prefetch_form(self, position: Size) { @forms.prefetch(position) }
+pub inline fn Corpus.links(self) -> Reaches { Reaches { cells: @cells.items, table: @link_table } }
 
 pub fn Corpus.key_of(self, form: u32) -> u32 { u32(@vocabulary.key_of(form)) }
 
@@ -103,13 +118,13 @@ pub fn Corpus.text(self, positions: Span) -> Text {
 }
 
 fn Corpus.write(self, positions: Span, edit out: Text) {
-  for at in positions.start..positions.end { out.add(@vocabulary.text(@forms.at(at))) }
+  for at in positions.start..positions.end { out.add(@vocabulary.text(@cells.form_at(at))) }
 }
 
 // A word's text is two dependent reads away. In separate passes, all the words wait together.
 fn Corpus.prefetch_text(self, positions: Span) {
-  for at in positions.start..positions.end { @vocabulary.prefetch_bounds(@forms.at(at)) }
-  for at in positions.start..positions.end { @vocabulary.prefetch_text(@forms.at(at)) }
+  for at in positions.start..positions.end { @vocabulary.prefetch_bounds(@cells.form_at(at)) }
+  for at in positions.start..positions.end { @vocabulary.prefetch_text(@cells.form_at(at)) }
 }
 
 // Returns the words at these positions, without the sentence's punctuation around them.
@@ -137,7 +152,9 @@ fn Corpus.find_wording(self, positions: Span, text: Str) -> Span {
   words.wording(unicode.trim(text), @word(positions.start), @word(positions.end - 1))
 }
 
-fn Corpus.word(self, position: Size) -> Str { unicode.trim(@vocabulary.text(@forms.at(position))) }
+fn Corpus.word(self, position: Size) -> Str {
+  unicode.trim(@vocabulary.text(@cells.form_at(position)))
+}
 
 pub fn Corpus.sentence_count(self) -> Size { @boundaries.size - 1 }
 
@@ -152,7 +169,8 @@ pub fn Corpus.sentence_at(self, position: Size) -> Size {
 
 pub fn Corpus.size_in_bytes(self) -> Size {
   @vocabulary.size_in_bytes()
-    + @forms.size_in_bytes()
+    + @cells.size_in_bytes()
+    + @link_table.size_in_bytes()
     + @sorted_positions.size_in_bytes()
     + @key_ranks.size_in_bytes()
     + @boundaries.size_in_bytes()

@@ -1,6 +1,10 @@
 fn corpus_of(sentences: [Text]) -> Corpus {
   var writer = Writer {}
-  for sentence in sentences { writer.push(words.split(sentence)) }
+  for sentence in sentences {
+    split = words.split(sentence)
+    writer.push(split, List.filled(split.forms.size + 1, Reach {}), Span { start: 0, end: 0 })
+  }
+
   writer.finish()
 }
 

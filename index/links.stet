@@ -1,6 +1,6 @@
 // Links as a word aligner gives them.
 import masks
-import ./span { Span }
+import ./reaches { Reach }
 
 // Says that two words of a sentence pair correspond. Each sentence's first word is number 0.
 pub data Link { arabic: Size, english: Size }
@@ -78,31 +78,29 @@ fn parse_link(item: Str) -> Link? {
 
 fn parse_number(digits: Str) -> Size? { Size.of(try digits.parse_digits(10)) }
 
-// For each word of a pair, the span from its first link through its last, or none if it has none.
-pub data PairReaches { arabic: List<Span?>, english: List<Span?> }
+// A link as the positions of its two words in the whole of their languages, Arabic first.
+pub type Ends = [u32; 2]
 
-pub fn reaches(links: [Link], arabic_size: Size, english_size: Size) -> PairReaches {
-  require links.all(link => link.arabic < arabic_size and link.english < english_size)
+// Which of a link's ends is in the language at hand.
+pub type Side = Int where 0 <= it <= 1
 
-  // No link is lost, in either direction.
-  claim result.arabic.size == arabic_size and result.english.size == english_size
-  claim every link in links {
-    holds(result.arabic[link.arabic], link.english)
-      and holds(result.english[link.english], link.arabic)
-  }
+// Returns the reaches of `count` words on one side of these links, from position `first` on.
+pub fn reaches_of(links: [Ends], side: Side, first: Size, count: Size) -> List<Reach> {
+  // No link is lost.
+  claim result.size == count
+  claim every link in links { holds(result, link[side] - first, link[1 - side]) }
 
-  var arabic = List<Span?>.filled(arabic_size, none)
-  var english = List<Span?>.filled(english_size, none)
+  var found = List.filled(count, Reach {})
   for link in links {
-    arabic[link.arabic] = only(link.english).joined(arabic[link.arabic])
-    english[link.english] = only(link.arabic).joined(english[link.english])
+    linked = link[1 - side]
+    edit reach = found[Int(link[side]) - first]
+    reach.start = min(reach.start, linked)
+    reach.end = max(reach.end, linked + 1)
   }
 
-  PairReaches { arabic, english }
+  found
 }
 
-fn only(word: Size) -> Span { Span { start: word, end: word + 1 } }
-
-spec fn holds(reach: Span?, word: Int) -> Bool {
-  reach is some(span) and span.start <= word < span.end
+spec fn holds(found: [Reach], word: Int, linked: Int) -> Bool {
+  found.get(word) is some(reach) and reach.start <= linked < reach.end
 }

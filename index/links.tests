@@ -11,10 +11,15 @@ test "what isn't a link is named" {
   expect parse("0-0 {item} 1-1") fails BadLink(bad) and bad.item == item
 }
 
+pub fn ends(link: Link) -> Ends { [u32(link.arabic), u32(link.english)] }
+
 test "links may come in any order, and more than once" {
-  found = reaches(parse("0-3 2-0 0-1 0-3 2-1"), 3, 4)
-  expect found.arabic == [Span { start: 1, end: 4 }, none, Span { start: 0, end: 2 }]
-  expect found.english == [only(2), Span { start: 0, end: 3 }, none, only(0)]
+  all = parse("0-3 2-0 0-1 0-3 2-1").map(ends)
+  first = Reach { start: 0, end: 1 }
+  expect reaches_of(all, 0, 0, 3)
+    == [Reach { start: 1, end: 4 }, Reach {}, Reach { start: 0, end: 2 }]
+  expect reaches_of(all, 1, 0, 4)
+    == [Reach { start: 2, end: 3 }, Reach { start: 0, end: 3 }, Reach {}, first]
 }
 
 // Returns the links up to the first item that isn't one, and that item.

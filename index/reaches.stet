@@ -1,129 +1,121 @@
 // The links from the words of one language to those of the other, packed so that any word's can be
-// read in constant time.
+// read without its neighbors'.
 //
 // A word's *reach* is the span from the first word that it links to through the last. That's all
 // that a search needs, since a span holds all of a word's links exactly when it covers its reach.
 //
-// Translations mostly keep the order of their words, so a reach is coded as a short *step* from the
-// start of the reach before it, and a width:
+// Translations mostly keep the order of their words. So each block of 32 words has an *anchor*,
+// which is about where its first word's translation should be, and the rest are expected to follow
+// word for word. A reach is coded in its word's cell, as a short *step* from there and a width:
 //
-//   width    step      meaning
-//   1 to 3   -8 to 7   a reach of that width
-//   0        0         a word with no links
-//   0        1         an exception, which is in a list of its own. The next step starts from it
-//
-// A block has the codes of 32 words, with a u32 for each bit of the code. So the steps up to a word
-// are added by counting bits, and so are the exceptions, without decoding the words before it.
-import leb128
-import ./packed { Packed }
+//   width    step + 32   meaning
+//   1 to 7   0 to 63     a reach of that width
+//   0        0           a word with no links
+//   0        1           an exception, which moved or spread too far and is in a list of its own
+import ./cells
 import ./span { Span }
 
 const block_size = 32
-const max_step = 7
-const max_width = 3
-const exception_step = 1
+const step_bits = 6
+const step_count = 1 << step_bits
+const max_width = 7
+const unlinked_code = 0
+const exception_code = 1
 
-type Block {
-  // Where the block's first reach starts.
-  base: u32 = 0,
-  exceptions_before: u32,
-  // The steps are in two's complement. Both arrays have the lowest bit first.
-  step_bits: [u32; 4] = [0; 4],
-  width_bits: [u32; 2] = [0; 2],
+// Exceptions are looked for among those of this many words.
+const page_size = 256
+
+// This is a Span in less room. A word with no links has the default.
+pub data Reach { start: u32 = u32.max_value(), end: u32 = 0 }
+
+pub data Exception { position: u32, reach: Reach }
+
+// What it takes to read the codes. The exceptions are in the order of their positions, and
+// `page_starts` has the number of them before each page, up to the last page that has one.
+pub type Table {
+  anchors: List<u32> = [],
+  exceptions: List<Exception> = [],
+  page_starts: List<u32> = [],
 }
 
-// Each exception is two numbers: the zigzag code of its start less its block's base, and its width.
-pub type Reaches { blocks: List<Block>, exceptions: Packed, pub readonly size: Size }
+pub fn Table.new() -> Table { Table {} }
 
-pub type Writer {
-  blocks: List<Block> = [],
-  exceptions: List<Int> = [],
-  size: Size = 0,
-  // Where the latest reach in this block starts.
-  previous: Size? = none,
-}
+// Anchors the blocks that start in the next sentence, which is paired with `other`.
+pub inline fn Table.add_sentence(edit self, sentence: Span, other: Span) {
+  for block in @anchors.size..sentence.end.ceil_div(block_size) {
+    // Sentences differ in length, so it's the end of this one that tells where the next ones are.
+    start = block * block_size
+    guide = min(start + block_size, sentence.end)
+    across = if guide == sentence.end {
+      other.end
+    } else {
+      other.start + (guide - sentence.start) * other.size() / sentence.size()
+    }
 
-pub fn Writer.new() -> Writer { Writer {} }
-
-// Adds the next word, whose reach is none if it has no links.
-pub fn Writer.push(edit self, reach: Span?) {
-  slot = @size % block_size
-  @size += 1
-  if slot == 0 {
-    @blocks.push(Block { exceptions_before: u32(@exceptions.size / 2) })
-    @previous = none
-  }
-
-  linked = reach else return
-  edit block = @blocks[@blocks.size - 1]
-  if @previous is none { block.base = u32(linked.start) }
-  step = linked.start - (@previous else linked.start)
-  @previous = linked.start
-  if -max_step - 1 <= step <= max_step and 1 <= linked.size() <= max_width {
-    block.set_code(slot, step, linked.size())
-  } else {
-    block.set_code(slot, exception_step, 0)
-    @exceptions.extend([Int(leb128.zigzag(linked.start - block.base)), linked.size()])
+    @anchors.push(u32(max(across - (guide - start), 0)))
   }
 }
 
-fn Block.set_code(edit self, slot: Int, step: Int, width: Int) {
-  require 0 <= slot < block_size
+// Adds the codes of these reaches to the cells in `out`, the first of which is at position `first`.
+// Returns those that have to be given to add_exceptions.
+pub simd fn Table.encode(self, first: Size, reaches: [Reach], edit out: [u32]) -> List<Exception> {
+  require out.size == reaches.size
 
-  for bit, edit plane in @step_bits { plane |= u32((step >> bit) & 1) << slot }
-  for bit, edit plane in @width_bits { plane |= u32((width >> bit) & 1) << slot }
+  var exceptions = List<Exception>()
+  for i, reach in reaches {
+    width = Int(reach.end) - Int(reach.start)
+    step = Int(reach.start) - lowest_start(@anchors, first + i)
+    is_short = (0 <= step) & (step < step_count) & (1 <= width) & (width <= max_width)
+    is_linked = reach.end != 0
+    out[i] |= u32.wrap((width * step_count + step) * Int(is_short))
+    if is_linked != is_short {
+      out[i] |= exception_code
+      exceptions.push(Exception { position: u32(first + i), reach })
+    }
+  }
+
+  exceptions
 }
 
-pub fn Writer.finish(take self) -> Reaches {
-  @blocks.shrink_to_fit()
-  Reaches { exceptions: Packed.of_list(@exceptions), size: @size, blocks: take @blocks }
+// Returns where the longest step back from a word's expected place leads.
+inline fn lowest_start(anchors: [u32], position: Size) -> Int {
+  Int(anchors[position / block_size]) + position % block_size - step_count / 2
 }
+
+pub fn Table.add_exceptions(edit self, exceptions: [Exception]) {
+  for exception in exceptions {
+    @page_starts.grow_to(Int(exception.position) / page_size + 1, u32(@exceptions.size))
+    @exceptions.push(exception)
+  }
+}
+
+fn Table.exception_at(self, position: Size) -> Span {
+  page = position / page_size
+  end = Int(@page_starts.get(page + 1) else u32(@exceptions.size))
+  nearby = @exceptions[@page_starts[page]..end]
+  reach = nearby[nearby.partition_point(exception => exception.position < position)].reach
+  Span { start: reach.start, end: reach.end }
+}
+
+pub fn Table.size_in_bytes(self) -> Size {
+  4 * @anchors.size + 12 * @exceptions.size + 4 * @page_starts.size
+}
+
+pub data Reaches { cells: [u32], table: read Table }
 
 // Returns the reach of the word at this position, or none if it has no links.
 pub inline fn Reaches.at(self, position: Size) -> Span? {
-  require position < @size
+  require position < @cells.size
 
-  block = @blocks[position / block_size]
-  slot = position % block_size
-  has_width = block.width_bits[0] | block.width_bits[1]
-  if ((has_width | block.step_bits[0]) >> slot) & 1 == 0 { return none }
-
-  var start = Int(block.base)
-  var width = Int((block.width_bits[0] >> slot) & 1) + 2 * Int((block.width_bits[1] >> slot) & 1)
-  var steps_to_add = u32.max_value() >> (block_size - 1 - slot)
-  exceptions = block.step_bits[0] & ~has_width & steps_to_add
-  if exceptions != 0 {
-    latest = 2 * (Int(block.exceptions_before) + exceptions.count_ones() - 1)
-    start += leb128.from_zigzag(u64(@exceptions.at(latest)))
-    if width == 0 { width = @exceptions.at(latest + 1) }
-    steps_to_add &= ~(u32.max_value() >> exceptions.leading_zeros())
-  }
-
-  start += block.sum_steps(steps_to_add)
-  Span { start, end: start + width }
+  code = Int(cells.code_of(@cells[position]))
+  if code == unlinked_code { return none }
+  if code == exception_code { return @table.exception_at(position) }
+  start = lowest_start(@table.anchors, position) + code % step_count
+  Span { start, end: start + code / step_count }
 }
 
-inline fn Block.sum_steps(self, slots: u32) -> Int {
-  (@step_bits[0] & slots).count_ones()
-    + 2 * (@step_bits[1] & slots).count_ones()
-    + 4 * (@step_bits[2] & slots).count_ones()
-    - 8 * (@step_bits[3] & slots).count_ones()
+// Starts loading what `at` will read. Any position will do.
+pub inline fn Reaches.prefetch(self, position: Size) {
+  @cells.prefetch(position)
+  @table.anchors.prefetch(position / block_size)
 }
-
-// Starts loading what `at` will read first. Any position will do.
-pub inline fn Reaches.prefetch_block(self, position: Size) {
-  @blocks.prefetch(position / block_size)
-}
-
-// Starts loading what `at` may read next, which is only known once the block has arrived.
-pub inline fn Reaches.prefetch_exceptions(self, position: Size) {
-  block = @blocks.get(position / block_size) else return
-  @exceptions.prefetch(2 * Int(block.exceptions_before))
-}
-
-// Returns about where a word's links lead, from its block alone.
-pub inline fn Reaches.estimate(self, position: Size) -> Size {
-  Int(@blocks[position / block_size].base) + position % block_size
-}
-
-pub fn Reaches.size_in_bytes(self) -> Size { 32 * @blocks.size + @exceptions.size_in_bytes() }

@@ -1,0 +1,32 @@
+// A u32 for each position, with its form's number above the code of its links. A search needs both
+// at every word of a translation, and this way waits for memory once.
+
+pub const code_bits = 9
+const form_bits = 32 - code_bits
+
+// `high_forms` has the bits of each form that don't fit in its cell. It stays empty until there are
+// more than eight million forms, and then reaches as far as the last position that needs it.
+pub type Cells { pub readonly items: List<u32> = [], high_forms: List<u16> = [] }
+
+pub fn Cells.new() -> Cells { Cells {} }
+
+pub inline fn code_of(cell: u32) -> u32 { cell & ((1 << code_bits) - 1) }
+
+// Whether a cell has room for all of this form's number.
+pub inline fn fits(form: u32) -> Bool { form < 1 << form_bits }
+
+pub fn Cells.extend(edit self, more: [u32]) { @items.extend(more) }
+
+pub inline fn Cells.set_form(edit self, position: Size, form: u32) {
+  @items[position] = (form <<% code_bits) | code_of(@items[position])
+  if not fits(form) { @high_forms.grow_to(position + 1, 0) }
+  if edit @high_forms.get(position) is some(high) { high = u16(form >> form_bits) }
+}
+
+pub inline fn Cells.form_at(self, position: Int) -> u32 {
+  low = @items[position] >> code_bits
+  if position >= @high_forms.size { return low }
+  low | (u32(@high_forms[position]) << form_bits)
+}
+
+pub fn Cells.size_in_bytes(self) -> Size { 4 * @items.size + 2 * @high_forms.size }
