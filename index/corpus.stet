@@ -55,16 +55,15 @@ pub fn Writer.push(edit self, sentence: Sentence, linked: [Reach], other: Span) 
 
 pub fn Writer.finish(take self) -> Corpus {
   @push(words.split(""), [Reach {}], Span { start: 0, end: 0 })
-  (numbered, final_numbers) = vocabulary.number_forms(@seen.texts())
   size = @forms.size
-  for at, form in @forms { @cells.set_form(at, final_numbers[form]) }
+  numbered = Vocabulary((take @seen).finish(), @forms.first_items(1 << 16))
+  for at, form in @forms { @cells.set_form(at, form) }
 
   // The list is reused, since it's the largest thing here.
   var keys = take @forms
-  key_numbers = final_numbers.map(form => u32(numbered.key_of(form)))
-  for edit item in keys { item = key_numbers[item] }
-  key_ranks = suffixes.bucket_bounds(keys, numbered.key_count())
-  sorted_positions = suffixes.sort(keys, numbered.key_count())
+  for edit item in keys { item = numbered.keys[item] }
+  key_ranks = suffixes.bucket_bounds(keys, numbered.key_count)
+  sorted_positions = suffixes.sort(keys, numbered.key_count)
   Corpus {
     vocabulary: numbered,
     cells: take @cells,
@@ -92,23 +91,23 @@ fn Corpus.find_ranks(self, phrase: [Str]) -> Span? {
   first_key = try @vocabulary.find_key(try phrase.first())
   var low = @key_ranks.at(first_key), high = @key_ranks.at(first_key + 1)
   for offset in 1..phrase.size {
-    wanted = @vocabulary.forms_of(try @vocabulary.find_key(phrase[offset]))
-    low = packed.partition_point(low, high, rank => @form_after(rank, offset) < wanted.start)
-    high = packed.partition_point(low, high, rank => @form_after(rank, offset) < wanted.end)
+    wanted = try @vocabulary.find_key(phrase[offset])
+    low = packed.partition_point(low, high, rank => @key_after(rank, offset) < wanted)
+    high = packed.partition_point(low, high, rank => @key_after(rank, offset) <= wanted)
   }
 
   Span { start: low, end: high }
 }
 
-fn Corpus.form_after(self, rank: Size, offset: Size) -> Size {
-  @cells.form_at(@sorted_positions.at(rank) + offset)
+fn Corpus.key_after(self, rank: Size, offset: Size) -> Size {
+  @key_of(@cells.form_at(@sorted_positions.at(rank) + offset))
 }
 
 pub inline fn Corpus.form_at(self, position: Size) -> u32 { @cells.form_at(position) }
 
 pub inline fn Corpus.links(self) -> Reaches { Reaches { cells: @cells.items, table: @link_table } }
 
-pub fn Corpus.key_of(self, form: u32) -> u32 { u32(@vocabulary.key_of(form)) }
+pub fn Corpus.key_of(self, form: u32) -> u32 { @vocabulary.keys[form] }
 
 // Returns what was written at these positions, with the whitespace after the last word.
 pub fn Corpus.text(self, positions: Span) -> Text {
@@ -118,13 +117,15 @@ pub fn Corpus.text(self, positions: Span) -> Text {
 }
 
 fn Corpus.write(self, positions: Span, edit out: Text) {
-  for at in positions.start..positions.end { out.add(@vocabulary.text(@cells.form_at(at))) }
+  for at in positions.start..positions.end { out.add(@vocabulary.forms.at(@cells.form_at(at))) }
 }
 
 // A word's text is two dependent reads away. In separate passes, all the words wait together.
 fn Corpus.prefetch_text(self, positions: Span) {
-  for at in positions.start..positions.end { @vocabulary.prefetch_bounds(@cells.form_at(at)) }
-  for at in positions.start..positions.end { @vocabulary.prefetch_text(@cells.form_at(at)) }
+  for at in positions.start..positions.end { @vocabulary.forms.prefetch_bounds(@cells.form_at(at)) }
+  for at in positions.start..positions.end {
+    @vocabulary.forms.joined.bytes.prefetch(@vocabulary.forms.bytes_of(@cells.form_at(at)).start)
+  }
 }
 
 // Returns the words at these positions, without the sentence's punctuation around them.
@@ -153,7 +154,7 @@ fn Corpus.find_wording(self, positions: Span, text: Str) -> Span {
 }
 
 fn Corpus.word(self, position: Size) -> Str {
-  unicode.trim(@vocabulary.text(@cells.form_at(position)))
+  unicode.trim(@vocabulary.forms.at(@cells.form_at(position)))
 }
 
 pub fn Corpus.sentence_count(self) -> Size { @boundaries.size - 1 }

@@ -4,6 +4,7 @@
 // sentence's words together, so that their waits overlap. Its hash has no secret key, since the
 // texts are the caller's own archive.
 import xxh
+import ./texts { Texts }
 
 // UTF-8 never has this byte.
 const terminator: u8 = 0xff
@@ -21,16 +22,16 @@ pub fn Interner.new() -> Interner {
 }
 
 // Appends each text's number to `out`.
-pub fn Interner.number_all(edit self, texts: [Str], edit out: List<u32>) {
+pub fn Interner.number_all(edit self, batch: [Str], edit out: List<u32>) {
   @hashes.clear()
-  for text in texts {
+  for text in batch {
     hash = u32.wrap(xxh.xxh64(text))
     @hashes.push(hash)
     @slots.prefetch(@home(hash))
   }
 
   for hash in @hashes { @bytes.prefetch(@slots[@home(hash)].start) }
-  for i, text in texts { out.push(@number(text, @hashes[i])) }
+  for i, text in batch { out.push(@number(text, @hashes[i])) }
 }
 
 inline fn Interner.home(self, hash: u32) -> Size { Int(hash) & (@slots.size - 1) }
@@ -68,12 +69,13 @@ fn Interner.grow(edit self) {
 }
 
 // Returns the texts in the order of their numbers.
-pub fn Interner.texts(self) -> List<Str> {
-  var texts = List<Str>(), rest = @bytes[..]
+pub fn Interner.finish(take self) -> Texts {
+  var joined = List<u8>(), bounds: List<Int> = [0], rest = @bytes[..]
   while rest.find(terminator) is some(end) {
-    texts.push(rest[..end].utf8() else panic("only text is stored"))
+    joined.extend(rest[..end])
+    bounds.push(joined.size)
     rest = rest[end + 1..]
   }
 
-  texts
+  Texts(joined, bounds)
 }

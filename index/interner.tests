@@ -1,6 +1,6 @@
-test "it numbers texts as a Map would" (texts: List<Text>) {
+test "it numbers texts as a Map would" (drawn: List<Text>) {
   // The numbers make the table grow, and the repeat looks everything up again afterward.
-  once = texts + List.filled_by(100, n => "{n}")
+  once = drawn + List.filled_by(100, n => "{n}")
   all = once + once
   var interner = Interner.new(), numbers = List<u32>(), model = Map<Text, u32>()
   for sentence in all.chunks(7) {
@@ -8,7 +8,7 @@ test "it numbers texts as a Map would" (texts: List<Text>) {
   }
 
   expect numbers == all.map(text => model.get_or_insert(text, u32(model.size)))
-  expect interner.texts() == model.keys().map(text => text[..])
+  expect texts.list_of(interner.finish()) == model.keys()
 }
 
 test "texts with the same hash stay apart, even if one starts the other" {

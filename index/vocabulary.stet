@@ -1,90 +1,158 @@
-// Numbers the forms of one language. A *form* is a word exactly as it was written, with the
+// The forms of one language, and their keys. A *form* is a word exactly as it was written, with the
 // whitespace after it, so a sentence is just its forms joined together.
 //
-// Keys are numbered in sorted order, and forms in the order of their keys. So the forms that share
-// a key have consecutive numbers, and a search can compare a form with a key without a lookup.
+// The keys' texts aren't kept, since any of a key's forms gives it again. They're divided into
+// *shards* by their hashes, so that each shard can be built on its own core and in its cache.
+import parallel
 import unicode
-import ./packed { Packed }
-import ./span { Span }
+import xxh
+import ./texts { Texts }
 import ./words
 
-// Many short texts, end to end. Text n is from bounds[n] to bounds[n + 1].
-type Texts { joined: Text, bounds: Packed }
+const usual_shard_size = 1 << 14
+const max_shards = 256
+const vacant = u32.max_value()
 
-fn Texts.of(texts: [Str]) -> Texts {
-  var joined = "", bounds: List<Int> = [0]
-  for text in texts {
-    joined.add(text)
-    bounds.push(joined.size)
-  }
+// `form` is the first that has the key. A shard is a hash table of these, with some to spare.
+type Slot { hash: u32 = 0, form: u32 = vacant }
 
-  Texts { joined, bounds: Packed.of_list(bounds) }
+// `keys` has the number of each form's key.
+pub type Vocabulary {
+  pub readonly forms: Texts,
+  pub readonly keys: List<u32>,
+  pub readonly key_count: Size,
+  shards: List<List<Slot>>,
 }
 
-fn Texts.count(self) -> Size { @bounds.size - 1 }
+// Form 0 gets key 0. The others' keys are numbered by how often they're in `sample`, which is a
+// list of forms, so that common keys have small numbers.
+pub fn Vocabulary.new(
+  take forms: Texts,
+  sample: [u32],
+  shard_size: Size = usual_shard_size,
+) -> Vocabulary {
+  count = forms.count()
+  shard_count = min(count / shard_size + 1, max_shards)
+  dealt = parallel.filled_by(shard_count, n => {
+    deal(forms, n * count / shard_count, (n + 1) * count / shard_count, shard_count)
+  })
 
-fn Texts.at(self, number: Size) -> Str { @joined[@bounds.at(number)..@bounds.at(number + 1)] }
+  var shards = List<List<Slot>>(), firsts = List.filled_by(count, form => u32(form))
+  for (slots, repeats) in take parallel.filled_by(shard_count, shard => build_shard(dealt, shard)) {
+    shards.push(slots)
+    for repeat in repeats { firsts[repeat.form] = repeat.first }
+  }
 
-fn Texts.size_in_bytes(self) -> Size { @joined.size + @bounds.size_in_bytes() }
+  key_count = number_keys(edit firsts, sample)
+  Vocabulary { forms, keys: firsts, key_count, shards }
+}
 
-// Key k has the forms from first_forms[k] up to first_forms[k + 1].
-pub type Vocabulary { forms: Texts, keys: Texts, form_keys: Packed, first_forms: Packed }
+// Some forms that belong to one shard. `keys` has their keys, end to end.
+type Hand { entries: List<Entry> = [], keys: List<u8> = [] }
+type Entry { slot: Slot, key_end: Size }
 
-// Returns a vocabulary of these forms, and the number that each of them has in it.
-pub fn number_forms(forms: [Str]) -> (Vocabulary, List<u32>) {
-  key_texts = forms.map(form => words.key(unicode.trim(form)).into_text_lossy())
-  order = List.filled_by(forms.size, i => i).sorted_by(i => key_texts[i][..])
-  var numbers = List.filled(forms.size, u32(0))
-  var keys = List<Str>(), form_keys = List<Int>(), first_forms = List<Int>()
-  for number, i in order {
-    numbers[i] = u32(number)
-    if keys.last() != key_texts[i][..] {
-      keys.push(key_texts[i])
-      first_forms.push(number)
+fn deal(forms: Texts, start: Size, end: Size, shard_count: Size) -> List<Hand> {
+  var hands = List.filled(shard_count, Hand {}), key = List<u8>()
+  for form in start..end {
+    key.clear()
+    words.write_key(unicode.trim(forms.at(form)), edit key)
+    (shard, hash) = locate(key, shard_count)
+    edit hand = hands[shard]
+    hand.keys.extend(key)
+    hand.entries.push(Entry { slot: Slot { hash, form: u32(form) }, key_end: hand.keys.size })
+  }
+
+  hands
+}
+
+// Returns a key's shard, and its hash there.
+inline fn locate(key: [u8], shard_count: Size) -> (Size, u32) {
+  hash = xxh.xxh64(key)
+  (scale(u32(hash >> 32), shard_count), u32.wrap(hash))
+}
+
+inline fn scale(hash: u32, size: Size) -> Size { Int((u64(hash) * u64(size)) >> 32) }
+
+// A form with the same key as an earlier one.
+type Repeat { form: u32, first: u32 }
+
+fn build_shard(dealt: [List<Hand>], shard: Size) -> (List<Slot>, List<Repeat>) {
+  count = dealt.sum(hands => hands[shard].entries.size)
+  var slots = List.filled(2 * count + 1, Slot {}), repeats = List<Repeat>()
+
+  // Until the table is made to measure, its slots have positions in these two lists for forms.
+  var keys = List<[u8]>(), firsts = List<Slot>()
+  for hands in dealt {
+    hand = hands[shard]
+    var key_start = 0
+    for entry in hand.entries {
+      key = hand.keys[key_start..entry.key_end]
+      key_start = entry.key_end
+      at = probe(slots, entry.slot.hash, known => keys[known] == key)
+      if slots[at].form == vacant {
+        slots[at] = Slot { hash: entry.slot.hash, form: u32(keys.size) }
+        keys.push(key)
+        firsts.push(entry.slot)
+      } else {
+        repeats.push(Repeat { form: entry.slot.form, first: firsts[slots[at].form].form })
+      }
+    }
+  }
+
+  var fitted = List.filled(firsts.size * 4 / 3 + 1, Slot {})
+  for slot in firsts { fitted[probe(fitted, slot.hash, _ => false)] = slot }
+  (fitted, repeats)
+}
+
+// Returns the position of the slot with this hash whose form matches, or else of a vacant one.
+inline fn probe(slots: [Slot], hash: u32, matches: fn(u32) -> Bool) -> Size {
+  var at = scale(hash, slots.size)
+  while slots[at].form != vacant and not (slots[at].hash == hash and matches(slots[at].form)) {
+    at = if at + 1 == slots.size { 0 } else { at + 1 }
+  }
+
+  at
+}
+
+// `forms` has the first form with each form's key, and is given that key's number instead. Returns
+// the number of keys.
+fn number_keys(edit forms: [u32], sample: [u32]) -> Size {
+  var uses = Map<u32, Int>()
+  for form in sample { uses.increment(forms[form]) }
+  if not forms.is_empty() { uses[0] = Int.max_value() }
+
+  var numbers = List.filled(forms.size, vacant), count = uses.size
+  for rank, entry in uses.entry_list().sorted_by(entry => -entry.value) {
+    numbers[entry.key] = u32(rank)
+  }
+
+  for edit form in forms {
+    if numbers[form] == vacant {
+      numbers[form] = u32(count)
+      count += 1
     }
 
-    form_keys.push(keys.size - 1)
+    form = numbers[form]
   }
 
-  first_forms.push(forms.size)
-  vocabulary = Vocabulary {
-    forms: Texts.of(order.map(i => forms[i])),
-    keys: Texts.of(keys),
-    form_keys: Packed.of_list(form_keys),
-    first_forms: Packed.of_list(first_forms),
-  }
-
-  (vocabulary, numbers)
-}
-
-pub fn Vocabulary.form_count(self) -> Size { @forms.count() }
-
-pub fn Vocabulary.key_count(self) -> Size { @keys.count() }
-
-pub fn Vocabulary.text(self, form: Size) -> Str { @forms.at(form) }
-
-pub inline fn Vocabulary.prefetch_bounds(self, form: Size) { @forms.bounds.prefetch(form) }
-
-pub inline fn Vocabulary.prefetch_text(self, form: Size) {
-  @forms.joined.bytes.prefetch(@forms.bounds.at(form))
-}
-
-pub fn Vocabulary.key_of(self, form: Size) -> Size { @form_keys.at(form) }
-
-pub fn Vocabulary.forms_of(self, key: Size) -> Span {
-  Span { start: @first_forms.at(key), end: @first_forms.at(key + 1) }
+  count
 }
 
 // Returns the number of a word's key, or none if no form has that key.
-pub fn Vocabulary.find_key(self, word: Str) -> Size? {
-  wanted = words.key(word).into_text_lossy()
-  key = packed.partition_point(0, @keys.count(), key => @keys.at(key) < wanted)
-  if key < @keys.count() and @keys.at(key) == wanted { key } else { none }
+pub fn Vocabulary.find_key(self, word: Str) -> u32? {
+  wanted = words.key(word)
+  (shard, hash) = locate(wanted, @shards.size)
+  slots = @shards[shard]
+  form = slots[
+    probe(slots, hash, form => {
+      @keys.prefetch(form)
+      words.key(unicode.trim(@forms.at(form))) == wanted
+    })
+  ].form
+
+  if form == vacant { none } else { @keys[form] }
 }
 
 pub fn Vocabulary.size_in_bytes(self) -> Size {
-  @forms.size_in_bytes()
-    + @keys.size_in_bytes()
-    + @form_keys.size_in_bytes()
-    + @first_forms.size_in_bytes()
+  @forms.size_in_bytes() + 4 * @keys.size + 8 * @shards.sum(slots => slots.size)
 }

@@ -1,19 +1,20 @@
-test "forms that share a key are numbered together" {
-  (vocabulary, numbers) = number_forms(["The ", "talks ", "the\t", "", "Talks.", "  ", "end"])
-  expect numbers == [5, 3, 6, 0, 4, 1, 2]
-  expect vocabulary.key_count() == 4
-  expect vocabulary.find_key("TALKS") == 2
-  expect vocabulary.forms_of(2) == Span { start: 3, end: 5 }
+test "forms that share a key have its number, and common keys come first" {
+  forms = texts.of(["", "The ", "talks ", "the\t", "Talks.", "  ", "end"])
+  vocabulary = Vocabulary(forms, [1, 2, 4], shard_size: each(1, 3, 100))
+  expect vocabulary.keys == [0, 2, 1, 2, 1, 0, 3]
+  expect vocabulary.key_count == 4
+  expect vocabulary.find_key("TALKS") == 1
   expect vocabulary.find_key(each("a", "talk", "zone")) is none
 }
 
-test "each form keeps its text, and is found by its word" (texts: List<Text>) {
-  forms = texts.map(text => text[..])
-  (vocabulary, numbers) = number_forms(forms)
-  for i, form in forms {
-    expect vocabulary.text(numbers[i]) == form
-    key = vocabulary.key_of(numbers[i])
+test "each form keeps its text, and is found by its word" (some_forms: List<Text>) {
+  forms = some_forms + some_forms.map(form => "{form}, ")
+  vocabulary = Vocabulary(texts.of(forms), [], shard_size: 8)
+  var model = Map<List<u8>, u32>()
+  for number, form in forms {
+    expect vocabulary.forms.at(number) == form
+    key = vocabulary.keys[number]
     expect vocabulary.find_key(unicode.trim(form)) == key
-    expect vocabulary.forms_of(key).start <= numbers[i] < vocabulary.forms_of(key).end
+    expect key == model.get_or_insert(words.key(unicode.trim(form)), u32(model.size))
   }
 }
