@@ -7,9 +7,11 @@ import unicode
 import ./cells { Cells }
 import ./interner { Interner }
 import ./packed { Packed }
+import ./prefixes { Keys }
 import ./quote { Quote }
 import ./reaches { Reach, Reaches }
 import ./span { Span }
+import ./suffix_array { SuffixArray }
 import ./suffixes
 import ./vocabulary { Vocabulary }
 import ./words { Sentence }
@@ -21,10 +23,7 @@ pub type Corpus {
   vocabulary: Vocabulary,
   cells: Cells,
   link_table: reaches.Table,
-  // Every position, sorted by the keys from there on.
-  sorted_positions: Packed,
-  // The positions that have key k are from key_ranks[k] up to key_ranks[k + 1] in that order.
-  key_ranks: Packed,
+  suffixes: SuffixArray,
   boundaries: Packed,
 }
 
@@ -59,17 +58,13 @@ pub fn Writer.finish(take self) -> Corpus {
   numbered = Vocabulary((take @seen).finish(), @forms.first_items(1 << 16))
   for at, form in @forms { @cells.set_form(at, form) }
 
-  // The list is reused, since it's the largest thing here.
-  var keys = take @forms
-  for edit item in keys { item = numbered.keys[item] }
-  key_ranks = suffixes.bucket_bounds(keys, numbered.key_count)
-  sorted_positions = suffixes.sort(keys, numbered.key_count)
+  @forms = []
+  sorted = SuffixArray(Keys { cells: @cells, of_forms: numbered.keys }, numbered.key_count)
   Corpus {
     vocabulary: numbered,
     cells: take @cells,
     link_table: take @link_table,
-    sorted_positions: pack(sorted_positions, size),
-    key_ranks: pack(key_ranks, size),
+    suffixes: sorted,
     boundaries: pack(@boundaries, size),
   }
 }
@@ -80,27 +75,10 @@ fn pack(numbers: [u32], largest: Size) -> Packed {
 
 // Returns each position at which these words come in a row, in increasing order.
 pub fn Corpus.find(self, phrase: [Str]) -> List<u32> {
-  ranks = @find_ranks(phrase) else return []
-  var positions = List.filled_by(ranks.size(), i => u32(@sorted_positions.at(ranks.start + i)))
-  positions.sort()
-  positions
-}
-
-// The suffixes that match so far are sorted by their next key, so each word narrows their range.
-fn Corpus.find_ranks(self, phrase: [Str]) -> Span? {
-  first_key = try @vocabulary.find_key(try phrase.first())
-  var low = @key_ranks.at(first_key), high = @key_ranks.at(first_key + 1)
-  for offset in 1..phrase.size {
-    wanted = try @vocabulary.find_key(phrase[offset])
-    low = packed.partition_point(low, high, rank => @key_after(rank, offset) < wanted)
-    high = packed.partition_point(low, high, rank => @key_after(rank, offset) <= wanted)
-  }
-
-  Span { start: low, end: high }
-}
-
-fn Corpus.key_after(self, rank: Size, offset: Size) -> Size {
-  @key_of(@cells.form_at(@sorted_positions.at(rank) + offset))
+  var keys = List<u32>()
+  for word in phrase { keys.push(@vocabulary.find_key(word) else return []) }
+  if keys.is_empty() { return [] }
+  @suffixes.find(Keys { cells: @cells, of_forms: @vocabulary.keys }, keys).sorted()
 }
 
 pub inline fn Corpus.form_at(self, position: Size) -> u32 { @cells.form_at(position) }
@@ -172,7 +150,6 @@ pub fn Corpus.size_in_bytes(self) -> Size {
   @vocabulary.size_in_bytes()
     + @cells.size_in_bytes()
     + @link_table.size_in_bytes()
-    + @sorted_positions.size_in_bytes()
-    + @key_ranks.size_in_bytes()
+    + @suffixes.size_in_bytes()
     + @boundaries.size_in_bytes()
 }

@@ -43,6 +43,13 @@ pub inline fn Packed.at(self, i: Int) -> Size {
   Int((@bytes.load_le64(bit / 8) >> (bit % 8)) & ((u64(1) << @width) - 1))
 }
 
+// Appends the numbers from `start` up to `end` to `out`.
+pub inline fn Packed.unpack(self, start: Size, end: Size, edit out: List<u32>) {
+  done = out.size
+  out.grow_by(end - start, 0)
+  for i, edit number in out[done..] { number = u32(@at(start + i)) }
+}
+
 // Starts loading a number that will be read soon. Any i will do.
 pub inline fn Packed.prefetch(self, i: Size) { @bytes.prefetch(i * @width / 8) }
 

@@ -1,0 +1,226 @@
+// Sorts the suffixes of a language's words, each as far as the end of its sentence, on all cores.
+//
+// The first 10 bits of a suffix's prefix choose its *bucket*, which is small enough to be sorted in
+// a core's cache by the other 32. Only suffixes that still tie have their text read again.
+import parallel
+import sorted/numbers
+import ./packed { Packed }
+import ./prefixes { Keys }
+import ./suffixes
+
+const bucket_bits = prefixes.size - 32
+const bucket_count = 1 << bucket_bits
+const chunk_size = 1 << 16
+const record_size = 6
+pub const sample_interval = 32
+
+// `positions` says where its suffixes start, in sorted order. `samples` has the tail of the first
+// one's prefix, and of every 32nd after it.
+pub data Bucket { positions: Packed, samples: List<u32> }
+
+pub inline fn bucket_of(prefix: u64) -> Size { Int(prefix >> (64 - bucket_bits)) }
+
+pub inline fn tail_of(prefix: u64) -> u32 { u32.wrap(prefix >> (64 - prefixes.size)) }
+
+// Bucket 0 would have the boundaries, which no search looks for, and is left empty. A bucket reads
+// about `patience` keys for each suffix to break ties, and then leaves them to induced sorting.
+pub fn sort(keys: Keys, key_count: Size, patience: Size = 32) -> List<Bucket> {
+  var records = List.filled(keys.count() * record_size, u8(0))
+  var starts = List.filled(keys.count().ceil_div(chunk_size), [u32(0); bucket_count + 1])
+  parallel.each_index(starts.size, n => {
+    starts[n] = deal(keys, n * chunk_size, edit records.chunk_up_to(n, chunk_size * record_size))
+  })
+
+  dealt = Dealt { records, starts }
+  attempts = parallel.filled_by(bucket_count, n => {
+    var items = dealt.sorted_by_prefix(n)
+    samples = samples_of(items)
+    budget = patience * (items.size + keys.count() / bucket_count)
+    if not break_ties(keys, n, edit items, budget) { return none }
+    Bucket { positions: pack(items, keys.count()), samples }
+  })
+
+  var ranks = List<u32>(), buckets = List<Bucket>()
+  for n, attempt in take attempts {
+    if take attempt is some(bucket) {
+      buckets.push(bucket)
+      continue
+    }
+
+    if ranks.is_empty() { ranks = induced_ranks(keys, key_count) }
+    var items = dealt.sorted_by_prefix(n)
+    items.sort_by_int(item => ranks[position_of(item)])
+    buckets.push(Bucket { positions: pack(items, keys.count()), samples: samples_of(items) })
+  }
+
+  buckets
+}
+
+// Each chunk of positions has its own part of `records`, in the order of their buckets. A record is
+// a prefix's tail and a position in the chunk. `starts` says where in its part each bucket starts.
+data Dealt { records: [u8], starts: [[u32; bucket_count + 1]] }
+
+// Writes the records of the chunk that starts at `first`, and returns its buckets' starts.
+simd fn deal(keys: Keys, first: Size, edit records: [u8]) -> [u32; bucket_count + 1] {
+  count = records.size / record_size
+  var prefix = u64(0)
+  for position in reverse first + count..min(first + count + prefixes.max_keys, keys.count()) {
+    prefix = prefixes.prepend(keys.at(position), prefix)
+  }
+
+  // In a loop of their own, many reads of keys can wait for memory together.
+  var found = List.filled_by(count, i => u64(keys.at(first + i)))
+  var starts = [u32(0); bucket_count + 1]
+  for i in reverse 0..count {
+    prefix = prefixes.prepend(u32(found[i]), prefix)
+    found[i] = prefix
+    starts[bucket_of(prefix)] += 1
+  }
+
+  counts_to_starts(edit starts)
+  var next = copy starts
+  for i, item in found {
+    edit place = next[bucket_of(item)]
+    edit record = records.chunk(place, record_size)
+    record.store_le32(0, tail_of(item))
+    record.store_le16(4, u16(i))
+    place += 1
+  }
+
+  starts
+}
+
+inline fn counts_to_starts(edit counts: [u32]) {
+  var total = u32(0)
+  for edit count in counts { total += replace(edit count, total) }
+}
+
+// An *item* is a number to sort by, above a position.
+inline fn item_of(order: u32, position: u32) -> u64 { (u64(order) << 32) | u64(position) }
+
+inline fn order_of(item: u64) -> u32 { u32(item >> 32) }
+
+inline fn position_of(item: u64) -> u32 { u32.wrap(item) }
+
+fn Dealt.sorted_by_prefix(self, bucket: Size) -> List<u64> {
+  if bucket == 0 { return [] }
+  runs = List.filled_by(@starts.size, n => {
+    first = n * chunk_size
+    @records[
+      (first + @starts[n][bucket]) * record_size..(first + @starts[n][bucket + 1]) * record_size
+    ]
+  })
+
+  var items = List.filled(runs.sum(run => run.size) / record_size, u64(0)), done = 0
+  for n, run in runs {
+    if runs.get(n + 2) is some(upcoming) {
+      for at in 0..min(upcoming.size, 2048) by 64 { upcoming.prefetch(at) }
+    }
+
+    count = run.size / record_size
+    for i, edit item in items[done..done + count] {
+      record = run.chunk(i, record_size)
+      item = item_of(record.load_le32(0), u32(n * chunk_size) | u32(record.load_le16(4)))
+    }
+
+    done += count
+  }
+
+  if items.size >= 1000 { return radix_sorted(items) }
+  numbers.sort_u64s(edit items)
+  items
+}
+
+const digit_bits = 11
+
+inline fn digit(item: u64, place: Int) -> Size {
+  Int((item >> (32 + digit_bits * place)) & ((1 << digit_bits) - 1))
+}
+
+fn radix_sorted(take items: List<u64>) -> List<u64> {
+  var counts = [[u32(0); 1 << digit_bits]; 3], other = List.filled(items.size, u64(0))
+  for item in items {
+    for place in 0..3 { counts[place][digit(item, place)] += 1 }
+  }
+
+  scatter(items, 0, edit counts[0], edit other)
+  scatter(other, 1, edit counts[1], edit items)
+  scatter(items, 2, edit counts[2], edit other)
+  other
+}
+
+inline fn scatter(items: [u64], place: Int, edit counts: [u32; 1 << digit_bits], edit out: [u64]) {
+  counts_to_starts(edit counts)
+  for item in items {
+    at = counts[digit(item, place)]
+    counts[digit(item, place)] = at + 1
+    out[at] = item
+  }
+}
+
+// Some items in a row, whose suffixes have the same first `depth` keys.
+data Tie { start: Size, end: Size, depth: Size }
+
+// Finishes sorting a bucket, a key at a time, and overwrites tied items' orders. Returns false if
+// that needs more than `budget` keys.
+simd fn break_ties(keys: Keys, bucket: Size, edit items: [u64], budget: Int) -> Bool {
+  var ties = List<Tie>(), deeper = List<Tie>(), next_keys = List<u32>(), spent = 0
+  for_each_tie(items, (start, end) => {
+    prefix = ((u64(bucket) << 32) | u64(order_of(items[start]))) << (64 - prefixes.size)
+    if prefixes.whole_keys(prefix) is some(depth) { ties.push(Tie { start, end, depth }) }
+  })
+
+  while not ties.is_empty() {
+    next_keys.clear()
+    for tie in ties {
+      for item in items[tie.start..tie.end] { next_keys.push(position_of(item) + u32(tie.depth)) }
+    }
+
+    spent += next_keys.size
+    if spent > budget { return false }
+    keys.look_up(edit next_keys)
+    var done = 0
+    for tie in ties {
+      edit tied = items[tie.start..tie.end]
+      for i, edit item in tied { item = item_of(next_keys[done + i], position_of(item)) }
+      done += tied.size
+      numbers.sort_u64s(edit tied)
+      for_each_tie(tied, (start, end) => {
+        if order_of(tied[start]) == 0 { return }
+        deeper.push(Tie { start: tie.start + start, end: tie.start + end, depth: tie.depth + 1 })
+      })
+    }
+
+    swap(edit ties, edit deeper)
+    deeper.clear()
+  }
+
+  true
+}
+
+// Calls `visit` with the start and end of each run of two or more items with the same order.
+inline fn for_each_tie(items: [u64], visit: fn(Size, Size)) {
+  var at = 1
+  while at < items.size {
+    start = at - 1
+    while at < items.size and order_of(items[at]) == order_of(items[start]) { at += 1 }
+    if at - start > 1 { visit(start, at) }
+    at += 1
+  }
+}
+
+// This takes linear time, however much the text repeats itself.
+fn induced_ranks(keys: Keys, key_count: Size) -> List<u32> {
+  order = suffixes.sort(List.filled_by(keys.count(), at => keys.at(at)), key_count)
+  var ranks = List.filled(order.size, u32(0))
+  for rank, position in order { ranks[position] = u32(rank) }
+  ranks
+}
+
+simd fn pack(items: [u64], position_count: Size) -> Packed {
+  Packed.of(items.size, position_count, i => position_of(items[i]))
+}
+
+fn samples_of(items: [u64]) -> List<u32> {
+  List.filled_by(items.size.ceil_div(sample_interval), i => order_of(items[i * sample_interval]))
+}

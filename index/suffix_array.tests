@@ -1,0 +1,20 @@
+import random
+import ./cells
+
+test "a search finds what a scan does, with keys of every width" (seed: u32) {
+  var rng = random.new(seed)
+  max_width = [2, 8, 31][rng.below(3)]
+  of_forms = [u32(0)] + List.filled_by(7, _ => u32(1 + rng.below((2 << rng.below(max_width)) - 1)))
+  forms = sorting.draw_forms(edit rng, 600, 8)
+  text = cells.of_forms(forms)
+  keys = Keys { cells: text, of_forms }
+  plain = forms.map(form => of_forms[form])
+  array = SuffixArray { buckets: sorting.sort(keys, 1 << 31, patience: 1000) }
+  for _ in 0..20 {
+    phrase = plain[rng.below(plain.size)..].first_items(1 + rng.below(1 + rng.below(14)))
+      .map(key => max(key, 1))
+    expected =
+      List.filled_by(plain.size, at => u32(at)).filter(at => plain[at..].starts_with(phrase))
+    expect array.find(keys, phrase).sorted() == expected
+  }
+}
