@@ -13,9 +13,9 @@ import ./index/alignment
 import ./index/corpus { Corpus }
 import ./index/links
 import ./index/quote
+import ./index/sentences { Sentence }
 import ./index/span
 import ./index/tally { Occurrence, Tally }
-import ./index/words { Sentence }
 
 pub type Language = arabic | english
 pub type Link = links.Link
@@ -104,7 +104,7 @@ pub fn Builder.add(edit self, arabic: Str, english: Str, word_links: [Link]) -> 
     fails Refusal {
   claim if fails { identical(self, old self) }
 
-  @add_sentences(words.split(arabic), words.split(english), word_links)
+  @add_sentences(sentences.split(arabic), sentences.split(english), word_links)
 }
 
 // A sentence as it was published, and as a word aligner saw it. `words` is the same text with
@@ -121,8 +121,8 @@ pub fn Builder.add_segmented(
 ) -> ignorable Size fails Refusal {
   claim if fails { identical(self, old self) }
 
-  arabic_words = words.split_as(arabic.text, arabic.words) else fail :words_differ(:arabic)
-  english_words = words.split_as(english.text, english.words) else fail :words_differ(:english)
+  arabic_words = sentences.split_as(arabic.text, arabic.words) else fail :words_differ(:arabic)
+  english_words = sentences.split_as(english.text, english.words) else fail :words_differ(:english)
   @add_sentences(arabic_words, english_words, word_links)
 }
 
@@ -136,30 +136,30 @@ fn Builder.add_sentences(
 
   // No pair is refused without cause.
   spec are_links_valid = every link in word_links {
-    link.arabic < arabic.forms.size and link.english < english.forms.size
+    link.arabic < arabic.word_count and link.english < english.word_count
   }
 
-  spec has_room = (old @arabic).size() + 1 + arabic.forms.size <= old @max_positions
-    and (old @english).size() + 1 + english.forms.size <= old @max_positions
+  spec has_room = (old @arabic).size() + 1 + arabic.word_count <= old @max_positions
+    and (old @english).size() + 1 + english.word_count <= old @max_positions
 
   claim succeeds == (are_links_valid and has_room)
 
   for link in word_links {
-    if link.arabic >= arabic.forms.size { fail Refusal.no_such_word(:arabic, link) }
-    if link.english >= english.forms.size { fail Refusal.no_such_word(:english, link) }
+    if link.arabic >= arabic.word_count { fail Refusal.no_such_word(:arabic, link) }
+    if link.english >= english.word_count { fail Refusal.no_such_word(:english, link) }
   }
 
   first_arabic = @arabic.size() + 1
   first_english = @english.size() + 1
-  if first_arabic + arabic.forms.size > @max_positions { fail Refusal.full(:arabic) }
-  if first_english + english.forms.size > @max_positions { fail Refusal.full(:english) }
+  if first_arabic + arabic.word_count > @max_positions { fail Refusal.full(:arabic) }
+  if first_english + english.word_count > @max_positions { fail Refusal.full(:english) }
 
   // Links are stored as positions in the whole of the other language, so that a search can follow
   // them without finding the sentence first.
   ends =
     word_links.map(link => [u32(first_arabic + link.arabic), u32(first_english + link.english)])
-  in_arabic = Span { start: first_arabic - 1, end: first_arabic + arabic.forms.size }
-  in_english = Span { start: first_english - 1, end: first_english + english.forms.size }
+  in_arabic = Span { start: first_arabic - 1, end: first_arabic + arabic.word_count }
+  in_english = Span { start: first_english - 1, end: first_english + english.word_count }
   @arabic.push(arabic, links.reaches_of(ends, 0, in_arabic.start, in_arabic.size()), in_english)
   @english.push(english, links.reaches_of(ends, 1, in_english.start, in_english.size()), in_arabic)
   @pair_count += 1

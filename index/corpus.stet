@@ -5,16 +5,18 @@
 // across it. Positions count boundaries as well as words.
 import unicode
 import ./cells { Cells }
+import ./draft { Draft }
 import ./interner { Interner }
 import ./packed { Packed }
 import ./prefixes { Keys }
 import ./quote { Quote }
 import ./reaches { Reach, Reaches }
+import ./sentences { Sentence }
 import ./span { Span }
 import ./suffix_array { SuffixArray }
 import ./suffixes
 import ./vocabulary { Vocabulary }
-import ./words { Sentence }
+import ./words
 
 // The last boundary takes a position too.
 pub const max_positions = suffixes.max_size - 1
@@ -29,6 +31,7 @@ pub type Corpus {
 
 // Until it's finished, forms are numbered in the order that they were first seen.
 pub type Writer {
+  draft: Draft = Draft(),
   seen: Interner = Interner(),
   forms: List<u32> = [],
   cells: Cells = Cells(),
@@ -48,12 +51,15 @@ pub fn Writer.push(edit self, sentence: Sentence, linked: [Reach], other: Span) 
   @link_table.add_exceptions(@link_table.encode(@size(), linked, edit codes))
   @cells.extend(codes)
   @boundaries.push(u32(@forms.size))
-  @seen.number_all([sentence.indent], edit @forms)
-  @seen.number_all(sentence.forms, edit @forms)
+  @draft.push(sentence)
+  bounds = @draft.close()
+  forms = List.filled_by(bounds.size - 1, i => @draft.text[max(bounds[i], 1)..bounds[i + 1]])
+  @seen.number_all(forms, edit @forms)
+  @draft.clear()
 }
 
 pub fn Writer.finish(take self) -> Corpus {
-  @push(words.split(""), [Reach {}], Span { start: 0, end: 0 })
+  @push(sentences.split(""), [Reach {}], Span { start: 0, end: 0 })
   size = @forms.size
   numbered = Vocabulary((take @seen).finish(), @forms.first_items(1 << 16))
   for at, form in @forms { @cells.set_form(at, form) }

@@ -1,8 +1,8 @@
-fn corpus_of(sentences: [Text]) -> Corpus {
+fn corpus_of(list: [Text]) -> Corpus {
   var writer = Writer {}
-  for sentence in sentences {
-    split = words.split(sentence)
-    writer.push(split, List.filled(split.forms.size + 1, Reach {}), Span { start: 0, end: 0 })
+  for sentence in list {
+    split = sentences.split(sentence)
+    writer.push(split, List.filled(split.word_count + 1, Reach {}), Span { start: 0, end: 0 })
   }
 
   writer.finish()

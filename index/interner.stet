@@ -22,7 +22,7 @@ pub fn Interner.new() -> Interner {
 }
 
 // Appends each text's number to `out`.
-pub fn Interner.number_all(edit self, batch: [Str], edit out: List<u32>) {
+pub fn Interner.number_all(edit self, batch: [[u8]], edit out: List<u32>) {
   @hashes.clear()
   for text in batch {
     hash = u32.wrap(xxh.xxh64(text))
@@ -38,7 +38,7 @@ inline fn Interner.home(self, hash: u32) -> Size { Int(hash) & (@slots.size - 1)
 
 inline fn Interner.after(self, at: Size) -> Size { (at + 1) & (@slots.size - 1) }
 
-inline fn Interner.number(edit self, text: Str, hash: u32) -> u32 {
+inline fn Interner.number(edit self, text: [u8], hash: u32) -> u32 {
   var at = @home(hash)
   while @slots[at].number != vacant {
     slot = @slots[at]
@@ -55,7 +55,7 @@ inline fn Interner.number(edit self, text: Str, hash: u32) -> u32 {
   number
 }
 
-inline fn Interner.has_at(self, start: Size, text: Str) -> Bool {
+inline fn Interner.has_at(self, start: Size, text: [u8]) -> Bool {
   @bytes[start..].starts_with(text) and @bytes[start + text.size] == terminator
 }
 

@@ -1,47 +1,7 @@
-// Says what a word is, and when two words count as the same.
+// Says when two words count as the same, and which punctuation around them is left out.
 import unicode
 import ./characters
 import ./span { Span }
-
-// A sentence cut at the start of each word. `indent` is the whitespace before the first, and each
-// form is a word with the whitespace after it.
-pub data Sentence { indent: Str, forms: List<Str> }
-
-// Takes each run of anything but whitespace to be a word.
-pub fn split(text: Str) -> Sentence {
-  var starts = List<Size>(), follows_space = true
-  for (at, char) in unicode.char_indices(text) {
-    is_space = char.is_space()
-    if follows_space and not is_space { starts.push(at) }
-    follows_space = is_space
-  }
-
-  cut(text, starts)
-}
-
-// Takes the words from `spaced`, which has to be the text with more whitespace or with other
-// whitespace, and with no two of its words joined. Otherwise it returns none.
-pub fn split_as(text: Str, spaced: Str) -> Sentence? {
-  from text
-
-  var starts = List<Size>(), rest = skip_space(text)
-  for word in unicode.words(spaced) {
-    starts.push(text.size - rest.size)
-    rest = skip_space(try rest.strip_prefix(word))
-  }
-
-  if rest.is_empty() { cut(text, starts) } else { none }
-}
-
-fn skip_space(text: Str) -> Str { unicode.split_prefix_where(text, char => char.is_space()).1 }
-
-fn cut(text: Str, take starts: List<Size>) -> Sentence {
-  starts.push(text.size)
-  Sentence {
-    indent: text[..starts[0]],
-    forms: List.filled_by(starts.size - 1, i => text[starts[i]..starts[i + 1]]),
-  }
-}
 
 // Returns what a word is searched and counted by. It ignores the punctuation around the word, and
 // the ways in which one spelling gets typed. Only the empty word has an empty key.
