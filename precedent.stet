@@ -7,7 +7,6 @@
 
 pub module
 
-import parallel
 import unicode
 import ./index/alignment
 import ./index/corpus { Corpus }
@@ -16,6 +15,7 @@ import ./index/quote
 import ./index/sentences { Sentence }
 import ./index/span
 import ./index/tally { Occurrence, Tally }
+import ./index/writer { Writer }
 
 pub type Language = arabic | english
 pub type Link = links.Link
@@ -83,20 +83,10 @@ pub data Example { pair: Size, source: Quote, target: Quote }
 pub fn parse_links(line: Str) -> List<Link> fails BadLink { links.parse(line) }
 
 // Collects sentence pairs, and then makes an Index of them.
-pub type Builder {
-  arabic: corpus.Writer,
-  english: corpus.Writer,
-  pair_count: Size,
-  max_positions: Size,
-}
+pub type Builder { writer: Writer, pair_count: Size, max_positions: Size }
 
 pub fn Builder.new() -> Builder {
-  Builder {
-    arabic: corpus.Writer(),
-    english: corpus.Writer(),
-    pair_count: 0,
-    max_positions: corpus.max_positions,
-  }
+  Builder { writer: Writer(), pair_count: 0, max_positions: corpus.max_positions }
 }
 
 // Adds a pair and returns its number, counting from 0. Words are whatever whitespace separates.
@@ -139,8 +129,8 @@ fn Builder.add_sentences(
     link.arabic < arabic.word_count and link.english < english.word_count
   }
 
-  spec has_room = (old @arabic).size() + 1 + arabic.word_count <= old @max_positions
-    and (old @english).size() + 1 + english.word_count <= old @max_positions
+  spec has_room = old @writer.arabic.size + 1 + arabic.word_count <= old @max_positions
+    and old @writer.english.size + 1 + english.word_count <= old @max_positions
 
   claim succeeds == (are_links_valid and has_room)
 
@@ -149,31 +139,21 @@ fn Builder.add_sentences(
     if link.english >= english.word_count { fail Refusal.no_such_word(:english, link) }
   }
 
-  first_arabic = @arabic.size() + 1
-  first_english = @english.size() + 1
+  // A sentence's boundary comes before its first word.
+  first_arabic = @writer.arabic.size + 1
+  first_english = @writer.english.size + 1
   if first_arabic + arabic.word_count > @max_positions { fail Refusal.full(:arabic) }
   if first_english + english.word_count > @max_positions { fail Refusal.full(:english) }
 
-  // Links are stored as positions in the whole of the other language, so that a search can follow
-  // them without finding the sentence first.
-  ends =
-    word_links.map(link => [u32(first_arabic + link.arabic), u32(first_english + link.english)])
-  in_arabic = Span { start: first_arabic - 1, end: first_arabic + arabic.word_count }
-  in_english = Span { start: first_english - 1, end: first_english + english.word_count }
-  @arabic.push(arabic, links.reaches_of(ends, 0, in_arabic.start, in_arabic.size()), in_english)
-  @english.push(english, links.reaches_of(ends, 1, in_english.start, in_english.size()), in_arabic)
+  @writer.push(arabic, english, word_links)
   @pair_count += 1
   @pair_count - 1
 }
 
-// Sorts the suffixes of both languages, on a core each.
+// Sorts the suffixes of both languages, on all cores.
 pub fn Builder.finish(take self) -> Index {
-  var arabic = take @arabic, english = take @english
-  sides = parallel.both_complete(
-    () => replace(edit arabic, corpus.Writer()).finish(),
-    () => replace(edit english, corpus.Writer()).finish(),
-  )
-  Index { arabic: take sides.0, english: take sides.1 }
+  (arabic, english) = (take @writer).finish()
+  Index { arabic, english }
 }
 
 // It never changes once it's built.

@@ -12,14 +12,17 @@ pub fn Cells.new() -> Cells { Cells {} }
 
 pub inline fn code_of(cell: u32) -> u32 { cell & ((1 << code_bits) - 1) }
 
-// Whether a cell has room for all of this form's number.
-pub inline fn fits(form: u32) -> Bool { form < 1 << form_bits }
+// A cell has room for all of a form's number up to this one.
+pub const max_short_form: u32 = (1 << form_bits) - 1
+
+// Returns a cell with as much of this form as fits, and no code yet.
+pub inline fn of_form(form: u32) -> u32 { form <<% code_bits }
 
 pub fn Cells.extend(edit self, more: [u32]) { @items.extend(more) }
 
 pub inline fn Cells.set_form(edit self, position: Size, form: u32) {
-  @items[position] = (form <<% code_bits) | code_of(@items[position])
-  if not fits(form) { @high_forms.grow_to(position + 1, 0) }
+  @items[position] = of_form(form) | code_of(@items[position])
+  if form > max_short_form { @high_forms.grow_to(position + 1, 0) }
   if edit @high_forms.get(position) is some(high) { high = u16(form >> form_bits) }
 }
 

@@ -1,17 +1,15 @@
 // All the sentences of one language, as one run of form numbers under a suffix array.
 //
-// A *boundary* comes before each sentence and after the last. Its form is any whitespace that the
-// sentence starts with, and its key is the empty one. No word has that key, so no phrase matches
-// across it. Positions count boundaries as well as words.
+// A *boundary* comes before each sentence and after the last. Its form is a space and any
+// whitespace that the sentence starts with, and its key is the empty one. No word has that key, so
+// no phrase matches across it. Positions count boundaries as well as words.
 import unicode
 import ./cells { Cells }
-import ./draft { Draft }
-import ./interner { Interner }
+import ./draft
 import ./packed { Packed }
 import ./prefixes { Keys }
 import ./quote { Quote }
-import ./reaches { Reach, Reaches }
-import ./sentences { Sentence }
+import ./reaches { Reaches }
 import ./span { Span }
 import ./suffix_array { SuffixArray }
 import ./suffixes
@@ -29,54 +27,19 @@ pub type Corpus {
   boundaries: Packed,
 }
 
-// Until it's finished, forms are numbered in the order that they were first seen.
-pub type Writer {
-  draft: Draft = Draft(),
-  seen: Interner = Interner(),
-  forms: List<u32> = [],
-  cells: Cells = Cells(),
-  link_table: reaches.Table = reaches.Table(),
-  boundaries: List<u32> = [],
-}
-
-pub fn Writer.new() -> Writer { Writer {} }
-
-// The number of positions so far, which is where the next sentence's boundary will be.
-pub fn Writer.size(self) -> Size { @forms.size }
-
-// `linked` has the reaches of the boundary and the words, which lead into `other`.
-pub fn Writer.push(edit self, sentence: Sentence, linked: [Reach], other: Span) {
-  var codes = List.filled(linked.size, u32(0))
-  @link_table.add_sentence(Span { start: @size(), end: @size() + linked.size }, other)
-  @link_table.add_exceptions(@link_table.encode(@size(), linked, edit codes))
-  @cells.extend(codes)
-  @boundaries.push(u32(@forms.size))
-  @draft.push(sentence)
-  bounds = @draft.close()
-  forms = List.filled_by(bounds.size - 1, i => @draft.text[max(bounds[i], 1)..bounds[i + 1]])
-  @seen.number_all(forms, edit @forms)
-  @draft.clear()
-}
-
-pub fn Writer.finish(take self) -> Corpus {
-  @push(sentences.split(""), [Reach {}], Span { start: 0, end: 0 })
-  size = @forms.size
-  numbered = Vocabulary((take @seen).finish(), @forms.first_items(1 << 16))
-  for at, form in @forms { @cells.set_form(at, form) }
-
-  @forms = []
-  sorted = SuffixArray(Keys { cells: @cells, of_forms: numbered.keys }, numbered.key_count)
+pub fn Corpus.new(
+  take vocabulary: Vocabulary,
+  take cells: Cells,
+  take link_table: reaches.Table,
+  boundaries: [u32],
+) -> Corpus {
   Corpus {
-    vocabulary: numbered,
-    cells: take @cells,
-    link_table: take @link_table,
-    suffixes: sorted,
-    boundaries: pack(@boundaries, size),
+    suffixes: SuffixArray(Keys { cells, of_forms: vocabulary.keys }, vocabulary.key_count),
+    boundaries: Packed.of(boundaries.size, cells.items.size, n => boundaries[n]),
+    vocabulary,
+    cells,
+    link_table,
   }
-}
-
-fn pack(numbers: [u32], largest: Size) -> Packed {
-  Packed.of(numbers.size, largest, i => numbers[i])
 }
 
 // Returns each position at which these words come in a row, in increasing order.
@@ -123,8 +86,10 @@ pub fn Corpus.wording(self, positions: Span) -> Text {
 pub fn Corpus.quote(self, number: Size, marked: Span?) -> Quote {
   whole = @sentence(number)
   @prefetch_text(whole)
-  positions = marked else return Quote { text: @text(whole), mark: none }
-  var text = @text(Span { start: whole.start, end: positions.start })
+  positions = marked
+    else return Quote { text: @text(whole)[draft.boundary_mark.size..], mark: none }
+  var text: Text =
+    @text(Span { start: whole.start, end: positions.start })[draft.boundary_mark.size..]
   offset = text.size
   @write(positions, edit text)
   mark = @find_wording(positions, text[offset..]).moved(offset)

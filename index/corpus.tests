@@ -1,12 +1,4 @@
-fn corpus_of(list: [Text]) -> Corpus {
-  var writer = Writer {}
-  for sentence in list {
-    split = sentences.split(sentence)
-    writer.push(split, List.filled(split.word_count + 1, Reach {}), Span { start: 0, end: 0 })
-  }
-
-  writer.finish()
-}
+import ./writer { corpus_of }
 
 test "a phrase is found however it's written, but not across sentences" {
   corpus = corpus_of(["The talks ended", "Talks ended. THE  TALKS, then the", "talks"])
@@ -27,7 +19,7 @@ test "any sentence reads back byte for byte" (sentences: List<Text>) {
   expect corpus.sentence_count() == sentences.size
   for number, sentence in sentences {
     positions = corpus.sentence(number)
-    expect corpus.text(positions) == sentence
+    expect corpus.quote(number, none).text == sentence
     for at in positions.start..positions.end { expect corpus.sentence_at(at) == number }
   }
 }

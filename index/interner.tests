@@ -1,13 +1,22 @@
-test "it numbers texts as a Map would" (drawn: List<Text>) {
+fn Interner.number_all(edit self, batch: [Text], max_number: u32) -> List<u32> {
+  bounds = List.filled_by(batch.size + 1, n => Size(batch[..n].sum(text => text.size)))
+  padded = batch.join("") + "?".repeat(texts.padding)
+  var numbers = List.filled(batch.size, u32(0))
+  strangers = @look_up(padded, bounds, max_number, edit numbers)
+  expect numbers.all(number => number <= max_number)
+  @add(strangers, (place, number) => { numbers[place] = number })
+  numbers
+}
+
+test "it numbers texts as a Map would" (drawn: List<Text>, max_number: u32) {
   // The numbers make the table grow, and the repeat looks everything up again afterward.
-  once = drawn + List.filled_by(100, n => "{n}")
+  once = drawn + List.filled_by(100, n => "{n}") + List.filled_by(70, n => "\0".repeat(n))
   all = once + once
   var interner = Interner.new(), numbers = List<u32>(), model = Map<Text, u32>()
-  for sentence in all.chunks(7) {
-    interner.number_all(sentence.map(text => text[..]), edit numbers)
-  }
+  for sentence in all.chunks(7) { numbers.append(interner.number_all(sentence, max_number)) }
 
   expect numbers == all.map(text => model.get_or_insert(text, u32(model.size)))
+  expect interner.number_all(all, max_number) == numbers
   expect texts.list_of(interner.finish()) == model.keys()
 }
 
@@ -15,7 +24,15 @@ test "texts with the same hash stay apart, even if one starts the other" {
   var interner = Interner.new()
   for _ in 0..2 {
     for number, text in ["ab", "a", "", "abc", "b"] {
-      expect interner.number(text, u32.max_value()) == number
+      expect interner.number(text, u64.max_value()) == number
     }
   }
+}
+
+test "a text isn't taken for another with its hash, which differs only in its last byte" {
+  start = "x".repeat(each(0, 7, 31, 32, 70))
+  var interner = Interner.new()
+  hash = hash_of("{start}b{" ".repeat(texts.padding)}", 0, start.size + 1)
+  expect interner.number("{start}a", hash) == 0
+  for _ in 0..2 { expect interner.number_all(["{start}b"], 9) == [1] }
 }

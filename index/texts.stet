@@ -8,12 +8,11 @@ pub const padding = 32
 // Text n is from bounds[n] to bounds[n + 1].
 pub type Texts { pub readonly joined: Text, bounds: Packed }
 
-pub fn Texts.new(take joined: List<u8>, bounds: [Int]) -> Texts {
-  joined.grow_by(padding, 0)
-  joined.shrink_to_fit()
+// `joined` has to end with the padding.
+pub fn Texts.new(take joined: List<u8>, bounds: [Size]) -> Texts {
   Texts {
     joined: joined.into_text() else panic("only text is stored"),
-    bounds: Packed.of_list(bounds),
+    bounds: Packed.of(bounds.size, bounds[bounds.size - 1], n => bounds[n]),
   }
 }
 

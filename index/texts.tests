@@ -1,7 +1,7 @@
 pub fn of(list: [Text]) -> Texts {
   Texts(
-    list.join("").into_bytes(),
-    List.filled_by(list.size + 1, n => list[..n].sum(text => text.size)),
+    concat([list.join(""), " ".repeat(padding)]),
+    List.filled_by(list.size + 1, n => Size(list[..n].sum(text => text.size))),
   )
 }
 
