@@ -7,14 +7,12 @@
 
 pub module
 
-import unicode
-import ./index/alignment
 import ./index/corpus { Corpus }
 import ./index/links
 import ./index/quote
+import ./index/searching
 import ./index/sentences { Sentence }
 import ./index/span
-import ./index/tally { Occurrence, Tally }
 import ./index/writer { Writer }
 
 pub type Language = arabic | english
@@ -22,7 +20,7 @@ pub type Link = links.Link
 pub type BadLink = links.BadLink
 pub type Quote = quote.Quote
 pub type Span = span.Span
-pub type Spelling = tally.Spelling
+pub type Spelling = searching.Spelling
 
 // Why a pair wasn't added.
 pub type Refusal =
@@ -162,64 +160,12 @@ pub type Index { arabic: Corpus, english: Corpus }
 // Finds every occurrence of a phrase in this language, and counts what each was translated as. Each
 // translation, and the unclear ones together, get their first max_examples occurrences as examples.
 pub fn Index.search(self, language: Language, phrase: Str, max_examples: Size = 3) -> Report {
-  claim result.counted() == result.occurrences
+  tested claim result.counted() == result.occurrences
 
   match language {
-    :arabic => search_sides(@arabic, @english, phrase, max_examples)
-    :english => search_sides(@english, @arabic, phrase, max_examples)
+    :arabic => searching.search(@arabic, @english, phrase, max_examples)
+    :english => searching.search(@english, @arabic, phrase, max_examples)
   }
-}
-
-fn search_sides(source: Corpus, target: Corpus, phrase: Str, max_examples: Size) -> Report {
-  claim result.counted() == result.occurrences
-
-  phrase_words = unicode.words(phrase)
-  starts = source.find(phrase_words)
-  var counts = Tally(max_examples)
-  for i, start in starts {
-    invariant counts.translated() + counts.unclear.count == i
-
-    prefetch_hits(source, target, starts[i..])
-    found = Span { start, end: start + phrase_words.size }
-    stretch = alignment.translation(source.links(), target.links(), found)
-    counts.count(target, Occurrence { phrase: found, stretch })
-  }
-
-  translations = counts.groups.map((_, group) => {
-    spellings = group.commonest_spellings()
-    examples = quote_all(source, target, group.examples)
-    Translation { text: spellings[0].text, count: group.count, spellings, examples }
-  })
-
-  Report {
-    occurrences: starts.size,
-    translations: translations.sorted_by(translation => -translation.count),
-    unclear: Unclear {
-      count: counts.unclear.count,
-      examples: quote_all(source, target, counts.unclear.examples),
-    },
-  }
-}
-
-// Following a hit takes two reads from memory, the first of which says where the second is. So each
-// is started for a hit that's some way ahead, and has arrived by the time that it's needed.
-inline fn prefetch_hits(source: Corpus, target: Corpus, upcoming: [u32]) {
-  if upcoming.get(16) is some(start) { source.links().prefetch(start) }
-  if upcoming.get(8) is some(start) and source.links().at(start) is some(reach) {
-    target.links().prefetch(reach.start)
-  }
-}
-
-// These are the only sentences that a search decodes.
-fn quote_all(source: Corpus, target: Corpus, occurrences: [Occurrence]) -> List<Example> {
-  occurrences.map(occurrence => {
-    pair = source.sentence_at(occurrence.phrase.start)
-    Example {
-      pair,
-      source: source.quote(pair, occurrence.phrase),
-      target: target.quote(pair, occurrence.stretch),
-    }
-  })
 }
 
 pub fn Index.pair_count(self) -> Size { @arabic.sentence_count() }

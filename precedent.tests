@@ -1,3 +1,5 @@
+import unicode
+
 fn index_of(pairs: [(Str, Str, Str)]) -> Index {
   var builder = Builder.new()
   for (arabic, english, line) in pairs { builder.add(arabic, english, parse_links(line)) }

@@ -33,6 +33,21 @@ fn Role.of(char: Char) -> Role {
   }
 }
 
+// Whether a text has only ASCII and the usual Arabic letters, and nothing that can lead or trail.
+// It goes by bytes, so it's false for a few other texts too.
+pub inline fn is_unpunctuated(text: Str) -> Bool {
+  var is_plain = true
+  for byte in text.bytes { is_plain &= plain_bytes[byte] }
+  is_plain
+}
+
+// U+0600 to U+067F are 0xd8 or 0xd9, and then a byte from 0x80 to 0xbf.
+const plain_bytes = List.filled_by(256, byte => match byte {
+  0x20..=0x7f => not Role.of(char_at(byte)).can_trail
+  0x80..=0xbf => [0x600, 0x640].all(row => not Role.of(char_at(row + byte - 0x80)).can_trail)
+  else => byte == 0xd8 or byte == 0xd9
+})
+
 pub fn ends_clause(char: Char) -> Bool {
   char is '.' | ',' | ';' | ':' | '!' | '?' | '…' | '،' | '؛' | '؟' or is_invisible(char)
 }

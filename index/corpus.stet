@@ -3,10 +3,10 @@
 // A *boundary* comes before each sentence and after the last. Its form is a space and any
 // whitespace that the sentence starts with, and its key is the empty one. No word has that key, so
 // no phrase matches across it. Positions count boundaries as well as words.
-import unicode
 import ./cells { Cells }
 import ./draft
 import ./packed { Packed }
+import ./passages { Passages }
 import ./prefixes { Keys }
 import ./quote { Quote }
 import ./reaches { Reaches }
@@ -14,10 +14,11 @@ import ./span { Span }
 import ./suffix_array { SuffixArray }
 import ./suffixes
 import ./vocabulary { Vocabulary }
-import ./words
 
 // The last boundary takes a position too.
 pub const max_positions = suffixes.max_size - 1
+
+const page_size = 128
 
 pub type Corpus {
   vocabulary: Vocabulary,
@@ -25,6 +26,8 @@ pub type Corpus {
   link_table: reaches.Table,
   suffixes: SuffixArray,
   boundaries: Packed,
+  // The sentence that each page of positions starts in.
+  page_sentences: List<u32>,
 }
 
 pub fn Corpus.new(
@@ -33,7 +36,13 @@ pub fn Corpus.new(
   take link_table: reaches.Table,
   boundaries: [u32],
 ) -> Corpus {
+  var page_sentences = List<u32>()
+  for number, end in boundaries[1..] {
+    page_sentences.grow_to(Int(end).ceil_div(page_size), u32(number))
+  }
+
   Corpus {
+    page_sentences,
     suffixes: SuffixArray(Keys { cells, of_forms: vocabulary.keys }, vocabulary.key_count),
     boundaries: Packed.of(boundaries.size, cells.items.size, n => boundaries[n]),
     vocabulary,
@@ -42,12 +51,12 @@ pub fn Corpus.new(
   }
 }
 
-// Returns each position at which these words come in a row, in increasing order.
+// Returns each position at which these words come in a row, in no useful order.
 pub fn Corpus.find(self, phrase: [Str]) -> List<u32> {
   var keys = List<u32>()
   for word in phrase { keys.push(@vocabulary.find_key(word) else return []) }
   if keys.is_empty() { return [] }
-  @suffixes.find(Keys { cells: @cells, of_forms: @vocabulary.keys }, keys).sorted()
+  @suffixes.find(Keys { cells: @cells, of_forms: @vocabulary.keys }, keys)
 }
 
 pub inline fn Corpus.form_at(self, position: Size) -> u32 { @cells.form_at(position) }
@@ -56,54 +65,48 @@ pub inline fn Corpus.links(self) -> Reaches { Reaches { cells: @cells.items, tab
 
 pub fn Corpus.key_of(self, form: u32) -> u32 { @vocabulary.keys[form] }
 
-// Returns what was written at these positions, with the whitespace after the last word.
-pub fn Corpus.text(self, positions: Span) -> Text {
-  var text = ""
-  @write(positions, edit text)
-  text
+pub inline fn Corpus.prefetch_keys(self, positions: Span) {
+  for at in positions.start..positions.end { @vocabulary.keys.prefetch(@form_at(at)) }
 }
 
-fn Corpus.write(self, positions: Span, edit out: Text) {
-  for at in positions.start..positions.end { out.add(@vocabulary.forms.at(@cells.form_at(at))) }
+pub inline fn Corpus.prefetch_sentence(self, number: Size) { @boundaries.prefetch(number) }
+
+pub fn Corpus.position_count(self) -> Size { @cells.items.size }
+
+// Returns the words of each stretch, without the sentence's punctuation around them.
+pub fn Corpus.wordings(self, stretches: [Span]) -> List<Text> {
+  decoded = Passages(@cells, @vocabulary.forms, stretches)
+  var done = 0
+  stretches.map(stretch => {
+    forms = stretch.moved(done - stretch.start)
+    done = forms.end
+    bytes = decoded.wording(forms)
+    decoded.text_of(forms)[bytes.start..bytes.end]
+  })
 }
 
-// A word's text is two dependent reads away. In separate passes, all the words wait together.
-fn Corpus.prefetch_text(self, positions: Span) {
-  for at in positions.start..positions.end { @vocabulary.forms.prefetch_bounds(@cells.form_at(at)) }
-  for at in positions.start..positions.end {
-    @vocabulary.forms.joined.bytes.prefetch(@vocabulary.forms.bytes_of(@cells.form_at(at)).start)
+// Returns whole sentences, each with the wording at the positions marked_at(i) marked.
+pub inline fn Corpus.quotes(self, numbers: [Size], marked_at: fn(Int) -> Span?) -> List<Quote> {
+  wholes = numbers.map(number => @sentence(number))
+  for whole in wholes {
+    for offset in [0, 16, 32] {
+      @cells.items.prefetch(min(whole.start + offset, whole.end - 1))
+    }
   }
-}
 
-// Returns the words at these positions, without the sentence's punctuation around them.
-pub fn Corpus.wording(self, positions: Span) -> Text {
-  text = @text(positions)
-  bytes = @find_wording(positions, text)
-  text[bytes.start..bytes.end]
-}
+  decoded = Passages(@cells, @vocabulary.forms, wholes)
+  var done = 0
+  List.filled_by(wholes.size, i => {
+    shift = done - wholes[i].start
+    forms = wholes[i].moved(shift)
+    done = forms.end
+    mark = marked_at(i).map(marked => {
+      before = decoded.text_of(Span { start: forms.start, end: marked.start + shift })
+      decoded.wording(marked.moved(shift)).moved(before.size - draft.boundary_mark.size)
+    })
 
-// Returns a whole sentence, with the wording at these positions marked.
-pub fn Corpus.quote(self, number: Size, marked: Span?) -> Quote {
-  whole = @sentence(number)
-  @prefetch_text(whole)
-  positions = marked
-    else return Quote { text: @text(whole)[draft.boundary_mark.size..], mark: none }
-  var text: Text =
-    @text(Span { start: whole.start, end: positions.start })[draft.boundary_mark.size..]
-  offset = text.size
-  @write(positions, edit text)
-  mark = @find_wording(positions, text[offset..]).moved(offset)
-  @write(Span { start: positions.end, end: whole.end }, edit text)
-  Quote { text, mark }
-}
-
-// `text` is what was written at these positions.
-fn Corpus.find_wording(self, positions: Span, text: Str) -> Span {
-  words.wording(unicode.trim(text), @word(positions.start), @word(positions.end - 1))
-}
-
-fn Corpus.word(self, position: Size) -> Str {
-  unicode.trim(@vocabulary.forms.at(@cells.form_at(position)))
+    Quote { text: decoded.text_of(forms)[draft.boundary_mark.size..], mark }
+  })
 }
 
 pub fn Corpus.sentence_count(self) -> Size { @boundaries.size - 1 }
@@ -113,8 +116,15 @@ pub fn Corpus.sentence(self, number: Size) -> Span {
   Span { start: @boundaries.at(number), end: @boundaries.at(number + 1) }
 }
 
-pub fn Corpus.sentence_at(self, position: Size) -> Size {
-  packed.partition_point(0, @sentence_count(), number => @boundaries.at(number + 1) <= position)
+// Returns the number of the sentence at each of these positions.
+pub fn Corpus.sentences_at(self, positions: [Size]) -> List<Size> {
+  var numbers = positions.map(position => Size(@page_sentences[position / page_size]))
+  for number in numbers { @boundaries.prefetch(number + 1) }
+  for i, edit number in numbers {
+    while @boundaries.at(number + 1) <= positions[i] { number += 1 }
+  }
+
+  numbers
 }
 
 pub fn Corpus.size_in_bytes(self) -> Size {
@@ -123,4 +133,5 @@ pub fn Corpus.size_in_bytes(self) -> Size {
     + @link_table.size_in_bytes()
     + @suffixes.size_in_bytes()
     + @boundaries.size_in_bytes()
+    + 4 * @page_sentences.size
 }

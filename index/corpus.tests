@@ -2,13 +2,15 @@ import ./writer { corpus_of }
 
 test "a phrase is found however it's written, but not across sentences" {
   corpus = corpus_of(["The talks ended", "Talks ended. THE  TALKS, then the", "talks"])
-  expect corpus.find(["the", "talks"]) == [1, 7]
-  expect corpus.find(["talks"]) == [2, 5, 8, 12]
+  expect corpus.find(["the", "talks"]).sorted() == [1, 7]
+  expect corpus.find(["talks"]).sorted() == [2, 5, 8, 12]
   expect corpus.find(["ended", "talks"]) == [] and corpus.find(["talks", "talks"]) == []
   expect corpus.find(["the", "war"]) == [] and corpus.find([]) == []
 }
 
-test "occurrences may overlap" { expect corpus_of(["no no no"]).find(["no", "no"]) == [1, 2] }
+test "occurrences may overlap" {
+  expect corpus_of(["no no no"]).find(["no", "no"]).sorted() == [1, 2]
+}
 
 test "a corpus may be empty" {
   expect corpus_of([]).find(["a"]) == [] and corpus_of([]).sentence_count() == 0
@@ -19,14 +21,14 @@ test "any sentence reads back byte for byte" (sentences: List<Text>) {
   expect corpus.sentence_count() == sentences.size
   for number, sentence in sentences {
     positions = corpus.sentence(number)
-    expect corpus.quote(number, none).text == sentence
-    for at in positions.start..positions.end { expect corpus.sentence_at(at) == number }
+    expect corpus.quotes([number], _ => none)[0].text == sentence
+    for at in positions.start..positions.end { expect corpus.sentences_at([at]) == [number] }
   }
 }
 
 fn wording_of(sentence: Text) -> Text {
   corpus = corpus_of([sentence])
-  corpus.wording(Span { start: 1, end: corpus.sentence(0).end })
+  corpus.wordings([Span { start: 1, end: corpus.sentence(0).end }])[0]
 }
 
 test wording_of {

@@ -15,7 +15,8 @@
 import ./cells
 import ./span { Span }
 
-const block_size = 32
+const block_bits = 5
+const block_size = 1 << block_bits
 const step_bits = 6
 const step_count = 1 << step_bits
 const max_width = 7
@@ -114,8 +115,17 @@ pub inline fn Reaches.at(self, position: Size) -> Span? {
   Span { start, end: start + code / step_count }
 }
 
-// Starts loading what `at` will read. Any position will do.
-pub inline fn Reaches.prefetch(self, position: Size) {
-  @cells.prefetch(position)
-  @table.anchors.prefetch(position / block_size)
+// Returns about where a word's links lead, without looking for an exception.
+pub inline fn Reaches.estimate(self, position: Size) -> Int {
+  code = Int(cells.code_of(@cells[position]))
+  lowest_start(@table.anchors, position)
+    + code % step_count
+    + Int(code < step_count) * (step_count / 2)
+}
+
+// Starts loading what `at` will read for the few words around a position. Any number will do.
+pub inline fn Reaches.prefetch(self, position: Int) {
+  @cells.prefetch(position - 1)
+  @cells.prefetch(position + 4)
+  @table.anchors.prefetch(position >> block_bits)
 }

@@ -1,69 +1,84 @@
-// Counts the occurrences of a phrase by what they were translated as.
+// Follows the links of a phrase's occurrences, and counts them by the stretches that they lead to.
+import ./alignment
 import ./corpus { Corpus }
+import ./runs { Runs }
 import ./span { Span }
 
-// One way of writing a translation, and how often it was used.
-pub data Spelling { text: Text, count: Size }
+// Following a hit takes two reads from memory, the first of which says where the second is. So each
+// is started this many hits before the next step, and has arrived by the time that it's needed.
+const lookahead = 12
+
+// Some stretches that are the same form for form. `stretch` is the first of them.
+pub data Variant { stretch: Span, count: Size }
 
 // Where a phrase is, and where its translation is, or none if that's unclear.
 pub data Occurrence { phrase: Span, stretch: Span? }
 
-// The occurrences whose translations have the same keys. The first few are kept as examples.
-pub data Group {
-  count: Size = 0,
-  spellings: Map<Text, Int> = Map(),
-  examples: List<Occurrence> = [],
+// An occurrence that may become an example, and the position of its variant in the tally.
+pub data Candidate { occurrence: Occurrence, variant: Size }
+
+// Each list is in the order of the archive. The candidates are the first few of each variant.
+pub data Tally {
+  variants: List<Variant> = [],
+  candidates: List<Candidate> = [],
+  unclear_count: Size = 0,
+  unclear: List<Occurrence> = [],
 }
 
-// Where to count a stretch: positions in a Tally's groups, and in that group's spellings.
-type Place { group: Size, spelling: Size }
+pub spec fn Tally.counted(self) -> Int { @variants.sum(variant => variant.count) + @unclear_count }
 
-pub type Tally {
+// `starts` has the positions of a phrase of `size` words, in increasing order.
+pub simd fn count(
+  source: Corpus,
+  target: Corpus,
+  starts: [u32],
+  size: Size,
   max_examples: Size,
-  // These are in the order that they were first seen.
-  pub readonly groups: Map<List<u32>, Group> = Map(),
-  pub readonly unclear: Group = Group {},
-  // Most stretches repeat an earlier one form for form, and so need only one lookup.
-  places: Map<List<u32>, Place> = Map(),
-  scratch: List<u32> = [],
+) -> Tally {
+  tested claim result.counted() == starts.size
+
+  outward = source.links()
+  back = target.links()
+  for start in starts.first_items(2 * lookahead) { outward.prefetch(start) }
+  expected = min(starts.size, 100)
+  var tally = Tally {}, seen = Runs(expected)
+  tally.variants.reserve(expected)
+  tally.candidates.reserve(expected)
+  for start in starts.first_items(lookahead) { back.prefetch(outward.estimate(start)) }
+
+  for i, start in starts {
+    if starts.get(i + 2 * lookahead) is some(later) { outward.prefetch(later) }
+    if starts.get(i + lookahead) is some(later) { back.prefetch(outward.estimate(later)) }
+
+    phrase = Span { start, end: start + size }
+    stretch = alignment.translation(outward, back, phrase) else {
+      if tally.unclear_count < max_examples {
+        tally.unclear.push(Occurrence { phrase, stretch: none })
+      }
+
+      tally.unclear_count += 1
+      continue
+    }
+
+    variant = seen.number(stretch.size(), k => target.form_at(stretch.start + k))
+    if variant == tally.variants.size { tally.variants.push(Variant { stretch, count: 0 }) }
+    if tally.variants[variant].count < max_examples {
+      tally.candidates.push(Candidate { occurrence: Occurrence { phrase, stretch }, variant })
+    }
+
+    tally.variants[variant].count += 1
+  }
+
+  tally
 }
 
-// The number of occurrences that have been counted under some translation.
-pub spec fn Tally.translated(self) -> Int { @groups.values().sum(group => group.count) }
+// Adds the tally of a later part of the archive. A variant that's in both is then listed twice.
+pub fn Tally.append(edit self, later: Tally) {
+  for candidate in later.candidates {
+    @candidates.push(Candidate { ..candidate, variant: @variants.size + candidate.variant })
+  }
 
-pub fn Tally.new(max_examples: Size) -> Tally { Tally { max_examples } }
-
-// Counts one occurrence, whose stretch is in `target`.
-pub fn Tally.count(edit self, target: Corpus, occurrence: Occurrence) {
-  claim @unclear.count == old @unclear.count + Int(occurrence.stretch is none)
-  claim @translated() == (old self).translated() + Int(occurrence.stretch is not none)
-
-  stretch = occurrence.stretch else return @unclear.add(occurrence, @max_examples)
-  place = @place_of(target, stretch)
-  edit group = @groups.value_at(place.group)
-  group.add(occurrence, @max_examples)
-  group.spellings.value_at(place.spelling) += 1
-}
-
-inline fn Group.add(edit self, occurrence: Occurrence, max_examples: Size) {
-  if @count < max_examples { @examples.push(occurrence) }
-  @count += 1
-}
-
-fn Tally.place_of(edit self, target: Corpus, stretch: Span) -> Place {
-  claim @translated() == (old self).translated()
-
-  @scratch.clear()
-  for at in stretch.start..stretch.end { @scratch.push(target.form_at(at)) }
-  if @places.get(@scratch) is some(known) { return known }
-
-  group = @groups.position_or_insert(@scratch.map(form => target.key_of(form)), Group {})
-  spelling = @groups.value_at(group).spellings.position_or_insert(target.wording(stretch), 0)
-  @places[@scratch] = Place { group, spelling }
-  Place { group, spelling }
-}
-
-// A tie goes to the one that was seen first.
-pub fn Group.commonest_spellings(self) -> List<Spelling> {
-  @spellings.map((text, count) => Spelling { text, count }).sorted_by(spelling => -spelling.count)
+  @variants.extend(later.variants)
+  @unclear_count += later.unclear_count
+  @unclear.extend(later.unclear)
 }
