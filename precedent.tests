@@ -59,6 +59,12 @@ test "examples keep their whitespace, and each occurrence in a sentence is its o
     == ["0:   [No],\u{a0}no!  = \t[لا]  لا\n", "0:   No,\u{a0}[no]!  = \tلا  [لا]\n"]
 }
 
+test "the first sentence may start with a long indent" {
+  indent = " ".repeat(40)
+  report = index_of([("{indent}نعم", "yes", "0-0")]).search(:arabic, "نعم")
+  expect shown(report.translations[0].examples) == ["0: {indent}[نعم] = [yes]"]
+}
+
 test "a search for no examples has the same counts" {
   report = newsroom().search(:arabic, "الأمم المتحدة", max_examples: 0)
   expect report.summary() == "6: 3 United Nations, 1 The UN, 2 unclear"

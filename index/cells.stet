@@ -32,4 +32,13 @@ pub inline fn Cells.form_at(self, position: Int) -> u32 {
   low | (u32(@high_forms[position]) << form_bits)
 }
 
+// Fills `out` with the forms from position `first` on.
+pub inline fn Cells.read_forms(self, first: Size, edit out: [u32]) {
+  items = @items[first..first + out.size]
+  for i in 0..out.size { out[i] = items[i] >> code_bits }
+  for position in first..min(first + out.size, @high_forms.size) {
+    out[position - first] = @form_at(position)
+  }
+}
+
 pub fn Cells.size_in_bytes(self) -> Size { 4 * @items.size + 2 * @high_forms.size }

@@ -12,5 +12,8 @@ test "forms of any size read back, and leave the codes alone" (changes: List<(u8
     for position in 0..4 { expect cells.form_at(position) == forms[position] }
   }
 
+  var read_together = [u32(0); 3]
+  cells.read_forms(1, edit read_together)
+  expect read_together[..] == forms[1..]
   expect cells.items.map(code_of) == [0, 511, 1, 256]
 }

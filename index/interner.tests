@@ -15,7 +15,8 @@ test "it numbers texts as a Map would" (drawn: List<Text>, max_number: u32) {
   var interner = Interner.new(), numbers = List<u32>(), model = Map<Text, u32>()
   for sentence in all.chunks(7) { numbers.append(interner.number_all(sentence, max_number)) }
 
-  expect numbers == all.map(text => model.get_or_insert(text, u32(model.size)))
+  for i, text in all { expect numbers[i] == model.get_or_insert(text, numbers[i]) }
+  expect model.values() == texts.of(model.keys()).1
   expect interner.number_all(all, max_number) == numbers
   expect texts.list_of(interner.finish()) == model.keys()
 }
@@ -24,15 +25,15 @@ test "texts with the same hash stay apart, even if one starts the other" {
   var interner = Interner.new()
   for _ in 0..2 {
     for number, text in ["ab", "a", "", "abc", "b"] {
-      expect interner.number(text, u64.max_value()) == number
+      expect interner.number(texts.image(text), u32.max_value()) == number
     }
   }
 }
 
 test "a text isn't taken for another with its hash, which differs only in its last byte" {
-  start = "x".repeat(each(0, 7, 31, 32, 70))
+  start = "x".repeat(each(0..max_short_size))
   var interner = Interner.new()
-  hash = hash_of("{start}b{" ".repeat(texts.padding)}", 0, start.size + 1)
-  expect interner.number("{start}a", hash) == 0
-  for _ in 0..2 { expect interner.number_all(["{start}b"], 9) == [1] }
+  expect interner.number(texts.image("{start}a"), hash_of(texts.image("{start}b"))) == 0
+  next = if start.size < 15 { u32(1) } else { 2 }
+  for _ in 0..2 { expect interner.number_all(["{start}b"], 9) == [next] }
 }

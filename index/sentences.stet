@@ -34,7 +34,7 @@ inline fn shared_size(shorter: [u8], longer: [u8]) -> Size {
 
   var at: Size = 0
   while at + 32 <= shorter.size {
-    differences = masks.bitmask_x32(k => shorter[at + k] != longer[at + k])
+    differences = ~masks.bitmask_x32(k => shorter[at + k] == longer[at + k])
     if differences != 0 { return at + differences.trailing_zeros() }
     at += 32
   }

@@ -1,10 +1,30 @@
-pub fn of(list: [Text]) -> Texts {
-  Texts(
-    concat([list.join(""), " ".repeat(padding)]),
-    List.filled_by(list.size + 1, n => Size(list[..n].sum(text => text.size))),
-  )
+// Returns these texts, and their numbers.
+pub fn of(list: [Text]) -> (Texts, List<u32>) {
+  var writer = Writer()
+  numbers = list.map(text => {
+    if text.size > max_short_size { writer.push_long(text) } else { writer.push(image(text)) }
+  })
+
+  (writer.finish(), numbers)
 }
 
-pub fn list_of(texts: Texts) -> List<Text> { List.filled_by(texts.count(), n => texts.at(n)) }
+pub fn image(text: Str) -> Image {
+  image_of(concat([text, "?".repeat(padding)])[..padding], text.size)
+}
 
-test "texts read back" (list: List<Text>) { expect list_of(of(list)) == list }
+pub fn list_of(texts: Texts) -> List<Text> {
+  var list = List<Text>(), number = 0
+  while number < texts.limit() {
+    list.push(texts.at(number))
+    number = texts.after(number)
+  }
+
+  list
+}
+
+test "texts of every size read back" (drawn: List<Text>) {
+  list = drawn + List.filled_by(50, size => "x".repeat(size))
+  (texts, numbers) = of(list)
+  expect list_of(texts) == list
+  for i, number in numbers { expect texts.at(number) == list[i] }
+}

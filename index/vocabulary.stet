@@ -31,19 +31,24 @@ pub fn Vocabulary.new(
   sample: [u32],
   shard_size: Size = usual_shard_size,
 ) -> Vocabulary {
-  count = forms.count()
+  count = forms.limit()
   shard_count = min(count / shard_size + 1, max_shards)
-  dealt = parallel.filled_by(shard_count, n => {
-    deal(forms, n * count / shard_count, (n + 1) * count / shard_count, shard_count)
-  })
+  var in_use = List<u32>(), next: Size = 0
+  in_use.reserve(count)
+  while next < count {
+    in_use.push(u32(next))
+    next = forms.after(next)
+  }
 
+  shares = in_use.chunks(in_use.size / shard_count + 1).list()
+  dealt = parallel.map(shares, share => deal(forms, share, shard_count))
   var shards = List<List<Slot>>(), firsts = List.filled_by(count, form => u32(form))
   for (slots, repeats) in take parallel.filled_by(shard_count, shard => build_shard(dealt, shard)) {
     shards.push(slots)
     for repeat in repeats { firsts[repeat.form] = repeat.first }
   }
 
-  key_count = number_keys(edit firsts, sample)
+  key_count = number_keys(edit firsts, in_use, sample)
   Vocabulary { forms, keys: firsts, key_count, shards }
 }
 
@@ -51,15 +56,15 @@ pub fn Vocabulary.new(
 type Hand { entries: List<Entry> = [], keys: List<u8> = [] }
 type Entry { slot: Slot, key_end: Size }
 
-fn deal(forms: Texts, start: Size, end: Size, shard_count: Size) -> List<Hand> {
+fn deal(forms: Texts, share: [u32], shard_count: Size) -> List<Hand> {
   var hands = List.filled(shard_count, Hand {}), key = List<u8>()
-  for form in start..end {
+  for form in share {
     key.clear()
     words.write_key(unicode.trim(forms.at(form)), edit key)
     (shard, hash) = locate(key, shard_count)
     edit hand = hands[shard]
     hand.keys.extend(key)
-    hand.entries.push(Entry { slot: Slot { hash, form: u32(form) }, key_end: hand.keys.size })
+    hand.entries.push(Entry { slot: Slot { hash, form }, key_end: hand.keys.size })
   }
 
   hands
@@ -116,7 +121,7 @@ inline fn probe(slots: [Slot], hash: u32, matches: fn(u32) -> Bool) -> Size {
 
 // `forms` has the first form with each form's key, and is given that key's number instead. Returns
 // the number of keys.
-fn number_keys(edit forms: [u32], sample: [u32]) -> Size {
+fn number_keys(edit forms: [u32], in_use: [u32], sample: [u32]) -> Size {
   var uses = Map<u32, Int>()
   for form in sample { uses.increment(forms[form]) }
   if not forms.is_empty() { uses[0] = Int.max_value() }
@@ -126,7 +131,8 @@ fn number_keys(edit forms: [u32], sample: [u32]) -> Size {
     numbers[entry.key] = u32(rank)
   }
 
-  for edit form in forms {
+  for number in in_use {
+    edit form = forms[number]
     if numbers[form] == vacant {
       numbers[form] = u32(count)
       count += 1

@@ -1,5 +1,5 @@
 test "forms that share a key have its number, and common keys come first" {
-  forms = texts.of(["", "The ", "talks ", "the\t", "Talks.", "  ", "end"])
+  (forms, _) = texts.of(["", "The ", "talks ", "the\t", "Talks.", "  ", "end"])
   vocabulary = Vocabulary(forms, [1, 2, 4], shard_size: each(1, 3, 100))
   expect vocabulary.keys == [0, 2, 1, 2, 1, 0, 3]
   expect vocabulary.key_count == 4
@@ -9,9 +9,11 @@ test "forms that share a key have its number, and common keys come first" {
 
 test "each form keeps its text, and is found by its word" (some_forms: List<Text>) {
   forms = some_forms + some_forms.map(form => "{form}, ")
-  vocabulary = Vocabulary(texts.of(forms), [], shard_size: 8)
+  (stored, numbers) = texts.of(forms)
+  vocabulary = Vocabulary(stored, [], shard_size: 8)
   var model = Map<List<u8>, u32>()
-  for number, form in forms {
+  for i, form in forms {
+    number = numbers[i]
     expect vocabulary.forms.at(number) == form
     key = vocabulary.keys[number]
     expect vocabulary.find_key(unicode.trim(form)) == key
