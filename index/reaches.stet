@@ -12,6 +12,8 @@
 //   1 to 7   0 to 63     a reach of that width
 //   0        0           a word with no links
 //   0        1           an exception, which moved or spread too far and is in a list of its own
+import hint
+import masks
 import ./cells
 import ./span { Span }
 
@@ -62,20 +64,41 @@ pub inline fn Table.add_sentence(edit self, sentence: Span, other: Span) {
 pub simd fn Table.encode(self, first: Size, reaches: [Reach], edit out: [u32]) -> List<Exception> {
   require out.size == reaches.size
 
-  var exceptions = List<Exception>()
-  for i, reach in reaches {
-    width = Int(reach.end) - Int(reach.start)
-    step = Int(reach.start) - lowest_start(@anchors, first + i)
-    is_short = (0 <= step) & (step < step_count) & (1 <= width) & (width <= max_width)
-    is_linked = reach.end != 0
-    out[i] |= u32.wrap((width * step_count + step) * Int(is_short))
-    if is_linked != is_short {
-      out[i] |= exception_code
-      exceptions.push(Exception { position: u32(first + i), reach })
+  hint.no_inline()
+  var exceptions = List<Exception>(), done: Size = 0
+  while done < reaches.size {
+    position = first + done
+    count = min(block_size - position % block_size, reaches.size - done)
+    var block = [Reach {}; block_size]
+    block[..count].copy_from(reaches[done..done + count])
+    codes = codes_of(block, u32.wrap(lowest_start(@anchors, position)))
+    for k, edit cell in out[done..done + count] { cell |= codes[k] }
+
+    var unusual = masks.bitmask_x32(k => codes[k] == exception_code)
+    while unusual != 0 {
+      k = unusual.trailing_zeros()
+      unusual &= unusual - 1
+      exceptions.push(Exception { position: u32(position + k), reach: block[k] })
     }
+
+    done += count
   }
 
   exceptions
+}
+
+// Positions have 31 bits, so a step that's negative wraps around to one that's too long.
+inline fn codes_of(block: [Reach; block_size], lowest: u32) -> [u32; block_size] {
+  var codes = [u32(0); block_size]
+  for k in 0..block_size {
+    width = block[k].end -% block[k].start
+    step = block[k].start -% lowest -% u32(k)
+    is_short = (step < step_count) & (width -% 1 < max_width)
+    code = if is_short { (width <<% step_bits) | step } else { exception_code }
+    codes[k] = if block[k].end == 0 { unlinked_code } else { code }
+  }
+
+  codes
 }
 
 // Returns where the longest step back from a word's expected place leads.

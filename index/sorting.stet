@@ -2,6 +2,7 @@
 //
 // The first 10 bits of a suffix's prefix choose its *bucket*, which is small enough to be sorted in
 // a core's cache by the other 32. Only suffixes that still tie have their text read again.
+import masks
 import parallel
 import sorted/numbers
 import ./packed { Packed }
@@ -11,6 +12,7 @@ import ./suffixes
 const bucket_bits = prefixes.size - 32
 const bucket_count = 1 << bucket_bits
 const chunk_size = 1 << 16
+const lookahead = 64
 const record_size = 6
 pub const sample_interval = 32
 
@@ -68,11 +70,13 @@ simd fn deal(keys: Keys, first: Size, edit records: [u8]) -> [u32; bucket_count 
     prefix = prefixes.prepend(keys.at(position), prefix)
   }
 
-  // In a loop of their own, many reads of keys can wait for memory together.
-  var found = List.filled_by(count, i => u64(keys.at(first + i)))
+  var forms = List.filled(count, u32(0)), found = List.filled(count, u64(0))
+  keys.cells.read_forms(first, edit forms)
+  of_forms = keys.of_forms
   var starts = [u32(0); bucket_count + 1]
   for i in reverse 0..count {
-    prefix = prefixes.prepend(u32(found[i]), prefix)
+    if i >= lookahead { of_forms.prefetch(forms[i - lookahead]) }
+    prefix = prefixes.prepend(of_forms[forms[i]], prefix)
     found[i] = prefix
     starts[bucket_of(prefix)] += 1
   }
@@ -200,12 +204,27 @@ simd fn break_ties(keys: Keys, bucket: Size, edit items: [u64], budget: Int) -> 
 
 // Calls `visit` with the start and end of each run of two or more items with the same order.
 inline fn for_each_tie(items: [u64], visit: fn(Size, Size)) {
-  var at = 1
-  while at < items.size {
-    start = at - 1
-    while at < items.size and order_of(items[at]) == order_of(items[start]) { at += 1 }
-    if at - start > 1 { visit(start, at) }
-    at += 1
+  var start: Size = 0, was_tied = u64(0)
+  for first in 0..items.size by 64 {
+    // Bit k says whether that item ties with the next, so the bits change at a run's first and
+    // last.
+    var tied = u64(0)
+    if items.slice(first, first + 65) is some(block) {
+      tied = masks.bitmask_x64(k => (block[k] ^ block[k + 1]) >> 32 == 0)
+    } else {
+      for k in 0..items.size - first - 1 {
+        tied |= u64(order_of(items[first + k]) == order_of(items[first + k + 1])) << k
+      }
+    }
+
+    var changes = tied ^ ((tied <<% 1) | was_tied)
+    while changes != 0 {
+      k = changes.trailing_zeros()
+      changes &= changes - 1
+      if (tied >> k) & 1 == 1 { start = first + k } else { visit(start, first + k + 1) }
+    }
+
+    was_tied = tied >> 63
   }
 }
 
