@@ -35,9 +35,14 @@ fn Role.of(char: Char) -> Role {
 
 // Whether a text has only ASCII and the usual Arabic letters, and nothing that can lead or trail.
 // It goes by bytes, so it's false for a few other texts too.
-pub inline fn is_unpunctuated(text: Str) -> Bool {
-  var is_plain = true
-  for byte in text.bytes { is_plain &= plain_bytes[byte] }
+pub inline fn is_unpunctuated(text: [u8]) -> Bool {
+  var is_plain = true, at: Size = 0
+  while at + 8 <= text.size {
+    for byte in text[at..at + 8] { is_plain &= plain_bytes[byte] }
+    at += 8
+  }
+
+  for byte in text.last_items(8) { is_plain &= plain_bytes[byte] }
   is_plain
 }
 

@@ -4,12 +4,12 @@
 // are decoded together, with a pass for each read, and all their words wait for memory at once.
 import unicode
 import ./cells { Cells }
-import ./characters
 import ./span { Span }
 import ./texts { Texts, padding, unit_size }
 import ./words
 
-const lookahead = 64
+const lookahead = 48
+const usual_form_size = 12
 
 // `text` has all the passages' forms, end to end. Form n is from bounds[n] to bounds[n + 1].
 pub type Passages { text: Text, bounds: List<Size> }
@@ -17,35 +17,65 @@ pub type Passages { text: Text, bounds: List<Size> }
 pub simd fn Passages.new(cells: Cells, forms: Texts, passages: [Span]) -> Passages {
   count = passages.sum(passage => passage.size())
   units = forms.units.bytes
-  var numbers = List.filled(count, u32(0)), done = 0
+  var numbers = List.filled(count + lookahead, u32(0)), done = 0
   for passage in passages {
     cells.read_forms(passage.start, edit numbers[done..done + passage.size()])
     done += passage.size()
   }
 
-  for number in numbers.first_items(lookahead) { units.prefetch(Int(number) * unit_size) }
+  for number in numbers[..min(count, lookahead)] { prefetch(units, number) }
   var bounds = List.filled(count + 1, Size(0)), size: Size = 0
-  for i, number in numbers {
-    if numbers.get(i + lookahead) is some(later) { units.prefetch(Int(later) * unit_size) }
-    source = Int(number) * unit_size
-    units.prefetch(source + units[source])
-    size += if units[source] == texts.long_mark { forms.at(number).size } else { units[source] }
-    bounds[i + 1] = size
-  }
-
-  // Copying whole units is faster, and the next form replaces what's too much.
-  var text = List.filled(size + padding, u8(0))
-  for i, number in numbers {
-    first = units.chunk(number, unit_size)
-    edit out = text[bounds[i]..bounds[i] + padding]
-    out.store_le64(0, first.load_le64(1))
-    out.store_le64(7, first.load_le64(8))
-    out[15..31].copy_from(units.chunk(Int(number) + texts.extra_units(first[0]), unit_size))
-    if first[0] == texts.long_mark { text[bounds[i]..bounds[i + 1]].copy_from(forms.at(number)) }
+  var text = List.filled(count * usual_form_size + padding, u8(0))
+  done = 0
+  loop {
+    done = copy_short_forms(units, numbers, done, edit text, edit bounds)
+    size = bounds[done]
+    if done == count { break }
+    form = forms.at(numbers[done])
+    done += 1
+    bounds[done] = size + form.size
+    text.grow_to(bounds[done] + (count - done + 1) * padding, 0)
+    text[size..bounds[done]].copy_from(form)
   }
 
   text.truncate(size)
   Passages { text: text.into_text() else panic("forms are text"), bounds }
+}
+
+// Copies forms from numbers[first] on, up to one that's long or that there may be no room for, and
+// returns its position. `numbers` has `lookahead` spare ones at its end.
+inline fn copy_short_forms(
+  units: [u8],
+  numbers: [u32],
+  first: Size,
+  edit text: [u8],
+  edit bounds: [Size],
+) -> Size {
+  require numbers.size == bounds.size - 1 + lookahead
+
+  var size = bounds[first]
+  for i in first..bounds.size - 1 {
+    prefetch(units, numbers[i + lookahead])
+    source = Int(numbers[i]) * unit_size
+    stored = units[source..source + padding + 1]
+    if stored[0] == texts.long_mark or size + padding > text.size { return i }
+
+    // Copying whole units is faster, and the next form replaces what's too much.
+    edit out = text[size..size + padding]
+    out.store_le64(0, stored.load_le64(1))
+    out.store_le64(7, stored.load_le64(8))
+    second = Int(stored[0] & unit_size)
+    out[unit_size - 1..padding - 1].copy_from(stored[second..second + unit_size])
+    size += stored[0]
+    bounds[i + 1] = size
+  }
+
+  bounds.size - 1
+}
+
+inline fn prefetch(units: [u8], number: u32) {
+  units.prefetch(Int(number) * unit_size)
+  units.prefetch(Int(number) * unit_size + unit_size)
 }
 
 // Returns the text of these forms, which are counted from the start of the first passage.
@@ -56,7 +86,7 @@ pub inline fn Passages.text_of(self, forms: Span) -> Str {
 // Returns the part of text_of(forms) that's left without the sentence's punctuation around it.
 pub fn Passages.wording(self, forms: Span) -> Span {
   text = @text_of(forms)
-  if characters.is_unpunctuated(text) { return Span { start: 0, end: text.trim_end().size } }
+  if words.plain_wording_size(text) is some(size) { return Span { start: 0, end: size } }
   words.wording(unicode.trim(text), @word(forms.start), @word(forms.end - 1))
 }
 

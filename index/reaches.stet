@@ -146,9 +146,10 @@ pub inline fn Reaches.estimate(self, position: Size) -> Int {
     + Int(code < step_count) * (step_count / 2)
 }
 
-// Starts loading what `at` will read for the few words around a position. Any number will do.
-pub inline fn Reaches.prefetch(self, position: Int) {
-  @cells.prefetch(position - 1)
-  @cells.prefetch(position + 4)
-  @table.anchors.prefetch(position >> block_bits)
+// Starts loading what `at` will read for a few words, from `first` through `last`. Any numbers will
+// do.
+pub inline fn Reaches.prefetch(self, first: Int, last: Int) {
+  @cells.prefetch(first)
+  @cells.prefetch(last)
+  @table.anchors.prefetch(last >> block_bits)
 }

@@ -33,10 +33,10 @@ inline fn shared_size(shorter: [u8], longer: [u8]) -> Size {
   require shorter.size <= longer.size
 
   var at: Size = 0
-  while at + 32 <= shorter.size {
-    differences = ~masks.bitmask_x32(k => shorter[at + k] == longer[at + k])
-    if differences != 0 { return at + differences.trailing_zeros() }
-    at += 32
+  while at + 8 <= shorter.size {
+    differences = shorter.load_le64(at) ^ longer.load_le64(at)
+    if differences != 0 { return at + differences.trailing_zeros() / 8 }
+    at += 8
   }
 
   at + shorter[at..].common_prefix(longer[at..]).size

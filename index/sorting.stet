@@ -11,6 +11,10 @@ import ./suffixes
 
 const bucket_bits = prefixes.size - 32
 const bucket_count = 1 << bucket_bits
+
+// The buckets are sorted in rounds, so that each round's results reuse the last one's memory.
+const round_count = 16
+const round_size = bucket_count / round_count
 const chunk_size = 1 << 16
 const lookahead = 64
 const record_size = 6
@@ -27,44 +31,52 @@ pub inline fn tail_of(prefix: u64) -> u32 { u32.wrap(prefix >> (64 - prefixes.si
 // Bucket 0 would have the boundaries, which no search looks for, and is left empty. A bucket reads
 // about `patience` keys for each suffix to break ties, and then leaves them to induced sorting.
 pub fn sort(keys: Keys, key_count: Size, patience: Size = 32) -> List<Bucket> {
-  var records = List.filled(keys.count() * record_size, u8(0))
-  var starts = List.filled(keys.count().ceil_div(chunk_size), [u32(0); bucket_count + 1])
-  parallel.each_index(starts.size, n => {
-    starts[n] = deal(keys, n * chunk_size, edit records.chunk_up_to(n, chunk_size * record_size))
-  })
-
-  dealt = Dealt { records, starts }
-  attempts = parallel.filled_by(bucket_count, n => {
-    var items = dealt.sorted_by_prefix(n)
-    samples = samples_of(items)
-    budget = patience * (items.size + keys.count() / bucket_count)
-    if not break_ties(keys, n, edit items, budget) { return none }
-    Bucket { positions: pack(items, keys.count()), samples }
-  })
-
+  var chunks =
+    parallel.filled_by(keys.count().ceil_div(chunk_size), n => deal(keys, n * chunk_size))
   var ranks = List<u32>(), buckets = List<Bucket>()
-  for n, attempt in take attempts {
-    if take attempt is some(bucket) {
-      buckets.push(bucket)
-      continue
+  for round in 0..round_count {
+    first = round * round_size
+    attempts = parallel.filled_by(round_size, n => {
+      var items = sorted_by_prefix(chunks, first + n)
+      samples = samples_of(items)
+      budget = patience * (items.size + keys.count() / bucket_count)
+      if not break_ties(keys, first + n, edit items, budget) { return none }
+      Bucket { positions: pack(items, keys.count()), samples }
+    })
+
+    for n, attempt in take attempts {
+      if take attempt is some(bucket) {
+        buckets.push(bucket)
+        continue
+      }
+
+      if ranks.is_empty() { ranks = induced_ranks(keys, key_count) }
+      var items = sorted_by_prefix(chunks, first + n)
+      items.sort_by_int(item => ranks[position_of(item)])
+      buckets.push(Bucket { positions: pack(items, keys.count()), samples: samples_of(items) })
     }
 
-    if ranks.is_empty() { ranks = induced_ranks(keys, key_count) }
-    var items = dealt.sorted_by_prefix(n)
-    items.sort_by_int(item => ranks[position_of(item)])
-    buckets.push(Bucket { positions: pack(items, keys.count()), samples: samples_of(items) })
+    for edit chunk in chunks { chunk.rounds[round] = [] }
   }
 
   buckets
 }
 
-// Each chunk of positions has its own part of `records`, in the order of their buckets. A record is
-// a prefix's tail and a position in the chunk. `starts` says where in its part each bucket starts.
-data Dealt { records: [u8], starts: [[u32; bucket_count + 1]] }
+// The suffixes at some consecutive positions, in the order of their buckets. Each has a *record*,
+// which is its prefix's tail and its position in the chunk. `starts` has the number of records
+// before each bucket, and `rounds` has the records for each round.
+data Chunk { starts: List<u32>, rounds: List<List<u8>> }
 
-// Writes the records of the chunk that starts at `first`, and returns its buckets' starts.
-simd fn deal(keys: Keys, first: Size, edit records: [u8]) -> [u32; bucket_count + 1] {
-  count = records.size / record_size
+inline fn Chunk.records_of(self, bucket: Size) -> [u8] {
+  round = bucket / round_size
+  before = Int(@starts[round * round_size])
+  @rounds[round][
+    (@starts[bucket] - before) * record_size..(@starts[bucket + 1] - before) * record_size
+  ]
+}
+
+simd fn deal(keys: Keys, first: Size) -> Chunk {
+  count = min(chunk_size, keys.count() - first)
   var prefix = u64(0)
   for position in reverse first + count..min(first + count + prefixes.max_keys, keys.count()) {
     prefix = prefixes.prepend(keys.at(position), prefix)
@@ -82,7 +94,7 @@ simd fn deal(keys: Keys, first: Size, edit records: [u8]) -> [u32; bucket_count 
   }
 
   counts_to_starts(edit starts)
-  var next = copy starts
+  var next = copy starts, records = List.filled(count * record_size, u8(0))
   for i, item in found {
     edit place = next[bucket_of(item)]
     edit record = records.chunk(place, record_size)
@@ -91,7 +103,12 @@ simd fn deal(keys: Keys, first: Size, edit records: [u8]) -> [u32; bucket_count 
     place += 1
   }
 
-  starts
+  rounds = List.filled_by(round_count, round => {
+    (start, end) = (Int(starts[round * round_size]), Int(starts[(round + 1) * round_size]))
+    records[start * record_size..end * record_size].list()
+  })
+
+  Chunk { starts: starts[..].list(), rounds }
 }
 
 inline fn counts_to_starts(edit counts: [u32]) {
@@ -106,15 +123,9 @@ inline fn order_of(item: u64) -> u32 { u32(item >> 32) }
 
 inline fn position_of(item: u64) -> u32 { u32.wrap(item) }
 
-fn Dealt.sorted_by_prefix(self, bucket: Size) -> List<u64> {
+fn sorted_by_prefix(chunks: [Chunk], bucket: Size) -> List<u64> {
   if bucket == 0 { return [] }
-  runs = List.filled_by(@starts.size, n => {
-    first = n * chunk_size
-    @records[
-      (first + @starts[n][bucket]) * record_size..(first + @starts[n][bucket + 1]) * record_size
-    ]
-  })
-
+  runs = chunks.map(chunk => chunk.records_of(bucket))
   var items = List.filled(runs.sum(run => run.size) / record_size, u64(0)), done = 0
   for n, run in runs {
     if runs.get(n + 2) is some(upcoming) {
@@ -135,22 +146,23 @@ fn Dealt.sorted_by_prefix(self, bucket: Size) -> List<u64> {
   items
 }
 
-const digit_bits = 11
+const digit_bits = 8
 
 inline fn digit(item: u64, place: Int) -> Size {
   Int((item >> (32 + digit_bits * place)) & ((1 << digit_bits) - 1))
 }
 
 fn radix_sorted(take items: List<u64>) -> List<u64> {
-  var counts = [[u32(0); 1 << digit_bits]; 3], other = List.filled(items.size, u64(0))
+  var counts = [[u32(0); 1 << digit_bits]; 4], other = List.filled(items.size, u64(0))
   for item in items {
-    for place in 0..3 { counts[place][digit(item, place)] += 1 }
+    for place in 0..4 { counts[place][digit(item, place)] += 1 }
   }
 
   scatter(items, 0, edit counts[0], edit other)
   scatter(other, 1, edit counts[1], edit items)
   scatter(items, 2, edit counts[2], edit other)
-  other
+  scatter(other, 3, edit counts[3], edit items)
+  items
 }
 
 inline fn scatter(items: [u64], place: Int, edit counts: [u32; 1 << digit_bits], edit out: [u64]) {

@@ -1,6 +1,7 @@
 // Follows the links of a phrase's occurrences, and counts them by the stretches that they lead to.
 import ./alignment
 import ./corpus { Corpus }
+import ./reaches { Reaches }
 import ./runs { Runs }
 import ./span { Span }
 
@@ -39,16 +40,16 @@ pub simd fn count(
 
   outward = source.links()
   back = target.links()
-  for start in starts.first_items(2 * lookahead) { outward.prefetch(start) }
+  for start in starts.first_items(2 * lookahead) { outward.prefetch(start, start + size - 1) }
   expected = min(starts.size, 100)
   var tally = Tally {}, seen = Runs(expected)
   tally.variants.reserve(expected)
   tally.candidates.reserve(expected)
-  for start in starts.first_items(lookahead) { back.prefetch(outward.estimate(start)) }
+  for start in starts.first_items(lookahead) { prefetch_stretch(outward, back, start, size) }
 
   for i, start in starts {
-    if starts.get(i + 2 * lookahead) is some(later) { outward.prefetch(later) }
-    if starts.get(i + lookahead) is some(later) { back.prefetch(outward.estimate(later)) }
+    if starts.get(i + 2 * lookahead) is some(later) { outward.prefetch(later, later + size - 1) }
+    if starts.get(i + lookahead) is some(later) { prefetch_stretch(outward, back, later, size) }
 
     phrase = Span { start, end: start + size }
     stretch = alignment.translation(outward, back, phrase) else {
@@ -70,6 +71,11 @@ pub simd fn count(
   }
 
   tally
+}
+
+inline fn prefetch_stretch(outward: Reaches, back: Reaches, start: Size, size: Size) {
+  near = outward.estimate(start)
+  back.prefetch(near - Int(size > 1), near + size)
 }
 
 // Adds the tally of a later part of the archive. A variant that's in both is then listed twice.

@@ -16,7 +16,7 @@ pub const padding = 2 * unit_size
 pub type Texts { pub readonly units: Text, long: List<Text> }
 
 // No text's number is as large as this.
-pub fn Texts.limit(self) -> Size { @units.size / unit_size }
+pub fn Texts.limit(self) -> Size { (@units.size - padding) / unit_size }
 
 // Returns the number of the next text.
 pub inline fn Texts.after(self, number: Size) -> Size {
@@ -86,5 +86,6 @@ pub fn Writer.push_long(edit self, text: Str) -> u32 {
 }
 
 pub fn Writer.finish(take self) -> Texts {
+  @units.grow_by(padding, 0)
   Texts { units: (take @units).into_text() else panic("only text is stored"), long: take @long }
 }

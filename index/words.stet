@@ -39,6 +39,20 @@ pub fn wording(stretch: Str, first_word: Str, last_word: Str) -> Span {
   Span { start, end: end + Int(has_own_stop) }
 }
 
+// Most stretches have no punctuation but a comma or a stop at the end. This returns the size of
+// such a one's wording, and may be given the spaces after it too.
+pub inline fn plain_wording_size(stretch: [u8]) -> Size? {
+  var bare = stretch
+  while bare.last() == ' ' { bare = bare[..bare.size - 1] }
+  if bare.last() is some(',' | '.') {
+    bare = bare[..bare.size - 1]
+  } else {
+    bare = bare.strip_suffix("،") else bare
+  }
+
+  if (try bare.last()) != ' ' and characters.is_unpunctuated(bare) { bare.size } else { none }
+}
+
 // Returns the part of a word that's inside any quotes and brackets, and before a comma or the like.
 // If the word has nothing else, that's all of it.
 fn core(word: Str) -> Span {

@@ -1,3 +1,5 @@
+import random
+
 test "the ways of typing one word share a key" {
   (first, second) = each(
     ("Nations", "NATIONS"),
@@ -37,4 +39,33 @@ test "different words have different keys" {
 
 test "only the empty word has an empty key" (word: Text) {
   expect key(word).is_empty() == word.is_empty()
+}
+
+test "the shortcut to a wording agrees with the long way" (seed: u32) {
+  var rng = random.new(seed)
+  pieces: List<Text> = [
+    "U",
+    "talks",
+    "غزة",
+    "\u{64e}",
+    " ",
+    " ",
+    ".",
+    ",",
+    "،",
+    "؟",
+    "(",
+    "'",
+    "\t",
+    "\u{a0}",
+  ]
+  for _ in 0..100 {
+    text =
+      List.filled_by(1 + rng.below(6), _ => pieces[rng.below(1 + rng.below(pieces.size))]).join("")
+    size = plain_wording_size(text) else continue
+    if text.starts_with(" ") { continue }  // A stretch starts with a word.
+    found = unicode.words(text)
+    expect wording(unicode.trim(text), found[0], found[found.size - 1])
+      == Span { start: 0, end: size }
+  }
 }
