@@ -10,6 +10,7 @@ import ./passages { Passages }
 import ./prefixes { Keys }
 import ./quote { Quote }
 import ./reaches { Reaches }
+import ./sorting
 import ./span { Span }
 import ./suffix_array { SuffixArray }
 import ./suffixes
@@ -43,7 +44,9 @@ pub fn Corpus.new(
 
   Corpus {
     page_sentences,
-    suffixes: SuffixArray(Keys { cells, of_forms: vocabulary.keys }, vocabulary.key_count),
+    suffixes: SuffixArray(
+      sorting.sort(Keys { cells, of_forms: vocabulary.keys }, vocabulary.key_count)
+    ),
     boundaries: Packed.of(boundaries.size, cells.items.size, n => boundaries[n]),
     vocabulary,
     cells,

@@ -1,11 +1,11 @@
 // Squeezes the first few keys of a suffix into one number, which sorts as those keys do.
 //
 // A key's code is its width in five bits, and then its bits after the leading 1. Common keys have
-// small numbers, so the 42 bits of a *prefix* hold about four words, and tell most suffixes apart.
+// small numbers, so the 36 bits of a *prefix* hold about three words, and tell most suffixes apart.
 // A prefix is in the top bits of a u64. Key 0 ends a sentence, and only zeros follow it.
 import ./cells { Cells }
 
-pub const size = 42
+pub const size = 36
 const width_bits = 5
 
 // No prefix depends on more keys than this.

@@ -1,7 +1,8 @@
 // Sorts the suffixes of a language's words, each as far as the end of its sentence, on all cores.
 //
-// The first 10 bits of a suffix's prefix choose its *bucket*, which is small enough to be sorted in
-// a core's cache by the other 32. Only suffixes that still tie have their text read again.
+// The first 12 bits of a suffix's prefix choose its *bucket*, which is small enough to be sorted in
+// a core's cache by the other 24, its *tail*. Only suffixes that still tie have their text read
+// again.
 import masks
 import parallel
 import sorted/numbers
@@ -9,7 +10,8 @@ import ./packed { Packed }
 import ./prefixes { Keys }
 import ./suffixes
 
-const bucket_bits = prefixes.size - 32
+const tail_bits = 24
+const bucket_bits = prefixes.size - tail_bits
 const bucket_count = 1 << bucket_bits
 
 // The buckets are sorted in rounds, so that each round's results reuse the last one's memory.
@@ -17,49 +19,57 @@ const round_count = 16
 const round_size = bucket_count / round_count
 const chunk_size = 1 << 16
 const lookahead = 64
-const record_size = 6
+const record_size = 5
 pub const sample_interval = 32
 
 // `positions` says where its suffixes start, in sorted order. `samples` has the tail of the first
 // one's prefix, and of every 32nd after it.
-pub data Bucket { positions: Packed, samples: List<u32> }
+pub data Bucket { number: Size, positions: Packed, samples: List<u32> }
 
 pub inline fn bucket_of(prefix: u64) -> Size { Int(prefix >> (64 - bucket_bits)) }
 
-pub inline fn tail_of(prefix: u64) -> u32 { u32.wrap(prefix >> (64 - prefixes.size)) }
+pub inline fn tail_of(prefix: u64) -> u32 { u32((prefix <<% bucket_bits) >> (64 - tail_bits)) }
 
-// Bucket 0 would have the boundaries, which no search looks for, and is left empty. A bucket reads
-// about `patience` keys for each suffix to break ties, and then leaves them to induced sorting.
+// Returns the buckets that aren't empty, in order. It leaves out the boundaries, which are in
+// bucket 0. A bucket reads about `patience` keys for each suffix to break ties, and then leaves
+// them to induced sorting.
 pub fn sort(keys: Keys, key_count: Size, patience: Size = 32) -> List<Bucket> {
   var chunks =
     parallel.filled_by(keys.count().ceil_div(chunk_size), n => deal(keys, n * chunk_size))
+  in_use = List.filled_by(bucket_count - 1, n => Size(n + 1)).filter(number => {
+    chunks.any(chunk => chunk.starts[number] < chunk.starts[number + 1])
+  })
+
   var ranks = List<u32>(), buckets = List<Bucket>()
-  for round in 0..round_count {
-    first = round * round_size
-    attempts = parallel.filled_by(round_size, n => {
-      var items = sorted_by_prefix(chunks, first + n)
-      samples = samples_of(items)
-      budget = patience * (items.size + keys.count() / bucket_count)
-      if not break_ties(keys, first + n, edit items, budget) { return none }
-      Bucket { positions: pack(items, keys.count()), samples }
-    })
-
-    for n, attempt in take attempts {
-      if take attempt is some(bucket) {
-        buckets.push(bucket)
-        continue
-      }
-
-      if ranks.is_empty() { ranks = induced_ranks(keys, key_count) }
-      var items = sorted_by_prefix(chunks, first + n)
-      items.sort_by_int(item => ranks[position_of(item)])
-      buckets.push(Bucket { positions: pack(items, keys.count()), samples: samples_of(items) })
+  for round in in_use.chunks_by(number => number / round_size) {
+    for i, attempt in take parallel.map(
+      round,
+      number => sort_by_keys(keys, chunks, number, patience),
+    ) {
+      if attempt is none and ranks.is_empty() { ranks = induced_ranks(keys, key_count) }
+      buckets.push(take attempt else sort_by_ranks(ranks, chunks, round[i]))
     }
 
-    for edit chunk in chunks { chunk.rounds[round] = [] }
+    for edit chunk in chunks { chunk.rounds[round[0] / round_size] = [] }
   }
 
   buckets
+}
+
+fn sort_by_keys(keys: Keys, chunks: [Chunk], number: Size, patience: Size) -> Bucket? {
+  var items = sorted_by_prefix(chunks, number)
+  samples = samples_of(items)
+  budget = patience * (items.size + keys.count() / bucket_count)
+  if not break_ties(keys, number, edit items, budget) { return none }
+  Bucket { number, positions: pack(items, keys.count()), samples }
+}
+
+fn sort_by_ranks(ranks: [u32], chunks: [Chunk], number: Size) -> Bucket {
+  var items = sorted_by_prefix(chunks, number)
+  samples = samples_of(items)
+  for edit item in items { item = item_of(ranks[position_of(item)], position_of(item)) }
+  numbers.sort_u64s(edit items)
+  Bucket { number, positions: pack(items, ranks.size), samples }
 }
 
 // The suffixes at some consecutive positions, in the order of their buckets. Each has a *record*,
@@ -99,7 +109,7 @@ simd fn deal(keys: Keys, first: Size) -> Chunk {
     edit place = next[bucket_of(item)]
     edit record = records.chunk(place, record_size)
     record.store_le32(0, tail_of(item))
-    record.store_le16(4, u16(i))
+    record.store_le16(3, u16(i))
     place += 1
   }
 
@@ -135,7 +145,10 @@ fn sorted_by_prefix(chunks: [Chunk], bucket: Size) -> List<u64> {
     count = run.size / record_size
     for i, edit item in items[done..done + count] {
       record = run.chunk(i, record_size)
-      item = item_of(record.load_le32(0), u32(n * chunk_size) | u32(record.load_le16(4)))
+      item = item_of(
+        record.load_le32(0) & ((1 << tail_bits) - 1),
+        u32(n * chunk_size) | u32(record.load_le16(3)),
+      )
     }
 
     done += count
@@ -153,16 +166,15 @@ inline fn digit(item: u64, place: Int) -> Size {
 }
 
 fn radix_sorted(take items: List<u64>) -> List<u64> {
-  var counts = [[u32(0); 1 << digit_bits]; 4], other = List.filled(items.size, u64(0))
+  var counts = [[u32(0); 1 << digit_bits]; 3], other = List.filled(items.size, u64(0))
   for item in items {
-    for place in 0..4 { counts[place][digit(item, place)] += 1 }
+    for place in 0..3 { counts[place][digit(item, place)] += 1 }
   }
 
   scatter(items, 0, edit counts[0], edit other)
   scatter(other, 1, edit counts[1], edit items)
   scatter(items, 2, edit counts[2], edit other)
-  scatter(other, 3, edit counts[3], edit items)
-  items
+  other
 }
 
 inline fn scatter(items: [u64], place: Int, edit counts: [u32; 1 << digit_bits], edit out: [u64]) {
@@ -182,7 +194,7 @@ data Tie { start: Size, end: Size, depth: Size }
 simd fn break_ties(keys: Keys, bucket: Size, edit items: [u64], budget: Int) -> Bool {
   var ties = List<Tie>(), deeper = List<Tie>(), next_keys = List<u32>(), spent = 0
   for_each_tie(items, (start, end) => {
-    prefix = ((u64(bucket) << 32) | u64(order_of(items[start]))) << (64 - prefixes.size)
+    prefix = ((u64(bucket) << tail_bits) | u64(order_of(items[start]))) << (64 - prefixes.size)
     if prefixes.whole_keys(prefix) is some(depth) { ties.push(Tie { start, end, depth }) }
   })
 

@@ -7,10 +7,11 @@ import ./span { Span }
 // Each round of a search reads this many suffixes, so that they wait for memory together.
 const probe_count = 8
 
-pub type SuffixArray { buckets: List<Bucket> }
+// `numbers` has each bucket's, close together so that they stay in the cache.
+pub type SuffixArray { numbers: List<u16>, buckets: List<Bucket> }
 
-pub fn SuffixArray.new(keys: Keys, key_count: Size) -> SuffixArray {
-  SuffixArray { buckets: sorting.sort(keys, key_count) }
+pub fn SuffixArray.new(take buckets: List<Bucket>) -> SuffixArray {
+  SuffixArray { numbers: buckets.map(bucket => u16(bucket.number)), buckets }
 }
 
 // Returns each position at which these keys come in a row, in no useful order. None of them may
@@ -24,7 +25,9 @@ pub fn SuffixArray.find(self, keys: Keys, phrase: [u32]) -> List<u32> {
   highest = lowest | (u64.max_value() >> min(bits, prefixes.size))
 
   var found = List<u32>()
-  for bucket in @buckets[sorting.bucket_of(lowest)..sorting.bucket_of(highest) + 1] {
+  for bucket in @buckets[@numbers.partition_point(number => number < sorting.bucket_of(lowest))..] {
+    if bucket.number > sorting.bucket_of(highest) { break }
+    for eighth in 1..8 { bucket.samples.prefetch(eighth * bucket.samples.size / 8) }
     var near_start = near(bucket, tail => tail < sorting.tail_of(lowest))
     var near_end = near(bucket, tail => tail <= sorting.tail_of(highest))
     if bits > prefixes.size {

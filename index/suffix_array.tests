@@ -9,7 +9,7 @@ test "a search finds what a scan does, with keys of every width" (seed: u32) {
   text = cells.of_forms(forms)
   keys = Keys { cells: text, of_forms }
   plain = forms.map(form => of_forms[form])
-  array = SuffixArray { buckets: sorting.sort(keys, 1 << 31, patience: 1000) }
+  array = SuffixArray(sorting.sort(keys, 1 << 31, patience: 1000))
   for _ in 0..20 {
     phrase = plain[rng.below(plain.size)..].first_items(1 + rng.below(1 + rng.below(14)))
       .map(key => max(key, 1))
