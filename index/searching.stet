@@ -14,7 +14,7 @@ const min_shared_examples = 128
 const max_parts = 4
 
 // This many examples are decoded together.
-const batch_size = 16
+const batch_size = 32
 
 // One way of writing a translation, and how often it was used.
 pub data Spelling { text: Text, count: Size }

@@ -162,3 +162,20 @@ test "searches agree with a plain version" (seed: u32) {
     }
   }
 }
+
+// This many hits are counted in several parts, and give a translation dozens of variants.
+test "a common word's report agrees with the plain version" {
+  set_time_limit(120s)
+  var rng = random.new(3)
+  pairs = List.filled_by(1400, _ => Pair {
+    arabic: draw_sentence(edit rng, arabic_words[..1], 3),
+    english: draw_sentence(edit rng, english_words[..2], 3),
+    links: List.filled_by(3, _ => Link { arabic: rng.below(3), english: rng.below(3) }),
+  })
+
+  index = index_of(pairs)
+  found = plain_search(pairs, :arabic, [0])
+  for max_examples in [3, 1000] {
+    expect_report(index.search(:arabic, "امن", max_examples), found, max_examples)
+  }
+}
