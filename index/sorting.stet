@@ -30,9 +30,12 @@ pub inline fn bucket_of(prefix: u64) -> Size { Int(prefix >> (64 - bucket_bits))
 
 pub inline fn tail_of(prefix: u64) -> u32 { u32((prefix <<% bucket_bits) >> (64 - tail_bits)) }
 
-// Returns the buckets that aren't empty, in order. It leaves out the boundaries, which are in
-// bucket 0. A bucket reads about `patience` keys for each suffix to break ties, and then leaves
-// them to induced sorting.
+// Returns the buckets that aren't empty, in order. It leaves out bucket 0, which has the
+// boundaries.
+//
+// A bucket may read about `patience` keys for each suffix to break ties. A few can read more, from
+// an allowance that they share, so that one long piece of boilerplate doesn't slow everything down.
+// Ties that outlast that too are left to induced sorting.
 pub fn sort(keys: Keys, key_count: Size, patience: Size = 32) -> List<Bucket> {
   var chunks =
     parallel.filled_by(keys.count().ceil_div(chunk_size), n => deal(keys, n * chunk_size))
@@ -40,14 +43,21 @@ pub fn sort(keys: Keys, key_count: Size, patience: Size = 32) -> List<Bucket> {
     chunks.any(chunk => chunk.starts[number] < chunk.starts[number + 1])
   })
 
-  var ranks = List<u32>(), buckets = List<Bucket>()
+  var ranks = List<u32>(), buckets = List<Bucket>(), allowance = patience * keys.count() / 8
   for round in in_use.chunks_by(number => number / round_size) {
-    for i, attempt in take parallel.map(
-      round,
-      number => sort_by_keys(keys, chunks, number, patience),
-    ) {
-      if attempt is none and ranks.is_empty() { ranks = induced_ranks(keys, key_count) }
-      buckets.push(take attempt else sort_by_ranks(ranks, chunks, round[i]))
+    attempts = parallel.map(round, number => {
+      items = sorted_by_prefix(chunks, number)
+      var budget = patience * (items.size + keys.count() / bucket_count)
+      sort_by_keys(keys, number, items, edit budget)
+    })
+
+    for i, attempt in take attempts {
+      sorted = take attempt
+        else sort_by_keys(keys, round[i], sorted_by_prefix(chunks, round[i]), edit allowance)
+      if sorted is none and ranks.is_empty() { ranks = induced_ranks(keys, key_count) }
+      buckets.push(
+        take sorted else sort_by_ranks(ranks, round[i], sorted_by_prefix(chunks, round[i]))
+      )
     }
 
     for edit chunk in chunks { chunk.rounds[round[0] / round_size] = [] }
@@ -56,16 +66,13 @@ pub fn sort(keys: Keys, key_count: Size, patience: Size = 32) -> List<Bucket> {
   buckets
 }
 
-fn sort_by_keys(keys: Keys, chunks: [Chunk], number: Size, patience: Size) -> Bucket? {
-  var items = sorted_by_prefix(chunks, number)
+fn sort_by_keys(keys: Keys, number: Size, take items: List<u64>, edit budget: Int) -> Bucket? {
   samples = samples_of(items)
-  budget = patience * (items.size + keys.count() / bucket_count)
-  if not break_ties(keys, number, edit items, budget) { return none }
+  if not break_ties(keys, number, edit items, edit budget) { return none }
   Bucket { number, positions: pack(items, keys.count()), samples }
 }
 
-fn sort_by_ranks(ranks: [u32], chunks: [Chunk], number: Size) -> Bucket {
-  var items = sorted_by_prefix(chunks, number)
+fn sort_by_ranks(ranks: [u32], number: Size, take items: List<u64>) -> Bucket {
   samples = samples_of(items)
   for edit item in items { item = item_of(ranks[position_of(item)], position_of(item)) }
   numbers.sort_u64s(edit items)
@@ -191,8 +198,8 @@ data Tie { start: Size, end: Size, depth: Size }
 
 // Finishes sorting a bucket, a key at a time, and overwrites tied items' orders. Returns false if
 // that needs more than `budget` keys.
-simd fn break_ties(keys: Keys, bucket: Size, edit items: [u64], budget: Int) -> Bool {
-  var ties = List<Tie>(), deeper = List<Tie>(), next_keys = List<u32>(), spent = 0
+simd fn break_ties(keys: Keys, bucket: Size, edit items: [u64], edit budget: Int) -> Bool {
+  var ties = List<Tie>(), deeper = List<Tie>(), next_keys = List<u32>()
   for_each_tie(items, (start, end) => {
     prefix = ((u64(bucket) << tail_bits) | u64(order_of(items[start]))) << (64 - prefixes.size)
     if prefixes.whole_keys(prefix) is some(depth) { ties.push(Tie { start, end, depth }) }
@@ -204,8 +211,8 @@ simd fn break_ties(keys: Keys, bucket: Size, edit items: [u64], budget: Int) -> 
       for item in items[tie.start..tie.end] { next_keys.push(position_of(item) + u32(tie.depth)) }
     }
 
-    spent += next_keys.size
-    if spent > budget { return false }
+    budget -= next_keys.size
+    if budget < 0 { return false }
     keys.look_up(edit next_keys)
     var done = 0
     for tie in ties {

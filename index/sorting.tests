@@ -29,7 +29,7 @@ test "every word's suffix is in order up to its sentence's end, however ties are
   forms = draw_forms(edit rng, rng.below(300), key_count)
   text = cells.of_forms(forms)
   of_forms = List.filled_by(key_count, key => u32(key))
-  patience = [0, 2, 1000][rng.below(3)]
+  patience = [0, 1, 2, 8, 1000][rng.below(5)]
   expect_sorted(forms, sort(Keys { cells: text, of_forms }, key_count, patience))
 }
 
