@@ -160,7 +160,7 @@ pub type Index { arabic: Corpus, english: Corpus }
 // Finds every occurrence of a phrase in this language, and counts what each was translated as. Each
 // translation, and the unclear ones together, get their first max_examples occurrences as examples.
 pub fn Index.search(self, language: Language, phrase: Str, max_examples: Size = 3) -> Report {
-  tested claim result.counted() == result.occurrences
+  claim result.counted() == result.occurrences
 
   match language {
     :arabic => searching.search(@arabic, @english, phrase, max_examples)

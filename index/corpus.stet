@@ -78,6 +78,8 @@ pub fn Corpus.position_count(self) -> Size { @cells.items.size }
 
 // Returns the words of each stretch, without the sentence's punctuation around them.
 pub fn Corpus.wordings(self, stretches: [Span]) -> List<Text> {
+  claim result.size == stretches.size
+
   decoded = Passages(@cells, @vocabulary.forms, stretches)
   var done = 0
   stretches.map(stretch => {

@@ -20,7 +20,7 @@ const batch_size = 32
 pub data Spelling { text: Text, count: Size }
 
 pub fn search(source: Corpus, target: Corpus, phrase: Str, max_examples: Size) -> Report {
-  tested claim result.counted() == result.occurrences
+  claim result.counted() == result.occurrences
 
   words = unicode.words(phrase)
   starts = source.find(words)
@@ -30,11 +30,33 @@ pub fn search(source: Corpus, target: Corpus, phrase: Str, max_examples: Size) -
   }
 
   counts = count_all(source, target, starts, words.size, max_examples)
-  (grouped, groups) = translations_of(target, counts.variants)
-  var translations = grouped
+  (translations, groups) = translations_of(target, counts.variants)
+  var report = Report {
+    occurrences,
+    translations,
+    unclear: Unclear { count: counts.unclear_count, examples: [] },
+  }
+
+  add_examples(source, target, counts, groups, max_examples, edit report)
+  report.translations.sort_by(translation => -translation.count)
+  report
+}
+
+// `groups` has the position of each variant's translation in the report.
+fn add_examples(
+  source: Corpus,
+  target: Corpus,
+  counts: Tally,
+  groups: [Size],
+  max_examples: Size,
+  edit report: Report,
+) {
+  claim report.counted() == (old report).counted(), report.occurrences == old report.occurrences
 
   // A translation's first occurrences are among the first of its variants.
-  var chosen = List<Occurrence>(), owners = List<Size>(), taken = List.filled(translations.size, 0)
+  var chosen = List<Occurrence>()
+  var owners = List<Size>()
+  var taken = List.filled(report.translations.size, 0)
   chosen.reserve(counts.candidates.size + counts.unclear.size)
   owners.reserve(counts.candidates.size)
   for candidate in counts.candidates {
@@ -46,22 +68,16 @@ pub fn search(source: Corpus, target: Corpus, phrase: Str, max_examples: Size) -
   }
 
   chosen.extend(counts.unclear.first_items(max_examples))
-  var unclear = Unclear { count: counts.unclear_count, examples: [] }, done = 0
+  var done = 0
   for batch in take quote_all(source, target, chosen) {
     for example in take batch {
       match owners.get(done) {
-        some(group) => translations[group].examples.push(example)
-        none => unclear.examples.push(example)
+        some(group) => report.translations[group].examples.push(example)
+        none => report.unclear.examples.push(example)
       }
 
       done += 1
     }
-  }
-
-  Report {
-    occurrences,
-    translations: translations.sorted_by(translation => -translation.count),
-    unclear,
   }
 }
 
@@ -73,6 +89,8 @@ fn count_all(
   size: Size,
   max_examples: Size,
 ) -> Tally {
+  claim result.counted() == old starts.size
+
   part_count = min(starts.size / hits_per_part, max_parts)
   if part_count <= 1 {
     numbers.sort_u32s(edit starts)
@@ -81,23 +99,42 @@ fn count_all(
 
   part_size = source.position_count().ceil_div(part_count)
   parts = parallel.filled_by(part_count, n => {
-    tally.count(
-      source,
-      target,
-      sorted_within(starts, n * part_size, (n + 1) * part_size),
-      size,
-      max_examples,
+    within = sorted_within(
+      starts,
+      part_start(n, part_count, part_size),
+      part_start(n + 1, part_count, part_size),
     )
+    tally.count(source, target, within, size, max_examples)
   })
 
   var all = Tally {}
-  for part in parts { all.append(part) }
+  for n, part in parts {
+    invariant all.counted() == count_below(starts, part_start(n, part_count, part_size))
+
+    all.append(part)
+  }
+
   all
 }
 
-fn sorted_within(positions: [u32], start: Size, end: Size) -> List<u32> {
+// The last part has everything that's left.
+fn part_start(n: Int, part_count: Size, part_size: Size) -> Int {
+  if n == part_count { Int.max_value() } else { n * part_size }
+}
+
+spec fn count_below(positions: [u32], limit: Int) -> Int {
+  positions.count(position => position < limit)
+}
+
+fn sorted_within(positions: [u32], start: Int, end: Int) -> List<u32> {
+  require start <= end
+
+  claim result.size == count_below(positions, end) - count_below(positions, start)
+
   var kept = List.filled(positions.size, u32(0)), count = 0
-  for position in positions {
+  for i, position in positions {
+    invariant count == count_below(positions[..i], end) - count_below(positions[..i], start)
+
     kept[count] = position
     count += Int((start <= position) & (position < end))
   }
@@ -110,6 +147,8 @@ fn sorted_within(positions: [u32], start: Size, end: Size) -> List<u32> {
 // Puts the variants that have the same keys together. Returns their translations, in the order that
 // they were first seen and with no examples, and the position of each variant's among them.
 fn translations_of(target: Corpus, variants: [Variant]) -> (List<Translation>, List<Size>) {
+  claim result.0.sum(translation => translation.count) == variants.sum(variant => variant.count)
+
   var translations = List<Translation>(), groups = List<Size>(), seen = Runs(variants.size)
   translations.reserve(variants.size)
   groups.reserve(variants.size)

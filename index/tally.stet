@@ -36,7 +36,7 @@ pub simd fn count(
   size: Size,
   max_examples: Size,
 ) -> Tally {
-  tested claim result.counted() == starts.size
+  claim result.counted() == starts.size
 
   outward = source.links()
   back = target.links()
@@ -80,6 +80,8 @@ inline fn prefetch_stretch(outward: Reaches, back: Reaches, start: Size, size: S
 
 // Adds the tally of a later part of the archive. A variant that's in both is then listed twice.
 pub fn Tally.append(edit self, later: Tally) {
+  claim @counted() == (old self).counted() + later.counted()
+
   for candidate in later.candidates {
     @candidates.push(Candidate { ..candidate, variant: @variants.size + candidate.variant })
   }
