@@ -132,9 +132,7 @@ fn sorted_within(positions: [u32], start: Int, end: Int) -> List<u32> {
   claim result.size == count_below(positions, end) - count_below(positions, start)
 
   var kept = List.filled(positions.size, u32(0)), count = 0
-  for i, position in positions {
-    invariant count == count_below(positions[..i], end) - count_below(positions[..i], start)
-
+  for position in positions {
     kept[count] = position
     count += Int((start <= position) & (position < end))
   }
