@@ -4,7 +4,6 @@
 // *strangers* that they don't find are then added by one. Both take many words together, so that
 // their waits for memory overlap. The hash has no secret key, since the texts are the caller's own
 // archive.
-import hint
 import ./texts { Image, Texts, max_short_size, unit_size }
 
 const group_size = 128
@@ -39,7 +38,6 @@ pub simd fn Interner.look_up(
 ) -> Strangers {
   require bounds.size == numbers.size + 1
 
-  hint.no_inline()
   slots = @slots[..]
   units = @stored.units[..]
   var strangers = Strangers {}, images = [[u64(0); 4]; group_size], hashes = [u32(0); group_size]

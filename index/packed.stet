@@ -32,10 +32,6 @@ pub fn Packed.of(size: Size, largest: Number, number_at: fn(Int) -> Int) -> Pack
   Packed { bytes, width, size }
 }
 
-pub fn Packed.of_list(numbers: [Int]) -> Packed {
-  Packed.of(numbers.size, numbers.max() else 0, i => numbers[i])
-}
-
 pub inline fn Packed.at(self, i: Int) -> Size {
   require 0 <= i < @size
 
@@ -52,21 +48,5 @@ pub inline fn Packed.unpack(self, start: Size, end: Size, edit out: List<u32>) {
 
 // Starts loading a number that will be read soon. Any i will do.
 pub inline fn Packed.prefetch(self, i: Size) { @bytes.prefetch(i * @width / 8) }
-
-// Searches low..high, where is_before holds for some first positions and for none after them.
-// Returns the first position at which it doesn't hold, or high.
-pub fn partition_point(low: Size, high: Size, is_before: fn(Size) -> Bool) -> Size {
-  require low <= high
-
-  var start = low, end = high
-  while start < end {
-    decreases end - start
-
-    middle = start + (end - start) / 2
-    if is_before(middle) { start = middle + 1 } else { end = middle }
-  }
-
-  start
-}
 
 pub fn Packed.size_in_bytes(self) -> Size { @bytes.size }

@@ -1,3 +1,7 @@
+fn Packed.of_list(numbers: [Int]) -> Packed {
+  Packed.of(numbers.size, numbers.max() else 0, i => numbers[i])
+}
+
 fn Packed.list(self) -> List<Int> { List.filled_by(@size, i => @at(i)) }
 
 test "numbers read back as they were packed" (numbers: List<Number>) {
@@ -13,12 +17,4 @@ test "every width works at every offset in a byte" {
     expect packed.list() == numbers
     expect packed.size_in_bytes() == 25 * width / 8 + 8
   }
-}
-
-test "partition_point finds the boundary wherever it is" {
-  for boundary in 0..12 {
-    expect partition_point(3, 9, at => at < boundary) == boundary.clamp(3, 9)
-  }
-
-  expect partition_point(4, 4, _ => true) == 4
 }

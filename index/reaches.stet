@@ -12,7 +12,6 @@
 //   1 to 7   0 to 63     a reach of that width
 //   0        0           a word with no links
 //   0        1           an exception, which moved or spread too far and is in a list of its own
-import hint
 import masks
 import ./cells
 import ./span { Span }
@@ -64,7 +63,6 @@ pub inline fn Table.add_sentence(edit self, sentence: Span, other: Span) {
 pub simd fn Table.encode(self, first: Size, reaches: [Reach], edit out: [u32]) -> List<Exception> {
   require out.size == reaches.size
 
-  hint.no_inline()
   var exceptions = List<Exception>(), done: Size = 0
   while done < reaches.size {
     position = first + done
@@ -146,8 +144,7 @@ pub inline fn Reaches.estimate(self, position: Size) -> Int {
     + Int(code < step_count) * (step_count / 2)
 }
 
-// Starts loading what `at` will read for a few words, from `first` through `last`. Any numbers will
-// do.
+// Starts loading what `at` will read for a few words in a row. Any numbers will do.
 pub inline fn Reaches.prefetch(self, first: Int, last: Int) {
   @cells.prefetch(first)
   @cells.prefetch(last)

@@ -30,8 +30,7 @@ pub inline fn bucket_of(prefix: u64) -> Size { Int(prefix >> (64 - bucket_bits))
 
 pub inline fn tail_of(prefix: u64) -> u32 { u32((prefix <<% bucket_bits) >> (64 - tail_bits)) }
 
-// Returns the buckets that aren't empty, in order. It leaves out bucket 0, which has the
-// boundaries.
+// Returns the buckets that aren't empty, in order, without the boundaries' bucket 0.
 //
 // A bucket may read about `patience` keys for each suffix to break ties. A few can read more, from
 // an allowance that they share, so that one long piece of boilerplate doesn't slow everything down.

@@ -1,5 +1,5 @@
 // Sorts the suffixes of a list of numbers by induced sorting (SA-IS, by Nong, Zhang and Chan). It
-// takes linear time even if the list repeats itself, as a news archive does.
+// takes linear time even if the list repeats itself, so sorting.stet falls back on it.
 //
 // A suffix *rises* if it sorts before the one that starts a place later, and otherwise *falls*. A
 // *valley* is a suffix that rises after one that falls. Once the valleys are in order, two passes
@@ -56,7 +56,7 @@ fn sort_into(edit text: [u32], alphabet_size: Size, edit order: [u32]) {
 }
 
 // The suffixes that start with symbol s belong in result[s]..result[s + 1], which is its bucket.
-pub fn bucket_bounds(symbols: [u32], alphabet_size: Size) -> List<u32> {
+fn bucket_bounds(symbols: [u32], alphabet_size: Size) -> List<u32> {
   var bounds = List.filled(alphabet_size + 1, u32(0))
   for symbol in symbols { bounds[symbol + 1] += 1 }
   for symbol in 0..alphabet_size { bounds[symbol + 1] += bounds[symbol] }

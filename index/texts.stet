@@ -4,8 +4,6 @@
 // takes one or two, which hold a byte for its size, then the text, then zeros. A long one is kept
 // in a list, and takes one unit, with long_mark and then its position there in decimal.
 
-import arrays
-
 pub const unit_size = 16
 pub const max_short_size = 2 * unit_size - 1
 pub const long_mark = max_short_size + 1
@@ -41,7 +39,7 @@ pub type Image = [u64; 4]
 // Row n keeps the size and n bytes of text.
 const image_masks = List.filled_by(max_short_size + 1, size => {
   bytes = List.filled_by(padding, at => if at <= size { u8(0xff) } else { 0 })
-  arrays.map([0, 8, 16, 24], at => bytes.load_le64(at))
+  [bytes.load_le64(0), bytes.load_le64(8), bytes.load_le64(16), bytes.load_le64(24)]
 })
 
 // Returns the image of the first `size` of these bytes.

@@ -16,7 +16,7 @@ const vacant = u32.max_value()
 // `form` is the first that has the key. A shard is a hash table of these, with some to spare.
 type Slot { hash: u32 = 0, form: u32 = vacant }
 
-// `keys` has the number of each form's key.
+// `keys` has the number of each form's key. Forms' numbers have gaps, whose items mean nothing.
 pub type Vocabulary {
   pub readonly forms: Texts,
   pub readonly keys: List<u32>,

@@ -1,9 +1,8 @@
 // Turns sentence pairs into a Corpus for each language.
 //
 // Pairs come one at a time, which is too little to share among cores. So they're only copied into
-// the
-// *parts* of a batch, and when that's full, each core numbers the words and codes the links of
-// some.
+// the *parts* of a batch. When that's full, each core takes some parts, numbers their words and
+// codes their links.
 import parallel
 import ./cells { Cells }
 import ./corpus { Corpus }
