@@ -71,8 +71,26 @@ fn check_long_sentence() {
   check(counts(index.search(:arabic, arabic)) == [1, 0], "the whole sentence as a phrase")
 }
 
+// The later words' numbers are too large for their cells.
+fn check_many_words() {
+  var builder = Builder.new()
+  links = List.filled_by(100, at => Link { arabic: at, english: at })
+  english = "word ".repeat(100)
+  for pair in 0..43_000 { builder.add(new_words(pair), english, links) }
+  for _ in 0..3000 { builder.add(new_words(42_999), english, links) }
+  index = builder.finish()
+  report = index.search(:arabic, "كلمةجديدة4299950 كلمةجديدة4299951")
+  check(counts(report) == [3001, 0], "a phrase of late words")
+  check(report.translations[0].examples[2].source.text == new_words(42_999), "their example")
+}
+
+fn new_words(pair: Int) -> Text {
+  List.filled_by(100, at => "كلمةجديدة{100 * pair + at}").join(" ")
+}
+
 fn main() {
   check_archive()
   check_repeats()
   check_long_sentence()
+  check_many_words()
 }
