@@ -54,22 +54,37 @@ The demo searches a few sentences of news, or a file of your own in the format o
     tmp/demo english "United Nations" demo/newsroom.tsv
 
 ## How it works
-- **Words** are numbers, packed into as few bits as they need. Each exact spelling has its own, so
-  the numbers are the only copy of the text (index/vocabulary.stet).
-- **A suffix array** for each language finds a phrase by binary search (index/corpus.stet).
-- **Links** take a byte for each word, mostly for a short step from the previous word's. Long
-  moves go in a list of exceptions. Only a word's first and last links are kept, since those decide
-  the rule. Any word's can be read without decoding its neighbors' (index/reaches.stet).
-- **A search** reads the links of each hit and of its stretch, and decodes only the sentences that
-  it returns as examples (index/alignment.stet).
+- **Words** are numbers. Each exact spelling has its own, so the numbers are the only copy of the
+  text (index/vocabulary.stet). A word's number and its links share four bytes (index/cells.stet).
+- **A suffix array** for each language finds a phrase (index/suffix_array.stet). Each suffix is
+  sorted as far as the end of its sentence (index/sorting.stet).
+- **Links** take nine bits for each word, mostly for a short step from where its translation is
+  expected. Long moves go in a list of exceptions. Only a word's first and last links are kept, since
+  those decide the rule. Any word's can be read without decoding its neighbors' (index/reaches.stet).
+- **Adding** a pair checks it and copies it. Every few megabytes, one call takes some tens of
+  milliseconds to number the waiting words on all cores (index/writer.stet).
+- **A search** reads the links of each hit and of its stretch (index/alignment.stet), and decodes
+  only the sentences that it returns as examples (index/searching.stet).
 
-bench/main.stet makes up a million pairs, with 48 million words and 25 million links. Their text
-alone is 328 MB. The index is 373 MB, with the text and links in it, and building it takes about
-8 seconds and 0.9 GB. The limit is about two billion words in each language.
+## Speed and size
+The benchmark makes up a million pairs, whose text is 49 million words and 404 MB:
 
-| Occurrences | 16 | 1,300 | 56,000 | 1,100,000 |
-|-|-|-|-|-|
-| Time for a search, with examples | 0.04 ms | 0.25 ms | 7 ms | 85 ms |
+    stet build bench/newsroom.stet -o tmp/newsroom
+    stet build bench/main.stet -o tmp/bench
+    tmp/newsroom archive 1000000 > tmp/archive.tsv
+    tmp/newsroom searches > tmp/searches.tsv
+    tmp/bench tmp/archive.tsv tmp/searches.tsv
+
+| On a 2 GHz server | Four cores | One core |
+|-|-|-|
+| Reading links and adding the pairs | 1.3 s | 2.3 s |
+| `finish` | 0.8 s | 2.3 s |
+| 19,961 searches, averaging 220 occurrences and 25 examples | 1.3 s | 1.3 s |
+| 39 searches, averaging 166,000 occurrences | 0.2 s | 0.4 s |
+
+The index is 457 MB, with the text and links in it, and the program peaks at 590 MB. The limit is
+about two billion words in each language. If much of an archive is the same runs of hundreds of
+words within its sentences, `finish` falls back on a slower sort that uses one core.
 
 ## What's proved
 - Going by the links as they're read from the index, no word of a translation links outside the
@@ -79,8 +94,8 @@ alone is 328 MB. The index is 373 MB, with the text and links in it, and buildin
 - A pair that's refused leaves the builder as it was. Once its words have been split, it's only
   refused for a link that's out of range, or for lack of room.
 
-The rest is only tested: packing links and reading them back, sorting suffixes, finding every
-occurrence, matching spellings, putting each occurrence under the right translation, and keeping the
-examples' wording. tests/model.tests compares whole reports with those of a plain version that keeps
-every link and scans every sentence, and test/large.stet checks large inputs. Indexes and sums that
-aren't proved to be in range are checked at run time.
+The rest is only tested: splitting sentences into words, packing links and reading them back,
+sorting suffixes, finding every occurrence, matching spellings, putting each occurrence under the
+right translation, and keeping the examples' wording. tests/model.tests compares whole reports with
+those of a plain version that keeps every link and scans every sentence, and test/large.stet checks
+large inputs. Indexes and sums that aren't proved to be in range are checked at run time.
