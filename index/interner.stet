@@ -36,7 +36,7 @@ pub simd fn Interner.look_up(
   max_number: u32,
   edit numbers: [u32],
 ) -> Strangers {
-  require bounds.size == numbers.size + 1
+  require bounds.size == numbers.size + 1, bounds[numbers.size] + texts.padding <= padded.size
 
   slots = @slots[..]
   units = @stored.units[..]
