@@ -1,0 +1,120 @@
+// Checks that cutting words up for the aligner doesn't change how a text is counted, spelled or
+// marked.
+import precedent { Builder, Example, Index, Report, Segmented, Spelling, parse_links }
+
+// In these sentences, | is where a word was cut.
+fn index_of(pairs: [(Str, Str, Str)]) -> Index {
+  var builder = Builder.new()
+  for (arabic, english, line) in pairs {
+    if arabic.has('|') or english.has('|') {
+      builder.add_segmented(
+        Segmented { text: arabic.replace("|", ""), words: arabic.replace("|", " ") },
+        Segmented { text: english.replace("|", ""), words: english.replace("|", " ") },
+        parse_links(line),
+      )
+    } else {
+      builder.add(arabic, english, parse_links(line))
+    }
+  }
+
+  builder.finish()
+}
+
+fn summary(report: Report) -> Text {
+  counts = report.translations.map(translation => "{translation.count} {translation.text}, ")
+  "{report.occurrences}: {counts.join("")}{report.unclear.count} unclear"
+}
+
+fn targets(examples: [Example]) -> List<Text> {
+  examples.map(example => "{example.pair}: {example.target.highlighted()}")
+}
+
+fn lebanon() -> Index {
+  index_of([
+    ("زار لبنان", "He visited Lebanon", "0-0 0-1 1-2"),
+    ("زار لبنان", "He visited Lebanon|.", "0-0 0-1 1-2 1-3"),
+    ("في لبنان قال", "In Lebanon|, he said", "0-0 1-1 1-2 2-3 2-4"),
+  ])
+}
+
+test "punctuation that was cut off doesn't make another translation" {
+  report = lebanon().search(:arabic, "لبنان")
+  expect summary(report) == "3: 3 Lebanon, 0 unclear"
+  expect report.translations[0].spellings == [Spelling { text: "Lebanon", count: 3 }]
+  expect targets(report.translations[0].examples)
+    == ["0: He visited [Lebanon]", "1: He visited [Lebanon].", "2: In [Lebanon], he said"]
+}
+
+test "the order and the examples go by the joined counts" {
+  index = index_of([
+    ("الهدنة", "truce", "0-0"),
+    ("الهدنة", "truce", "0-0"),
+    ("الهدنة", "ceasefire", "0-0"),
+    ("الهدنة", "Ceasefire|!", "0-0 0-1"),
+    ("الهدنة", "ceasefire|.", "0-0 0-1"),
+  ])
+
+  report = index.search(:arabic, "الهدنة", max_examples: 2)
+  expect summary(report) == "5: 3 ceasefire, 2 truce, 0 unclear"
+  expect report.translations[0].spellings
+    == [Spelling { text: "ceasefire", count: 2 }, Spelling { text: "Ceasefire", count: 1 }]
+
+  expect targets(report.translations[0].examples) == ["2: [ceasefire]", "3: [Ceasefire]!"]
+}
+
+test "a prefix that was cut off doesn't make another translation" {
+  index = index_of([
+    ("سوريا ولبنان", "Syria and Lebanon", "0-0 1-1 1-2"),
+    ("سوريا و|لبنان", "Syria and Lebanon", "0-0 1-1 2-2"),
+  ])
+
+  expect summary(index.search(:english, "and Lebanon")) == "2: 2 ولبنان, 0 unclear"
+  report = index.search(:arabic, "لبنان")
+  expect summary(report) == "1: 1 Lebanon, 0 unclear"
+  expect targets(report.translations[0].examples) == ["1: Syria and [Lebanon]"]
+}
+
+test "initials keep a stop that was cut off" {
+  index = index_of([
+    ("واشنطن", "Washington, D.C.", "0-0 0-1"),
+    ("واشنطن", "Washington|, D.C|.", "0-0 0-2 0-3"),
+  ])
+
+  report = index.search(:arabic, "واشنطن")
+  expect summary(report) == "2: 2 Washington, D.C., 0 unclear"
+  expect report.translations[0].spellings == [Spelling { text: "Washington, D.C.", count: 2 }]
+}
+
+test "a comma that was cut off and links outside the phrase makes it unclear" {
+  index = index_of([("لبنان قال", "Lebanon|, he said", "0-0 0-1 1-1 1-3")])
+  expect summary(index.search(:arabic, "لبنان")) == "1: 1 unclear"
+}
+
+test "a stop that was published after a space is a word of the translation" {
+  index = index_of([("لبنان", "Lebanon", "0-0"), ("لبنان", "Lebanon .", "0-0 0-1")])
+  expect summary(index.search(:arabic, "لبنان")) == "2: 1 Lebanon, 1 Lebanon ., 0 unclear"
+}
+
+test "a search goes by the pieces, and its phrase is marked as if it were uncut" {
+  index = lebanon()
+  expect summary(index.search(:english, "Lebanon")) == "3: 1 لبنان, 2 unclear"
+  report = index.search(:english, "Lebanon ,")
+  expect summary(report) == "1: 1 لبنان, 0 unclear"
+  expect report.translations[0].examples[0].source.highlighted() == "In [Lebanon], he said"
+}
+
+test "a phrase is marked without the quotes that were cut off it" {
+  report = index_of([("«|لبنان|»|!", "Lebanon", "1-0")]).search(:arabic, "« لبنان » !")
+  expect report.translations[0].examples[0].source.highlighted() == "«[لبنان]»!"
+}
+
+test "a word that was only ever added in pieces is counted as the whole word" {
+  index = index_of([
+    ("و|لبنان", "and", "0-0 1-0"),
+    ("و|سوريا", "and", "0-0 1-0"),
+    ("ولُب|نان", "and", "0-0 1-0"),
+    ("و لبنان", "and", "0-0 1-0"),
+  ])
+
+  expect summary(index.search(:english, "and")) == "4: 2 ولبنان, 1 وسوريا, 1 و لبنان, 0 unclear"
+}
