@@ -1,6 +1,8 @@
 // Checks that cutting words up for the aligner doesn't change how a text is counted, spelled or
 // marked.
 import precedent { Builder, Example, Index, Report, Segmented, Spelling, parse_links }
+import random
+import unicode
 
 // In these sentences, | is where a word was cut.
 fn index_of(pairs: [(Str, Str, Str)]) -> Index {
@@ -117,4 +119,100 @@ test "a word that was only ever added in pieces is counted as the whole word" {
   ])
 
   expect summary(index.search(:english, "and")) == "4: 2 ولبنان, 1 وسوريا, 1 و لبنان, 0 unclear"
+}
+
+// Each row is one kind of fragment: letters, whitespace, and the punctuation that a wording may
+// lose.
+const fragments: List<List<Text>> = [
+  ["un", "UN", "U", "S", "5", "é", "و", "لبنان", "لُبنان", "أ", "ا", "ي\u{654}", "ﷺ"],
+  [" ", " ", "  ", "\t", "\u{a0}"],
+  [".", ".", ",", "!", "،", "(", ")", "«", "»", "’", "-", "\u{200f}"],
+]
+
+// Returns some text that has no whitespace at its ends.
+fn draw_text(edit rng: random.Rng) -> Text {
+  parts = List.filled_by(1 + rng.below(6), _ => {
+    row = fragments[rng.below(fragments.size)]
+    row[rng.below(row.size)]
+  })
+
+  text = parts.join("")
+  if unicode.trim(text).is_empty() { "un" } else { unicode.trim(text) }
+}
+
+// Returns the text with | between some of its characters.
+fn draw_cuts(edit rng: random.Rng, text: Str) -> Text {
+  var cut = ""
+  for char in text.chars {
+    if not cut.is_empty() and rng.below(3) == 0 { cut.push('|') }
+    cut.push_char(char)
+  }
+
+  cut
+}
+
+fn piece_count(sentence: Str) -> Size { unicode.words(sentence.replace("|", " ")).size }
+
+// Returns a pair in which "نعم" is translated as `stretch`, which is cut from the text around it.
+fn pair_with(before: Str, stretch: Str, after: Str) -> (Text, Text, Text) {
+  first = piece_count(before)
+  english = [before, stretch, after].filter(part => not part.is_empty()).join("|")
+  ("نعم", english, "0-{first} 0-{first + piece_count(stretch) - 1}")
+}
+
+fn report_on(pairs: [(Text, Text, Text)]) -> Report {
+  index_of(pairs.map(pair => (pair.0[..], pair.1[..], pair.2[..]))).search(:arabic, "نعم", 4)
+}
+
+test "any text is counted, spelled and marked as it would be uncut" (seed: u32) {
+  var rng = random.new(seed)
+  stock = List.filled_by(12, _ => draw_text(edit rng))
+  texts = List.filled_by(40, _ => stock[rng.below(stock.size)])
+  around = List.filled_by(texts.size, _ => {
+    [0, 1].map(_ => if rng.below(2) == 0 { "" } else { draw_text(edit rng) })
+  })
+
+  uncut = report_on(texts.map(text => pair_with("", text, "")))
+  cut = report_on(List.filled_by(texts.size, i => {
+    pair_with(around[i][0], draw_cuts(edit rng, texts[i]), around[i][1])
+  }))
+
+  expect summary(cut) == summary(uncut) and cut.unclear.count == 0
+  for i, translation in cut.translations {
+    expect translation.spellings == uncut.translations[i].spellings
+    expect targets(translation.examples) == uncut.translations[i].examples.map(example => {
+      sides = around[example.pair]
+      "{example.pair}: {sides[0]}{example.target.highlighted()}{sides[1]}"
+    })
+  }
+}
+
+test "no report lists the same text twice" (seed: u32) {
+  var rng = random.new(seed)
+  report = report_on(List.filled_by(200, _ => {
+    text = draw_text(edit rng)
+    pair_with("", if rng.below(2) == 0 { text } else { draw_cuts(edit rng, text) }, "")
+  }))
+
+  var listed = Set<Text>()
+  for translation in report.translations {
+    expect translation.text == translation.spellings[0].text
+    for spelling in translation.spellings {
+      expect not listed.has(spelling.text)
+      listed.add(spelling.text)
+    }
+  }
+}
+
+fn marked_phrase(sentence: Str) -> Text {
+  report = index_of([(sentence, "", "")]).search(:arabic, sentence.replace("|", " "))
+  report.unclear.examples[0].source.highlighted()
+}
+
+test "any phrase is marked as it would be uncut" (seed: u32) {
+  var rng = random.new(seed)
+  for _ in 0..5 {
+    text = draw_text(edit rng)
+    expect marked_phrase(draw_cuts(edit rng, text)) == marked_phrase(text)
+  }
 }
