@@ -1,35 +1,82 @@
-// Compares the package with a plain version that's written from SPEC.md. It keeps every link, scans
-// every sentence, and calls none of the package's code.
-import precedent { Builder, Example, Index, Language, Link, Quote, Report, Span }
+// Compares the package with a plain version that's written from SPEC.md and NOTES.md. It keeps
+// every link, scans every sentence, and calls none of the package's code.
+import precedent { Builder, Example, Index, Language, Link, Quote, Report, Segmented, Span }
 import random
+import unicode
 
-// A word is written as before + spelling + after. Words match if they have the same meaning.
-data Word { meaning: Int, before: Text, spelling: Text, after: Text }
+// A word as the links number it. It has no space after it if it was cut from the next one.
+data Word { text: Text, space: Text }
 data Sentence { indent: Text, words: List<Word> }
 data Pair { arabic: Sentence, english: Sentence, links: List<Link> }
 
-// Each row has the spellings of one word. With so few, phrases come up often.
-const arabic_words: List<List<Text>> = [["أمن", "امن", "أَمْن"], ["غزة", "غـزة"], ["في"], ["على"]]
-const english_words: List<List<Text>> = [["the", "The"], ["un", "UN", "Un"], ["talks"], ["of"]]
+// Each row has the spellings of one word, with | where it may be cut. With so few, phrases come up
+// often.
+const arabic_words: List<List<Text>> = [
+  ["أمن", "امن", "أَمْن"],
+  ["غزة", "غـزة"],
+  ["في"],
+  ["على"],
+  ["و|غزة", "و|غـزة"],
+]
+
+const english_words: List<List<Text>> = [
+  ["the", "The"],
+  ["un", "UN", "Un"],
+  ["talks"],
+  ["of"],
+  ["pro-|UN", "Pro|-|un"],
+]
 
 fn Sentence.text(self) -> Text {
-  @indent + @words.map(word => word.before + word.spelling + word.after).join("")
+  @indent + @words.map(word => word.text + word.space).join("")
 }
 
-// The bytes from the first word's spelling through the last one's.
-fn Sentence.bytes_of(self, first: Int, last: Int) -> Span {
-  offsets = [first, last].map(at => {
-    earlier = Sentence { indent: @indent, words: @words[..at] }
-    earlier.text().size + @words[at].before.size
-  })
+fn Sentence.spaced(self) -> Text {
+  @indent
+    + @words.map(word => word.text + (if word.space == "" { " " } else { word.space })).join("")
+}
 
-  Span { start: offsets[0], end: offsets[1] + @words[last].spelling.size }
+fn Sentence.is_cut(self) -> Bool { unicode.words(@text()).size < @words.size }
+
+// These are the only punctuation in the sentences.
+const direction_mark = "\u{200f}"
+
+fn without_stop(word: Str) -> Str {
+  bare = word.trim_suffix(".").trim_suffix("،")
+  if bare.is_empty() { word } else { bare }
+}
+
+fn without_direction_mark(word: Str) -> Str {
+  if word == direction_mark { word } else { word.trim_prefix(direction_mark) }
+}
+
+// Words match if they have the same meaning.
+fn meaning_of(word: Str) -> Text {
+  var plain = without_stop(without_direction_mark(word)).lower_ascii().replace("أ", "ا")
+  for ignored in ["\u{64e}", "\u{652}", "ـ"] { plain = plain.replace(ignored, "") }
+  plain
+}
+
+// The bytes from the first word through the last as they were published, less the punctuation that
+// that text has around it.
+fn Sentence.bytes_of(self, first: Int, last: Int) -> Span {
+  start = Sentence { indent: @indent, words: @words[..first] }.text().size
+  end = Sentence { indent: @indent, words: @words[..last] }.text().size + @words[last].text.size
+  text = @text()
+  whole = unicode.words(text[start..end])
+  opening = whole[0]
+  closing = whole[whole.size - 1]
+  Span {
+    start: start + opening.size - without_direction_mark(opening).size,
+    end: end - closing.size + without_stop(closing).size,
+  }
 }
 
 // `meanings` is empty if the translation is unclear.
-data Found { meanings: List<Int>, example: Example }
+data Found { meanings: List<Text>, example: Example }
 
-fn plain_search(pairs: [Pair], language: Language, phrase: List<Int>) -> List<Found> {
+fn plain_search(pairs: [Pair], language: Language, typed: Str) -> List<Found> {
+  phrase = unicode.words(typed).map(meaning_of)
   var all = List<Found>()
   for number, pair in pairs {
     is_arabic = language == :arabic
@@ -41,13 +88,14 @@ fn plain_search(pairs: [Pair], language: Language, phrase: List<Int>) -> List<Fo
 
     for start in 0..source.words.size - phrase.size + 1 {
       end = start + phrase.size
-      if source.words[start..end].map(word => word.meaning) != phrase { continue }
+      if source.words[start..end].map(word => meaning_of(word.text)) != phrase { continue }
       linked = links.filter(((from, _)) => start <= from < end).map(((_, to)) => to)
-      var meanings = List<Int>(), mark: Span? = none
+      var meanings = List<Text>(), mark: Span? = none
       if linked.min() is some(first) and linked.max() is some(last) {
         if not links.any(((from, to)) => first <= to <= last and (from < start or from >= end)) {
-          meanings = target.words[first..last + 1].map(word => word.meaning)
-          mark = target.bytes_of(first, last)
+          bytes = target.bytes_of(first, last)
+          meanings = unicode.words(target.text()[bytes.start..bytes.end]).map(meaning_of)
+          mark = bytes
         }
       }
 
@@ -95,31 +143,46 @@ fn marked(quote: Quote) -> Text {
 
 fn pick(edit rng: random.Rng, choices: [Text]) -> Text { choices[rng.below(choices.size)] }
 
-fn draw_sentence(edit rng: random.Rng, spellings: [List<Text>], size: Size) -> Sentence {
-  words = List.filled_by(size, at => {
-    meaning = rng.below(spellings.size)
+// `size` is the number of words before any are cut.
+fn draw_sentence(
+  edit rng: random.Rng,
+  spellings: [List<Text>],
+  size: Size,
+  may_cut: Bool,
+) -> Sentence {
+  var words = List<Word>()
+  for at in 0..size {
+    before = pick(edit rng, ["", "", "", direction_mark])
+    spelling = pick(edit rng, spellings[rng.below(spellings.size)])
+    after = pick(edit rng, ["", "", "", ".", "،"])
+    var text = ""
+    for part in "{before}|{spelling}|{after}".split('|').list() {
+      if may_cut and text != "" and part != "" and rng.below(3) > 0 {
+        words.push(Word { text: replace(edit text, ""), space: "" })
+      }
+
+      text.add(part)
+    }
+
     space = if at == size - 1 {
       ["", "\n"][rng.below(2)]
     } else {
       [" ", " ", "\u{a0} "][rng.below(3)]
     }
 
-    Word {
-      meaning,
-      before: pick(edit rng, ["", "", "", "\u{200f}"]),
-      spelling: pick(edit rng, spellings[meaning]),
-      after: pick(edit rng, ["", "", "", ".", "،"]) + space,
-    }
-  })
+    words.push(Word { text, space })
+  }
 
   Sentence { indent: pick(edit rng, ["", "", "\t"]), words }
 }
 
 // Most links are near the diagonal. A few go anywhere, which in a long sentence is an exception.
-fn draw_pair(edit rng: random.Rng) -> Pair {
+fn draw_pair(edit rng: random.Rng, may_cut: Bool) -> Pair {
   max_size = if rng.below(4) == 0 { 50 } else { 7 }
-  arabic_size = rng.below(max_size)
-  english_size = rng.below(max_size)
+  arabic_sentence = draw_sentence(edit rng, arabic_words, rng.below(max_size), may_cut)
+  english_sentence = draw_sentence(edit rng, english_words, rng.below(max_size), may_cut)
+  arabic_size = arabic_sentence.words.size
+  english_size = english_sentence.words.size
   var links = List<Link>()
   if arabic_size > 0 and english_size > 0 {
     for _ in 0..rng.below(arabic_size + english_size) {
@@ -130,35 +193,39 @@ fn draw_pair(edit rng: random.Rng) -> Pair {
     }
   }
 
-  Pair {
-    arabic: draw_sentence(edit rng, arabic_words, arabic_size),
-    english: draw_sentence(edit rng, english_words, english_size),
-    links,
-  }
+  Pair { arabic: arabic_sentence, english: english_sentence, links }
 }
 
 fn index_of(pairs: [Pair]) -> Index {
   var builder = Builder.new()
   for pair in pairs {
-    builder.add(pair.arabic.text(), pair.english.text(), pair.links)
+    if pair.arabic.is_cut() or pair.english.is_cut() {
+      builder.add_segmented(
+        Segmented { text: pair.arabic.text(), words: pair.arabic.spaced() },
+        Segmented { text: pair.english.text(), words: pair.english.spaced() },
+        pair.links,
+      )
+    } else {
+      builder.add(pair.arabic.text(), pair.english.text(), pair.links)
+    }
   }
 
   builder.finish()
 }
 
-test "searches agree with a plain version" (seed: u32) {
+test "searches agree with a plain version" (seed: u32, has_cuts: Bool) {
   set_time_limit(120s)
   var rng = random.new(seed)
-  pairs = List.filled_by(1 + rng.below(24), _ => draw_pair(edit rng))
+  pairs = List.filled_by(1 + rng.below(24), _ => draw_pair(edit rng, has_cuts and rng.below(3) > 0))
   index = index_of(pairs)
   for language in Language.all {
     spellings = if language == :arabic { arabic_words } else { english_words }
     for size in [1, 1, 2, 2, 3, 4] {
-      phrase = List.filled_by(size, _ => rng.below(spellings.size))
-      typed = phrase.map(meaning => pick(edit rng, spellings[meaning])).join(" ")
+      phrase = draw_sentence(edit rng, spellings, size, has_cuts)
+      typed = phrase.words[..size].map(word => word.text).join(" ")
       max_examples = [0, 2, 1000][rng.below(3)]
       report = index.search(language, typed, max_examples)
-      expect_report(report, plain_search(pairs, language, phrase), max_examples)
+      expect_report(report, plain_search(pairs, language, typed), max_examples)
     }
   }
 }
@@ -167,14 +234,15 @@ test "searches agree with a plain version" (seed: u32) {
 test "a common word's report agrees with the plain version" {
   set_time_limit(120s)
   var rng = random.new(3)
+  may_cut = each(false, true)
   pairs = List.filled_by(1400, _ => Pair {
-    arabic: draw_sentence(edit rng, arabic_words[..1], 3),
-    english: draw_sentence(edit rng, english_words[..2], 3),
+    arabic: draw_sentence(edit rng, arabic_words[..1], 3, false),
+    english: draw_sentence(edit rng, english_words[..2], 3, may_cut),
     links: List.filled_by(3, _ => Link { arabic: rng.below(3), english: rng.below(3) }),
   })
 
   index = index_of(pairs)
-  found = plain_search(pairs, :arabic, [0])
+  found = plain_search(pairs, :arabic, "امن")
   for max_examples in [3, 1000] {
     expect_report(index.search(:arabic, "امن", max_examples), found, max_examples)
   }
