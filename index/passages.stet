@@ -87,9 +87,5 @@ pub inline fn Passages.text_of(self, forms: Span) -> Str {
 pub fn Passages.wording(self, forms: Span) -> Span {
   text = @text_of(forms)
   if words.plain_wording_size(text) is some(size) { return Span { start: 0, end: size } }
-  words.wording(unicode.trim(text), @word(forms.start), @word(forms.end - 1))
-}
-
-fn Passages.word(self, form: Size) -> Str {
-  unicode.trim(@text_of(Span { start: form, end: form + 1 }))
+  words.wording(unicode.trim(text))
 }

@@ -20,8 +20,10 @@ pub fn write_key(word: Str, edit out: List<u8>) {
 }
 
 // Returns the part of a stretch of text that's shown as its wording, which leaves out the
-// punctuation that belongs to the sentence around it. The stretch starts and ends with these words.
-pub fn wording(stretch: Str, first_word: Str, last_word: Str) -> Span {
+// punctuation that belongs to the sentence around it. The stretch has no whitespace at its ends.
+pub fn wording(stretch: Str) -> Span {
+  (first_word, _) = unicode.split_prefix_where(stretch, char => not char.is_space())
+  (_, last_word) = unicode.split_suffix_where(stretch, char => not char.is_space())
   last_start = stretch.size - last_word.size
   last = core(last_word)
   start = core(first_word).start

@@ -64,8 +64,6 @@ test "the shortcut to a wording agrees with the long way" (seed: u32) {
       List.filled_by(1 + rng.below(6), _ => pieces[rng.below(1 + rng.below(pieces.size))]).join("")
     size = plain_wording_size(text) else continue
     if text.starts_with(" ") { continue }  // A stretch starts with a word.
-    found = unicode.words(text)
-    expect wording(unicode.trim(text), found[0], found[found.size - 1])
-      == Span { start: 0, end: size }
+    expect wording(unicode.trim(text)) == Span { start: 0, end: size }
   }
 }
