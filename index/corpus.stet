@@ -10,11 +10,13 @@ import ./passages { Passages }
 import ./prefixes { Keys }
 import ./quote { Quote }
 import ./reaches { Reaches }
+import ./runs { Runs }
 import ./sorting
 import ./span { Span }
 import ./suffix_array { SuffixArray }
 import ./suffixes
 import ./vocabulary { Vocabulary }
+import ./words
 
 // The last boundary takes a position too.
 pub const max_positions = suffixes.max_size - 1
@@ -66,9 +68,7 @@ pub inline fn Corpus.form_at(self, position: Size) -> u32 { @cells.form_at(posit
 
 pub inline fn Corpus.links(self) -> Reaches { Reaches { cells: @cells.items, table: @link_table } }
 
-pub fn Corpus.key_of(self, form: u32) -> u32 { @vocabulary.keys[form] }
-
-pub inline fn Corpus.prefetch_keys(self, positions: Span) {
+inline fn Corpus.prefetch_keys(self, positions: Span) {
   for at in positions.start..positions.end { @vocabulary.keys.prefetch(@form_at(at)) }
 }
 
@@ -76,18 +76,42 @@ pub inline fn Corpus.prefetch_sentence(self, number: Size) { @boundaries.prefetc
 
 pub fn Corpus.position_count(self) -> Size { @cells.items.size }
 
-// Returns the words of each stretch, without the sentence's punctuation around them.
-pub fn Corpus.wordings(self, stretches: [Span]) -> List<Text> {
+// A stretch's text, without the sentence's punctuation around it. Wordings are in the same group if
+// the words of their texts have the same keys, so it makes no difference how they were cut.
+pub data Wording { text: Text, group: Size }
+
+// Returns each stretch's wording. The groups are numbered in the order that they're first seen.
+pub fn Corpus.wordings(self, stretches: [Span]) -> List<Wording> {
   claim result.size == stretches.size
 
+  for stretch in stretches { @prefetch_keys(stretch) }
   decoded = Passages(@cells, @vocabulary.forms, stretches)
-  var done = 0
+  var groups = Runs(stretches.size), keys = List<u32>(), new_keys = Map<List<u8>, u32>(), done = 0
   stretches.map(stretch => {
-    forms = stretch.moved(done - stretch.start)
+    shift = done - stretch.start
+    forms = stretch.moved(shift)
     done = forms.end
+    keys.clear()
+    decoded.visit_words(forms, word => {
+      keys.push(match word {
+        :form(form) => @vocabulary.keys[@form_at(form - shift)]
+        :text(text) => @key_number(text, edit new_keys)
+      })
+    })
+
     bytes = decoded.wording(forms)
-    decoded.text_of(forms)[bytes.start..bytes.end]
+    Wording {
+      text: decoded.text_of(forms)[bytes.start..bytes.end],
+      group: groups.number(keys.size, k => keys[k]),
+    }
   })
+}
+
+// A word that was only ever added in pieces has no key in the vocabulary. `new_keys` numbers such
+// keys after the vocabulary's.
+fn Corpus.key_number(self, word: Str, edit new_keys: Map<List<u8>, u32>) -> u32 {
+  next = u32(@vocabulary.key_count + new_keys.size)
+  @vocabulary.find_key(word) else new_keys.get_or_insert(words.key(word), next)
 }
 
 // Returns whole sentences, each with the wording at the positions marked_at(i) marked.

@@ -28,7 +28,7 @@ test "any sentence reads back byte for byte" (sentences: List<Text>) {
 
 fn wording_of(sentence: Text) -> Text {
   corpus = corpus_of([sentence])
-  corpus.wordings([Span { start: 1, end: corpus.sentence(0).end }])[0]
+  corpus.wordings([Span { start: 1, end: corpus.sentence(0).end }])[0].text
 }
 
 test wording_of {

@@ -89,3 +89,26 @@ pub fn Passages.wording(self, forms: Span) -> Span {
   if words.plain_wording_size(text) is some(size) { return Span { start: 0, end: size } }
   words.wording(unicode.trim(text))
 }
+
+// What whitespace separates. It's either all of one form's word, or a text that no one form has.
+pub type Word = form(Size) | text(Str)
+
+// Calls `visit` with each word of these forms. Pieces that were cut apart are one word again.
+pub inline fn Passages.visit_words(self, forms: Span, visit: fn(Word)) {
+  var first = forms.start
+  for last in forms.start..forms.end {
+    if last + 1 < forms.end and not @ends_with_space(last) { continue }
+    if first == last {
+      visit(:form(last))
+    } else {
+      visit(:text(unicode.trim(@text_of(Span { start: first, end: last + 1 }))))
+    }
+
+    first = last + 1
+  }
+}
+
+inline fn Passages.ends_with_space(self, form: Size) -> Bool {
+  end = @bounds[form + 1]
+  @text[end - 1] == ' ' or unicode.trim(@text[@bounds[form]..end]).size < end - @bounds[form]
+}

@@ -3,9 +3,8 @@ import parallel
 import unicode
 import sorted/numbers
 import ../precedent { Example, Report, Translation, Unclear }
-import ./corpus { Corpus }
+import ./corpus { Corpus, Wording }
 import ./quote { Quote }
-import ./runs { Runs }
 import ./tally { Occurrence, Tally, Variant }
 
 // Fewer hits or examples than these aren't worth waking another core for.
@@ -142,19 +141,17 @@ fn sorted_within(positions: [u32], start: Int, end: Int) -> List<u32> {
   kept
 }
 
-// Puts the variants that have the same keys together. Returns their translations, in the order that
+// Puts the variants whose wordings match together. Returns their translations, in the order that
 // they were first seen and with no examples, and the position of each variant's among them.
 fn translations_of(target: Corpus, variants: [Variant]) -> (List<Translation>, List<Size>) {
   claim result.0.sum(translation => translation.count) == variants.sum(variant => variant.count)
 
-  var translations = List<Translation>(), groups = List<Size>(), seen = Runs(variants.size)
+  var translations = List<Translation>(), groups = List<Size>()
   translations.reserve(variants.size)
   groups.reserve(variants.size)
-  stretches = variants.map(variant => variant.stretch)
-  for stretch in stretches { target.prefetch_keys(stretch) }
-  for i, text in take target.wordings(stretches) {
-    Variant { stretch, count } = variants[i]
-    group = seen.number(stretch.size(), k => target.key_of(target.form_at(stretch.start + k)))
+  for i, wording in take target.wordings(variants.map(variant => variant.stretch)) {
+    Wording { text, group } = take wording
+    count = variants[i].count
     groups.push(group)
     if group == translations.size {
       translations.push(Translation { text: "", count: 0, spellings: [], examples: [] })
