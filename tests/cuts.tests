@@ -121,6 +121,11 @@ test "a word that was only ever added in pieces is counted as the whole word" {
   expect summary(index.search(:english, "and")) == "4: 2 ولبنان, 1 وسوريا, 1 و لبنان, 0 unclear"
 }
 
+test "a tatweel that's used as a dash is one translation, whatever is attached to it" {
+  index = index_of([("ـ", "-", "0-0"), ("ـ،", "-", "0-0"), ("«ـ»", "-", "0-0")])
+  expect summary(index.search(:english, "-")) == "3: 3 ـ, 0 unclear"
+}
+
 // Each row is one kind of fragment: letters, whitespace, and the punctuation that a wording may
 // lose.
 const fragments: List<List<Text>> = [
