@@ -126,10 +126,11 @@ test "a tatweel that's used as a dash is one translation, whatever is attached t
   expect summary(index.search(:english, "-")) == "3: 3 ـ, 0 unclear"
 }
 
-// Each row is one kind of fragment: letters, whitespace, and the punctuation that a wording may
-// lose.
+// Each row is one kind of fragment: letters, characters that matching ignores, whitespace, and
+// punctuation.
 const fragments: List<List<Text>> = [
   ["un", "UN", "U", "S", "5", "é", "و", "لبنان", "لُبنان", "أ", "ا", "ي\u{654}", "ﷺ"],
+  ["ـ", "\u{64e}", "\u{654}"],
   [" ", " ", "  ", "\t", "\u{a0}"],
   [".", ".", ",", "!", "،", "(", ")", "«", "»", "’", "-", "\u{200f}"],
 ]
