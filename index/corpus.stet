@@ -91,15 +91,15 @@ pub fn Corpus.wordings(self, stretches: [Span]) -> List<Wording> {
     shift = done - stretch.start
     forms = stretch.moved(shift)
     done = forms.end
+    bytes = decoded.wording(forms)
     keys.clear()
-    decoded.visit_words(forms, word => {
+    decoded.visit_words(forms, bytes, word => {
       keys.push(match word {
         :form(form) => @vocabulary.keys[@form_at(form - shift)]
         :text(text) => @key_number(text, edit new_keys)
       })
     })
 
-    bytes = decoded.wording(forms)
     Wording {
       text: decoded.text_of(forms)[bytes.start..bytes.end],
       group: groups.number(keys.size, k => keys[k]),
@@ -107,8 +107,8 @@ pub fn Corpus.wordings(self, stretches: [Span]) -> List<Wording> {
   })
 }
 
-// A word that was only ever added in pieces has no key in the vocabulary. `new_keys` numbers such
-// keys after the vocabulary's.
+// The vocabulary may not have a word's key, as when the word was only ever added in pieces.
+// `new_keys` numbers such keys after the vocabulary's.
 fn Corpus.key_number(self, word: Str, edit new_keys: Map<List<u8>, u32>) -> u32 {
   next = u32(@vocabulary.key_count + new_keys.size)
   @vocabulary.find_key(word) else new_keys.get_or_insert(words.key(word), next)

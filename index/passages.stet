@@ -90,18 +90,27 @@ pub fn Passages.wording(self, forms: Span) -> Span {
   words.wording(unicode.trim(text))
 }
 
-// What whitespace separates. It's either all of one form's word, or a text that no one form has.
+// What whitespace separates. It's given as text unless it's exactly the word of one form.
 pub type Word = form(Size) | text(Str)
 
-// Calls `visit` with each word of these forms. Pieces that were cut apart are one word again.
-pub inline fn Passages.visit_words(self, forms: Span, visit: fn(Word)) {
+// Calls `visit` with each word in the `wording` of these forms. Pieces that were cut apart are one
+// word again, and the words at the ends have only the punctuation that the wording keeps.
+pub inline fn Passages.visit_words(self, forms: Span, wording: Span, visit: fn(Word)) {
+  kept = wording.moved(@bounds[forms.start])
   var first = forms.start
   for last in forms.start..forms.end {
-    if last + 1 < forms.end and not @ends_with_space(last) { continue }
-    if first == last {
+    var word = Span { start: @bounds[first], end: @bounds[last + 1] }
+    if last + 1 == forms.end {
+      // A wording has the whitespace after each of its words but the last.
+      word.end = word.start + unicode.trim(@text[word.start..word.end]).size
+    } else if not @ends_with_space(last) {
+      continue
+    }
+
+    if first == last and kept.covers(word) {
       visit(:form(last))
     } else {
-      visit(:text(unicode.trim(@text_of(Span { start: first, end: last + 1 }))))
+      visit(:text(unicode.trim(@text[max(word.start, kept.start)..min(word.end, kept.end)])))
     }
 
     first = last + 1
