@@ -1,5 +1,5 @@
 // Checks indexes that are too large for an ordinary test.
-import precedent { Builder, Link, Report }
+import precedent { Builder, Link, Report, Segmented }
 import random
 import ../bench/archive
 
@@ -88,9 +88,40 @@ fn new_words(pair: Int) -> Text {
   List.filled_by(100, at => "كلمةجديدة{100 * pair + at}").join(" ")
 }
 
+// Each word is cut in two ways and never added whole, so the vocabulary has none of their keys.
+fn check_many_cut_words() {
+  var builder = Builder.new()
+  english = Segmented { text: "word", words: "word" }
+  links = precedent.parse_links("0-0 1-0")
+  for n in 0..100_000 {
+    builder.add_segmented(Segmented { text: "وكلمة{n}", words: "و كلمة{n}" }, english, links)
+    builder.add_segmented(Segmented { text: "وكلمة{n}.", words: "وكلمة {n}." }, english, links)
+  }
+
+  report = builder.finish().search(:english, "word")
+  check(counts(report) == List.filled(100_000, Size(2)) + [0], "words that were cut in two ways")
+}
+
+fn check_many_pieces() {
+  size = 300_000
+  word = "لا".repeat(size)
+  var builder = Builder.new()
+  builder.add(word, "no", precedent.parse_links("0-0"))
+  builder.add_segmented(
+    Segmented { text: "{word}!", words: "لا ".repeat(size) + "!" },
+    Segmented { text: "no", words: "no" },
+    precedent.parse_links("0-0 {size}-0"),
+  )
+
+  report = builder.finish().search(:english, "no")
+  check(counts(report) == [2, 0] and report.translations[0].text == word, "a word of many pieces")
+}
+
 fn main() {
   check_archive()
   check_repeats()
   check_long_sentence()
   check_many_words()
+  check_many_cut_words()
+  check_many_pieces()
 }
