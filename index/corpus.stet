@@ -110,8 +110,9 @@ pub fn Corpus.wordings(self, stretches: [Span]) -> List<Wording> {
 // The vocabulary may not have a word's key, as when the word was only ever added in pieces.
 // `new_keys` numbers such keys after the vocabulary's.
 fn Corpus.key_number(self, word: Str, edit new_keys: Map<List<u8>, u32>) -> u32 {
+  key = words.key(word)
   next = u32(@vocabulary.key_count + new_keys.size)
-  @vocabulary.find_key(word) else new_keys.get_or_insert(words.key(word), next)
+  @vocabulary.number_of(key) else new_keys.get_or_insert(key, next)
 }
 
 // Returns whole sentences, each with the wording at the positions marked_at(i) marked.

@@ -90,7 +90,7 @@ pub fn Passages.wording(self, forms: Span) -> Span {
   words.wording(unicode.trim(text))
 }
 
-// What whitespace separates. It's given as text unless it's exactly the word of one form.
+// What whitespace separates. It's given as a form if it's sure to have that form's key.
 pub type Word = form(Size) | text(Str)
 
 // Calls `visit` with each word in the `wording` of these forms. Pieces that were cut apart are one
@@ -107,7 +107,8 @@ pub inline fn Passages.visit_words(self, forms: Span, wording: Span, visit: fn(W
       continue
     }
 
-    if first == last and kept.covers(word) {
+    if first == last
+        and (kept.covers(word) or words.has_plain_letter(@text[word.start..word.end])) {
       visit(:form(last))
     } else {
       visit(:text(unicode.trim(@text[max(word.start, kept.start)..min(word.end, kept.end)])))

@@ -145,8 +145,9 @@ fn number_keys(edit forms: [u32], in_use: [u32], sample: [u32]) -> Size {
 }
 
 // Returns the number of a word's key, or none if no form has that key.
-pub fn Vocabulary.find_key(self, word: Str) -> u32? {
-  wanted = words.key(word)
+pub fn Vocabulary.find_key(self, word: Str) -> u32? { @number_of(words.key(word)) }
+
+pub fn Vocabulary.number_of(self, wanted: [u8]) -> u32? {
   (shard, hash) = locate(wanted, @shards.size)
   slots = @shards[shard]
   form = slots[

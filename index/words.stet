@@ -7,6 +7,7 @@ import ./span { Span }
 // the ways in which one spelling gets typed. Only the empty word has an empty key.
 pub fn key(word: Str) -> List<u8> {
   var bytes = List<u8>()
+  bytes.reserve(word.size + 4)  // Folding writes four bytes at a time.
   write_key(word, edit bytes)
   bytes
 }
@@ -17,6 +18,12 @@ pub fn write_key(word: Str, edit out: List<u8>) {
   bare = core(word)
   characters.write_folded(word[bare.start..bare.end], edit out)
   if out.size == start { out.extend(word) }
+}
+
+// A word that has one of these keeps its key when it loses the punctuation around it. One that's
+// all tatweel or marks doesn't.
+pub inline fn has_plain_letter(word: Str) -> Bool {
+  word.chars.any(char => char is 'a'..='z' | 'A'..='Z' | '0'..='9' | 'ء'..='غ' | 'ف'..='ي')
 }
 
 // Returns the part of a stretch of text that's shown as its wording, which leaves out the

@@ -41,6 +41,13 @@ test "only the empty word has an empty key" (word: Text) {
   expect key(word).is_empty() == word.is_empty()
 }
 
+test "a word with a plain letter has the same key whatever punctuation is around it" {
+  for code in 0..0x800 {
+    word = "{Char.of(u32(code)) else panic("it's below the surrogates")}"
+    if has_plain_letter(word) { expect key("«{word}»،") == key(word) }
+  }
+}
+
 test "the shortcut to a wording agrees with the long way" (seed: u32) {
   var rng = random.new(seed)
   pieces: List<Text> = [
