@@ -1,12 +1,10 @@
 # Notes
 
 ## Open questions
-- **What is a word?** SPEC.md doesn't say. Links number the words, so we split at whitespace, as
-  word aligners do. That makes ولبنان ("and Lebanon") a different word from لبنان, unless the
-  caller cuts it with `add_segmented`. The package doesn't guess at prefixes itself.
-- **Which stretch is the translation?** SPEC.md only says which ones can't be. We take the shortest
-  that holds every word that the phrase links to. So unlinked words count inside it but not at its
-  ends, and a phrase with only some of its words linked still has a translation.
+- **May rule 7 change the answers of an archive with no cuts?** We say yes, in one case. A word of
+  nothing but tatweel or vowel marks is found only with the punctuation that it was written with, so
+  ـ doesn't find «ـ». But at either end of a translation it's counted as it's spelled, without that
+  punctuation, since otherwise a report would list ـ twice.
 
 ## Rules that must always hold
 1. I'm never shown a translation in which a word links outside the phrase that I searched for.
@@ -15,15 +13,23 @@
 4. An example reads exactly as it was written, byte for byte.
 5. A phrase never matches across two sentences.
 6. A pair that's refused leaves the index as it was.
+7. One report never lists the same text twice, as a translation or as a spelling.
+8. A stretch of published text is spelled the same, and counted under the same translation, however
+   it was cut.
 
 ## Other rules
+- A word is what whitespace separates, or a piece that the caller cut. The package doesn't guess at
+  prefixes itself.
+- A translation is the shortest stretch that holds every word that the phrase links to, even when
+  only some of the phrase's words are linked. So unlinked words count inside it but not at its ends.
 - ى and ي, ة and ه, and ؤ and ئ against و and ي all stay distinct, since على is "on" and علي is "Ali".
 - Punctuation that's attached to a word is ignored even inside a phrase, so "united nations" finds
   "united. Nations" within one sentence. Punctuation that stands alone is a word, and has to match.
 - A symbol or a sign is part of its word, so 5 doesn't find 5%, $5 or -5.
 - Overlapping occurrences each count, so "no no" occurs twice in "no no no".
 - A phrase with no words has no occurrences.
-- Translations whose words match are counted together, and shown in their commonest spelling.
+- Translations whose published words match are counted together, and shown in their commonest
+  spelling. So "Lebanon ." is apart from "Lebanon" only if it was published with that space.
 - A spelling leaves out the quotes, brackets and stops around it. It keeps the stop of initials such
   as "U.S.", and its outer quotes and brackets if it has others inside. An example marks that part.
 - Ties between translations or spellings go to the one that was added first.

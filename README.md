@@ -47,6 +47,11 @@ Words match whatever their case, accents, vowel marks, tatweel, form of alef, ki
 the punctuation around them. So «الأُمَم» finds الامم. An attached prefix or suffix makes a different
 word, so لبنان only finds ولبنان if that was added in pieces.
 
+Cuts only decide which words a search finds and the links number, and so which stretch is chosen and
+whether it's unclear. That stretch is then counted, spelled and marked as its published text would
+be uncut, and the phrase is marked in the same way. So "Lebanon," counts as "Lebanon" whether or not
+its comma was cut off.
+
 The demo searches a few sentences of news, or a file of your own in the format of demo/newsroom.tsv:
 
     stet build demo/main.stet -o tmp/demo
@@ -63,8 +68,9 @@ The demo searches a few sentences of news, or a file of your own in the format o
   those decide the rule. Any word's can be read without decoding its neighbors' (index/reaches.stet).
 - **Adding** a pair checks it and copies it. Every few megabytes, one call takes some tens of
   milliseconds to number the waiting words on all cores (index/writer.stet).
-- **A search** reads the links of each hit and of its stretch (index/alignment.stet), and decodes
-  only the sentences that it returns as examples (index/searching.stet).
+- **A search** reads the links of each hit and of its stretch (index/alignment.stet). It decodes
+  each different stretch to count it by its published words (index/corpus.stet), and the only whole
+  sentences that it decodes are its examples (index/searching.stet).
 
 ## Speed and size
 The benchmark makes up a million pairs, whose text is 49 million words and 404 MB:
@@ -96,6 +102,8 @@ words within its sentences, `finish` falls back on a slower sort that uses one c
 
 The rest is only tested: splitting sentences into words, packing links and reading them back,
 sorting suffixes, finding every occurrence, matching spellings, putting each occurrence under the
-right translation, and keeping the examples' wording. tests/model.tests compares whole reports with
-those of a plain version that keeps every link and scans every sentence, and test/large.stet checks
-large inputs. Indexes and sums that aren't proved to be in range are checked at run time.
+right translation however it was cut, listing no text twice, and keeping the examples' wording.
+tests/model.tests compares whole reports with those of a plain version that keeps every link and
+scans every sentence. tests/cuts.tests compares texts that are cut at random with the same ones
+uncut, and test/large.stet checks large inputs. Indexes and sums that aren't proved to be in range
+are checked at run time.

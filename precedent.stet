@@ -100,7 +100,7 @@ pub fn Builder.add(edit self, arabic: Str, english: Str, word_links: [Link]) -> 
 pub data Segmented { text: Str, words: Str }
 
 // Adds a pair whose links number the pieces that its words were cut into. A search then finds those
-// pieces as words, and examples still show the text.
+// pieces as words. Translations are still counted, spelled and marked as the uncut text would be.
 pub fn Builder.add_segmented(
   edit self,
   arabic: Segmented,

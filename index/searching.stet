@@ -188,7 +188,7 @@ fn merge(edit spellings: List<Spelling>) {
   spellings.sort_by(spelling => -spelling.count)
 }
 
-// Returns the examples in batches. These are the only sentences that a search decodes.
+// Returns the examples in batches. These are the only whole sentences that a search decodes.
 fn quote_all(source: Corpus, target: Corpus, occurrences: [Occurrence]) -> List<List<Example>> {
   batches = occurrences.chunks(batch_size).list()
   if occurrences.size < min_shared_examples {
