@@ -9,8 +9,16 @@ data Word { text: Text, space: Text }
 data Sentence { indent: Text, words: List<Word> }
 data Pair { arabic: Sentence, english: Sentence, links: List<Link> }
 
-// Each row has the spellings of one word, with | where it may be cut. With so few, phrases come up
-// often.
+// What sentences are drawn from. Each row of words has the spellings of one, with | where it may be
+// cut. `before` and `after` are the punctuation that's attached to a word.
+data Stock {
+  arabic: List<List<Text>>,
+  english: List<List<Text>>,
+  before: List<Text>,
+  after: List<Text>,
+}
+
+// With so few words, phrases come up often.
 const arabic_words: List<List<Text>> = [
   ["أمن", "امن", "أَمْن"],
   ["غزة", "غـزة"],
@@ -27,6 +35,55 @@ const english_words: List<List<Text>> = [
   ["pro-|UN", "Pro|-|un"],
 ]
 
+const tidy = Stock {
+  arabic: arabic_words,
+  english: english_words,
+  before: ["", "", "", "\u{200f}"],
+  after: ["", "", "", ".", "،"],
+}
+
+// These are words in either language.
+const odd_words: List<List<Text>> = [
+  ["2027", "٢٠٢٧"],
+  ["5"],
+  ["5|%"],
+  ["-|5"],
+  ["3|.|5"],
+  [".|5"],
+  [",", "\u{200f},"],
+  ["."],
+  ["(", "«", "”", ")"],
+  ["ـ", "\u{64e}", "\u{200f}"],
+]
+
+// With their punctuation, some words fall on each side of 15 and 31 bytes, where the index changes
+// how it stores them.
+const untidy = Stock {
+  arabic: arabic_words + odd_words + [
+    ["علي", "عَلِي"],
+    ["إيران", "ايران", "ٱيران"],
+    ["كرة"],
+    ["كره"],
+    ["بئر"],
+    ["بير"],
+    ["ال|فلسطيني", "الفِلَسْطِينِي"],
+    ["و|بالديمقراطيات", "وبالديمقراطيـــات"],
+  ],
+  english: english_words + odd_words + [
+    ["U|.|S", "u.s"],
+    ["U", "u"],
+    ["us"],
+    ["p.m"],
+    ["Ph|.D"],
+    ["Lebanon|’s", "Lebanon's", "LEBANON‘S"],
+    ["Erdoğan", "Erdogan"],
+    ["talk|(|s|)", "talk(s"],
+    ["counter|-|revolutionaries|-|in|-|exile", "Counter-Revolutionaries-in-Exile"],
+  ],
+  before: ["", "", "", "", "", "(", "«", "“", "\"", "'", "(|“", "\u{200f}", "[|\u{200f}"],
+  after: ["", "", "", ".", ".", ",", "،", "؟", ":", "…", ")", "»", "’", ".|”", ")|,", ".|\u{200f}"],
+}
+
 fn Sentence.text(self) -> Text {
   @indent + @words.map(word => word.text + word.space).join("")
 }
@@ -38,23 +95,75 @@ fn Sentence.spaced(self) -> Text {
 
 fn Sentence.is_cut(self) -> Bool { unicode.words(@text()).size < @words.size }
 
-// These are the only punctuation in the sentences.
-const direction_mark = "\u{200f}"
+// These are the only punctuation in the sentences. A direction mark counts as both kinds.
+const quotes_and_brackets = "()[]«»“”\""
+const apostrophes = "'’"
+const stops = ".,:…،؟\u{200f}"
+const opening = quotes_and_brackets + apostrophes + "‘\u{200f}"
+const closing = opening + stops
 
-fn without_stop(word: Str) -> Str {
-  bare = word.trim_suffix(".").trim_suffix("،")
-  if bare.is_empty() { word } else { bare }
+fn without_first(text: Str, chars: Str) -> Str {
+  from text
+
+  var rest = text
+  while chars.chars.first_where(char => rest.starts_with("{char}")) is some(char) {
+    rest = rest[char.utf8_size()..]
+  }
+
+  rest
 }
 
-fn without_direction_mark(word: Str) -> Str {
-  if word == direction_mark { word } else { word.trim_prefix(direction_mark) }
+fn without_last(text: Str, chars: Str) -> Str {
+  from text
+
+  var rest = text
+  while chars.chars.first_where(char => rest.ends_with("{char}")) is some(char) {
+    rest = rest[..rest.size - char.utf8_size()]
+  }
+
+  rest
+}
+
+// The bytes of a word without the punctuation that's attached to it.
+fn bare_part(word: Str) -> Span {
+  start = word.size - without_first(word, opening).size
+  end = without_last(word, closing).size
+  if start < end { Span { start, end } } else { Span { start: 0, end: word.size } }
+}
+
+table matched_as(char: Char) -> Text {
+  '\u{64e}' or '\u{650}' or '\u{652}' or 'ـ' or '\u{200f}' => ""
+  'أ' or 'إ' or 'ٱ' => "ا"
+  'ğ'               => "g"
+  '‘' or '’'        => "'"
+  '…'               => "..."
+  '٠'               => "0"
+  '٢'               => "2"
+  '٧'               => "7"
+  else              => "{char.lower_ascii()}"
 }
 
 // Words match if they have the same meaning.
 fn meaning_of(word: Str) -> Text {
-  var plain = without_stop(without_direction_mark(word)).lower_ascii().replace("أ", "ا")
-  for ignored in ["\u{64e}", "\u{652}", "ـ"] { plain = plain.replace(ignored, "") }
-  plain
+  bare = bare_part(word)
+  plain = word[bare.start..bare.end].chars.map(matched_as).join("")
+  if plain.is_empty() { word } else { plain }
+}
+
+// The bytes of some published text that its spelling keeps.
+fn spelled_part(text: Str) -> Span {
+  words = unicode.words(text)
+  last = words[words.size - 1]
+  bare = bare_part(last)
+  start = bare_part(words[0]).start
+  end = text.size - last.size + bare.end
+  if "{quotes_and_brackets}‘".chars.any(char => text[start..end].contains("{char}")) {
+    return Span { start: 0, end: max(end, without_last(text, stops).size) }
+  }
+
+  letters = last[bare.start..bare.end].split('.').list()
+  are_initials = letters.size > 1 and letters.all(part => part.size == 1 and part[0].is_letter())
+  Span { start, end: if are_initials and text[end..].starts_with(".") { end + 1 } else { end } }
 }
 
 // The bytes from the first word through the last as they were published, less the punctuation that
@@ -62,14 +171,8 @@ fn meaning_of(word: Str) -> Text {
 fn Sentence.bytes_of(self, first: Int, last: Int) -> Span {
   start = Sentence { indent: @indent, words: @words[..first] }.text().size
   end = Sentence { indent: @indent, words: @words[..last] }.text().size + @words[last].text.size
-  text = @text()
-  whole = unicode.words(text[start..end])
-  opening = whole[0]
-  closing = whole[whole.size - 1]
-  Span {
-    start: start + opening.size - without_direction_mark(opening).size,
-    end: end - closing.size + without_stop(closing).size,
-  }
+  kept = spelled_part(@text()[start..end])
+  Span { start: start + kept.start, end: start + kept.end }
 }
 
 // `meanings` is empty if the translation is unclear.
@@ -146,15 +249,16 @@ fn pick(edit rng: random.Rng, choices: [Text]) -> Text { choices[rng.below(choic
 // `size` is the number of words before any are cut.
 fn draw_sentence(
   edit rng: random.Rng,
+  stock: Stock,
   spellings: [List<Text>],
   size: Size,
   may_cut: Bool,
 ) -> Sentence {
   var words = List<Word>()
   for at in 0..size {
-    before = pick(edit rng, ["", "", "", direction_mark])
+    before = pick(edit rng, stock.before)
     spelling = pick(edit rng, spellings[rng.below(spellings.size)])
-    after = pick(edit rng, ["", "", "", ".", "،"])
+    after = pick(edit rng, stock.after)
     var text = ""
     for part in "{before}|{spelling}|{after}".split('|').list() {
       if may_cut and text != "" and part != "" and rng.below(3) > 0 {
@@ -177,10 +281,10 @@ fn draw_sentence(
 }
 
 // Most links are near the diagonal. A few go anywhere, which in a long sentence is an exception.
-fn draw_pair(edit rng: random.Rng, may_cut: Bool) -> Pair {
+fn draw_pair(edit rng: random.Rng, stock: Stock, may_cut: Bool) -> Pair {
   max_size = if rng.below(4) == 0 { 50 } else { 7 }
-  arabic_sentence = draw_sentence(edit rng, arabic_words, rng.below(max_size), may_cut)
-  english_sentence = draw_sentence(edit rng, english_words, rng.below(max_size), may_cut)
+  arabic_sentence = draw_sentence(edit rng, stock, stock.arabic, rng.below(max_size), may_cut)
+  english_sentence = draw_sentence(edit rng, stock, stock.english, rng.below(max_size), may_cut)
   arabic_size = arabic_sentence.words.size
   english_size = english_sentence.words.size
   var links = List<Link>()
@@ -216,12 +320,13 @@ fn index_of(pairs: [Pair]) -> Index {
 test "searches agree with a plain version" (seed: u32, has_cuts: Bool) {
   set_time_limit(120s)
   var rng = random.new(seed)
-  pairs = List.filled_by(1 + rng.below(24), _ => draw_pair(edit rng, has_cuts and rng.below(3) > 0))
+  pairs =
+    List.filled_by(1 + rng.below(24), _ => draw_pair(edit rng, tidy, has_cuts and rng.below(3) > 0))
   index = index_of(pairs)
   for language in Language.all {
     spellings = if language == :arabic { arabic_words } else { english_words }
     for size in [1, 1, 2, 2, 3, 4] {
-      phrase = draw_sentence(edit rng, spellings, size, has_cuts)
+      phrase = draw_sentence(edit rng, tidy, spellings, size, has_cuts)
       typed = phrase.words[..size].map(word => word.text).join(" ")
       max_examples = [0, 2, 1000][rng.below(3)]
       report = index.search(language, typed, max_examples)
@@ -230,14 +335,66 @@ test "searches agree with a plain version" (seed: u32, has_cuts: Bool) {
   }
 }
 
+fn Pair.words_in(self, language: Language) -> List<Text> {
+  (if language == :arabic { @arabic.words } else { @english.words }).map(word => word.text)
+}
+
+// Each phrase is some words in a row from the archive, and may run on into the next sentence.
+fn expect_drawn_searches(edit rng: random.Rng, pairs: [Pair], index: Index, count: Size) {
+  for language in Language.all {
+    words = pairs.flat_map(pair => pair.words_in(language))
+    if words.is_empty() { continue }
+    for _ in 0..count {
+      typed = words[rng.below(words.size)..].first_items(1 + rng.below(1 + rng.below(9))).join(" ")
+      max_examples = [0, 2, 1000][rng.below(3)]
+      report = index.search(language, typed, max_examples)
+      expect_report(report, plain_search(pairs, language, typed), max_examples)
+    }
+  }
+}
+
+test "searches among quotes, brackets and initials agree with the plain version" (seed: u32) {
+  set_time_limit(120s)
+  var rng = random.new(seed), stock = copy untidy
+
+  // An archive has only some of the words, so that they meet often.
+  rng.shuffle(edit stock.arabic)
+  rng.shuffle(edit stock.english)
+  stock.arabic.truncate(1 + rng.below(8))
+  stock.english.truncate(1 + rng.below(8))
+  pairs = List.filled_by(1 + rng.below(16), _ => draw_pair(edit rng, stock, rng.below(2) == 0))
+  expect_drawn_searches(edit rng, pairs, index_of(pairs), 5)
+}
+
+// With only a few words, every key has a short code, and the suffixes fall into few buckets.
+test "searches among hundreds of different words agree with the plain version" {
+  set_time_limit(120s)
+  var rng = random.new(each(1, 2)), stock = copy untidy
+  for n in 0..400 {
+    stock.arabic.push(["كلمة|{n}", "كَلِمة{n}"])
+    stock.english.push(["word|{n}", "Word{n}"])
+  }
+
+  // Pairs that are repeated, or nearly so, make long phrases tie.
+  var pairs = List.filled_by(60, _ => draw_pair(edit rng, stock, rng.below(2) == 0))
+  for _ in 0..60 {
+    var pair = copy pairs[rng.below(pairs.size)]
+    if edit pair.arabic.words.get(rng.below(12)) is some(word) { word.text = "في" }
+    if edit pair.english.words.get(rng.below(12)) is some(word) { word.text = "of" }
+    pairs.push(pair)
+  }
+
+  expect_drawn_searches(edit rng, pairs, index_of(pairs), 40)
+}
+
 // This many hits are counted in several parts, and give a translation dozens of variants.
 test "a common word's report agrees with the plain version" {
   set_time_limit(120s)
   var rng = random.new(3)
   may_cut = each(false, true)
   pairs = List.filled_by(1400, _ => Pair {
-    arabic: draw_sentence(edit rng, arabic_words[..1], 3, false),
-    english: draw_sentence(edit rng, english_words[..2], 3, may_cut),
+    arabic: draw_sentence(edit rng, tidy, arabic_words[..1], 3, false),
+    english: draw_sentence(edit rng, tidy, english_words[..2], 3, may_cut),
     links: List.filled_by(3, _ => Link { arabic: rng.below(3), english: rng.below(3) }),
   })
 
