@@ -1,6 +1,6 @@
 // Links as a word aligner gives them.
 import masks
-import ./reaches { Reach }
+import ./reaches { Position, Reach }
 
 // Says that two words of a sentence pair correspond. Each sentence's first word is number 0.
 pub data Link { arabic: Size, english: Size }
@@ -79,19 +79,24 @@ fn parse_link(item: Str) -> Link? {
 fn parse_number(digits: Str) -> Size? { Size.of(try digits.parse_digits(10)) }
 
 // A link as the positions of its two words in the whole of their languages, Arabic first.
-pub type Ends = [u32; 2]
+pub type Ends = [Position; 2]
 
 // Which of a link's ends is in the language at hand.
 pub type Side = Int where 0 <= it <= 1
 
 // Returns the reaches of `count` words on one side of these links, from position `first` on.
 pub fn reaches_of(links: [Ends], side: Side, first: Size, count: Size) -> List<Reach> {
-  // No link is lost.
   claim result.size == count
-  claim every link in links { holds(result, link[side] - first, link[1 - side]) }
+  claim every word in 0..count { result[word] == reach_of(links, side, first + word) }
+
+  // No link is lost.
+  claim every link in links { first <= link[side] < first + count }
 
   var found = List.filled(count, Reach {})
-  for link in links {
+  for done, link in links {
+    invariant found.size == count
+    invariant every word in 0..count { found[word] == reach_of(links[..done], side, first + word) }
+
     linked = link[1 - side]
     edit reach = found[Int(link[side]) - first]
     reach.start = min(reach.start, linked)
@@ -101,6 +106,23 @@ pub fn reaches_of(links: [Ends], side: Side, first: Size, count: Size) -> List<R
   found
 }
 
-spec fn holds(found: [Reach], word: Int, linked: Int) -> Bool {
-  found.get(word) is some(reach) and reach.start <= linked < reach.end
+// The reach of the word at this position.
+pub spec fn reach_of(links: [Ends], side: Side, word: Int) -> Reach {
+  // It leaves out none of the word's links.
+  claim every link in links {
+    if link[side] == word { result.start <= link[1 - side] < result.end }
+  }
+
+  // It's no wider than they are, and a word with no links has none.
+  claim result == Reach {}
+    or are_linked(links, side, word, result.start) and are_linked(links, side, word, result.end - 1)
+
+  link = links.last() else return Reach {}
+  before = reach_of(links[..links.size - 1], side, word)
+  if link[side] != word { return before }
+  Reach { start: min(before.start, link[1 - side]), end: max(before.end, link[1 - side] + 1) }
+}
+
+pub spec fn are_linked(links: [Ends], side: Side, word: Int, other: Int) -> Bool {
+  any link in links { link[side] == word and link[1 - side] == other }
 }

@@ -11,7 +11,7 @@ test "what isn't a link is named" {
   expect parse("0-0 {item} 1-1") fails BadLink(bad) and bad.item == item
 }
 
-pub fn ends(link: Link) -> Ends { [u32(link.arabic), u32(link.english)] }
+pub fn ends(link: Link) -> Ends { [Position(link.arabic), Position(link.english)] }
 
 test "links may come in any order, and more than once" {
   all = parse("0-3 2-0 0-1 0-3 2-1").map(ends)

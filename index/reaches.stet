@@ -27,6 +27,9 @@ const exception_code = 1
 // Exceptions are looked for among those of this many words.
 const page_size = 256
 
+pub const position_limit = 1 << 31
+pub type Position = u32 where it < position_limit
+
 // This is a Span in less room. A word with no links has the default.
 pub data Reach { start: u32 = u32.max_value(), end: u32 = 0 }
 

@@ -9,7 +9,7 @@ import ./corpus { Corpus }
 import ./draft { Draft }
 import ./interner { Interner, Strangers }
 import ./links { Ends, Link, Side }
-import ./reaches { Exception }
+import ./reaches { Exception, Position }
 import ./sentences { Sentence }
 import ./span { Span }
 import ./vocabulary { Vocabulary }
@@ -69,8 +69,8 @@ pub simd fn Writer.push(edit self, arabic: Sentence, english: Sentence, word_lin
   part.drafts[1].push(english)
   for link in word_links {
     part.links.push([
-      u32(in_arabic.start + 1 + link.arabic),
-      u32(in_english.start + 1 + link.english),
+      Position(in_arabic.start + 1 + link.arabic),
+      Position(in_english.start + 1 + link.english),
     ])
   }
 
