@@ -12,15 +12,26 @@ pub fn Cells.new() -> Cells { Cells {} }
 
 pub inline fn code_of(cell: u32) -> u32 { cell & ((1 << code_bits) - 1) }
 
+pub spec fn have_same_codes(first: [u32], second: [u32]) -> Bool {
+  first.size == second.size and every i in 0..first.size { code_of(first[i]) == code_of(second[i]) }
+}
+
 // A cell has room for all of a form's number up to this one.
 pub const max_short_form: u32 = (1 << form_bits) - 1
 
 // Returns a cell with as much of this form as fits, and no code yet.
-pub inline fn of_form(form: u32) -> u32 { form <<% code_bits }
+pub inline fn of_form(form: u32) -> u32 {
+  claim code_of(result) == 0
+
+  form <<% code_bits
+}
 
 pub fn Cells.extend(edit self, more: [u32]) { @items.extend(more) }
 
 pub inline fn Cells.set_form(edit self, position: Size, form: u32) {
+  // Numbering a word changes no links.
+  claim have_same_codes(@items, old @items)
+
   @items[position] = of_form(form) | code_of(@items[position])
   if form > max_short_form { @high_forms.grow_to(position + 1, 0) }
   if edit @high_forms.get(position) is some(high) { high = u16(form >> form_bits) }

@@ -10,7 +10,7 @@ pub type Draft {
   pub readonly text: List<u8> = [],
   boundaries: List<Size> = [],
   cuts: List<Size> = [],
-  form_count: Size = 0,
+  pub readonly form_count: Size = 0,
 }
 
 pub fn Draft.new() -> Draft { Draft {} }
@@ -26,6 +26,8 @@ pub inline fn Draft.push(edit self, sentence: Sentence) {
 // Returns where each form starts, and then where the last ends. It pads the text, which then has to
 // be cleared before any more is pushed.
 pub simd fn Draft.close(edit self) -> List<Size> {
+  claim result.size == @form_count + 1, @form_count == old @form_count
+
   boundaries = as_bits(@boundaries, @text.size)
   cuts = as_bits(@cuts, @text.size)
   var bounds = List.filled(@form_count + 1 + burst, Size(0)), count: Size = 0
@@ -41,6 +43,11 @@ pub simd fn Draft.close(edit self) -> List<Size> {
       done += burst
     }
   })
+
+  // Otherwise every later link would be stored at the wrong word.
+  if count != @form_count {
+    panic("the words that were found aren't those that were counted")
+  }
 
   bounds.truncate(count)
   bounds.push(@text.size)

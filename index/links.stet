@@ -1,6 +1,6 @@
 // Links as a word aligner gives them.
 import masks
-import ./reaches { Position, Reach }
+import ./reaches { Exception, Position, Reach }
 
 // Says that two words of a sentence pair correspond. Each sentence's first word is number 0.
 pub data Link { arabic: Size, english: Size }
@@ -81,8 +81,40 @@ fn parse_number(digits: Str) -> Size? { Size.of(try digits.parse_digits(10)) }
 // A link as the positions of its two words in the whole of their languages, Arabic first.
 pub type Ends = [Position; 2]
 
+// Whether `all` is the earlier links and then those of a pair whose first words are at these
+// positions.
+pub spec fn is_followed_by(
+  earlier: [Ends],
+  pair: [Link],
+  arabic: Int,
+  english: Int,
+  all: [Ends],
+) -> Bool {
+  all.size == earlier.size + pair.size and earlier.is_prefix_of(all) and every i, link in pair {
+    all[earlier.size + i][0] == arabic + link.arabic
+      and all[earlier.size + i][1] == english + link.english
+  }
+}
+
 // Which of a link's ends is in the language at hand.
 pub type Side = Int where 0 <= it <= 1
+
+// Every link that has been added, and which end of them a language is. Only proofs can read the
+// links, so they take no room.
+pub type Ledger { recorded: ProofOnly<List<Ends>>, pub readonly side: Side }
+
+pub fn Ledger.new(side: Side) -> Ledger { Ledger { recorded: proof_only([]), side } }
+
+pub spec fn Ledger.links(self) -> [Ends] { @recorded }
+
+pub inline fn Ledger.record(edit self, added: ProofOnly<List<Ends>>) {
+  @recorded = proof_only(@recorded + added)
+}
+
+// This lets tests compare indexes. A claim has to compare the links themselves.
+pub Ledger is Equal {
+  fn equals(self, other: Self) -> Bool { @side == other.side }
+}
 
 // Returns the reaches of `count` words on one side of these links, from position `first` on.
 pub fn reaches_of(links: [Ends], side: Side, first: Size, count: Size) -> List<Reach> {
@@ -125,4 +157,29 @@ pub spec fn reach_of(links: [Ends], side: Side, word: Int) -> Reach {
 
 pub spec fn are_linked(links: [Ends], side: Side, word: Int, other: Int) -> Bool {
   any link in links { link[side] == word and link[1 - side] == other }
+}
+
+// Other words' links make no difference to a word's reach.
+pub proof fn reach_of_joined(earlier: [Ends], later: [Ends], side: Side, word: Int) {
+  claim if later.all(link => link[side] != word) {
+    reach_of(earlier + later, side, word) == reach_of(earlier, side, word)
+  }
+
+  claim if earlier.all(link => link[side] != word) {
+    reach_of(earlier + later, side, word) == reach_of(later, side, word)
+  }
+}
+
+// Whether the cells from position `first` on stand for exactly these links.
+pub spec fn are_packed(
+  links: [Ends],
+  side: Side,
+  first: Int,
+  cells: [u32],
+  anchors: [Position],
+  exceptions: [Exception],
+) -> Bool {
+  every i, cell in cells {
+    reaches.stands_for(anchors, exceptions, first + i, cell, reach_of(links, side, first + i))
+  }
 }

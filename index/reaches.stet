@@ -33,20 +33,73 @@ pub type Position = u32 where it < position_limit
 // This is a Span in less room. A word with no links has the default.
 pub data Reach { start: u32 = u32.max_value(), end: u32 = 0 }
 
+pub spec fn Reach.span(self) -> Span? {
+  if @end == 0 { none } else { Span { start: @start, end: @end } }
+}
+
 pub data Exception { position: u32, reach: Reach }
 
 // What it takes to read the codes. The exceptions are in the order of their positions, and
 // `page_starts` has the number of them before each page, up to the last page that has one.
 pub type Table {
-  anchors: List<u32> = [],
-  exceptions: List<Exception> = [],
+  pub readonly anchors: List<Position> = [],
+  pub readonly exceptions: List<Exception> = [],
   page_starts: List<u32> = [],
+}
+  claim are_in_order(@exceptions), are_paged(@exceptions, @page_starts)
+
+pub spec fn are_in_order(exceptions: [Exception]) -> Bool {
+  every j in 0..exceptions.size {
+    every i in 0..j { exceptions[i].position < exceptions[j].position }
+  }
+}
+
+spec fn are_paged(exceptions: [Exception], page_starts: [u32]) -> Bool {
+  page_count = if exceptions.last() is some(last) { last.position / page_size + 1 } else { 0 }
+  page_starts.size == page_count and every page, before in page_starts {
+    before <= exceptions.size and every i, exception in exceptions {
+      (i < before) == (exception.position < page * page_size)
+    }
+  }
+}
+
+// Whether a word's cell stands for this reach. Writing and reading are both proved against it.
+pub spec fn stands_for(
+  anchors: [Position],
+  exceptions: [Exception],
+  position: Int,
+  cell: u32,
+  reach: Reach,
+) -> Bool {
+  code = cells.code_of(cell)
+  0 <= position < anchors.size * block_size
+    and is_code_of(
+      anchors[position / block_size] + position % block_size - step_count / 2,
+      code,
+      reach,
+    )
+    and (code != exception_code or is_listed(exceptions, position, reach))
+}
+
+// This is the table at the top of the file. `lowest` is where the longest step back leads.
+spec fn is_code_of(lowest: Int, code: Int, reach: Reach) -> Bool {
+  if reach.end == 0 { return code == unlinked_code }
+  code == exception_code
+    or step_count <= code < 1 << cells.code_bits
+      and reach.start == lowest + code % step_count
+      and reach.end == reach.start + code / step_count
+}
+
+spec fn is_listed(exceptions: [Exception], position: Int, reach: Reach) -> Bool {
+  any exception in exceptions { exception.position == position and exception.reach == reach }
 }
 
 pub fn Table.new() -> Table { Table {} }
 
 // Anchors the blocks that start in the next sentence, which is paired with `other`.
 pub inline fn Table.add_sentence(edit self, sentence: Span, other: Span) {
+  claim (old @anchors).is_prefix_of(@anchors), @exceptions == old @exceptions
+
   for block in @anchors.size..sentence.end.ceil_div(block_size) {
     // Sentences differ in length, so it's the end of this one that tells where the next ones are.
     start = block * block_size
@@ -57,7 +110,7 @@ pub inline fn Table.add_sentence(edit self, sentence: Span, other: Span) {
       other.start + (guide - sentence.start) * other.size() / sentence.size()
     }
 
-    @anchors.push(u32(max(across - (guide - start), 0)))
+    @anchors.push(Position(max(across - (guide - start), 0)))
   }
 }
 
@@ -65,35 +118,106 @@ pub inline fn Table.add_sentence(edit self, sentence: Span, other: Span) {
 // Returns those that have to be given to add_exceptions.
 pub simd fn Table.encode(self, first: Size, reaches: [Reach], edit out: [u32]) -> List<Exception> {
   require out.size == reaches.size
+  proved require every reach in reaches { reach.end == 0 or reach.start < position_limit }
+  proved require every cell in out { cells.code_of(cell) == 0 }
+
+  claim every i, reach in reaches { stands_for(@anchors, result, first + i, out[i], reach) }
+  claim every i, cell in out { cell >> cells.code_bits == (old out)[i] >> cells.code_bits }
+  claim are_in_order(result),
+    every exception in result { first <= exception.position < first + out.size }
 
   var exceptions = List<Exception>(), done: Size = 0
   while done < reaches.size {
+    invariant done <= reaches.size
+    invariant every i in 0..done {
+      stands_for(@anchors, exceptions, first + i, out[i], reaches[i])
+    }
+
+    invariant every i in done..out.size { out[i] == (old out)[i] }
+    invariant every i, cell in out { cell >> cells.code_bits == (old out)[i] >> cells.code_bits }
+    invariant are_in_order(exceptions)
+    invariant every exception in exceptions { first <= exception.position < first + done }
+
     position = first + done
     count = min(block_size - position % block_size, reaches.size - done)
     var block = [Reach {}; block_size]
     block[..count].copy_from(reaches[done..done + count])
-    codes = codes_of(block, u32.wrap(lowest_start(@anchors, position)))
-    for k, edit cell in out[done..done + count] { cell |= codes[k] }
-
-    var unusual = masks.bitmask_x32(k => codes[k] == exception_code)
-    while unusual != 0 {
-      k = unusual.trailing_zeros()
-      unusual &= unusual - 1
-      exceptions.push(Exception { position: u32(position + k), reach: block[k] })
-    }
-
+    codes = codes_of(block, lowest_start(@anchors, position))
+    add_codes(codes, edit out[done..done + count])
+    list_exceptions(position, block, codes, edit exceptions)
     done += count
   }
 
   exceptions
 }
 
+inline fn add_codes(codes: [u32; block_size], edit out: [u32]) {
+  proved require every cell in out { cells.code_of(cell) == 0 }
+  proved require every code in codes { code < 1 << cells.code_bits }
+
+  claim every k, cell in out {
+    cells.code_of(cell) == codes[k] and cell >> cells.code_bits == (old out)[k] >> cells.code_bits
+  }
+
+  for k, edit cell in out { cell |= codes[k] }
+}
+
+inline fn list_exceptions(
+  position: Size,
+  block: [Reach; block_size],
+  codes: [u32; block_size],
+  edit exceptions: List<Exception>,
+) {
+  proved require are_in_order(exceptions),
+    every exception in exceptions { exception.position < position }
+
+  claim are_in_order(exceptions), (old exceptions).is_prefix_of(exceptions)
+  claim every k, code in codes {
+    code != exception_code or is_listed(exceptions, position + k, block[k])
+  }
+
+  claim every i in old exceptions.size..exceptions.size {
+    codes.get(exceptions[i].position - position) == exception_code
+  }
+
+  var unusual = masks.bitmask_x32(k => codes[k] == exception_code)
+  spec var next = 0
+  while unusual != 0 {
+    invariant 0 <= next <= block_size
+    invariant every k in 0..32 {
+      has_bit32(unusual, k) == (k >= next and codes[k] == exception_code)
+    }
+
+    invariant are_in_order(exceptions), (old exceptions).is_prefix_of(exceptions)
+    invariant every exception in exceptions { exception.position < position + next }
+    invariant every k in 0..next {
+      codes[k] != exception_code or is_listed(exceptions, position + k, block[k])
+    }
+
+    invariant every i in old exceptions.size..exceptions.size {
+      codes.get(exceptions[i].position - position) == exception_code
+    }
+
+    k = unusual.trailing_zeros()
+    unusual &= unusual - 1
+    exceptions.push(Exception { position: u32(position + k), reach: block[k] })
+    spec next = k + 1
+  }
+}
+
 // Positions have 31 bits, so a step that's negative wraps around to one that's too long.
-inline fn codes_of(block: [Reach; block_size], lowest: u32) -> [u32; block_size] {
+inline fn codes_of(block: [Reach; block_size], lowest: Int) -> [u32; block_size] {
+  proved require -step_count <= lowest < position_limit + step_count
+  proved require every reach in block { reach.end == 0 or reach.start < position_limit }
+
+  claim every k, code in result { is_code_of(lowest + k, code, block[k]) }
+
   var codes = [u32(0); block_size]
   for k in 0..block_size {
+    invariant every i in 0..k { is_code_of(lowest + i, codes[i], block[i]) }
+
     width = block[k].end -% block[k].start
-    step = block[k].start -% lowest -% u32(k)
+    step = block[k].start -% u32.wrap(lowest) -% u32(k)
     is_short = (step < step_count) & (width -% 1 < max_width)
     code = if is_short { (width <<% step_bits) | step } else { exception_code }
     codes[k] = if block[k].end == 0 { unlinked_code } else { code }
@@ -103,18 +227,31 @@ inline fn codes_of(block: [Reach; block_size], lowest: u32) -> [u32; block_size]
 }
 
 // Returns where the longest step back from a word's expected place leads.
-inline fn lowest_start(anchors: [u32], position: Size) -> Int {
+inline fn lowest_start(anchors: [Position], position: Size) -> Int {
   Int(anchors[position / block_size]) + position % block_size - step_count / 2
 }
 
 pub fn Table.add_exceptions(edit self, exceptions: [Exception]) {
-  for exception in exceptions {
+  proved require are_in_order(@exceptions + exceptions)
+
+  claim @exceptions == old @exceptions + exceptions, @anchors == old @anchors
+
+  for done, exception in exceptions {
+    invariant @exceptions == old @exceptions + exceptions[..done]
+    invariant are_paged(@exceptions, @page_starts)
+
     @page_starts.grow_to(Int(exception.position) / page_size + 1, u32(@exceptions.size))
     @exceptions.push(exception)
   }
 }
 
 fn Table.exception_at(self, position: Size) -> Span {
+  claim every exception in @exceptions {
+    if exception.position == position {
+      result.start == exception.reach.start and result.end == exception.reach.end
+    }
+  }
+
   page = position / page_size
   end = Int(@page_starts.get(page + 1) else u32(@exceptions.size))
   nearby = @exceptions[@page_starts[page]..end]
@@ -131,6 +268,12 @@ pub data Reaches { cells: [u32], table: read Table }
 // Returns the reach of the word at this position, or none if it has no links.
 pub inline fn Reaches.at(self, position: Size) -> Span? {
   require position < @cells.size
+
+  claim every reach: Reach {
+    if stands_for(@table.anchors, @table.exceptions, position, @cells[position], reach) {
+      result == reach.span()
+    }
+  }
 
   code = Int(cells.code_of(@cells[position]))
   if code == unlinked_code { return none }

@@ -3,12 +3,14 @@
 // Pairs come one at a time, which is too little to share among cores. So they're only copied into
 // the *parts* of a batch. When that's full, each core takes some parts, numbers their words and
 // codes their links.
+part proofs/writer
+
 import parallel
 import ./cells { Cells }
 import ./corpus { Corpus }
 import ./draft { Draft }
 import ./interner { Interner, Strangers }
-import ./links { Ends, Link, Side }
+import ./links { Ends, Ledger, Link, Side }
 import ./reaches { Exception, Position }
 import ./sentences { Sentence }
 import ./span { Span }
@@ -36,11 +38,18 @@ pub type Writer {
   current: Size,
   part_size: Size,
 }
+  claim @current < @parts.size, @english.coded.is_empty()
+  claim @arabic.ledger.side == 0, @english.ledger.side == 1
+  claim @arabic.ledger.links() == @english.ledger.links()
+  claim keeps_links(@arabic, @parts, @current), keeps_links(@english, @parts, @current)
+
+pub spec fn Writer.links(self) -> [Ends] { @arabic.ledger.links() }
 
 // One language so far. `size` counts its positions, including those that are waiting in a part, or
 // in `coded` for their new words to be numbered.
 pub type Column {
   pub readonly size: Size = 0,
+  pub readonly ledger: Ledger,
   boundaries: List<u32> = [],
   link_table: reaches.Table = reaches.Table(),
   forms: Interner = Interner(),
@@ -49,14 +58,33 @@ pub type Column {
 }
 
 // One language of a part. The strangers' cells don't have their forms yet.
-type Coded { cells: List<u32>, strangers: Strangers, exceptions: List<Exception> }
+type Coded { first: Size, cells: List<u32>, strangers: Strangers, exceptions: List<Exception> }
 
 pub fn Writer.new(part_size: Size = usual_part_size) -> Writer {
-  Writer { arabic: Column {}, english: Column {}, parts: [Part {}], current: 0, part_size }
+  Writer {
+    arabic: Column { ledger: Ledger(0) },
+    english: Column { ledger: Ledger(1) },
+    parts: [Part {}],
+    current: 0,
+    part_size,
+  }
 }
 
-// Every link has to be within the sentences.
 pub simd fn Writer.push(edit self, arabic: Sentence, english: Sentence, word_links: [Link]) {
+  proved require every link in word_links {
+    link.arabic < arabic.word_count and link.english < english.word_count
+  }
+
+  claim @arabic.size == old @arabic.size + 1 + arabic.word_count
+  claim @english.size == old @english.size + 1 + english.word_count
+  claim links.is_followed_by(
+    (old self).links(),
+    word_links,
+    old @arabic.size + 1,
+    old @english.size + 1,
+    @links(),
+  )
+
   in_arabic = Span { start: @arabic.size, end: @arabic.size + 1 + arabic.word_count }
   in_english = Span { start: @english.size, end: @english.size + 1 + english.word_count }
   @arabic.add_sentence(in_arabic, in_english)
@@ -67,16 +95,29 @@ pub simd fn Writer.push(edit self, arabic: Sentence, english: Sentence, word_lin
   edit part = @parts[@current]
   part.drafts[0].push(arabic)
   part.drafts[1].push(english)
-  for link in word_links {
+  spec before = part.links
+  for done, link in word_links {
+    invariant links.is_followed_by(
+      before,
+      word_links[..done],
+      in_arabic.start + 1,
+      in_english.start + 1,
+      part.links,
+    )
+
     part.links.push([
       Position(in_arabic.start + 1 + link.arabic),
       Position(in_english.start + 1 + link.english),
     ])
   }
 
-  if part.drafts[0].text.size + part.drafts[1].text.size + part.links.size >= @part_size {
-    @start_part()
-  }
+  is_full = part.drafts[0].text.size + part.drafts[1].text.size + part.links.size >= @part_size
+  added: ProofOnly<List<Ends>> = proof_only(part.links[before.size..])
+  @arabic.ledger.record(added)
+  @english.ledger.record(added)
+  proof pushing_keeps_links(added, old @arabic, @arabic, old @parts, @parts, @current)
+  proof pushing_keeps_links(added, old @english, @english, old @parts, @parts, @current)
+  if is_full { @start_part() }
 }
 
 inline fn Column.add_sentence(edit self, sentence: Span, other: Span) {
@@ -86,36 +127,73 @@ inline fn Column.add_sentence(edit self, sentence: Span, other: Span) {
 }
 
 fn Writer.start_part(edit self) {
-  @current += 1
-  if @current == @parts.size {
-    @flush()
+  claim @links() == (old self).links(),
+    @arabic.size == old @arabic.size,
+    @english.size == old @english.size
 
-    // At first most words are strangers, so the batches start small.
-    @parts.grow_to(min(2 * @parts.size, max_parts), Part {})
-    @current = 0
+  if @current + 1 < @parts.size {
+    @current += 1
+    @parts[@current].firsts = [@arabic.size, @english.size]
+    return
   }
 
-  @parts[@current].firsts = [@arabic.size, @english.size]
+  @flush()
+
+  // At first most words are strangers, so the batches start small.
+  @parts.grow_to(min(2 * @parts.size, max_parts), Part {})
 }
 
 // A language's strangers take one core, so the others work on the other language meanwhile.
 fn Writer.flush(edit self) {
+  proved require @current + 1 == @parts.size
+
+  claim @links() == (old self).links(),
+    @arabic.size == old @arabic.size,
+    @english.size == old @english.size
+  claim @current == 0, @parts[0].firsts[0] == @arabic.size, @parts[0].firsts[1] == @english.size
+
   commit_while_coding(edit @arabic, edit @english, 1, edit @parts)
   commit_while_coding(edit @english, edit @arabic, 0, edit @parts)
   for edit part in @parts { part.links.clear() }
+  @current = 0
+  @parts[0].firsts = [@arabic.size, @english.size]
 }
 
 fn commit_while_coding(edit ready: Column, edit other: Column, side: Side, edit parts: [Part]) {
-  each_part = List.filled_by(parts.size + 1, n => n)
-  (coded, _) = parallel.both_complete(
-    () => parallel.map_parts(edit parts, each_part, (_, edit one) => other.code(edit one[0], side)),
-    () => ready.commit(),
-  )
+  proved require parts.size > 0, other.coded.is_empty(), other.ledger.side == side
+  proved require is_coded(ready)
+  proved require keeps_links(other, parts, parts.size - 1)
+
+  claim ready.size == old ready.size,
+    ready.coded.is_empty(),
+    ready.coded_size() == (old ready).coded_size()
+  claim other.size == old other.size, other.coded_size() == other.size
+  claim identical(ready.ledger, old ready.ledger), identical(other.ledger, old other.ledger)
+  claim is_coded(ready), is_coded(other)
+  claim every k, part in parts { is_emptied(side, (old parts)[k], part) }
+
+  (coded, _) = parallel.both_complete(() => other.code_all(edit parts, side), () => ready.commit())
+  prove every each in coded {
+    each.is_of(other.ledger.links(), side, other.link_table.anchors)
+  }
 
   other.coded = coded
+  prove other.coded_size() == other.size
+  prove every k, each in other.coded { each.first == other.start_of(k) }
+}
+
+fn Column.code_all(self, edit parts: [Part], side: Side) -> List<Coded> {
+  claim result.size == parts.size
+  claim every k, part in old parts { is_coding_of(side, @link_table.anchors, part, result[k]) }
+  claim every k, part in old parts { is_emptied(side, part, parts[k]) }
+
+  each_part = List.filled_by(parts.size + 1, n => n)
+  parallel.map_parts(edit parts, each_part, (_, edit one) => @code(edit one[0], side))
 }
 
 simd fn Column.code(self, edit part: Part, side: Side) -> Coded {
+  claim is_coding_of(side, @link_table.anchors, old part, result), is_emptied(side, old part, part)
+
   edit text = part.drafts[side]
   bounds = text.close()
   var items = List.filled(bounds.size - 1, u32(0))
@@ -126,16 +204,30 @@ simd fn Column.code(self, edit part: Part, side: Side) -> Coded {
   first = part.firsts[side]
   exceptions =
     @link_table.encode(first, links.reaches_of(part.links, side, first, items.size), edit items)
-  Coded { cells: items, strangers, exceptions }
+  Coded { first, cells: items, strangers, exceptions }
 }
 
 fn Column.commit(edit self) {
-  for coded in @coded.take() {
-    first = @cells.items.size
+  proved require is_coded(self)
+
+  claim is_coded(self), @coded.is_empty()
+  claim @size == old @size, @coded_size() == (old self).coded_size()
+
+  for done, coded in @coded.take() {
+    invariant @coded.is_empty(), @link_table.anchors == old @link_table.anchors
+    invariant is_committed(@ledger, @cells.items, @link_table)
+    invariant @cells.items.size == (old self).start_of(done)
+
     @cells.extend(coded.cells)
     @link_table.add_exceptions(coded.exceptions)
+    prove is_committed(@ledger, @cells.items, @link_table)
+    spec codes = @cells.items
     edit all = @cells
-    @forms.add(coded.strangers, (place, form) => all.set_form(first + place, form))
+    @forms.add(coded.strangers, (place, form) => {
+      invariant cells.have_same_codes(all.items, codes)
+
+      all.set_form(coded.first + place, form)
+    })
   }
 }
 
@@ -156,6 +248,11 @@ pub fn Writer.finish(take self) -> (Corpus, Corpus) {
 }
 
 fn Column.take_vocabulary(edit self) -> Vocabulary {
+  proved require is_coded(self)
+
+  claim is_committed(@ledger, @cells.items, @link_table)
+  claim @cells.items.size == (old self).coded_size()
+
   @commit()
   count = min(@size, sample_size)
   sample = List.filled_by(count, i => @cells.form_at(i * @size / count))
