@@ -8,7 +8,7 @@
 pub module
 
 import ./index/corpus { Corpus }
-import ./index/links
+import ./index/links { Ends }
 import ./index/quote
 import ./index/searching
 import ./index/sentences { Sentence }
@@ -83,7 +83,38 @@ pub fn parse_links(line: Str) -> List<Link> fails BadLink { links.parse(line) }
 // Collects sentence pairs, and then makes an Index of them.
 pub type Builder { writer: Writer, pair_count: Size, max_positions: Size }
 
+// Every link that has been added, as the positions of its words in the whole of their languages.
+spec fn Builder.links(self) -> [Ends] { @writer.links() }
+
+// Whether the links are within their sentences, and there's room for those.
+spec fn Builder.accepts(self, arabic: Sentence, english: Sentence, word_links: [Link]) -> Bool {
+  (every link in word_links {
+    link.arabic < arabic.word_count and link.english < english.word_count
+  })
+    and @writer.arabic.size + 1 + arabic.word_count <= @max_positions
+    and @writer.english.size + 1 + english.word_count <= @max_positions
+}
+
+// Whether `after` has one more pair, whose links are these and whose words come after all others.
+spec fn Builder.has_grown_into(
+  self,
+  after: Builder,
+  arabic: Sentence,
+  english: Sentence,
+  word_links: [Link],
+) -> Bool {
+  // A sentence's boundary comes before its first word.
+  first_arabic = @writer.arabic.size + 1
+  first_english = @writer.english.size + 1
+  links.is_followed_by(@links(), word_links, first_arabic, first_english, after.links())
+    and after.writer.arabic.size == first_arabic + arabic.word_count
+    and after.writer.english.size == first_english + english.word_count
+    and after.pair_count == @pair_count + 1
+}
+
 pub fn Builder.new() -> Builder {
+  claim result.links().is_empty()
+
   Builder { writer: Writer(), pair_count: 0, max_positions: corpus.max_positions }
 }
 
@@ -91,6 +122,10 @@ pub fn Builder.new() -> Builder {
 pub fn Builder.add(edit self, arabic: Str, english: Str, word_links: [Link]) -> ignorable Size
     fails Refusal {
   claim if fails { identical(self, old self) }
+  claim if sentences.split(arabic) returns first and sentences.split(english) returns second {
+    succeeds == (old self).accepts(first, second, word_links)
+      and (fails or (old self).has_grown_into(self, first, second, word_links))
+  }
 
   @add_sentences(sentences.split(arabic), sentences.split(english), word_links)
 }
@@ -108,6 +143,11 @@ pub fn Builder.add_segmented(
   word_links: [Link],
 ) -> ignorable Size fails Refusal {
   claim if fails { identical(self, old self) }
+  claim if sentences.split_as(arabic.text, arabic.words) returns some(first)
+      and sentences.split_as(english.text, english.words) returns some(second) {
+    succeeds == (old self).accepts(first, second, word_links)
+      and (fails or (old self).has_grown_into(self, first, second, word_links))
+  }
 
   arabic_words = sentences.split_as(arabic.text, arabic.words) else fail :words_differ(:arabic)
   english_words = sentences.split_as(english.text, english.words) else fail :words_differ(:english)
@@ -123,21 +163,16 @@ fn Builder.add_sentences(
   claim if fails { identical(self, old self) }
 
   // No pair is refused without cause.
-  spec are_links_valid = every link in word_links {
-    link.arabic < arabic.word_count and link.english < english.word_count
+  claim succeeds == (old self).accepts(arabic, english, word_links)
+  claim if succeeds {
+    (old self).has_grown_into(self, arabic, english, word_links) and result == old @pair_count
   }
-
-  spec has_room = old @writer.arabic.size + 1 + arabic.word_count <= old @max_positions
-    and old @writer.english.size + 1 + english.word_count <= old @max_positions
-
-  claim succeeds == (are_links_valid and has_room)
 
   for link in word_links {
     if link.arabic >= arabic.word_count { fail Refusal.no_such_word(:arabic, link) }
     if link.english >= english.word_count { fail Refusal.no_such_word(:english, link) }
   }
 
-  // A sentence's boundary comes before its first word.
   first_arabic = @writer.arabic.size + 1
   first_english = @writer.english.size + 1
   if first_arabic + arabic.word_count > @max_positions { fail Refusal.full(:arabic) }
@@ -150,12 +185,18 @@ fn Builder.add_sentences(
 
 // Sorts the suffixes of both languages, on all cores.
 pub fn Builder.finish(take self) -> Index {
+  claim result.links() == (old self).links()
+
   (arabic, english) = (take @writer).finish()
   Index { arabic, english }
 }
 
 // It never changes once it's built.
 pub type Index { arabic: Corpus, english: Corpus }
+  claim @arabic.ledger.side == 0, corpus.are_paired(@arabic, @english)
+
+// The links that it was built from.
+spec fn Index.links(self) -> [Ends] { @arabic.ledger.links() }
 
 // Finds every occurrence of a phrase in this language, and counts what each was translated as. Each
 // translation, and the unclear ones together, get their first max_examples occurrences as examples.

@@ -1,43 +1,54 @@
 // The rule that says what a phrase was translated as.
+import ./links { Ends, Ledger, Side }
 import ./reaches { Reaches }
 import ./span { Span }
 
+// This is the rule, in terms of the links as they were added. The phrase is on `side` of them.
+pub spec fn is_translation(all: [Ends], side: Side, phrase: Span, stretch: Span) -> Bool {
+  // No word of the stretch links outside the phrase, and it holds all that the phrase links to.
+  (every link in all { phrase.has(link[side]) == stretch.has(link[1 - side]) })
+    // No shorter stretch does.
+    and leads_to(all, side, phrase, stretch.start)
+    and leads_to(all, side, phrase, stretch.end - 1)
+}
+
+spec fn leads_to(all: [Ends], side: Side, phrase: Span, word: Int) -> Bool {
+  any link in all { phrase.has(link[side]) and link[1 - side] == word }
+}
+
 // Returns the shortest stretch that holds every word that the phrase links to. It's none if there
-// are no such words, or if a word of the stretch links outside the phrase. `outward` has the links
-// from the phrase's language, and `back` has the same links from the other.
-pub inline fn translation(outward: Reaches, back: Reaches, phrase: Span) -> Span? {
-  // No word of a translation links outside the phrase, and it leaves out nothing that the phrase
-  // links to.
-  claim if result is some(found) {
-    stays_inside(back, found, phrase.start, phrase.end) and is_stretch_of(outward, phrase, found)
-  }
+// are no such words, or if a word of the stretch links outside the phrase. `outward` has the
+// ledger's links from the phrase's language, and `back` has the same links from the other.
+pub inline fn translation(outward: Reaches, back: Reaches, ledger: Ledger, phrase: Span) -> Span? {
+  spec all = ledger.links()
+
+  proved require links.are_held(all, ledger.side, outward),
+    links.are_held(all, 1 - ledger.side, back)
+
+  claim if result is some(found) { is_translation(all, ledger.side, phrase, found) }
 
   // A translation is never withheld.
   claim every found: Span {
-    if is_stretch_of(outward, phrase, found)
-        and stays_inside(back, found, phrase.start, phrase.end) {
-      result == found
-    }
+    if is_translation(all, ledger.side, phrase, found) { result == found }
   }
 
-  stretch = try linked_stretch(outward, phrase)
-  if links_only_into(back, stretch, phrase) { stretch } else { none }
+  stretch = try linked_stretch(outward, ledger, phrase)
+  if links_only_into(back, ledger, stretch, phrase) { stretch } else { none }
 }
 
-inline fn linked_stretch(outward: Reaches, phrase: Span) -> Span? {
-  claim if result is some(found) {
-    is_stretch_of(outward, phrase, found)
-  } else {
-    is_unlinked(outward, phrase.start, phrase.end)
-  }
+inline fn linked_stretch(outward: Reaches, ledger: Ledger, phrase: Span) -> Span? {
+  proved require links.are_held(ledger.links(), ledger.side, outward)
+
+  claim is_stretch_of(ledger.links(), ledger.side, phrase, result)
 
   var stretch: Span? = none
   for word in phrase.start..phrase.end {
-    invariant if stretch is some(so_far) {
-      is_stretch_of(outward, Span { start: phrase.start, end: word }, so_far)
-    } else {
-      is_unlinked(outward, phrase.start, word)
-    }
+    invariant is_stretch_of(
+      ledger.links(),
+      ledger.side,
+      Span { start: phrase.start, end: word },
+      stretch,
+    )
 
     if outward.at(word) is some(reach) { stretch = reach.joined(stretch) }
   }
@@ -45,36 +56,29 @@ inline fn linked_stretch(outward: Reaches, phrase: Span) -> Span? {
   stretch
 }
 
-inline fn links_only_into(back: Reaches, stretch: Span, phrase: Span) -> Bool {
-  claim result == stays_inside(back, stretch, phrase.start, phrase.end)
+// Whether `found` goes from the first word that the phrase links to through the last.
+spec fn is_stretch_of(all: [Ends], side: Side, phrase: Span, found: Span?) -> Bool {
+  stretch = found else return every link in all { not phrase.has(link[side]) }
+  (every link in all { not phrase.has(link[side]) or stretch.has(link[1 - side]) })
+    and leads_to(all, side, phrase, stretch.start)
+    and leads_to(all, side, phrase, stretch.end - 1)
+}
+
+inline fn links_only_into(back: Reaches, ledger: Ledger, stretch: Span, phrase: Span) -> Bool {
+  spec side = ledger.side
+
+  proved require links.are_held(ledger.links(), 1 - side, back)
+
+  claim result
+    == every link in ledger.links() { not stretch.has(link[1 - side]) or phrase.has(link[side]) }
 
   for word in stretch.start..stretch.end {
+    invariant every link in ledger.links() {
+      not stretch.start <= link[1 - side] < word or phrase.has(link[side])
+    }
+
     if back.at(word) is some(reach) and not phrase.covers(reach) { return false }
   }
 
   true
-}
-
-// Whether all the links from these words lead into start..end.
-spec fn stays_inside(links: Reaches, words: Span, start: Int, end: Int) -> Bool {
-  every word in words.start..words.end {
-    if word < links.cells.size {
-      if links.at(word) returns some(reach) { start <= reach.start and reach.end <= end }
-    }
-  }
-}
-
-// Whether `stretch` holds all that the phrase links to, and wouldn't if either end were moved in.
-spec fn is_stretch_of(links: Reaches, phrase: Span, stretch: Span) -> Bool {
-  stays_inside(links, phrase, stretch.start, stretch.end)
-    and not stays_inside(links, phrase, stretch.start + 1, stretch.end)
-    and not stays_inside(links, phrase, stretch.start, stretch.end - 1)
-}
-
-spec fn is_unlinked(links: Reaches, start: Int, end: Int) -> Bool {
-  every word in start..end {
-    if 0 <= word < links.cells.size {
-      if links.at(word) returns reach { reach is none }
-    }
-  }
 }

@@ -4,7 +4,7 @@ import ./reaches
 fn translate(all: [Link], start: Size, end: Size) -> (Size, Size)? {
   coded = [0, 1].map(side => reaches.code(links.reaches_of(all.map(links.ends), side, 0, 4)))
   phrase = Span { start, end }
-  stretch = try translation(coded[0].reaches(), coded[1].reaches(), phrase)
+  stretch = try translation(coded[0].reaches(), coded[1].reaches(), Ledger(0), phrase)
   (stretch.start, stretch.end)
 }
 

@@ -5,6 +5,7 @@
 // no phrase matches across it. Positions count boundaries as well as words.
 import ./cells { Cells }
 import ./draft
+import ./links { Ledger }
 import ./packed { Packed }
 import ./passages { Passages }
 import ./prefixes { Keys }
@@ -31,6 +32,21 @@ pub type Corpus {
   boundaries: Packed,
   // The sentence that each page of positions starts in.
   page_sentences: List<u32>,
+  pub readonly ledger: Ledger,
+}
+  // The index holds exactly the links that were added.
+  claim links.are_packed(
+    @ledger.links(),
+    @ledger.side,
+    0,
+    @cells.items,
+    @link_table.anchors,
+    @link_table.exceptions,
+  )
+
+// Whether these are the two languages of one archive.
+pub spec fn are_paired(first: Corpus, second: Corpus) -> Bool {
+  first.ledger.links() == second.ledger.links() and first.ledger.side + second.ledger.side == 1
 }
 
 pub fn Corpus.new(
@@ -38,7 +54,19 @@ pub fn Corpus.new(
   take cells: Cells,
   take link_table: reaches.Table,
   boundaries: [u32],
+  take ledger: Ledger,
 ) -> Corpus {
+  proved require links.are_packed(
+    ledger.links(),
+    ledger.side,
+    0,
+    cells.items,
+    link_table.anchors,
+    link_table.exceptions,
+  )
+
+  claim identical(result.ledger, old ledger)
+
   var page_sentences = List<u32>()
   for number, end in boundaries[1..] {
     page_sentences.grow_to(Int(end).ceil_div(page_size), u32(number))
@@ -53,6 +81,7 @@ pub fn Corpus.new(
     vocabulary,
     cells,
     link_table,
+    ledger,
   }
 }
 
@@ -66,7 +95,11 @@ pub fn Corpus.find(self, phrase: [Str]) -> List<u32> {
 
 pub inline fn Corpus.form_at(self, position: Size) -> u32 { @cells.form_at(position) }
 
-pub inline fn Corpus.links(self) -> Reaches { Reaches { cells: @cells.items, table: @link_table } }
+pub inline fn Corpus.links(self) -> Reaches {
+  claim links.are_held(@ledger.links(), @ledger.side, result)
+
+  Reaches { cells: @cells.items, table: @link_table }
+}
 
 inline fn Corpus.prefetch_keys(self, positions: Span) {
   for at in positions.start..positions.end { @vocabulary.keys.prefetch(@form_at(at)) }

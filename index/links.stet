@@ -1,6 +1,6 @@
 // Links as a word aligner gives them.
 import masks
-import ./reaches { Exception, Position, Reach }
+import ./reaches { Exception, Position, Reach, Reaches }
 
 // Says that two words of a sentence pair correspond. Each sentence's first word is number 0.
 pub data Link { arabic: Size, english: Size }
@@ -182,4 +182,9 @@ pub spec fn are_packed(
   every i, cell in cells {
     reaches.stands_for(anchors, exceptions, first + i, cell, reach_of(links, side, first + i))
   }
+}
+
+// Whether this is a whole language's packing of these links.
+pub spec fn are_held(links: [Ends], side: Side, packed: Reaches) -> Bool {
+  are_packed(links, side, 0, packed.cells, packed.table.anchors, packed.table.exceptions)
 }

@@ -19,6 +19,8 @@ const batch_size = 32
 pub data Spelling { text: Text, count: Size }
 
 pub fn search(source: Corpus, target: Corpus, phrase: Str, max_examples: Size) -> Report {
+  proved require corpus.are_paired(source, target)
+
   claim result.counted() == result.occurrences
 
   words = unicode.words(phrase)
@@ -88,6 +90,8 @@ fn count_all(
   size: Size,
   max_examples: Size,
 ) -> Tally {
+  proved require corpus.are_paired(source, target)
+
   claim result.counted() == old starts.size
 
   part_count = min(starts.size / hits_per_part, max_parts)

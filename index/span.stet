@@ -3,6 +3,8 @@ pub data Span { start: Size, end: Size }
 
 pub fn Span.size(self) -> Int { @end - @start }
 
+pub spec fn Span.has(self, position: Int) -> Bool { @start <= position < @end }
+
 pub fn Span.covers(self, other: Span) -> Bool { @start <= other.start and other.end <= @end }
 
 // Returns the shortest span that covers this one, and `other` too if there is one.

@@ -36,6 +36,8 @@ pub simd fn count(
   size: Size,
   max_examples: Size,
 ) -> Tally {
+  proved require corpus.are_paired(source, target)
+
   claim result.counted() == starts.size
 
   outward = source.links()
@@ -52,7 +54,7 @@ pub simd fn count(
     if starts.get(i + lookahead) is some(later) { prefetch_stretch(outward, back, later, size) }
 
     phrase = Span { start, end: start + size }
-    stretch = alignment.translation(outward, back, phrase) else {
+    stretch = alignment.translation(outward, back, source.ledger, phrase) else {
       if tally.unclear_count < max_examples {
         tally.unclear.push(Occurrence { phrase, stretch: none })
       }

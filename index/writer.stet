@@ -233,6 +233,9 @@ fn Column.commit(edit self) {
 
 // Returns the Arabic corpus and the English one.
 pub fn Writer.finish(take self) -> (Corpus, Corpus) {
+  claim result.0.ledger.links() == (old self).links(), result.0.ledger.side == 0
+  claim corpus.are_paired(result.0, result.1)
+
   // This is the boundary after the last sentence.
   @push(sentences.split(""), sentences.split(""), [])
   @parts.truncate(@current + 1)
@@ -260,5 +263,9 @@ fn Column.take_vocabulary(edit self) -> Vocabulary {
 }
 
 fn Column.finish(take self, take words: Vocabulary) -> Corpus {
-  Corpus(words, take @cells, take @link_table, @boundaries)
+  proved require is_committed(@ledger, @cells.items, @link_table)
+
+  claim identical(result.ledger, old @ledger)
+
+  Corpus(words, take @cells, take @link_table, @boundaries, @ledger)
 }
