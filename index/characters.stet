@@ -1,6 +1,7 @@
 // Says what each character does in a word. Unicode's tables are slow to consult, so the answers for
 // the usual characters are worked out when the package is built.
 import unicode
+import ./ends
 
 const hamza_above = '\u{654}'
 const iota_below = '\u{345}'
@@ -18,6 +19,7 @@ fn char_at(code: Int) -> Char {
 // A quote or a bracket `encloses`. A word's core is what's left of it without the characters that
 // can lead at its start, and those that can trail at its end.
 pub data Role { encloses: Bool, can_lead: Bool, can_trail: Bool }
+  where (can_lead or not encloses) and (can_trail or not can_lead)
 
 pub inline fn role(char: Char) -> Role { roles.get(Int(char)) else Role.of(char) }
 
@@ -36,8 +38,12 @@ fn Role.of(char: Char) -> Role {
 // Whether a text has only ASCII and the usual Arabic letters, and nothing that can lead or trail.
 // It goes by bytes, so it's false for a few other texts too.
 pub inline fn is_unpunctuated(text: [u8]) -> Bool {
+  claim result == has_plain_bytes(text, text.size)
+
   var is_plain = true, at: Size = 0
   while at + 8 <= text.size {
+    invariant at <= text.size, is_plain == has_plain_bytes(text, at)
+
     for byte in text[at..at + 8] { is_plain &= plain_bytes[byte] }
     at += 8
   }
@@ -52,6 +58,73 @@ const plain_bytes = List.filled_by(256, byte => match byte {
   0x80..=0xbf => [0x600, 0x640].all(row => not Role.of(char_at(row + byte - 0x80)).can_trail)
   else => byte == 0xd8 or byte == 0xd9
 })
+
+pub spec fn has_plain_bytes(text: [u8], end: Int) -> Bool {
+  end <= text.size and every at in 0..end { plain_bytes.get(text[at]) == true }
+}
+
+// Whether a character is neither punctuation nor any whitespace but a space.
+pub fn is_plain(char: Char) -> Bool {
+  not role(char).can_trail and (char == ' ' or not char.is_space())
+}
+
+// Going by bytes never lets through a character that isn't plain.
+pub proof fn plain_bytes_are_enough(text: Str, end: Int) {
+  require has_plain_bytes(text, end), text.is_boundary(end)
+
+  claim ends.all_between(text, 0, end, is_plain), every at in 0..end { text[at] != '.' }
+  claim [',', '.', '،'].all(char => role(char).can_trail)
+
+  prove is_table_sound
+  prove every at in 0..end {
+    if text.decode_char(at) is some((char, _)) { is_plain(char) }
+  } by {
+    ends.is_whole(text, at)
+    if text.decode_char(at) is some((char, _)) { prove Int(char) == utf8_point(text, at) }
+  }
+}
+
+// The build works this out, so that a proof can use it.
+const is_table_sound: Bool = check_plain_bytes()
+
+fn check_plain_bytes() -> Bool {
+  claim if result {
+    plain_bytes.get('.') != true
+      and (every byte in 0xc0..0x100 {
+        plain_bytes.get(byte) != true or byte == 0xd8 or byte == 0xd9
+      })
+      and every char: Char {
+        code = Int(char)
+        if code < 0x80 and plain_bytes.get(code) == true
+            or 0x600 <= code < 0x680 and plain_bytes.get(0x80 + code % 64) == true {
+          is_plain(char)
+        }
+      }
+  }
+
+  not plain_bytes['.']
+    and (every byte in 0xc0..0x100 { not plain_bytes[byte] or byte == 0xd8 or byte == 0xd9 })
+    and (every char in '\0'..'\u{80}' { not plain_bytes[Int(char)] or is_plain(char) })
+    and every char in '\u{600}'..'\u{680}' {
+      not plain_bytes[0x80 + Int(char) % 64] or is_plain(char)
+    }
+}
+
+pub inline fn is_plain_letter(char: Char) -> Bool {
+  char is 'a'..='z' | 'A'..='Z' | '0'..='9' | 'ء'..='غ' | 'ف'..='ي'
+}
+
+pub proof fn plain_letters_never_trail() {
+  claim every char: Char { not is_plain_letter(char) or not role(char).can_trail }
+
+  prove are_letters_kept
+}
+
+const are_letters_kept: Bool = check_plain_letters()
+
+fn check_plain_letters() -> Bool {
+  every char in '\0'..'\u{680}' { not is_plain_letter(char) or not role(char).can_trail }
+}
 
 pub fn ends_clause(char: Char) -> Bool {
   char is '.' | ',' | ';' | ':' | '!' | '?' | '…' | '،' | '؛' | '؟' or is_invisible(char)

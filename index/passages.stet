@@ -84,11 +84,7 @@ pub inline fn Passages.text_of(self, forms: Span) -> Str {
 }
 
 // Returns the part of text_of(forms) that's left without the sentence's punctuation around it.
-pub fn Passages.wording(self, forms: Span) -> Span {
-  text = @text_of(forms)
-  if words.plain_wording_size(text) is some(size) { return Span { start: 0, end: size } }
-  words.wording(unicode.trim(text))
-}
+pub fn Passages.wording(self, forms: Span) -> Span { words.wording(@text_of(forms)) }
 
 // What whitespace separates. It's given as a form if it's sure to have that form's key.
 pub type Word = form(Size) | text(Str)

@@ -1,11 +1,15 @@
 // Says when two words count as the same, and which punctuation around them is left out.
-import unicode
+part proofs/words
+
 import ./characters
+import ./ends
 import ./span { Span }
 
 // Returns what a word is searched and counted by. It ignores the punctuation around the word, and
 // the ways in which one spelling gets typed. Only the empty word has an empty key.
 pub fn key(word: Str) -> List<u8> {
+  claim result.is_empty() == word.is_empty()
+
   var bytes = List<u8>()
   bytes.reserve(word.size + 4)  // Folding writes four bytes at a time.
   write_key(word, edit bytes)
@@ -17,42 +21,82 @@ pub fn write_key(word: Str, edit out: List<u8>) {
   start = out.size
   bare = core(word)
   characters.write_folded(word[bare.start..bare.end], edit out)
-  if out.size == start { out.extend(word) }
+  if out.size > start { return }
+  if has_plain_letter(word) { panic("folding never drops a plain letter") }
+  out.extend(word)
 }
 
 // A word that has one of these keeps its key when it loses the punctuation around it. One that's
 // all tatweel or marks doesn't.
-pub inline fn has_plain_letter(word: Str) -> Bool {
-  word.chars.any(char => char is 'a'..='z' | 'A'..='Z' | '0'..='9' | 'ء'..='غ' | 'ف'..='ي')
+pub inline fn has_plain_letter(word: Str) -> Bool { ends.has_any(word, characters.is_plain_letter) }
+
+// That shortcut is safe, however much of its punctuation the word loses.
+pub proof fn plain_letter_keeps_key(word: Str, kept: Span) {
+  require has_plain_letter(word), is_only_trimmed(word, kept)
+
+  claim key(word[kept.start..kept.end]) == key(word)
+
+  trimming_keeps_core(word, kept, core(word), core(word[kept.start..kept.end]))
 }
 
 // Returns the part of a stretch of text that's shown as its wording, which leaves out the
-// punctuation that belongs to the sentence around it. The stretch has no whitespace at its ends.
-pub fn wording(stretch: Str) -> Span {
-  (first_word, _) = unicode.split_prefix_where(stretch, char => not char.is_space())
-  (_, last_word) = unicode.split_suffix_where(stretch, char => not char.is_space())
-  last_start = stretch.size - last_word.size
+// punctuation that belongs to the sentence around it, and the whitespace after it.
+pub inline fn wording(text: Str) -> Span {
+  claim same as long_wording
+
+  if plain_wording_size(text) is some(size) { return Span { start: 0, end: size } }
+  long_wording(text)
+}
+
+fn long_wording(text: Str) -> Span {
+  // The shortcut agrees with this.
+  claim every size in 0..text.size + 1 {
+    if is_plain_up_to(text, size) { result.start == 0 and result.end == size }
+  }
+
+  stretch = text[..ends.before_last(text, char => char.is_space())]
+  first_word = stretch[..ends.after_first(stretch, char => not char.is_space())]
+  last_start = ends.before_last(stretch, char => not char.is_space())
+  last_word = stretch[last_start..]
   last = core(last_word)
   start = core(first_word).start
   end = last_start + last.end
+  prove every size in 0..text.size + 1 {
+    if is_plain_up_to(text, size) { start == 0 and end == size and is_plain_text(stretch, size) }
+  } by {
+    plain_text_ends(text, size, stretch.size)
+    plain_words_are_bare(stretch, size, first_word.size, last_start, core(first_word), last)
+  }
 
   // Trimming "United Nations (UN)," as usual would leave its bracket open.
-  if stretch[start..end].chars.any(
-    char => characters.role(char).encloses and not is_apostrophe(char)
-  ) {
-    (kept, _) = unicode.split_suffix_where(stretch[end..], characters.ends_clause)
-    return Span { start: 0, end: end + kept.size }
+  if has_enclosure(stretch, start, end) {
+    return Span { start: 0, end: end + ends.before_last(stretch[end..], characters.ends_clause) }
   }
 
   has_own_stop = is_initials(last_word[last.start..last.end]) and stretch[end..].starts_with(".")
   Span { start, end: end + Int(has_own_stop) }
 }
 
+inline fn has_enclosure(text: Str, start: Size, end: Size) -> Bool {
+  claim if ends.all_between(text, start, end, characters.is_plain) { not result }
+
+  part = text[start..end]
+  proof ends.same_in_part(text, start, end)
+  ends.has_any(part, char => characters.role(char).encloses and not is_apostrophe(char))
+}
+
 // Most stretches have no punctuation but a comma or a stop at the end. This returns the size of
 // such a one's wording, and may be given the spaces after it too.
-pub inline fn plain_wording_size(stretch: [u8]) -> Size? {
+inline fn plain_wording_size(stretch: [u8]) -> Size? {
+  claim if result is some(size) { is_plain_up_to(stretch, size) }
+
   var bare = stretch
-  while bare.last() == ' ' { bare = bare[..bare.size - 1] }
+  while bare.last() == ' ' {
+    invariant bare.is_prefix_of(stretch), are_spaces_from(stretch, bare.size)
+
+    bare = bare[..bare.size - 1]
+  }
+
   if bare.last() is some(',' | '.') {
     bare = bare[..bare.size - 1]
   } else {
@@ -65,10 +109,14 @@ pub inline fn plain_wording_size(stretch: [u8]) -> Size? {
 // Returns the part of a word that's inside any quotes and brackets, and before a comma or the like.
 // If the word has nothing else, that's all of it.
 fn core(word: Str) -> Span {
-  (opening, rest) = unicode.split_prefix_where(word, char => characters.role(char).can_lead)
-  (inner, _) = unicode.split_suffix_where(rest, char => characters.role(char).can_trail)
-  if inner.is_empty() { return Span { start: 0, end: word.size } }
-  Span { start: opening.size, end: opening.size + inner.size }
+  claim is_core_of(word, result)
+
+  start = ends.after_first(word, char => characters.role(char).can_lead)
+  size = ends.before_last(word[start..], char => characters.role(char).can_trail)
+  proof ends.is_whole(word, start)
+  proof ends.same_in_part(word, start, word.size)
+  if size == 0 { return Span { start: 0, end: word.size } }
+  Span { start, end: start + size }
 }
 
 // Whether this is something like "U.S" or "p.m".

@@ -48,6 +48,18 @@ test "a word with a plain letter has the same key whatever punctuation is around
   }
 }
 
+// write_key checks this as it runs, and the proof of plain_letter_keeps_key rests on it.
+test "folding never drops a plain letter, whatever is beside it" {
+  set_time_limit(120s)
+  (first, last) = each((0, 0x3100), (0xfb00, 0x1_0000), (0xe_0000, 0xe_0200))
+  for code in first..last {
+    char = Char.of(u32(code)) else panic("none of these is a surrogate")
+    for letter in ['e', 'ا', 'ي', '7'] {
+      expect not characters.fold("{char}{letter}{char}").is_empty()
+    }
+  }
+}
+
 test "the shortcut to a wording agrees with the long way" (seed: u32) {
   var rng = random.new(seed)
   pieces: List<Text> = [
@@ -70,7 +82,6 @@ test "the shortcut to a wording agrees with the long way" (seed: u32) {
     text =
       List.filled_by(1 + rng.below(6), _ => pieces[rng.below(1 + rng.below(pieces.size))]).join("")
     size = plain_wording_size(text) else continue
-    if text.starts_with(" ") { continue }  // A stretch starts with a word.
-    expect wording(unicode.trim(text)) == Span { start: 0, end: size }
+    expect long_wording(text) == Span { start: 0, end: size }
   }
 }
