@@ -37,7 +37,15 @@ pub inline fn Cells.set_form(edit self, position: Size, form: u32) {
   if edit @high_forms.get(position) is some(high) { high = u16(form >> form_bits) }
 }
 
+// The number of the form at a position, or 0 if there's no such position.
+pub spec fn Cells.form(self, position: Int) -> Int {
+  (@items.get(position) else 0) / (1 << code_bits)
+    + Int(@high_forms.get(position) else 0) % (1 << code_bits) * (1 << form_bits)
+}
+
 pub inline fn Cells.form_at(self, position: Int) -> u32 {
+  claim result == @form(position), 0 <= position < @items.size
+
   low = @items[position] >> code_bits
   if position >= @high_forms.size { return low }
   low | (u32(@high_forms[position]) << form_bits)
@@ -45,6 +53,8 @@ pub inline fn Cells.form_at(self, position: Int) -> u32 {
 
 // Fills `out` with the forms from position `first` on.
 pub inline fn Cells.read_forms(self, first: Size, edit out: [u32]) {
+  claim every i, form in out { form == @form(first + i) }
+
   items = @items[first..first + out.size]
   for i in 0..out.size { out[i] = items[i] >> code_bits }
   for position in first..min(first + out.size, @high_forms.size) {

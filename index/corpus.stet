@@ -12,6 +12,7 @@ import ./prefixes { Keys }
 import ./quote { Quote }
 import ./reaches { Reaches }
 import ./runs { Runs }
+import ./sortedness
 import ./sorting
 import ./span { Span }
 import ./suffix_array { SuffixArray }
@@ -43,6 +44,9 @@ pub type Corpus {
     @link_table.anchors,
     @link_table.exceptions,
   )
+  claim every n in 0..@boundaries.size {
+    Keys { cells: @cells, of_forms: @vocabulary.keys }.key(@boundaries.number(n)) == 0
+  }
 
 // Whether these are the two languages of one archive.
 pub spec fn are_paired(first: Corpus, second: Corpus) -> Bool {
@@ -72,25 +76,59 @@ pub fn Corpus.new(
     page_sentences.grow_to(Int(end).ceil_div(page_size), u32(number))
   }
 
-  Corpus {
-    page_sentences,
-    suffixes: SuffixArray(
-      sorting.sort(Keys { cells, of_forms: vocabulary.keys }, vocabulary.key_count)
-    ),
-    boundaries: Packed.of(boundaries.size, cells.items.size, n => boundaries[n]),
-    vocabulary,
-    cells,
-    link_table,
-    ledger,
+  keys = Keys { cells, of_forms: vocabulary.keys }
+  packed = Packed.of(boundaries.size, cells.items.size, n => boundaries[n])
+  for n in 0..packed.size {
+    if keys.at(packed.at(n)) != 0 {
+      panic("a boundary has a word's key, so a phrase could cross it")
+    }
   }
+
+  suffixes = SuffixArray(sorting.sort(keys, vocabulary.key_count))
+  Corpus { page_sentences, suffixes, boundaries: packed, vocabulary, cells, link_table, ledger }
+}
+
+inline fn Corpus.keys(self) -> Keys { Keys { cells: @cells, of_forms: @vocabulary.keys } }
+
+// The claims about finding a phrase suppose this, which is only tested.
+pub spec fn Corpus.is_sorted(self) -> Bool { sortedness.are_sorted(@keys(), @suffixes.buckets) }
+
+// This is slow, and only for tests.
+pub fn Corpus.check_sorted(self) -> Bool {
+  claim if result { @is_sorted() }
+
+  sortedness.check(@keys(), @suffixes.buckets)
+}
+
+// Returns the numbers of these words' keys. It's none if there are no words, or one is unknown.
+pub fn Corpus.keys_of(self, phrase: [Str]) -> List<u32>? {
+  claim if result is some(keys) { keys.size == phrase.size }
+
+  var keys = List<u32>()
+  for word in phrase { keys.push(try @vocabulary.find_key(word)) }
+  if keys.is_empty() { none } else { keys }
 }
 
 // Returns each position at which these words come in a row, in no useful order.
 pub fn Corpus.find(self, phrase: [Str]) -> List<u32> {
-  var keys = List<u32>()
-  for word in phrase { keys.push(@vocabulary.find_key(word) else return []) }
-  if keys.is_empty() { return [] }
-  @suffixes.find(Keys { cells: @cells, of_forms: @vocabulary.keys }, keys)
+  // It misses no occurrence, gives none twice, and gives nothing else.
+  claim if @is_sorted() and @keys_of(phrase) returns found {
+    if found is some(keys) {
+      suffix_array.are_occurrences(@keys(), keys, result)
+    } else {
+      result.is_empty()
+    }
+  }
+
+  // No occurrence runs from one sentence into another.
+  claim if @is_sorted() {
+    every start in result {
+      every n in 0..@boundaries.size { not start <= @boundaries.number(n) < start + phrase.size }
+    }
+  }
+
+  keys = @keys_of(phrase) else return []
+  @suffixes.find(@keys(), keys)
 }
 
 pub inline fn Corpus.form_at(self, position: Size) -> u32 { @cells.form_at(position) }

@@ -18,7 +18,7 @@ test "a corpus may be empty" {
 
 test "any sentence reads back byte for byte" (sentences: List<Text>) {
   corpus = corpus_of(sentences)
-  expect corpus.sentence_count() == sentences.size
+  expect corpus.sentence_count() == sentences.size and corpus.check_sorted()
   for number, sentence in sentences {
     positions = corpus.sentence(number)
     expect corpus.quotes([number], _ => none)[0].text == sentence

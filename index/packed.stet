@@ -32,8 +32,20 @@ pub fn Packed.of(size: Size, largest: Number, number_at: fn(Int) -> Int) -> Pack
   Packed { bytes, width, size }
 }
 
+// The same as `at`, for proofs. It's 0 if there's no such number.
+pub spec fn Packed.number(self, i: Int) -> Int {
+  opaque
+
+  if not 0 <= i < @size { return 0 }
+  bit = i * @width
+  word = @bytes.le64(bit / 8) else return 0
+  (word >> (bit % 8)) & ((u64(1) << @width) - 1)
+}
+
 pub inline fn Packed.at(self, i: Int) -> Size {
   require 0 <= i < @size
+
+  claim result == @number(i)
 
   bit = i * @width
   Int((@bytes.load_le64(bit / 8) >> (bit % 8)) & ((u64(1) << @width) - 1))
@@ -41,6 +53,9 @@ pub inline fn Packed.at(self, i: Int) -> Size {
 
 // Appends the numbers from `start` up to `end` to `out`.
 pub inline fn Packed.unpack(self, start: Size, end: Size, edit out: List<u32>) {
+  claim out.size == old out.size + max(end - start, 0), (old out).is_prefix_of(out)
+  claim every i in old out.size..out.size { out[i] == @number(start + i - old out.size) }
+
   done = out.size
   out.grow_by(end - start, 0)
   for i, edit number in out[done..] { number = u32(@at(start + i)) }

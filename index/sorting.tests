@@ -1,5 +1,6 @@
 import random
 import ./cells
+import ./sortedness
 
 // Sentences that repeat pieces of each other. Form 0 is a boundary.
 pub fn draw_forms(edit rng: random.Rng, size: Size, form_count: Size) -> List<u32> {
@@ -14,7 +15,8 @@ pub fn draw_forms(edit rng: random.Rng, size: Size, form_count: Size) -> List<u3
   forms + [0]
 }
 
-fn expect_sorted(forms: [u32], buckets: [Bucket]) {
+fn expect_sorted(forms: [u32], keys: Keys, buckets: [Bucket]) {
+  expect sortedness.check(keys, buckets)
   order =
     buckets.flat_map(bucket => List.filled_by(bucket.positions.size, i => bucket.positions.at(i)))
   expect order.sorted() == List.filled_by(forms.size, at => Size(at)).filter(at => forms[at] != 0)
@@ -30,7 +32,8 @@ test "every word's suffix is in order up to its sentence's end, however ties are
   text = cells.of_forms(forms)
   of_forms = List.filled_by(key_count, key => u32(key))
   patience = [0, 1, 2, 8, 1000][rng.below(5)]
-  expect_sorted(forms, sort(Keys { cells: text, of_forms }, key_count, patience))
+  keys = Keys { cells: text, of_forms }
+  expect_sorted(forms, keys, sort(keys, key_count, patience))
 }
 
 test "a text of several chunks, with large buckets" {
@@ -39,5 +42,7 @@ test "a text of several chunks, with large buckets" {
   var forms = draw_forms(edit rng, chunk_size + 500, 9)
   forms[chunk_size - 20..chunk_size + 20].fill(1)
   text = cells.of_forms(forms)
-  expect_sorted(forms, sort(Keys { cells: text, of_forms: [0, 1, 2, 3, 4, 5, 6, 7, 8] }, 9))
+  of_forms = List.filled_by(9, key => u32(key))
+  keys = Keys { cells: text, of_forms }
+  expect_sorted(forms, keys, sort(keys, 9))
 }

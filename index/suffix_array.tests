@@ -10,6 +10,7 @@ test "a search finds what a scan does, with keys of every width" (seed: u32) {
   keys = Keys { cells: text, of_forms }
   plain = forms.map(form => of_forms[form])
   array = SuffixArray(sorting.sort(keys, 1 << 31, patience: 1000))
+  expect sortedness.check(keys, array.buckets)
   for _ in 0..20 {
     phrase = plain[rng.below(plain.size)..].first_items(1 + rng.below(1 + rng.below(14)))
       .map(key => max(key, 1))

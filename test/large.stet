@@ -2,6 +2,8 @@
 import precedent { Builder, Link, Report, Segmented }
 import random
 import ../bench/archive
+import ../index/sentences
+import ../index/writer { Writer }
 
 data Wrong { what: Text }
 
@@ -46,6 +48,21 @@ fn is_clear(links: [Link], word: Size) -> Bool {
   first = linked.min() else return false
   last = linked.max() else return false
   links.all(link => link.arabic == word or link.english < first or link.english > last)
+}
+
+// The proof that a search finds each occurrence once rests on this. Long runs that repeat use up
+// the sort's patience, so that it falls back on induced sorting.
+fn check_sort(run_size: Size) {
+  var writer = Writer(), rng = random.new(11)
+  for n in 0..60_000 {
+    pair = archive.draw_pair(edit rng)
+    run = if n % 100 == 0 { " word".repeat(run_size) } else { "" }
+    english = pair.english + run
+    writer.push(sentences.split(pair.arabic), sentences.split(english), [])
+  }
+
+  (arabic, english) = writer.finish()
+  check(arabic.check_sorted() and english.check_sorted(), "the order of the suffixes")
 }
 
 // This is the worst case for a suffix sort that compares.
@@ -119,6 +136,8 @@ fn check_many_pieces() {
 
 fn main() {
   check_archive()
+  check_sort(0)
+  check_sort(400)
   check_repeats()
   check_long_sentence()
   check_many_words()
