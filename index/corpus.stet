@@ -151,17 +151,34 @@ pub fn Corpus.position_count(self) -> Size { @cells.items.size }
 // the words of their texts have the same keys, so it makes no difference how they were cut.
 pub data Wording { text: Text, group: Size }
 
+// The text at some positions, with the whitespace after the last.
+pub spec fn Corpus.text(self, start: Int, end: Int) -> [u8] {
+  passages.published(@cells, @vocabulary.forms, start, end)
+}
+
+// How a stretch is spelled. It depends only on its text, and not on how that was cut.
+pub spec fn Corpus.spelling(self, stretch: Span) -> [u8] {
+  words.spelling_of(@text(stretch.start, stretch.end))
+}
+
 // Returns each stretch's wording. The groups are numbered in the order that they're first seen.
 pub fn Corpus.wordings(self, stretches: [Span]) -> List<Wording> {
   claim result.size == stretches.size
+  claim every i, wording in result { wording.text == @spelling(stretches[i]) }
 
   for stretch in stretches { @prefetch_keys(stretch) }
   decoded = Passages(@cells, @vocabulary.forms, stretches)
   var groups = Runs(stretches.size), keys = List<u32>(), new_keys = Map<List<u8>, u32>(), done = 0
-  stretches.map(stretch => {
+  var found = List<Wording>()
+  found.reserve(stretches.size)
+  for n, stretch in stretches {
+    invariant found.size == n, done == passages.size_of_first(stretches, n)
+    invariant every i, wording in found { wording.text == @spelling(stretches[i]) }
+
     shift = done - stretch.start
     forms = stretch.moved(shift)
     done = forms.end
+    prove decoded.between(forms.start, forms.end) == @text(stretch.start, stretch.end)
     bytes = decoded.wording(forms)
     keys.clear()
     decoded.visit_words(forms, bytes, word => {
@@ -171,11 +188,13 @@ pub fn Corpus.wordings(self, stretches: [Span]) -> List<Wording> {
       })
     })
 
-    Wording {
+    found.push(Wording {
       text: decoded.text_of(forms)[bytes.start..bytes.end],
       group: groups.number(keys.size, k => keys[k]),
-    }
-  })
+    })
+  }
+
+  found
 }
 
 // The vocabulary may not have a word's key, as when the word was only ever added in pieces.
@@ -186,8 +205,26 @@ fn Corpus.key_number(self, word: Str, edit new_keys: Map<List<u8>, u32>) -> u32 
   @vocabulary.number_of(key) else new_keys.get_or_insert(key, next)
 }
 
+// Whether a quote is all of a sentence, with the wording at these positions in it marked.
+pub spec fn Corpus.is_quote(self, number: Int, marked: Span?, quote: Quote) -> Bool {
+  start = @boundaries.number(number)
+  end = @boundaries.number(number + 1)
+  whole = @text(start, end)
+  if whole.is_empty() or quote.text != whole[draft.boundary_mark.size..] { return false }
+  part = marked else return quote.mark is none
+  before = @text(start, part.start).size - draft.boundary_mark.size
+  start < part.start <= part.end <= end
+    and words.wording_of(@text(part.start, part.end)) is some(kept)
+    and quote.mark is some(mark)
+    and mark.start == before + kept.start
+    and mark.end == before + kept.end
+}
+
 // Returns whole sentences, each with the wording at the positions marked_at(i) marked.
 pub inline fn Corpus.quotes(self, numbers: [Size], marked_at: fn(Int) -> Span?) -> List<Quote> {
+  claim result.size == numbers.size
+  claim every i, quote in result { @is_quote(numbers[i], marked_at(i), quote) }
+
   wholes = numbers.map(number => @sentence(number))
   for whole in wholes {
     for offset in [0, 16, 32] {
@@ -196,18 +233,46 @@ pub inline fn Corpus.quotes(self, numbers: [Size], marked_at: fn(Int) -> Span?) 
   }
 
   decoded = Passages(@cells, @vocabulary.forms, wholes)
-  var done = 0
-  List.filled_by(wholes.size, i => {
-    shift = done - wholes[i].start
-    forms = wholes[i].moved(shift)
-    done = forms.end
-    mark = marked_at(i).map(marked => {
-      before = decoded.text_of(Span { start: forms.start, end: marked.start + shift })
-      decoded.wording(marked.moved(shift)).moved(before.size - draft.boundary_mark.size)
-    })
+  var found = List<Quote>(), done = 0
+  found.reserve(wholes.size)
+  for n, whole in wholes {
+    invariant found.size == n, done == passages.size_of_first(wholes, n)
+    invariant every i, quote in found { @is_quote(numbers[i], marked_at(i), quote) }
 
-    Quote { text: decoded.text_of(forms)[draft.boundary_mark.size..], mark }
+    found.push(@quote(decoded, done, numbers[n], whole, marked_at(n)))
+    done += whole.size()
+  }
+
+  found
+}
+
+// The sentence's forms are those of `decoded` from `first` on.
+inline fn Corpus.quote(
+  self,
+  decoded: Passages,
+  first: Int,
+  number: Size,
+  whole: Span,
+  marked: Span?,
+) -> Quote {
+  proved require whole.start == @boundaries.number(number),
+    whole.end == @boundaries.number(number + 1)
+  proved require decoded.has(first, @cells, @vocabulary.forms, whole)
+
+  claim @is_quote(number, marked, result)
+
+  shift = first - whole.start
+  forms = whole.moved(shift)
+  mark = marked.map(part => {
+    if not whole.start < part.start <= part.end <= whole.end {
+      panic("a mark is outside its sentence")
+    }
+
+    before = decoded.text_of(Span { start: forms.start, end: part.start + shift })
+    decoded.wording(part.moved(shift)).moved(before.size - draft.boundary_mark.size)
   })
+
+  Quote { text: decoded.text_of(forms)[draft.boundary_mark.size..], mark }
 }
 
 pub fn Corpus.sentence_count(self) -> Size { @boundaries.size - 1 }

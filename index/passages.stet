@@ -2,6 +2,8 @@
 //
 // A word's text is two reads away, the first of which says where the second is. So many passages
 // are decoded together, with a pass for each read, and all their words wait for memory at once.
+part proofs/passages
+
 import unicode
 import ./cells { Cells }
 import ./span { Span }
@@ -14,28 +16,102 @@ const usual_form_size = 12
 // `text` has all the passages' forms, end to end. Form n is from bounds[n] to bounds[n + 1].
 pub type Passages { text: Text, bounds: List<Size> }
 
+// The forms at some positions, end to end. Nothing about it depends on where words were cut.
+pub spec fn published(cells: Cells, forms: Texts, start: Int, end: Int) -> [u8] {
+  decreases end - start
+
+  if end <= start {
+    []
+  } else {
+    published(cells, forms, start, end - 1) + forms.text(cells.form(end - 1))
+  }
+}
+
+// The number of forms in the first `count` passages.
+pub spec fn size_of_first(passages: [Span], count: Int) -> Int {
+  passages[..count.clamp(0, passages.size)].sum(passage => passage.size())
+}
+
+// The same as text_of, for proofs.
+pub spec fn Passages.between(self, first: Int, end: Int) -> [u8] {
+  from = @bounds.get(first) else return []
+  to = @bounds.get(end) else return []
+  if from <= to <= @text.size { @text.bytes[from..to] } else { [] }
+}
+
+// Whether the forms from `first` on are this passage's, so that any run of them has its text.
+pub spec fn Passages.has(self, first: Int, cells: Cells, forms: Texts, passage: Span) -> Bool {
+  passage.start <= passage.end and every start in passage.start..passage.end + 1 {
+    every end in start..passage.end + 1 {
+      @between(first + start - passage.start, first + end - passage.start)
+        == published(cells, forms, start, end)
+    }
+  }
+}
+
 pub simd fn Passages.new(cells: Cells, forms: Texts, passages: [Span]) -> Passages {
+  claim every i, passage in passages {
+    result.has(size_of_first(passages, i), cells, forms, passage)
+  }
+
+  numbers = numbers_of(cells, passages)
+  decoded = decode(forms, numbers)
+  prove every i, passage in passages {
+    decoded.has(size_of_first(passages, i), cells, forms, passage)
+  } by {
+    runs_are_published(decoded, numbers, size_of_first(passages, i), cells, forms, passage)
+  }
+
+  decoded
+}
+
+// Returns the numbers of these passages' forms, and then `lookahead` spare ones.
+inline fn numbers_of(cells: Cells, passages: [Span]) -> List<u32> {
+  claim result.size >= lookahead
+  claim every i, passage in passages {
+    are_numbers_of(cells, passage, result, size_of_first(passages, i), result.size - lookahead)
+  }
+
   count = passages.sum(passage => passage.size())
-  units = forms.units.bytes
   var numbers = List.filled(count + lookahead, u32(0)), done = 0
-  for passage in passages {
+  for n, passage in passages {
+    invariant numbers.size == count + lookahead, done == size_of_first(passages, n), done >= 0
+    invariant every i in 0..n {
+      are_numbers_of(cells, passages[i], numbers, size_of_first(passages, i), done)
+    }
+
     cells.read_forms(passage.start, edit numbers[done..done + passage.size()])
     done += passage.size()
   }
 
+  numbers
+}
+
+inline fn decode(forms: Texts, numbers: [u32]) -> Passages {
+  proved require numbers.size >= lookahead
+
+  claim are_copied(forms, numbers, numbers.size - lookahead, result.text, result.bounds)
+
+  count = numbers.size - lookahead
+  units = forms.units.bytes
   for number in numbers[..min(count, lookahead)] { prefetch(units, number) }
-  var bounds = List.filled(count + 1, Size(0)), size: Size = 0
+  var bounds = List.filled(count + 1, Size(0)), size: Size = 0, done: Size = 0
   var text = List.filled(count * usual_form_size + padding, u8(0))
-  done = 0
   loop {
-    done = copy_short_forms(units, numbers, done, edit text, edit bounds)
+    invariant done <= count,
+      bounds.size == count + 1,
+      are_copied(forms, numbers, done, text, bounds)
+
+    done = copy_short_forms(forms, numbers, done, edit text, edit bounds)
     size = bounds[done]
     if done == count { break }
     form = forms.at(numbers[done])
+    spec (text_before, bounds_before) = (text, bounds)
     done += 1
     bounds[done] = size + form.size
     text.grow_to(bounds[done] + (count - done + 1) * padding, 0)
     text[size..bounds[done]].copy_from(form)
+    proof one_more_is_copied(forms, numbers, done - 1, text_before, bounds_before, text, bounds)
   }
 
   text.truncate(size)
@@ -45,32 +121,48 @@ pub simd fn Passages.new(cells: Cells, forms: Texts, passages: [Span]) -> Passag
 // Copies forms from numbers[first] on, up to one that's long or that there may be no room for, and
 // returns its position. `numbers` has `lookahead` spare ones at its end.
 inline fn copy_short_forms(
-  units: [u8],
+  forms: Texts,
   numbers: [u32],
   first: Size,
   edit text: [u8],
   edit bounds: [Size],
 ) -> Size {
   require numbers.size == bounds.size - 1 + lookahead
+  proved require first < bounds.size, are_copied(forms, numbers, first, text, bounds)
 
+  claim result < bounds.size, are_copied(forms, numbers, result, text, bounds)
+
+  units = forms.units.bytes
   var size = bounds[first]
   for i in first..bounds.size - 1 {
+    invariant size == bounds[i], are_copied(forms, numbers, i, text, bounds)
+
     prefetch(units, numbers[i + lookahead])
     source = Int(numbers[i]) * unit_size
     stored = units[source..source + padding + 1]
-    if stored[0] == texts.long_mark or size + padding > text.size { return i }
-
-    // Copying whole units is faster, and the next form replaces what's too much.
-    edit out = text[size..size + padding]
-    out.store_le64(0, stored.load_le64(1))
-    out.store_le64(7, stored.load_le64(8))
-    second = Int(stored[0] & unit_size)
-    out[unit_size - 1..padding - 1].copy_from(stored[second..second + unit_size])
+    if stored[0] >= texts.long_mark or size + padding > text.size { return i }
+    spec (text_before, bounds_before) = (text, bounds)
+    copy_units(stored, edit text[size..size + padding])
     size += stored[0]
     bounds[i + 1] = size
+    proof one_more_is_copied(forms, numbers, i, text_before, bounds_before, text, bounds)
   }
 
   bounds.size - 1
+}
+
+// Copying whole units is faster, and the next form replaces what's too much.
+inline fn copy_units(stored: [u8], edit out: [u8]) {
+  require stored.size == padding + 1, out.size == padding
+
+  claim if stored[0] < texts.long_mark {
+    every at in 0..stored[0] { out[at] == stored[at + 1] }
+  }
+
+  out.store_le64(0, stored.load_le64(1))
+  out.store_le64(7, stored.load_le64(8))
+  second = Int(stored[0] & unit_size)
+  out[unit_size - 1..padding - 1].copy_from(stored[second..second + unit_size])
 }
 
 inline fn prefetch(units: [u8], number: u32) {
@@ -80,11 +172,17 @@ inline fn prefetch(units: [u8], number: u32) {
 
 // Returns the text of these forms, which are counted from the start of the first passage.
 pub inline fn Passages.text_of(self, forms: Span) -> Str {
+  claim result == @between(forms.start, forms.end)
+
   @text[@bounds[forms.start]..@bounds[forms.end]]
 }
 
 // Returns the part of text_of(forms) that's left without the sentence's punctuation around it.
-pub fn Passages.wording(self, forms: Span) -> Span { words.wording(@text_of(forms)) }
+pub fn Passages.wording(self, forms: Span) -> Span {
+  claim words.wording_of(@between(forms.start, forms.end)) == result
+
+  words.wording(@text_of(forms))
+}
 
 // What whitespace separates. It's given as a form if it's sure to have that form's key.
 pub type Word = form(Size) | text(Str)

@@ -24,7 +24,19 @@ pub inline fn Texts.after(self, number: Size) -> Size {
 // `size` is the first byte of a text's units.
 pub inline fn extra_units(size: u8) -> Size { Int(size >> 4) & 1 }
 
+pub spec fn Texts.text(self, number: Int) -> [u8] { text_in(@units, @long, number) }
+
+spec fn text_in(units: [u8], long: [Text], number: Int) -> [u8] {
+  start = number * unit_size
+  size = units.get(start) else return []
+  if size != long_mark { return units[start + 1..min(start + 1 + size, units.size)] }
+  digits = units[start + 1..min(start + unit_size, units.size)]
+  if parsed_int(digits) is some(at) and long.get(at) is some(text) { text } else { [] }
+}
+
 pub inline fn Texts.at(self, number: Size) -> Str {
+  claim result == @text(number)
+
   start = number * unit_size
   size = Int(@units[start])
   if size != long_mark { return @units[start + 1..start + 1 + size] }

@@ -48,6 +48,25 @@ pub inline fn wording(text: Str) -> Span {
   long_wording(text)
 }
 
+// The same for proofs, whose texts are any bytes.
+pub spec fn wording_of(text: [u8]) -> Span? {
+  opaque
+
+  if is_utf8(text) and text.size <= 1 << 48 { known_wording(text) } else { none }
+}
+
+// To a proof, this is none if the call would panic.
+fn known_wording(text: Str) -> Span? { wording(text) }
+
+// What a report shows of a stretch that was published as this text.
+pub spec fn spelling_of(text: [u8]) -> [u8] {
+  if wording_of(text) is some(part) and part.start <= part.end <= text.size {
+    text[part.start..part.end]
+  } else {
+    []
+  }
+}
+
 fn long_wording(text: Str) -> Span {
   // The shortcut agrees with this.
   claim every size in 0..text.size + 1 {

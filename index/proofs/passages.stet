@@ -1,0 +1,101 @@
+// Shows that decoding passages gives their forms' text.
+part of passages
+
+spec fn are_numbers_of(
+  cells: Cells,
+  passage: Span,
+  numbers: [u32],
+  first: Int,
+  limit: Int,
+) -> Bool {
+  passage.start <= passage.end
+    and 0 <= first
+    and first + passage.size() <= limit <= numbers.size
+    and every at in first..first + passage.size() {
+      numbers[at] == cells.form(passage.start + at - first)
+    }
+}
+
+// Whether the text has the first `count` forms, each between its bounds.
+spec fn are_copied(forms: Texts, numbers: [u32], count: Int, text: [u8], bounds: [Size]) -> Bool {
+  0 <= count < bounds.size
+    and count <= numbers.size
+    and bounds[count] <= text.size
+    and every i in 0..count {
+      bounds[i] <= bounds[i + 1] <= bounds[count]
+        and text[bounds[i]..bounds[i + 1]] == forms.text(numbers[i])
+    }
+}
+
+proof fn one_more_is_copied(
+  forms: Texts,
+  numbers: [u32],
+  count: Int,
+  text: [u8],
+  bounds: [Size],
+  new_text: [u8],
+  new_bounds: [Size],
+) {
+  require are_copied(forms, numbers, count, text, bounds),
+    count < numbers.size,
+    count + 1 < new_bounds.size
+  require new_bounds[..count + 1] == bounds[..count + 1]
+  require bounds[count] <= new_bounds[count + 1] <= new_text.size
+  require new_text[..bounds[count]] == text[..bounds[count]]
+  require new_text[bounds[count]..new_bounds[count + 1]] == forms.text(numbers[count])
+
+  claim are_copied(forms, numbers, count + 1, new_text, new_bounds)
+
+  prove every i in 0..count {
+    new_text[bounds[i]..bounds[i + 1]] == text[bounds[i]..bounds[i + 1]]
+  }
+}
+
+proof fn runs_are_published(
+  decoded: Passages,
+  numbers: [u32],
+  first: Int,
+  cells: Cells,
+  forms: Texts,
+  passage: Span,
+) {
+  spec count = numbers.size - lookahead
+
+  require are_copied(forms, numbers, count, decoded.text, decoded.bounds)
+  require are_numbers_of(cells, passage, numbers, first, count)
+
+  claim decoded.has(first, cells, forms, passage)
+
+  prove every start in passage.start..passage.end + 1 {
+    every end in start..passage.end + 1 {
+      decoded.between(first + start - passage.start, first + end - passage.start)
+        == published(cells, forms, start, end)
+    }
+  } by {
+    run_is_published(decoded, numbers, first - passage.start, cells, forms, start, end)
+  }
+}
+
+proof fn run_is_published(
+  decoded: Passages,
+  numbers: [u32],
+  shift: Int,
+  cells: Cells,
+  forms: Texts,
+  start: Int,
+  end: Int,
+) {
+  spec count = numbers.size - lookahead
+
+  require are_copied(forms, numbers, count, decoded.text, decoded.bounds)
+  require 0 <= start + shift <= end + shift <= count
+  require every at in start..end { numbers[at + shift] == cells.form(at) }
+  decreases end - start
+
+  claim decoded.bounds[start + shift] <= decoded.bounds[end + shift] <= decoded.text.size
+  claim decoded.between(start + shift, end + shift) == published(cells, forms, start, end)
+
+  if start < end {
+    run_is_published(decoded, numbers, shift, cells, forms, start, end - 1)
+  }
+}
