@@ -16,6 +16,30 @@ spec fn leads_to(all: [Ends], side: Side, phrase: Span, word: Int) -> Bool {
   any link in all { phrase.has(link[side]) and link[1 - side] == word }
 }
 
+// A phrase's translation, or none if it's unclear.
+pub spec fn translation_of(all: [Ends], side: Side, phrase: Span) -> Span? {
+  opaque
+
+  claim if result is some(found) { is_translation(all, side, phrase, found) }
+
+  // A translation is never withheld.
+  claim every found: Span {
+    if is_translation(all, side, phrase, found) { result == found }
+  }
+
+  stretch = try stretch_of(all, side, phrase)
+  if is_translation(all, side, phrase, stretch) { stretch } else { none }
+}
+
+spec fn stretch_of(all: [Ends], side: Side, phrase: Span) -> Span? {
+  claim is_stretch_of(all, side, phrase, result)
+
+  link = try all.last()
+  before = stretch_of(all[..all.size - 1], side, phrase)
+  if not phrase.has(link[side]) { return before }
+  Span { start: link[1 - side], end: link[1 - side] + 1 }.joined(before)
+}
+
 // Returns the shortest stretch that holds every word that the phrase links to. It's none if there
 // are no such words, or if a word of the stretch links outside the phrase. `outward` has the
 // ledger's links from the phrase's language, and `back` has the same links from the other.
@@ -25,12 +49,7 @@ pub inline fn translation(outward: Reaches, back: Reaches, ledger: Ledger, phras
   proved require links.are_held(all, ledger.side, outward),
     links.are_held(all, 1 - ledger.side, back)
 
-  claim if result is some(found) { is_translation(all, ledger.side, phrase, found) }
-
-  // A translation is never withheld.
-  claim every found: Span {
-    if is_translation(all, ledger.side, phrase, found) { result == found }
-  }
+  claim result == translation_of(all, ledger.side, phrase)
 
   stretch = try linked_stretch(outward, ledger, phrase)
   if links_only_into(back, ledger, stretch, phrase) { stretch } else { none }

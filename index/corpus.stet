@@ -3,6 +3,7 @@
 // A *boundary* comes before each sentence and after the last. Its form is a space and any
 // whitespace that the sentence starts with, and its key is the empty one. No word has that key, so
 // no phrase matches across it. Positions count boundaries as well as words.
+import ./alignment
 import ./cells { Cells }
 import ./draft
 import ./links { Ledger }
@@ -131,7 +132,30 @@ pub fn Corpus.find(self, phrase: [Str]) -> List<u32> {
   @suffixes.find(@keys(), keys)
 }
 
-pub inline fn Corpus.form_at(self, position: Size) -> u32 { @cells.form_at(position) }
+// Where the `size` words from `start` on were translated, or none if that's unclear.
+pub spec fn Corpus.translation_at(self, start: u32, size: Size) -> Span? {
+  alignment.translation_of(@ledger.links(), @ledger.side, Span {
+    start,
+    end: try Size.of(start + size),
+  })
+}
+
+pub inline fn Corpus.form_at(self, position: Size) -> u32 {
+  claim result == @form(position)
+
+  @cells.form_at(position)
+}
+
+pub spec fn Corpus.form(self, position: Int) -> Int { @cells.form(position) }
+
+pub proof fn same_forms_have_same_text(corpus: Corpus, first: Int, second: Int, size: Int) {
+  require every i in 0..size { corpus.form(first + i) == corpus.form(second + i) }
+  decreases size
+
+  claim corpus.text(first, first + size) == corpus.text(second, second + size)
+
+  if size > 0 { same_forms_have_same_text(corpus, first, second, size - 1) }
+}
 
 pub inline fn Corpus.links(self) -> Reaches {
   claim links.are_held(@ledger.links(), @ledger.side, result)

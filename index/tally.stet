@@ -1,4 +1,6 @@
 // Follows the links of a phrase's occurrences, and counts them by the stretches that they lead to.
+part proofs/tally
+
 import ./alignment
 import ./corpus { Corpus }
 import ./reaches { Reaches }
@@ -28,6 +30,49 @@ pub data Tally {
 
 pub spec fn Tally.counted(self) -> Int { @variants.sum(variant => variant.count) + @unclear_count }
 
+// A search for a phrase of `size` words, which was found at these positions.
+pub spec data Hits { source: Corpus, target: Corpus, size: Size, starts: List<u32> }
+
+pub spec fn Hits.count_unclear(self) -> Int {
+  @starts.count(start => @source.translation_at(start, @size) is none)
+}
+
+// The number of hits whose translation is spelled like this.
+pub spec fn Hits.count_spelled(self, text: [u8]) -> Int {
+  @starts.count(
+    start => @source.translation_at(start, @size) is some(stretch)
+      and @target.spelling(stretch) == text
+  )
+}
+
+// Whether this is one of the hits, and has that hit's translation.
+pub spec fn Hits.has(self, occurrence: Occurrence) -> Bool {
+  any start in @starts {
+    occurrence.phrase.start == start
+      and occurrence.phrase.size() == @size
+      and occurrence.stretch == @source.translation_at(start, @size)
+  }
+}
+
+pub spec fn count_spelled(target: Corpus, variants: [Variant], text: [u8]) -> Int {
+  variants.sum(variant => if target.spelling(variant.stretch) == text { variant.count } else { 0 })
+}
+
+pub spec fn Tally.is_of(self, hits: Hits) -> Bool {
+  @unclear_count == hits.count_unclear()
+    and (every text: Text {
+      count_spelled(hits.target, @variants, text) == hits.count_spelled(text)
+    })
+    and (every variant in @variants { variant.count > 0 })
+    and (every occurrence in @unclear { hits.has(occurrence) and occurrence.stretch is none })
+    and every candidate in @candidates {
+      hits.has(candidate.occurrence)
+        and candidate.occurrence.stretch is some(stretch)
+        and @variants.get(candidate.variant) is some(variant)
+        and hits.target.spelling(variant.stretch) == hits.target.spelling(stretch)
+    }
+}
+
 // `starts` has the positions of a phrase of `size` words, in increasing order.
 pub simd fn count(
   source: Corpus,
@@ -39,6 +84,7 @@ pub simd fn count(
   proved require corpus.are_paired(source, target)
 
   claim result.counted() == starts.size
+  claim result.is_of(Hits { source, target, size, starts })
 
   outward = source.links()
   back = target.links()
@@ -50,29 +96,61 @@ pub simd fn count(
   for start in starts.first_items(lookahead) { prefetch_stretch(outward, back, start, size) }
 
   for i, start in starts {
+    invariant tally.counted() == i, tally.is_of(Hits { source, target, size, starts: starts[..i] })
+    invariant are_runs_of(target, tally.variants, seen.all)
+
     if starts.get(i + 2 * lookahead) is some(later) { outward.prefetch(later, later + size - 1) }
     if starts.get(i + lookahead) is some(later) { prefetch_stretch(outward, back, later, size) }
 
     phrase = Span { start, end: start + size }
-    stretch = alignment.translation(outward, back, source.ledger, phrase) else {
-      if tally.unclear_count < max_examples {
-        tally.unclear.push(Occurrence { phrase, stretch: none })
-      }
-
-      tally.unclear_count += 1
-      continue
-    }
-
-    variant = seen.number(stretch.size(), k => target.form_at(stretch.start + k))
-    if variant == tally.variants.size { tally.variants.push(Variant { stretch, count: 0 }) }
-    if tally.variants[variant].count < max_examples {
-      tally.candidates.push(Candidate { occurrence: Occurrence { phrase, stretch }, variant })
-    }
-
-    tally.variants[variant].count += 1
+    stretch = alignment.translation(outward, back, source.ledger, phrase)
+    spec before = tally
+    tally.add(target, Occurrence { phrase, stretch }, max_examples, edit seen)
+    proof adding_a_hit(
+      Hits { source, target, size, starts: starts[..i] },
+      start,
+      Occurrence { phrase, stretch },
+      before,
+      tally,
+    )
+    prove starts[..i + 1] == starts[..i] + [start]
   }
 
   tally
+}
+
+// `seen` numbers the variants' forms.
+inline fn Tally.add(
+  edit self,
+  target: Corpus,
+  occurrence: Occurrence,
+  max_examples: Size,
+  edit seen: Runs,
+) {
+  proved require are_runs_of(target, @variants, seen.all),
+    every variant in @variants { variant.count > 0 }
+
+  claim are_runs_of(target, @variants, seen.all), @counted() == (old self).counted() + 1
+  claim is_added(target, old self, occurrence, self)
+
+  stretch = occurrence.stretch else {
+    if @unclear_count < max_examples { @unclear.push(occurrence) }
+    @unclear_count += 1
+    return
+  }
+
+  variant = seen.number(stretch.size(), k => target.form_at(stretch.start + k))
+  if variant == @variants.size { @variants.push(Variant { stretch, count: 0 }) }
+  prove are_runs_of(target, @variants, seen.all)
+  proof corpus.same_forms_have_same_text(
+    target,
+    @variants[variant].stretch.start,
+    stretch.start,
+    stretch.size(),
+  )
+  prove target.spelling(@variants[variant].stretch) == target.spelling(stretch)
+  if @variants[variant].count < max_examples { @candidates.push(Candidate { occurrence, variant }) }
+  @variants[variant].count += 1
 }
 
 inline fn prefetch_stretch(outward: Reaches, back: Reaches, start: Size, size: Size) {
@@ -83,8 +161,11 @@ inline fn prefetch_stretch(outward: Reaches, back: Reaches, start: Size, size: S
 // Adds the tally of a later part of the archive. A variant that's in both is then listed twice.
 pub fn Tally.append(edit self, later: Tally) {
   claim @counted() == (old self).counted() + later.counted()
+  claim is_joined(old self, later, self)
 
-  for candidate in later.candidates {
+  for done, candidate in later.candidates {
+    invariant are_renumbered(old @candidates, later.candidates[..done], @variants.size, @candidates)
+
     @candidates.push(Candidate { ..candidate, variant: @variants.size + candidate.variant })
   }
 
