@@ -7,12 +7,14 @@
 
 pub module
 
+import unicode
 import ./index/corpus { Corpus }
 import ./index/links { Ends }
 import ./index/quote
 import ./index/searching
 import ./index/sentences { Sentence }
 import ./index/span
+import ./index/tally { Hits }
 import ./index/writer { Writer }
 
 pub type Language = arabic | english
@@ -202,6 +204,13 @@ spec fn Index.links(self) -> [Ends] { @arabic.ledger.links() }
 // translation, and the unclear ones together, get their first max_examples occurrences as examples.
 pub fn Index.search(self, language: Language, phrase: Str, max_examples: Size = 3) -> Report {
   claim result.counted() == result.occurrences
+
+  spec source = if language == :arabic { @arabic } else { @english }
+  spec target = if language == :arabic { @english } else { @arabic }
+
+  claim if unicode.words(phrase) returns words and source.find(words) returns starts {
+    searching.is_report_on(Hits { source, target, size: words.size, starts }, result)
+  }
 
   match language {
     :arabic => searching.search(@arabic, @english, phrase, max_examples)

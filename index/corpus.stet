@@ -231,6 +231,8 @@ fn Corpus.key_number(self, word: Str, edit new_keys: Map<List<u8>, u32>) -> u32 
 
 // Whether a quote is all of a sentence, with the wording at these positions in it marked.
 pub spec fn Corpus.is_quote(self, number: Int, marked: Span?, quote: Quote) -> Bool {
+  opaque
+
   start = @boundaries.number(number)
   end = @boundaries.number(number + 1)
   whole = @text(start, end)
@@ -308,6 +310,8 @@ pub fn Corpus.sentence(self, number: Size) -> Span {
 
 // Returns the number of the sentence at each of these positions.
 pub fn Corpus.sentences_at(self, positions: [Size]) -> List<Size> {
+  claim result.size == positions.size
+
   var numbers = positions.map(position => Size(@page_sentences[position / page_size]))
   for number in numbers { @boundaries.prefetch(number + 1) }
   for i, edit number in numbers {

@@ -1,11 +1,14 @@
 // Makes the report on a phrase.
+part proofs/searching
+
 import parallel
 import unicode
 import sorted/numbers
 import ../precedent { Example, Report, Translation, Unclear }
 import ./corpus { Corpus, Wording }
 import ./quote { Quote }
-import ./tally { Occurrence, Tally, Variant }
+import ./span { Span }
+import ./tally { Hits, Occurrence, Tally, Variant }
 
 // Fewer hits or examples than these aren't worth waking another core for.
 const hits_per_part = 2000
@@ -18,10 +21,82 @@ const batch_size = 32
 // One way of writing a translation, and how often it was used.
 pub data Spelling { text: Text, count: Size }
 
+// Whether a report says just what the links do of these hits.
+pub spec fn is_report_on(hits: Hits, report: Report) -> Bool {
+  report.occurrences == hits.starts.size
+    and report.unclear.count == hits.count_unclear()
+    // Each spelling is counted as often as it's a hit's translation. So none is made up.
+    and (every text: Text {
+      count_listed(report.translations, text) == hits.count_spelled(text)
+    })
+    and (every translation in report.translations { is_consistent(translation) })
+    and has_true_examples(hits, report)
+}
+
+spec fn count_listed(translations: [Translation], text: [u8]) -> Int {
+  translations.sum(translation => count_among(translation.spellings, text))
+}
+
+spec fn count_among(spellings: [Spelling], text: [u8]) -> Int {
+  spellings.sum(spelling => if spelling.text == text { spelling.count } else { 0 })
+}
+
+// Whether a translation is its spellings added up, and is shown as the commonest.
+spec fn is_consistent(translation: Translation) -> Bool {
+  spellings = translation.spellings
+  translation.count == spellings.sum(spelling => spelling.count)
+    and are_distinct(spellings)
+    and spellings.first() is some(first)
+    and translation.text == first.text
+    and every spelling in spellings { 0 < spelling.count <= first.count }
+}
+
+spec fn are_distinct(spellings: [Spelling]) -> Bool {
+  every j in 0..spellings.size {
+    every i in 0..j { spellings[i].text != spellings[j].text }
+  }
+}
+
+// Whether each example quotes a hit that's counted where the example is listed.
+spec fn has_true_examples(hits: Hits, report: Report) -> Bool {
+  (every example in report.unclear.examples { is_unclear_example(hits, example) })
+    and every translation in report.translations {
+      every example in translation.examples { is_example_of(hits, translation.spellings, example) }
+    }
+}
+
+spec fn is_unclear_example(hits: Hits, example: Example) -> Bool {
+  any occurrence: Occurrence {
+    hits.has(occurrence)
+      and occurrence.stretch is none
+      and quotes(hits.source, hits.target, occurrence, example)
+  }
+}
+
+spec fn is_example_of(hits: Hits, spellings: [Spelling], example: Example) -> Bool {
+  any occurrence: Occurrence {
+    hits.has(occurrence)
+      and is_spelled_among(hits.target, spellings, occurrence.stretch)
+      and quotes(hits.source, hits.target, occurrence, example)
+  }
+}
+
+spec fn is_spelled_among(target: Corpus, spellings: [Spelling], stretch: Span?) -> Bool {
+  stretch is some(found) and any spelling in spellings { spelling.text == target.spelling(found) }
+}
+
+spec fn quotes(source: Corpus, target: Corpus, occurrence: Occurrence, example: Example) -> Bool {
+  source.is_quote(example.pair, occurrence.phrase, example.source)
+    and target.is_quote(example.pair, occurrence.stretch, example.target)
+}
+
 pub fn search(source: Corpus, target: Corpus, phrase: Str, max_examples: Size) -> Report {
   proved require corpus.are_paired(source, target)
 
   claim result.counted() == result.occurrences
+  claim if unicode.words(phrase) returns typed and source.find(typed) returns found {
+    is_report_on(Hits { source, target, size: typed.size, starts: found }, result)
+  }
 
   words = unicode.words(phrase)
   starts = source.find(words)
@@ -30,6 +105,7 @@ pub fn search(source: Corpus, target: Corpus, phrase: Str, max_examples: Size) -
     return Report { occurrences, translations: [], unclear: Unclear { count: 0, examples: [] } }
   }
 
+  hits: ProofOnly<Hits> = proof_only(Hits { source, target, size: words.size, starts })
   counts = count_all(source, target, starts, words.size, max_examples)
   (translations, groups) = translations_of(target, counts.variants)
   var report = Report {
@@ -38,7 +114,8 @@ pub fn search(source: Corpus, target: Corpus, phrase: Str, max_examples: Size) -
     unclear: Unclear { count: counts.unclear_count, examples: [] },
   }
 
-  add_examples(source, target, counts, groups, max_examples, edit report)
+  add_examples(source, target, counts, groups, max_examples, hits, edit report)
+  prove is_report_on(hits, report)
   report.translations.sort_by(translation => -translation.count)
   report
 }
@@ -50,17 +127,61 @@ fn add_examples(
   counts: Tally,
   groups: [Size],
   max_examples: Size,
+  hits: ProofOnly<Hits>,
   edit report: Report,
 ) {
-  claim report.counted() == (old report).counted(), report.occurrences == old report.occurrences
+  proved require identical(hits.source, source), identical(hits.target, target), counts.is_of(hits)
+  proved require has_true_examples(hits, report),
+    are_groups_of(target, counts.variants, groups, report.translations)
+
+  claim report.counted() == (old report).counted(), have_same_counts(report, old report)
+  claim has_true_examples(hits, report)
+
+  (chosen, owners) = choose(counts, groups, report.translations.size, max_examples)
+  prove every i, occurrence in chosen {
+    belongs(hits, report.translations, occurrence, owners.get(i))
+  }
+
+  batches = quote_all(source, target, chosen)
+  for n, batch in take batches {
+    invariant report.counted() == (old report).counted(),
+      have_same_counts(report, old report),
+      has_true_examples(hits, report)
+
+    for i, example in take batch {
+      invariant report.counted() == (old report).counted(),
+        have_same_counts(report, old report),
+        has_true_examples(hits, report)
+
+      place = n * batch_size + i
+      prove quotes(source, target, chosen[place], example)
+      add_example(example, owners.get(place), hits, proof_only(chosen[place]), edit report)
+    }
+  }
+}
+
+// Returns the occurrences to quote, and the translation of each but the unclear ones, which are
+// last.
+inline fn choose(
+  counts: Tally,
+  groups: [Size],
+  group_count: Size,
+  max_examples: Size,
+) -> (List<Occurrence>, List<Size>) {
+  claim result.1.size <= result.0.size
+  claim every i, owner in result.1 { is_candidate(counts, groups, result.0[i], owner) }
+  claim every i in result.1.size..result.0.size { result.0[i] == counts.unclear[i - result.1.size] }
 
   // A translation's first occurrences are among the first of its variants.
   var chosen = List<Occurrence>()
   var owners = List<Size>()
-  var taken = List.filled(report.translations.size, 0)
+  var taken = List.filled(group_count, 0)
   chosen.reserve(counts.candidates.size + counts.unclear.size)
   owners.reserve(counts.candidates.size)
   for candidate in counts.candidates {
+    invariant owners.size == chosen.size,
+      every i, owner in owners { is_candidate(counts, groups, chosen[i], owner) }
+
     group = groups[candidate.variant]
     if taken[group] == max_examples { continue }
     taken[group] += 1
@@ -69,16 +190,26 @@ fn add_examples(
   }
 
   chosen.extend(counts.unclear.first_items(max_examples))
-  var done = 0
-  for batch in take quote_all(source, target, chosen) {
-    for example in take batch {
-      match owners.get(done) {
-        some(group) => report.translations[group].examples.push(example)
-        none => report.unclear.examples.push(example)
-      }
+  (chosen, owners)
+}
 
-      done += 1
-    }
+inline fn add_example(
+  take example: Example,
+  owner: Size?,
+  hits: ProofOnly<Hits>,
+  occurrence: ProofOnly<Occurrence>,
+  edit report: Report,
+) {
+  proved require has_true_examples(hits, report),
+    belongs(hits, report.translations, occurrence, owner)
+  proved require quotes(hits.source, hits.target, occurrence, example)
+
+  claim report.counted() == (old report).counted(), have_same_counts(report, old report)
+  claim has_true_examples(hits, report)
+
+  match owner {
+    some(group) => report.translations[group].examples.push(example)
+    none => report.unclear.examples.push(example)
   }
 }
 
@@ -93,31 +224,86 @@ fn count_all(
   proved require corpus.are_paired(source, target)
 
   claim result.counted() == old starts.size
+  claim result.is_of(Hits { source, target, size, starts: old starts })
 
+  spec hits = Hits { source, target, size, starts }
   part_count = min(starts.size / hits_per_part, max_parts)
   if part_count <= 1 {
     numbers.sort_u32s(edit starts)
-    return tally.count(source, target, starts, size, max_examples)
+    counts = tally.count(source, target, starts, size, max_examples)
+    proof tally.reordering(hits, starts, counts)
+    return counts
   }
 
   part_size = source.position_count().ceil_div(part_count)
   parts = parallel.filled_by(part_count, n => {
-    within = sorted_within(
+    count_within(
+      source,
+      target,
       starts,
       part_start(n, part_count, part_size),
       part_start(n + 1, part_count, part_size),
+      size,
+      max_examples,
     )
-    tally.count(source, target, within, size, max_examples)
   })
 
   var all = Tally {}
   for n, part in parts {
-    invariant all.counted() == count_below(starts, part_start(n, part_count, part_size))
+    invariant all.counted() == within(starts, 0, part_start(n, part_count, part_size)).size
+    invariant all.is_of(Hits {
+      ..hits,
+      starts: within(starts, 0, part_start(n, part_count, part_size)),
+    })
 
+    spec before = all
     all.append(part)
+    proof joining_ranges(
+      hits,
+      part_start(n, part_count, part_size),
+      part_start(n + 1, part_count, part_size),
+      before,
+      part,
+      all,
+    )
   }
 
+  prove within(starts, 0, Int.max_value()) == starts
   all
+}
+
+// Counts the hits from position `first` up to `end`.
+fn count_within(
+  source: Corpus,
+  target: Corpus,
+  starts: [u32],
+  first: Int,
+  end: Int,
+  size: Size,
+  max_examples: Size,
+) -> Tally {
+  require 0 <= first <= end
+  proved require corpus.are_paired(source, target)
+
+  spec hits = Hits { source, target, size, starts: within(starts, first, end) }
+
+  claim result.counted() == hits.starts.size, result.is_of(hits)
+
+  var kept = List.filled(starts.size, u32(0)), count = 0
+  for i, start in starts {
+    invariant 0 <= count <= i,
+      kept.size == starts.size,
+      kept[..count] == within(starts[..i], first, end)
+
+    kept[count] = start
+    count += Int((first <= start) & (start < end))
+  }
+
+  kept.truncate(count)
+  numbers.sort_u32s(edit kept)
+  counts = tally.count(source, target, kept, size, max_examples)
+  proof tally.reordering(hits, kept, counts)
+  counts
 }
 
 // The last part has everything that's left.
@@ -125,37 +311,53 @@ fn part_start(n: Int, part_count: Size, part_size: Size) -> Int {
   if n == part_count { Int.max_value() } else { n * part_size }
 }
 
-spec fn count_below(positions: [u32], limit: Int) -> Int {
-  positions.count(position => position < limit)
-}
-
-fn sorted_within(positions: [u32], start: Int, end: Int) -> List<u32> {
-  require start <= end
-
-  claim result.size == count_below(positions, end) - count_below(positions, start)
-
-  var kept = List.filled(positions.size, u32(0)), count = 0
-  for position in positions {
-    kept[count] = position
-    count += Int((start <= position) & (position < end))
-  }
-
-  kept.truncate(count)
-  numbers.sort_u32s(edit kept)
-  kept
-}
-
 // Puts the variants whose wordings match together. Returns their translations, in the order that
 // they were first seen and with no examples, and the position of each variant's among them.
 fn translations_of(target: Corpus, variants: [Variant]) -> (List<Translation>, List<Size>) {
+  proved require every variant in variants { variant.count > 0 }
+
   claim result.0.sum(translation => translation.count) == variants.sum(variant => variant.count)
+  claim every text: Text {
+    count_listed(result.0, text) == tally.count_spelled(target, variants, text)
+  }
+
+  claim every translation in result.0 {
+    is_consistent(translation) and translation.examples.is_empty()
+  }
+
+  claim are_groups_of(target, variants, result.1, result.0)
+
+  (unmerged, groups) = group_variants(target, variants)
+  var translations = unmerged
+  spec listed = translations
+  for n, edit translation in translations {
+    invariant translations.size == listed.size
+    invariant every i in 0..n { is_merged(listed[i], translations[i]) }
+    invariant every i in n..listed.size { translations[i] == listed[i] }
+
+    if translation.spellings.size > 1 { merge(edit translation.spellings) }
+    translation.text = translation.spellings[0].text
+  }
+
+  proof merging_keeps_counts(listed, translations)
+  (translations, groups)
+}
+
+// The same, but with a spelling for each variant, and no text for a translation.
+inline fn group_variants(target: Corpus, variants: [Variant]) -> (List<Translation>, List<Size>) {
+  proved require every variant in variants { variant.count > 0 }
+
+  claim are_grouped(target, variants, result.1, result.0)
 
   var translations = List<Translation>(), groups = List<Size>()
   translations.reserve(variants.size)
   groups.reserve(variants.size)
   for i, wording in take target.wordings(variants.map(variant => variant.stretch)) {
+    invariant are_grouped(target, variants[..i], groups, translations)
+
     Wording { text, group } = take wording
     count = variants[i].count
+    prove text == target.spelling(variants[i].stretch)
     groups.push(group)
     if group == translations.size {
       translations.push(Translation { text: "", count: 0, spellings: [], examples: [] })
@@ -165,19 +367,24 @@ fn translations_of(target: Corpus, variants: [Variant]) -> (List<Translation>, L
     translations[group].spellings.push(Spelling { text, count })
   }
 
-  for edit translation in translations {
-    if translation.spellings.size > 1 { merge(edit translation.spellings) }
-    translation.text = translation.spellings[0].text
-  }
-
   (translations, groups)
 }
 
 // Adds up the spellings with the same text, and puts the commonest first. A tie goes to the one
 // that was seen first.
 fn merge(edit spellings: List<Spelling>) {
+  claim have_same_totals(spellings, old spellings), are_distinct(spellings)
+  claim every spelling in spellings { 0 < spelling.count <= spellings[0].count }
+
   var firsts = Map<Text, Size>()
   for i in 0..spellings.size {
+    invariant spellings.size == old spellings.size, have_same_totals(spellings, old spellings)
+    invariant every j in 0..i {
+      spellings[j].count == 0 or every k in 0..j { spellings[k].text != spellings[j].text }
+    }
+
+    invariant spellings.size <= 32 or are_firsts(firsts, spellings, i)
+
     first = if spellings.size <= 32 {
       spellings[..i].find_where(earlier => earlier.text == spellings[i].text) else i
     } else {
@@ -194,24 +401,42 @@ fn merge(edit spellings: List<Spelling>) {
 
 // Returns the examples in batches. These are the only whole sentences that a search decodes.
 fn quote_all(source: Corpus, target: Corpus, occurrences: [Occurrence]) -> List<List<Example>> {
-  batches = occurrences.chunks(batch_size).list()
+  claim every n, batch in result { is_batch_of(source, target, occurrences, n, batch) }
+
+  count = occurrences.size.ceil_div(batch_size)
   if occurrences.size < min_shared_examples {
-    return batches.map(batch => quote_batch(source, target, batch))
+    return List.filled_by(count, n => quote_batch(source, target, occurrences, n))
   }
 
-  parallel.map(batches, batch => quote_batch(source, target, batch))
+  parallel.filled_by(count, n => quote_batch(source, target, occurrences, n))
 }
 
-fn quote_batch(source: Corpus, target: Corpus, occurrences: [Occurrence]) -> List<Example> {
+fn quote_batch(source: Corpus, target: Corpus, all: [Occurrence], n: Size) -> List<Example> {
+  claim is_batch_of(source, target, all, n, result)
+
+  occurrences = all[n * batch_size..].first_items(batch_size)
   pairs = source.sentences_at(occurrences.map(occurrence => occurrence.phrase.start))
   for pair in pairs { target.prefetch_sentence(pair) }
   var sources = source.quotes(pairs, i => occurrences[i].phrase)
   var targets = target.quotes(pairs, i => occurrences[i].stretch)
-  List.filled_by(pairs.size, i => Example {
-    pair: pairs[i],
-    source: move_out(edit sources[i]),
-    target: move_out(edit targets[i]),
-  })
+  var examples = List<Example>()
+  examples.reserve(pairs.size)
+  for i, pair in pairs {
+    invariant examples.size == i, sources.size == pairs.size, targets.size == pairs.size
+    invariant every k in 0..i { quotes(source, target, occurrences[k], examples[k]) }
+    invariant every k in i..pairs.size {
+      source.is_quote(pairs[k], occurrences[k].phrase, sources[k])
+        and target.is_quote(pairs[k], occurrences[k].stretch, targets[k])
+    }
+
+    examples.push(Example {
+      pair,
+      source: move_out(edit sources[i]),
+      target: move_out(edit targets[i]),
+    })
+  }
+
+  examples
 }
 
 inline fn move_out(edit found: Quote) -> Quote {

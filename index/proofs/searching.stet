@@ -1,0 +1,159 @@
+// Follows a tally's counts and occurrences into the report.
+part of searching
+
+spec fn within(starts: [u32], first: Int, end: Int) -> [u32] {
+  starts.filter(start => first <= start < end)
+}
+
+proof fn joining_ranges(
+  hits: Hits,
+  middle: Int,
+  end: Int,
+  earlier: Tally,
+  later: Tally,
+  all: Tally,
+) {
+  spec first = within(hits.starts, 0, middle)
+  spec second = within(hits.starts, middle, end)
+
+  require 0 <= middle <= end, tally.is_joined(earlier, later, all)
+  require earlier.is_of(Hits { ..hits, starts: first }),
+    later.is_of(Hits { ..hits, starts: second })
+
+  claim all.is_of(Hits { ..hits, starts: within(hits.starts, 0, end) })
+  claim first.size + second.size == within(hits.starts, 0, end).size
+
+  tally.joining(Hits { ..hits, starts: first + second }, first, second, earlier, later, all)
+  ranges_add_up(hits.starts, middle, end)
+  tally.reordering(Hits { ..hits, starts: within(hits.starts, 0, end) }, first + second, all)
+}
+
+proof fn ranges_add_up(starts: [u32], middle: Int, end: Int) {
+  require 0 <= middle <= end
+
+  claim is_permutation(
+    within(starts, 0, middle) + within(starts, middle, end),
+    within(starts, 0, end),
+  )
+}
+
+// Whether each variant's spelling is in the translation that `groups` says.
+spec fn are_groups_of(
+  target: Corpus,
+  variants: [Variant],
+  groups: [Size],
+  translations: [Translation],
+) -> Bool {
+  groups.size == variants.size and every i, group in groups {
+    group < translations.size
+      and is_spelled_among(target, translations[group].spellings, variants[i].stretch)
+  }
+}
+
+spec fn are_grouped(
+  target: Corpus,
+  variants: [Variant],
+  groups: [Size],
+  translations: [Translation],
+) -> Bool {
+  are_groups_of(target, variants, groups, translations)
+    and translations.sum(translation => translation.count) == variants.sum(variant => variant.count)
+    and (every text: Text {
+      count_listed(translations, text) == tally.count_spelled(target, variants, text)
+    })
+    and every translation in translations { is_unmerged(translation) }
+}
+
+spec fn is_unmerged(translation: Translation) -> Bool {
+  translation.examples.is_empty()
+    and translation.count == translation.spellings.sum(spelling => spelling.count)
+    and every spelling in translation.spellings { spelling.count > 0 }
+}
+
+spec fn have_same_totals(first: [Spelling], second: [Spelling]) -> Bool {
+  first.sum(spelling => spelling.count) == second.sum(spelling => spelling.count)
+    and every text: Text { count_among(first, text) == count_among(second, text) }
+}
+
+// Whether the map has the first position of each text among the first `count`.
+spec fn are_firsts(firsts: Map<Text, Size>, spellings: [Spelling], count: Int) -> Bool {
+  count <= spellings.size
+    and (every text, at in firsts { at < count and spellings[at].text == text })
+    and every at in 0..count {
+      firsts.get(spellings[at].text) is some(first) and first <= at
+    }
+}
+
+spec fn is_merged(before: Translation, after: Translation) -> Bool {
+  is_consistent(after)
+    and after.count == before.count
+    and after.examples.is_empty()
+    and have_same_totals(after.spellings, before.spellings)
+}
+
+proof fn merging_keeps_counts(before: [Translation], after: [Translation]) {
+  require after.size == before.size,
+    every i in 0..before.size { is_unmerged(before[i]) and is_merged(before[i], after[i]) }
+
+  claim after.sum(translation => translation.count) == before.sum(translation => translation.count)
+  claim every text: Text { count_listed(after, text) == count_listed(before, text) }
+  claim every i in 0..before.size {
+    every spelling in before[i].spellings {
+      any kept in after[i].spellings { kept.text == spelling.text }
+    }
+  } by {
+    listed_if_counted(before[i].spellings, after[i].spellings, spelling.text)
+  }
+}
+
+proof fn listed_if_counted(before: [Spelling], after: [Spelling], text: Text) {
+  require any spelling in before { spelling.text == text and spelling.count > 0 }
+  require count_among(after, text) == count_among(before, text)
+
+  claim any spelling in after { spelling.text == text }
+
+  prove count_among(before, text) > 0
+}
+
+// Whether two reports differ only in their examples.
+spec fn have_same_counts(first: Report, second: Report) -> Bool {
+  first.occurrences == second.occurrences
+    and first.unclear.count == second.unclear.count
+    and first.translations.size == second.translations.size
+    and every i, translation in first.translations {
+      translation.text == second.translations[i].text
+        and translation.count == second.translations[i].count
+        and translation.spellings == second.translations[i].spellings
+    }
+}
+
+spec fn is_candidate(counts: Tally, groups: [Size], occurrence: Occurrence, owner: Size) -> Bool {
+  any candidate in counts.candidates {
+    candidate.occurrence == occurrence and groups.get(candidate.variant) == owner
+  }
+}
+
+// Whether an occurrence may be an example of this translation, or an unclear one if there's none.
+spec fn belongs(
+  hits: Hits,
+  translations: [Translation],
+  occurrence: Occurrence,
+  owner: Size?,
+) -> Bool {
+  if not hits.has(occurrence) { return false }
+  group = owner else return occurrence.stretch is none
+  group < translations.size
+    and is_spelled_among(hits.target, translations[group].spellings, occurrence.stretch)
+}
+
+spec fn is_batch_of(
+  source: Corpus,
+  target: Corpus,
+  all: [Occurrence],
+  n: Int,
+  batch: [Example],
+) -> Bool {
+  every i, example in batch {
+    all.get(n * batch_size + i) is some(occurrence) and quotes(source, target, occurrence, example)
+  }
+}
