@@ -4,7 +4,7 @@ fn Interner.number_all(edit self, batch: [Text], max_number: u32) -> List<u32> {
   var numbers = List.filled(batch.size, u32(0))
   strangers = @look_up(padded, bounds, max_number, edit numbers)
   expect numbers.all(number => number <= max_number)
-  @add(strangers, (place, number) => { numbers[place] = number })
+  for each in @add(strangers, proof_only([])) { numbers[each.place] = each.number }
   numbers
 }
 

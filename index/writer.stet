@@ -14,6 +14,7 @@ import ./links { Ends, Ledger, Link, Side }
 import ./reaches { Exception, Position }
 import ./sentences { Sentence }
 import ./span { Span }
+import ./unseen { Unseen }
 import ./vocabulary { Vocabulary }
 
 // A part has about this many bytes of text, so that the work on it stays in a core's cache.
@@ -58,7 +59,14 @@ pub type Column {
 }
 
 // One language of a part. The strangers' cells don't have their forms yet.
-type Coded { first: Size, cells: List<u32>, strangers: Strangers, exceptions: List<Exception> }
+type Coded {
+  first: Size,
+  cells: List<u32>,
+  strangers: Strangers,
+  exceptions: List<Exception>,
+  forms: Unseen<List<List<u8>>>,
+}
+  claim @strangers.are_from(@forms.value()), @forms.value().size == @cells.size
 
 pub fn Writer.new(part_size: Size = usual_part_size) -> Writer {
   Writer {
@@ -198,13 +206,14 @@ simd fn Column.code(self, edit part: Part, side: Side) -> Coded {
   bounds = text.close()
   var items = List.filled(bounds.size - 1, u32(0))
   strangers = @forms.look_up(text.text, bounds, cells.max_short_form, edit items)
+  forms: ProofOnly<List<List<u8>>> = proof_only(interner.pieces(text.text, bounds))
   text.clear()
 
   for edit item in items { item = cells.of_form(item) }
   first = part.firsts[side]
   exceptions =
     @link_table.encode(first, links.reaches_of(part.links, side, first, items.size), edit items)
-  Coded { first, cells: items, strangers, exceptions }
+  Coded { first, cells: items, strangers, exceptions, forms: Unseen.of(forms) }
 }
 
 fn Column.commit(edit self) {
@@ -222,12 +231,11 @@ fn Column.commit(edit self) {
     @link_table.add_exceptions(coded.exceptions)
     prove is_committed(@ledger, @cells.items, @link_table)
     spec codes = @cells.items
-    edit all = @cells
-    @forms.add(coded.strangers, (place, form) => {
-      invariant cells.have_same_codes(all.items, codes)
+    for each in @forms.add(coded.strangers, coded.forms.value()) {
+      invariant cells.have_same_codes(@cells.items, codes)
 
-      all.set_form(coded.first + place, form)
-    })
+      @cells.set_form(coded.first + each.place, each.number)
+    }
   }
 }
 
