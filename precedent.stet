@@ -84,9 +84,20 @@ pub fn parse_links(line: Str) -> List<Link> fails BadLink { links.parse(line) }
 
 // Collects sentence pairs, and then makes an Index of them.
 pub type Builder { writer: Writer, pair_count: Size, max_positions: Size }
+  // A pair's number is its sentences' place in the ledgers.
+  claim @writer.arabic.ledger.sentences().size == @pair_count,
+    @writer.english.ledger.sentences().size == @pair_count
 
 // Every link that has been added, as the positions of its words in the whole of their languages.
 spec fn Builder.links(self) -> [Ends] { @writer.links() }
+
+spec fn Builder.sentences(self, language: Language) -> [List<u8>] {
+  if language == :arabic {
+    @writer.arabic.ledger.sentences()
+  } else {
+    @writer.english.ledger.sentences()
+  }
+}
 
 // Whether the links are within their sentences, and there's room for those.
 spec fn Builder.accepts(self, arabic: Sentence, english: Sentence, word_links: [Link]) -> Bool {
@@ -111,6 +122,8 @@ spec fn Builder.has_grown_into(
   links.is_followed_by(@links(), word_links, first_arabic, first_english, after.links())
     and after.writer.arabic.size == first_arabic + arabic.word_count
     and after.writer.english.size == first_english + english.word_count
+    and after.sentences(:arabic) == @sentences(:arabic) + [arabic.text.bytes]
+    and after.sentences(:english) == @sentences(:english) + [english.text.bytes]
     and after.pair_count == @pair_count + 1
 }
 
@@ -126,7 +139,8 @@ pub fn Builder.add(edit self, arabic: Str, english: Str, word_links: [Link]) -> 
   claim if fails { identical(self, old self) }
   claim if sentences.split(arabic) returns first and sentences.split(english) returns second {
     succeeds == (old self).accepts(first, second, word_links)
-      and (fails or (old self).has_grown_into(self, first, second, word_links))
+      and (fails
+        or (old self).has_grown_into(self, first, second, word_links) and result == old @pair_count)
   }
 
   @add_sentences(sentences.split(arabic), sentences.split(english), word_links)
@@ -148,7 +162,8 @@ pub fn Builder.add_segmented(
   claim if sentences.split_as(arabic.text, arabic.words) returns some(first)
       and sentences.split_as(english.text, english.words) returns some(second) {
     succeeds == (old self).accepts(first, second, word_links)
-      and (fails or (old self).has_grown_into(self, first, second, word_links))
+      and (fails
+        or (old self).has_grown_into(self, first, second, word_links) and result == old @pair_count)
   }
 
   arabic_words = sentences.split_as(arabic.text, arabic.words) else fail :words_differ(:arabic)
@@ -188,6 +203,8 @@ fn Builder.add_sentences(
 // Sorts the suffixes of both languages, on all cores.
 pub fn Builder.finish(take self) -> Index {
   claim result.links() == (old self).links()
+  claim result.arabic.ledger.sentences() == (old self).sentences(:arabic) + [[]]
+  claim result.english.ledger.sentences() == (old self).sentences(:english) + [[]]
 
   (arabic, english) = (take @writer).finish()
   Index { arabic, english }

@@ -1,5 +1,6 @@
 // The rule that says what a phrase was translated as.
-import ./links { Ends, Ledger, Side }
+import ./ledger { Ledger }
+import ./links { Ends, Side }
 import ./reaches { Reaches }
 import ./span { Span }
 

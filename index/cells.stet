@@ -7,6 +7,7 @@ const form_bits = 32 - code_bits
 // `high_forms` has the bits of each form that don't fit in its cell. It stays empty until there are
 // more than eight million forms, and then reaches as far as the last position that needs it.
 pub type Cells { pub readonly items: List<u32> = [], high_forms: List<u16> = [] }
+  claim @high_forms.size <= @items.size
 
 pub fn Cells.new() -> Cells { Cells {} }
 
@@ -21,14 +22,27 @@ pub const max_short_form: u32 = (1 << form_bits) - 1
 
 // Returns a cell with as much of this form as fits, and no code yet.
 pub inline fn of_form(form: u32) -> u32 {
-  claim code_of(result) == 0
+  claim code_of(result) == 0, form > max_short_form or result >> code_bits == form
 
   form <<% code_bits
 }
 
-pub fn Cells.extend(edit self, more: [u32]) { @items.extend(more) }
+pub fn Cells.extend(edit self, more: [u32]) {
+  claim @items == old @items + more
+  claim every position in 0..old @items.size { @form(position) == (old self).form(position) }
+  claim every position in old @items.size..@items.size {
+    @form(position) == more[position - old @items.size] >> code_bits
+  }
+
+  @items.extend(more)
+}
 
 pub inline fn Cells.set_form(edit self, position: Size, form: u32) {
+  claim @form(position) == form, position < @items.size
+  claim every other in 0..@items.size {
+    other == position or @form(other) == (old self).form(other)
+  }
+
   // Numbering a word changes no links.
   claim have_same_codes(@items, old @items)
 
@@ -38,9 +52,9 @@ pub inline fn Cells.set_form(edit self, position: Size, form: u32) {
 }
 
 // The number of the form at a position, or 0 if there's no such position.
-pub spec fn Cells.form(self, position: Int) -> Int {
-  (@items.get(position) else 0) / (1 << code_bits)
-    + Int(@high_forms.get(position) else 0) % (1 << code_bits) * (1 << form_bits)
+pub spec fn Cells.form(self, position: Int) -> u32 {
+  high = Int(@high_forms.get(position) else 0) % (1 << code_bits)
+  u32(high * (1 << form_bits) + (@items.get(position) else 0) / (1 << code_bits))
 }
 
 pub inline fn Cells.form_at(self, position: Int) -> u32 {

@@ -6,7 +6,8 @@
 import ./alignment
 import ./cells { Cells }
 import ./draft
-import ./links { Ledger }
+import ./ledger { Ledger }
+import ./links
 import ./packed { Packed }
 import ./passages { Passages }
 import ./prefixes { Keys }
@@ -18,6 +19,7 @@ import ./sorting
 import ./span { Span }
 import ./suffix_array { SuffixArray }
 import ./suffixes
+import ./texts { Texts }
 import ./vocabulary { Vocabulary }
 import ./words
 
@@ -48,6 +50,29 @@ pub type Corpus {
   claim every n in 0..@boundaries.size {
     Keys { cells: @cells, of_forms: @vocabulary.keys }.key(@boundaries.number(n)) == 0
   }
+  // It holds each sentence byte for byte. The ledger's last is the empty one that ends the corpus.
+  claim @boundaries.size == @ledger.sentences().size,
+    every n in 0..@boundaries.size - 1 {
+      passages.published(
+        @cells,
+        @vocabulary.forms,
+        @boundaries.number(n),
+        @boundaries.number(n + 1),
+      ) == draft.boundary_mark.bytes + @ledger.sentences()[n]
+    }
+
+// The same, before the boundaries are packed.
+pub spec fn has_sentences(
+  cells: Cells,
+  forms: Texts,
+  boundaries: [u32],
+  sentences: [List<u8>],
+) -> Bool {
+  boundaries.size == sentences.size and every n in 0..boundaries.size - 1 {
+    passages.published(cells, forms, boundaries[n], boundaries[n + 1])
+      == draft.boundary_mark.bytes + sentences[n]
+  }
+}
 
 // Whether these are the two languages of one archive.
 pub spec fn are_paired(first: Corpus, second: Corpus) -> Bool {
@@ -69,6 +94,7 @@ pub fn Corpus.new(
     link_table.anchors,
     link_table.exceptions,
   )
+  proved require has_sentences(cells, vocabulary.forms, boundaries, ledger.sentences())
 
   claim identical(result.ledger, old ledger)
 
@@ -80,6 +106,7 @@ pub fn Corpus.new(
   keys = Keys { cells, of_forms: vocabulary.keys }
   packed = Packed.of(boundaries.size, cells.items.size, n => boundaries[n])
   for n in 0..packed.size {
+    if packed.at(n) != boundaries[n] { panic("a boundary doesn't read back") }
     if keys.at(packed.at(n)) != 0 {
       panic("a boundary has a word's key, so a phrase could cross it")
     }
@@ -229,14 +256,14 @@ fn Corpus.key_number(self, word: Str, edit new_keys: Map<List<u8>, u32>) -> u32 
   @vocabulary.number_of(key) else new_keys.get_or_insert(key, next)
 }
 
-// Whether a quote is all of a sentence, with the wording at these positions in it marked.
+// Whether a quote is a sentence just as it was added, with the wording at these positions in it
+// marked.
 pub spec fn Corpus.is_quote(self, number: Int, marked: Span?, quote: Quote) -> Bool {
   opaque
 
   start = @boundaries.number(number)
   end = @boundaries.number(number + 1)
-  whole = @text(start, end)
-  if whole.is_empty() or quote.text != whole[draft.boundary_mark.size..] { return false }
+  if not (@ledger.sentences().get(number) is some(added) and quote.text == added) { return false }
   part = marked else return quote.mark is none
   before = @text(start, part.start).size - draft.boundary_mark.size
   start < part.start <= part.end <= end
@@ -283,6 +310,7 @@ inline fn Corpus.quote(
 ) -> Quote {
   proved require whole.start == @boundaries.number(number),
     whole.end == @boundaries.number(number + 1)
+  proved require number + 1 < @boundaries.size
   proved require decoded.has(first, @cells, @vocabulary.forms, whole)
 
   claim @is_quote(number, marked, result)
@@ -305,6 +333,10 @@ pub fn Corpus.sentence_count(self) -> Size { @boundaries.size - 1 }
 
 // Returns the positions of a sentence's boundary and its words.
 pub fn Corpus.sentence(self, number: Size) -> Span {
+  claim number + 1 < @boundaries.size,
+    result.start == @boundaries.number(number),
+    result.end == @boundaries.number(number + 1)
+
   Span { start: @boundaries.at(number), end: @boundaries.at(number + 1) }
 }
 

@@ -5,30 +5,71 @@ import ./texts
 // A boundary's form is this and then the sentence's indent, so that no form is empty.
 pub const boundary_mark = " "
 
-// `text` is all of their forms, end to end. The lists have offsets in it.
+// `text` is all of their forms, end to end. `cuts` has offsets in it.
 pub type Draft {
   pub readonly text: List<u8> = [],
-  boundaries: List<Size> = [],
+  pub readonly boundaries: List<Boundary> = [],
   cuts: List<Size> = [],
   pub readonly form_count: Size = 0,
+}
+
+// Where a sentence starts in the text, and how many forms come before it.
+pub data Boundary { offset: Size, form: Size }
+
+// Where sentence n starts, or where the last one ends.
+pub spec fn Draft.boundary(self, n: Int) -> (Int, Int) {
+  if @boundaries.get(n) is some(found) {
+    (found.offset, found.form)
+  } else {
+    (@text.size, @form_count)
+  }
+}
+
+// Whether the forms from `first` up to `end` are one sentence, which has this text.
+pub spec fn Draft.has(self, first: Int, end: Int, text: [u8]) -> Bool {
+  any n in 0..@boundaries.size { @is_at(n, first, end, text) }
+}
+
+spec fn Draft.is_at(self, n: Int, first: Int, end: Int, text: [u8]) -> Bool {
+  (start, first_form) = @boundary(n)
+  (stop, end_form) = @boundary(n + 1)
+  first_form == first
+    and end_form == end
+    and first < end
+    and 0 <= start <= stop <= @text.size
+    and @text[start..stop] == boundary_mark.bytes + text
 }
 
 pub fn Draft.new() -> Draft { Draft {} }
 
 pub inline fn Draft.push(edit self, sentence: Sentence) {
-  @boundaries.push(@text.size)
+  claim @form_count == old @form_count + 1 + sentence.word_count,
+    @has(old @form_count, @form_count, sentence.text)
+  claim every first: Size, end: Size, text: List<u8> {
+    if (old self).has(first, end, text) { @has(first, end, text) }
+  }
+
+  @boundaries.push(Boundary { offset: @text.size, form: @form_count })
   @text.extend(boundary_mark)
   for cut in sentence.cuts { @cuts.push(@text.size + cut) }
   @text.extend(sentence.text)
   @form_count += 1 + sentence.word_count
+  prove @is_at(old @boundaries.size, old @form_count, @form_count, sentence.text)
+  prove every n in 0..old @boundaries.size + 1 { @boundary(n) == (old self).boundary(n) }
 }
 
 // Returns where each form starts, and then where the last ends. It pads the text, which then has to
 // be cleared before any more is pushed.
 pub simd fn Draft.close(edit self) -> List<Size> {
   claim result.size == @form_count + 1, @form_count == old @form_count
+  claim (old @text).is_prefix_of(@text)
+  claim every n in 0..@boundaries.size + 1 {
+    result.get((old self).boundary(n).1) == (old self).boundary(n).0
+  }
 
-  boundaries = as_bits(@boundaries, @text.size)
+  claim @boundaries == old @boundaries
+
+  boundaries = as_bits(@boundaries.map(boundary => boundary.offset), @text.size)
   cuts = as_bits(@cuts, @text.size)
   var bounds = List.filled(@form_count + 1 + burst, Size(0)), count: Size = 0
   sentences.scan(@text, (at, word_starts, filled) => {
@@ -44,13 +85,14 @@ pub simd fn Draft.close(edit self) -> List<Size> {
     }
   })
 
-  // Otherwise every later link would be stored at the wrong word.
-  if count != @form_count {
+  bounds.truncate(count)
+  bounds.push(@text.size)
+
+  // Otherwise links would be stored at the wrong words, and words in the wrong sentences.
+  if count != @form_count or @boundaries.any(boundary => bounds[boundary.form] != boundary.offset) {
     panic("the words that were found aren't those that were counted")
   }
 
-  bounds.truncate(count)
-  bounds.push(@text.size)
   @text.grow_by(texts.padding, 0)
   bounds
 }

@@ -139,7 +139,7 @@ pub simd fn Interner.look_up(
   strangers
 }
 
-spec fn Interner.is_settled(
+pub spec fn Interner.is_settled(
   self,
   padded: [u8],
   bounds: [Size],

@@ -99,23 +99,6 @@ pub spec fn is_followed_by(
 // Which of a link's ends is in the language at hand.
 pub type Side = Int where 0 <= it <= 1
 
-// Every link that has been added, and which end of them a language is. Only proofs can read the
-// links, so they take no room.
-pub type Ledger { recorded: ProofOnly<List<Ends>>, pub readonly side: Side }
-
-pub fn Ledger.new(side: Side) -> Ledger { Ledger { recorded: proof_only([]), side } }
-
-pub spec fn Ledger.links(self) -> [Ends] { @recorded }
-
-pub inline fn Ledger.record(edit self, added: ProofOnly<List<Ends>>) {
-  @recorded = proof_only(@recorded + added)
-}
-
-// This lets tests compare indexes. A claim has to compare the links themselves.
-pub Ledger is Equal {
-  fn equals(self, other: Self) -> Bool { @side == other.side }
-}
-
 // Returns the reaches of `count` words on one side of these links, from position `first` on.
 pub fn reaches_of(links: [Ends], side: Side, first: Size, count: Size) -> List<Reach> {
   claim result.size == count

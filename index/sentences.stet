@@ -6,12 +6,17 @@ import unicode
 // that has no whitespace.
 pub data Sentence { text: Str, word_count: Size, cuts: List<Size> = [] }
 
-pub fn split(text: Str) -> Sentence { Sentence { text, word_count: count_words(text) } }
+pub fn split(text: Str) -> Sentence {
+  claim result.text == text
+
+  Sentence { text, word_count: count_words(text) }
+}
 
 // Takes the words from `spaced`, which has to be the text with more whitespace or with other
 // whitespace, and with no two of its words joined. Otherwise it returns none.
 pub fn split_as(text: Str, spaced: Str) -> Sentence? {
   from text
+  claim if result is some(sentence) { sentence.text == text }
 
   cuts = try (added_spaces(text, spaced) else starts_of_words(text, spaced))
   Sentence { text, word_count: count_words(spaced), cuts }

@@ -31,6 +31,8 @@ pub fn Vocabulary.new(
   sample: [u32],
   shard_size: Size = usual_shard_size,
 ) -> Vocabulary {
+  claim identical(result.forms, old forms)
+
   count = forms.limit()
   shard_count = min(count / shard_size + 1, max_shards)
   var in_use = List<u32>(), next: Size = 0

@@ -3,17 +3,20 @@
 // Pairs come one at a time, which is too little to share among cores. So they're only copied into
 // the *parts* of a batch. When that's full, each core takes some parts, numbers their words and
 // codes their links.
-part proofs/writer
+part proofs/writer, proofs/writer_texts
 
 import parallel
 import ./cells { Cells }
 import ./corpus { Corpus }
 import ./draft { Draft }
 import ./interner { Interner, Strangers }
-import ./links { Ends, Ledger, Link, Side }
+import ./ledger { Ledger }
+import ./links { Ends, Link, Side }
+import ./passages
 import ./reaches { Exception, Position }
 import ./sentences { Sentence }
 import ./span { Span }
+import ./texts { Texts }
 import ./unseen { Unseen }
 import ./vocabulary { Vocabulary }
 
@@ -43,6 +46,7 @@ pub type Writer {
   claim @arabic.ledger.side == 0, @english.ledger.side == 1
   claim @arabic.ledger.links() == @english.ledger.links()
   claim keeps_links(@arabic, @parts, @current), keeps_links(@english, @parts, @current)
+  claim keeps_sentences(@arabic, @parts, @current), keeps_sentences(@english, @parts, @current)
 
 pub spec fn Writer.links(self) -> [Ends] { @arabic.ledger.links() }
 
@@ -85,6 +89,8 @@ pub simd fn Writer.push(edit self, arabic: Sentence, english: Sentence, word_lin
 
   claim @arabic.size == old @arabic.size + 1 + arabic.word_count
   claim @english.size == old @english.size + 1 + english.word_count
+  claim @arabic.ledger.sentences() == (old @arabic.ledger).sentences() + [arabic.text.bytes]
+  claim @english.ledger.sentences() == (old @english.ledger).sentences() + [english.text.bytes]
   claim links.is_followed_by(
     (old self).links(),
     word_links,
@@ -121,10 +127,12 @@ pub simd fn Writer.push(edit self, arabic: Sentence, english: Sentence, word_lin
 
   is_full = part.drafts[0].text.size + part.drafts[1].text.size + part.links.size >= @part_size
   added: ProofOnly<List<Ends>> = proof_only(part.links[before.size..])
-  @arabic.ledger.record(added)
-  @english.ledger.record(added)
+  @arabic.ledger.record(arabic.text, added)
+  @english.ledger.record(english.text, added)
   proof pushing_keeps_links(added, old @arabic, @arabic, old @parts, @parts, @current)
   proof pushing_keeps_links(added, old @english, @english, old @parts, @parts, @current)
+  proof pushing_keeps_sentences(arabic.text, old @arabic, @arabic, old @parts, @parts, @current)
+  proof pushing_keeps_sentences(english.text, old @english, @english, old @parts, @parts, @current)
   if is_full { @start_part() }
 }
 
@@ -135,9 +143,7 @@ inline fn Column.add_sentence(edit self, sentence: Span, other: Span) {
 }
 
 fn Writer.start_part(edit self) {
-  claim @links() == (old self).links(),
-    @arabic.size == old @arabic.size,
-    @english.size == old @english.size
+  claim has_same_contents(@arabic, old @arabic), has_same_contents(@english, old @english)
 
   if @current + 1 < @parts.size {
     @current += 1
@@ -155,13 +161,16 @@ fn Writer.start_part(edit self) {
 fn Writer.flush(edit self) {
   proved require @current + 1 == @parts.size
 
-  claim @links() == (old self).links(),
-    @arabic.size == old @arabic.size,
-    @english.size == old @english.size
+  claim has_same_contents(@arabic, old @arabic), has_same_contents(@english, old @english)
   claim @current == 0, @parts[0].firsts[0] == @arabic.size, @parts[0].firsts[1] == @english.size
+  claim are_all_coded(@arabic), are_all_coded(@english)
 
   commit_while_coding(edit @arabic, edit @english, 1, edit @parts)
+  prove are_all_coded(@english)
+  prove every k, part in @parts { identical(part.drafts[0], (old @parts)[k].drafts[0]) }
+  prove every n in 0..@arabic.boundaries.size { @arabic.has_anywhere(n, @parts, @current) }
   commit_while_coding(edit @english, edit @arabic, 0, edit @parts)
+  prove are_all_coded(@arabic) and are_all_coded(@english)
   for edit part in @parts { part.links.clear() }
   @current = 0
   @parts[0].firsts = [@arabic.size, @english.size]
@@ -172,12 +181,18 @@ fn commit_while_coding(edit ready: Column, edit other: Column, side: Side, edit 
   proved require is_coded(ready)
   proved require keeps_links(other, parts, parts.size - 1)
 
-  claim ready.size == old ready.size,
-    ready.coded.is_empty(),
-    ready.coded_size() == (old ready).coded_size()
-  claim other.size == old other.size, other.coded_size() == other.size
-  claim identical(ready.ledger, old ready.ledger), identical(other.ledger, old other.ledger)
-  claim is_coded(ready), is_coded(other)
+  proved require are_looked_up(ready), are_looked_up(other)
+
+  claim has_same_contents(ready, old ready), has_same_contents(other, old other)
+  claim ready.coded.is_empty(),
+    ready.coded_size() == (old ready).coded_size(),
+    other.coded_size() == other.size
+  claim is_coded(ready), is_coded(other), are_looked_up(ready), are_looked_up(other)
+  claim every n in 0..ready.boundaries.size { not (old ready).has_coded(n) or ready.has_stored(n) }
+  claim every n in 0..other.boundaries.size {
+    not (old other).has_anywhere(n, old parts, parts.size - 1) or other.has_coded(n)
+  }
+
   claim every k, part in parts { is_emptied(side, (old parts)[k], part) }
 
   (coded, _) = parallel.both_complete(() => other.code_all(edit parts, side), () => ready.commit())
@@ -193,6 +208,7 @@ fn commit_while_coding(edit ready: Column, edit other: Column, side: Side, edit 
 fn Column.code_all(self, edit parts: [Part], side: Side) -> List<Coded> {
   claim result.size == parts.size
   claim every k, part in old parts { is_coding_of(side, @link_table.anchors, part, result[k]) }
+  claim every k, part in old parts { has_text_of(@forms, part.drafts[side], result[k]) }
   claim every k, part in old parts { is_emptied(side, part, parts[k]) }
 
   each_part = List.filled_by(parts.size + 1, n => n)
@@ -202,11 +218,14 @@ fn Column.code_all(self, edit parts: [Part], side: Side) -> List<Coded> {
 simd fn Column.code(self, edit part: Part, side: Side) -> Coded {
   claim is_coding_of(side, @link_table.anchors, old part, result), is_emptied(side, old part, part)
 
+  claim has_text_of(@forms, (old part).drafts[side], result)
+
   edit text = part.drafts[side]
   bounds = text.close()
   var items = List.filled(bounds.size - 1, u32(0))
   strangers = @forms.look_up(text.text, bounds, cells.max_short_form, edit items)
   forms: ProofOnly<List<List<u8>>> = proof_only(interner.pieces(text.text, bounds))
+  proof sentences_are_their_forms((old part).drafts[side], text.text, bounds)
   text.clear()
 
   for edit item in items { item = cells.of_form(item) }
@@ -217,25 +236,48 @@ simd fn Column.code(self, edit part: Part, side: Side) -> Coded {
 }
 
 fn Column.commit(edit self) {
-  proved require is_coded(self)
+  proved require is_coded(self), are_looked_up(self)
 
-  claim is_coded(self), @coded.is_empty()
-  claim @size == old @size, @coded_size() == (old self).coded_size()
+  claim is_coded(self), are_looked_up(self), @coded.is_empty()
+  claim has_same_contents(self, old self), @coded_size() == (old self).coded_size()
+  claim every n in 0..@boundaries.size { not (old self).has_coded(n) or @has_stored(n) }
 
   for done, coded in @coded.take() {
     invariant @coded.is_empty(), @link_table.anchors == old @link_table.anchors
     invariant is_committed(@ledger, @cells.items, @link_table)
     invariant @cells.items.size == (old self).start_of(done)
+    invariant keeps_forms(old @cells, old @forms, @cells, @forms),
+      (old @forms.stored).is_kept_in(@forms.stored)
+    invariant every k in 0..done { has_forms_of((old @coded)[k], @cells, @forms) }
 
-    @cells.extend(coded.cells)
     @link_table.add_exceptions(coded.exceptions)
-    prove is_committed(@ledger, @cells.items, @link_table)
-    spec codes = @cells.items
-    for each in @forms.add(coded.strangers, coded.forms.value()) {
-      invariant cells.have_same_codes(@cells.items, codes)
+    store(coded, edit @cells, edit @forms)
+  }
 
-      @cells.set_form(coded.first + each.place, each.number)
+  prove every n in 0..@boundaries.size { not (old self).has_coded(n) or @has_stored(n) } by {
+    committing_keeps_sentence(old self, self, n)
+  }
+}
+
+// Adds a coded part's cells, and numbers its strangers.
+fn store(coded: Coded, edit all: Cells, edit forms: Interner) {
+  proved require coded.first == all.items.size, coded.is_looked_up_in(forms)
+
+  claim cells.have_same_codes(all.items, old all.items + coded.cells)
+  claim keeps_forms(old all, old forms, all, forms), (old forms.stored).is_kept_in(forms.stored)
+  claim has_forms_of(coded, all, forms)
+
+  all.extend(coded.cells)
+  numbered = forms.add(coded.strangers, coded.forms.value())
+  for done, each in numbered {
+    invariant cells.have_same_codes(all.items, old all.items + coded.cells)
+    invariant every position in 0..coded.first { all.form(position) == (old all).form(position) }
+    invariant every place, form in coded.forms.value() {
+      forms.has(all.form(coded.first + place), form)
+        or any k in done..numbered.size { numbered[k].place == place }
     }
+
+    all.set_form(coded.first + each.place, each.number)
   }
 }
 
@@ -243,6 +285,10 @@ fn Column.commit(edit self) {
 pub fn Writer.finish(take self) -> (Corpus, Corpus) {
   claim result.0.ledger.links() == (old self).links(), result.0.ledger.side == 0
   claim corpus.are_paired(result.0, result.1)
+
+  // The empty sentence is the last boundary.
+  claim result.0.ledger.sentences() == (old @arabic.ledger).sentences() + [[]]
+  claim result.1.ledger.sentences() == (old @english.ledger).sentences() + [[]]
 
   // This is the boundary after the last sentence.
   @push(sentences.split(""), sentences.split(""), [])
@@ -259,19 +305,24 @@ pub fn Writer.finish(take self) -> (Corpus, Corpus) {
 }
 
 fn Column.take_vocabulary(edit self) -> Vocabulary {
-  proved require is_coded(self)
+  proved require is_coded(self), are_looked_up(self), are_bounded(self)
+  proved require are_all_coded(self)
 
-  claim is_committed(@ledger, @cells.items, @link_table)
-  claim @cells.items.size == (old self).coded_size()
+  claim is_committed(@ledger, @cells.items, @link_table), has_same_contents(self, old self)
+  claim corpus.has_sentences(@cells, result.forms, @boundaries, @ledger.sentences())
 
   @commit()
   count = min(@size, sample_size)
   sample = List.filled_by(count, i => @cells.form_at(i * @size / count))
-  Vocabulary(replace(edit @forms, Interner()).finish(), sample)
+  spec committed = self
+  stored = replace(edit @forms, Interner()).finish()
+  proof finishing_keeps_sentences(committed, stored)
+  Vocabulary(stored, sample)
 }
 
 fn Column.finish(take self, take words: Vocabulary) -> Corpus {
   proved require is_committed(@ledger, @cells.items, @link_table)
+  proved require corpus.has_sentences(@cells, words.forms, @boundaries, @ledger.sentences())
 
   claim identical(result.ledger, old @ledger)
 

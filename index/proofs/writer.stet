@@ -69,7 +69,7 @@ spec fn is_coding_of(side: Side, anchors: [Position], part: Part, coded: Coded) 
 // Whether all that has happened to a part is that one language's draft was cleared.
 spec fn is_emptied(side: Side, before: Part, after: Part) -> Bool {
   after.drafts[side].form_count == 0
-    and after.drafts[1 - side].form_count == before.drafts[1 - side].form_count
+    and identical(after.drafts[1 - side], before.drafts[1 - side])
     and after.firsts == before.firsts
     and after.links == before.links
 }
