@@ -217,32 +217,41 @@ pub fn Corpus.wordings(self, stretches: [Span]) -> List<Wording> {
   claim result.size == stretches.size
   claim every i, wording in result { wording.text == @spelling(stretches[i]) }
 
+  // One text is never in two groups.
+  claim every first in result {
+    every second in result { first.text != second.text or first.group == second.group }
+  }
+
   for stretch in stretches { @prefetch_keys(stretch) }
   decoded = Passages(@cells, @vocabulary.forms, stretches)
   var groups = Runs(stretches.size), keys = List<u32>(), new_keys = Map<List<u8>, u32>(), done = 0
-  var found = List<Wording>()
+  var found = List<Wording>(), known = Map<Str, Size>()
+  known.reserve(stretches.size)
   found.reserve(stretches.size)
   for n, stretch in stretches {
     invariant found.size == n, done == passages.size_of_first(stretches, n)
     invariant every i, wording in found { wording.text == @spelling(stretches[i]) }
+    invariant every wording in found { known.get(wording.text) == wording.group }
 
     shift = done - stretch.start
     forms = stretch.moved(shift)
     done = forms.end
     prove decoded.between(forms.start, forms.end) == @text(stretch.start, stretch.end)
     bytes = decoded.wording(forms)
-    keys.clear()
-    decoded.visit_words(forms, bytes, word => {
-      keys.push(match word {
-        :form(form) => @vocabulary.keys[@form_at(form - shift)]
-        :text(text) => @key_number(text, edit new_keys)
+    text = decoded.text_of(forms)[bytes.start..bytes.end]
+    group = known.get_or_insert_by(text, () => {
+      keys.clear()
+      decoded.visit_words(forms, bytes, word => {
+        keys.push(match word {
+          :form(form) => @vocabulary.keys[@form_at(form - shift)]
+          :text(joined) => @key_number(joined, edit new_keys)
+        })
       })
+
+      groups.number(keys.size, k => keys[k])
     })
 
-    found.push(Wording {
-      text: decoded.text_of(forms)[bytes.start..bytes.end],
-      group: groups.number(keys.size, k => keys[k]),
-    })
+    found.push(Wording { text, group })
   }
 
   found

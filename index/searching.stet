@@ -30,7 +30,22 @@ pub spec fn is_report_on(hits: Hits, report: Report) -> Bool {
       count_listed(report.translations, text) == hits.count_spelled(text)
     })
     and (every translation in report.translations { is_consistent(translation) })
+    and share_no_spelling(report.translations)
     and has_true_examples(hits, report)
+}
+
+spec fn share_no_spelling(translations: [Translation]) -> Bool {
+  every j in 0..translations.size {
+    every i in 0..j {
+      are_apart(translations[i].spellings, translations[j].spellings)
+    }
+  }
+}
+
+spec fn are_apart(first: [Spelling], second: [Spelling]) -> Bool {
+  every one in first {
+    every other in second { one.text != other.text }
+  }
 }
 
 spec fn count_listed(translations: [Translation], text: [u8]) -> Int {
@@ -325,7 +340,7 @@ fn translations_of(target: Corpus, variants: [Variant]) -> (List<Translation>, L
     is_consistent(translation) and translation.examples.is_empty()
   }
 
-  claim are_groups_of(target, variants, result.1, result.0)
+  claim are_groups_of(target, variants, result.1, result.0), share_no_spelling(result.0)
 
   (unmerged, groups) = group_variants(target, variants)
   var translations = unmerged
@@ -347,13 +362,15 @@ fn translations_of(target: Corpus, variants: [Variant]) -> (List<Translation>, L
 inline fn group_variants(target: Corpus, variants: [Variant]) -> (List<Translation>, List<Size>) {
   proved require every variant in variants { variant.count > 0 }
 
-  claim are_grouped(target, variants, result.1, result.0)
+  claim are_grouped(target, variants, result.1, result.0), share_no_spelling(result.0)
 
   var translations = List<Translation>(), groups = List<Size>()
   translations.reserve(variants.size)
   groups.reserve(variants.size)
-  for i, wording in take target.wordings(variants.map(variant => variant.stretch)) {
-    invariant are_grouped(target, variants[..i], groups, translations)
+  wordings = target.wordings(variants.map(variant => variant.stretch))
+  spec all = wordings
+  for i, wording in take wordings {
+    invariant are_grouped(target, variants[..i], groups, translations), are_from(all, translations)
 
     Wording { text, group } = take wording
     count = variants[i].count

@@ -64,6 +64,15 @@ spec fn are_grouped(
     and every translation in translations { is_unmerged(translation) }
 }
 
+// Whether each spelling is a wording from its translation's group.
+spec fn are_from(wordings: [Wording], translations: [Translation]) -> Bool {
+  every group, translation in translations {
+    every spelling in translation.spellings {
+      any wording in wordings { wording.text == spelling.text and wording.group == group }
+    }
+  }
+}
+
 spec fn is_unmerged(translation: Translation) -> Bool {
   translation.examples.is_empty()
     and translation.count == translation.spellings.sum(spelling => spelling.count)
@@ -103,6 +112,14 @@ proof fn merging_keeps_counts(before: [Translation], after: [Translation]) {
     }
   } by {
     listed_if_counted(before[i].spellings, after[i].spellings, spelling.text)
+  }
+
+  claim every i in 0..before.size {
+    every spelling in after[i].spellings {
+      any earlier in before[i].spellings { earlier.text == spelling.text }
+    }
+  } by {
+    listed_if_counted(after[i].spellings, before[i].spellings, spelling.text)
   }
 }
 
