@@ -6,6 +6,10 @@ test "a line of links is read" {
     == [Link { arabic: 0, english: 1 }, Link { arabic: 12, english: 3 }]
 }
 
+test "a long line may have only tabs between its links" {
+  expect parse("0-1\t".repeat(20)) == List.filled(20, Link { arabic: 0, english: 1 })
+}
+
 test "what isn't a link is named" {
   item = each("3", "3-", "-3", "1--2", "1-2-3", "+1-2", "a-b", "1-99999999999999999999", "1?2")
   expect parse("0-0 {item} 1-1") fails BadLink(bad) and bad.item == item

@@ -20,3 +20,21 @@ test "each form keeps its text, and is found by its word" (some_forms: List<Text
     expect key == model.get_or_insert(words.key(unicode.trim(form)), u32(model.size))
   }
 }
+
+// It takes about 80,000 words to find two.
+fn words_with_one_hash() -> (Text, Text) {
+  var seen = Map<u32, Int>(), n = 0
+  loop {
+    first = seen.get_or_insert(locate("w{n}", 1).1, n)
+    if first != n { return ("w{first}", "w{n}") }
+    n += 1
+  }
+}
+
+test "words with the same hash keep their own keys" {
+  (first, second) = words_with_one_hash()
+  expect Vocabulary(texts.of(["", first]).0, []).find_key(second) is none
+
+  both = Vocabulary(texts.of(["", first, second]).0, [])
+  expect both.find_key(first) == 1 and both.find_key(second) == 2
+}

@@ -14,6 +14,8 @@ test "the ways of typing one word share a key" {
     ("غزة", "\u{200f}غزة؟\u{200f}"),
     ("\u{fefb}", "لا"),
     ("رئيس", "ري\u{654}يس"),
+    ("مؤتمر", "مو\u{654}تمر"),
+    ("pro\u{2010}UN", "pro-UN"),
     ("٢٠٢٧", "2027"),
   )
 
@@ -25,6 +27,8 @@ test "different words have different keys" {
     ("على", "علي"),
     ("كرة", "كره"),
     ("بئر", "بير"),
+    ("مؤتمر", "موتمر"),
+    ("$5", "5"),
     ("لبنان", "ولبنان"),
     ("U.S.", "us"),
     ("5%", "5"),
@@ -35,6 +39,13 @@ test "different words have different keys" {
   )
 
   expect key(first) != key(second)
+}
+
+test "a stop is ignored after a word, but not before it" {
+  for stop in ".,;:!?…،؛؟".chars {
+    expect key("talks{stop}") == key("talks") and key("{stop}talks") != key("talks")
+    expect wording("talks{stop} ") == Span { start: 0, end: 5 }
+  }
 }
 
 test "only the empty word has an empty key" (word: Text) {

@@ -126,6 +126,11 @@ test "a tatweel that's used as a dash is one translation, whatever is attached t
   expect summary(index.search(:english, "-")) == "3: 3 ـ, 0 unclear"
 }
 
+test "spellings that end in a tatweel are one translation, whatever is attached to it" {
+  index = index_of([("نعم", "UN ـ", "0-0 0-1"), ("نعم", "un ـ،", "0-0 0-1")])
+  expect summary(index.search(:arabic, "نعم")) == "2: 2 UN ـ, 0 unclear"
+}
+
 // Each row is one kind of fragment: letters, characters that matching ignores, whitespace, and
 // punctuation.
 const fragments: List<List<Text>> = [

@@ -271,7 +271,7 @@ fn draw_sentence(
     space = if at == size - 1 {
       ["", "\n"][rng.below(2)]
     } else {
-      [" ", " ", "\u{a0} "][rng.below(3)]
+      pick(edit rng, [" ", " ", " ", " ", "\u{a0} ", "\u{a0}", "\t"])
     }
 
     words.push(Word { text, space })
