@@ -93,10 +93,6 @@ inline fn links_only_into(back: Reaches, ledger: Ledger, stretch: Span, phrase: 
     == every link in ledger.links() { not stretch.has(link[1 - side]) or phrase.has(link[side]) }
 
   for word in stretch.start..stretch.end {
-    invariant every link in ledger.links() {
-      not stretch.start <= link[1 - side] < word or phrase.has(link[side])
-    }
-
     if back.at(word) is some(reach) and not phrase.covers(reach) { return false }
   }
 

@@ -79,7 +79,6 @@ pub proof fn plain_bytes_are_enough(text: Str, end: Int) {
   prove every at in 0..end {
     if text.decode_char(at) is some((char, _)) { is_plain(char) }
   } by {
-    ends.is_whole(text, at)
     if text.decode_char(at) is some((char, _)) { prove Int(char) == utf8_point(text, at) }
   }
 }

@@ -230,13 +230,11 @@ pub fn Corpus.wordings(self, stretches: [Span]) -> List<Wording> {
   found.reserve(stretches.size)
   for n, stretch in stretches {
     invariant found.size == n, done == passages.size_of_first(stretches, n)
-    invariant every i, wording in found { wording.text == @spelling(stretches[i]) }
     invariant every wording in found { known.get(wording.text) == wording.group }
 
     shift = done - stretch.start
     forms = stretch.moved(shift)
     done = forms.end
-    prove decoded.between(forms.start, forms.end) == @text(stretch.start, stretch.end)
     bytes = decoded.wording(forms)
     text = decoded.text_of(forms)[bytes.start..bytes.end]
     group = known.get_or_insert_by(text, () => {
@@ -299,7 +297,6 @@ pub inline fn Corpus.quotes(self, numbers: [Size], marked_at: fn(Int) -> Span?) 
   found.reserve(wholes.size)
   for n, whole in wholes {
     invariant found.size == n, done == passages.size_of_first(wholes, n)
-    invariant every i, quote in found { @is_quote(numbers[i], marked_at(i), quote) }
 
     found.push(@quote(decoded, done, numbers[n], whole, marked_at(n)))
     done += whole.size()

@@ -54,8 +54,6 @@ pub inline fn Draft.push(edit self, sentence: Sentence) {
   for cut in sentence.cuts { @cuts.push(@text.size + cut) }
   @text.extend(sentence.text)
   @form_count += 1 + sentence.word_count
-  prove @is_at(old @boundaries.size, old @form_count, @form_count, sentence.text)
-  prove every n in 0..old @boundaries.size + 1 { @boundary(n) == (old self).boundary(n) }
 }
 
 // Returns where each form starts, and then where the last ends. It pads the text, which then has to

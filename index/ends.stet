@@ -15,8 +15,6 @@ pub inline fn after_first(text: Str, is_skipped: fn(Char) -> Bool) -> Size {
 
   var at: Size = 0
   while text.decode_char(at) is some((char, size)) and is_skipped(char) {
-    invariant text.is_boundary(at), all_between(text, 0, at, is_skipped)
-
     proof is_whole(text, at)
     at += size
   }
@@ -62,14 +60,10 @@ pub proof fn same_in_part(text: Str, start: Int, end: Int) {
 
   claim every at in start..end {
     text[start..end].decode_char(at - start) == text.decode_char(at)
-  } by {
-    is_whole(text, at)
   }
 
   claim every at in 0..end - start {
     text[start..end].decode_char(at) == text.decode_char(start + at)
-  } by {
-    is_whole(text, start + at)
   }
 }
 

@@ -95,11 +95,6 @@ pub simd fn Interner.look_up(
   var strangers = Strangers {}, images = [[u64(0); 4]; group_size], hashes = [u32(0); group_size]
   var first: Size = 0
   while first < numbers.size {
-    invariant first <= numbers.size, strangers.are_from(list)
-    invariant every n in 0..first {
-      @is_settled(padded, bounds, max_number, strangers, n, numbers[n])
-    }
-
     count = min(group_size, numbers.size - first)
     group = bounds[first..first + count + 1]
     edit found = numbers[first..first + count]
@@ -117,9 +112,7 @@ pub simd fn Interner.look_up(
       units.prefetch(Int(found[i]) * unit_size + u8.wrap(images[i][0]))
     }
 
-    spec earlier = strangers
     for i in 0..count {
-      invariant strangers.are_from(list), earlier.all.is_prefix_of(strangers.all)
       invariant every k in 0..i {
         @is_settled(padded, bounds, max_number, strangers, first + k, found[k])
       }
@@ -230,9 +223,6 @@ pub inline fn Interner.add(
   numbered.reserve(strangers.all.size)
   for i, stranger in strangers.all {
     invariant (old @stored).is_kept_in(@stored), numbered.size == i
-    invariant every k, each in numbered {
-      each.place == strangers.all[k].place and @has(each.number, list[each.place])
-    }
 
     if strangers.all.get(i + lookahead) is some(later) { @slots.prefetch(home(@slots, later.hash)) }
     number = if stranger.image[0] == long_image[0] {

@@ -108,10 +108,7 @@ pub fn reaches_of(links: [Ends], side: Side, first: Size, count: Size) -> List<R
   claim every link in links { first <= link[side] < first + count }
 
   var found = List.filled(count, Reach {})
-  for done, link in links {
-    invariant found.size == count
-    invariant every word in 0..count { found[word] == reach_of(links[..done], side, first + word) }
-
+  for link in links {
     linked = link[1 - side]
     edit reach = found[Int(link[side]) - first]
     reach.start = min(reach.start, linked)
@@ -140,17 +137,6 @@ pub spec fn reach_of(links: [Ends], side: Side, word: Int) -> Reach {
 
 pub spec fn are_linked(links: [Ends], side: Side, word: Int, other: Int) -> Bool {
   any link in links { link[side] == word and link[1 - side] == other }
-}
-
-// Other words' links make no difference to a word's reach.
-pub proof fn reach_of_joined(earlier: [Ends], later: [Ends], side: Side, word: Int) {
-  claim if later.all(link => link[side] != word) {
-    reach_of(earlier + later, side, word) == reach_of(earlier, side, word)
-  }
-
-  claim if earlier.all(link => link[side] != word) {
-    reach_of(earlier + later, side, word) == reach_of(later, side, word)
-  }
 }
 
 // Whether the cells from position `first` on stand for exactly these links.

@@ -98,20 +98,17 @@ inline fn decode(forms: Texts, numbers: [u32]) -> Passages {
   var bounds = List.filled(count + 1, Size(0)), size: Size = 0, done: Size = 0
   var text = List.filled(count * usual_form_size + padding, u8(0))
   loop {
-    invariant done <= count,
-      bounds.size == count + 1,
-      are_copied(forms, numbers, done, text, bounds)
+    // Whatever is in the text after the forms that are done will be replaced.
+    invariant are_copied(forms, numbers, done, text, bounds)
 
     done = copy_short_forms(forms, numbers, done, edit text, edit bounds)
     size = bounds[done]
     if done == count { break }
     form = forms.at(numbers[done])
-    spec (text_before, bounds_before) = (text, bounds)
     done += 1
     bounds[done] = size + form.size
     text.grow_to(bounds[done] + (count - done + 1) * padding, 0)
     text[size..bounds[done]].copy_from(form)
-    proof one_more_is_copied(forms, numbers, done - 1, text_before, bounds_before, text, bounds)
   }
 
   text.truncate(size)
@@ -141,11 +138,9 @@ inline fn copy_short_forms(
     source = Int(numbers[i]) * unit_size
     stored = units[source..source + padding + 1]
     if stored[0] >= texts.long_mark or size + padding > text.size { return i }
-    spec (text_before, bounds_before) = (text, bounds)
     copy_units(stored, edit text[size..size + padding])
     size += stored[0]
     bounds[i + 1] = size
-    proof one_more_is_copied(forms, numbers, i, text_before, bounds_before, text, bounds)
   }
 
   bounds.size - 1

@@ -128,15 +128,7 @@ pub simd fn Table.encode(self, first: Size, reaches: [Reach], edit out: [u32]) -
 
   var exceptions = List<Exception>(), done: Size = 0
   while done < reaches.size {
-    invariant done <= reaches.size
-    invariant every i in 0..done {
-      stands_for(@anchors, exceptions, first + i, out[i], reaches[i])
-    }
-
     invariant every i in done..out.size { out[i] == (old out)[i] }
-    invariant every i, cell in out { cell >> cells.code_bits == (old out)[i] >> cells.code_bits }
-    invariant are_in_order(exceptions)
-    invariant every exception in exceptions { first <= exception.position < first + done }
 
     position = first + done
     count = min(block_size - position % block_size, reaches.size - done)
@@ -183,19 +175,13 @@ inline fn list_exceptions(
   var unusual = masks.bitmask_x32(k => codes[k] == exception_code)
   spec var next = 0
   while unusual != 0 {
-    invariant 0 <= next <= block_size
     invariant every k in 0..32 {
       has_bit32(unusual, k) == (k >= next and codes[k] == exception_code)
     }
 
-    invariant are_in_order(exceptions), (old exceptions).is_prefix_of(exceptions)
     invariant every exception in exceptions { exception.position < position + next }
     invariant every k in 0..next {
       codes[k] != exception_code or is_listed(exceptions, position + k, block[k])
-    }
-
-    invariant every i in old exceptions.size..exceptions.size {
-      codes.get(exceptions[i].position - position) == exception_code
     }
 
     k = unusual.trailing_zeros()
@@ -214,8 +200,6 @@ inline fn codes_of(block: [Reach; block_size], lowest: Int) -> [u32; block_size]
 
   var codes = [u32(0); block_size]
   for k in 0..block_size {
-    invariant every i in 0..k { is_code_of(lowest + i, codes[i], block[i]) }
-
     width = block[k].end -% block[k].start
     step = block[k].start -% u32.wrap(lowest) -% u32(k)
     is_short = (step < step_count) & (width -% 1 < max_width)
@@ -236,10 +220,7 @@ pub fn Table.add_exceptions(edit self, exceptions: [Exception]) {
 
   claim @exceptions == old @exceptions + exceptions, @anchors == old @anchors
 
-  for done, exception in exceptions {
-    invariant @exceptions == old @exceptions + exceptions[..done]
-    invariant are_paged(@exceptions, @page_starts)
-
+  for exception in exceptions {
     @page_starts.grow_to(Int(exception.position) / page_size + 1, u32(@exceptions.size))
     @exceptions.push(exception)
   }

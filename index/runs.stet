@@ -74,8 +74,6 @@ inline fn is_run(items: [u32], size: Size, item_at: fn(Int) -> u32) -> Bool {
   if items.size != size { return false }
   var differences = u32(0)
   for i, item in items {
-    invariant (differences == 0) == every k in 0..i { items[k] == item_at(k) }
-
     wanted = item_at(i)
     prove (differences | (item ^ wanted) == 0) == (differences == 0 and item == wanted) by bits
     differences |= item ^ wanted

@@ -159,17 +159,8 @@ fn add_examples(
 
   batches = quote_all(source, target, chosen)
   for n, batch in take batches {
-    invariant report.counted() == (old report).counted(),
-      have_same_counts(report, old report),
-      has_true_examples(hits, report)
-
     for i, example in take batch {
-      invariant report.counted() == (old report).counted(),
-        have_same_counts(report, old report),
-        has_true_examples(hits, report)
-
       place = n * batch_size + i
-      prove quotes(source, target, chosen[place], example)
       add_example(example, owners.get(place), hits, proof_only(chosen[place]), edit report)
     }
   }
@@ -439,13 +430,6 @@ fn quote_batch(source: Corpus, target: Corpus, all: [Occurrence], n: Size) -> Li
   var examples = List<Example>()
   examples.reserve(pairs.size)
   for i, pair in pairs {
-    invariant examples.size == i, sources.size == pairs.size, targets.size == pairs.size
-    invariant every k in 0..i { quotes(source, target, occurrences[k], examples[k]) }
-    invariant every k in i..pairs.size {
-      source.is_quote(pairs[k], occurrences[k].phrase, sources[k])
-        and target.is_quote(pairs[k], occurrences[k].stretch, targets[k])
-    }
-
     examples.push(Example {
       pair,
       source: move_out(edit sources[i]),

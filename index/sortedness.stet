@@ -47,7 +47,6 @@ pub fn check(keys: Keys, buckets: [Bucket]) -> Bool {
   all_prefixes = prefixes_of(keys)
   var places = List<(Int, Int)?>.filled(keys.count(), none)
   for n, bucket in buckets {
-    invariant places.size == keys.count()
     invariant every j in 0..n {
       every i in 0..j { buckets[i].number < buckets[j].number }
     }
@@ -67,15 +66,12 @@ pub fn check(keys: Keys, buckets: [Bucket]) -> Bool {
 
       if places[bucket.positions.at(rank)] != (n, rank) { return false }
     }
-
-    prove is_sorted(keys, bucket)
   }
 
   for start, place in places {
     if keys.at(start) == 0 { continue }
     (n, rank) = place else return false
     if buckets[n].positions.at(rank) != start { return false }
-    prove has_start(buckets[n], start)
   }
 
   true
@@ -87,9 +83,6 @@ fn prefixes_of(keys: Keys) -> List<u64> {
 
   var found = List.filled(keys.count() + 1, u64(0))
   for start in reverse 0..keys.count() {
-    invariant found.size == keys.count() + 1
-    invariant every at in start..found.size { found[at] == keys.prefix(at) }
-
     found[start] = prefixes.prepend(keys.at(start), found[start + 1])
   }
 

@@ -40,18 +40,11 @@ pub fn SuffixArray.find(self, keys: Keys, phrase: [u32]) -> List<u32> {
 
   range = range_of(phrase)
   first = @numbers.partition_point(number => number < sorting.bucket_of(range.lowest))
-  prove if is_sorted {
-    every n, bucket in @buckets {
-      if n < first or bucket.number > sorting.bucket_of(range.highest) {
-        has_no_hits(keys, bucket, phrase)
-      }
-    }
+  prove every n, bucket in @buckets {
+    is_passed_over = n < first or bucket.number > sorting.bucket_of(range.highest)
+    if is_sorted and is_passed_over { has_no_hits(keys, bucket, phrase) }
   } by {
-    prove every n, bucket in @buckets {
-      if n < first or bucket.number > sorting.bucket_of(range.highest) {
-        has_no_hits(keys, bucket, phrase)
-      }
-    } by {
+    if is_sorted and (n < first or bucket.number > sorting.bucket_of(range.highest)) {
       other_buckets_have_no_hits(keys, bucket, phrase, range)
     }
   }
@@ -63,11 +56,7 @@ pub fn SuffixArray.find(self, keys: Keys, phrase: [u32]) -> List<u32> {
     bucket = @buckets[n]
     if bucket.number > sorting.bucket_of(range.highest) { break }
     ranks = ranks_of(keys, bucket, phrase, range)
-    spec before = found
     bucket.positions.unpack(ranks.start, ranks.end, edit found)
-    prove if is_sorted { are_hits_in(keys, phrase, @buckets, n + 1, found) } by {
-      adding_a_bucket(keys, phrase, @buckets, n, ranks, before, found)
-    }
   }
 
   found
@@ -80,11 +69,7 @@ inline fn range_of(phrase: [u32]) -> Range {
   claim is_range_of(phrase, result)
 
   var lowest = u64(0)
-  for done, key in reverse phrase {
-    invariant lowest == prefixes.of_phrase(phrase[done..])
-
-    lowest = prefixes.prepend(key, lowest)
-  }
+  for key in reverse phrase { lowest = prefixes.prepend(key, lowest) }
 
   bits = phrase.sum(key => prefixes.code_size(key.bit_width()))
   highest = lowest | (u64.max_value() >> min(bits, prefixes.size))
@@ -163,8 +148,6 @@ inline fn narrow(
   }
 
   for i in 0..count {
-    invariant if is_ready { are_near(keys, positions, phrase, near_start, near_end) }
-
     order = compare(keys, starts[i], phrase)
     rule_out(edit near_start, ranks[i], order < 0)
     rule_out(edit near_end, ranks[i], order <= 0)
@@ -185,8 +168,6 @@ inline fn compare(keys: Keys, start: Size, phrase: [u32]) -> Int {
   claim result.sign() == keys.order(start, phrase)
 
   for i, wanted in phrase {
-    invariant keys.order(start, phrase) == keys.order(start + i, phrase[i..])
-
     key = keys.at(start + i)
     if key != wanted { return Int(key) - Int(wanted) }
   }

@@ -96,8 +96,8 @@ pub simd fn count(
   for start in starts.first_items(lookahead) { prefetch_stretch(outward, back, start, size) }
 
   for i, start in starts {
+    // The tally is true of the hits so far.
     invariant tally.counted() == i, tally.is_of(Hits { source, target, size, starts: starts[..i] })
-    invariant are_runs_of(target, tally.variants, seen.all)
 
     if starts.get(i + 2 * lookahead) is some(later) { outward.prefetch(later, later + size - 1) }
     if starts.get(i + lookahead) is some(later) { prefetch_stretch(outward, back, later, size) }
@@ -113,7 +113,6 @@ pub simd fn count(
       before,
       tally,
     )
-    prove starts[..i + 1] == starts[..i] + [start]
   }
 
   tally
@@ -148,7 +147,6 @@ inline fn Tally.add(
     stretch.start,
     stretch.size(),
   )
-  prove target.spelling(@variants[variant].stretch) == target.spelling(stretch)
   if @variants[variant].count < max_examples { @candidates.push(Candidate { occurrence, variant }) }
   @variants[variant].count += 1
 }
@@ -163,9 +161,7 @@ pub fn Tally.append(edit self, later: Tally) {
   claim @counted() == (old self).counted() + later.counted()
   claim is_joined(old self, later, self)
 
-  for done, candidate in later.candidates {
-    invariant are_renumbered(old @candidates, later.candidates[..done], @variants.size, @candidates)
-
+  for candidate in later.candidates {
     @candidates.push(Candidate { ..candidate, variant: @variants.size + candidate.variant })
   }
 

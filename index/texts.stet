@@ -140,8 +140,6 @@ pub inline fn Writer.push(edit self, image: Image) -> u32 {
   @units.put_le64s(image, word => word)
   proof words_are_bytes(@units, number, image)
   @units.truncate((number + 1 + extra_units(u8.wrap(image[0]))) * unit_size)
-  prove if is_short(image) { starts_with_image(@units, number, image) }
-  proof appending_keeps_texts(old self, self)
   u32(number)
 }
 
@@ -149,12 +147,9 @@ pub fn Writer.push_long(edit self, text: Str) -> u32 {
   claim (old self).is_kept_in(self), @has(result), @text(result) == text
 
   digits = @long.size.zero_pad(unit_size - 1)
-  prove digits.size == unit_size - 1 and parsed_int(digits) == @long.size
   @units.push(long_mark)
   @units.extend(digits)
   @long.push(text)
-  prove @units[old @units.size + 1..] == digits
-  proof appending_keeps_texts(old self, self)
   u32(@units.size / unit_size - 1)
 }
 
@@ -164,6 +159,5 @@ pub fn Writer.finish(take self) -> Texts {
   }
 
   @units.grow_by(padding, 0)
-  proof appending_keeps_texts(old self, self)
   Texts { units: (take @units).into_text() else panic("only text is stored"), long: take @long }
 }

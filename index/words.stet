@@ -100,7 +100,6 @@ inline fn has_enclosure(text: Str, start: Size, end: Size) -> Bool {
   claim if ends.all_between(text, start, end, characters.is_plain) { not result }
 
   part = text[start..end]
-  proof ends.same_in_part(text, start, end)
   ends.has_any(part, char => characters.role(char).encloses and not is_apostrophe(char))
 }
 

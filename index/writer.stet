@@ -166,9 +166,7 @@ fn Writer.flush(edit self) {
   claim are_all_coded(@arabic), are_all_coded(@english)
 
   commit_while_coding(edit @arabic, edit @english, 1, edit @parts)
-  prove are_all_coded(@english)
   prove every k, part in @parts { identical(part.drafts[0], (old @parts)[k].drafts[0]) }
-  prove every n in 0..@arabic.boundaries.size { @arabic.has_anywhere(n, @parts, @current) }
   commit_while_coding(edit @english, edit @arabic, 0, edit @parts)
   prove are_all_coded(@arabic) and are_all_coded(@english)
   for edit part in @parts { part.links.clear() }
@@ -196,13 +194,8 @@ fn commit_while_coding(edit ready: Column, edit other: Column, side: Side, edit 
   claim every k, part in parts { is_emptied(side, (old parts)[k], part) }
 
   (coded, _) = parallel.both_complete(() => other.code_all(edit parts, side), () => ready.commit())
-  prove every each in coded {
-    each.is_of(other.ledger.links(), side, other.link_table.anchors)
-  }
 
   other.coded = coded
-  prove other.coded_size() == other.size
-  prove every k, each in other.coded { each.first == other.start_of(k) }
 }
 
 fn Column.code_all(self, edit parts: [Part], side: Side) -> List<Coded> {
@@ -243,12 +236,8 @@ fn Column.commit(edit self) {
   claim every n in 0..@boundaries.size { not (old self).has_coded(n) or @has_stored(n) }
 
   for done, coded in @coded.take() {
-    invariant @coded.is_empty(), @link_table.anchors == old @link_table.anchors
     invariant is_committed(@ledger, @cells.items, @link_table)
     invariant @cells.items.size == (old self).start_of(done)
-    invariant keeps_forms(old @cells, old @forms, @cells, @forms),
-      (old @forms.stored).is_kept_in(@forms.stored)
-    invariant every k in 0..done { has_forms_of((old @coded)[k], @cells, @forms) }
 
     @link_table.add_exceptions(coded.exceptions)
     store(coded, edit @cells, edit @forms)
@@ -270,8 +259,6 @@ fn store(coded: Coded, edit all: Cells, edit forms: Interner) {
   all.extend(coded.cells)
   numbered = forms.add(coded.strangers, coded.forms.value())
   for done, each in numbered {
-    invariant cells.have_same_codes(all.items, old all.items + coded.cells)
-    invariant every position in 0..coded.first { all.form(position) == (old all).form(position) }
     invariant every place, form in coded.forms.value() {
       forms.has(all.form(coded.first + place), form)
         or any k in done..numbered.size { numbered[k].place == place }

@@ -27,30 +27,6 @@ spec fn are_copied(forms: Texts, numbers: [u32], count: Int, text: [u8], bounds:
     }
 }
 
-proof fn one_more_is_copied(
-  forms: Texts,
-  numbers: [u32],
-  count: Int,
-  text: [u8],
-  bounds: [Size],
-  new_text: [u8],
-  new_bounds: [Size],
-) {
-  require are_copied(forms, numbers, count, text, bounds),
-    count < numbers.size,
-    count + 1 < new_bounds.size
-  require new_bounds[..count + 1] == bounds[..count + 1]
-  require bounds[count] <= new_bounds[count + 1] <= new_text.size
-  require new_text[..bounds[count]] == text[..bounds[count]]
-  require new_text[bounds[count]..new_bounds[count + 1]] == forms.text(numbers[count])
-
-  claim are_copied(forms, numbers, count + 1, new_text, new_bounds)
-
-  prove every i in 0..count {
-    new_text[bounds[i]..bounds[i + 1]] == text[bounds[i]..bounds[i + 1]]
-  }
-}
-
 proof fn runs_are_published(
   decoded: Passages,
   numbers: [u32],

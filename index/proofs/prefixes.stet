@@ -22,8 +22,6 @@ pub proof fn prefix_tells_order(keys: Keys, start: Int, phrase: [u32], bits: Int
 
   if phrase.first() is some(key) {
     taken = code_size(key.bit_width())
-    prove bits_in(phrase) == taken + bits_in(phrase[1..])
-    prove keys.prefix(start) == prepend(keys.key(start), keys.prefix(start + 1))
     if keys.key(start) == key {
       prefix_tells_order(keys, start + 1, phrase[1..], max(bits - taken, 0))
       same_key_keeps_order(key, keys.prefix(start + 1), of_phrase(phrase[1..]), bits)
@@ -41,8 +39,8 @@ proof fn is_code_then_rest(key: u32, rest: u64) {
 
   spec taken = code_size(key.bit_width())
 
-  claim prepend(key, rest) == prepend(key, 0) | (rest >> taken) by { cases key.bit_width() }
-  claim prepend(key, 0) & (u64.max_value() >> taken) == 0 by { cases key.bit_width() }
+  claim prepend(key, rest) == prepend(key, 0) | (rest >> taken)
+  claim prepend(key, 0) & (u64.max_value() >> taken) == 0
 }
 
 proof fn same_key_keeps_order(key: u32, first: u64, second: u64, bits: Int) {
@@ -84,7 +82,6 @@ proof fn first_key_decides(low: u32, low_rest: u64, high: u32, high_rest: u64, b
   is_code_then_rest(high, high_rest)
   comes_before_next_key(low, low_rest)
   codes_rise(low + 1, high)
-  prove prepend(high, 0) <= prepend(high, high_rest)
   rounding_keeps_order(
     prepend(low, low_rest),
     prepend(high, high_rest),
@@ -108,7 +105,6 @@ proof fn comes_before_next_key(key: u32, rest: u64) {
     rest_is_below_rounding(prepend(key, 0), bits_for(key), rest)
     code_as_a_sum(key, key.bit_width())
     code_as_a_sum(key + 1, u32(key + 1).bit_width())
-    sums_rise(key, key.bit_width(), u32(key + 1).bit_width())
   }
 }
 
@@ -116,7 +112,7 @@ proof fn rest_is_below_rounding(code: u64, taken: Int, rest: u64) {
   require 0 <= taken <= size, code & (u64.max_value() >> taken) == 0
 
   claim code | (rest >> taken) <= rounded_up(code, taken) by { cases taken }
-  claim rounded_up(code, taken) == code + (1 << (64 - taken)) - 1 by { cases taken }
+  claim rounded_up(code, taken) == code + (1 << (64 - taken)) - 1
 }
 
 spec fn code_sum(key: Int, width: Int) -> Int {
@@ -126,19 +122,8 @@ spec fn code_sum(key: Int, width: Int) -> Int {
 proof fn code_as_a_sum(key: u32, width: Int) {
   require 0 < key < key_limit, width == key.bit_width()
 
-  claim prepend(key, 0) == code_sum(key, width) by { cases width }
+  claim prepend(key, 0) == code_sum(key, width)
   claim 0 < width < 32, 1 << (width - 1) <= key < 1 << width
-}
-
-proof fn sums_rise(key: Int, width: Int, next_width: Int) {
-  require 0 < width < 32, 1 << (width - 1) <= key < 1 << width
-  require 0 < next_width < 32, 1 << (next_width - 1) <= key + 1 < 1 << next_width
-
-  claim code_sum(key, width) + (1 << (60 - width)) == code_sum(key + 1, next_width) by {
-    cases width
-  }
-
-  prove next_width == if key + 1 == 1 << width { width + 1 } else { width }
 }
 
 proof fn codes_rise(low: u32, high: u32) {
@@ -156,8 +141,8 @@ proof fn codes_rise(low: u32, high: u32) {
 proof fn rounding_keeps_order(low: u64, high: u64, code: u64, taken: Int, bits: Int) {
   require 0 <= taken <= size, 0 <= bits <= size, low <= rounded_up(code, taken) < high
 
-  claim rounded_up(low, bits) <= rounded_up(high, bits) by { cases bits }
-  claim if bits >= taken { rounded_up(low, bits) < rounded_up(high, bits) } by { cases bits }
+  claim rounded_up(low, bits) <= rounded_up(high, bits)
+  claim if bits >= taken { rounded_up(low, bits) < rounded_up(high, bits) }
 }
 
 // A short phrase's prefix has only zeros after its codes.
@@ -168,7 +153,6 @@ pub proof fn ends_in_zeros(phrase: [u32]) {
   claim of_phrase(phrase) & (u64.max_value() >> bits_in(phrase)) == 0
 
   if phrase.first() is some(key) {
-    prove bits_in(phrase) == code_size(key.bit_width()) + bits_in(phrase[1..])
     ends_in_zeros(phrase[1..])
     zeros_move_along(key, of_phrase(phrase[1..]), bits_in(phrase[1..]))
   }

@@ -23,18 +23,7 @@ proof fn joining_ranges(
   claim all.is_of(Hits { ..hits, starts: within(hits.starts, 0, end) })
   claim first.size + second.size == within(hits.starts, 0, end).size
 
-  tally.joining(Hits { ..hits, starts: first + second }, first, second, earlier, later, all)
-  ranges_add_up(hits.starts, middle, end)
   tally.reordering(Hits { ..hits, starts: within(hits.starts, 0, end) }, first + second, all)
-}
-
-proof fn ranges_add_up(starts: [u32], middle: Int, end: Int) {
-  require 0 <= middle <= end
-
-  claim is_permutation(
-    within(starts, 0, middle) + within(starts, middle, end),
-    within(starts, 0, end),
-  )
 }
 
 // Whether each variant's spelling is in the translation that `groups` says.
@@ -128,8 +117,6 @@ proof fn listed_if_counted(before: [Spelling], after: [Spelling], text: Text) {
   require count_among(after, text) == count_among(before, text)
 
   claim any spelling in after { spelling.text == text }
-
-  prove count_among(before, text) > 0
 }
 
 // Whether two reports differ only in their examples.

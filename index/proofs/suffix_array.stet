@@ -71,35 +71,6 @@ spec fn are_hits_in(
     }
 }
 
-proof fn adding_a_bucket(
-  keys: Keys,
-  phrase: [u32],
-  buckets: [Bucket],
-  n: Int,
-  ranks: Span,
-  before: [u32],
-  found: [u32],
-) {
-  require sortedness.are_sorted(keys, buckets), 0 <= n < buckets.size
-  require are_hits_in(keys, phrase, buckets, n, before),
-    are_hits(keys, buckets[n].positions, phrase, ranks)
-  require found.size == before.size + max(ranks.size(), 0), before.is_prefix_of(found)
-  require every i in before.size..found.size {
-    found[i] == buckets[n].positions.number(ranks.start + i - before.size)
-  }
-
-  claim are_hits_in(keys, phrase, buckets, n + 1, found)
-
-  prove sortedness.is_sorted(keys, buckets[n])
-  prove every i in before.size..found.size {
-    sorting.bucket_of(keys.prefix(found[i])) == buckets[n].number
-  }
-
-  prove every rank in ranks.start..ranks.end {
-    found[before.size + rank - ranks.start] == buckets[n].positions.number(rank)
-  }
-}
-
 proof fn order_rises(keys: Keys, bucket: Bucket, phrase: [u32]) {
   require sortedness.is_sorted(keys, bucket), prefixes.are_words(phrase)
 
@@ -158,17 +129,11 @@ proof fn range_by_bits(prefix: u64, range: Range, bits: Int) {
   require 0 <= bits <= prefixes.size, range.highest == prefixes.rounded_up(range.lowest, bits)
   require bits == prefixes.size or range.lowest & (u64.max_value() >> bits) == 0
 
-  claim (top(prefix) < top(range.lowest))
-      == (prefixes.rounded_up(prefix, bits) < range.highest) by {
-    cases bits
-  }
+  claim (top(prefix) < top(range.lowest)) == (prefixes.rounded_up(prefix, bits) < range.highest)
 
-  claim (top(prefix) > top(range.highest))
-      == (prefixes.rounded_up(prefix, bits) > range.highest) by {
-    cases bits
-  }
+  claim (top(prefix) > top(range.highest)) == (prefixes.rounded_up(prefix, bits) > range.highest)
 
-  claim is_aligned(range) by { cases bits }
+  claim is_aligned(range)
 }
 
 proof fn top_is_bucket_and_tail(prefix: u64) {
@@ -182,13 +147,10 @@ proof fn other_buckets_have_no_hits(keys: Keys, bucket: Bucket, phrase: [u32], r
 
   claim has_no_hits(keys, bucket, phrase)
 
-  top_is_bucket_and_tail(range.lowest)
-  top_is_bucket_and_tail(range.highest)
   prove every rank in 0..bucket.positions.size {
     keys.order(bucket.positions.number(rank), phrase) != 0
   } by {
     top_tells_order(keys, bucket.positions.number(rank), phrase, range)
-    top_is_bucket_and_tail(keys.prefix(bucket.positions.number(rank)))
   }
 }
 

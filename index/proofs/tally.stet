@@ -41,11 +41,6 @@ proof fn adding_a_hit(hits: Hits, start: u32, occurrence: Occurrence, before: Ta
   require occurrence.stretch == hits.source.translation_at(start, hits.size)
 
   claim after.is_of(more)
-
-  prove more.starts[hits.starts.size] == start and more.has(occurrence)
-  prove every other: Occurrence {
-    if hits.has(other) { more.has(other) }
-  }
 }
 
 spec fn are_renumbered(
@@ -69,34 +64,9 @@ pub spec fn is_joined(earlier: Tally, later: Tally, all: Tally) -> Bool {
     and all.unclear == earlier.unclear + later.unclear
 }
 
-pub proof fn joining(
-  hits: Hits,
-  first: [u32],
-  second: [u32],
-  earlier: Tally,
-  later: Tally,
-  all: Tally,
-) {
-  require earlier.is_of(Hits { ..hits, starts: first }),
-    later.is_of(Hits { ..hits, starts: second })
-  require is_joined(earlier, later, all), hits.starts == first + second
-
-  claim all.is_of(hits)
-
-  prove every other: Occurrence {
-    if Hits { ..hits, starts: first }.has(other) or Hits { ..hits, starts: second }.has(other) {
-      hits.has(other)
-    }
-  }
-}
-
 // The order of the hits makes no difference.
 pub proof fn reordering(hits: Hits, starts: [u32], tally: Tally) {
   require tally.is_of(Hits { ..hits, starts }), is_permutation(starts, hits.starts)
 
   claim tally.is_of(hits)
-
-  prove every other: Occurrence {
-    if Hits { ..hits, starts }.has(other) { hits.has(other) }
-  }
 }

@@ -17,9 +17,7 @@ spec fn starts_with_image(units: [u8], number: Int, image: Image) -> Bool {
 proof fn load_has_bytes(bytes: [u8], start: Int) {
   require 0 <= start, start + 8 <= bytes.size
 
-  claim every at in 0..8 { bytes[start + at] == byte_in(bytes.load_le64(start), at) } by {
-    cases at
-  }
+  claim every at in 0..8 { bytes[start + at] == byte_in(bytes.load_le64(start), at) }
 }
 
 proof fn words_are_bytes(units: [u8], number: Int, image: Image) {
@@ -31,9 +29,7 @@ proof fn words_are_bytes(units: [u8], number: Int, image: Image) {
 
   claim if is_short(image) { starts_with_image(units, number, image) }
 
-  prove every at in 0..8 * count { units[start + at] == byte_of(image, at) } by {
-    load_has_bytes(units, start + at / 8 * 8)
-  }
+  prove every at in 0..8 * count { units[start + at] == byte_of(image, at) }
 }
 
 proof fn image_has_bytes(bytes: [u8], size: Size, mask: Image, image: Image) {
@@ -47,12 +43,11 @@ proof fn image_has_bytes(bytes: [u8], size: Size, mask: Image, image: Image) {
   prove every at in 0..size + 1 { byte_of(mask, at) == 0xff }
 
   first = (bytes.load_le64(0) <<% 8) | u64(size)
-  masking_keeps_byte(first, mask[0], 0)
   prove every at in 1..size + 1 { byte_of(image, at) == bytes[at - 1] } by {
     if at < 8 {
       load_has_bytes(bytes, 0)
       masking_keeps_byte(first, mask[0], at)
-      prove byte_in(first, at) == byte_in(bytes.load_le64(0), at - 1) by { cases at }
+      prove byte_in(first, at) == byte_in(bytes.load_le64(0), at - 1)
     } else {
       load_has_bytes(bytes, at / 8 * 8 - 1)
       masking_keeps_byte(bytes.load_le64(at / 8 * 8 - 1), mask[at / 8], at)
@@ -63,7 +58,7 @@ proof fn image_has_bytes(bytes: [u8], size: Size, mask: Image, image: Image) {
 proof fn masking_keeps_byte(word: u64, mask: u64, at: Int) {
   require byte_in(mask, at) == 0xff
 
-  claim byte_in(word & mask, at) == byte_in(word, at) by { cases at.floor_mod(8) }
+  claim byte_in(word & mask, at) == byte_in(word, at)
 }
 
 // The build works this out, so that a proof can use it.
@@ -73,10 +68,4 @@ fn check_masks() -> Bool {
   every size in 0..max_short_size + 1 {
     every at in 0..size + 1 { u8.wrap(image_masks[size][at / 8] >> (8 * (at % 8))) == 0xff }
   }
-}
-
-proof fn appending_keeps_texts(before: Writer, after: Writer) {
-  require before.units.is_prefix_of(after.units), before.long.is_prefix_of(after.long)
-
-  claim before.is_kept_in(after)
 }

@@ -67,8 +67,6 @@ proof fn plain_text_ends(text: Str, size: Int, end: Int) {
 
   claim is_plain_text(text[..end], size)
 
-  prove text.is_boundary(size)
-
   characters.plain_bytes_are_enough(text, size)
   ends.is_whole(text, size)
   stop = after_stop(text, size)
@@ -79,7 +77,6 @@ proof fn plain_text_ends(text: Str, size: Int, end: Int) {
   prove every at in stop..text.size { text.decode_char(at) == (' ', 1) }
   ends.has_char_before(text, size)
   prove end == stop
-  ends.same_in_part(text, 0, end)
 }
 
 proof fn plain_words_are_bare(
@@ -103,10 +100,6 @@ proof fn plain_words_are_bare(
   ends.same_in_part(text, 0, first_end)
   ends.same_in_part(text, last_start, text.size)
   ends.has_char_before(text, size)
-  at = ends.start_of(text, size - 1)
-  prove last_start <= at
-  prove text[last_start..].decode_char(at - last_start) is some((char, _))
-    and not characters.role(char).can_trail
 }
 
 proof fn trimming_keeps_core(word: Str, kept: Span, whole: Span, part: Span) {
@@ -125,18 +118,4 @@ proof fn trimming_keeps_core(word: Str, kept: Span, whole: Span, part: Span) {
 
   characters.plain_letters_never_trail()
   ends.same_in_part(word, kept.start, kept.end)
-  prove every at in 0..word.size {
-    if word.decode_char(at) is some((_, size)) {
-      every inside in at + 1..at + size { not word.is_boundary(inside) }
-    }
-  } by {
-    ends.is_whole(word, at)
-  }
-
-  prove not ends.all_between(
-    word[kept.start..kept.end],
-    0,
-    kept.size(),
-    char => characters.role(char).can_trail,
-  )
 }

@@ -101,18 +101,7 @@ proof fn pushing_keeps_links(
 
   prove every word in 0..column.size {
     links.reach_of(all + added, side, word) == links.reach_of(all, side, word)
-  } by {
-    links.reach_of_joined(all, added, side, word)
   }
 
-  prove has_its_links(all + added, side, filled[current]) by {
-    prove every word in filled[current].firsts[side]..grown.size {
-      links.reach_of(filled[current].links, side, word) == links.reach_of(all + added, side, word)
-    } by {
-      links.reach_of_joined(all, added, side, word)
-      links.reach_of_joined(parts[current].links, added, side, word)
-    }
-  }
-
-  prove is_coded(grown)
+  prove has_its_links(all + added, side, filled[current])
 }

@@ -139,10 +139,6 @@ proof fn pushing_keeps_sentences(
   }
 
   claim keeps_sentences(grown, filled, current)
-
-  prove every n in 0..column.boundaries.size + 1 { grown.boundary(n) == column.boundary(n) }
-  prove every n in 0..column.boundaries.size { grown.has_anywhere(n, filled, current) }
-  prove grown.has_anywhere(column.boundaries.size, filled, current)
 }
 
 proof fn sentences_are_their_forms(drafted: Draft, padded: [u8], bounds: [Size]) {
@@ -162,21 +158,7 @@ proof fn sentences_are_their_forms(drafted: Draft, padded: [u8], bounds: [Size])
             == padded[bounds[first]..bounds[end]]
       }
     }
-  } by {
-    pieces_join(padded, bounds, first, end)
   }
-}
-
-proof fn pieces_join(bytes: [u8], bounds: [Size], first: Int, end: Int) {
-  require 0 <= first <= end < bounds.size,
-    bounds[end] <= bytes.size,
-    every n in 1..bounds.size { bounds[n - 1] <= bounds[n] }
-  decreases end - first
-
-  claim bounds[first] <= bounds[end]
-    and joined(interner.pieces(bytes, bounds), first, end) == bytes[bounds[first]..bounds[end]]
-
-  if first < end { pieces_join(bytes, bounds, first, end - 1) }
 }
 
 proof fn committing_keeps_sentence(before: Column, after: Column, n: Int) {
@@ -187,7 +169,6 @@ proof fn committing_keeps_sentence(before: Column, after: Column, n: Int) {
   claim not before.has_coded(n) or after.has_stored(n)
 
   (first, end) = (before.boundary(n), before.boundary(n + 1))
-  if before.has_stored(n) { stored_text_stays(before, after, first, end) }
   prove every coded in before.coded {
     if has_sentence(
       coded.forms.value(),
@@ -198,24 +179,8 @@ proof fn committing_keeps_sentence(before: Column, after: Column, n: Int) {
       after.has_stored(n)
     }
   } by {
-    prove every position in first..end {
-      after.forms.has(after.cells.form(position), coded.forms.value()[position - coded.first])
-    }
-
     stored_text_is_joined(after, coded, first, end)
   }
-}
-
-proof fn stored_text_stays(before: Column, after: Column, first: Size, end: Int) {
-  require keeps_forms(before.cells, before.forms, after.cells, after.forms),
-    end <= before.cells.items.size
-  require every position in first..end { before.forms.stored.has(before.cells.form(position)) }
-  decreases end - first
-
-  claim stored_text(after.cells, after.forms, first, end)
-    == stored_text(before.cells, before.forms, first, end)
-
-  if first < end { stored_text_stays(before, after, first, end - 1) }
 }
 
 proof fn stored_text_is_joined(column: Column, coded: Coded, first: Int, end: Int) {
