@@ -93,17 +93,47 @@ about two billion words in each language. If much of an archive is the same runs
 words within its sentences, `finish` falls back on a slower sort that uses one core.
 
 ## What's proved
-- Going by the links as they're read from the index, no word of a translation links outside the
-  phrase, and an occurrence is only unclear if the rule above says so.
-- A report's counts, with the unclear one, add up to its number of occurrences.
-- Reducing a word's links to the span from its first to its last leaves none of them out.
-- A pair that's refused leaves the builder as it was. Once its words have been split, it's only
-  refused for a link that's out of range, or for lack of room.
+The numbers are those of the rules in NOTES.md. A proof covers the calls that return, so it doesn't
+rule out a panic. The claims compare the index with a *ledger* of every sentence and link that was
+added (index/ledger.stet), which only proofs can read, and which takes no room.
 
-The rest is only tested: splitting sentences into words, packing links and reading them back,
-sorting suffixes, finding every occurrence, matching spellings, putting each occurrence under the
-right translation however it was cut, listing no text twice, and keeping the examples' wording.
-tests/model.tests compares whole reports with those of a plain version that keeps every link and
-scans every sentence. tests/cuts.tests compares texts that are cut at random with the same ones
-uncut, and test/large.stet checks large inputs. Indexes and sums that aren't proved to be in range
-are checked at run time.
+- **Translations (1, 3).** No word of a translation links outside the phrase, and an occurrence is
+  only unclear if it has no links or the rule above forbids its stretch. That goes by the links that
+  you gave `add`, through packing them and reading them back, to the report. Splitting a sentence
+  into the words that the links number is only tested.
+- **Counts (2).** Each occurrence that's found is counted once, under its own stretch's spelling or
+  as unclear, and a translation's count is the sum of its spellings'.
+- **Finding (2, 5).** If the suffixes are sorted, a search finds each run of words that have the
+  phrase's keys exactly once, finds nothing else, and never runs into the next sentence. The sort
+  is only tested, and so is which words share a key.
+- **Examples (4).** An example's two sentences are byte for byte those of the pair whose number it
+  has. It marks an occurrence that's counted where the example is listed, and that occurrence's
+  translation. That there are any examples, and that they're the first ones, is only tested.
+- **Refusals (6).** A pair that's refused leaves the builder as it was. Once its words have been
+  split, it's only refused for a link that's out of range, or for lack of room.
+- **No text twice (7).** A report never has the same text as two translations, or as two spellings.
+- **Cuts (8).** A spelling is a part of its stretch's published text, and depends on nothing else.
+  So in one report, stretches with the same text are spelled and counted together however they were
+  cut. Which punctuation a spelling drops, and which different spellings count as one translation,
+  are only tested.
+- **Shortcuts.** The quick way to find a spelling gives the long way's answer. A word with a plain
+  letter keeps its key when it loses the punctuation around it.
+
+Those proofs rest on a few things that are **checked at run time**, and panic if they're false:
+- Each sentence is stored as the number of words that were counted when it was added.
+- Each sentence's boundary reads back and has the empty key, which no word of a phrase has.
+- An example's marks are within its sentences.
+- Folding a word never drops a plain letter.
+- Indexes and sums that aren't proved to be in range are in range.
+
+Besides what's named above, reading an aligner's links and the order of the translations are **only
+tested**.
+- tests/model.tests compares whole reports with those of a plain version that keeps every link and
+  scans every sentence. It draws quotes, brackets, initials, cuts and hundreds of different words.
+- tests/cuts.tests compares texts that are cut at random with the same ones uncut.
+- The sort's results go to a check that's proved to accept only what the proof of finding supposes
+  (index/sortedness.stet). test/large.stet runs it on 60,000 pairs, and checks other large inputs.
+
+To read the claims, start at `Builder.add` and `Index.search` in precedent.stet, and then
+`is_report_on` (index/searching.stet), `is_translation` (index/alignment.stet) and `Corpus.find`.
+The lemmas are mostly in index/proofs/.
