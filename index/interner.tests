@@ -37,3 +37,24 @@ test "a text isn't taken for another with its hash, which differs only in its la
   next = if start.size < 15 { u32(1) } else { 2 }
   for _ in 0..2 { expect interner.number_all(["{start}b"], 9) == [next] }
 }
+
+// Returns how many other slots are passed, on average, on the way to each of these texts' own.
+fn mean_detour(all: [Text]) -> Int {
+  var interner = Interner.new(), passed = 0
+  for text in all {
+    _ = interner.number(texts.image(text), hash_of(texts.image(text)))
+  }
+
+  slots = interner.slots
+  for at, slot in slots {
+    if slot.hash != 0 {
+      passed += (at - home(slots, slot.hash)).floor_mod(slots.size)
+    }
+  }
+
+  passed / all.size
+}
+
+test "long reference numbers don't crowd together" {
+  expect mean_detour(List.filled_by(2000, n => n.zero_pad(30))) < 3
+}
