@@ -58,3 +58,17 @@ fn mean_detour(all: [Text]) -> Int {
 test "long reference numbers don't crowd together" {
   expect mean_detour(List.filled_by(2000, n => n.zero_pad(30))) < 3
 }
+
+// Ids, links and stretched words are alike but for a few bytes, and the rest often repeats itself.
+test "texts that differ in only a few bytes don't crowd together, wherever those are" {
+  set_time_limit(120s)
+  run = each("0", "-", "w", "\0", "ab", "ـ", "2027", "article/").repeat(max_short_size)
+  for size in 3..=max_short_size by 4 {
+    for at in 0..=size - 3 {
+      before = run.first_bytes(at)
+      after = run.last_bytes(size - 3 - at)
+      family = List.filled_by(1000, n => "{before}{n.zero_pad(3)}{after}")
+      expect mean_detour(family) < 3
+    }
+  }
+}
