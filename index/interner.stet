@@ -277,11 +277,13 @@ pub fn Interner.finish(take self) -> Texts {
   (take @stored).finish()
 }
 
+// Each factor is masked, since the halves of a product by a run of one byte nearly cancel. The last
+// round spreads the few bits in which similar texts differ.
 inline fn hash_of(image: Image) -> u32 {
   mixed = mix(image[0] ^ 0xa076_1d64_78bd_642f, image[1] ^ 0xe703_7ed1_a0b4_28db)
-    ^ mix(image[2], image[3] ^ 0x5899_65cc_7537_4cc3)
+    ^ mix(image[2] ^ 0x8ebc_6af0_9c88_c6e3, image[3] ^ 0x5899_65cc_7537_4cc3)
 
-  u32(mixed >> 32) | 1
+  u32(mix(mixed, 0x9e37_79b9_7f4a_7c15) >> 32) | 1
 }
 
 inline fn mix(a: u64, b: u64) -> u64 { (a *% b) ^ a.mul_high(b) }

@@ -105,6 +105,13 @@ fn new_words(pair: Int) -> Text {
   List.filled_by(100, at => "كلمةجديدة{100 * pair + at}").join(" ")
 }
 
+// These would take minutes to add if they had few hashes among them.
+fn check_padded_numbers() {
+  var builder = Builder.new()
+  for n in 0..2_000_000 { builder.add("", n.zero_pad(30), []) }
+  check(builder.finish().search(:english, 7.zero_pad(30)).occurrences == 1, "a padded number")
+}
+
 // Each word is cut in two ways and never added whole, so the vocabulary has none of their keys.
 fn check_many_cut_words() {
   var builder = Builder.new()
@@ -141,6 +148,7 @@ fn main() {
   check_repeats()
   check_long_sentence()
   check_many_words()
+  check_padded_numbers()
   check_many_cut_words()
   check_many_pieces()
 }
