@@ -1,5 +1,6 @@
 // Checks spellings against texts that are built from the right answer.
 import precedent { Builder, parse_links }
+import random
 import unicode
 
 // Returns how a translation that was published as this text is spelled, and so marked.
@@ -14,4 +15,51 @@ fn spelled(text: Str) -> Text {
 test "a single quote is kept if its partner is inside" {
   expect spelled("‘Arab Spring’ protests,") == "‘Arab Spring’ protests"
   expect spelled("the 'safe zone'.") == "the 'safe zone'"
+}
+
+const enclosures = [
+  ('(', ')'),
+  ('[', ']'),
+  ('«', '»'),
+  ('“', '”'),
+  ('"', '"'),
+  ('‘', '’'),
+  ('\'', '\''),
+]
+
+// Each is spelled just as it is.
+const plain_words: List<Text> = [
+  "talks", "UN", "2027", "Lebanon's", "O’Neill", "café", "غزة", "شكراً",
+]
+
+// What a sentence may have after a phrase.
+const stops: List<Text> = ["", "", ".", ",", "،", "?", "…", ".\u{200f}"]
+
+fn pick(edit rng: random.Rng, choices: [Text]) -> Text { choices[rng.below(choices.size)] }
+
+fn draw_words(edit rng: random.Rng, count: Size) -> List<Text> {
+  List.filled_by(count, _ => pick(edit rng, plain_words))
+}
+
+fn enclosed(edit rng: random.Rng, text: Str) -> Text {
+  (open, close) = enclosures[rng.below(enclosures.size)]
+  "{open}{text}{close}"
+}
+
+test "a phrase loses the quotes or brackets around the whole of it" (seed: u32) {
+  var rng = random.new(seed)
+  phrase = draw_words(edit rng, 1 + rng.below(3)).join(" ")
+  inside = phrase + pick(edit rng, stops)
+  expect spelled(enclosed(edit rng, inside) + pick(edit rng, stops)) == phrase
+}
+
+test "a phrase keeps both of the quotes or brackets around a part of it" (seed: u32) {
+  var rng = random.new(seed), parts = draw_words(edit rng, 2 + rng.below(2))
+  for _ in 0..1 + rng.below(2) {
+    edit part = parts[rng.below(parts.size)]
+    part = pick(edit rng, ["", "", "pro-", "و"]) + enclosed(edit rng, part)
+  }
+
+  phrase = parts.join(" ")
+  expect spelled(phrase + pick(edit rng, stops)) == phrase
 }
