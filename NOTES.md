@@ -32,6 +32,9 @@
   spelling. So "Lebanon ." is apart from "Lebanon" only if it was published with that space.
 - A spelling leaves out the quotes, brackets and stops around it. It keeps the stop of initials such
   as "U.S.", and its outer quotes and brackets if it has others inside. An example marks that part.
+- A ' or ’ inside a spelling counts as a quote if there's a single quote around the spelling too,
+  unless it's between two Latin letters. So “Workers’ Party” loses its quotes, and ‘Workers’ Party’
+  keeps them.
 - Ties between translations or spellings go to the one that was added first.
 - Links may be in any order, and may repeat. A sentence may be empty, and a pair may have no links.
 - A pair that's added twice counts twice.

@@ -1,6 +1,7 @@
 // Says when two words count as the same, and which punctuation around them is left out.
 part proofs/words
 
+import unicode
 import ./characters
 import ./ends
 import ./span { Span }
@@ -96,11 +97,26 @@ fn long_wording(text: Str) -> Span {
   Span { start, end: end + Int(has_own_stop) }
 }
 
+// Whether there's a quote or a bracket between `start` and `end`. A ' or ’ there may belong to its
+// word, as in "Workers’ Party", so it only counts if there's a single quote outside to pair it
+// with.
 inline fn has_enclosure(text: Str, start: Size, end: Size) -> Bool {
   claim if ends.all_between(text, start, end, characters.is_plain) { not result }
 
   part = text[start..end]
+  if not ends.has_any(part, char => characters.role(char).encloses) { return false }
   ends.has_any(part, char => characters.role(char).encloses and not is_apostrophe(char))
+    or (has_single_quote(text[..start]) or has_single_quote(text[end..])) and has_single_quote(part)
+}
+
+// One that's between two Latin letters is an apostrophe.
+fn has_single_quote(text: Str) -> Bool {
+  chars = text.char_list()
+  is_latin = chars.map(char => unicode.script(char) is :latin)
+  any i, char in chars {
+    (char == '‘' or is_apostrophe(char))
+      and not (is_latin.get(i - 1) == true and is_latin.get(i + 1) == true)
+  }
 }
 
 // Most stretches have no punctuation but a comma or a stop at the end. This returns the size of

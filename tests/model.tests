@@ -150,14 +150,21 @@ fn meaning_of(word: Str) -> Text {
   if plain.is_empty() { word } else { plain }
 }
 
-// The bytes of some published text that its spelling keeps.
+fn has_one_of(text: Str, chars: Str) -> Bool { chars.chars.any(char => text.contains("{char}")) }
+
+// The bytes of some published text that its spelling keeps. The only apostrophe inside a word is
+// the one in "Lebanon's".
 fn spelled_part(text: Str) -> Span {
   words = unicode.words(text)
   last = words[words.size - 1]
   bare = bare_part(last)
   start = bare_part(words[0]).start
   end = text.size - last.size + bare.end
-  if "{quotes_and_brackets}‘".chars.any(char => text[start..end].contains("{char}")) {
+  inside = text[start..end]
+  has_pair = has_one_of(text[..start] + text[end..], "{apostrophes}‘")
+    and has_one_of(inside.replace("n's", "").replace("n’s", ""), apostrophes)
+
+  if has_pair or has_one_of(inside, "{quotes_and_brackets}‘") {
     return Span { start: 0, end: max(end, without_last(text, stops).size) }
   }
 
