@@ -63,3 +63,8 @@ test "a phrase keeps both of the quotes or brackets around a part of it" (seed: 
   phrase = parts.join(" ")
   expect spelled(phrase + pick(edit rng, stops)) == phrase
 }
+
+test "initials keep their stop after a bracket or a prefix" {
+  expect spelled("(former) U.S.,") == "(former) U.S."
+  expect spelled("anti-U.S.") == "anti-U.S."
+}
