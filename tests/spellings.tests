@@ -68,3 +68,19 @@ test "initials keep their stop after a bracket or a prefix" {
   expect spelled("(former) U.S.,") == "(former) U.S."
   expect spelled("anti-U.S.") == "anti-U.S."
 }
+
+test "initials keep their stop whatever comes before them, and other words don't" (seed: u32) {
+  var rng = random.new(seed), phrase = ""
+  for word in draw_words(edit rng, rng.below(3)) {
+    phrase.add(if rng.below(2) == 0 { word } else { enclosed(edit rng, word) })
+    phrase.add(pick(edit rng, [" ", " ", ", ", "-", "/", "–"]))
+  }
+
+  for initials in ["U.S.", "U.A.E.", "p.m.", "10a.m.", "وU.N."] {
+    expect spelled(phrase + initials + pick(edit rng, stops)) == phrase + initials
+  }
+
+  for word in ["talks", "B", "3.5", "bbc.co.uk", "Ph.D", "U.S.-led"] {
+    expect spelled("{phrase}{word}.") == phrase + word
+  }
+}
