@@ -88,13 +88,13 @@ fn long_wording(text: Str) -> Span {
     plain_words_are_bare(stretch, size, first_word.size, last_start, core(first_word), last)
   }
 
-  // Trimming "United Nations (UN)," as usual would leave its bracket open.
-  if has_enclosure(stretch, start, end) {
-    return Span { start: 0, end: end + ends.before_last(stretch[end..], characters.ends_clause) }
-  }
+  has_own_stop =
+    ends_in_initials(last_word[last.start..last.end]) and stretch[end..].starts_with(".")
+  own_end = end + Int(has_own_stop)
+  if not has_enclosure(stretch, start, end) { return Span { start, end: own_end } }
 
-  has_own_stop = is_initials(last_word[last.start..last.end]) and stretch[end..].starts_with(".")
-  Span { start, end: end + Int(has_own_stop) }
+  // Trimming "United Nations (UN)," as usual would leave its bracket open.
+  Span { start: 0, end: own_end + ends.before_last(stretch[own_end..], characters.ends_clause) }
 }
 
 // Whether there's a quote or a bracket between `start` and `end`. A ' or ’ there may belong to its
@@ -153,9 +153,11 @@ fn core(word: Str) -> Span {
   Span { start, end: start + size }
 }
 
-// Whether this is something like "U.S" or "p.m".
-fn is_initials(word: Str) -> Bool {
-  word.has('.') and word.split('.').all(part => part.size == 1 and part[0].is_letter())
+// Whether this is something like "U.S", "anti-U.S" or "10a.m".
+fn ends_in_initials(word: Str) -> Bool {
+  if not word.has('.') { return false }
+  tail = word[ends.before_last(word, char => char is 'a'..='z' | 'A'..='Z' | '.')..]
+  tail.has('.') and tail.split('.').all(part => part.size == 1)
 }
 
 fn is_apostrophe(char: Char) -> Bool { char is '\'' | '’' }

@@ -71,6 +71,7 @@ const untidy = Stock {
   ],
   english: english_words + odd_words + [
     ["U|.|S", "u.s"],
+    ["anti-|U.S"],
     ["U", "u"],
     ["us"],
     ["p.m"],
@@ -164,13 +165,13 @@ fn spelled_part(text: Str) -> Span {
   has_pair = has_one_of(text[..start] + text[end..], "{apostrophes}‘")
     and has_one_of(inside.replace("n's", "").replace("n’s", ""), apostrophes)
 
+  has_initials = ["u.s", "p.m"].any(initials => inside.lower_ascii().ends_with(initials))
+  own_end = if has_initials and text[end..].starts_with(".") { end + 1 } else { end }
   if has_pair or has_one_of(inside, "{quotes_and_brackets}‘") {
-    return Span { start: 0, end: max(end, without_last(text, stops).size) }
+    return Span { start: 0, end: max(own_end, without_last(text, stops).size) }
   }
 
-  letters = last[bare.start..bare.end].split('.').list()
-  are_initials = letters.size > 1 and letters.all(part => part.size == 1 and part[0].is_letter())
-  Span { start, end: if are_initials and text[end..].starts_with(".") { end + 1 } else { end } }
+  Span { start, end: own_end }
 }
 
 // The bytes from the first word through the last as they were published, less the punctuation that
