@@ -23,6 +23,8 @@
 - A translation is the shortest stretch that holds every word that the phrase links to, even when
   only some of the phrase's words are linked. So unlinked words count inside it but not at its ends.
 - ى and ي, ة and ه, and ؤ and ئ against و and ي all stay distinct, since على is "on" and علي is "Ali".
+- A stroke counts as an accent, so ł, ø and đ match l, o and d. The Turkish ı matches i, and æ and œ
+  match ae and oe.
 - Punctuation that's attached to a word is ignored even inside a phrase, so "united nations" finds
   "united. Nations" within one sentence. Punctuation that stands alone is a word, and has to match.
 - A symbol or a sign is part of its word, so 5 doesn't find 5%, $5 or -5.

@@ -1,5 +1,6 @@
 // Says what each character does in a word. Unicode's tables are slow to consult, so the answers for
 // the usual characters are worked out when the package is built.
+import text_search
 import unicode
 import ./ends
 
@@ -166,14 +167,21 @@ fn fold_alone(char: Char) -> u32 {
 pub fn fold(word: Str) -> Text {
   if word.is_ascii() { return word.lower_ascii() }
 
-  var folded = ""
-  for char in unicode.fold_full(unicode.nfkd(word)).chars {
+  var unmarked = "", folded = ""
+  for char in word.chars {
+    if not is_spaced_mark(char) { unmarked.push_char(char) }
+  }
+
+  for char in unicode.fold_full(unicode.nfkd(unmarked)).chars {
     if unicode.category(char) is :nonspacing_mark {
       // Typists often leave the hamza off an alef, but ؤ and ئ are letters of their own.
       is_letter = char == hamza_above and (folded.ends_with("و") or folded.ends_with("ي"))
       if is_letter { folded.push_char(char) }
     } else if unicode.digit_value(char) is some(digit) {
       folded.add_int(digit)
+    } else if unicode.script(char) is :latin {
+      // Unicode doesn't take apart letters such as ł, ø and the Turkish ı.
+      folded.add(text_search.fold("{char}"))
     } else if char != tatweel and not is_invisible(char) {
       folded.push_char(plain_form(char))
     }
@@ -182,9 +190,12 @@ pub fn fold(word: Str) -> Text {
   folded
 }
 
+// These presentation forms of vowel marks would each decompose into a space and the mark.
+fn is_spaced_mark(char: Char) -> Bool { char is '\u{fc5e}'..='\u{fc63}' | '\u{fe70}'..='\u{fe7f}' }
+
 table plain_form(char: Char) -> Char {
-  'ٱ'        => 'ا'
-  '‘' or '’' => '\''
-  '\u{2010}' => '-'
-  else       => char
+  'ٱ' or '\u{672}' or '\u{673}' => 'ا'
+  '‘' or '’'                    => '\''
+  '\u{2010}'                    => '-'
+  else                          => char
 }

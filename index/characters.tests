@@ -46,7 +46,7 @@ test "the letters of Europe's Latin alphabets fold to a to z" {
 
 // A presentation form of a mark decomposes with a space or a tatweel to carry it.
 test "every form of every Arabic vowel mark is dropped" {
-  (first, last) = each(('\u{600}', '\u{8ff}'), ('\u{fb50}', '\u{feff}'))
+  (first, last) = each(('\u{600}', '\u{8ff}'), ('\u{fb50}', '\u{fdff}'), ('\u{fe70}', '\u{feff}'))
   for char in first..=last {
     is_mark = unicode.nfkd("{char}")
       .trim()
