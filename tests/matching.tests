@@ -19,3 +19,17 @@ test "a name is found whatever its case, accents, vowel marks or form of alef" {
 
   expect finds(typed, published) and finds(published, typed)
 }
+
+test "a word is found with a dash after it, or a stop before it" {
+  (typed, published) = each(
+    ("زار لبنان", "قال الوزير -الذي زار لبنان- إن"),
+    ("الذي زار", "قال الوزير -الذي زار لبنان- إن"),
+    ("حماس", "-رئيس «حماس»-"),
+    ("حماس", "ـرئيس «حماس»ـ"),
+    ("وقال", "وصل ،وقال"),
+    ("Lebanon", "in Lebanon— he said"),
+    ("talks", "“…talks will resume”"),
+  )
+
+  expect finds(typed, published)
+}
