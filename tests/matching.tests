@@ -1,5 +1,7 @@
 // Checks which published words a typed word finds.
 import precedent { Builder }
+import random
+import unicode
 
 fn finds(typed: Str, published: Str) -> Bool {
   var builder = Builder.new()
@@ -32,4 +34,59 @@ test "a word is found with a dash after it, or a stop before it" {
   )
 
   expect finds(typed, published)
+}
+
+const dashes = List
+  .filled_by(0x3100, code => Char.of(u32(code)) else 'x')
+  .filter(char => { unicode.category(char) is :dash_punctuation })
+
+const other_punctuation = ".,;:!?…،؛؟۔¿¡()[]«»“”‘’\"'\u{200f}".char_list()
+
+fn draw_run(edit rng: random.Rng, chars: [Char]) -> Text {
+  List.filled_by(rng.below(4), _ => "{chars[rng.below(chars.size)]}").join("")
+}
+
+fn draw_arabic_punctuation(edit rng: random.Rng) -> Text {
+  draw_run(edit rng, dashes + other_punctuation + "--..ـــ\u{64b}".char_list())
+}
+
+test "an Arabic word is found whatever punctuation, tatweel or marks are around it" (seed: u32) {
+  var rng = random.new(seed)
+  for word in ["لبنان", "شكراً", "هـ", "ﻏﺰﺓ"] {
+    expect finds(word, draw_arabic_punctuation(edit rng) + word + draw_arabic_punctuation(edit rng))
+  }
+}
+
+test "any word is found whatever is around it that can't be a sign" (seed: u32) {
+  var rng = random.new(seed)
+  chars = other_punctuation + ['—', '―']
+  for word in ["talks", "U.S", "café", "$5", "BBB-", "pro-UN"] {
+    expect finds(word, draw_run(edit rng, chars) + word + draw_run(edit rng, chars))
+  }
+
+  for number in ["5", "-5", ".5", "5%"] {
+    before = draw_run(edit rng, chars.filter(char => char != '.'))
+    expect finds(number, before + number + draw_run(edit rng, chars))
+  }
+}
+
+// This is the harm in ignoring too much.
+test "a number or a rating is never found without its sign, or with one it lacks" (seed: u32) {
+  var rng = random.new(seed)
+  for (bare, signed) in [
+    ("5", "-5"),
+    ("5", "–5"),
+    ("5", "5-"),
+    ("5", ".5"),
+    (".5", "-.5"),
+    ("$5", "-$5"),
+    ("٥", "-\u{200f}٥"),
+    ("5م", "-5م"),
+    ("BBB", "BBB-"),
+    ("BBB", "-BBB"),
+  ] {
+    published =
+      draw_run(edit rng, other_punctuation) + signed + draw_run(edit rng, other_punctuation)
+    expect not finds(bare, published) and not finds(published, bare)
+  }
 }

@@ -84,3 +84,18 @@ test "initials keep their stop whatever comes before them, and other words don't
     expect spelled("{phrase}{word}.") == phrase + word
   }
 }
+
+test "a phrase loses the dashes and stops on both sides, with or without brackets in it" (
+  seed: u32,
+) {
+  var rng = random.new(seed)
+  for phrase in ["لبنان", "حزب الله", "حركة «حماس»", "«حزب الله» اللبناني"] {
+    marks: List<Text> = ["", "-", "–", "—", "..", "…", "،", "-،", "\u{200f}"]
+    expect spelled(pick(edit rng, marks) + phrase + pick(edit rng, marks)) == phrase
+  }
+
+  for phrase in ["talks", "-$5", "BBB-", "U.S.", "United Nations (UN)"] {
+    marks: List<Text> = ["", "—", "...", "…", ",", "\u{200f}"]
+    expect spelled(pick(edit rng, marks) + phrase + pick(edit rng, marks)) == phrase
+  }
+}
