@@ -25,15 +25,17 @@
 - ى and ي, ة and ه, and ؤ and ئ against و and ي all stay distinct, since على is "on" and علي is "Ali".
 - A stroke counts as an accent, so ł, ø and đ match l, o and d. The Turkish ı matches i, and æ and œ
   match ae and oe.
-- Punctuation that's attached to a word is ignored even inside a phrase, so "united nations" finds
-  "united. Nations" within one sentence. Punctuation that stands alone is a word, and has to match.
-- A symbol or a sign is part of its word, so 5 doesn't find 5%, $5 or -5.
+- Quotes, brackets, stops and dashes at either end of a word are ignored even inside a phrase, so
+  "united nations" finds "united. Nations" within one sentence. Punctuation that stands alone is a
+  word, and has to match.
+- A symbol or a sign is part of its word, so 5 doesn't find 5%, $5, -5 or .5, nor BBB find BBB-. A
+  hyphen or an en dash is taken for a sign unless the word's nearest character is an Arabic letter.
 - Overlapping occurrences each count, so "no no" occurs twice in "no no no".
 - A phrase with no words has no occurrences.
 - Translations whose published words match are counted together, and shown in their commonest
   spelling. So "Lebanon ." is apart from "Lebanon" only if it was published with that space.
-- A spelling leaves out the quotes, brackets and stops around it. It keeps the stop of initials such
-  as "U.S.", and its outer quotes and brackets if it has others inside. An example marks that part.
+- A spelling leaves out that punctuation around it. It keeps the stop of Latin initials such as
+  "U.S.", and its outer quotes and brackets if it has others inside. An example marks that part.
 - A ' or ’ inside a spelling counts as a quote if there's a single quote around the spelling too,
   unless it's between two Latin letters. So “Workers’ Party” loses its quotes, and ‘Workers’ Party’
   keeps them.

@@ -44,8 +44,8 @@ An occurrence's translation is the shortest stretch that holds every word that i
 has no links, or a word of that stretch links outside the phrase, it's unclear.
 
 Words match whatever their case, accents, vowel marks, tatweel, form of alef, kind of digits, and
-the punctuation around them. So «الأُمَم» finds الامم. An attached prefix or suffix makes a different
-word, so لبنان only finds ولبنان if that was added in pieces.
+the punctuation around them, unless that may be a sign, as in -5. So «الأُمَم» finds الامم. An attached
+prefix or suffix makes a different word, so لبنان only finds ولبنان if that was added in pieces.
 
 Cuts only decide which words a search finds and the links number, and so which stretch is chosen and
 whether it's unclear. That stretch is then counted, spelled and marked as its published text would

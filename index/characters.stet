@@ -17,26 +17,29 @@ fn char_at(code: Int) -> Char {
   Char.of(u32(code)) else panic("surrogates are past the tables")
 }
 
-// A quote or a bracket `encloses`. A word's core is what's left of it without the characters that
-// can lead at its start, and those that can trail at its end.
-pub data Role { encloses: Bool, can_lead: Bool, can_trail: Bool }
-  where (can_lead or not encloses) and (can_trail or not can_lead)
+// Punctuation is quotes and brackets, which `enclose`, and dashes, stops and invisible marks. It
+// leaves out symbols such as % and $.
+pub data Role { is_punctuation: Bool, encloses: Bool, is_dash: Bool }
+  where is_punctuation or not (encloses or is_dash)
 
 pub inline fn role(char: Char) -> Role { roles.get(Int(char)) else Role.of(char) }
+
+pub inline fn is_punctuation(char: Char) -> Bool { role(char).is_punctuation }
 
 fn Role.of(char: Char) -> Role {
   encloses = char is '"' | '\''
     or unicode.category(char) is :open_punctuation | :close_punctuation | :initial_punctuation
       | :final_punctuation
 
+  is_dash = unicode.category(char) is :dash_punctuation
   Role {
+    is_punctuation: encloses or is_dash or is_stop(char) or is_invisible(char),
     encloses,
-    can_lead: encloses or is_invisible(char),
-    can_trail: encloses or ends_clause(char),
+    is_dash,
   }
 }
 
-// Whether a text has only ASCII and the usual Arabic letters, and nothing that can lead or trail.
+// Whether a text has only ASCII and the usual Arabic letters, and no punctuation.
 // It goes by bytes, so it's false for a few other texts too.
 pub inline fn is_unpunctuated(text: [u8]) -> Bool {
   claim result == has_plain_bytes(text, text.size)
@@ -55,8 +58,8 @@ pub inline fn is_unpunctuated(text: [u8]) -> Bool {
 
 // U+0600 to U+067F are 0xd8 or 0xd9, and then a byte from 0x80 to 0xbf.
 const plain_bytes = List.filled_by(256, byte => match byte {
-  0x20..=0x7f => not Role.of(char_at(byte)).can_trail
-  0x80..=0xbf => [0x600, 0x640].all(row => not Role.of(char_at(row + byte - 0x80)).can_trail)
+  0x20..=0x7f => not Role.of(char_at(byte)).is_punctuation
+  0x80..=0xbf => [0x600, 0x640].all(row => not Role.of(char_at(row + byte - 0x80)).is_punctuation)
   else => byte == 0xd8 or byte == 0xd9
 })
 
@@ -66,7 +69,7 @@ pub spec fn has_plain_bytes(text: [u8], end: Int) -> Bool {
 
 // Whether a character is neither punctuation nor any whitespace but a space.
 pub fn is_plain(char: Char) -> Bool {
-  not role(char).can_trail and (char == ' ' or not char.is_space())
+  not is_punctuation(char) and (char == ' ' or not char.is_space())
 }
 
 // Going by bytes never lets through a character that isn't plain.
@@ -74,7 +77,7 @@ pub proof fn plain_bytes_are_enough(text: Str, end: Int) {
   require has_plain_bytes(text, end), text.is_boundary(end)
 
   claim ends.all_between(text, 0, end, is_plain), every at in 0..end { text[at] != '.' }
-  claim [',', '.', '،'].all(char => role(char).can_trail)
+  claim [',', '.', '،'].all(char => is_punctuation(char) and not role(char).is_dash)
 
   prove is_table_sound
   prove every at in 0..end {
@@ -114,8 +117,8 @@ pub inline fn is_plain_letter(char: Char) -> Bool {
   char is 'a'..='z' | 'A'..='Z' | '0'..='9' | 'ء'..='غ' | 'ف'..='ي'
 }
 
-pub proof fn plain_letters_never_trail() {
-  claim every char: Char { not is_plain_letter(char) or not role(char).can_trail }
+pub proof fn plain_letters_arent_punctuation() {
+  claim every char: Char { not is_plain_letter(char) or not is_punctuation(char) }
 
   prove are_letters_kept
 }
@@ -123,11 +126,17 @@ pub proof fn plain_letters_never_trail() {
 const are_letters_kept: Bool = check_plain_letters()
 
 fn check_plain_letters() -> Bool {
-  every char in '\0'..'\u{680}' { not is_plain_letter(char) or not role(char).can_trail }
+  every char in '\0'..'\u{680}' { not is_plain_letter(char) or not is_punctuation(char) }
 }
 
-pub fn ends_clause(char: Char) -> Bool {
-  char is '.' | ',' | ';' | ':' | '!' | '?' | '…' | '،' | '؛' | '؟' or is_invisible(char)
+fn is_stop(char: Char) -> Bool {
+  char is '.' | ',' | ';' | ':' | '!' | '?' | '…' | '¡' | '¿' | '،' | '؛' | '؟' | '۔'
+}
+
+// Whether it's an Arabic letter, a tatweel or a vowel mark, in any of their forms.
+pub fn is_arabic(char: Char) -> Bool {
+  char is 'ء'..='\u{65f}' | '\u{66e}'..='\u{6d3}' | '\u{fb50}'..='\u{fdfb}'
+    | '\u{fe70}'..='\u{fefc}'
 }
 
 // Text that mixes directions is full of marks that can't be seen.

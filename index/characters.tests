@@ -18,7 +18,7 @@ test "any text folds the same with the table" (word: Text) { expect quick_fold(w
 test "punctuation, and any whitespace but a plain space, is noticed wherever it is" {
   for code in 0..0x3100 {
     char = char_at(code)
-    if char == ' ' or not (char.is_space() or Role.of(char).can_trail) { continue }
+    if char == ' ' or not (char.is_space() or Role.of(char).is_punctuation) { continue }
     for before in [0, 7, 9, 17] {
       expect not is_unpunctuated("{"x".repeat(before)}{char}{"x".repeat(17 - before)}")
     }

@@ -1,5 +1,4 @@
 // Finds where a text's first or last characters of some kind stop.
-import unicode
 
 // Whether `holds` is true of each character that starts in start..end.
 pub spec fn all_between(text: [u8], start: Int, end: Int, holds: fn(Char) -> Bool) -> Bool {
@@ -29,7 +28,17 @@ pub inline fn before_last(text: Str, is_skipped: fn(Char) -> Bool) -> Size {
     text.decode_char(at) is some((char, size)) and at + size == result and not is_skipped(char)
   }
 
-  unicode.split_suffix_where(text, is_skipped).0.size
+  var end: Size = text.size
+  while end > 0 {
+    invariant text.is_boundary(end), all_between(text, end, text.size, is_skipped)
+
+    (char, size) = char_before(text, end)
+    if not is_skipped(char) { break }
+    proof is_whole(text, end - size)
+    end -= size
+  }
+
+  end
 }
 
 pub inline fn has_any(text: Str, holds: fn(Char) -> Bool) -> Bool {
@@ -38,6 +47,23 @@ pub inline fn has_any(text: Str, holds: fn(Char) -> Bool) -> Bool {
   first = after_first(text, char => not holds(char))
   proof is_whole(text, first)
   first < text.size
+}
+
+// Returns the character that ends at this offset, and its size.
+pub inline fn char_before(text: Str, end: Size) -> (Char, Size) {
+  require end > 0, text.is_boundary(end)
+
+  claim text.decode_char(end - result.1) == result
+
+  var start = end - 1
+  while not text.is_boundary(start) {
+    invariant 0 <= start < end, every inside in start + 1..end { not text.is_boundary(inside) }
+
+    start -= 1
+  }
+
+  proof is_whole(text, start)
+  text.decode_char(start) else panic("a character starts at each boundary")
 }
 
 // A character starts and ends at boundaries, and has none inside it.

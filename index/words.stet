@@ -22,9 +22,15 @@ pub fn write_key(word: Str, edit out: List<u8>) {
   start = out.size
   bare = core(word)
   characters.write_folded(word[bare.start..bare.end], edit out)
-  if out.size > start { return }
-  if has_plain_letter(word) { panic("folding never drops a plain letter") }
-  out.extend(word)
+  if out.size == start {
+    if has_plain_letter(word) { panic("folding never drops a plain letter") }
+    return out.extend(word)
+  }
+
+  // A tatweel or a vowel mark may have stood outside more punctuation, as in «حماس»ـ.
+  kept = core(out[start..].utf8() else panic("folding gives text"))
+  out.truncate(start + kept.end)
+  out.remove_range(start, start + kept.start)
 }
 
 // A word that has one of these keeps its key when it loses the punctuation around it. One that's
@@ -33,7 +39,8 @@ pub inline fn has_plain_letter(word: Str) -> Bool { ends.has_any(word, character
 
 // That shortcut is safe, however much of its punctuation the word loses.
 pub proof fn plain_letter_keeps_key(word: Str, kept: Span) {
-  require has_plain_letter(word), is_only_trimmed(word, kept)
+  require has_plain_letter(word), kept.covers(core(word))
+  require word.is_boundary(kept.start), word.is_boundary(kept.end)
 
   claim key(word[kept.start..kept.end]) == key(word)
 
@@ -53,7 +60,11 @@ pub inline fn wording(text: Str) -> Span {
 pub spec fn wording_of(text: [u8]) -> Span? {
   opaque
 
-  if is_utf8(text) and text.size <= 1 << 48 { known_wording(text) } else { none }
+  if is_utf8(text) and text.size <= 1 << 48 and known_wording(text) returns _ {
+    known_wording(text)
+  } else {
+    none
+  }
 }
 
 // To a proof, this is none if the call would panic.
@@ -94,7 +105,10 @@ fn long_wording(text: Str) -> Span {
   if not has_enclosure(stretch, start, end) { return Span { start, end: own_end } }
 
   // Trimming "United Nations (UN)," as usual would leave its bracket open.
-  Span { start: 0, end: own_end + ends.before_last(stretch[own_end..], characters.ends_clause) }
+  Span {
+    start: ends.after_first(stretch[..start], char => not characters.role(char).encloses),
+    end: own_end + ends.before_last(stretch[own_end..], char => not characters.role(char).encloses),
+  }
 }
 
 // Whether there's a quote or a bracket between `start` and `end`. A ' or ’ there may belong to its
@@ -140,17 +154,59 @@ inline fn plain_wording_size(stretch: [u8]) -> Size? {
   if (try bare.last()) != ' ' and characters.is_unpunctuated(bare) { bare.size } else { none }
 }
 
-// Returns the part of a word that's inside any quotes and brackets, and before a comma or the like.
-// If the word has nothing else, that's all of it.
+// Returns a word without the punctuation around it, apart from any that may be its sign. If the
+// word has nothing else, that's all of it.
 fn core(word: Str) -> Span {
   claim is_core_of(word, result)
 
-  start = ends.after_first(word, char => characters.role(char).can_lead)
-  size = ends.before_last(word[start..], char => characters.role(char).can_trail)
+  (first, last) = edges_of(word)
+  start = ends.after_first(word, char => can_lead(char, first))
+  size = ends.before_last(word[start..], char => can_trail(char, last))
   proof ends.is_whole(word, start)
   proof ends.same_in_part(word, start, word.size)
   if size == 0 { return Span { start: 0, end: word.size } }
   Span { start, end: start + size }
+}
+
+// What a word starts or ends with, inside all of its punctuation.
+type Edge = arabic | digit | other | nothing
+
+fn Edge.of(char: Char) -> Edge {
+  if characters.is_arabic(char) {
+    :arabic
+  } else if unicode.is_digit(char) {
+    :digit
+  } else {
+    :other
+  }
+}
+
+inline fn edges_of(word: Str) -> (Edge, Edge) {
+  claim ends.all_between(word, 0, word.size, characters.is_punctuation)
+    or are_edges_of(word, result.0, result.1)
+
+  end = ends.before_last(word, characters.is_punctuation)
+  if end == 0 { return (:nothing, :nothing) }
+  start = ends.after_first(word, characters.is_punctuation)
+  (first, _) = word.decode_char(start) else panic("it isn't all punctuation")
+  (last, _) = ends.char_before(word, end)
+  (Edge.of(first), Edge.of(last))
+}
+
+// A hyphen or an en dash may be a sign, as in -5 and BBB-, and a dash that stands alone is a word.
+fn can_trail(char: Char, edge: Edge) -> Bool {
+  role = characters.role(char)
+  if not role.is_dash { return role.is_punctuation }
+  match edge {
+    :arabic => true
+    :digit | :other => char is '—' | '―'
+    :nothing => false
+  }
+}
+
+// A stop before a number may be its decimal point.
+fn can_lead(char: Char, edge: Edge) -> Bool {
+  can_trail(char, edge) and not (char == '.' and edge == :digit)
 }
 
 // Whether this is something like "U.S", "anti-U.S" or "10a.m".

@@ -41,9 +41,9 @@ test "different words have different keys" {
   expect key(first) != key(second)
 }
 
-test "a stop is ignored after a word, but not before it" {
+test "a stop is ignored on either side of a word" {
   for stop in ".,;:!?…،؛؟".chars {
-    expect key("talks{stop}") == key("talks") and key("{stop}talks") != key("talks")
+    expect key("talks{stop}") == key("talks") and key("{stop}talks") == key("talks")
     expect wording("talks{stop} ") == Span { start: 0, end: 5 }
   }
 }

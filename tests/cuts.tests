@@ -137,7 +137,7 @@ const fragments: List<List<Text>> = [
   ["un", "UN", "U", "S", "5", "é", "و", "لبنان", "لُبنان", "أ", "ا", "ي\u{654}", "ﷺ"],
   ["ـ", "\u{64e}", "\u{654}"],
   [" ", " ", "  ", "\t", "\u{a0}"],
-  [".", ".", ",", "!", "،", "(", ")", "«", "»", "’", "-", "\u{200f}"],
+  [".", ".", ",", "!", "،", "(", ")", "«", "»", "’", "-", "—", "\u{200f}"],
 ]
 
 // Returns some text that has no whitespace at its ends.

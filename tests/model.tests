@@ -81,8 +81,47 @@ const untidy = Stock {
     ["talk|(|s|)", "talk(s"],
     ["counter|-|revolutionaries|-|in|-|exile", "Counter-Revolutionaries-in-Exile"],
   ],
-  before: ["", "", "", "", "", "(", "«", "“", "\"", "'", "(|“", "\u{200f}", "[|\u{200f}"],
-  after: ["", "", "", ".", ".", ",", "،", "؟", ":", "…", ")", "»", "’", ".|”", ")|,", ".|\u{200f}"],
+  before: [
+    "",
+    "",
+    "",
+    "",
+    "",
+    "(",
+    "«",
+    "“",
+    "\"",
+    "'",
+    "(|“",
+    "\u{200f}",
+    "[|\u{200f}",
+    "-",
+    "-|«",
+    "—",
+    "…",
+    ".",
+  ],
+  after: [
+    "",
+    "",
+    "",
+    ".",
+    ".",
+    ",",
+    "،",
+    "؟",
+    ":",
+    "…",
+    ")",
+    "»",
+    "’",
+    ".|”",
+    ")|,",
+    ".|\u{200f}",
+    "-",
+    "»|-|،",
+    "—",
+  ],
 }
 
 fn Sentence.text(self) -> Text {
@@ -96,12 +135,12 @@ fn Sentence.spaced(self) -> Text {
 
 fn Sentence.is_cut(self) -> Bool { unicode.words(@text()).size < @words.size }
 
-// These are the only punctuation in the sentences. A direction mark counts as both kinds.
+// These and the two dashes are the only punctuation in the sentences.
 const quotes_and_brackets = "()[]«»“”\""
 const apostrophes = "'’"
 const stops = ".,:…،؟\u{200f}"
-const opening = quotes_and_brackets + apostrophes + "‘\u{200f}"
-const closing = opening + stops
+const punctuation = quotes_and_brackets + apostrophes + "‘" + stops
+const dashes = "-—"
 
 fn without_first(text: Str, chars: Str) -> Str {
   from text
@@ -125,10 +164,21 @@ fn without_last(text: Str, chars: Str) -> Str {
   rest
 }
 
+// The punctuation that isn't part of a word, before its first character or after its last.
+fn ignored_beside(edge: Char?, is_before: Bool) -> Text {
+  match edge {
+    none => punctuation
+    some('ء'..='\u{652}' | 'ٱ') => punctuation + dashes
+    some('0'..='9' | '٠'..='٩') if is_before => punctuation.replace(".", "") + "—"
+    else => punctuation + "—"
+  }
+}
+
 // The bytes of a word without the punctuation that's attached to it.
 fn bare_part(word: Str) -> Span {
-  start = word.size - without_first(word, opening).size
-  end = without_last(word, closing).size
+  inner = without_last(without_first(word, punctuation + dashes), punctuation + dashes).char_list()
+  start = word.size - without_first(word, ignored_beside(inner.first(), true)).size
+  end = without_last(word, ignored_beside(inner.last(), false)).size
   if start < end { Span { start, end } } else { Span { start: 0, end: word.size } }
 }
 
@@ -168,7 +218,10 @@ fn spelled_part(text: Str) -> Span {
   has_initials = ["u.s", "p.m"].any(initials => inside.lower_ascii().ends_with(initials))
   own_end = if has_initials and text[end..].starts_with(".") { end + 1 } else { end }
   if has_pair or has_one_of(inside, "{quotes_and_brackets}‘") {
-    return Span { start: 0, end: max(own_end, without_last(text, stops).size) }
+    return Span {
+      start: min(start, text.size - without_first(text, stops + dashes).size),
+      end: max(own_end, without_last(text, stops + dashes).size),
+    }
   }
 
   Span { start, end: own_end }

@@ -2,18 +2,40 @@
 part of words
 
 spec fn is_core_of(word: [u8], part: Span) -> Bool {
-  if ends.all_between(word, 0, word.size, char => characters.role(char).can_trail) {
-    return part.start == 0 and part.end == word.size
-  }
+  is_only_trimmed(word, part)
+    and (ends.all_between(word, 0, word.size, characters.is_punctuation)
+      or any first: Edge, last: Edge {
+        are_edges_of(word, first, last) and is_trimmed_for(word, first, last, part)
+      })
+}
 
+// Whether a word's first and last characters that aren't punctuation are of these kinds.
+spec fn are_edges_of(word: [u8], first: Edge, last: Edge) -> Bool {
+  (any at in 0..word.size {
+    word.decode_char(at) is some((char, _))
+      and not characters.is_punctuation(char)
+      and ends.all_between(word, 0, at, characters.is_punctuation)
+      and first == Edge.of(char)
+  })
+    and any at in 0..word.size {
+      word.decode_char(at) is some((char, size))
+        and not characters.is_punctuation(char)
+        and ends.all_between(word, at + size, word.size, characters.is_punctuation)
+        and last == Edge.of(char)
+    }
+}
+
+// Whether this part leaves out all that can lead or trail at such edges, and no more.
+spec fn is_trimmed_for(word: [u8], first: Edge, last: Edge, part: Span) -> Bool {
   part.start < part.end
-    and is_only_trimmed(word, part)
-    and word.decode_char(part.start) is some((first, _))
-    and not characters.role(first).can_lead
+    and ends.all_between(word, 0, part.start, char => can_lead(char, first))
+    and ends.all_between(word, part.end, word.size, char => can_trail(char, last))
+    and word.decode_char(part.start) is some((head, _))
+    and not can_lead(head, first)
     and any at in part.start..part.end {
-      word.decode_char(at) is some((last, size))
+      word.decode_char(at) is some((tail, size))
         and at + size == part.end
-        and not characters.role(last).can_trail
+        and not can_trail(tail, last)
     }
 }
 
@@ -22,8 +44,8 @@ spec fn is_only_trimmed(text: [u8], part: Span) -> Bool {
   part.start <= part.end
     and text.is_boundary(part.start)
     and text.is_boundary(part.end)
-    and ends.all_between(text, 0, part.start, char => characters.role(char).can_lead)
-    and ends.all_between(text, part.end, text.size, char => characters.role(char).can_trail)
+    and ends.all_between(text, 0, part.start, characters.is_punctuation)
+    and ends.all_between(text, part.end, text.size, characters.is_punctuation)
 }
 
 // Whether a text is `size` plain bytes, then perhaps a comma or a stop, and then only spaces.
@@ -53,7 +75,9 @@ spec fn is_plain_text(text: [u8], size: Int) -> Bool {
       text,
       size,
       text.size,
-      char => characters.role(char).can_trail and not char.is_space(),
+      char => characters.is_punctuation(char)
+        and not characters.role(char).is_dash
+        and not char.is_space(),
     )
     and text[size - 1] != ' '
 }
@@ -107,7 +131,7 @@ proof fn trimming_keeps_core(word: Str, kept: Span, whole: Span, part: Span) {
     word.decode_char(at) is some((char, _)) and characters.is_plain_letter(char)
   }
 
-  require is_only_trimmed(word, kept)
+  require kept.covers(whole), word.is_boundary(kept.start), word.is_boundary(kept.end)
   require is_core_of(word, whole), is_core_of(word[kept.start..kept.end], part)
 
   claim whole.start == kept.start + part.start, whole.end == kept.start + part.end
@@ -116,6 +140,6 @@ proof fn trimming_keeps_core(word: Str, kept: Span, whole: Span, part: Span) {
       and characters.is_plain_letter(char)
   }
 
-  characters.plain_letters_never_trail()
+  characters.plain_letters_arent_punctuation()
   ends.same_in_part(word, kept.start, kept.end)
 }
