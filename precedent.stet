@@ -125,10 +125,11 @@ spec fn Builder.has_grown_into(
     and after.sentences(:arabic) == @sentences(:arabic) + [arabic.text.bytes]
     and after.sentences(:english) == @sentences(:english) + [english.text.bytes]
     and after.pair_count == @pair_count + 1
+    and after.max_positions == @max_positions
 }
 
 pub fn Builder.new() -> Builder {
-  claim result.links().is_empty()
+  claim result.links().is_empty(), result.max_positions == 2_147_483_646
 
   Builder { writer: Writer(), pair_count: 0, max_positions: corpus.max_positions }
 }

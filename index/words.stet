@@ -80,6 +80,15 @@ pub spec fn spelling_of(text: [u8]) -> [u8] {
 }
 
 fn long_wording(text: Str) -> Span {
+  // No letter, digit or symbol is ever left out.
+  claim ends.all_between(text, 0, result.start, characters.is_punctuation)
+  claim ends.all_between(
+    text,
+    result.end,
+    text.size,
+    char => char.is_space() or characters.is_punctuation(char),
+  )
+
   // The shortcut agrees with this.
   claim every size in 0..text.size + 1 {
     if is_plain_up_to(text, size) { result.start == 0 and result.end == size }
@@ -99,6 +108,11 @@ fn long_wording(text: Str) -> Span {
     plain_words_are_bare(stretch, size, first_word.size, last_start, core(first_word), last)
   }
 
+  proof ends.same_in_part(text, 0, stretch.size)
+  proof ends.same_in_part(stretch, 0, first_word.size)
+  proof ends.same_in_part(stretch, last_start, stretch.size)
+  prove ends.all_between(text, 0, start, characters.is_punctuation)
+  prove ends.all_between(text, end, stretch.size, characters.is_punctuation)
   has_own_stop =
     ends_in_initials(last_word[last.start..last.end]) and stretch[end..].starts_with(".")
   own_end = end + Int(has_own_stop)
