@@ -5,6 +5,16 @@
   nothing but tatweel or vowel marks is found only with the punctuation that it was written with, so
   ـ doesn't find «ـ». But at either end of a translation it's counted as it's spelled, without that
   punctuation, since otherwise a report would list ـ twice.
+- **Should a hyphen or an en dash at the end of a Latin word or a number be ignored?** We say no,
+  since it would merge the rating BBB- with BBB. The cost is that Lebanon doesn't find "Lebanon-".
+- **Should characters that only look or mean alike match?** We say no. So 5% doesn't find ٥٪, 3.5
+  doesn't find ٣٫٥, ايران doesn't find the Persian keyboard's ایران, and Israel-Hamas doesn't find it
+  with an en dash. But Unicode's own equivalents do match, so 102 finds 10², and = finds ≠.
+- **Is a direction mark with whitespace on both sides a word?** By the rule on whitespace it is, and
+  the links number it. So a phrase isn't found across one, though nobody can see it. Searches could
+  skip such words instead.
+- **Should Arabic initials keep their last stop?** We say no, since in "أ.ف.ب." it's usually the
+  sentence's. So "ق.م." is spelled "ق.م".
 
 ## Rules that must always hold
 1. I'm never shown a translation in which a word links outside the phrase that I searched for.

@@ -105,17 +105,18 @@ added (index/ledger.stet), which only proofs can read, and which takes no room.
   as unclear, and a translation's count is the sum of its spellings'.
 - **Finding (2, 5).** If the suffixes are sorted, a search finds each run of words that have the
   phrase's keys exactly once, finds nothing else, and never runs into the next sentence. The sort
-  is only tested, and so is which words share a key.
+  is only tested. So are which words share a key, and looking up the keys of a phrase's words.
 - **Examples (4).** An example's two sentences are byte for byte those of the pair whose number it
   has. It marks an occurrence that's counted where the example is listed, and that occurrence's
-  translation. That there are any examples, and that they're the first ones, is only tested.
+  translation. That there are any examples, and that they're the first ones with none repeated, is
+  only tested.
 - **Refusals (6).** A pair that's refused leaves the builder as it was. Once its words have been
-  split, it's only refused for a link that's out of range, or for lack of room.
+  split, it's only refused for a link that's out of range, or for passing the limit in NOTES.md.
 - **No text twice (7).** A report never has the same text as two translations, or as two spellings.
-- **Cuts (8).** A spelling is a part of its stretch's published text, and depends on nothing else.
-  So in one report, stretches with the same text are spelled and counted together however they were
-  cut. Which punctuation a spelling drops, and which different spellings count as one translation,
-  are only tested.
+- **Cuts (8).** A spelling is its stretch's published text, less only some punctuation and whitespace
+  at its ends, and depends on nothing else. So in one report, stretches with the same text are
+  spelled and counted together however they were cut. What counts as punctuation, which of it a
+  spelling drops, and which different spellings count as one translation are only tested.
 - **Shortcuts.** The quick way to find a spelling gives the long way's answer. A word with a plain
   letter keeps its key when it loses the punctuation around it.
 
@@ -129,8 +130,10 @@ Those proofs rest on a few things that are **checked at run time**, and panic if
 Besides what's named above, reading an aligner's links and the order of the translations are **only
 tested**.
 - tests/model.tests compares whole reports with those of a plain version that keeps every link and
-  scans every sentence. It draws quotes, brackets, initials, cuts and hundreds of different words.
+  scans every sentence. It draws quotes, brackets, dashes, initials, cuts and hundreds of words.
 - tests/cuts.tests compares texts that are cut at random with the same ones uncut.
+- tests/matching.tests and tests/spellings.tests put punctuation around a known word or phrase, and
+  check that it's still found, and spelled as it was.
 - The sort's results go to a check that's proved to accept only what the proof of finding supposes
   (index/sortedness.stet). test/large.stet runs it on 60,000 pairs, and checks other large inputs.
 
