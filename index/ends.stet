@@ -30,11 +30,11 @@ pub inline fn before_last(text: Str, is_skipped: fn(Char) -> Bool) -> Size {
 
   var end: Size = text.size
   while end > 0 {
+    // Only whole characters have been skipped.
     invariant text.is_boundary(end), all_between(text, end, text.size, is_skipped)
 
     (char, size) = char_before(text, end)
     if not is_skipped(char) { break }
-    proof is_whole(text, end - size)
     end -= size
   }
 

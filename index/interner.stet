@@ -222,8 +222,6 @@ pub inline fn Interner.add(
   var numbered = List<Numbered>()
   numbered.reserve(strangers.all.size)
   for i, stranger in strangers.all {
-    invariant (old @stored).is_kept_in(@stored), numbered.size == i
-
     if strangers.all.get(i + lookahead) is some(later) { @slots.prefetch(home(@slots, later.hash)) }
     number = if stranger.image[0] == long_image[0] {
       @long_number(strangers.long[u32.wrap(stranger.image[1])])

@@ -256,6 +256,7 @@ fn count_all(
 
   var all = Tally {}
   for n, part in parts {
+    // The tally is true of the hits in the parts so far.
     invariant all.counted() == within(starts, 0, part_start(n, part_count, part_size)).size
     invariant all.is_of(Hits {
       ..hits,
