@@ -1,23 +1,16 @@
 # Notes
 
 ## Open questions
-- **May rule 7 change the answers of an archive with no cuts?** We say yes, in one case. A word of
-  nothing but tatweel or vowel marks is found only with the punctuation that it was written with, so
-  ـ doesn't find «ـ». But at either end of a translation it's counted as it's spelled, without that
-  punctuation, since otherwise a report would list ـ twice.
-- **Should a hyphen or an en dash at the end of a Latin word or a number be ignored?** We say no,
-  since it would merge the rating BBB- with BBB. The cost is that Lebanon doesn't find "Lebanon-".
-- **Should characters that only look or mean alike match?** We say no. So 5% doesn't find ٥٪, 3.5
-  doesn't find ٣٫٥, ايران doesn't find the Persian keyboard's ایران, and Israel-Hamas doesn't find it
-  with an en dash. But Unicode's own equivalents do match, so 102 finds 10², and = finds ≠.
-- **Is a direction mark with whitespace on both sides a word?** By the rule on whitespace it is, and
-  the links number it. So a phrase isn't found across one, though nobody can see it. Searches could
-  skip such words instead.
-- **Should Arabic initials keep their last stop?** We say no, since in "أ.ف.ب." it's usually the
-  sentence's. So "ق.م." is spelled "ق.م".
+- **Does a prefix drop a piece of an English word that was cut?** We say no, since rule 8 would
+  break. It drops the stretch's first word as that was published, with all of its pieces. So "(and
+  Lebanon)" gives "Lebanon", and "in." and "for-profit" stay whole, however they were cut.
+- **Do unlinked words go after each letter of a prefix, or only after the last?** We say after each.
+  So وبغزة gives "Gaza" for "and then in Gaza" if "then" is unlinked, and not "in Gaza".
+- **Which stops may come before 's?** We say only a full stop. So neither Yahoo nor "Yahoo!" finds
+  "Yahoo!'s", and UN doesn't find "(UN)'s".
 
 ## Rules that must always hold
-1. I'm never shown a translation in which a word links outside the phrase that I searched for.
+1. I'm never shown a translation in which a word links outside its occurrence of my phrase.
 2. Every occurrence of my phrase is counted exactly once, under a translation or as unclear.
 3. An occurrence is only unclear if it has no links, or if rule 1 forbids its translation.
 4. An example reads exactly as it was written, byte for byte.
@@ -26,26 +19,39 @@
 7. One report never lists the same text twice, as a translation or as a spelling.
 8. A stretch of published text is spelled the same, and counted under the same translation, however
    it was cut.
+9. A wide search counts every occurrence that the plain search does, and marks the same translation
+   for it, or leaves it unclear just the same.
+10. Every occurrence in a wide report is counted exactly once under a form.
 
 ## Other rules
-- A word is what whitespace separates, or a piece that the caller cut. The package doesn't guess at
-  prefixes itself.
+- A word is what whitespace separates, or a piece that the caller cut. Only a wide search looks
+  inside one.
 - A translation is the shortest stretch that holds every word that the phrase links to, even when
   only some of the phrase's words are linked. So unlinked words count inside it but not at its ends.
 - ى and ي, ة and ه, and ؤ and ئ against و and ي all stay distinct, since على is "on" and علي is "Ali".
 - A stroke counts as an accent, so ł, ø and đ match l, o and d. The Turkish ı matches i, and æ and œ
   match ae and oe.
+- Characters that only look or mean alike don't match. So 5% doesn't find ٥٪, 3.5 doesn't find ٣٫٥,
+  ايران doesn't find the Persian keyboard's ایران, and Israel-Hamas doesn't find it with an en dash.
+  But Unicode's own equivalents do match, so 102 finds 10², and = finds ≠.
 - Quotes, brackets, stops and dashes at either end of a word are ignored even inside a phrase, so
   "united nations" finds "united. Nations" within one sentence. Punctuation that stands alone is a
   word, and has to match.
 - A symbol or a sign is part of its word, so 5 doesn't find 5%, $5, -5 or .5, nor BBB find BBB-. A
-  hyphen or an en dash is taken for a sign unless the word's nearest character is an Arabic letter.
+  hyphen or an en dash is taken for a sign unless the word's nearest character is an Arabic letter. So
+  Lebanon doesn't find "Lebanon-".
+- A direction mark with whitespace on both sides is a word, and the links number it. So a phrase
+  isn't found across one.
+- A word of nothing but tatweel or vowel marks is found only with the punctuation that it was written
+  with, so ـ doesn't find «ـ». But at either end of a translation it's counted as it's spelled,
+  without that punctuation, as rule 7 needs.
 - Overlapping occurrences each count, so "no no" occurs twice in "no no no".
 - A phrase with no words has no occurrences.
 - Translations whose published words match are counted together, and shown in their commonest
   spelling. So "Lebanon ." is apart from "Lebanon" only if it was published with that space.
 - A spelling leaves out that punctuation around it. It keeps the stop of Latin initials such as
   "U.S.", and its outer quotes and brackets if it has others inside. An example marks that part.
+- Arabic initials don't keep their last stop, so "ق.م." is spelled "ق.م".
 - A ' or ’ inside a spelling counts as a quote if there's a single quote around the spelling too,
   unless it's between two Latin letters. So “Workers’ Party” loses its quotes, and ‘Workers’ Party’
   keeps them.
@@ -53,3 +59,26 @@
 - Links may be in any order, and may repeat. A sentence may be empty, and a pair may have no links.
 - A pair that's added twice counts twice.
 - A language holds at most 2,147,483,646 words and sentences together, and `add` fails beyond that.
+
+## Other rules of a wide search
+- It also finds an Arabic phrase with a prefix on its first word: و or ف, or ب, ل or ك, or one of the
+  two and then one of the three. One of `«` `"` `“` `”` `(` may come between the prefix and the word.
+- Directly after a prefix's ل, a word that starts with ال may be whole or shortened. Shortened, it
+  loses its ال if it starts with الل, and otherwise its ا. Any form of alef counts.
+- A shortened first word is also found as a piece that was cut from a piece that matches ل, ول or فل,
+  but not after whitespace. That occurrence has no prefix, and starts at the shortened piece.
+- It also finds an English phrase with 's or .'s on its last word.
+- Nothing is taken off the typed phrase, and nothing is attached to a word that has only punctuation,
+  tatweel or vowel marks.
+- An occurrence is its whole words, with what's attached. They're marked, and decide its stretch and
+  whether it's unclear.
+- If it's clear, each letter of its prefix in turn drops the stretch's first word, if that's one of
+  the letter's words and isn't the only word left. Unlinked words that are then at the front go too.
+  The words are "and" for و, "so" for ف, "in", "at", "with" and "by" for ب, "to", "for" and "of" for
+  ل, and "as" and "like" for ك. A letter that drops nothing doesn't stop the next.
+- Ties and first examples go by the archive's order, across all forms together.
+- The forms are the marked phrases of all the occurrences, unclear ones too. They're grouped, spelled
+  and ordered as translations are.
+- An occurrence is left out of the whole report if its first Arabic word or last English word matches
+  a word to skip, unless a plain search finds it. An item to skip that has whitespace in it names
+  each of its words.
