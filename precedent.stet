@@ -15,6 +15,7 @@ import ./index/searching
 import ./index/sentences { Sentence }
 import ./index/span
 import ./index/tally { Hits }
+import ./index/widening
 import ./index/writer { Writer }
 
 pub type Language = arabic | english
@@ -66,6 +67,9 @@ pub data Report {
 pub spec fn Report.counted(self) -> Int {
   @translations.sum(translation => translation.count) + @unclear.count
 }
+
+// What a wide search found.
+pub data WideReport { report: Report }
 
 // `text` is the commonest of the spellings, which are in the same order as a Report's translations.
 pub data Translation { text: Text, count: Size, spellings: List<Spelling>, examples: List<Example> }
@@ -233,6 +237,20 @@ pub fn Index.search(self, language: Language, phrase: Str, max_examples: Size = 
   match language {
     :arabic => searching.search(@arabic, @english, phrase, max_examples)
     :english => searching.search(@english, @arabic, phrase, max_examples)
+  }
+}
+
+// The same, but it also finds an Arabic phrase with a prefix such as و on its first word, and an
+// English one with 's on its last.
+pub fn Index.wide_search(
+  self,
+  language: Language,
+  phrase: Str,
+  max_examples: Size = 3,
+) -> WideReport {
+  match language {
+    :arabic => widening.search(@arabic, @english, language, phrase, max_examples)
+    :english => widening.search(@english, @arabic, language, phrase, max_examples)
   }
 }
 

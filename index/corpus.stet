@@ -128,20 +128,22 @@ pub fn Corpus.check_sorted(self) -> Bool {
   sortedness.check(@keys(), @suffixes.buckets)
 }
 
-// Returns the numbers of these words' keys. It's none if there are no words, or one is unknown.
+// Returns the numbers of these words' keys. It's none if one is unknown.
 pub fn Corpus.keys_of(self, phrase: [Str]) -> List<u32>? {
   claim if result is some(keys) { keys.size == phrase.size }
 
   var keys = List<u32>()
   for word in phrase { keys.push(try @vocabulary.find_key(word)) }
-  if keys.is_empty() { none } else { keys }
+  keys
 }
+
+pub fn Corpus.number_of(self, key: [u8]) -> u32? { @vocabulary.number_of(key) }
 
 // Returns each position at which these words come in a row, in no useful order.
 pub fn Corpus.find(self, phrase: [Str]) -> List<u32> {
   // It misses no occurrence, gives none twice, and gives nothing else.
   claim if @is_sorted() and @keys_of(phrase) returns found {
-    if found is some(keys) {
+    if found is some(keys) and not keys.is_empty() {
       suffix_array.are_occurrences(@keys(), keys, result)
     } else {
       result.is_empty()
@@ -156,8 +158,11 @@ pub fn Corpus.find(self, phrase: [Str]) -> List<u32> {
   }
 
   keys = @keys_of(phrase) else return []
-  @suffixes.find(@keys(), keys)
+  if keys.is_empty() { [] } else { @find_keys(keys) }
 }
+
+// The same for the numbers of one or more keys.
+pub fn Corpus.find_keys(self, keys: [u32]) -> List<u32> { @suffixes.find(@keys(), keys) }
 
 // Where the `size` words from `start` on were translated, or none if that's unclear.
 pub spec fn Corpus.translation_at(self, start: u32, size: Size) -> Span? {

@@ -114,14 +114,29 @@ pub fn search(source: Corpus, target: Corpus, phrase: Str, max_examples: Size) -
   }
 
   words = unicode.words(phrase)
-  starts = source.find(words)
+  report_on(source, target, source.find(words), words.size, max_examples)
+}
+
+// `starts` has the positions of a phrase of `size` words, in any order.
+pub fn report_on(
+  source: Corpus,
+  target: Corpus,
+  take starts: List<u32>,
+  size: Size,
+  max_examples: Size,
+) -> Report {
+  proved require corpus.are_paired(source, target)
+
+  claim result.counted() == result.occurrences
+  claim is_report_on(Hits { source, target, size, starts: old starts }, result)
+
   occurrences = starts.size
   if occurrences == 0 {
     return Report { occurrences, translations: [], unclear: Unclear { count: 0, examples: [] } }
   }
 
-  hits: ProofOnly<Hits> = proof_only(Hits { source, target, size: words.size, starts })
-  counts = count_all(source, target, starts, words.size, max_examples)
+  hits: ProofOnly<Hits> = proof_only(Hits { source, target, size, starts })
+  counts = count_all(source, target, starts, size, max_examples)
   (translations, groups) = translations_of(target, counts.variants)
   var report = Report {
     occurrences,

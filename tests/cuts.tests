@@ -1,35 +1,9 @@
 // Checks that cutting words up for the aligner doesn't change how a text is counted, spelled or
 // marked.
-import precedent { Builder, Example, Index, Report, Segmented, Spelling, parse_links }
+import precedent { Index, Report, Spelling }
 import random
 import unicode
-
-// In these sentences, | is where a word was cut.
-fn index_of(pairs: [(Str, Str, Str)]) -> Index {
-  var builder = Builder.new()
-  for (arabic, english, line) in pairs {
-    if arabic.has('|') or english.has('|') {
-      builder.add_segmented(
-        Segmented { text: arabic.replace("|", ""), words: arabic.replace("|", " ") },
-        Segmented { text: english.replace("|", ""), words: english.replace("|", " ") },
-        parse_links(line),
-      )
-    } else {
-      builder.add(arabic, english, parse_links(line))
-    }
-  }
-
-  builder.finish()
-}
-
-fn summary(report: Report) -> Text {
-  counts = report.translations.map(translation => "{translation.count} {translation.text}, ")
-  "{report.occurrences}: {counts.join("")}{report.unclear.count} unclear"
-}
-
-fn targets(examples: [Example]) -> List<Text> {
-  examples.map(example => "{example.pair}: {example.target.highlighted()}")
-}
+import ./helpers { index_of, summary, targets }
 
 fn lebanon() -> Index {
   index_of([

@@ -1,0 +1,46 @@
+// Makes the report of a wide search, which also finds a phrase with something attached to it.
+//
+// An attachment only changes one word's key, and there are a few dozen of them. So each is looked
+// up as a phrase of its own, and the index needs nothing more.
+import unicode
+import sorted/numbers
+import ../precedent { Language, WideReport }
+import ./affixes
+import ./corpus { Corpus }
+import ./searching
+import ./words
+
+pub fn search(
+  source: Corpus,
+  target: Corpus,
+  language: Language,
+  phrase: Str,
+  max_examples: Size,
+) -> WideReport {
+  proved require corpus.are_paired(source, target)
+
+  typed = unicode.words(phrase)
+  starts = find(source, language, typed)
+  WideReport { report: searching.report_on(source, target, starts, typed.size, max_examples) }
+}
+
+// Returns the positions of the occurrences, in the archive's order.
+fn find(source: Corpus, language: Language, phrase: [Str]) -> List<u32> {
+  if phrase.is_empty() { return [] }
+
+  at = if language == :arabic { 0 } else { phrase.size - 1 }
+  key = words.key(phrase[at])
+  all = if language == :arabic { affixes.with_prefixes(key) } else { affixes.with_possessives(key) }
+
+  // The archive needn't have the bare word, but it has to have the others.
+  before = source.keys_of(phrase[..at]) else return []
+  after = source.keys_of(phrase[at + 1..]) else return []
+  var starts = source.find(phrase)
+  for affixed in all {
+    number = source.number_of(affixed.key) else continue
+    starts.append(source.find_keys(before + [number] + after))
+  }
+
+  numbers.sort_u32s(edit starts)
+  starts
+}
