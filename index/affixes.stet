@@ -2,6 +2,10 @@
 // do, such as vowel marks, tatweel and the form of an alef or an apostrophe.
 
 const prefixes: List<Text> = ["و", "ف", "ب", "ل", "ك", "وب", "ول", "وك", "فب", "فل", "فك"]
+
+// A word with the article may be shortened after these.
+pub const shortening_prefixes = prefixes.filter(prefix => prefix.ends_with("ل"))
+
 const opening_quotes: List<Text> = ["«", "\"", "“", "”", "("]
 const possessives: List<Text> = ["'s", ".'s"]
 
@@ -17,7 +21,7 @@ pub fn with_prefixes(key: [u8]) -> List<Affixed> {
       all.push(Affixed { key: concat([prefix, quote, key]), prefix })
     }
 
-    if prefix.ends_with("ل") and shortened(key) is some(short) {
+    if shortening_prefixes.has(prefix) and shortened(key) is some(short) {
       all.push(Affixed { key: concat([prefix, short]), prefix })
     }
   }
@@ -26,7 +30,7 @@ pub fn with_prefixes(key: [u8]) -> List<Affixed> {
 }
 
 // Returns what's left of a word with the article when it comes directly after ل.
-fn shortened(key: [u8]) -> [u8]? {
+pub fn shortened(key: [u8]) -> [u8]? {
   if key.starts_with("الل") { return key["ال".size..] }
   if key.starts_with("ال") { key["ا".size..] } else { none }
 }

@@ -3,6 +3,7 @@
 // A *boundary* comes before each sentence and after the last. Its form is a space and any
 // whitespace that the sentence starts with, and its key is the empty one. No word has that key, so
 // no phrase matches across it. Positions count boundaries as well as words.
+import unicode
 import ./alignment
 import ./cells { Cells }
 import ./draft
@@ -179,6 +180,12 @@ pub inline fn Corpus.form_at(self, position: Size) -> u32 {
 }
 
 pub spec fn Corpus.form(self, position: Int) -> Int { @cells.form(position) }
+
+// Whether the word at this position was published with whitespace after it.
+pub fn Corpus.is_spaced(self, position: Size) -> Bool {
+  form = @vocabulary.forms.at(@form_at(position))
+  unicode.trim(form).size < form.size
+}
 
 pub proof fn same_forms_have_same_text(corpus: Corpus, first: Int, second: Int, size: Int) {
   require every i in 0..size { corpus.form(first + i) == corpus.form(second + i) }

@@ -41,6 +41,26 @@ fn find(source: Corpus, language: Language, phrase: [Str]) -> List<u32> {
     starts.append(source.find_keys(before + [number] + after))
   }
 
+  if language == :arabic
+      and affixes.shortened(key) is some(short)
+      and source.number_of(short) is some(number) {
+    starts.append(find_after_cuts(source, [number] + after))
+  }
+
   numbers.sort_u32s(edit starts)
+  starts
+}
+
+// Finds a phrase whose first word is shortened, where that was cut from its prefix. The prefix is
+// part of what's looked up, since the piece may be a common word by itself, as لجنة is.
+fn find_after_cuts(source: Corpus, keys: [u32]) -> List<u32> {
+  var starts = List<u32>()
+  for prefix in affixes.shortening_prefixes {
+    number = source.number_of(prefix) else continue
+    for start in source.find_keys([number] + keys) {
+      if not source.is_spaced(start) { starts.push(start + 1) }
+    }
+  }
+
   starts
 }

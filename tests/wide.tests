@@ -67,3 +67,19 @@ test "possessives are counted with the name" {
   states = possessives().wide_search(:english, "U.S.")
   expect summary(states.report) == "1: 1 أمريكا, 0 unclear"
 }
+
+test "a shortened word is found where it was cut from ل, ول or فل, which isn't marked" {
+  prefix = each("ل", "وَل", "فلـ", "«ل")
+  expect marks(:arabic, "الأمم المتحدة", "{prefix}|لأمم المتحدة") == ["{prefix}[لأمم المتحدة]"]
+  expect marks(:arabic, "اللجنة", "{prefix}|لجنة") == ["{prefix}[لجنة]"]
+  expect marks(:arabic, "الأمم", "و|ل|لأمم") == ["ول[لأمم]"]
+}
+
+test "a shortened word isn't found alone, after a space or after another piece" {
+  sentence = each("لجنة", "ل لجنة", "ل\u{a0}لجنة", "و|لجنة", "بل|لجنة", "لل|جنة")
+  expect marks(:arabic, "اللجنة", sentence) == []
+  expect marks(:english, "اللجنة", "ل|لجنة") == []
+  expect index_of([("ل", "", ""), ("لجنة", "", "")])
+      .wide_search(:arabic, "اللجنة").report.occurrences
+    == 0
+}
