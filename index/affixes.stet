@@ -39,3 +39,17 @@ pub fn shortened(key: [u8]) -> [u8]? {
 pub fn with_possessives(key: [u8]) -> List<Affixed> {
   possessives.map(ending => Affixed { key: concat([key, ending]) })
 }
+
+// Whether the English word that has this key is one of a prefix letter's words.
+pub fn is_word_for(letter: Char, key: [u8]) -> Bool {
+  words_for(letter).words().any(word => word == key)
+}
+
+table words_for(letter: Char) -> Str {
+  'و'  => "and"
+  'ف'  => "so"
+  'ب'  => "in at with by"
+  'ل'  => "to for of"
+  'ك'  => "as like"
+  else => panic("no prefix has another letter")
+}

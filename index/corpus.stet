@@ -187,6 +187,15 @@ pub fn Corpus.is_spaced(self, position: Size) -> Bool {
   unicode.trim(form).size < form.size
 }
 
+pub inline fn Corpus.key_at(self, position: Size) -> u32 { @keys().at(position) }
+
+// Returns the key of the word that was cut into these pieces.
+pub fn Corpus.published_key(self, pieces: Span) -> List<u8> {
+  var word = ""
+  for at in pieces.start..pieces.end { word.add(@vocabulary.forms.at(@form_at(at))) }
+  words.key(unicode.trim(word))
+}
+
 pub proof fn same_forms_have_same_text(corpus: Corpus, first: Int, second: Int, size: Int) {
   require every i in 0..size { corpus.form(first + i) == corpus.form(second + i) }
   decreases size

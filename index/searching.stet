@@ -6,6 +6,7 @@ import unicode
 import sorted/numbers
 import ../precedent { Example, Report, Translation, Unclear }
 import ./corpus { Corpus, Wording }
+import ./dropping { Prefixes }
 import ./quote { Quote }
 import ./span { Span }
 import ./tally { Hits, Occurrence, Tally, Variant }
@@ -114,7 +115,7 @@ pub fn search(source: Corpus, target: Corpus, phrase: Str, max_examples: Size) -
   }
 
   words = unicode.words(phrase)
-  report_on(source, target, source.find(words), words.size, max_examples)
+  report_on(source, target, source.find(words), words.size, Prefixes(), max_examples)
 }
 
 // `starts` has the positions of a phrase of `size` words, in any order.
@@ -123,6 +124,7 @@ pub fn report_on(
   target: Corpus,
   take starts: List<u32>,
   size: Size,
+  prefixes: Prefixes,
   max_examples: Size,
 ) -> Report {
   proved require corpus.are_paired(source, target)
@@ -136,7 +138,7 @@ pub fn report_on(
   }
 
   hits: ProofOnly<Hits> = proof_only(Hits { source, target, size, starts })
-  counts = count_all(source, target, starts, size, max_examples)
+  counts = count_all(source, target, starts, size, prefixes, max_examples)
   (translations, groups) = translations_of(target, counts.variants)
   var report = Report {
     occurrences,
@@ -240,6 +242,7 @@ fn count_all(
   target: Corpus,
   take starts: List<u32>,
   size: Size,
+  prefixes: Prefixes,
   max_examples: Size,
 ) -> Tally {
   proved require corpus.are_paired(source, target)
@@ -251,7 +254,7 @@ fn count_all(
   part_count = min(starts.size / hits_per_part, max_parts)
   if part_count <= 1 {
     numbers.sort_u32s(edit starts)
-    counts = tally.count(source, target, starts, size, max_examples)
+    counts = tally.count(source, target, starts, size, prefixes, max_examples)
     proof tally.reordering(hits, starts, counts)
     return counts
   }
@@ -265,6 +268,7 @@ fn count_all(
       part_start(n, part_count, part_size),
       part_start(n + 1, part_count, part_size),
       size,
+      prefixes,
       max_examples,
     )
   })
@@ -302,6 +306,7 @@ fn count_within(
   first: Int,
   end: Int,
   size: Size,
+  prefixes: Prefixes,
   max_examples: Size,
 ) -> Tally {
   require 0 <= first <= end
@@ -323,7 +328,7 @@ fn count_within(
 
   kept.truncate(count)
   numbers.sort_u32s(edit kept)
-  counts = tally.count(source, target, kept, size, max_examples)
+  counts = tally.count(source, target, kept, size, prefixes, max_examples)
   proof tally.reordering(hits, kept, counts)
   counts
 }

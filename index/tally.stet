@@ -3,6 +3,7 @@ part proofs/tally
 
 import ./alignment
 import ./corpus { Corpus }
+import ./dropping { Prefixes }
 import ./reaches { Reaches }
 import ./runs { Runs }
 import ./span { Span }
@@ -79,6 +80,7 @@ pub simd fn count(
   target: Corpus,
   starts: [u32],
   size: Size,
+  prefixes: Prefixes,
   max_examples: Size,
 ) -> Tally {
   proved require corpus.are_paired(source, target)
@@ -103,7 +105,13 @@ pub simd fn count(
     if starts.get(i + lookahead) is some(later) { prefetch_stretch(outward, back, later, size) }
 
     phrase = Span { start, end: start + size }
-    stretch = alignment.translation(outward, back, source.ledger, phrase)
+    var stretch = alignment.translation(outward, back, source.ledger, phrase)
+    if not prefixes.is_empty()
+        and stretch is some(whole)
+        and prefixes.get(source.key_at(start)) is some(prefix) {
+      stretch = dropping.remainder(target, prefix, whole)
+    }
+
     spec before = tally
     tally.add(target, Occurrence { phrase, stretch }, max_examples, edit seen)
     proof adding_a_hit(

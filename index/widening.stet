@@ -7,6 +7,7 @@ import sorted/numbers
 import ../precedent { Language, WideReport }
 import ./affixes
 import ./corpus { Corpus }
+import ./dropping { Prefixes }
 import ./searching
 import ./words
 
@@ -20,25 +21,29 @@ pub fn search(
   proved require corpus.are_paired(source, target)
 
   typed = unicode.words(phrase)
-  starts = find(source, language, typed)
-  WideReport { report: searching.report_on(source, target, starts, typed.size, max_examples) }
+  Found { starts, prefixes } = find(source, language, typed)
+  report = searching.report_on(source, target, starts, typed.size, prefixes, max_examples)
+  WideReport { report }
 }
 
-// Returns the positions of the occurrences, in the archive's order.
-fn find(source: Corpus, language: Language, phrase: [Str]) -> List<u32> {
-  if phrase.is_empty() { return [] }
+// `starts` has the positions of the occurrences, in the archive's order.
+data Found { starts: List<u32> = [], prefixes: Prefixes = Prefixes() }
+
+fn find(source: Corpus, language: Language, phrase: [Str]) -> Found {
+  if phrase.is_empty() { return Found {} }
 
   at = if language == :arabic { 0 } else { phrase.size - 1 }
   key = words.key(phrase[at])
   all = if language == :arabic { affixes.with_prefixes(key) } else { affixes.with_possessives(key) }
 
   // The archive needn't have the bare word, but it has to have the others.
-  before = source.keys_of(phrase[..at]) else return []
-  after = source.keys_of(phrase[at + 1..]) else return []
-  var starts = source.find(phrase)
+  before = source.keys_of(phrase[..at]) else return Found {}
+  after = source.keys_of(phrase[at + 1..]) else return Found {}
+  var starts = source.find(phrase), prefixes = Prefixes()
   for affixed in all {
     number = source.number_of(affixed.key) else continue
     starts.append(source.find_keys(before + [number] + after))
+    if not affixed.prefix.is_empty() { prefixes[number] = affixed.prefix }
   }
 
   if language == :arabic
@@ -48,7 +53,7 @@ fn find(source: Corpus, language: Language, phrase: [Str]) -> List<u32> {
   }
 
   numbers.sort_u32s(edit starts)
-  starts
+  Found { starts, prefixes }
 }
 
 // Finds a phrase whose first word is shortened, where that was cut from its prefix. The prefix is

@@ -83,3 +83,122 @@ test "a shortened word isn't found alone, after a space or after another piece" 
       .wide_search(:arabic, "اللجنة").report.occurrences
     == 0
 }
+
+fn lebanon() -> Index {
+  index_of([
+    ("سوريا ولبنان", "Syria and Lebanon", "0-0 1-1 1-2"),
+    ("مساعدات للبنان.", "Aid for Lebanon.", "0-0 1-1 1-2"),
+    ("زار لبنان", "He visited Lebanon", "0-0 0-1 1-2"),
+    ("وبلبنان أزمة", "And in Lebanon, a crisis", "0-0 0-1 0-2 1-4"),
+    ("مصر وَلُبنان", "Egypt and Lebanon", "0-0"),
+  ])
+}
+
+test "one name in four forms has one translation" {
+  wide = lebanon().wide_search(:arabic, "لبنان")
+  expect summary(wide.report) == "5: 4 Lebanon, 1 unclear"
+  examples = wide.report.translations[0].examples
+  expect sources(examples) == ["0: سوريا [ولبنان]", "1: مساعدات [للبنان].", "2: زار [لبنان]"]
+  expect targets(examples)
+    == ["0: Syria and [Lebanon]", "1: Aid for [Lebanon].", "2: He visited [Lebanon]"]
+
+  expect sources(wide.report.unclear.examples) == ["4: مصر [وَلُبنان]"]
+}
+
+test "a plain search finds no prefix, and one that's typed keeps its words" {
+  expect summary(lebanon().search(:arabic, "لبنان")) == "1: 1 Lebanon, 0 unclear"
+  typed = lebanon().search(:arabic, "ولبنان")
+  expect summary(typed) == "2: 1 and Lebanon, 1 unclear"
+  expect lebanon().wide_search(:arabic, "ولبنان").report == typed
+}
+
+test "the shortened article is found cut and uncut" {
+  index = index_of([
+    ("رسالة للأمم المتحدة", "A letter to the United Nations", "0-1 1-2 1-5 2-4"),
+    ("رسالة ل|لأمم المتحدة", "A letter to the UN", "0-1 1-2 2-4 3-4"),
+    ("رسالة لأمم المتحدة", "A letter", "0-1"),
+    ("الأمم والمتحدة", "Nations", "0-0"),
+  ])
+
+  wide = index.wide_search(:arabic, "الأمم المتحدة")
+  expect summary(wide.report) == "2: 1 United Nations, 1 UN, 0 unclear"
+  expect wide.report.translations.flat_map(found => targets(found.examples))
+    == ["0: A letter to the [United Nations]", "1: A letter to the [UN]"]
+}
+
+test "the article may be shortened further, or not at all" {
+  index =
+    index_of([("للجنة", "to the committee", "0-0 0-1 0-2"), ("لألمانيا", "for Germany", "0-0 0-1")])
+  expect summary(index.wide_search(:arabic, "اللجنة").report) == "1: 1 the committee, 0 unclear"
+  expect summary(index.wide_search(:arabic, "ألمانيا").report) == "1: 1 Germany, 0 unclear"
+}
+
+test "a name is found in quotes after its prefix" {
+  index = index_of([
+    ("قال لـ«حماس»", "He said to Hamas", "0-0 0-1 1-2 1-3"),
+    ("فتح و\"حماس\"", "Fatah and Hamas", "0-0 1-1 1-2"),
+    ("لحماس", "of Hamas", "0-0 0-1"),
+  ])
+
+  wide = index.wide_search(:arabic, "حماس")
+  expect summary(wide.report) == "3: 3 Hamas, 0 unclear"
+}
+
+test "another letter's word, an only word and the words of a bare name aren't dropped" {
+  index = index_of([
+    ("وغزة", "in Gaza", "0-0 0-1"),
+    ("بغزة", "in", "0-0"),
+    ("وغزة أيضا", "and also Gaza", "0-0 0-2 1-1"),
+    ("غزة", "and Gaza", "0-0 0-1"),
+  ])
+
+  expect summary(index.wide_search(:arabic, "غزة").report)
+    == "4: 1 in Gaza, 1 in, 1 and Gaza, 1 unclear"
+}
+
+fn translated(arabic: Str, english: Str, links: Str) -> Text {
+  report = index_of([(arabic, english, links)]).wide_search(:arabic, "غزة").report
+  report.translations[0].examples[0].target.highlighted()
+}
+
+test "each letter drops just its own words" {
+  all = [("و", "and"), ("ف", "so"), ("ب", "in at with by"), ("ل", "to for of"), ("ك", "as like")]
+  for (letter, own) in all {
+    for word in all.flat_map(((_, list)) => list.words().list()) + ["the", "into"] {
+      expected = if own.words().has(word) { "{word} [Gaza]" } else { "[{word} Gaza]" }
+      expect translated("{letter}غزة", "{word} Gaza", "0-0 0-1") == expected
+    }
+  }
+}
+
+test "each letter drops one word in turn, and then any that are unlinked" {
+  expect translated("وبغزة", "“AND, in Gaza", "0-0 0-1 0-2") == "“AND, in [Gaza]"
+  expect translated("وبغزة", "in Gaza", "0-0 0-1") == "in [Gaza]"
+  expect translated("وبغزة", "in and Gaza", "0-0 0-1 0-2") == "in [and Gaza]"
+  expect translated("وبغزة", "and in", "0-0 0-1") == "and [in]"
+  expect translated("وغزة", "and and Gaza", "0-0 0-1 0-2") == "and [and Gaza]"
+  expect translated("وبغزة", "and only then in old Gaza", "0-0 0-3 0-5")
+    == "and only then in old [Gaza]"
+}
+
+test "a prefix that was cut off isn't the occurrence's, and drops nothing" {
+  expect translated("و|غزة", "and Gaza", "1-0 1-1") == "[and Gaza]"
+  expect translated("و|بغزة", "and in Gaza", "1-0 1-1 1-2") == "[and in Gaza]"
+  report = index_of([("ل|لأمم", "to nations", "1-0 1-1")]).wide_search(:arabic, "الأمم").report
+  expect summary(report) == "1: 1 to nations, 0 unclear"
+}
+
+test "a prefix drops the same however its stretch was cut" {
+  (english, expected) = each(
+    ("in|.", "[in]."),
+    ("in|-|house talks", "[in-house talks]"),
+    ("(|in Gaza|)", "(in [Gaza])"),
+    ("in|, Gaza", "in, [Gaza]"),
+    ("wi|th Gaza", "with [Gaza]"),
+  )
+
+  for text in [english, english.replace("|", "")] {
+    links = List.filled_by(text.replace("|", " ").words().count(), at => "0-{at}").join(" ")
+    expect translated("بغزة", text, links) == expected
+  }
+}
