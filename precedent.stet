@@ -68,8 +68,12 @@ pub spec fn Report.counted(self) -> Int {
   @translations.sum(translation => translation.count) + @unclear.count
 }
 
-// What a wide search found.
-pub data WideReport { report: Report }
+// What a wide search found. The forms are in the same order as a Report's translations, and their
+// counts add up to its `occurrences`.
+pub data WideReport { report: Report, forms: List<Form> }
+
+// The occurrences whose marked phrases match. `text` is the commonest spelling of those.
+pub data Form { text: Text, count: Size }
 
 // `text` is the commonest of the spellings, which are in the same order as a Report's translations.
 pub data Translation { text: Text, count: Size, spellings: List<Spelling>, examples: List<Example> }

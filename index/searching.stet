@@ -4,7 +4,7 @@ part proofs/searching
 import parallel
 import unicode
 import sorted/numbers
-import ../precedent { Example, Report, Translation, Unclear }
+import ../precedent { Example, Form, Report, Translation, Unclear }
 import ./corpus { Corpus, Wording }
 import ./dropping { Prefixes }
 import ./quote { Quote }
@@ -150,6 +150,15 @@ pub fn report_on(
   prove is_report_on(hits, report)
   report.translations.sort_by(translation => -translation.count)
   report
+}
+
+// Groups, spells and orders the phrases at these positions as if they were translations. `starts`
+// is in increasing order.
+pub fn forms_of(source: Corpus, starts: [u32], size: Size) -> List<Form> {
+  (groups, _) = translations_of(source, tally.count_phrases(source, starts, size))
+  var forms = groups.map(group => Form { text: group.text, count: group.count })
+  forms.sort_by(form => -form.count)
+  forms
 }
 
 // `groups` has the position of each variant's translation in the report.

@@ -126,6 +126,18 @@ pub simd fn count(
   tally
 }
 
+// Counts the phrases at these positions by how they were written, as `count` does their stretches.
+pub fn count_phrases(source: Corpus, starts: [u32], size: Size) -> List<Variant> {
+  var tally = Tally {}, seen = Runs(min(starts.size, 100))
+  for i, start in starts {
+    if starts.get(i + lookahead) is some(later) { source.links().prefetch(later, later + size - 1) }
+    phrase = Span { start, end: start + size }
+    tally.add(source, Occurrence { phrase, stretch: phrase }, 0, edit seen)
+  }
+
+  take tally.variants
+}
+
 // `seen` numbers the variants' forms.
 inline fn Tally.add(
   edit self,

@@ -22,8 +22,9 @@ pub fn search(
 
   typed = unicode.words(phrase)
   Found { starts, prefixes } = find(source, language, typed)
+  forms = searching.forms_of(source, starts, typed.size)
   report = searching.report_on(source, target, starts, typed.size, prefixes, max_examples)
-  WideReport { report }
+  WideReport { report, forms }
 }
 
 // `starts` has the positions of the occurrences, in the archive's order.

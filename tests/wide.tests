@@ -1,10 +1,12 @@
 // Checks what a wide search finds, and how it's reported. In these sentences, | is a cut.
-import precedent { Example, Index, Language }
+import precedent { Example, Index, Language, WideReport }
 import ./helpers { index_of, summary, targets }
 
 fn sources(examples: [Example]) -> List<Text> {
   examples.map(example => "{example.pair}: {example.source.highlighted()}")
 }
+
+fn forms(wide: WideReport) -> List<Text> { wide.forms.map(form => "{form.count} {form.text}") }
 
 // Returns a sentence with each occurrence in it marked in turn.
 fn marks(language: Language, phrase: Str, sentence: Str) -> List<Text> {
@@ -63,9 +65,11 @@ test "possessives are counted with the name" {
   lebanon = possessives().wide_search(:english, "Lebanon")
   expect summary(lebanon.report) == "2: 2 لبنان, 0 unclear"
   expect targets(lebanon.report.translations[0].examples) == ["0: جيش [لبنان]", "1: جيش [لبنان]"]
+  expect forms(lebanon) == ["1 Lebanon’s", "1 Lebanon"]
 
   states = possessives().wide_search(:english, "U.S.")
   expect summary(states.report) == "1: 1 أمريكا, 0 unclear"
+  expect forms(states) == ["1 U.S.'s"]
 }
 
 test "a shortened word is found where it was cut from ل, ول or فل, which isn't marked" {
@@ -103,6 +107,7 @@ test "one name in four forms has one translation" {
     == ["0: Syria and [Lebanon]", "1: Aid for [Lebanon].", "2: He visited [Lebanon]"]
 
   expect sources(wide.report.unclear.examples) == ["4: مصر [وَلُبنان]"]
+  expect forms(wide) == ["2 ولبنان", "1 للبنان", "1 لبنان", "1 وبلبنان"]
 }
 
 test "a plain search finds no prefix, and one that's typed keeps its words" {
@@ -124,6 +129,7 @@ test "the shortened article is found cut and uncut" {
   expect summary(wide.report) == "2: 1 United Nations, 1 UN, 0 unclear"
   expect wide.report.translations.flat_map(found => targets(found.examples))
     == ["0: A letter to the [United Nations]", "1: A letter to the [UN]"]
+  expect forms(wide) == ["1 للأمم المتحدة", "1 لأمم المتحدة"]
 }
 
 test "the article may be shortened further, or not at all" {
@@ -142,6 +148,7 @@ test "a name is found in quotes after its prefix" {
 
   wide = index.wide_search(:arabic, "حماس")
   expect summary(wide.report) == "3: 3 Hamas, 0 unclear"
+  expect forms(wide) == ["1 لـ«حماس»", "1 و\"حماس\"", "1 لحماس"]
 }
 
 test "another letter's word, an only word and the words of a bare name aren't dropped" {
@@ -201,4 +208,11 @@ test "a prefix drops the same however its stretch was cut" {
     links = List.filled_by(text.replace("|", " ").words().count(), at => "0-{at}").join(" ")
     expect translated("بغزة", text, links) == expected
   }
+}
+
+test "a form is shown in its commonest spelling, and the commonest form is first" {
+  wide =
+    index_of([("غزة وغزة، وغـزة «وغـزة»", "", "")]).wide_search(:arabic, "غزة", max_examples: 0)
+  expect forms(wide) == ["3 وغـزة", "1 غزة"]
+  expect forms(lebanon().wide_search(:arabic, each("", "غزة"))) == []
 }
