@@ -245,16 +245,18 @@ pub fn Index.search(self, language: Language, phrase: Str, max_examples: Size = 
 }
 
 // The same, but it also finds an Arabic phrase with a prefix such as و on its first word, and an
-// English one with 's on its last.
+// English one with 's on its last. It leaves out an occurrence whose first Arabic word or last
+// English word matches one in `skip`, unless a plain search finds it.
 pub fn Index.wide_search(
   self,
   language: Language,
   phrase: Str,
   max_examples: Size = 3,
+  skip: [Text] = [],
 ) -> WideReport {
   match language {
-    :arabic => widening.search(@arabic, @english, language, phrase, max_examples)
-    :english => widening.search(@english, @arabic, language, phrase, max_examples)
+    :arabic => widening.search(@arabic, @english, language, phrase, max_examples, skip)
+    :english => widening.search(@english, @arabic, language, phrase, max_examples, skip)
   }
 }
 

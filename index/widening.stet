@@ -17,11 +17,12 @@ pub fn search(
   language: Language,
   phrase: Str,
   max_examples: Size,
+  skip: [Text],
 ) -> WideReport {
   proved require corpus.are_paired(source, target)
 
   typed = unicode.words(phrase)
-  Found { starts, prefixes } = find(source, language, typed)
+  Found { starts, prefixes } = find(source, language, typed, skip)
   forms = searching.forms_of(source, starts, typed.size)
   report = searching.report_on(source, target, starts, typed.size, prefixes, max_examples)
   WideReport { report, forms }
@@ -30,7 +31,7 @@ pub fn search(
 // `starts` has the positions of the occurrences, in the archive's order.
 data Found { starts: List<u32> = [], prefixes: Prefixes = Prefixes() }
 
-fn find(source: Corpus, language: Language, phrase: [Str]) -> Found {
+fn find(source: Corpus, language: Language, phrase: [Str], skip: [Text]) -> Found {
   if phrase.is_empty() { return Found {} }
 
   at = if language == :arabic { 0 } else { phrase.size - 1 }
@@ -41,20 +42,35 @@ fn find(source: Corpus, language: Language, phrase: [Str]) -> Found {
   before = source.keys_of(phrase[..at]) else return Found {}
   after = source.keys_of(phrase[at + 1..]) else return Found {}
   var starts = source.find(phrase), prefixes = Prefixes()
+  skipped = numbers_among(source, skip)
   for affixed in all {
     number = source.number_of(affixed.key) else continue
+    if skipped.has(number) { continue }
     starts.append(source.find_keys(before + [number] + after))
     if not affixed.prefix.is_empty() { prefixes[number] = affixed.prefix }
   }
 
   if language == :arabic
       and affixes.shortened(key) is some(short)
-      and source.number_of(short) is some(number) {
+      and source.number_of(short) is some(number)
+      and not skipped.has(number) {
     starts.append(find_after_cuts(source, [number] + after))
   }
 
   numbers.sort_u32s(edit starts)
   Found { starts, prefixes }
+}
+
+// Returns the numbers of the keys of these texts' words, if the archive has them.
+fn numbers_among(source: Corpus, texts: [Text]) -> Set<u32> {
+  var found = Set<u32>()
+  for text in texts {
+    for word in unicode.words(text) {
+      if source.number_of(words.key(word)) is some(number) { found.add(number) }
+    }
+  }
+
+  found
 }
 
 // Finds a phrase whose first word is shortened, where that was cut from its prefix. The prefix is

@@ -216,3 +216,38 @@ test "a form is shown in its commonest spelling, and the commonest form is first
   expect forms(wide) == ["3 وغـزة", "1 غزة"]
   expect forms(lebanon().wide_search(:arabic, each("", "غزة"))) == []
 }
+
+test "a false form is counted until it's skipped, and a plain occurrence always is" {
+  index = index_of([
+    ("حث مصر", "He urged Egypt", "0-1 1-2"),
+    ("بحث الأزمة", "He discussed the crisis", "0-1 1-3"),
+    ("وحث قطر", "And he urged Qatar", "0-0 0-2 1-3"),
+  ])
+
+  expect summary(index.wide_search(:arabic, "حث").report) == "3: 2 urged, 1 discussed, 0 unclear"
+  wide = index.wide_search(:arabic, "حث", skip: ["بَحث", "حث"])
+  expect summary(wide.report) == "2: 2 urged, 0 unclear"
+  expect targets(wide.report.translations[0].examples)
+    == ["0: He [urged] Egypt", "2: And he [urged] Qatar"]
+
+  expect forms(wide) == ["1 حث", "1 وحث"]
+}
+
+test "skipping goes by an occurrence's first Arabic word, which may be a piece" {
+  index = index_of([("للأمم المتحدة ل|لأمم المتحدة", "", "")])
+  (skip, left) = each(
+    ("«للأمم»", "1 لأمم المتحدة"),
+    (" للأمم المتحدة", "1 لأمم المتحدة"),
+    ("لأمم", "1 للأمم المتحدة"),
+    ("ل المتحدة مصر", "1 للأمم المتحدة, 1 لأمم المتحدة"),
+    ("", "1 للأمم المتحدة, 1 لأمم المتحدة"),
+  )
+
+  expect forms(index.wide_search(:arabic, "الأمم المتحدة", skip: [skip])).join(", ") == left
+}
+
+test "skipping goes by an occurrence's last English word" {
+  index = index_of([("", "so it so it’s so it.'s", "")])
+  expect forms(index.wide_search(:english, "so it", skip: ["IT'S", "it", "so"]))
+    == ["1 so it", "1 so it.'s"]
+}
