@@ -1,6 +1,8 @@
 // Compares the package with a plain version that's written from SPEC.md and NOTES.md. It keeps
 // every link, scans every sentence, and calls none of the package's code.
-import precedent { Builder, Example, Index, Language, Link, Quote, Report, Segmented, Span }
+import precedent {
+  Builder, Example, Index, Language, Link, Quote, Report, Segmented, Span, WideReport,
+}
 import random
 import unicode
 
@@ -241,6 +243,22 @@ data Found { meanings: List<Text>, example: Example }
 
 fn plain_search(pairs: [Pair], language: Language, typed: Str) -> List<Found> {
   phrase = unicode.words(typed).map(meaning_of)
+  scan(pairs, language, phrase.size, (sentence, start) => {
+    if sentence.meanings(start, phrase.size) == phrase { "" } else { none }
+  })
+}
+
+fn Sentence.meanings(self, start: Int, size: Size) -> List<Text> {
+  @words[start..start + size].map(word => meaning_of(word.text))
+}
+
+// `prefix_at` gives the letters of an occurrence's prefix, or none if no occurrence starts there.
+fn scan(
+  pairs: [Pair],
+  language: Language,
+  size: Size,
+  prefix_at: fn(Sentence, Int) -> Text?,
+) -> List<Found> {
   var all = List<Found>()
   for number, pair in pairs {
     is_arabic = language == :arabic
@@ -250,14 +268,14 @@ fn plain_search(pairs: [Pair], language: Language, typed: Str) -> List<Found> {
       if is_arabic { (link.arabic, link.english) } else { (link.english, link.arabic) }
     })
 
-    for start in 0..source.words.size - phrase.size + 1 {
-      end = start + phrase.size
-      if source.words[start..end].map(word => meaning_of(word.text)) != phrase { continue }
+    for start in 0..source.words.size - size + 1 {
+      end = start + size
+      prefix = prefix_at(source, start) else continue
       linked = links.filter(((from, _)) => start <= from < end).map(((_, to)) => to)
       var meanings = List<Text>(), mark: Span? = none
       if linked.min() is some(first) and linked.max() is some(last) {
         if not links.any(((from, to)) => first <= to <= last and (from < start or from >= end)) {
-          bytes = target.bytes_of(first, last)
+          bytes = target.bytes_of(first_kept(target, linked, prefix, first, last), last)
           meanings = unicode.words(target.text()[bytes.start..bytes.end]).map(meaning_of)
           mark = bytes
         }
@@ -274,6 +292,89 @@ fn plain_search(pairs: [Pair], language: Language, typed: Str) -> List<Found> {
   }
 
   all
+}
+
+fn wide_search(pairs: [Pair], language: Language, typed: Str, skip: [Text]) -> List<Found> {
+  phrase = unicode.words(typed).map(meaning_of)
+  at = if language == :arabic { 0 } else { phrase.size - 1 }
+  scan(pairs, language, phrase.size, (sentence, start) => {
+    found = sentence.meanings(start, phrase.size)
+    if found == phrase { return "" }
+    if found[..at] != phrase[..at] or found[at + 1..] != phrase[at + 1..] { return none }
+    if skip.map(word => meaning_of(word)).has(found[at]) { return none }
+    if language == :english {
+      ending = try found[at].strip_prefix(phrase[at])
+      return if ending is "'s" | ".'s" { "" } else { none }
+    }
+
+    if sentence.words.get(start - 1) is some(piece)
+        and piece.space == ""
+        and meaning_of(piece.text) is "ل" | "ول" | "فل"
+        and is_shortened(found[0], phrase[0]) {
+      return ""
+    }
+
+    prefix_of(found[0], phrase[0])
+  })
+}
+
+fn is_shortened(found: Str, word: Str) -> Bool {
+  word.starts_with("ال") and word == (if word.starts_with("الل") { "ال" } else { "ا" }) + found
+}
+
+// This takes letters off the published word, where the package puts them on the typed one.
+fn prefix_of(found: Str, word: Str) -> Text? {
+  letters = found.char_list()
+  for size in 1..min(letters.size, 3) {
+    is_prefix = letters[..size] is ['و' | 'ف' | 'ب' | 'ل' | 'ك'] | ['و' | 'ف', 'ب' | 'ل' | 'ك']
+    prefix = letters[..size].map(letter => "{letter}").join("")
+    rest = found[prefix.size..]
+    has_word = rest == word
+      or has_one_of("{letters[size]}", "«\"“”(") and rest[letters[size].utf8_size()..] == word
+      or letters[size - 1] == 'ل' and is_shortened(rest, word)
+
+    if is_prefix and has_word { return prefix }
+  }
+
+  none
+}
+
+table letter_for(meaning: Str) -> Char? {
+  "and"                          => 'و'
+  "so"                           => 'ف'
+  "in" or "at" or "with" or "by" => 'ب'
+  "to" or "for" or "of"          => 'ل'
+  "as" or "like"                 => 'ك'
+  else                           => none
+}
+
+// The first word of a stretch that its occurrence's prefix leaves.
+fn first_kept(target: Sentence, linked: [Size], prefix: Str, first: Size, last: Size) -> Size {
+  var kept = first
+  for letter in prefix.chars {
+    stretch = Sentence { indent: "", words: target.words[kept..last + 1] }
+    text = stretch.text()
+    published = unicode.words(text)
+    if published.size > 1 and letter_for(meaning_of(published[0])) == letter {
+      spaced = stretch.words.find_where(word => word.space != "") else panic("it has two words")
+      kept = linked.filter(word => word > kept + spaced).min() else panic("the last is linked")
+    }
+  }
+
+  kept
+}
+
+fn expect_wide_report(wide: WideReport, all: [Found], max_examples: Size) {
+  expect_report(wide.report, all, max_examples)
+  forms = all
+    .map(found => marked(found.example.source))
+    .group_by(text => unicode.words(text).map(meaning_of))
+    .values()
+    .sorted_by(texts => -texts.size)
+
+  expect wide.forms.map(form => (form.text, Int(form.count))) == forms.map(texts => {
+    (texts.group_by(text => text).values().sorted_by(same => -same.size)[0][0], texts.size)
+  })
 }
 
 fn expect_report(report: Report, all: [Found], max_examples: Size) {
@@ -301,7 +402,7 @@ fn expect_report(report: Report, all: [Found], max_examples: Size) {
 }
 
 fn marked(quote: Quote) -> Text {
-  mark = quote.mark else panic("only a translation's examples are passed in")
+  mark = quote.mark else panic("an unclear example's target isn't passed in")
   quote.text[mark.start..mark.end]
 }
 
@@ -463,5 +564,119 @@ test "a common word's report agrees with the plain version" {
   found = plain_search(pairs, :arabic, "امن")
   for max_examples in [3, 1000] {
     expect_report(index.search(:arabic, "امن", max_examples), found, max_examples)
+  }
+}
+
+// A row of `stems` has one word's spellings. Some are wrongly shortened, or have a false prefix.
+const stems: List<List<Text>> = [
+  ["غزة", "غـزة"],
+  ["الأمم", "الامم", "لأمم", "أمم"],
+  ["اللجنة", "لجنة", "للجنة", "جنة"],
+  ["حث", "بحث"],
+]
+
+const fronts: List<Text> =
+  "و و ف ب ل ل ل ك وَ لـ و|ب و|ل ف|ل ف|ك و|ك ف|ب ب|و ب|ل س".words().map(front => front)
+
+const inner_marks: List<Text> = ["«", "\"", "“", "”", "(", "[", "«|("]
+
+const wide_english: List<List<Text>> = [
+  ["and", "And"],
+  ["so", "as", "like"],
+  ["in", "at", "wi|th", "by", "in|-|house"],
+  ["to", "for", "of"],
+  ["un", "UN", "un|'s", "Un|’s", "un|.|'s", "un|s"],
+  ["U.S", "U.S|.|'s", "u.s|.|’s"],
+]
+
+fn draw_wide_stock(edit rng: random.Rng) -> Stock {
+  var arabic = List<List<Text>>()
+  for _ in 0..1 + rng.below(3) {
+    row = stems[rng.below(stems.size)]
+    arabic.push(row)
+    arabic.push(List.filled_by(8, _ => {
+      mark = if rng.below(4) == 0 { pick(edit rng, inner_marks) } else { "" }
+      "{pick(edit rng, fronts)}|{mark}|{pick(edit rng, row)}"
+    }))
+  }
+
+  arabic.push(["ل"])
+  Stock { ..(if rng.below(3) == 0 { untidy } else { tidy }), arabic, english: wide_english }
+}
+
+// Each Arabic word links to a few English ones in a row, so most stretches have words to drop.
+fn draw_wide_pair(edit rng: random.Rng, stock: Stock, may_cut: Bool) -> Pair {
+  size = 1 + rng.below(4)
+  arabic_sentence = draw_sentence(edit rng, stock, stock.arabic, size, may_cut)
+  english_sentence = draw_sentence(edit rng, stock, stock.english, 3 * size, may_cut)
+  (arabic_size, english_size) = (arabic_sentence.words.size, english_sentence.words.size)
+  var links = List<Link>()
+  for english in 0..english_size {
+    if rng.below(5) > 0 {
+      links.push(Link { arabic: english * arabic_size / english_size, english })
+    }
+
+    if rng.below(20) == 0 { links.push(Link { arabic: rng.below(arabic_size), english }) }
+  }
+
+  Pair { arabic: arabic_sentence, english: english_sentence, links }
+}
+
+// The word that may have something attached is a bare one, and any other is from the archive.
+fn draw_wide_phrase(edit rng: random.Rng, language: Language, words: [Text]) -> Text {
+  other = if rng.below(3) == 0 { pick(edit rng, words) } else { "" }
+  match language {
+    :arabic => "{stems[rng.below(stems.size)][rng.below(2)]} {other}"
+    :english => "{other} {pick(edit rng, ["UN", "U.S."])}"
+  }
+}
+
+test "wide searches agree with the plain version" (seed: u32) {
+  set_time_limit(120s)
+  var rng = random.new(seed)
+  stock = draw_wide_stock(edit rng)
+  pairs = List.filled_by(1 + rng.below(24), _ => draw_wide_pair(edit rng, stock, rng.below(2) == 0))
+  index = index_of(pairs)
+  for language in Language.all {
+    words = pairs.flat_map(pair => pair.words_in(language))
+    for _ in 0..5 {
+      typed = draw_wide_phrase(edit rng, language, words)
+      skip = List.filled_by(rng.below(4), _ => pick(edit rng, words))
+      max_examples = [0, 2, 1000][rng.below(3)]
+      wide = index.wide_search(language, typed, max_examples, skip)
+      expect_wide_report(wide, wide_search(pairs, language, typed, skip), max_examples)
+    }
+  }
+}
+
+// These hits are counted in several parts.
+test "a common word's wide report agrees with the plain version" {
+  set_time_limit(120s)
+  var rng = random.new(4)
+  stock = Stock { ..tidy, arabic: [["غزة", "وغزة", "وبغزة", "لـ«غزة"]], english: wide_english }
+  pairs = List.filled_by(1700, _ => draw_wide_pair(edit rng, stock, false))
+  found = wide_search(pairs, :arabic, "غزة", [])
+  expect found.size > 4000
+  expect_wide_report(index_of(pairs).wide_search(:arabic, "غزة"), found, 3)
+}
+
+fn examples_of(report: Report) -> List<Example> {
+  report.translations.flat_map(translation => translation.examples) + report.unclear.examples
+}
+
+// This is the harm in widening, and doesn't go by the rules of what's attached.
+test "a wide search has each plain example, whatever is skipped" (seed: u32) {
+  set_time_limit(120s)
+  var rng = random.new(seed)
+  stock = draw_wide_stock(edit rng)
+  pairs = List.filled_by(1 + rng.below(12), _ => draw_wide_pair(edit rng, stock, rng.below(2) == 0))
+  index = index_of(pairs)
+  for language in Language.all {
+    words = pairs.flat_map(pair => pair.words_in(language))
+    typed = words[rng.below(words.size)..].first_items(1 + rng.below(2)).join(" ")
+    plain = index.search(language, typed, 1000)
+    wide = examples_of(index.wide_search(language, typed, 1000).report)
+    for example in examples_of(plain) { expect wide.has(example) }
+    expect index.wide_search(language, typed, 1000, skip: words).report == plain
   }
 }
