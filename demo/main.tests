@@ -21,6 +21,24 @@ test "the sample shows how a phrase was translated" {
     """
 }
 
+test "a wide search shows its forms, without those that are skipped" {
+  var stdout = FakeStdout.new()
+  index = load(sample)
+  with Console = edit stdout { print_wide_search(index, :arabic, "لبنان", ["للبنان"]) }
+  expect stdout.out.utf8_lossy() == """
+    لبنان: 2 occurrences
+      2 × Lebanon
+          زار الوفد [لبنان].
+          The delegation visited [Lebanon].
+          اتفقت سوريا [ولبنان].
+          Syria and [Lebanon] agreed.
+      Forms:
+        1 × لبنان
+        1 × ولبنان
+
+    """
+}
+
 test "a bad line is reported by its number" {
   line = each("لا\tno", "لا\tno\t0:0", "لا\tno\t0-1")
   expect load("نعم\tyes\t0-0\n{line}\n") fails BadLine { number: 2, .. }

@@ -8,3 +8,6 @@
 قال رئيس الوزراء إن المحادثات ستستمر.	The prime minister said the talks would continue.	0-3 1-2 2-1 4-4 4-5 5-6 5-7
 وصل رئيس الحكومة إلى بيروت.	The prime minister arrived in Beirut.	0-3 1-2 2-1 3-4 4-5
 استقال رئيس الوزراء أمس.	The Prime Minister resigned yesterday.	0-3 1-2 2-1 3-4
+زار الوفد لبنان.	The delegation visited Lebanon.	0-2 1-0 1-1 2-3
+وصلت مساعدات للبنان.	Aid for Lebanon has arrived.	0-3 0-4 1-0 2-1 2-2
+اتفقت سوريا ولبنان.	Syria and Lebanon agreed.	0-3 1-0 2-1 2-2
