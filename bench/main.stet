@@ -2,8 +2,8 @@
 //
 //     bench ARCHIVE SEARCHES
 //
-// Reading the files isn't timed. The digest covers all of every report, so two builds that print
-// the same one gave the same answers.
+// Reading the files isn't timed. The digest covers all of every plain report, so two builds that
+// print the same one gave the same answers.
 import io
 import precedent { Builder, Example, Index, Language, Report, Segmented }
 import streams
@@ -61,11 +61,11 @@ fn add_to_digest(edit digest: xxh.Xxh64, report: Report) {
   }
 }
 
-fn search_all(index: Index, searches: [(Language, Str)]) {
+fn search_all(searches: [(Language, Str)], title: Str, search: fn(Language, Str) -> Report) {
   var ordinary = Totals {}, common = Totals {}
   for (language, phrase) in searches {
     start = Clock.monotonic()
-    (occurrences, examples) = sizes_of(index.search(language, phrase))
+    (occurrences, examples) = sizes_of(search(language, phrase))
     edit totals = if occurrences < 50_000 { ordinary } else { common }
     totals.time += Clock.monotonic() - start
     totals.searches += 1
@@ -75,7 +75,7 @@ fn search_all(index: Index, searches: [(Language, Str)]) {
 
   for totals in [ordinary, common] {
     found = "{totals.occurrences} occurrences and {totals.examples} examples"
-    Console.print("{totals.searches} searches took {totals.time}, for {found}")
+    Console.print("{totals.searches} {title} took {totals.time}, for {found}")
   }
 }
 
@@ -97,7 +97,11 @@ fn main() -> u8 {
   })
 
   index = build("{archive}")
-  search_all(index, searches)
+  search_all(searches, "searches", (language, phrase) => index.search(language, phrase))
+  search_all(searches, "wide searches", (language, phrase) => {
+    take index.wide_search(language, phrase).report
+  })
+
   var digest = xxh.Xxh64.new()
   for (language, phrase) in searches { add_to_digest(edit digest, index.search(language, phrase)) }
   Console.print("the answers' digest is {digest.digest().hex(16)}")

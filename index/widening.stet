@@ -42,11 +42,13 @@ fn find(source: Corpus, language: Language, phrase: [Str], skip: [Text]) -> Foun
   before = source.keys_of(phrase[..at]) else return Found {}
   after = source.keys_of(phrase[at + 1..]) else return Found {}
   var starts = source.find(phrase), prefixes = Prefixes()
+  var keys = before + [0] + after
   skipped = numbers_among(source, skip)
   for affixed in all {
     number = source.number_of(affixed.key) else continue
     if skipped.has(number) { continue }
-    starts.append(source.find_keys(before + [number] + after))
+    keys[at] = number
+    starts.append(source.find_keys(keys))
     if not affixed.prefix.is_empty() { prefixes[number] = affixed.prefix }
   }
 

@@ -86,6 +86,7 @@ fn check_long_sentence() {
   check(report.translations[0].examples[0].source.text == arabic, "the long example")
   check(counts(index.search(:arabic, "لا لا")) == [size - 1], "pairs of words that were shuffled")
   check(counts(index.search(:arabic, arabic)) == [1, 0], "the whole sentence as a phrase")
+  check(index.wide_search(:arabic, arabic).forms.size == 1, "the same in a wide search")
 }
 
 // The later words' numbers are too large for their cells.
@@ -141,6 +142,44 @@ fn check_many_pieces() {
   check(counts(report) == [2, 0] and report.translations[0].text == word, "a word of many pieces")
 }
 
+// The hits are counted in parts, and each form's are all through the archive.
+fn check_wide() {
+  var builder = Builder.new()
+  links = precedent.parse_links("0-0 0-1")
+  for _ in 0..100_000 {
+    builder.add("وبلبنان", "in Lebanon", links)
+    builder.add("لبنان", "Lebanon's army", links)
+    builder.add("لـ«لبنان»", "Lebanon", [])
+    builder.add("لجنة", "a committee", links)
+  }
+
+  index = builder.finish()
+  wide = index.wide_search(:arabic, "لبنان")
+  check(counts(wide.report) == [100_000, 100_000, 100_000], "a name's wide counts")
+  check(wide.report.translations[0].text == "Lebanon", "a translation without its prefix")
+  check(wide.forms.map(form => form.text) == ["وبلبنان", "لبنان", "لـ«لبنان»"], "a name's forms")
+  check(index.wide_search(:english, "Lebanon").report.occurrences == 300_000, "possessives")
+
+  // These would take minutes if they looked at each لجنة for a ل before it.
+  for _ in 0..100_000 {
+    check(index.wide_search(:arabic, "اللجنة").forms.is_empty(), "a word that isn't shortened")
+  }
+}
+
+// A prefix drops a long run of unlinked words, and another looks at a word of many pieces.
+fn check_long_drops() {
+  size = 300_000
+  var builder = Builder.new()
+  builder.add("وغزة", "and {"very ".repeat(size)}Gaza", precedent.parse_links("0-0 0-{size + 1}"))
+  builder.add_segmented(
+    Segmented { text: "وغزة", words: "وغزة" },
+    Segmented { text: "and{"!".repeat(size)} Gaza", words: "and{" !".repeat(size)} Gaza" },
+    precedent.parse_links("0-0 0-1 0-{size + 1}"),
+  )
+
+  check(counts(builder.finish().wide_search(:arabic, "غزة").report) == [2, 0], "long drops")
+}
+
 fn main() {
   check_archive()
   check_sort(0)
@@ -151,4 +190,6 @@ fn main() {
   check_padded_numbers()
   check_many_cut_words()
   check_many_pieces()
+  check_wide()
+  check_long_drops()
 }
