@@ -9,6 +9,7 @@ pub module
 
 import unicode
 import ./index/corpus { Corpus }
+import ./index/dropping { Prefixes }
 import ./index/links { Ends }
 import ./index/quote
 import ./index/searching
@@ -235,7 +236,10 @@ pub fn Index.search(self, language: Language, phrase: Str, max_examples: Size = 
   spec target = if language == :arabic { @english } else { @arabic }
 
   claim if unicode.words(phrase) returns words and source.find(words) returns starts {
-    searching.is_report_on(Hits { source, target, size: words.size, starts }, result)
+    searching.is_report_on(
+      Hits { source, target, size: words.size, starts, prefixes: Prefixes() },
+      result,
+    )
   }
 
   match language {

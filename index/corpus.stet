@@ -187,7 +187,13 @@ pub fn Corpus.is_spaced(self, position: Size) -> Bool {
   unicode.trim(form).size < form.size
 }
 
-pub inline fn Corpus.key_at(self, position: Size) -> u32 { @keys().at(position) }
+pub inline fn Corpus.key_at(self, position: Size) -> u32 {
+  claim result == @key(position)
+
+  @keys().at(position)
+}
+
+pub spec fn Corpus.key(self, position: Int) -> u32 { @keys().key(position) }
 
 // Returns the key of the word that was cut into these pieces.
 pub fn Corpus.published_key(self, pieces: Span) -> List<u8> {

@@ -8,25 +8,73 @@ import ./span { Span }
 // search has none.
 pub type Prefixes = Map<u32, Text>
 
+// What's shown as the translation of the `size` words from `start` on, or none if that's unclear.
+pub spec fn translation_at(
+  source: Corpus,
+  target: Corpus,
+  prefixes: Prefixes,
+  start: u32,
+  size: Size,
+) -> Span? {
+  // No word that's shown links outside the occurrence.
+  claim if result is some(shown) {
+    shown.size() > 0 and every link in source.ledger.links() {
+      not shown.has(link[1 - source.ledger.side])
+        or start <= link[source.ledger.side] < start + size
+    }
+  }
+
+  // A prefix never decides whether it's unclear, and without one it's as in a plain search.
+  claim (result is none) == (source.translation_at(start, size) is none)
+  claim prefixes.has(source.key(start)) or result == source.translation_at(start, size)
+
+  stretch = try source.translation_at(start, size)
+  prefix = prefixes.get(source.key(start)) else return stretch
+  remainder_of(target, prefix, stretch)
+}
+
 // Returns what's left of the stretch of a clear occurrence that has this prefix.
 pub fn remainder(target: Corpus, prefix: Str, stretch: Span) -> Span {
+  claim is_end_of(stretch, result)
+
   var rest = stretch
   for letter in prefix.chars {
+    invariant is_end_of(stretch, rest)
+
     // The first word is taken as it was published, so that a cut changes nothing. Otherwise "in."
     // would leave just its stop.
     first = first_of_several(target, rest) else break
     if not affixes.is_word_for(letter, target.published_key(first)) { continue }
     rest.start = first.end
-
-    // A stretch's last word is linked, so this stops within it.
-    while target.links().at(rest.start) is none { rest.start += 1 }
+    while rest.size() > 1 and target.links().at(rest.start) is none { rest.start += 1 }
   }
 
   rest
 }
 
+// Whether `rest` is the whole stretch, or one or more of its last words.
+spec fn is_end_of(stretch: Span, rest: Span) -> Bool {
+  rest.end == stretch.end and (rest.start == stretch.start or stretch.start < rest.start < rest.end)
+}
+
+// The same as `remainder`, for proofs.
+pub spec fn remainder_of(target: Corpus, prefix: Text, stretch: Span) -> Span {
+  opaque
+
+  claim is_end_of(stretch, result)
+
+  known_remainder(target, prefix, stretch) else stretch
+}
+
+// To a proof, this is none if the call would panic.
+fn known_remainder(target: Corpus, prefix: Str, stretch: Span) -> Span? {
+  remainder(target, prefix, stretch)
+}
+
 // Returns the pieces of a stretch's first word, or none if that's its only word.
 fn first_of_several(target: Corpus, stretch: Span) -> Span? {
+  claim if result is some(first) { stretch.start < first.end < stretch.end }
+
   for end in stretch.start + 1..stretch.end {
     if target.is_spaced(end - 1) { return Span { start: stretch.start, end } }
   }

@@ -111,7 +111,10 @@ pub fn search(source: Corpus, target: Corpus, phrase: Str, max_examples: Size) -
 
   claim result.counted() == result.occurrences
   claim if unicode.words(phrase) returns typed and source.find(typed) returns found {
-    is_report_on(Hits { source, target, size: typed.size, starts: found }, result)
+    is_report_on(
+      Hits { source, target, size: typed.size, starts: found, prefixes: Prefixes() },
+      result,
+    )
   }
 
   words = unicode.words(phrase)
@@ -130,14 +133,14 @@ pub fn report_on(
   proved require corpus.are_paired(source, target)
 
   claim result.counted() == result.occurrences
-  claim is_report_on(Hits { source, target, size, starts: old starts }, result)
+  claim is_report_on(Hits { source, target, size, starts: old starts, prefixes }, result)
 
   occurrences = starts.size
   if occurrences == 0 {
     return Report { occurrences, translations: [], unclear: Unclear { count: 0, examples: [] } }
   }
 
-  hits: ProofOnly<Hits> = proof_only(Hits { source, target, size, starts })
+  hits: ProofOnly<Hits> = proof_only(Hits { source, target, size, starts, prefixes })
   counts = count_all(source, target, starts, size, prefixes, max_examples)
   (translations, groups) = translations_of(target, counts.variants)
   var report = Report {
@@ -257,9 +260,9 @@ fn count_all(
   proved require corpus.are_paired(source, target)
 
   claim result.counted() == old starts.size
-  claim result.is_of(Hits { source, target, size, starts: old starts })
+  claim result.is_of(Hits { source, target, size, starts: old starts, prefixes })
 
-  spec hits = Hits { source, target, size, starts }
+  spec hits = Hits { source, target, size, starts, prefixes }
   part_count = min(starts.size / hits_per_part, max_parts)
   if part_count <= 1 {
     numbers.sort_u32s(edit starts)
@@ -321,7 +324,7 @@ fn count_within(
   require 0 <= first <= end
   proved require corpus.are_paired(source, target)
 
-  spec hits = Hits { source, target, size, starts: within(starts, first, end) }
+  spec hits = Hits { source, target, size, starts: within(starts, first, end), prefixes }
 
   claim result.counted() == hits.starts.size, result.is_of(hits)
 

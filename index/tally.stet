@@ -32,18 +32,24 @@ pub data Tally {
 pub spec fn Tally.counted(self) -> Int { @variants.sum(variant => variant.count) + @unclear_count }
 
 // A search for a phrase of `size` words, which was found at these positions.
-pub spec data Hits { source: Corpus, target: Corpus, size: Size, starts: List<u32> }
-
-pub spec fn Hits.count_unclear(self) -> Int {
-  @starts.count(start => @source.translation_at(start, @size) is none)
+pub spec data Hits {
+  source: Corpus,
+  target: Corpus,
+  size: Size,
+  starts: List<u32>,
+  prefixes: Prefixes,
 }
+
+// The stretch that a hit is counted under, or none if it's unclear.
+pub spec fn Hits.stretch_at(self, start: u32) -> Span? {
+  dropping.translation_at(@source, @target, @prefixes, start, @size)
+}
+
+pub spec fn Hits.count_unclear(self) -> Int { @starts.count(start => @stretch_at(start) is none) }
 
 // The number of hits whose translation is spelled like this.
 pub spec fn Hits.count_spelled(self, text: [u8]) -> Int {
-  @starts.count(
-    start => @source.translation_at(start, @size) is some(stretch)
-      and @target.spelling(stretch) == text
-  )
+  @starts.count(start => @stretch_at(start) is some(stretch) and @target.spelling(stretch) == text)
 }
 
 // Whether this is one of the hits, and has that hit's translation.
@@ -51,7 +57,7 @@ pub spec fn Hits.has(self, occurrence: Occurrence) -> Bool {
   any start in @starts {
     occurrence.phrase.start == start
       and occurrence.phrase.size() == @size
-      and occurrence.stretch == @source.translation_at(start, @size)
+      and occurrence.stretch == @stretch_at(start)
   }
 }
 
@@ -86,7 +92,7 @@ pub simd fn count(
   proved require corpus.are_paired(source, target)
 
   claim result.counted() == starts.size
-  claim result.is_of(Hits { source, target, size, starts })
+  claim result.is_of(Hits { source, target, size, starts, prefixes })
 
   outward = source.links()
   back = target.links()
@@ -99,7 +105,8 @@ pub simd fn count(
 
   for i, start in starts {
     // The tally is true of the hits so far.
-    invariant tally.counted() == i, tally.is_of(Hits { source, target, size, starts: starts[..i] })
+    invariant tally.counted() == i,
+      tally.is_of(Hits { source, target, size, starts: starts[..i], prefixes })
 
     if starts.get(i + 2 * lookahead) is some(later) { outward.prefetch(later, later + size - 1) }
     if starts.get(i + lookahead) is some(later) { prefetch_stretch(outward, back, later, size) }
@@ -115,7 +122,7 @@ pub simd fn count(
     spec before = tally
     tally.add(target, Occurrence { phrase, stretch }, max_examples, edit seen)
     proof adding_a_hit(
-      Hits { source, target, size, starts: starts[..i] },
+      Hits { source, target, size, starts: starts[..i], prefixes },
       start,
       Occurrence { phrase, stretch },
       before,

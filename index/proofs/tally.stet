@@ -38,7 +38,7 @@ proof fn adding_a_hit(hits: Hits, start: u32, occurrence: Occurrence, before: Ta
 
   require before.is_of(hits), is_added(hits.target, before, occurrence, after)
   require occurrence.phrase.start == start, occurrence.phrase.size() == hits.size
-  require occurrence.stretch == hits.source.translation_at(start, hits.size)
+  require occurrence.stretch == hits.stretch_at(start)
 
   claim after.is_of(more)
 }
