@@ -73,6 +73,11 @@ pub spec fn Report.counted(self) -> Int {
 // counts add up to its `occurrences`.
 pub data WideReport { report: Report, forms: List<Form> }
 
+// Whether the translations and the unclear add up to the occurrences, and the forms do too.
+pub spec fn WideReport.is_counted_once(self) -> Bool {
+  @report.counted() == @report.occurrences and @forms.sum(form => form.count) == @report.occurrences
+}
+
 // The occurrences whose marked phrases match. `text` is the commonest spelling of those.
 pub data Form { text: Text, count: Size }
 
@@ -258,6 +263,16 @@ pub fn Index.wide_search(
   max_examples: Size = 3,
   skip: [Text] = [],
 ) -> WideReport {
+  claim result.is_counted_once()
+
+  spec source = if language == :arabic { @arabic } else { @english }
+  spec target = if language == :arabic { @english } else { @arabic }
+
+  claim if unicode.words(phrase) returns words
+      and widening.find(source, language, words, skip) returns found {
+    widening.is_report_on(source, target, words.size, found, result)
+  }
+
   match language {
     :arabic => widening.search(@arabic, @english, language, phrase, max_examples, skip)
     :english => widening.search(@english, @arabic, language, phrase, max_examples, skip)

@@ -152,18 +152,27 @@ pub fn Corpus.find(self, phrase: [Str]) -> List<u32> {
   }
 
   // No occurrence runs from one sentence into another.
-  claim if @is_sorted() {
-    every start in result {
-      every n in 0..@boundaries.size { not start <= @boundaries.number(n) < start + phrase.size }
-    }
-  }
+  claim if @is_sorted() { @are_within_sentences(result, phrase.size) }
 
   keys = @keys_of(phrase) else return []
   if keys.is_empty() { [] } else { @find_keys(keys) }
 }
 
 // The same for the numbers of one or more keys.
-pub fn Corpus.find_keys(self, keys: [u32]) -> List<u32> { @suffixes.find(@keys(), keys) }
+pub fn Corpus.find_keys(self, keys: [u32]) -> List<u32> {
+  claim if @is_sorted() {
+    suffix_array.are_occurrences(@keys(), keys, result) and @are_within_sentences(result, keys.size)
+  }
+
+  @suffixes.find(@keys(), keys)
+}
+
+// Whether no run of `size` words from one of these positions has a boundary in it.
+pub spec fn Corpus.are_within_sentences(self, starts: [u32], size: Int) -> Bool {
+  every start in starts {
+    every n in 0..@boundaries.size { not start <= @boundaries.number(n) < start + size }
+  }
+}
 
 // Where the `size` words from `start` on were translated, or none if that's unclear.
 pub spec fn Corpus.translation_at(self, start: u32, size: Size) -> Span? {

@@ -106,6 +106,17 @@ spec fn quotes(source: Corpus, target: Corpus, occurrence: Occurrence, example: 
     and target.is_quote(example.pair, occurrence.stretch, example.target)
 }
 
+// Whether each form is spelled as one of the phrases at these positions is, and no text is listed
+// twice.
+pub spec fn are_forms_of(source: Corpus, starts: [u32], size: Size, forms: [Form]) -> Bool {
+  (every form in forms {
+    0 < tally.count_written(source, starts, size, form.text) <= form.count
+  })
+    and every j in 0..forms.size {
+      every i in 0..j { forms[i].text != forms[j].text }
+    }
+}
+
 pub fn search(source: Corpus, target: Corpus, phrase: Str, max_examples: Size) -> Report {
   proved require corpus.are_paired(source, target)
 
@@ -158,7 +169,13 @@ pub fn report_on(
 // Groups, spells and orders the phrases at these positions as if they were translations. `starts`
 // is in increasing order.
 pub fn forms_of(source: Corpus, starts: [u32], size: Size) -> List<Form> {
+  claim result.sum(form => form.count) == starts.size, are_forms_of(source, starts, size, result)
+
   (groups, _) = translations_of(source, tally.count_phrases(source, starts, size))
+  prove every n, group in groups { 0 < count_listed(groups, group.text) <= group.count } by {
+    counted_in_own_translation(groups, n)
+  }
+
   var forms = groups.map(group => Form { text: group.text, count: group.count })
   forms.sort_by(form => -form.count)
   forms

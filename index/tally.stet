@@ -65,6 +65,13 @@ pub spec fn count_spelled(target: Corpus, variants: [Variant], text: [u8]) -> In
   variants.sum(variant => if target.spelling(variant.stretch) == text { variant.count } else { 0 })
 }
 
+// The number of the phrases at these positions that are spelled like this.
+pub spec fn count_written(source: Corpus, starts: [u32], size: Size, text: [u8]) -> Int {
+  starts.count(
+    start => Size.of(start + size) is some(end) and source.spelling(Span { start, end }) == text
+  )
+}
+
 pub spec fn Tally.is_of(self, hits: Hits) -> Bool {
   @unclear_count == hits.count_unclear()
     and (every text: Text {
@@ -135,8 +142,19 @@ pub simd fn count(
 
 // Counts the phrases at these positions by how they were written, as `count` does their stretches.
 pub fn count_phrases(source: Corpus, starts: [u32], size: Size) -> List<Variant> {
+  claim result.sum(variant => variant.count) == starts.size,
+    every variant in result { variant.count > 0 }
+  claim every text: Text {
+    count_spelled(source, result, text) == count_written(source, starts, size, text)
+  }
+
   var tally = Tally {}, seen = Runs(min(starts.size, 100))
   for i, start in starts {
+    invariant tally.counted() == i, tally.unclear_count == 0
+    invariant every text: Text {
+      count_spelled(source, tally.variants, text) == count_written(source, starts[..i], size, text)
+    }
+
     if starts.get(i + lookahead) is some(later) { source.links().prefetch(later, later + size - 1) }
     phrase = Span { start, end: start + size }
     tally.add(source, Occurrence { phrase, stretch: phrase }, 0, edit seen)

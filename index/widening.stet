@@ -9,7 +9,20 @@ import ./affixes
 import ./corpus { Corpus }
 import ./dropping { Prefixes }
 import ./searching
+import ./tally { Hits }
 import ./words
+
+pub spec fn is_report_on(
+  source: Corpus,
+  target: Corpus,
+  size: Size,
+  found: Found,
+  wide: WideReport,
+) -> Bool {
+  hits = Hits { source, target, size, starts: found.starts, prefixes: found.prefixes }
+  searching.is_report_on(hits, wide.report)
+    and searching.are_forms_of(source, found.starts, size, wide.forms)
+}
 
 pub fn search(
   source: Corpus,
@@ -21,6 +34,11 @@ pub fn search(
 ) -> WideReport {
   proved require corpus.are_paired(source, target)
 
+  claim result.is_counted_once()
+  claim if unicode.words(phrase) returns all and find(source, language, all, skip) returns found {
+    is_report_on(source, target, all.size, found, result)
+  }
+
   typed = unicode.words(phrase)
   Found { starts, prefixes } = find(source, language, typed, skip)
   forms = searching.forms_of(source, starts, typed.size)
@@ -28,10 +46,37 @@ pub fn search(
   WideReport { report, forms }
 }
 
-// `starts` has the positions of the occurrences, in the archive's order.
-data Found { starts: List<u32> = [], prefixes: Prefixes = Prefixes() }
+// `starts` has the positions of some occurrences.
+pub data Found { starts: List<u32> = [], prefixes: Prefixes = Prefixes() }
 
-fn find(source: Corpus, language: Language, phrase: [Str], skip: [Text]) -> Found {
+// Returns the occurrences in the archive's order.
+pub fn find(source: Corpus, language: Language, phrase: [Str], skip: [Text]) -> Found {
+  // No occurrence is found twice, and none runs from one sentence into another.
+  claim every i in 1..result.starts.size { result.starts[i - 1] < result.starts[i] }
+  claim if source.is_sorted() { source.are_within_sentences(result.starts, phrase.size) }
+
+  // It has all that a plain search finds. Those have no prefix, so they keep their translations.
+  claim if source.find(phrase) returns plain {
+    every start in plain {
+      result.starts.has(start)
+        and (not source.is_sorted() or not result.prefixes.has(source.key(start)))
+    }
+  }
+
+  var found = find_attached(source, language, phrase, skip)
+  found.starts.append(source.find(phrase))
+  numbers.sort_u32s(edit found.starts)
+  found.starts.dedup()
+  found
+}
+
+// Returns the occurrences that a plain search misses, in no useful order.
+fn find_attached(source: Corpus, language: Language, phrase: [Str], skip: [Text]) -> Found {
+  claim if source.is_sorted() { source.are_within_sentences(result.starts, phrase.size) }
+  claim if source.keys_of(phrase) returns some(bare) and bare.first() is some(first) {
+    not result.prefixes.has(first)
+  }
+
   if phrase.is_empty() { return Found {} }
 
   at = if language == :arabic { 0 } else { phrase.size - 1 }
@@ -41,15 +86,15 @@ fn find(source: Corpus, language: Language, phrase: [Str], skip: [Text]) -> Foun
   // The archive needn't have the bare word, but it has to have the others.
   before = source.keys_of(phrase[..at]) else return Found {}
   after = source.keys_of(phrase[at + 1..]) else return Found {}
-  var starts = source.find(phrase), prefixes = Prefixes()
-  var keys = before + [0] + after
-  skipped = numbers_among(source, skip)
+  var keys = before + [0] + after, starts = List<u32>(), prefixes = Prefixes()
+  var skipped = numbers_among(source, skip)
+  if source.keys_of(phrase) is some(bare) { skipped.add(bare[at]) }
   for affixed in all {
     number = source.number_of(affixed.key) else continue
     if skipped.has(number) { continue }
     keys[at] = number
     starts.append(source.find_keys(keys))
-    if not affixed.prefix.is_empty() { prefixes[number] = affixed.prefix }
+    if language == :arabic { prefixes[number] = affixed.prefix }
   }
 
   if language == :arabic
@@ -59,7 +104,6 @@ fn find(source: Corpus, language: Language, phrase: [Str], skip: [Text]) -> Foun
     starts.append(find_after_cuts(source, [number] + after))
   }
 
-  numbers.sort_u32s(edit starts)
   Found { starts, prefixes }
 }
 
@@ -78,6 +122,8 @@ fn numbers_among(source: Corpus, texts: [Text]) -> Set<u32> {
 // Finds a phrase whose first word is shortened, where that was cut from its prefix. The prefix is
 // part of what's looked up, since the piece may be a common word by itself, as لجنة is.
 fn find_after_cuts(source: Corpus, keys: [u32]) -> List<u32> {
+  claim if source.is_sorted() { source.are_within_sentences(result, keys.size) }
+
   var starts = List<u32>()
   for prefix in affixes.shortening_prefixes {
     number = source.number_of(prefix) else continue

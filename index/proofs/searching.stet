@@ -119,6 +119,19 @@ proof fn listed_if_counted(before: [Spelling], after: [Spelling], text: Text) {
   claim any spelling in after { spelling.text == text }
 }
 
+proof fn counted_in_own_translation(translations: [Translation], n: Int) {
+  require 0 <= n < translations.size, share_no_spelling(translations)
+  require every translation in translations { is_consistent(translation) }
+
+  spec own = translations[n]
+
+  claim 0 < count_listed(translations, own.text) <= own.count
+
+  prove every i, other in translations { i == n or count_among(other.spellings, own.text) == 0 }
+  prove 0 < count_among(own.spellings, own.text) <= own.count
+  prove count_listed(translations, own.text) == count_among(own.spellings, own.text)
+}
+
 // Whether two reports differ only in their examples.
 spec fn have_same_counts(first: Report, second: Report) -> Bool {
   first.occurrences == second.occurrences
