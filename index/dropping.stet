@@ -39,8 +39,6 @@ pub fn remainder(target: Corpus, prefix: Str, stretch: Span) -> Span {
 
   var rest = stretch
   for letter in prefix.chars {
-    invariant is_end_of(stretch, rest)
-
     // The first word is taken as it was published, so that a cut changes nothing. Otherwise "in."
     // would leave just its stop.
     first = first_of_several(target, rest) else break

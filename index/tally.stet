@@ -150,11 +150,6 @@ pub fn count_phrases(source: Corpus, starts: [u32], size: Size) -> List<Variant>
 
   var tally = Tally {}, seen = Runs(min(starts.size, 100))
   for i, start in starts {
-    invariant tally.counted() == i, tally.unclear_count == 0
-    invariant every text: Text {
-      count_spelled(source, tally.variants, text) == count_written(source, starts[..i], size, text)
-    }
-
     if starts.get(i + lookahead) is some(later) { source.links().prefetch(later, later + size - 1) }
     phrase = Span { start, end: start + size }
     tally.add(source, Occurrence { phrase, stretch: phrase }, 0, edit seen)

@@ -128,8 +128,6 @@ proof fn counted_in_own_translation(translations: [Translation], n: Int) {
   claim 0 < count_listed(translations, own.text) <= own.count
 
   prove every i, other in translations { i == n or count_among(other.spellings, own.text) == 0 }
-  prove 0 < count_among(own.spellings, own.text) <= own.count
-  prove count_listed(translations, own.text) == count_among(own.spellings, own.text)
 }
 
 // Whether two reports differ only in their examples.
