@@ -86,9 +86,12 @@ fn find_attached(source: Corpus, language: Language, phrase: [Str], skip: [Text]
   // The archive needn't have the bare word, but it has to have the others.
   before = source.keys_of(phrase[..at]) else return Found {}
   after = source.keys_of(phrase[at + 1..]) else return Found {}
-  var keys = before + [0] + after, starts = List<u32>(), prefixes = Prefixes()
+
+  // The bare word is left to the plain search.
   var skipped = numbers_among(source, skip)
   if source.keys_of(phrase) is some(bare) { skipped.add(bare[at]) }
+
+  var keys = before + [0] + after, starts = List<u32>(), prefixes = Prefixes()
   for affixed in all {
     number = source.number_of(affixed.key) else continue
     if skipped.has(number) { continue }
