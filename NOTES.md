@@ -28,6 +28,7 @@
   inside one.
 - A translation is the shortest stretch that holds every word that the phrase links to, even when
   only some of the phrase's words are linked. So unlinked words count inside it but not at its ends.
+  A wide search may then drop words from its front.
 - ى and ي, ة and ه, and ؤ and ئ against و and ي all stay distinct, since على is "on" and علي is "Ali".
 - A stroke counts as an accent, so ł, ø and đ match l, o and d. The Turkish ı matches i, and æ and œ
   match ae and oe.
@@ -68,7 +69,7 @@
 - A shortened first word is also found as a piece that was cut from a piece that matches ل, ول or فل,
   but not after whitespace. That occurrence has no prefix, and starts at the shortened piece.
 - It also finds an English phrase with 's or .'s on its last word.
-- Nothing is taken off the typed phrase, and nothing is attached to a word that has only punctuation,
+- Nothing is taken off the typed phrase, and no prefix goes on a word that has only punctuation,
   tatweel or vowel marks.
 - An occurrence is its whole words, with what's attached. They're marked, and decide its stretch and
   whether it's unclear.

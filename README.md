@@ -38,6 +38,7 @@ fn main() {
 | `builder.add_segmented(arabic, english, links)` | The same, if you cut up words before aligning them. Each sentence is a `Segmented { text: "ولبنان.", words: "و لبنان ." }`. Put spaces in a phrase at the same places. |
 | `builder.finish()` | Makes the index, which is in memory and doesn't change. To take in more pairs, build another. |
 | `index.search(language, phrase, max_examples = 3)` | Returns the translations, commonest first, each with its spellings and its first examples. The unclear occurrences have a count and examples too. |
+| `index.wide_search(language, phrase, max_examples = 3, skip = [])` | Also finds the phrase behind an Arabic prefix or before an English 's. Returns one such `report`, and the `forms` that it found. |
 | `index.pair_count()`, `index.size_in_bytes()` | Say how much it holds. |
 
 An occurrence's translation is the shortest stretch that holds every word that it links to. If it
@@ -45,18 +46,39 @@ has no links, or a word of that stretch links outside the phrase, it's unclear.
 
 Words match whatever their case, accents, vowel marks, tatweel, form of alef, kind of digits, and
 the punctuation around them, unless that may be a sign, as in -5. So «الأُمَم» finds الامم. An attached
-prefix or suffix makes a different word, so لبنان only finds ولبنان if that was added in pieces.
+prefix or suffix makes a different word, so a plain search for لبنان only finds ولبنان if that was added
+in pieces.
 
 Cuts only decide which words a search finds and the links number, and so which stretch is chosen and
 whether it's unclear. That stretch is then counted, spelled and marked as its published text would
 be uncut, and the phrase is marked in the same way. So "Lebanon," counts as "Lebanon" whether or not
 its comma was cut off.
 
+### Wide searches
+A wide search for لبنان also finds ولبنان, للبنان and وبلبنان. One for حماس finds لـ«حماس», one for
+الأمم finds للأمم, and one for Lebanon finds "Lebanon's". The English words for a prefix are dropped
+from the front of its translation, so "and Lebanon" counts as "Lebanon". NOTES.md has the exact rules.
+
+```stet
+wide = index.wide_search(:arabic, "حث", skip: ["بحث"])
+Console.print("{wide.report.occurrences} occurrences")
+for form in wide.forms { Console.print("{form.count} × {form.text}") }
+```
+
+**It goes by spelling alone, so it may count another word.** It can't tell بحث, "discussed", from ب
+and حث, "urged", and nor can it tell "it's" from a possessive. Look at the forms, and name a false
+one's first Arabic word or last English word in `skip`. That leaves its occurrences out of the whole
+report, but never one that a plain search finds.
+
+### The demo
 The demo searches a few sentences of news, or a file of your own in the format of demo/newsroom.tsv:
 
     stet build demo/main.stet -o tmp/demo
     tmp/demo
     tmp/demo english "United Nations" demo/newsroom.tsv
+    tmp/demo arabic لبنان --wide
+
+Any words after `--wide` are skipped.
 
 ## How it works
 - **Words** are numbers. Each exact spelling has its own, so the numbers are the only copy of the
@@ -71,6 +93,9 @@ The demo searches a few sentences of news, or a file of your own in the format o
 - **A search** reads the links of each hit and of its stretch (index/alignment.stet). It decodes
   each different stretch to count it by its published words (index/corpus.stet), and the only whole
   sentences that it decodes are its examples (index/searching.stet).
+- **A wide search** looks up each way of attaching something as a phrase of its own, so it adds
+  nothing to the index (index/widening.stet). Its time goes with its occurrences, except that it also
+  looks at each place where the shortened phrase follows a ل that was published as a separate word.
 
 ## Speed and size
 The benchmark makes up a million pairs, whose text is 49 million words and 404 MB:
@@ -87,6 +112,7 @@ The benchmark makes up a million pairs, whose text is 49 million words and 404 M
 | `finish` | 0.8 s | 2.3 s |
 | 19,961 searches, averaging 220 occurrences and 25 examples | 1.3 s | 1.3 s |
 | 39 searches, averaging 166,000 occurrences | 0.2 s | 0.4 s |
+| All 20,000 as wide searches | 2.1 s | 1.8 s |
 
 The index is 457 MB, with the text and links in it, and the program peaks at 590 MB. The limit is
 about two billion words in each language. If much of an archive is the same runs of hundreds of
@@ -103,9 +129,9 @@ added (index/ledger.stet), which only proofs can read, and which takes no room.
   into the words that the links number is only tested.
 - **Counts (2).** Each occurrence that's found is counted once, under its own stretch's spelling or
   as unclear, and a translation's count is the sum of its spellings'.
-- **Finding (2, 5).** If the suffixes are sorted, a search finds each run of words that have the
-  phrase's keys exactly once, finds nothing else, and never runs into the next sentence. The sort
-  is only tested. So are which words share a key, and looking up the keys of a phrase's words.
+- **Finding (2, 5).** If the suffixes are sorted, a plain search finds each run of words that have
+  the phrase's keys exactly once, finds nothing else, and never runs into the next sentence. The
+  sort is only tested. So are which words share a key, and looking up the keys of a phrase's words.
 - **Examples (4).** An example's two sentences are byte for byte those of the pair whose number it
   has. It marks an occurrence that's counted where the example is listed, and that occurrence's
   translation. That there are any examples, and that they're the first ones with none repeated, is
@@ -116,7 +142,15 @@ added (index/ledger.stet), which only proofs can read, and which takes no room.
 - **Cuts (8).** A spelling is its stretch's published text, less only some punctuation and whitespace
   at its ends, and depends on nothing else. So in one report, stretches with the same text are
   spelled and counted together however they were cut. What counts as punctuation, which of it a
-  spelling drops, and which different spellings count as one translation are only tested.
+  spelling drops, and which different spellings count as one translation are only tested. In a wide
+  search this is about what a prefix leaves, and that cuts don't change the drop is only tested.
+- **Wide searches (9, 10).** What's said above of translations, counts, examples and texts holds of
+  the occurrences that a wide search finds. A prefix leaves one or more of its stretch's last words,
+  and never makes it unclear. Every plain occurrence is found, whatever is skipped, and no occurrence
+  is found twice. If the suffixes are sorted, a plain one keeps its translation, and none runs into
+  the next sentence. The forms' counts add up to the occurrences, each form is spelled as one of them
+  is, and no two have the same text. Which other occurrences are found or skipped, which words a
+  prefix drops, and how forms are grouped and ordered are only tested.
 - **Shortcuts.** The quick way to find a spelling gives the long way's answer. A word with a plain
   letter keeps its key when it loses the punctuation around it.
 
@@ -130,7 +164,9 @@ Those proofs rest on a few things that are **checked at run time**, and panic if
 Besides what's named above, reading an aligner's links and the order of the translations are **only
 tested**.
 - tests/model.tests compares whole reports with those of a plain version that keeps every link and
-  scans every sentence. It draws quotes, brackets, dashes, initials, cuts and hundreds of words.
+  scans every sentence. It draws quotes, brackets, dashes, initials, cuts and hundreds of words,
+  and for wide searches prefixes, possessives and words to skip.
+- tests/wide.tests has an example of each rule of a wide search.
 - tests/cuts.tests compares texts that are cut at random with the same ones uncut.
 - tests/matching.tests and tests/spellings.tests put punctuation around a known word or phrase, and
   check that it's still found, and spelled as it was.
@@ -139,4 +175,5 @@ tested**.
 
 To read the claims, start at `Builder.add` and `Index.search` in precedent.stet, and then
 `is_report_on` (index/searching.stet), `is_translation` (index/alignment.stet) and `Corpus.find`.
+For `Index.wide_search`, add `find` (index/widening.stet) and `translation_at` (index/dropping.stet).
 The lemmas are mostly in index/proofs/.
