@@ -1,13 +1,12 @@
 # Notes
 
 ## Open questions
-- **Does a prefix drop a piece of an English word that was cut?** We say no, since rule 8 would
-  break. It drops the stretch's first word as that was published, with all of its pieces. So "(and
-  Lebanon)" gives "Lebanon", and "in." and "for-profit" stay whole, however they were cut.
-- **Do unlinked words go after each letter of a prefix, or only after the last?** We say after each.
-  So وبغزة gives "Gaza" for "and then in Gaza" if "then" is unlinked, and not "in Gaza".
-- **Which stops may come before 's?** We say only a full stop. So neither Yahoo nor "Yahoo!" finds
-  "Yahoo!'s", and UN doesn't find "(UN)'s".
+- **What if the cut article links outside the phrase, as ال often does to "the"?** The ticket would
+  take it in, but rule 1 and SPEC.md forbid that. So it stays out, and the occurrence is counted as
+  before: "Iraq" in "the Iraq war" still gives عراق if ال links to "the". The other choices are to
+  call that unclear, or to excuse the article from rule 1.
+- **Is a piece an article if only punctuation was cut from it?** We say yes, by the ticket's letter.
+  So if "آل،" is cut as "آل ،" and a stretch starts at that comma, it takes in an unlinked آل.
 
 ## Rules that must always hold
 1. I'm never shown a translation in which a word links outside its occurrence of my phrase.
@@ -22,13 +21,21 @@
 9. A wide search counts every occurrence that the plain search does, and marks the same translation
    for it, or leaves it unclear just the same.
 10. Every occurrence in a wide report is counted exactly once under a form.
+11. A cut article never changes which occurrences a search finds, or the report of a search in
+    Arabic.
+12. A translation gains nothing beyond its stretch but its own first word's article.
 
 ## Other rules
 - A word is what whitespace separates, or a piece that the caller cut. Only a wide search looks
   inside one.
 - A translation is the shortest stretch that holds every word that the phrase links to, even when
   only some of the phrase's words are linked. So unlinked words count inside it but not at its ends.
-  A wide search may then drop words from its front.
+  It may then take in an article, and a wide search may drop words from its front.
+- In a search of English, plain or wide, a translation takes in the piece just before its stretch if
+  that matches ال, was published with no whitespace after it, and has no links. It's then counted,
+  spelled and marked like any other, and an article never decides whether it's unclear.
+- Only that one piece is taken in, so a و or ب before it stays out. The piece وال, the ل of ل لعراق
+  and the English "al-" aren't articles.
 - ى and ي, ة and ه, and ؤ and ئ against و and ي all stay distinct, since على is "on" and علي is "Ali".
 - A stroke counts as an accent, so ł, ø and đ match l, o and d. The Turkish ı matches i, and æ and œ
   match ae and oe.
@@ -68,7 +75,8 @@
   loses its ال if it starts with الل, and otherwise its ا. Any form of alef counts.
 - A shortened first word is also found as a piece that was cut from a piece that matches ل, ول or فل,
   but not after whitespace. That occurrence has no prefix, and starts at the shortened piece.
-- It also finds an English phrase with 's or .'s on its last word.
+- It also finds an English phrase with 's or .'s on its last word. Only a full stop may come before
+  the 's, so neither Yahoo nor "Yahoo!" finds "Yahoo!'s", and UN doesn't find "(UN)'s".
 - Nothing is taken off the typed phrase, and no prefix goes on a word that has only punctuation,
   tatweel or vowel marks.
 - An occurrence is its whole words, with what's attached. They're marked, and decide its stretch and
@@ -77,6 +85,11 @@
   the letter's words and isn't the only word left. Unlinked words that are then at the front go too.
   The words are "and" for و, "so" for ف, "in", "at", "with" and "by" for ب, "to", "for" and "of" for
   ل, and "as" and "like" for ك. A letter that drops nothing doesn't stop the next.
+- Unlinked words go after each letter, and not only after the last. So وبغزة gives "Gaza" for "and
+  then in Gaza" if "then" is unlinked.
+- A letter drops the first word as that was published, with all of its pieces, and never just one of
+  them. So "(and Lebanon)" gives "Lebanon", and "in." and "for-profit" stay whole, however they were
+  cut.
 - Ties and first examples go by the archive's order, across all forms together.
 - The forms are the marked phrases of all the occurrences, unclear ones too. They're grouped, spelled
   and ordered as translations are.
