@@ -38,6 +38,8 @@ pub type Corpus {
   // The sentence that each page of positions starts in.
   page_sentences: List<u32>,
   pub readonly ledger: Ledger,
+  // The number of the key of ال, if this is Arabic and has that as a word or a piece.
+  pub readonly article_key: u32?,
 }
   // The index holds exactly the links that were added.
   claim links.are_packed(
@@ -114,7 +116,17 @@ pub fn Corpus.new(
   }
 
   suffixes = SuffixArray(sorting.sort(keys, vocabulary.key_count))
-  Corpus { page_sentences, suffixes, boundaries: packed, vocabulary, cells, link_table, ledger }
+  article_key = if ledger.side == 0 { vocabulary.find_key("ال") } else { none }
+  Corpus {
+    page_sentences,
+    suffixes,
+    boundaries: packed,
+    vocabulary,
+    cells,
+    link_table,
+    ledger,
+    article_key,
+  }
 }
 
 inline fn Corpus.keys(self) -> Keys { Keys { cells: @cells, of_forms: @vocabulary.keys } }

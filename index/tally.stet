@@ -2,6 +2,7 @@
 part proofs/tally
 
 import ./alignment
+import ./articles
 import ./corpus { Corpus }
 import ./dropping { Prefixes }
 import ./reaches { Reaches }
@@ -120,6 +121,7 @@ pub simd fn count(
 
     phrase = Span { start, end: start + size }
     var stretch = alignment.translation(outward, back, source.ledger, phrase)
+    if stretch is some(linked) { stretch = articles.restored(target, linked) }
     if not prefixes.is_empty()
         and stretch is some(whole)
         and prefixes.get(source.key_at(start)) is some(prefix) {

@@ -252,6 +252,10 @@ fn Sentence.meanings(self, start: Int, size: Size) -> List<Text> {
   @words[start..start + size].map(word => meaning_of(word.text))
 }
 
+fn Sentence.has_article_before(self, first: Int) -> Bool {
+  @words.get(first - 1) is some(piece) and piece.space == "" and meaning_of(piece.text) == "ال"
+}
+
 // `prefix_at` gives the letters of an occurrence's prefix, or none if no occurrence starts there.
 fn scan(
   pairs: [Pair],
@@ -275,7 +279,18 @@ fn scan(
       var meanings = List<Text>(), mark: Span? = none
       if linked.min() is some(first) and linked.max() is some(last) {
         if not links.any(((from, to)) => first <= to <= last and (from < start or from >= end)) {
-          bytes = target.bytes_of(first_kept(target, linked, prefix, first, last), last)
+          // An article would be a word of the translation, so it can't link outside either.
+          has_article = not is_arabic
+            and target.has_article_before(first)
+            and not links.any(((from, to)) => to == first - 1 and (from < start or from >= end))
+
+          kept = if has_article {
+            first - 1
+          } else {
+            first_kept(target, linked, prefix, first, last)
+          }
+
+          bytes = target.bytes_of(kept, last)
           meanings = unicode.words(target.text()[bytes.start..bytes.end]).map(meaning_of)
           mark = bytes
         }
