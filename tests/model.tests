@@ -186,14 +186,14 @@ fn bare_part(word: Str) -> Span {
 
 table matched_as(char: Char) -> Text {
   '\u{64e}' or '\u{650}' or '\u{652}' or 'ـ' or '\u{200f}' => ""
-  'أ' or 'إ' or 'ٱ' => "ا"
-  'ğ'               => "g"
-  '‘' or '’'        => "'"
-  '…'               => "..."
-  '٠'               => "0"
-  '٢'               => "2"
-  '٧'               => "7"
-  else              => "{char.lower_ascii()}"
+  'أ' or 'إ' or 'آ' or 'ٱ' => "ا"
+  'ğ'                      => "g"
+  '‘' or '’'               => "'"
+  '…'                      => "..."
+  '٠'                      => "0"
+  '٢'                      => "2"
+  '٧'                      => "7"
+  else                     => "{char.lower_ascii()}"
 }
 
 // Words match if they have the same meaning.
@@ -694,4 +694,40 @@ test "a wide search has each plain example, whatever is skipped" (seed: u32) {
     for example in examples_of(plain) { expect wide.has(example) }
     expect index.wide_search(language, typed, 1000, skip: words).report == plain
   }
+}
+
+// Only some of these are articles, and only when they're cut in the right place.
+const article_words: List<List<Text>> = [
+  ["ال|عراق", "اَلْ|عراق", "ٱل|عراق", "الـ|«|عراق", "ا|ل|عراق"],
+  ["و|ال|يمن", "ب|ال|يمن", "ل|ليمن", "ال|ال|يمن"],
+  ["عراق", "يمن", "آل", "ال"],
+]
+
+fn draw_article_pairs(edit rng: random.Rng, around: Stock, count: Size) -> List<Pair> {
+  // The English quotes some Arabic, whose article no search takes in.
+  english: List<List<Text>> = [["un", "UN", "un|'s"], ["the", "al-|un", "ال|عراق"]]
+  stock = Stock { ..around, arabic: article_words, english }
+  List.filled_by(count, _ => draw_pair(edit rng, stock, rng.below(4) > 0))
+}
+
+test "searches among cut articles agree with the plain version" (seed: u32, is_tidy: Bool) {
+  set_time_limit(120s)
+  var rng = random.new(seed)
+  pairs = draw_article_pairs(edit rng, if is_tidy { tidy } else { untidy }, 1 + rng.below(12))
+  index = index_of(pairs)
+  expect_drawn_searches(edit rng, pairs, index, 3)
+  for (language, typed) in [(Language.english, "un"), (Language.arabic, "عراق")] {
+    wide = index.wide_search(language, typed, 1000)
+    expect_wide_report(wide, wide_search(pairs, language, typed, []), 1000)
+  }
+}
+
+// These hits are counted in several parts.
+test "a common word's report among cut articles agrees with the plain version" {
+  set_time_limit(120s)
+  var rng = random.new(5)
+  pairs = draw_article_pairs(edit rng, tidy, 1400)
+  found = plain_search(pairs, :english, "un")
+  expect found.size > 4000
+  expect_report(index_of(pairs).search(:english, "un"), found, 3)
 }
