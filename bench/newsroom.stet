@@ -6,7 +6,7 @@
 // The words are nonsense, but their frequencies follow Zipf's law, and names and stock phrases
 // recur. A line of the archive has an Arabic sentence, an English one and their links, with tabs
 // between. A fifth of the lines then have both sentences again, as they were cut up for the
-// aligner.
+// aligner, with the article cut off too.
 import random { Rng }
 
 const meaning_count = 300_000
@@ -125,8 +125,14 @@ fn join(words: [Word], is_cut: Bool) -> Sentence {
   var pieces = List<Str>(), stems = List<Size>()
   for word in words {
     if is_cut and not word.before.is_empty() { pieces.push(word.before) }
+    var stem = word.stem[..]
+    if is_cut and stem.strip_prefix("ال") is some(rest) and not rest.is_empty() {
+      pieces.push("ال")
+      stem = rest
+    }
+
     stems.push(pieces.size)
-    pieces.push(word.stem)
+    pieces.push(stem)
     if is_cut and not word.after.is_empty() { pieces.push(word.after) }
   }
 

@@ -180,6 +180,24 @@ fn check_long_drops() {
   check(counts(builder.finish().wide_search(:arabic, "غزة").report) == [2, 0], "long drops")
 }
 
+// Of each three articles, one is unlinked, one isn't cut, and one links outside the phrase.
+fn check_articles() {
+  var builder = Builder.new()
+  cut = Segmented { text: "العراق", words: "ال عراق" }
+  english = Segmented { text: "the Iraq", words: "the Iraq" }
+  for _ in 0..200_000 {
+    builder.add_segmented(cut, english, precedent.parse_links("1-1"))
+    builder.add("العراق", "Iraq's", precedent.parse_links("0-0"))
+    builder.add_segmented(cut, english, precedent.parse_links("0-0 1-1"))
+  }
+
+  index = builder.finish()
+  check(counts(index.search(:english, "Iraq")) == [200_000, 200_000, 0], "cut articles")
+  report = index.wide_search(:english, "Iraq").report
+  check(counts(report) == [400_000, 200_000, 0], "cut articles in a wide search")
+  check(report.translations.map(found => found.text) == ["العراق", "عراق"], "their texts")
+}
+
 fn main() {
   check_archive()
   check_sort(0)
@@ -192,4 +210,5 @@ fn main() {
   check_many_pieces()
   check_wide()
   check_long_drops()
+  check_articles()
 }
