@@ -3,8 +3,41 @@
 import ./corpus { Corpus }
 import ./span { Span }
 
+// The stretch of the `size` words from `start` on, with its article, or none if that's unclear.
+pub spec fn translation_at(source: Corpus, target: Corpus, start: u32, size: Size) -> Span? {
+  spec linked = source.translation_at(start, size)
+
+  // An article never decides whether it's unclear, and only an Arabic translation takes one in.
+  claim (result is none) == (linked is none)
+  claim target.ledger.side == 0 or result == linked
+
+  // It loses nothing, and gains nothing but an article that was cut from its first word.
+  claim if result is some(shown) and linked is some(stretch) {
+    shown == stretch
+      or shown.end == stretch.end
+        and shown.start == stretch.start - 1
+        and is_cut_article(target, shown.start)
+  }
+
+  // Only a link outside the occurrence keeps an article out.
+  claim if result is some(shown) and linked is some(stretch) {
+    if is_cut_article(target, stretch.start - 1) and shown == stretch {
+      any link in source.ledger.links() {
+        link[1 - source.ledger.side] == stretch.start - 1
+          and not start <= link[source.ledger.side] < start + size
+      }
+    }
+  }
+
+  restored_of(source, target, try source.translation_at(start, size))
+}
+
 // Returns a clear occurrence's stretch, with its first word's article if that was cut off.
-pub inline fn restored(target: Corpus, stretch: Span) -> Span {
+pub inline fn restored(source: Corpus, target: Corpus, stretch: Span) -> Span {
+  proved require corpus.are_paired(source, target)
+
+  claim result == restored_of(source, target, stretch)
+
   article = target.article_key else return stretch
 
   // The stretch has every word that links into the phrase, so this piece could only link outside
@@ -15,4 +48,23 @@ pub inline fn restored(target: Corpus, stretch: Span) -> Span {
     and not target.is_spaced(piece)
 
   if is_taken { Span { start: piece, end: stretch.end } } else { stretch }
+}
+
+// The same, in terms of the links as they were added.
+spec fn restored_of(source: Corpus, target: Corpus, stretch: Span) -> Span {
+  piece = Size.of(stretch.start - 1) else return stretch
+  is_unlinked = every link in source.ledger.links() { link[1 - source.ledger.side] != piece }
+  if is_unlinked and is_cut_article(target, piece) {
+    Span { start: piece, end: stretch.end }
+  } else {
+    stretch
+  }
+}
+
+// Whether the piece at this position matches ال, and was published with no whitespace after it.
+spec fn is_cut_article(target: Corpus, position: Int) -> Bool {
+  target.article_key == target.key(position)
+    and Size.of(position) is some(piece)
+    and target.is_spaced(piece) returns _
+    and not target.is_spaced(piece)
 }

@@ -53,6 +53,8 @@ pub type Corpus {
   claim every n in 0..@boundaries.size {
     Keys { cells: @cells, of_forms: @vocabulary.keys }.key(@boundaries.number(n)) == 0
   }
+  // English has no article to take in.
+  claim @ledger.side == 0 or @article_key is none
   // It holds each sentence byte for byte. The ledger's last is the empty one that ends the corpus.
   claim @boundaries.size == @ledger.sentences().size,
     every n in 0..@boundaries.size - 1 {

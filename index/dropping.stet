@@ -1,6 +1,7 @@
 // Drops the words that translate an occurrence's prefix, since "and Lebanon" isn't another name for
 // Lebanon.
 import ./affixes
+import ./articles
 import ./corpus { Corpus }
 import ./span { Span }
 
@@ -26,9 +27,10 @@ pub spec fn translation_at(
 
   // A prefix never decides whether it's unclear, and without one it's as in a plain search.
   claim (result is none) == (source.translation_at(start, size) is none)
-  claim prefixes.has(source.key(start)) or result == source.translation_at(start, size)
+  claim prefixes.has(source.key(start))
+    or result == articles.translation_at(source, target, start, size)
 
-  stretch = try source.translation_at(start, size)
+  stretch = try articles.translation_at(source, target, start, size)
   prefix = prefixes.get(source.key(start)) else return stretch
   remainder_of(target, prefix, stretch)
 }

@@ -121,7 +121,7 @@ pub simd fn count(
 
     phrase = Span { start, end: start + size }
     var stretch = alignment.translation(outward, back, source.ledger, phrase)
-    if stretch is some(linked) { stretch = articles.restored(target, linked) }
+    if stretch is some(linked) { stretch = articles.restored(source, target, linked) }
     if not prefixes.is_empty()
         and stretch is some(whole)
         and prefixes.get(source.key_at(start)) is some(prefix) {
