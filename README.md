@@ -54,6 +54,18 @@ whether it's unclear. That stretch is then counted, spelled and marked as its pu
 be uncut, and the phrase is marked in the same way. So "Lebanon," counts as "Lebanon" whether or not
 its comma was cut off.
 
+### A cut article
+In a search of English, plain or wide, a translation takes in the ال that was cut from the front of
+its first word. So if العراق was cut as `ال عراق`, and "Iraq" links only to عراق, it's counted,
+spelled and marked as العراق, together with the pairs that weren't cut.
+
+The article is the piece just before the stretch, if it matches ال and was published with no
+whitespace after it. A و or ب before it stays out, and so do the آل of آل سعود, the ل of `ل لعراق`
+and the English "al-". A search in Arabic takes in nothing.
+
+**An article that links outside your phrase stays out too,** since no word of a translation may do
+that. If ال links to "the", then "Iraq" still gives عراق, and "the Iraq" gives العراق.
+
 ### Wide searches
 A wide search for لبنان also finds ولبنان, للبنان and وبلبنان. One for حماس finds لـ«حماس», one for
 الأمم finds للأمم, and one for Lebanon finds "Lebanon's". The English words for a prefix are dropped
@@ -90,9 +102,10 @@ Any words after `--wide` are skipped.
   those decide the rule. Any word's can be read without decoding its neighbors' (index/reaches.stet).
 - **Adding** a pair checks it and copies it. Every few megabytes, one call takes some tens of
   milliseconds to number the waiting words on all cores (index/writer.stet).
-- **A search** reads the links of each hit and of its stretch (index/alignment.stet). It decodes
-  each different stretch to count it by its published words (index/corpus.stet), and the only whole
-  sentences that it decodes are its examples (index/searching.stet).
+- **A search** reads the links of each hit and of its stretch (index/alignment.stet), and looks
+  just before an Arabic stretch for its article (index/articles.stet). It decodes each different
+  stretch to count it by its published words (index/corpus.stet), and the only whole sentences that
+  it decodes are its examples (index/searching.stet).
 - **A wide search** looks up each way of attaching something as a phrase of its own, so it adds
   nothing to the index (index/widening.stet). Its time goes with its occurrences, except that it also
   looks at each place where the shortened phrase follows a ل that was published as a separate word.
@@ -108,13 +121,13 @@ The benchmark makes up a million pairs, whose text is 49 million words and 404 M
 
 | On a 2 GHz server | Four cores | One core |
 |-|-|-|
-| Reading links and adding the pairs | 1.3 s | 2.3 s |
-| `finish` | 0.8 s | 2.3 s |
-| 19,961 searches, averaging 220 occurrences and 25 examples | 1.3 s | 1.3 s |
-| 39 searches, averaging 166,000 occurrences | 0.2 s | 0.4 s |
-| All 20,000 as wide searches | 2.1 s | 1.8 s |
+| Reading links and adding the pairs | 1.2 s | 2.4 s |
+| `finish` | 0.8 s | 2.6 s |
+| 19,962 searches, averaging 210 occurrences and 23 examples | 1.1 s | 1.1 s |
+| 38 searches, averaging 164,000 occurrences | 0.2 s | 0.4 s |
+| All 20,000 as wide searches | 2.3 s | 2.4 s |
 
-The index is 457 MB, with the text and links in it, and the program peaks at 590 MB. The limit is
+The index is 472 MB, with the text and links in it, and the program peaks at 610 MB. The limit is
 about two billion words in each language. If much of an archive is the same runs of hundreds of
 words within its sentences, `finish` falls back on a slower sort that uses one core.
 
@@ -151,6 +164,11 @@ added (index/ledger.stet), which only proofs can read, and which takes no room.
   the next sentence. The forms' counts add up to the occurrences, each form is spelled as one of them
   is, and no two have the same text. Which other occurrences are found or skipped, which words a
   prefix drops, and how forms are grouped and ordered are only tested.
+- **Articles (11, 12).** A translation gains at most the one piece before its stretch, and only if
+  that has the article's key and no whitespace after it. Such a piece is taken in unless it links
+  outside the phrase. An article never decides whether an occurrence is unclear, and a search in
+  Arabic never takes one in. The other proofs here are of translations with their articles. Looking
+  up the article's key, and telling whether a piece has whitespace after it, are only tested.
 - **Shortcuts.** The quick way to find a spelling gives the long way's answer. A word with a plain
   letter keeps its key when it loses the punctuation around it.
 
@@ -164,9 +182,10 @@ Those proofs rest on a few things that are **checked at run time**, and panic if
 Besides what's named above, reading an aligner's links and the order of the translations are **only
 tested**.
 - tests/model.tests compares whole reports with those of a plain version that keeps every link and
-  scans every sentence. It draws quotes, brackets, dashes, initials, cuts and hundreds of words,
-  and for wide searches prefixes, possessives and words to skip.
-- tests/wide.tests has an example of each rule of a wide search.
+  scans every sentence. It draws quotes, brackets, dashes, initials, cuts, articles and hundreds
+  of words, and for wide searches prefixes, possessives and words to skip.
+- tests/wide.tests has an example of each rule of a wide search, and tests/articles.tests of each
+  rule of a cut article.
 - tests/cuts.tests compares texts that are cut at random with the same ones uncut.
 - tests/matching.tests and tests/spellings.tests put punctuation around a known word or phrase, and
   check that it's still found, and spelled as it was.
@@ -176,4 +195,4 @@ tested**.
 To read the claims, start at `Builder.add` and `Index.search` in precedent.stet, and then
 `is_report_on` (index/searching.stet), `is_translation` (index/alignment.stet) and `Corpus.find`.
 For `Index.wide_search`, add `find` (index/widening.stet) and `translation_at` (index/dropping.stet).
-The lemmas are mostly in index/proofs/.
+For articles, see `translation_at` (index/articles.stet). The lemmas are mostly in index/proofs/.
