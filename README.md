@@ -132,19 +132,16 @@ about two billion words in each language. If much of an archive is the same runs
 words within its sentences, `finish` falls back on a slower sort that uses one core.
 
 ## What's proved
-The numbers are those of the rules in NOTES.md. A proof covers the calls that return, so it doesn't
-rule out a panic. The claims compare the index with a *ledger* of every sentence and link that was
-added (index/ledger.stet), which only proofs can read, and which takes no room.
+The numbers are those of the rules in NOTES.md. The proofs go from the sentences and links that you
+add to the report that you get. They cover the calls that return, so they don't rule out a panic.
+Here a piece that you cut counts as a word.
 
-- **Translations (1, 3).** No word of a translation links outside the phrase, and an occurrence is
-  only unclear if it has no links or the rule above forbids its stretch. That goes by the links that
-  you gave `add`, through packing them and reading them back, to the report. Splitting a sentence
-  into the words that the links number is only tested.
-- **Counts (2).** Each occurrence that's found is counted once, under its own stretch's spelling or
-  as unclear, and a translation's count is the sum of its spellings'.
-- **Finding (2, 5).** If the suffixes are sorted, a plain search finds each run of words that have
-  the phrase's keys exactly once, finds nothing else, and never runs into the next sentence. The
-  sort is only tested. So are which words share a key, and looking up the keys of a phrase's words.
+- **Translations (1, 3).** No word of a translation links outside the phrase. An occurrence is only
+  unclear if it has no links, or if a word of its stretch links outside the phrase.
+- **Counts (2).** Each occurrence that's found is counted once, under the spelling that it was
+  translated with, or as unclear. A translation's count is the sum of its spellings' counts.
+- **Finding (2, 5).** A plain search finds each run of words that match the phrase exactly once,
+  finds nothing else, and never runs into the next sentence. This supposes that the index is sorted.
 - **Examples (4).** An example's two sentences are byte for byte those of the pair whose number it
   has. It marks an occurrence that's counted where the example is listed, and that occurrence's
   translation. That there are any examples, and that they're the first ones with none repeated, is
@@ -152,35 +149,38 @@ added (index/ledger.stet), which only proofs can read, and which takes no room.
 - **Refusals (6).** A pair that's refused leaves the builder as it was. Once its words have been
   split, it's only refused for a link that's out of range, or for passing the limit in NOTES.md.
 - **No text twice (7).** A report never has the same text as two translations, or as two spellings.
-- **Cuts (8).** A spelling is its stretch's published text, less only some punctuation and whitespace
-  at its ends, and depends on nothing else. So in one report, stretches with the same text are
-  spelled and counted together however they were cut. What counts as punctuation, which of it a
-  spelling drops, and which different spellings count as one translation are only tested. In a wide
-  search this is about what a prefix leaves, and that cuts don't change the drop is only tested.
-- **Wide searches (9, 10).** What's said above of translations, counts, examples and texts holds of
-  the occurrences that a wide search finds. A prefix leaves one or more of its stretch's last words,
-  and never makes it unclear. Every plain occurrence is found, whatever is skipped, and no occurrence
-  is found twice. If the suffixes are sorted, a plain one keeps its translation, and none runs into
-  the next sentence. The forms' counts add up to the occurrences, each form is spelled as one of them
-  is, and no two have the same text. Which other occurrences are found or skipped, which words a
-  prefix drops, and how forms are grouped and ordered are only tested.
-- **Articles (11, 12).** A translation gains at most the one piece before its stretch, and only if
-  that has the article's key and no whitespace after it. Such a piece is taken in unless it links
-  outside the phrase. An article never decides whether an occurrence is unclear, and a search in
-  Arabic never takes one in. The other proofs here are of translations with their articles. Looking
-  up the article's key, and telling whether a piece has whitespace after it, are only tested.
-- **Shortcuts.** The quick way to find a spelling gives the long way's answer. A word with a plain
-  letter keeps its key when it loses the punctuation around it.
+- **Cuts (8).** Cuts may change which stretch is chosen, but stretches with the same published text
+  are spelled the same and counted together. A spelling leaves out nothing but punctuation and
+  whitespace at its ends. Which of those it leaves out is only tested.
+- **Wide searches (9, 10).** A wide search finds every occurrence that a plain one does, whatever is
+  skipped, and finds none twice. If the index is sorted, the plain ones keep their translations, and
+  no occurrence runs into the next sentence. Which other occurrences it finds or skips is only
+  tested.
+- **Wide reports (10).** The rules above on translations, counts, examples, texts and cuts hold here
+  too. The forms' counts add up to the occurrences, each form is spelled as one of the occurrences
+  is, and no form is listed twice. A prefix only drops words from the front of a translation, leaves
+  at least one, and never makes it unclear. Which words it drops, however they were cut, is only
+  tested.
+- **Articles (11, 12).** A translation gains nothing but a cut article just before its stretch, and
+  takes that in unless it links outside the phrase. An article never decides whether an occurrence
+  is unclear, and a search in Arabic never takes one in. Telling that a piece is a cut article is
+  only tested, so only tests show that عراق really becomes العراق.
 
-Those proofs rest on a few things that are **checked at run time**, and panic if they're false:
-- Each sentence is stored as the number of words that were counted when it was added.
-- Each sentence's boundary reads back and has the empty key, which no word of a phrase has.
+These are **only tested**, and a mistake in one could give a wrong report despite the proofs:
+- Reading an aligner's links, and splitting a sentence into the words that they number.
+- Which words match, such as الأُمَم and الامم, and which characters are punctuation.
+- Sorting the index, and looking up a phrase's words in it. `finish` doesn't check its own sort.
+- Which spellings are counted together as one translation or one form, and the order of the
+  translations and the forms.
+
+These are **checked at run time**, and the call panics if one is false:
+- Each sentence is stored with as many words as it had when it was added.
+- The end of each sentence is stored where it should be, and matches no word.
 - An example's marks are within its sentences.
-- Folding a word never drops a plain letter.
-- Indexes and sums that aren't proved to be in range are in range.
+- A word that has an ordinary letter or digit isn't matched as if it were only marks.
+- No position is out of range and no sum overflows, where that isn't proved.
 
-Besides what's named above, reading an aligner's links and the order of the translations are **only
-tested**.
+### The tests and the claims
 - tests/model.tests compares whole reports with those of a plain version that keeps every link and
   scans every sentence. It draws quotes, brackets, dashes, initials, cuts, articles and hundreds
   of words, and for wide searches prefixes, possessives and words to skip.
@@ -189,8 +189,13 @@ tested**.
 - tests/cuts.tests compares texts that are cut at random with the same ones uncut.
 - tests/matching.tests and tests/spellings.tests put punctuation around a known word or phrase, and
   check that it's still found, and spelled as it was.
-- The sort's results go to a check that's proved to accept only what the proof of finding supposes
-  (index/sortedness.stet). test/large.stet runs it on 60,000 pairs, and checks other large inputs.
+- index/sortedness.stet has a check that's proved to accept only a sorted index. test/large.stet
+  runs it on 60,000 pairs, and checks other large inputs.
+
+The claims compare the index with a *ledger* of every sentence and link that was added
+(index/ledger.stet), which only proofs can read, and which takes no room. They also cover two
+shortcuts (index/words.stet): the quick way to find a spelling gives the long way's answer, and a
+word with an ordinary letter or digit matches the same words without the punctuation around it.
 
 To read the claims, start at `Builder.add` and `Index.search` in precedent.stet, and then
 `is_report_on` (index/searching.stet), `is_translation` (index/alignment.stet) and `Corpus.find`.
