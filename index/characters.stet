@@ -140,7 +140,7 @@ pub fn is_arabic(char: Char) -> Bool {
 }
 
 // Text that mixes directions is full of marks that can't be seen.
-fn is_invisible(char: Char) -> Bool { unicode.is_default_ignorable(char) }
+pub fn is_invisible(char: Char) -> Bool { unicode.is_default_ignorable(char) }
 
 // Appends fold(word) to `out`.
 pub inline fn write_folded(word: Str, edit out: List<u8>) {

@@ -8,6 +8,7 @@ import ../precedent { Example, Form, Report, Translation, Unclear }
 import ./corpus { Corpus, Wording }
 import ./dropping { Prefixes }
 import ./quote { Quote }
+import ./readings
 import ./span { Span }
 import ./tally { Hits, Occurrence, Tally, Variant }
 
@@ -45,7 +46,7 @@ spec fn share_no_spelling(translations: [Translation]) -> Bool {
 
 spec fn are_apart(first: [Spelling], second: [Spelling]) -> Bool {
   every one in first {
-    every other in second { one.text != other.text }
+    every other in second { not readings.are_same(one.text, other.text) }
   }
 }
 
@@ -69,7 +70,7 @@ spec fn is_consistent(translation: Translation) -> Bool {
 
 spec fn are_distinct(spellings: [Spelling]) -> Bool {
   every j in 0..spellings.size {
-    every i in 0..j { spellings[i].text != spellings[j].text }
+    every i in 0..j { not readings.are_same(spellings[i].text, spellings[j].text) }
   }
 }
 
@@ -113,7 +114,7 @@ pub spec fn are_forms_of(source: Corpus, starts: [u32], size: Size, forms: [Form
     0 < tally.count_written(source, starts, size, form.text) <= form.count
   })
     and every j in 0..forms.size {
-      every i in 0..j { forms[i].text != forms[j].text }
+      every i in 0..j { not readings.are_same(forms[i].text, forms[j].text) }
     }
 }
 

@@ -179,12 +179,13 @@ test "no report lists the same text twice" (seed: u32) {
     pair_with("", if rng.below(2) == 0 { text } else { draw_cuts(edit rng, text) }, "")
   }))
 
-  var listed = Set<Text>()
+  var listed = Set<List<Text>>()
   for translation in report.translations {
     expect translation.text == translation.spellings[0].text
     for spelling in translation.spellings {
-      expect not listed.has(spelling.text)
-      listed.add(spelling.text)
+      as_read = unicode.words(spelling.text.replace("\u{200f}", "")).map(word => unicode.nfd(word))
+      expect not listed.has(as_read)
+      listed.add(as_read)
     }
   }
 }

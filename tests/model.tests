@@ -22,7 +22,7 @@ data Stock {
 
 // With so few words, phrases come up often.
 const arabic_words: List<List<Text>> = [
-  ["أمن", "امن", "أَمْن"],
+  ["أمن", "امن", "أَمْن", "ام\u{651}\u{64e}ن", "ام\u{64e}\u{651}ن"],
   ["غزة", "غـزة"],
   ["في"],
   ["على"],
@@ -30,7 +30,7 @@ const arabic_words: List<List<Text>> = [
 ]
 
 const english_words: List<List<Text>> = [
-  ["the", "The"],
+  ["the", "The", "T\u{ad}he"],
   ["un", "UN", "Un"],
   ["talks"],
   ["of"],
@@ -79,7 +79,7 @@ const untidy = Stock {
     ["p.m"],
     ["Ph|.D"],
     ["Lebanon|’s", "Lebanon's", "LEBANON‘S"],
-    ["Erdoğan", "Erdogan"],
+    ["Erdoğan", "Erdogan", "Erdog\u{306}an"],
     ["talk|(|s|)", "talk(s"],
     ["counter|-|revolutionaries|-|in|-|exile", "Counter-Revolutionaries-in-Exile"],
   ],
@@ -185,15 +185,16 @@ fn bare_part(word: Str) -> Span {
 }
 
 table matched_as(char: Char) -> Text {
-  '\u{64e}' or '\u{650}' or '\u{652}' or 'ـ' or '\u{200f}' => ""
-  'أ' or 'إ' or 'آ' or 'ٱ' => "ا"
-  'ğ'                      => "g"
-  '‘' or '’'               => "'"
-  '…'                      => "..."
-  '٠'                      => "0"
-  '٢'                      => "2"
-  '٧'                      => "7"
-  else                     => "{char.lower_ascii()}"
+  '\u{64e}'..='\u{652}' or 'ـ'        => ""
+  '\u{306}' or '\u{ad}' or '\u{200f}' => ""
+  'أ' or 'إ' or 'آ' or 'ٱ'            => "ا"
+  'ğ'                                 => "g"
+  '‘' or '’'                          => "'"
+  '…'                                 => "..."
+  '٠'                                 => "0"
+  '٢'                                 => "2"
+  '٧'                                 => "7"
+  else                                => "{char.lower_ascii()}"
 }
 
 // Words match if they have the same meaning.
@@ -202,6 +203,14 @@ fn meaning_of(word: Str) -> Text {
   plain = word[bare.start..bare.end].chars.map(matched_as).join("")
   if plain.is_empty() { word } else { plain }
 }
+
+// Texts are the same to an editor if they have the same words here.
+fn words_as_read(text: Str) -> List<Text> {
+  visible = text.replace("\u{ad}", "").replace("\u{200f}", "")
+  unicode.words(visible).map(word => unicode.nfc(word))
+}
+
+fn meanings_as_read(text: Str) -> List<Text> { words_as_read(text).map(word => meaning_of(word)) }
 
 fn has_one_of(text: Str, chars: Str) -> Bool { chars.chars.any(char => text.contains("{char}")) }
 
@@ -238,10 +247,7 @@ fn Sentence.bytes_of(self, first: Int, last: Int) -> Span {
   Span { start: start + kept.start, end: start + kept.end }
 }
 
-// `meanings` is empty if the translation is unclear.
-data Found { meanings: List<Text>, example: Example }
-
-fn plain_search(pairs: [Pair], language: Language, typed: Str) -> List<Found> {
+fn plain_search(pairs: [Pair], language: Language, typed: Str) -> List<Example> {
   phrase = unicode.words(typed).map(meaning_of)
   scan(pairs, language, phrase.size, (sentence, start) => {
     if sentence.meanings(start, phrase.size) == phrase { "" } else { none }
@@ -262,8 +268,8 @@ fn scan(
   language: Language,
   size: Size,
   prefix_at: fn(Sentence, Int) -> Text?,
-) -> List<Found> {
-  var all = List<Found>()
+) -> List<Example> {
+  var all = List<Example>()
   for number, pair in pairs {
     is_arabic = language == :arabic
     source = if is_arabic { pair.arabic } else { pair.english }
@@ -276,7 +282,7 @@ fn scan(
       end = start + size
       prefix = prefix_at(source, start) else continue
       linked = links.filter(((from, _)) => start <= from < end).map(((_, to)) => to)
-      var meanings = List<Text>(), mark: Span? = none
+      var mark: Span? = none
       if linked.min() is some(first) and linked.max() is some(last) {
         if not links.any(((from, to)) => first <= to <= last and (from < start or from >= end)) {
           // An article would be a word of the translation, so it can't link outside either.
@@ -290,26 +296,22 @@ fn scan(
             first_kept(target, linked, prefix, first, last)
           }
 
-          bytes = target.bytes_of(kept, last)
-          meanings = unicode.words(target.text()[bytes.start..bytes.end]).map(meaning_of)
-          mark = bytes
+          mark = target.bytes_of(kept, last)
         }
       }
 
-      example = Example {
+      all.push(Example {
         pair: number,
         source: Quote { text: source.text(), mark: source.bytes_of(start, end - 1) },
         target: Quote { text: target.text(), mark },
-      }
-
-      all.push(Found { meanings, example })
+      })
     }
   }
 
   all
 }
 
-fn wide_search(pairs: [Pair], language: Language, typed: Str, skip: [Text]) -> List<Found> {
+fn wide_search(pairs: [Pair], language: Language, typed: Str, skip: [Text]) -> List<Example> {
   phrase = unicode.words(typed).map(meaning_of)
   at = if language == :arabic { 0 } else { phrase.size - 1 }
   scan(pairs, language, phrase.size, (sentence, start) => {
@@ -379,38 +381,45 @@ fn first_kept(target: Sentence, linked: [Size], prefix: Str, first: Size, last: 
   kept
 }
 
-fn expect_wide_report(wide: WideReport, all: [Found], max_examples: Size) {
+fn expect_wide_report(wide: WideReport, all: [Example], max_examples: Size) {
   expect_report(wide.report, all, max_examples)
   forms = all
-    .map(found => marked(found.example.source))
-    .group_by(text => unicode.words(text).map(meaning_of))
+    .map(example => marked(example.source))
+    .group_by(text => meanings_as_read(text))
     .values()
     .sorted_by(texts => -texts.size)
 
-  expect wide.forms.map(form => (form.text, Int(form.count))) == forms.map(texts => {
-    (texts.group_by(text => text).values().sorted_by(same => -same.size)[0][0], texts.size)
+  expect wide.forms.map(form => (form.text, Int(form.count)))
+    == forms.map(texts => (spellings_of(texts)[0].0, texts.size))
+}
+
+// Each spelling as it was most often published, and its count, with the commonest first.
+fn spellings_of(texts: [Text]) -> List<(Text, Int)> {
+  spellings = texts.group_by(text => words_as_read(text)).values().sorted_by(same => -same.size)
+  spellings.map(same => {
+    (same.group_by(text => text).values().sorted_by(exact => -exact.size)[0][0], same.size)
   })
 }
 
-fn expect_report(report: Report, all: [Found], max_examples: Size) {
+fn expect_report(report: Report, all: [Example], max_examples: Size) {
   expect report.occurrences == all.size
-  unclear = all.filter(found => found.meanings.is_empty()).map(found => found.example)
+  unclear = all.filter(example => example.target.mark is none)
   expect report.unclear.count == unclear.size
   expect report.unclear.examples == unclear.first_items(max_examples)
 
-  clear = all.filter(found => not found.meanings.is_empty())
-  groups = clear.group_by(found => found.meanings).values().sorted_by(group => -group.size)
+  groups = all
+    .filter(example => example.target.mark is not none)
+    .group_by(example => meanings_as_read(marked(example.target)))
+    .values()
+    .sorted_by(group => -group.size)
+
   expect report.translations.size == groups.size
   for i, translation in report.translations {
-    examples = groups[i].map(found => found.example)
+    examples = groups[i]
     expect translation.count == examples.size
     expect translation.examples == examples.first_items(max_examples)
 
-    spellings = examples
-      .group_by(example => marked(example.target))
-      .map((text, uses) => (text, uses.size))
-      .sorted_by(((_, count)) => -count)
-
+    spellings = spellings_of(examples.map(example => marked(example.target)))
     expect translation.spellings.map(spelling => (spelling.text, Int(spelling.count))) == spellings
     expect translation.text == spellings[0].0
   }

@@ -1,0 +1,31 @@
+// Says when two texts are the same to an editor, which is when they have the same *reading*.
+import unicode
+import ./characters
+
+// Returns a text without its invisible characters, with one space between its words, and with its
+// letters and marks encoded in one way.
+pub fn reading(text: Str) -> Text {
+  // These go first, since one may stand between two marks, or be a word by itself.
+  var visible = ""
+  for char in text.chars {
+    if not characters.is_invisible(char) { visible.push_char(char) }
+  }
+
+  unicode.nfc(unicode.words(visible).join(" "))
+}
+
+// The same for proofs, whose texts are any bytes.
+pub spec fn reading_of(text: [u8]) -> [u8] {
+  opaque
+
+  if is_utf8(text) and text.size <= 1 << 48 and known_reading(text) is some(found) {
+    found
+  } else {
+    text
+  }
+}
+
+// To a proof, this is none if the call would panic.
+fn known_reading(text: Str) -> Text? { reading(text) }
+
+pub spec fn are_same(first: [u8], second: [u8]) -> Bool { reading_of(first) == reading_of(second) }
