@@ -15,7 +15,9 @@
 4. An example reads exactly as it was written, byte for byte.
 5. A phrase never matches across two sentences.
 6. A pair that's refused leaves the index as it was.
-7. One report never lists the same text twice, as a translation or as a spelling.
+7. One report never lists the same text twice, as a translation, a spelling or a form. Two texts are
+   the same if they differ only in how Unicode encodes their letters and marks, in the invisible
+   characters that matching ignores, or in the kind or amount of whitespace between their words.
 8. A stretch of published text is spelled the same, and counted under the same translation, however
    it was cut.
 9. A wide search counts every occurrence that the plain search does, and marks the same translation
@@ -24,6 +26,7 @@
 11. A cut article never changes which occurrences a search finds, or the report of a search in
     Arabic.
 12. A translation gains nothing beyond its stretch but its own first word's article.
+13. Every translation, spelling and form that's listed was published exactly so.
 
 ## Other rules
 - A word is what whitespace separates, or a piece that the caller cut. Only a wide search looks
@@ -49,7 +52,7 @@
   hyphen or an en dash is taken for a sign unless the word's nearest character is an Arabic letter. So
   Lebanon doesn't find "Lebanon-".
 - A direction mark with whitespace on both sides is a word, and the links number it. So a phrase
-  isn't found across one.
+  isn't found across one. But in a translation or a form it makes no difference to the counts.
 - A word of nothing but tatweel or vowel marks is found only with the punctuation that it was written
   with, so ـ doesn't find «ـ». But at either end of a translation it's counted as it's spelled,
   without that punctuation, as rule 7 needs.
@@ -63,7 +66,12 @@
 - A ' or ’ inside a spelling counts as a quote if there's a single quote around the spelling too,
   unless it's between two Latin letters. So “Workers’ Party” loses its quotes, and ‘Workers’ Party’
   keeps them.
-- Ties between translations or spellings go to the one that was added first.
+- Texts that are the same by rule 7 are one spelling, which is shown as it was most often published.
+  Any other difference makes another, even a tatweel or a presentation form.
+- Texts are compared after they lose the punctuation around them. A direction mark that stands alone
+  at the end of a stretch is its last word, so "Lebanon," keeps its comma before one.
+- Ties between translations, spellings or ways of publishing one spelling go to the one that was
+  added first.
 - Links may be in any order, and may repeat. A sentence may be empty, and a pair may have no links.
 - A pair that's added twice counts twice.
 - A language holds at most 2,147,483,646 words and sentences together, and `add` fails beyond that.

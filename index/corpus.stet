@@ -14,6 +14,7 @@ import ./passages { Passages }
 import ./prefixes { Keys }
 import ./quote { Quote }
 import ./reaches { Reaches }
+import ./readings
 import ./runs { Runs }
 import ./sortedness
 import ./sorting
@@ -249,7 +250,7 @@ pub inline fn Corpus.prefetch_sentence(self, number: Size) { @boundaries.prefetc
 pub fn Corpus.position_count(self) -> Size { @cells.items.size }
 
 // A stretch's text, without the sentence's punctuation around it. Wordings are in the same group if
-// the words of their texts have the same keys, so it makes no difference how they were cut.
+// the words of their readings have the same keys, so it makes no difference how they were cut.
 pub data Wording { text: Text, group: Size }
 
 // The text at some positions, with the whitespace after the last.
@@ -275,7 +276,7 @@ pub fn Corpus.wordings(self, stretches: [Span]) -> List<Wording> {
   for stretch in stretches { @prefetch_keys(stretch) }
   decoded = Passages(@cells, @vocabulary.forms, stretches)
   var groups = Runs(stretches.size), keys = List<u32>(), new_keys = Map<List<u8>, u32>(), done = 0
-  var found = List<Wording>(), known = Map<Str, Size>()
+  var found = List<Wording>(), known = Map<Text, Size>()
   known.reserve(stretches.size)
   found.reserve(stretches.size)
   for n, stretch in stretches {
@@ -287,14 +288,19 @@ pub fn Corpus.wordings(self, stretches: [Span]) -> List<Wording> {
     done = forms.end
     bytes = decoded.wording(forms)
     text = decoded.text_of(forms)[bytes.start..bytes.end]
-    group = known.get_or_insert_by(text, () => {
+    reading = readings.reading(text)
+    group = known.get_or_insert_by(reading, () => {
       keys.clear()
-      decoded.visit_words(forms, bytes, word => {
-        keys.push(match word {
-          :form(form) => @vocabulary.keys[@form_at(form - shift)]
-          :text(joined) => @key_number(joined, edit new_keys)
+      if reading == text {
+        decoded.visit_words(forms, bytes, word => {
+          keys.push(match word {
+            :form(form) => @vocabulary.keys[@form_at(form - shift)]
+            :text(joined) => @key_number(joined, edit new_keys)
+          })
         })
-      })
+      } else {
+        for word in unicode.words(reading) { keys.push(@key_number(word, edit new_keys)) }
+      }
 
       groups.number(keys.size, k => keys[k])
     })

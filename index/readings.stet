@@ -5,6 +5,10 @@ import ./characters
 // Returns a text without its invisible characters, with one space between its words, and with its
 // letters and marks encoded in one way.
 pub fn reading(text: Str) -> Text {
+  if is_plain(text) { text } else { long_reading(text) }
+}
+
+fn long_reading(text: Str) -> Text {
   // These go first, since one may stand between two marks, or be a word by itself.
   var visible = ""
   for char in text.chars {
@@ -14,7 +18,27 @@ pub fn reading(text: Str) -> Text {
   unicode.nfc(unicode.words(visible).join(" "))
 }
 
-// The same for proofs, whose texts are any bytes.
+// Most texts are their own reading, which this can tell without Unicode's tables. It's false for a
+// few such texts too.
+pub fn is_plain(text: Str) -> Bool {
+  var previous = ' '
+  for char in text.chars {
+    is_kept = match char {
+      '!'..='~' | 'ء'..='ي' | '«' | '»' | '،' | '‘'..='”' => true
+      ' ' => previous != ' '
+      // Vowel marks join no letter, but two in a row may be out of order.
+      '\u{64b}'..='\u{652}' => previous is not '\u{64b}'..='\u{652}'
+      else => false
+    }
+
+    if not is_kept { return false }
+    previous = char
+  }
+
+  previous != ' '
+}
+
+// The same as `reading` for proofs, whose texts are any bytes.
 pub spec fn reading_of(text: [u8]) -> [u8] {
   opaque
 

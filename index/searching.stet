@@ -20,7 +20,8 @@ const max_parts = 4
 // This many examples are decoded together.
 const batch_size = 32
 
-// One way of writing a translation, and how often it was used.
+// One way of writing a translation, and how often it was used. Texts that differ only in what can't
+// be seen are one spelling, and `text` is the one that was published most often.
 pub data Spelling { text: Text, count: Size }
 
 // Whether a report says just what the links do of these hits.
@@ -429,12 +430,22 @@ inline fn group_variants(target: Corpus, variants: [Variant]) -> (List<Translati
   (translations, groups)
 }
 
-// Adds up the spellings with the same text, and puts the commonest first. A tie goes to the one
+// Adds up the spellings that read the same, and puts the commonest first. A tie goes to the one
 // that was seen first.
 fn merge(edit spellings: List<Spelling>) {
   claim have_same_totals(spellings, old spellings), are_distinct(spellings)
   claim every spelling in spellings { 0 < spelling.count <= spellings[0].count }
 
+  add_up_copies(edit spellings)
+  if spellings.any(spelling => not readings.is_plain(spelling.text)) {
+    spellings = joined_by_reading(spellings)
+  }
+
+  spellings.sort_by(spelling => -spelling.count)
+}
+
+// Adds up the spellings that have the same bytes, where the first of them was.
+inline fn add_up_copies(edit spellings: List<Spelling>) {
   var firsts = Map<Text, Size>()
   for i in 0..spellings.size {
     invariant spellings.size == old spellings.size, have_same_totals(spellings, old spellings)
@@ -455,7 +466,27 @@ fn merge(edit spellings: List<Spelling>) {
   }
 
   spellings.retain(spelling => spelling.count > 0)
-  spellings.sort_by(spelling => -spelling.count)
+}
+
+// The same for those that read the same. Each is shown as it was most often published, or first.
+fn joined_by_reading(spellings: [Spelling]) -> List<Spelling> {
+  var joined = List<Spelling>(), shown_counts = List<Size>(), places = Map<Text, Size>()
+  for spelling in spellings {
+    at = places.get_or_insert(readings.reading(spelling.text), joined.size)
+    if at == joined.size {
+      joined.push(spelling)
+      shown_counts.push(spelling.count)
+      continue
+    }
+
+    joined[at].count += spelling.count
+    if spelling.count > shown_counts[at] {
+      joined[at].text = spelling.text
+      shown_counts[at] = spelling.count
+    }
+  }
+
+  joined
 }
 
 // Returns the examples in batches. These are the only whole sentences that a search decodes.
