@@ -140,7 +140,8 @@ fn Sentence.is_cut(self) -> Bool { unicode.words(@text()).size < @words.size }
 // These and the two dashes are the only punctuation in the sentences.
 const quotes_and_brackets = "()[]«»“”\""
 const apostrophes = "'’"
-const stops = ".,:…،؟\u{200f}"
+const visible_stops = ".,:…،؟"
+const stops = visible_stops + "\u{200f}"
 const punctuation = quotes_and_brackets + apostrophes + "‘" + stops
 const dashes = "-—"
 
@@ -262,6 +263,21 @@ fn Sentence.has_article_before(self, first: Int) -> Bool {
   @words.get(first - 1) is some(piece) and piece.space == "" and meaning_of(piece.text) == "ال"
 }
 
+// Whether there's a piece here that has no links, and only quotes, brackets and stops.
+fn Sentence.has_loose_punctuation(self, at: Int, links: [(Size, Size)]) -> Bool {
+  @words.get(at) is some(piece)
+    and without_first(piece.text, "{quotes_and_brackets}{apostrophes}‘{visible_stops}").is_empty()
+    and not links.any(((_, to)) => to == at)
+}
+
+// The bytes of a translation, once it has taken in the punctuation that was cut from its ends.
+fn Sentence.punctuated(self, first: Int, last: Int, links: [(Size, Size)]) -> Span {
+  var low = first, high = last
+  while @has_loose_punctuation(low - 1, links) and @words[low - 1].space == "" { low -= 1 }
+  while @has_loose_punctuation(high + 1, links) and @words[high].space == "" { high += 1 }
+  @bytes_of(low, high)
+}
+
 // `prefix_at` gives the letters of an occurrence's prefix, or none if no occurrence starts there.
 fn scan(
   pairs: [Pair],
@@ -296,7 +312,7 @@ fn scan(
             first_kept(target, linked, prefix, first, last)
           }
 
-          mark = target.bytes_of(kept, last)
+          mark = target.punctuated(kept, last, links)
         }
       }
 

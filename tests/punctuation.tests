@@ -1,6 +1,8 @@
 // Checks that a translation takes in the quotes, brackets and stops that were cut from its ends. In
 // these sentences, | is a cut.
-import precedent { Spelling }
+import precedent { Language, Report, Spelling }
+import random
+import unicode
 import ./helpers { index_of, summary, targets }
 
 test "a closing quote that was cut off is taken in" {
@@ -46,4 +48,47 @@ test "a quote that links outside the phrase, a quote after a space and a dash st
 test "a translation takes in both its article and its quote" {
   index = index_of([("قالت ال|«|فيفا|»", "FIFA said", "0-1 2-0 3-0")])
   expect summary(index.search(:english, "FIFA")) == "1: 1 ال«فيفا», 0 unclear"
+}
+
+const stems: List<Text> = ["UN", "U.S", "5", "talks", "حزب", "الله"]
+const marks = "«»“”‘’\"'()[]\{}.,;:!?…،؛؟".char_list()
+
+// Returns up to three quotes, brackets and stops, with a cut after some of them.
+fn draw_marks(edit rng: random.Rng) -> Text {
+  List
+    .filled_by(rng.below(4), _ => "{marks[rng.below(marks.size)]}{["", "|"][rng.below(2)]}")
+    .join("")
+}
+
+// The report on a word that links to the first and last pieces of these words that have a stem.
+// Other words, with marks of their own, come before and after them.
+fn report_on(language: Language, before: Str, words: Str, after: Str) -> Report {
+  pieces = unicode.words(words.replace("|", " "))
+  first = unicode.words(before.replace("|", " ")).size
+  linked = [pieces.find_where(has_stem), pieces.find_last_where(has_stem)].map(
+    at => first + (at else panic("each word has a stem"))
+  )
+
+  sentence = "{before} {words} {after}"
+  index = match language {
+    :arabic => index_of([("x", sentence, "0-{linked[0]} 0-{linked[1]}")])
+    :english => index_of([(sentence, "x", "{linked[0]}-0 {linked[1]}-0")])
+  }
+
+  index.search(language, "x")
+}
+
+fn has_stem(piece: Str) -> Bool { stems.any(stem => piece.contains(stem)) }
+
+// This is the harm, and it doesn't go by the rule of which pieces are taken in.
+test "cutting off punctuation that has no links changes no report" (seed: u32, language: Language) {
+  var rng = random.new(seed)
+  words = List.filled_by(3 + rng.below(3), _ => {
+    "{draw_marks(edit rng)}|{stems[rng.below(stems.size)]}|{draw_marks(edit rng)}"
+  })
+
+  cut = [words[0], words[1..words.size - 1].join(" "), words[words.size - 1]]
+  uncut = cut.map(part => part.replace("|", ""))
+  expect report_on(language, cut[0], cut[1], cut[2])
+    == report_on(language, uncut[0], uncut[1], uncut[2])
 }
