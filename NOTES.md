@@ -1,6 +1,9 @@
 # Notes
 
 ## Open questions
+- **Is a cut quote taken in if a direction mark is in the same piece?** We say no, since the ticket
+  takes a piece that has "only" quotes, brackets and stops, "and nothing more". So a » that was cut
+  off together with a U+200F stays out, and its quote is left open, though nobody can see the mark.
 - **What if the cut article links outside the phrase, as ال often does to "the"?** The ticket would
   take it in, but rule 1 and SPEC.md forbid that. So it stays out, and the occurrence is counted as
   before: "Iraq" in "the Iraq war" still gives عراق if ال links to "the". The other choices are to
@@ -25,7 +28,8 @@
 10. Every occurrence in a wide report is counted exactly once under a form.
 11. A cut article never changes which occurrences a search finds, or the report of a search in
     Arabic.
-12. A translation gains nothing beyond its stretch but its own first word's article.
+12. A translation gains nothing beyond its stretch but its own first word's article, and the quotes,
+    brackets and stops that were cut from its ends.
 13. Every translation, spelling and form that's listed was published exactly so.
 
 ## Other rules
@@ -33,12 +37,18 @@
   inside one.
 - A translation is the shortest stretch that holds every word that the phrase links to, even when
   only some of the phrase's words are linked. So unlinked words count inside it but not at its ends.
-  It may then take in an article, and a wide search may drop words from its front.
+  It may then take in an article, a wide search may drop words from its front, and last it takes in
+  cut punctuation.
 - In a search of English, plain or wide, a translation takes in the piece just before its stretch if
   that matches ال, was published with no whitespace after it, and has no links. It's then counted,
   spelled and marked like any other, and an article never decides whether it's unclear.
 - Only that one piece is taken in, so a و or ب before it stays out. The piece وال, the ل of ل لعراق
   and the English "al-" aren't articles.
+- At each end, a translation takes in one piece after another, while the piece has only quotes,
+  brackets and stops, has no links, and was published with no whitespace between them. A phrase and a
+  form take in nothing.
+- A stop that's taken in before a number is its decimal point, so the 5 of "3.5", cut as "3 . 5",
+  gives ".5".
 - ى and ي, ة and ه, and ؤ and ئ against و and ي all stay distinct, since على is "on" and علي is "Ali".
 - A stroke counts as an accent, so ł, ø and đ match l, o and d. The Turkish ı matches i, and æ and œ
   match ae and oe.

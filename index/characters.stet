@@ -26,6 +26,9 @@ pub inline fn role(char: Char) -> Role { roles.get(Int(char)) else Role.of(char)
 
 pub inline fn is_punctuation(char: Char) -> Bool { role(char).is_punctuation }
 
+// This has brackets too, but not dashes or invisible marks.
+pub inline fn is_quote_or_stop(char: Char) -> Bool { role(char).encloses or is_stop(char) }
+
 fn Role.of(char: Char) -> Role {
   encloses = char is '"' | '\''
     or unicode.category(char) is :open_punctuation | :close_punctuation | :initial_punctuation

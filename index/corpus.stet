@@ -205,9 +205,14 @@ pub inline fn Corpus.form_at(self, position: Size) -> u32 {
 
 pub spec fn Corpus.form(self, position: Int) -> Int { @cells.form(position) }
 
+// Returns the word at this position, with any whitespace that was published after it.
+pub inline fn Corpus.text_at(self, position: Size) -> Str {
+  @vocabulary.forms.at(@form_at(position))
+}
+
 // Whether the word at this position was published with whitespace after it.
 pub fn Corpus.is_spaced(self, position: Size) -> Bool {
-  form = @vocabulary.forms.at(@form_at(position))
+  form = @text_at(position)
   unicode.trim(form).size < form.size
 }
 
@@ -222,7 +227,7 @@ pub spec fn Corpus.key(self, position: Int) -> u32 { @keys().key(position) }
 // Returns the key of the word that was cut into these pieces.
 pub fn Corpus.published_key(self, pieces: Span) -> List<u8> {
   var word = ""
-  for at in pieces.start..pieces.end { word.add(@vocabulary.forms.at(@form_at(at))) }
+  for at in pieces.start..pieces.end { word.add(@text_at(at)) }
   words.key(unicode.trim(word))
 }
 

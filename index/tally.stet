@@ -5,6 +5,7 @@ import ./alignment
 import ./articles
 import ./corpus { Corpus }
 import ./dropping { Prefixes }
+import ./punctuation
 import ./reaches { Reaches }
 import ./runs { Runs }
 import ./span { Span }
@@ -127,6 +128,8 @@ pub simd fn count(
         and prefixes.get(source.key_at(start)) is some(prefix) {
       stretch = dropping.remainder(target, prefix, whole)
     }
+
+    if stretch is some(bare) { stretch = punctuation.restored(target, bare) }
 
     spec before = tally
     tally.add(target, Occurrence { phrase, stretch }, max_examples, edit seen)

@@ -138,11 +138,23 @@ fn draw_cuts(edit rng: random.Rng, text: Str) -> Text {
 
 fn piece_count(sentence: Str) -> Size { unicode.words(sentence.replace("|", " ")).size }
 
+fn is_quotes_and_stops(piece: Str) -> Bool {
+  piece.chars.all(char => ".,!،()«»’".contains("{char}"))
+}
+
 // Returns a pair in which "نعم" is translated as `stretch`, which is cut from the text around it.
+// Quotes, brackets and stops beside it link to another word, or they'd be taken in.
 fn pair_with(before: Str, stretch: Str, after: Str) -> (Text, Text, Text) {
   first = piece_count(before)
   english = [before, stretch, after].filter(part => not part.is_empty()).join("|")
-  ("نعم", english, "0-{first} 0-{first + piece_count(stretch) - 1}")
+  last = first + piece_count(stretch) - 1
+  var links = "0-{first} 0-{last}"
+  pieces = unicode.words(english.replace("|", " "))
+  for at in [first - 1, last + 1] {
+    if pieces.get(at) is some(piece) and is_quotes_and_stops(piece) { links.add(" 1-{at}") }
+  }
+
+  ("نعم لا", english, links)
 }
 
 fn report_on(pairs: [(Text, Text, Text)]) -> Report {

@@ -50,6 +50,29 @@ test "a translation takes in both its article and its quote" {
   expect summary(index.search(:english, "FIFA")) == "1: 1 ال«فيفا», 0 unclear"
 }
 
+// The phrase is Arabic word 0, so a link from word 1 is outside it.
+fn marked(english: Str, links: Str) -> Text {
+  report = index_of([("نعم لا", english, links)]).search(:arabic, "نعم")
+  report.translations[0].examples[0].target.highlighted("<", ">")
+}
+
+test marked {
+  "“|(|UN|) talks", "0-2 0-4"     => "<“(UN) talks>"
+  "the (|UN|.|)”|,", "0-0 0-2"    => "<the (UN.)”>,"
+  "the (|UN|.|)", "0-0 0-2 1-3"   => "<the (UN>.)"
+  "the (|UN|-|)", "0-0 0-2"       => "<the (UN>-)"
+  "the (|UN|)s", "0-0 0-2"        => "<the (UN>)s"
+  "the (|UN|)\u{200f}", "0-0 0-2" => "<the (UN>)\u{200f}"
+  "the (|UN|) )", "0-0 0-2"       => "<the (UN)> )"
+  "the (|UN\u{a0})", "0-0 0-2"    => "<the (UN>\u{a0})"
+  "(\u{a0}UN|) talks", "0-1 0-3"  => "(\u{a0}<UN) talks>"
+}
+
+test "punctuation isn't taken from another sentence" {
+  index = index_of([("", "(", ""), ("نعم", "UN) (talks", "0-0 0-1"), ("", ")", "")])
+  expect summary(index.search(:arabic, "نعم")) == "1: 1 UN) (talks, 0 unclear"
+}
+
 const stems: List<Text> = ["UN", "U.S", "5", "talks", "حزب", "الله"]
 const marks = "«»“”‘’\"'()[]\{}.,;:!?…،؛؟".char_list()
 
