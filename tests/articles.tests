@@ -86,6 +86,15 @@ test "a separate word, a shortened article and al- stay out" {
   expect summary(index.search(:arabic, "الأسد")) == "1: 1 Assad, 0 unclear"
 }
 
+test "an آل that was published as a word of its own stays out, like any other word" {
+  index = index_of([
+    ("قال آل|، سعود", "Saud said", "0-1 2-0 3-0"),
+    ("قال له|، سعود", "Saud said", "0-1 2-0 3-0"),
+  ])
+
+  expect summary(index.search(:english, "Saud")) == "2: 2 ، سعود, 0 unclear"
+}
+
 fn marked(arabic: Str, links: Str) -> Text {
   report = index_of([(arabic, "Iraq", links)]).search(:english, "Iraq")
   report.translations[0].examples[0].target.highlighted()
@@ -100,7 +109,7 @@ test marked {
   "وال|عراق", "1-0"      => "وال[عراق]"
   "ا|ل|عراق", "2-0"      => "ال[عراق]"
   "ال|«|عراق»", "2-0"    => "ال«[عراق]»"
-  "آل|، عراق", "1-0 2-0" => "[آل، عراق]"
+  "آل|، عراق", "1-0 2-0" => "آل[، عراق]"
 }
 
 test "an article that links outside the phrase stays out, and the occurrence is still clear" {
