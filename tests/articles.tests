@@ -1,6 +1,8 @@
 // Checks that an Arabic translation keeps an article that was cut off. In these sentences, | is a
 // cut.
 import precedent { Index, Spelling }
+import random
+import unicode
 import ./helpers { index_of, summary, targets }
 
 fn iraq() -> Index {
@@ -128,4 +130,20 @@ test "an English translation doesn't take in an Arabic article that it quotes" {
   index = index_of([("ال|عراق", "ال|عراق", "1-1")])
   expect summary(index.search(:arabic, "عراق")) == "1: 1 عراق, 0 unclear"
   expect summary(index.wide_search(:arabic, "عراق").report) == "1: 1 عراق, 0 unclear"
+}
+
+const lookalikes: List<Text> = ["آل", "ال", "اَلْ", "الـ", "«آل"]
+const marks: List<Text> = ["،", ".", "»", "«", ")", "-", "—", "…", "\u{200f}", "»،"]
+const endings: List<Text> = ["", " ", " سعود", "\u{a0}ال|عراق"]
+
+fn pick(edit rng: random.Rng, choices: [Text]) -> Text { choices[rng.below(choices.size)] }
+
+// This is the harm, and it doesn't go by the rule of what an article is.
+test "a whole word is never taken in, however its punctuation was cut and linked" (seed: u32) {
+  var rng = random.new(seed)
+  word = pick(edit rng, lookalikes)
+  attached = List.filled_by(1 + rng.below(3), _ => "|{pick(edit rng, marks)}").join("")
+  rest = attached + pick(edit rng, endings)
+  links = "1-0 {1 + rng.below(unicode.words(rest.replace("|", " ")).size)}-0"
+  expect marked(word + rest, links) == word + marked("له" + rest, links).trim_prefix("له")
 }

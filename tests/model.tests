@@ -260,7 +260,11 @@ fn Sentence.meanings(self, start: Int, size: Size) -> List<Text> {
 }
 
 fn Sentence.has_article_before(self, first: Int) -> Bool {
-  @words.get(first - 1) is some(piece) and piece.space == "" and meaning_of(piece.text) == "ال"
+  piece = @words.get(first - 1) else return false
+  rest_of_word = unicode.words(Sentence { indent: "", words: @words[first..] }.text())[0]
+  piece.space == ""
+    and meaning_of(piece.text) == "ال"
+    and not without_first(rest_of_word, punctuation + dashes).is_empty()
 }
 
 // Whether there's a piece here that has no links, and only quotes, brackets and stops.
