@@ -4,12 +4,6 @@
 - **Is a cut quote taken in if a direction mark is in the same piece?** We say no, since the ticket
   takes a piece that has "only" quotes, brackets and stops, "and nothing more". So a » that was cut
   off together with a U+200F stays out, and its quote is left open, though nobody can see the mark.
-- **What if the cut article links outside the phrase, as ال often does to "the"?** The ticket would
-  take it in, but rule 1 and SPEC.md forbid that. So it stays out, and the occurrence is counted as
-  before: "Iraq" in "the Iraq war" still gives عراق if ال links to "the". The other choices are to
-  call that unclear, or to excuse the article from rule 1.
-- **Is a piece an article if only punctuation was cut from it?** We say yes, by the ticket's letter.
-  So if "آل،" is cut as "آل ،" and a stretch starts at that comma, it takes in an unlinked آل.
 
 ## Rules that must always hold
 1. I'm never shown a translation in which a word links outside its occurrence of my phrase.
@@ -40,8 +34,10 @@
   It may then take in an article, a wide search may drop words from its front, and last it takes in
   cut punctuation.
 - In a search of English, plain or wide, a translation takes in the piece just before its stretch if
-  that matches ال, was published with no whitespace after it, and has no links. It's then counted,
-  spelled and marked like any other, and an article never decides whether it's unclear.
+  that matches ال, has no links, and is followed in its published word by more than punctuation. It's
+  then counted, spelled and marked like any other. Dashes and invisible characters count as
+  punctuation there, so the آل of "آل،" or "آل-" stays out.
+- An article that links outside the phrase stays out, and the occurrence stays clear.
 - Only that one piece is taken in, so a و or ب before it stays out. The piece وال, the ل of ل لعراق
   and the English "al-" aren't articles.
 - At each end, a translation takes in one piece after another, while the piece has only quotes,

@@ -1,6 +1,8 @@
 // Takes in the article that was cut from the front of an Arabic translation, since the عراق of
 // العراق was never published by itself.
+import ./characters
 import ./corpus { Corpus }
+import ./ends
 import ./span { Span }
 
 // The stretch of the `size` words from `start` on, with its article, or none if that's unclear.
@@ -45,12 +47,26 @@ pub inline fn restored(source: Corpus, target: Corpus, stretch: Span) -> Span {
   piece = stretch.start - 1
   is_taken = target.links().at(piece) is none
     and target.key_at(piece) == article
-    and not target.is_spaced(piece)
+    and is_cut_from_word(target, piece)
 
   if is_taken { Span { start: piece, end: stretch.end } } else { stretch }
 }
 
-// The same, in terms of the links as they were added.
+// Whether anything but punctuation follows this piece in its published word.
+fn is_cut_from_word(target: Corpus, piece: Size) -> Bool {
+  if target.is_spaced(piece) { return false }
+
+  // The next sentence's boundary starts with a space, so this goes no further.
+  var next = piece + 1
+  loop {
+    form = target.text_at(next)
+    skipped = ends.after_first(form, characters.is_punctuation)
+    if form.decode_char(skipped) is some((char, _)) { return not char.is_space() }
+    next += 1
+  }
+}
+
+// The same as `restored`, in terms of the links as they were added.
 spec fn restored_of(source: Corpus, target: Corpus, stretch: Span) -> Span {
   piece = Size.of(stretch.start - 1) else return stretch
   is_unlinked = every link in source.ledger.links() { link[1 - source.ledger.side] != piece }
@@ -61,10 +77,10 @@ spec fn restored_of(source: Corpus, target: Corpus, stretch: Span) -> Span {
   }
 }
 
-// Whether the piece at this position matches ال, and was published with no whitespace after it.
+// Whether the piece at this position matches ال, and was cut from the front of a word.
 spec fn is_cut_article(target: Corpus, position: Int) -> Bool {
   target.article_key == target.key(position)
     and Size.of(position) is some(piece)
-    and target.is_spaced(piece) returns _
-    and not target.is_spaced(piece)
+    and is_cut_from_word(target, piece) returns _
+    and is_cut_from_word(target, piece)
 }

@@ -111,6 +111,8 @@ test marked {
   "وال|عراق", "1-0"      => "وال[عراق]"
   "ا|ل|عراق", "2-0"      => "ال[عراق]"
   "ال|«|عراق»", "2-0"    => "ال«[عراق]»"
+  "ال|«|عراق»", "1-0"    => "[ال]«عراق»"
+  "آل|»|،", "1-0"        => "آل[»،]"
   "آل|، عراق", "1-0 2-0" => "آل[، عراق]"
 }
 
