@@ -45,7 +45,7 @@ pub inline fn restored(source: Corpus, target: Corpus, stretch: Span) -> Span {
   // The stretch has every word that links into the phrase, so this piece could only link outside
   // it. Before a sentence's first word is its boundary, which has no word's key.
   piece = stretch.start - 1
-  is_taken = target.links().at(piece) is none
+  is_taken = target.links().is_unlinked(piece)
     and target.key_at(piece) == article
     and is_cut_from_word(target, piece)
 

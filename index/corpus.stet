@@ -211,9 +211,9 @@ pub inline fn Corpus.text_at(self, position: Size) -> Str {
 }
 
 // Whether the word at this position was published with whitespace after it.
-pub fn Corpus.is_spaced(self, position: Size) -> Bool {
+pub inline fn Corpus.is_spaced(self, position: Size) -> Bool {
   form = @text_at(position)
-  unicode.trim(form).size < form.size
+  form.ends_with(" ") or unicode.trim(form).size < form.size
 }
 
 pub inline fn Corpus.key_at(self, position: Size) -> u32 {

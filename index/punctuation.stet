@@ -17,7 +17,7 @@ pub inline fn restored(target: Corpus, stretch: Span) -> Span {
 }
 
 inline fn is_loose(target: Corpus, piece: Size) -> Bool {
-  target.links().at(piece) is none and is_quotes_and_stops(target, piece)
+  target.links().is_unlinked(piece) and is_quotes_and_stops(target, piece)
 }
 
 // Whether the piece at this position has quotes, brackets or stops, and nothing else.

@@ -263,6 +263,19 @@ pub inline fn Reaches.at(self, position: Size) -> Span? {
   Span { start, end: start + code / step_count }
 }
 
+// Whether `at` would be none. This never has to look for an exception.
+pub inline fn Reaches.is_unlinked(self, position: Size) -> Bool {
+  require position < @cells.size
+
+  claim every reach: Reach {
+    if stands_for(@table.anchors, @table.exceptions, position, @cells[position], reach) {
+      result == (reach.span() is none)
+    }
+  }
+
+  cells.code_of(@cells[position]) == unlinked_code
+}
+
 // Returns about where a word's links lead, without looking for an exception.
 pub inline fn Reaches.estimate(self, position: Size) -> Int {
   code = Int(cells.code_of(@cells[position]))

@@ -24,7 +24,7 @@ pub fn is_plain(text: Str) -> Bool {
   var previous = ' '
   for char in text.chars {
     is_kept = match char {
-      '!'..='~' | 'ء'..='ي' | '«' | '»' | '،' | '‘'..='”' => true
+      '!'..='~' | 'À'..='ſ' | 'ء'..='ي' | '«' | '»' | '،' | '‘'..='”' => true
       ' ' => previous != ' '
       // Vowel marks join no letter, but two in a row may be out of order.
       '\u{64b}'..='\u{652}' => previous is not '\u{64b}'..='\u{652}'

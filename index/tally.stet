@@ -198,7 +198,9 @@ inline fn Tally.add(
 
 inline fn prefetch_stretch(outward: Reaches, back: Reaches, start: Size, size: Size) {
   near = outward.estimate(start)
-  back.prefetch(near - Int(size > 1), near + size)
+
+  // The piece before the stretch is read too.
+  back.prefetch(near - 1 - Int(size > 1), near + size)
 }
 
 // Adds the tally of a later part of the archive. A variant that's in both is then listed twice.
