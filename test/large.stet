@@ -198,6 +198,60 @@ fn check_articles() {
   check(report.translations.map(found => found.text) == ["العراق", "عراق"], "their texts")
 }
 
+// Each spelling is typed in three ways, of which the last is the commonest, and one has a long run
+// of marks to put in order.
+fn check_readings() {
+  var builder = Builder.new()
+  links = precedent.parse_links("0-0")
+  for n in 0..100_000 {
+    spelling = "a" + n.to_radix(2, 17).replace("0", "b").replace("1", "B")
+    for ending in ["\u{ad}\u{11f}", "\u{11f}", "g\u{306}", "g\u{306}"] {
+      builder.add("نعم", spelling + ending, links)
+    }
+  }
+
+  builder.add("م" + "\u{651}\u{64e}".repeat(300_000), "marks", links)
+  builder.add("م" + "\u{64e}\u{651}".repeat(300_000), "marks", links)
+  index = builder.finish()
+  report = index.search(:arabic, "نعم")
+  check(counts(report) == [400_000, 0], "texts that read the same")
+  spellings = report.translations[0].spellings
+  check(spellings.size == 100_000, "their spellings")
+  check(spellings.all(one => one.count == 4 and one.text.ends_with("\u{306}")), "how they're shown")
+  check(index.search(:english, "marks").translations[0].spellings.size == 1, "a long run of marks")
+}
+
+// The hits are counted in parts. One pair has long runs of brackets, and one an آل before a long
+// run of commas.
+fn check_punctuation() {
+  size = 300_000
+  var builder = Builder.new()
+  english = Segmented { text: "Hezbollah", words: "Hezbollah" }
+  cut = Segmented { text: "حزب «الله».", words: "حزب « الله » ." }
+  for _ in 0..200_000 {
+    builder.add_segmented(cut, english, precedent.parse_links("0-0 2-0"))
+  }
+
+  builder.add_segmented(
+    Segmented {
+      text: "{"(".repeat(size)}حماس{")".repeat(size)}",
+      words: "{"( ".repeat(size)}حماس{" )".repeat(size)}",
+    },
+    english,
+    precedent.parse_links("{size}-0"),
+  )
+  builder.add_segmented(
+    Segmented { text: "آل{"،".repeat(size)}", words: "آل{" ،".repeat(size)}" },
+    english,
+    precedent.parse_links("1-0"),
+  )
+
+  report = builder.finish().search(:english, "Hezbollah")
+  check(counts(report) == [200_000, 1, 1, 0], "cut punctuation")
+  texts = report.translations.map(found => found.text)
+  check(texts == ["حزب «الله»", "حماس", "،".repeat(size)], "the texts with their punctuation")
+}
+
 fn main() {
   check_archive()
   check_sort(0)
@@ -211,4 +265,6 @@ fn main() {
   check_wide()
   check_long_drops()
   check_articles()
+  check_readings()
+  check_punctuation()
 }
