@@ -268,14 +268,20 @@ pub spec fn Corpus.spelling(self, stretch: Span) -> [u8] {
   words.spelling_of(@text(stretch.start, stretch.end))
 }
 
+pub spec fn Corpus.is_read_as(self, stretch: Span, text: [u8]) -> Bool {
+  readings.are_same(@spelling(stretch), text)
+}
+
 // Returns each stretch's wording. The groups are numbered in the order that they're first seen.
 pub fn Corpus.wordings(self, stretches: [Span]) -> List<Wording> {
   claim result.size == stretches.size
   claim every i, wording in result { wording.text == @spelling(stretches[i]) }
 
-  // One text is never in two groups.
+  // Texts that read the same are never in two groups.
   claim every first in result {
-    every second in result { first.text != second.text or first.group == second.group }
+    every second in result {
+      not readings.are_same(first.text, second.text) or first.group == second.group
+    }
   }
 
   for stretch in stretches { @prefetch_keys(stretch) }
@@ -286,7 +292,11 @@ pub fn Corpus.wordings(self, stretches: [Span]) -> List<Wording> {
   found.reserve(stretches.size)
   for n, stretch in stretches {
     invariant found.size == n, done == passages.size_of_first(stretches, n)
-    invariant every wording in found { known.get(wording.text) == wording.group }
+    invariant every wording in found {
+      any reading, group in known {
+        reading == readings.reading_of(wording.text) and group == wording.group
+      }
+    }
 
     shift = done - stretch.start
     forms = stretch.moved(shift)

@@ -9,7 +9,8 @@ import ./span { Span }
 // search has none.
 pub type Prefixes = Map<u32, Text>
 
-// What's shown as the translation of the `size` words from `start` on, or none if that's unclear.
+// The translation of the `size` words from `start` on, before it takes in its cut punctuation, or
+// none if that's unclear.
 pub spec fn translation_at(
   source: Corpus,
   target: Corpus,
@@ -17,7 +18,7 @@ pub spec fn translation_at(
   start: u32,
   size: Size,
 ) -> Span? {
-  // No word that's shown links outside the occurrence.
+  // No word of it links outside the occurrence.
   claim if result is some(shown) {
     shown.size() > 0 and every link in source.ledger.links() {
       not shown.has(link[1 - source.ledger.side])

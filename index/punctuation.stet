@@ -3,18 +3,84 @@
 import unicode
 import ./characters
 import ./corpus { Corpus }
+import ./dropping { Prefixes }
 import ./ends
 import ./span { Span }
 
+// What's shown as the translation of the `size` words from `start` on, or none if that's unclear.
+pub spec fn translation_at(
+  source: Corpus,
+  target: Corpus,
+  prefixes: Prefixes,
+  start: u32,
+  size: Size,
+) -> Span? {
+  spec bare = dropping.translation_at(source, target, prefixes, start, size)
+
+  // No word that's shown links outside the occurrence.
+  claim if corpus.are_paired(source, target) and result is some(shown) {
+    shown.size() > 0 and every link in source.ledger.links() {
+      not shown.has(link[1 - source.ledger.side])
+        or start <= link[source.ledger.side] < start + size
+    }
+  }
+
+  // Punctuation never decides whether it's unclear.
+  claim (result is none) == (bare is none)
+  claim if result is some(shown) and bare is some(stretch) { is_widened(target, stretch, shown) }
+
+  restored_of(target, try dropping.translation_at(source, target, prefixes, start, size))
+}
+
 // Returns a translation with the unlinked punctuation that was cut from its ends. A piece with
-// links would link outside the phrase, since the translation has all that link into it.
+// links could only link outside the phrase, since the translation has the phrase's own.
 pub inline fn restored(target: Corpus, stretch: Span) -> Span {
+  claim is_widened(target, stretch, result)
+
+  // It leaves none behind.
+  claim not is_cut_off(target, result.start - 1, result.start - 1),
+    not is_cut_off(target, result.end, result.end - 1)
+
   // A sentence's boundaries aren't punctuation, so both loops stop at them.
   var start = stretch.start, end = stretch.end
   while is_loose(target, start - 1) and not target.is_spaced(start - 1) { start -= 1 }
   while is_loose(target, end) and not target.is_spaced(end - 1) { end += 1 }
   Span { start, end }
 }
+
+// Whether `shown` loses nothing of the stretch, and gains only punctuation that was cut from it.
+spec fn is_widened(target: Corpus, stretch: Span, shown: Span) -> Bool {
+  shown.covers(stretch)
+    and (every piece in shown.start..stretch.start { is_cut_off(target, piece, piece) })
+    and every piece in stretch.end..shown.end { is_cut_off(target, piece, piece - 1) }
+}
+
+// Whether a piece has no links and only such punctuation, and no whitespace follows the one at
+// `joint`.
+spec fn is_cut_off(target: Corpus, position: Int, joint: Int) -> Bool {
+  (every link in target.ledger.links() { link[target.ledger.side] != position })
+    and Size.of(position) is some(piece)
+    and is_quotes_and_stops(target, piece) returns _
+    and is_quotes_and_stops(target, piece)
+    and Size.of(joint) is some(before)
+    and target.is_spaced(before) returns _
+    and not target.is_spaced(before)
+}
+
+// The same as `restored`, for proofs.
+pub spec fn restored_of(target: Corpus, stretch: Span) -> Span {
+  opaque
+
+  claim is_widened(target, stretch, result)
+  claim every link in target.ledger.links() {
+    result.has(link[target.ledger.side]) == stretch.has(link[target.ledger.side])
+  }
+
+  known_restored(target, stretch) else stretch
+}
+
+// To a proof, this is none if the call would panic.
+fn known_restored(target: Corpus, stretch: Span) -> Span? { restored(target, stretch) }
 
 inline fn is_loose(target: Corpus, piece: Size) -> Bool {
   target.links().is_unlinked(piece) and is_quotes_and_stops(target, piece)

@@ -28,13 +28,21 @@ pub data Spelling { text: Text, count: Size }
 pub spec fn is_report_on(hits: Hits, report: Report) -> Bool {
   report.occurrences == hits.starts.size
     and report.unclear.count == hits.count_unclear()
-    // Each spelling is counted as often as it's a hit's translation. So none is made up.
+    // Each spelling is counted as often as a hit's translation reads the same.
     and (every text: Text {
       count_listed(report.translations, text) == hits.count_spelled(text)
     })
+    and are_published(hits, report.translations)
     and (every translation in report.translations { is_consistent(translation) })
     and share_no_spelling(report.translations)
     and has_true_examples(hits, report)
+}
+
+// Whether each spelling is shown just as one of its hits was published.
+spec fn are_published(hits: Hits, translations: [Translation]) -> Bool {
+  every translation in translations {
+    every spelling in translation.spellings { hits.has_published(spelling.text) }
+  }
 }
 
 spec fn share_no_spelling(translations: [Translation]) -> Bool {
@@ -56,7 +64,7 @@ spec fn count_listed(translations: [Translation], text: [u8]) -> Int {
 }
 
 spec fn count_among(spellings: [Spelling], text: [u8]) -> Int {
-  spellings.sum(spelling => if spelling.text == text { spelling.count } else { 0 })
+  spellings.sum(spelling => if readings.are_same(spelling.text, text) { spelling.count } else { 0 })
 }
 
 // Whether a translation is its spellings added up, and is shown as the commonest.
@@ -100,7 +108,7 @@ spec fn is_example_of(hits: Hits, spellings: [Spelling], example: Example) -> Bo
 }
 
 spec fn is_spelled_among(target: Corpus, spellings: [Spelling], stretch: Span?) -> Bool {
-  stretch is some(found) and any spelling in spellings { spelling.text == target.spelling(found) }
+  stretch is some(found) and any spelling in spellings { target.is_read_as(found, spelling.text) }
 }
 
 spec fn quotes(source: Corpus, target: Corpus, occurrence: Occurrence, example: Example) -> Bool {
@@ -112,7 +120,8 @@ spec fn quotes(source: Corpus, target: Corpus, occurrence: Occurrence, example: 
 // twice.
 pub spec fn are_forms_of(source: Corpus, starts: [u32], size: Size, forms: [Form]) -> Bool {
   (every form in forms {
-    0 < tally.count_written(source, starts, size, form.text) <= form.count
+    tally.has_written(source, starts, size, form.text)
+      and tally.count_written(source, starts, size, form.text) <= form.count
   })
     and every j in 0..forms.size {
       every i in 0..j { not readings.are_same(forms[i].text, forms[j].text) }
@@ -384,6 +393,7 @@ fn translations_of(target: Corpus, variants: [Variant]) -> (List<Translation>, L
   }
 
   claim are_groups_of(target, variants, result.1, result.0), share_no_spelling(result.0)
+  claim are_spellings_of(target, variants, result.0)
 
   (unmerged, groups) = group_variants(target, variants)
   var translations = unmerged
@@ -406,6 +416,7 @@ inline fn group_variants(target: Corpus, variants: [Variant]) -> (List<Translati
   proved require every variant in variants { variant.count > 0 }
 
   claim are_grouped(target, variants, result.1, result.0), share_no_spelling(result.0)
+  claim are_spellings_of(target, variants, result.0)
 
   var translations = List<Translation>(), groups = List<Size>()
   translations.reserve(variants.size)
@@ -435,6 +446,7 @@ inline fn group_variants(target: Corpus, variants: [Variant]) -> (List<Translati
 fn merge(edit spellings: List<Spelling>) {
   claim have_same_totals(spellings, old spellings), are_distinct(spellings)
   claim every spelling in spellings { 0 < spelling.count <= spellings[0].count }
+  claim are_among(spellings, old spellings)
 
   add_up_copies(edit spellings)
   if spellings.any(spelling => not readings.is_plain(spelling.text)) {
@@ -446,9 +458,15 @@ fn merge(edit spellings: List<Spelling>) {
 
 // Adds up the spellings that have the same bytes, where the first of them was.
 inline fn add_up_copies(edit spellings: List<Spelling>) {
+  claim have_same_totals(spellings, old spellings), are_among(spellings, old spellings)
+  claim every j, spelling in spellings {
+    spelling.count > 0 and every i in 0..j { spellings[i].text != spelling.text }
+  }
+
   var firsts = Map<Text, Size>()
   for i in 0..spellings.size {
     invariant spellings.size == old spellings.size, have_same_totals(spellings, old spellings)
+    invariant every j, spelling in spellings { spelling.text == (old spellings)[j].text }
     invariant every j in 0..i {
       spellings[j].count == 0 or every k in 0..j { spellings[k].text != spellings[j].text }
     }
@@ -470,8 +488,16 @@ inline fn add_up_copies(edit spellings: List<Spelling>) {
 
 // The same for those that read the same. Each is shown as it was most often published, or first.
 fn joined_by_reading(spellings: [Spelling]) -> List<Spelling> {
+  proved require every spelling in spellings { spelling.count > 0 }
+
+  claim have_same_totals(result, spellings), are_distinct(result), are_among(result, spellings)
+  claim every spelling in result { spelling.count > 0 }
+
   var joined = List<Spelling>(), shown_counts = List<Size>(), places = Map<Text, Size>()
-  for spelling in spellings {
+  for n, spelling in spellings {
+    invariant have_same_totals(joined, spellings[..n]), are_among(joined, spellings)
+    invariant are_places(places, joined), every one in joined { one.count > 0 }
+
     at = places.get_or_insert(readings.reading(spelling.text), joined.size)
     if at == joined.size {
       joined.push(spelling)

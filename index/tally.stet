@@ -44,14 +44,21 @@ pub spec data Hits {
 
 // The stretch that a hit is counted under, or none if it's unclear.
 pub spec fn Hits.stretch_at(self, start: u32) -> Span? {
-  dropping.translation_at(@source, @target, @prefixes, start, @size)
+  punctuation.translation_at(@source, @target, @prefixes, start, @size)
 }
 
 pub spec fn Hits.count_unclear(self) -> Int { @starts.count(start => @stretch_at(start) is none) }
 
-// The number of hits whose translation is spelled like this.
+// The number of hits whose translation's spelling reads the same as this.
 pub spec fn Hits.count_spelled(self, text: [u8]) -> Int {
-  @starts.count(start => @stretch_at(start) is some(stretch) and @target.spelling(stretch) == text)
+  @starts.count(start => @stretch_at(start) is some(stretch) and @target.is_read_as(stretch, text))
+}
+
+// Whether a hit's translation is spelled like this, byte for byte.
+pub spec fn Hits.has_published(self, text: [u8]) -> Bool {
+  any start in @starts {
+    @stretch_at(start) is some(stretch) and @target.spelling(stretch) == text
+  }
 }
 
 // Whether this is one of the hits, and has that hit's translation.
@@ -64,14 +71,21 @@ pub spec fn Hits.has(self, occurrence: Occurrence) -> Bool {
 }
 
 pub spec fn count_spelled(target: Corpus, variants: [Variant], text: [u8]) -> Int {
-  variants.sum(variant => if target.spelling(variant.stretch) == text { variant.count } else { 0 })
+  variants.sum(variant => if target.is_read_as(variant.stretch, text) { variant.count } else { 0 })
 }
 
-// The number of the phrases at these positions that are spelled like this.
+// The number of the phrases at these positions whose spellings read the same as this.
 pub spec fn count_written(source: Corpus, starts: [u32], size: Size, text: [u8]) -> Int {
   starts.count(
-    start => Size.of(start + size) is some(end) and source.spelling(Span { start, end }) == text
+    start => Size.of(start + size) is some(end) and source.is_read_as(Span { start, end }, text)
   )
+}
+
+// Whether one of those phrases is spelled like this, byte for byte.
+pub spec fn has_written(source: Corpus, starts: [u32], size: Size, text: [u8]) -> Bool {
+  any start in starts {
+    Size.of(start + size) is some(end) and source.spelling(Span { start, end }) == text
+  }
 }
 
 pub spec fn Tally.is_of(self, hits: Hits) -> Bool {
@@ -79,7 +93,9 @@ pub spec fn Tally.is_of(self, hits: Hits) -> Bool {
     and (every text: Text {
       count_spelled(hits.target, @variants, text) == hits.count_spelled(text)
     })
-    and (every variant in @variants { variant.count > 0 })
+    and (every variant in @variants {
+      variant.count > 0 and hits.has_published(hits.target.spelling(variant.stretch))
+    })
     and (every occurrence in @unclear { hits.has(occurrence) and occurrence.stretch is none })
     and every candidate in @candidates {
       hits.has(candidate.occurrence)
@@ -151,6 +167,10 @@ pub fn count_phrases(source: Corpus, starts: [u32], size: Size) -> List<Variant>
     every variant in result { variant.count > 0 }
   claim every text: Text {
     count_spelled(source, result, text) == count_written(source, starts, size, text)
+  }
+
+  claim every variant in result {
+    has_written(source, starts, size, source.spelling(variant.stretch))
   }
 
   var tally = Tally {}, seen = Runs(min(starts.size, 100))

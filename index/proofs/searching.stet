@@ -62,6 +62,32 @@ spec fn are_from(wordings: [Wording], translations: [Translation]) -> Bool {
   }
 }
 
+spec fn are_spellings_of(target: Corpus, variants: [Variant], translations: [Translation]) -> Bool {
+  every translation in translations {
+    every spelling in translation.spellings {
+      any variant in variants { target.spelling(variant.stretch) == spelling.text }
+    }
+  }
+}
+
+spec fn are_among(spellings: [Spelling], all: [Spelling]) -> Bool {
+  every spelling in spellings {
+    any other in all { other.text == spelling.text }
+  }
+}
+
+// Whether the map has the position of each spelling by its reading, and nothing else.
+spec fn are_places(places: Map<Text, Size>, spellings: [Spelling]) -> Bool {
+  (every reading, at in places {
+    at < spellings.size and reading == readings.reading_of(spellings[at].text)
+  })
+    and every at, spelling in spellings {
+      any reading, place in places {
+        place == at and reading == readings.reading_of(spelling.text)
+      }
+    }
+}
+
 spec fn is_unmerged(translation: Translation) -> Bool {
   translation.examples.is_empty()
     and translation.count == translation.spellings.sum(spelling => spelling.count)
@@ -87,6 +113,7 @@ spec fn is_merged(before: Translation, after: Translation) -> Bool {
     and after.count == before.count
     and after.examples.is_empty()
     and have_same_totals(after.spellings, before.spellings)
+    and are_among(after.spellings, before.spellings)
 }
 
 proof fn merging_keeps_counts(before: [Translation], after: [Translation]) {
@@ -97,18 +124,10 @@ proof fn merging_keeps_counts(before: [Translation], after: [Translation]) {
   claim every text: Text { count_listed(after, text) == count_listed(before, text) }
   claim every i in 0..before.size {
     every spelling in before[i].spellings {
-      any kept in after[i].spellings { kept.text == spelling.text }
+      any kept in after[i].spellings { readings.are_same(kept.text, spelling.text) }
     }
   } by {
     listed_if_counted(before[i].spellings, after[i].spellings, spelling.text)
-  }
-
-  claim every i in 0..before.size {
-    every spelling in after[i].spellings {
-      any earlier in before[i].spellings { earlier.text == spelling.text }
-    }
-  } by {
-    listed_if_counted(after[i].spellings, before[i].spellings, spelling.text)
   }
 }
 
@@ -116,7 +135,7 @@ proof fn listed_if_counted(before: [Spelling], after: [Spelling], text: Text) {
   require any spelling in before { spelling.text == text and spelling.count > 0 }
   require count_among(after, text) == count_among(before, text)
 
-  claim any spelling in after { spelling.text == text }
+  claim any spelling in after { readings.are_same(spelling.text, text) }
 }
 
 proof fn counted_in_own_translation(translations: [Translation], n: Int) {

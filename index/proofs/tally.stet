@@ -20,11 +20,14 @@ spec fn is_added(target: Corpus, before: Tally, occurrence: Occurrence, after: T
     and after.unclear == before.unclear
     and (every text: Text {
       count_spelled(target, after.variants, text)
-        == count_spelled(target, before.variants, text) + Int(text == spelling)
+        == count_spelled(target, before.variants, text) + Int(target.is_read_as(stretch, text))
     })
     and (every variant in after.variants { variant.count > 0 })
     and after.variants.size >= before.variants.size
     and (every n, variant in before.variants { after.variants[n].stretch == variant.stretch })
+    and (every n in before.variants.size..after.variants.size {
+      after.variants[n].stretch == stretch
+    })
     and before.candidates.is_prefix_of(after.candidates)
     and every n in before.candidates.size..after.candidates.size {
       after.candidates[n].occurrence == occurrence
