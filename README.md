@@ -54,6 +54,19 @@ whether it's unclear. That stretch is then counted, spelled and marked as its pu
 be uncut, and the phrase is marked in the same way. So "Lebanon," counts as "Lebanon" whether or not
 its comma was cut off.
 
+**A name loses an apostrophe at its start or end,** since that can't be told from a quote. "‘Amman"
+is reported as "Amman", and "Sana’" as "Sana", together with the pairs that have none. Only the
+examples' sentences show which was published.
+
+### Before you align
+**A no-break space can shift a sentence's links, with no warning.** Here all of Unicode's whitespace
+separates words, but many aligners split only at ordinary spaces. With U+00A0 after "Mr", such an
+aligner sees three words in "Mr Blair visited Gaza", and this package sees four. Each later link
+then names the word before, so غزة gives "visited". The links can't show that this happened.
+
+So in the text that you give the aligner, first replace every whitespace character with an ordinary
+space. `unicode.words(sentence).join(" ")` does that. Then add the sentence as it was published.
+
 ### A cut article
 In a search of English, plain or wide, a translation takes in the ال that was cut from the front of
 its first word. So if العراق was cut as `ال عراق`, and "Iraq" links only to عراق, it's counted,

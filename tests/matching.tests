@@ -2,6 +2,7 @@
 import precedent { Builder }
 import random
 import unicode
+import ./helpers { index_of, summary }
 
 fn finds(typed: Str, published: Str) -> Bool {
   var builder = Builder.new()
@@ -89,4 +90,10 @@ test "a number or a rating is never found without its sign, or with one it lacks
       draw_run(edit rng, other_punctuation) + signed + draw_run(edit rng, other_punctuation)
     expect not finds(bare, published) and not finds(published, bare)
   }
+}
+
+test "links count a no-break space as a space, as README.md warns" {
+  (links, gaza) = each(("0-2 1-0 2-1 3-3", "Gaza"), ("0-1 1-0 2-0 3-2", "visited"))
+  index = index_of([("زار السيد بلير غزة", "Mr\u{a0}Blair visited Gaza", links)])
+  expect summary(index.search(:arabic, "غزة")) == "1: 1 {gaza}, 0 unclear"
 }

@@ -99,3 +99,7 @@ test "a phrase loses the dashes and stops on both sides, with or without bracket
     expect spelled(pick(edit rng, marks) + phrase + pick(edit rng, marks)) == phrase
   }
 }
+
+test "a name loses an apostrophe at its start or end, as README.md warns" {
+  expect spelled("‘Amman") == "Amman" and spelled("Sana’") == "Sana"
+}
