@@ -4,6 +4,10 @@
 - **Is a cut quote taken in if a direction mark is in the same piece?** We say no, since the ticket
   takes a piece that has "only" quotes, brackets and stops, "and nothing more". So a » that was cut
   off together with a U+200F stays out, and its quote is left open, though nobody can see the mark.
+- **Should an invisible character change which punctuation a spelling keeps?** It does, since phrases
+  have to be marked as before, and texts are compared after they're spelled. So "U.S." with a
+  direction mark before its last stop is spelled "U.S", and "Lebanon," keeps its comma if the stretch
+  ends with a mark that stands alone. Each is then another spelling, under the same translation.
 
 ## Rules that must always hold
 1. I'm never shown a translation in which a word links outside its occurrence of my phrase.
@@ -74,8 +78,6 @@
   keeps them.
 - Texts that are the same by rule 7 are one spelling, which is shown as it was most often published.
   Any other difference makes another, even a tatweel or a presentation form.
-- Texts are compared after they lose the punctuation around them. A direction mark that stands alone
-  at the end of a stretch is its last word, so "Lebanon," keeps its comma before one.
 - Ties between translations, spellings or ways of publishing one spelling go to the one that was
   added first.
 - Links may be in any order, and may repeat. A sentence may be empty, and a pair may have no links.

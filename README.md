@@ -67,14 +67,33 @@ then names the word before, so غزة gives "visited". The links can't show that
 So in the text that you give the aligner, first replace every whitespace character with an ordinary
 space. `unicode.words(sentence).join(" ")` does that. Then add the sentence as it was published.
 
+### One spelling
+Two texts are the same if they differ only in how Unicode encodes their letters and marks, in
+invisible characters such as a soft hyphen or a direction mark, or in the kind or amount of
+whitespace between words. They're one spelling, under one translation, and the same goes for a wide
+search's forms. It's shown as it was most often published, or first if that's a tie, and each example
+keeps its own bytes. Any other difference makes another spelling, as with "Erdoğan" and "Erdogan".
+
+### Cut quotes, brackets and stops
+In either language, a translation takes in the quotes, brackets and stops that were cut from its
+ends. So if حزب «الله» was cut as `حزب « الله »`, and "Hezbollah" links only to the two words, it
+gives حزب «الله». The result is spelled as that text would be uncut, so «حماس» still gives حماس.
+
+At each end it takes one piece after another, while the piece has only those characters, has no
+links, and was published with no whitespace between them. A dash or a direction mark stops it. This
+comes after an article is taken in, and after a prefix's words are dropped.
+
+**A piece that links outside your phrase stays out, even if that leaves a quote open.** If the »
+links to an English quote that you didn't search for, "Hezbollah" gives `حزب «الله`.
+
 ### A cut article
 In a search of English, plain or wide, a translation takes in the ال that was cut from the front of
 its first word. So if العراق was cut as `ال عراق`, and "Iraq" links only to عراق, it's counted,
 spelled and marked as العراق, together with the pairs that weren't cut.
 
-The article is the piece just before the stretch, if it matches ال and was published with no
-whitespace after it. A و or ب before it stays out, and so do the آل of آل سعود, the ل of `ل لعراق`
-and the English "al-". A search in Arabic takes in nothing.
+The article is the piece just before the stretch, if it matches ال and more than punctuation follows
+it in its published word. A و or ب before it stays out, and so do the آل of آل سعود or of `آل، سعود`,
+the ل of `ل لعراق` and the English "al-". A search in Arabic takes in no article.
 
 **An article that links outside your phrase stays out too,** since no word of a translation may do
 that. If ال links to "the", then "Iraq" still gives عراق, and "the Iraq" gives العراق.
@@ -116,9 +135,10 @@ Any words after `--wide` are skipped.
 - **Adding** a pair checks it and copies it. Every few megabytes, one call takes some tens of
   milliseconds to number the waiting words on all cores (index/writer.stet).
 - **A search** reads the links of each hit and of its stretch (index/alignment.stet), and looks
-  just before an Arabic stretch for its article (index/articles.stet). It decodes each different
-  stretch to count it by its published words (index/corpus.stet), and the only whole sentences that
-  it decodes are its examples (index/searching.stet).
+  beside the stretch for a cut article (index/articles.stet) and cut punctuation
+  (index/punctuation.stet). It decodes each different stretch to count it by its published words
+  (index/corpus.stet) as they read (index/readings.stet), and the only whole sentences that it
+  decodes are its examples (index/searching.stet).
 - **A wide search** looks up each way of attaching something as a phrase of its own, so it adds
   nothing to the index (index/widening.stet). Its time goes with its occurrences, except that it also
   looks at each place where the shortened phrase follows a ل that was published as a separate word.
@@ -136,9 +156,9 @@ The benchmark makes up a million pairs, whose text is 49 million words and 404 M
 |-|-|-|
 | Reading links and adding the pairs | 1.2 s | 2.4 s |
 | `finish` | 0.8 s | 2.6 s |
-| 19,962 searches, averaging 210 occurrences and 23 examples | 1.1 s | 1.1 s |
-| 38 searches, averaging 164,000 occurrences | 0.2 s | 0.4 s |
-| All 20,000 as wide searches | 2.3 s | 2.4 s |
+| 19,962 searches, averaging 210 occurrences and 23 examples | 1.4 s | 1.4 s |
+| 38 searches, averaging 164,000 occurrences | 0.2 s | 0.5 s |
+| All 20,000 as wide searches | 2.7 s | 3.0 s |
 
 The index is 472 MB, with the text and links in it, and the program peaks at 610 MB. The limit is
 about two billion words in each language. If much of an archive is the same runs of hundreds of
@@ -151,8 +171,8 @@ Here a piece that you cut counts as a word.
 
 - **Translations (1, 3).** No word of a translation links outside the phrase. An occurrence is only
   unclear if it has no links, or if a word of its stretch links outside the phrase.
-- **Counts (2).** Each occurrence that's found is counted once, under the spelling that it was
-  translated with, or as unclear. A translation's count is the sum of its spellings' counts.
+- **Counts (2).** Each occurrence that's found is counted once, under the spelling that reads the
+  same as its translation, or as unclear. A translation's count is the sum of its spellings' counts.
 - **Finding (2, 5).** A plain search finds each run of words that match the phrase exactly once,
   finds nothing else, and never runs into the next sentence. This supposes that the index is sorted.
 - **Examples (4).** An example's two sentences are byte for byte those of the pair whose number it
@@ -161,7 +181,9 @@ Here a piece that you cut counts as a word.
   only tested.
 - **Refusals (6).** A pair that's refused leaves the builder as it was. Once its words have been
   split, it's only refused for a link that's out of range, or for passing the limit in NOTES.md.
-- **No text twice (7).** A report never has the same text as two translations, or as two spellings.
+- **No text twice (7, 13).** A report never has two translations or two spellings that read the
+  same, and each is byte for byte how one of the occurrences was translated. That it's the way that
+  was published most often is only tested.
 - **Cuts (8).** Cuts may change which stretch is chosen, but stretches with the same published text
   are spelled the same and counted together. A spelling leaves out nothing but punctuation and
   whitespace at its ends. Which of those it leaves out is only tested.
@@ -171,17 +193,22 @@ Here a piece that you cut counts as a word.
   tested.
 - **Wide reports (10).** The rules above on translations, counts, examples, texts and cuts hold here
   too. The forms' counts add up to the occurrences, each form is spelled as one of the occurrences
-  is, and no form is listed twice. A prefix only drops words from the front of a translation, leaves
-  at least one, and never makes it unclear. Which words it drops, however they were cut, is only
+  is, and no two forms read the same. A prefix only drops words from the front of a translation,
+  leaves at least one, and never makes it unclear. Which words it drops, however they were cut, is
+  only tested.
+- **Articles (11, 12).** Apart from cut punctuation, a translation gains nothing but a cut article
+  just before its stretch, and takes that in unless it links outside the phrase. An article never
+  decides whether an occurrence is unclear, and a search in Arabic never takes one in. Telling that
+  a piece is a cut article is only tested, so only tests show that عراق really becomes العراق.
+- **Cut punctuation (12).** A translation takes in all the unlinked pieces of quotes, brackets and
+  stops that run on from its ends, and no other piece. They never decide whether it's unclear.
+  Telling that a piece has only those characters, and that no whitespace comes between, is only
   tested.
-- **Articles (11, 12).** A translation gains nothing but a cut article just before its stretch, and
-  takes that in unless it links outside the phrase. An article never decides whether an occurrence
-  is unclear, and a search in Arabic never takes one in. Telling that a piece is a cut article is
-  only tested, so only tests show that عراق really becomes العراق.
 
 These are **only tested**, and a mistake in one could give a wrong report despite the proofs:
 - Reading an aligner's links, and splitting a sentence into the words that they number.
 - Which words match, such as الأُمَم and الامم, and which characters are punctuation.
+- Which texts read the same, such as "Erdoğan" in its two encodings.
 - Sorting the index, and looking up a phrase's words in it. `finish` doesn't check its own sort.
 - Which spellings are counted together as one translation or one form, and the order of the
   translations and the forms.
@@ -199,6 +226,8 @@ These are **checked at run time**, and the call panics if one is false:
   of words, and for wide searches prefixes, possessives and words to skip.
 - tests/wide.tests has an example of each rule of a wide search, and tests/articles.tests of each
   rule of a cut article.
+- tests/readings.tests retypes texts in ways that can't be seen, and tests/punctuation.tests cuts off
+  their unlinked punctuation. Each checks that the counts stay the same.
 - tests/cuts.tests compares texts that are cut at random with the same ones uncut.
 - tests/matching.tests and tests/spellings.tests put punctuation around a known word or phrase, and
   check that it's still found, and spelled as it was.
@@ -213,4 +242,5 @@ word with an ordinary letter or digit matches the same words without the punctua
 To read the claims, start at `Builder.add` and `Index.search` in precedent.stet, and then
 `is_report_on` (index/searching.stet), `is_translation` (index/alignment.stet) and `Corpus.find`.
 For `Index.wide_search`, add `find` (index/widening.stet) and `translation_at` (index/dropping.stet).
-For articles, see `translation_at` (index/articles.stet). The lemmas are mostly in index/proofs/.
+For what a translation takes in, see `translation_at` in index/articles.stet and in
+index/punctuation.stet. The lemmas are mostly in index/proofs/.

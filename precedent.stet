@@ -234,8 +234,8 @@ spec fn Index.links(self) -> [Ends] { @arabic.ledger.links() }
 
 // Finds every occurrence of a phrase in this language, and counts what each was translated as. Each
 // translation, and the unclear ones together, get their first max_examples occurrences as examples.
-// An Arabic translation keeps an ال that was cut from its front, unless that links outside the
-// phrase.
+// A translation keeps the quotes, brackets and stops that were cut from its ends, and an Arabic one
+// an ال that was cut from its front, unless they link outside the phrase.
 pub fn Index.search(self, language: Language, phrase: Str, max_examples: Size = 3) -> Report {
   claim result.counted() == result.occurrences
 

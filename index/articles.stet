@@ -13,7 +13,7 @@ pub spec fn translation_at(source: Corpus, target: Corpus, start: u32, size: Siz
   claim (result is none) == (linked is none)
   claim target.ledger.side == 0 or result == linked
 
-  // It loses nothing, and gains nothing but an article that was cut from its first word.
+  // It loses nothing, and here gains nothing but an article that was cut from its first word.
   claim if result is some(shown) and linked is some(stretch) {
     shown == stretch
       or shown.end == stretch.end
