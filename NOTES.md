@@ -1,14 +1,5 @@
 # Notes
 
-## Open questions
-- **Is a cut quote taken in if a direction mark is in the same piece?** We say no, since the ticket
-  takes a piece that has "only" quotes, brackets and stops, "and nothing more". So a » that was cut
-  off together with a U+200F stays out, and its quote is left open, though nobody can see the mark.
-- **Should an invisible character change which punctuation a spelling keeps?** It does, since phrases
-  have to be marked as before, and texts are compared after they're spelled. So "U.S." with a
-  direction mark before its last stop is spelled "U.S", and "Lebanon," keeps its comma if the stretch
-  ends with a mark that stands alone. Each is then another spelling, under the same translation.
-
 ## Rules that must always hold
 1. I'm never shown a translation in which a word links outside its occurrence of my phrase.
 2. Every occurrence of my phrase is counted exactly once, under a translation or as unclear.
@@ -47,6 +38,10 @@
 - At each end, a translation takes in one piece after another, while the piece has only quotes,
   brackets and stops, has no links, and was published with no whitespace between them. A phrase and a
   form take in nothing.
+- A » that was cut off together with a direction mark stays out, so its quote is left open.
+- An invisible character can change which punctuation a spelling keeps. "U.S." with a direction mark
+  before its last stop is spelled "U.S", and "Lebanon," keeps its comma if the stretch ends with a
+  mark that stands alone. Each is then another spelling, under the same translation.
 - A stop that's taken in before a number is its decimal point, so the 5 of "3.5", cut as "3 . 5",
   gives ".5".
 - ى and ي, ة and ه, and ؤ and ئ against و and ي all stay distinct, since على is "on" and علي is "Ali".
