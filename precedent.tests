@@ -1,10 +1,5 @@
 import unicode
-
-fn index_of(pairs: [(Str, Str, Str)]) -> Index {
-  var builder = Builder.new()
-  for (arabic, english, line) in pairs { builder.add(arabic, english, parse_links(line)) }
-  builder.finish()
-}
+import ./tests/helpers { index_of, summary }
 
 fn newsroom() -> Index {
   index_of([
@@ -17,14 +12,9 @@ fn newsroom() -> Index {
   ])
 }
 
-fn Report.summary(self) -> Text {
-  counts = @translations.map(translation => "{translation.count} {translation.text}, ")
-  "{@occurrences}: {counts.join("")}{@unclear.count} unclear"
-}
-
 test "a phrase's translations are counted, commonest first" {
   report = newsroom().search(:arabic, "الأمم المتحدة")
-  expect report.summary() == "6: 3 United Nations, 1 The UN, 2 unclear"
+  expect summary(report) == "6: 3 United Nations, 1 The UN, 2 unclear"
   expect report.translations[0].spellings == [
     Spelling { text: "United Nations", count: 2 },
     Spelling { text: "UNITED NATIONS", count: 1 },
@@ -33,9 +23,9 @@ test "a phrase's translations are counted, commonest first" {
 
 test "English is searched in the same way" {
   index = newsroom()
-  expect index.search(:english, " united\tnations ").summary() == "3: 3 الأُمم المتحدة, 0 unclear"
-  expect index.search(:english, "UN").summary() == "1: 1 unclear"
-  expect index.search(:english, "peacekeepers").summary() == "1: 1 قوات الأمم المتحدة, 0 unclear"
+  expect summary(index.search(:english, " united\tnations ")) == "3: 3 الأُمم المتحدة, 0 unclear"
+  expect summary(index.search(:english, "UN")) == "1: 1 unclear"
+  expect summary(index.search(:english, "peacekeepers")) == "1: 1 قوات الأمم المتحدة, 0 unclear"
 }
 
 fn shown(examples: [Example]) -> List<Text> {
@@ -67,15 +57,15 @@ test "the first sentence may start with a long indent" {
 
 test "a search for no examples has the same counts" {
   report = newsroom().search(:arabic, "الأمم المتحدة", max_examples: 0)
-  expect report.summary() == "6: 3 United Nations, 1 The UN, 2 unclear"
+  expect summary(report) == "6: 3 United Nations, 1 The UN, 2 unclear"
   expect report.translations.all(found => found.examples.is_empty())
     and report.unclear.examples == []
 }
 
 test "a phrase that isn't there has no occurrences" {
   phrase = each("", "  ", "League", "Nations United", "said the", "الأمم")
-  expect newsroom().search(:english, phrase).summary() == "0: 0 unclear"
-  expect index_of([]).search(:english, phrase).summary() == "0: 0 unclear"
+  expect summary(newsroom().search(:english, phrase)) == "0: 0 unclear"
+  expect summary(index_of([]).search(:english, phrase)) == "0: 0 unclear"
 }
 
 test "a name is found behind a prefix that was cut off" {
@@ -91,8 +81,8 @@ test "a name is found behind a prefix that was cut off" {
   expect shown(index.search(:arabic, "لبنان").translations[0].examples)
     == ["0: [لبنان] = [Lebanon]", "1: سوريا و[لبنان]. = Syria and [Lebanon]."]
 
-  expect index.search(:english, "and Lebanon").summary() == "1: 1 ولبنان, 0 unclear"
-  expect index.search(:arabic, "و لبنان").summary() == "1: 1 and Lebanon, 0 unclear"
+  expect summary(index.search(:english, "and Lebanon")) == "1: 1 ولبنان, 0 unclear"
+  expect summary(index.search(:arabic, "و لبنان")) == "1: 1 and Lebanon, 0 unclear"
 }
 
 test "words that don't spell their sentence are refused, and change nothing" {
@@ -138,7 +128,7 @@ test "a refusal says what's wrong" {
     == "the index can't hold more than 2147483646 Arabic words and sentences"
 }
 
-// The plain version in tests/ only has tidy words.
+// The plain version in tests/ knows only the characters that its archives are drawn from.
 test "any word of any text is found, and quoted as it was" (first: Text, second: Text) {
   arabic = "{first} {second}"
   english = "{second}\u{2003}{first}"

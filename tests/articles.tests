@@ -3,7 +3,7 @@
 import precedent { Index, Spelling }
 import random
 import unicode
-import ./helpers { index_of, summary, targets }
+import ./helpers { first_target, forms, index_of, pick, summary, targets }
 
 fn iraq() -> Index {
   index_of([
@@ -72,7 +72,7 @@ test "a wide search keeps articles too, and a tie goes by the archive's order" {
   expect wide.report.translations.flat_map(found => targets(found.examples))
     == ["0: جيش [السودان]", "3: غادر [السودان]", "1: قالت [الخرطوم]", "2: زار [الخرطوم]"]
 
-  expect wide.forms.map(form => "{form.count} {form.text}") == ["3 Sudan", "1 Sudan's"]
+  expect forms(wide) == ["3 Sudan", "1 Sudan's"]
   expect summary(index.search(:english, "Sudan")) == "3: 2 الخرطوم, 1 السودان, 0 unclear"
 }
 
@@ -97,12 +97,11 @@ test "an آل that was published as a word of its own stays out, like any other 
   expect summary(index.search(:english, "Saud")) == "2: 2 ، سعود, 0 unclear"
 }
 
-fn marked(arabic: Str, links: Str) -> Text {
-  report = index_of([(arabic, "Iraq", links)]).search(:english, "Iraq")
-  report.translations[0].examples[0].target.highlighted()
+fn arabic_for_iraq(arabic: Str, links: Str) -> Text {
+  first_target(index_of([(arabic, "Iraq", links)]).search(:english, "Iraq"))
 }
 
-test marked {
+test arabic_for_iraq {
   "ٱل|عراق", "1-0"       => "[ٱلعراق]"
   "الـ|«عراق»", "1-0"    => "[الـ«عراق»]"
   "«|ال|عراق|»", "2-0"   => "«[العراق]»"
@@ -138,8 +137,6 @@ const lookalikes: List<Text> = ["آل", "ال", "اَلْ", "الـ", "«آل"]
 const marks: List<Text> = ["،", ".", "»", "«", ")", "-", "—", "…", "\u{200f}", "»،"]
 const endings: List<Text> = ["", " ", " سعود", "\u{a0}ال|عراق"]
 
-fn pick(edit rng: random.Rng, choices: [Text]) -> Text { choices[rng.below(choices.size)] }
-
 // This is the harm, and it doesn't go by the rule of what an article is.
 test "a whole word is never taken in, however its punctuation was cut and linked" (seed: u32) {
   var rng = random.new(seed)
@@ -147,5 +144,6 @@ test "a whole word is never taken in, however its punctuation was cut and linked
   attached = List.filled_by(1 + rng.below(3), _ => "|{pick(edit rng, marks)}").join("")
   rest = attached + pick(edit rng, endings)
   links = "1-0 {1 + rng.below(unicode.words(rest.replace("|", " ")).size)}-0"
-  expect marked(word + rest, links) == word + marked("له" + rest, links).trim_prefix("له")
+  expect arabic_for_iraq(word + rest, links)
+    == word + arabic_for_iraq("له" + rest, links).trim_prefix("له")
 }

@@ -157,7 +157,7 @@ fn pair_with(before: Str, stretch: Str, after: Str) -> (Text, Text, Text) {
   ("نعم لا", english, links)
 }
 
-fn report_on(pairs: [(Text, Text, Text)]) -> Report {
+fn report_of_pairs(pairs: [(Text, Text, Text)]) -> Report {
   index_of(pairs.map(pair => (pair.0[..], pair.1[..], pair.2[..]))).search(:arabic, "نعم", 4)
 }
 
@@ -169,8 +169,8 @@ test "any text is counted, spelled and marked as it would be uncut" (seed: u32) 
     [0, 1].map(_ => if rng.below(2) == 0 { "" } else { draw_text(edit rng) })
   })
 
-  uncut = report_on(texts.map(text => pair_with("", text, "")))
-  cut = report_on(List.filled_by(texts.size, i => {
+  uncut = report_of_pairs(texts.map(text => pair_with("", text, "")))
+  cut = report_of_pairs(List.filled_by(texts.size, i => {
     pair_with(around[i][0], draw_cuts(edit rng, texts[i]), around[i][1])
   }))
 
@@ -186,7 +186,7 @@ test "any text is counted, spelled and marked as it would be uncut" (seed: u32) 
 
 test "no report lists the same text twice" (seed: u32) {
   var rng = random.new(seed)
-  report = report_on(List.filled_by(200, _ => {
+  report = report_of_pairs(List.filled_by(200, _ => {
     text = draw_text(edit rng)
     pair_with("", if rng.below(2) == 0 { text } else { draw_cuts(edit rng, text) }, "")
   }))

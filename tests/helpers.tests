@@ -1,5 +1,6 @@
-// Builds small indexes, and shows their reports.
-import precedent { Builder, Example, Index, Report, Segmented, parse_links }
+// Builds small indexes, shows their reports, and draws from a list.
+import precedent { Builder, Example, Index, Report, Segmented, WideReport, parse_links }
+import random
 
 // In these sentences, | is where a word was cut.
 pub fn index_of(pairs: [(Str, Str, Str)]) -> Index {
@@ -27,3 +28,20 @@ pub fn summary(report: Report) -> Text {
 pub fn targets(examples: [Example]) -> List<Text> {
   examples.map(example => "{example.pair}: {example.target.highlighted()}")
 }
+
+pub fn sources(examples: [Example]) -> List<Text> {
+  examples.map(example => "{example.pair}: {example.source.highlighted()}")
+}
+
+// The sentence of the first translation's first example, with that translation marked.
+pub fn first_target(report: Report, open: Str = "[", close: Str = "]") -> Text {
+  report.translations[0].examples[0].target.highlighted(open, close)
+}
+
+pub fn spellings(report: Report) -> List<Text> {
+  report.translations.flat_map(found => found.spellings).map(one => "{one.count} {one.text}")
+}
+
+pub fn forms(wide: WideReport) -> List<Text> { wide.forms.map(form => "{form.count} {form.text}") }
+
+pub fn pick(edit rng: random.Rng, choices: [Text]) -> Text { choices[rng.below(choices.size)] }

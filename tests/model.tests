@@ -5,6 +5,7 @@ import precedent {
 }
 import random
 import unicode
+import ./helpers { pick }
 
 // A word as the links number it. It has no space after it if it was cut from the next one.
 data Word { text: Text, space: Text }
@@ -404,7 +405,7 @@ fn first_kept(target: Sentence, linked: [Size], prefix: Str, first: Size, last: 
 fn expect_wide_report(wide: WideReport, all: [Example], max_examples: Size) {
   expect_report(wide.report, all, max_examples)
   forms = all
-    .map(example => marked(example.source))
+    .map(example => text_in_mark(example.source))
     .group_by(text => meanings_as_read(text))
     .values()
     .sorted_by(texts => -texts.size)
@@ -429,7 +430,7 @@ fn expect_report(report: Report, all: [Example], max_examples: Size) {
 
   groups = all
     .filter(example => example.target.mark is not none)
-    .group_by(example => meanings_as_read(marked(example.target)))
+    .group_by(example => meanings_as_read(text_in_mark(example.target)))
     .values()
     .sorted_by(group => -group.size)
 
@@ -439,18 +440,16 @@ fn expect_report(report: Report, all: [Example], max_examples: Size) {
     expect translation.count == examples.size
     expect translation.examples == examples.first_items(max_examples)
 
-    spellings = spellings_of(examples.map(example => marked(example.target)))
+    spellings = spellings_of(examples.map(example => text_in_mark(example.target)))
     expect translation.spellings.map(spelling => (spelling.text, Int(spelling.count))) == spellings
     expect translation.text == spellings[0].0
   }
 }
 
-fn marked(quote: Quote) -> Text {
+fn text_in_mark(quote: Quote) -> Text {
   mark = quote.mark else panic("an unclear example's target isn't passed in")
   quote.text[mark.start..mark.end]
 }
-
-fn pick(edit rng: random.Rng, choices: [Text]) -> Text { choices[rng.below(choices.size)] }
 
 // `size` is the number of words before any are cut.
 fn draw_sentence(

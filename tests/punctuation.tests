@@ -3,7 +3,7 @@
 import precedent { Language, Report, Spelling }
 import random
 import unicode
-import ./helpers { index_of, summary, targets }
+import ./helpers { first_target, index_of, summary, targets }
 
 test "a closing quote that was cut off is taken in" {
   index = index_of([
@@ -51,12 +51,11 @@ test "a translation takes in both its article and its quote" {
 }
 
 // The phrase is Arabic word 0, so a link from word 1 is outside it.
-fn marked(english: Str, links: Str) -> Text {
-  report = index_of([("نعم لا", english, links)]).search(:arabic, "نعم")
-  report.translations[0].examples[0].target.highlighted("<", ">")
+fn english_for_yes(english: Str, links: Str) -> Text {
+  first_target(index_of([("نعم لا", english, links)]).search(:arabic, "نعم"), "<", ">")
 }
 
-test marked {
+test english_for_yes {
   "“|(|UN|) talks", "0-2 0-4"     => "<“(UN) talks>"
   "the (|UN|.|)”|,", "0-0 0-2"    => "<the (UN.)”>,"
   "the (|UN|.|)", "0-0 0-2 1-3"   => "<the (UN>.)"
@@ -85,7 +84,7 @@ fn draw_marks(edit rng: random.Rng) -> Text {
 
 // The report on a word that links to the first and last pieces of these words that have a stem.
 // Other words, with marks of their own, come before and after them.
-fn report_on(language: Language, before: Str, words: Str, after: Str) -> Report {
+fn report_of_stems(language: Language, before: Str, words: Str, after: Str) -> Report {
   pieces = unicode.words(words.replace("|", " "))
   first = unicode.words(before.replace("|", " ")).size
   linked = [pieces.find_where(has_stem), pieces.find_last_where(has_stem)].map(
@@ -112,6 +111,6 @@ test "cutting off punctuation that has no links changes no report" (seed: u32, l
 
   cut = [words[0], words[1..words.size - 1].join(" "), words[words.size - 1]]
   uncut = cut.map(part => part.replace("|", ""))
-  expect report_on(language, cut[0], cut[1], cut[2])
-    == report_on(language, uncut[0], uncut[1], uncut[2])
+  expect report_of_stems(language, cut[0], cut[1], cut[2])
+    == report_of_stems(language, uncut[0], uncut[1], uncut[2])
 }

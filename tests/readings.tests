@@ -2,11 +2,7 @@
 import precedent { Report }
 import random
 import unicode
-import ./helpers { index_of, summary, targets }
-
-fn spellings(report: Report) -> List<Text> {
-  report.translations.flat_map(found => found.spellings).map(one => "{one.count} {one.text}")
-}
+import ./helpers { forms, index_of, pick, spellings, summary, targets }
 
 test "a letter that's encoded in two ways is one spelling, and one form" {
   index = index_of([
@@ -25,8 +21,7 @@ test "a letter that's encoded in two ways is one spelling, and one form" {
   expect targets(report.translations[0].examples)[5..]
     == ["5: [Erdog\u{306}an] said", "6: [Erdog\u{306}an] said"]
 
-  forms = index.wide_search(:english, "Erdogan").forms
-  expect forms.map(form => "{form.count} {form.text}") == ["7 Erdo\u{11f}an"]
+  expect forms(index.wide_search(:english, "Erdogan")) == ["7 Erdo\u{11f}an"]
 }
 
 test "what can't be seen doesn't make another spelling" {
@@ -77,8 +72,6 @@ const letters: List<List<Text>> = [
 const invisibles: List<Text> = ["\u{ad}", "\u{200b}", "\u{200e}", "\u{61c}", "\u{feff}"]
 const gaps: List<Text> = [" ", " ", "  ", "\t", "\u{a0}", "\u{2003}", " \u{200f} "]
 
-fn pick(edit rng: random.Rng, choices: [Text]) -> Text { choices[rng.below(choices.size)] }
-
 // Types a text whose words are lists of rows of `letters`.
 fn draw_typing(edit rng: random.Rng, words: [List<Int>]) -> Text {
   var text = ""
@@ -93,7 +86,8 @@ fn draw_typing(edit rng: random.Rng, words: [List<Int>]) -> Text {
   if rng.below(8) == 0 { "\u{200e} {text}" } else { text }
 }
 
-fn report_on(texts: [Text]) -> Report {
+// The report on a word that was translated as each of these texts in turn.
+fn report_of_texts(texts: [Text]) -> Report {
   links = texts.map(text => "0-0 0-{unicode.words(text).size - 1}")
   index_of(List.filled_by(texts.size, i => ("نعم"[..], texts[i][..], links[i][..])))
     .search(:arabic, "نعم", texts.size)
@@ -116,8 +110,8 @@ test "typing the same texts in other ways changes no count and no order" (seed: 
   texts = List.filled_by(40, _ => stock[rng.below(stock.size)])
   alike = texts.map(words => words.map(word => word.map(row => letters[row][0]).join("")).join(" "))
   retyped = texts.map(words => draw_typing(edit rng, words))
-  report = report_on(retyped)
-  expect shape(report) == shape(report_on(alike))
+  report = report_of_texts(retyped)
+  expect shape(report) == shape(report_of_texts(alike))
 
   listed = report.translations.flat_map(found => found.spellings)
   expect listed.size == Set.of(texts).size

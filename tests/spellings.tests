@@ -2,6 +2,7 @@
 import precedent { Builder, parse_links }
 import random
 import unicode
+import ./helpers { pick }
 
 // Returns how a translation that was published as this text is spelled, and so marked.
 fn spelled(text: Str) -> Text {
@@ -34,8 +35,6 @@ const plain_words: List<Text> = [
 
 // What a sentence may have after a phrase.
 const stops: List<Text> = ["", "", ".", ",", "،", "?", "…", ".\u{200f}"]
-
-fn pick(edit rng: random.Rng, choices: [Text]) -> Text { choices[rng.below(choices.size)] }
 
 fn draw_words(edit rng: random.Rng, count: Size) -> List<Text> {
   List.filled_by(count, _ => pick(edit rng, plain_words))

@@ -1,12 +1,6 @@
 // Checks what a wide search finds, and how it's reported. In these sentences, | is a cut.
-import precedent { Example, Index, Language, WideReport }
-import ./helpers { index_of, summary, targets }
-
-fn sources(examples: [Example]) -> List<Text> {
-  examples.map(example => "{example.pair}: {example.source.highlighted()}")
-}
-
-fn forms(wide: WideReport) -> List<Text> { wide.forms.map(form => "{form.count} {form.text}") }
+import precedent { Index, Language }
+import ./helpers { first_target, forms, index_of, sources, summary, targets }
 
 // Returns a sentence with each occurrence in it marked in turn.
 fn marks(language: Language, phrase: Str, sentence: Str) -> List<Text> {
@@ -163,9 +157,8 @@ test "another letter's word, an only word and the words of a bare name aren't dr
     == "4: 1 in Gaza, 1 in, 1 and Gaza, 1 unclear"
 }
 
-fn translated(arabic: Str, english: Str, links: Str) -> Text {
-  report = index_of([(arabic, english, links)]).wide_search(:arabic, "غزة").report
-  report.translations[0].examples[0].target.highlighted()
+fn english_for_gaza(arabic: Str, english: Str, links: Str) -> Text {
+  first_target(index_of([(arabic, english, links)]).wide_search(:arabic, "غزة").report)
 }
 
 test "each letter drops just its own words" {
@@ -173,24 +166,24 @@ test "each letter drops just its own words" {
   for (letter, own) in all {
     for word in all.flat_map(((_, list)) => list.words().list()) + ["the", "into"] {
       expected = if own.words().has(word) { "{word} [Gaza]" } else { "[{word} Gaza]" }
-      expect translated("{letter}غزة", "{word} Gaza", "0-0 0-1") == expected
+      expect english_for_gaza("{letter}غزة", "{word} Gaza", "0-0 0-1") == expected
     }
   }
 }
 
 test "each letter drops one word in turn, and then any that are unlinked" {
-  expect translated("وبغزة", "“AND, in Gaza", "0-0 0-1 0-2") == "“AND, in [Gaza]"
-  expect translated("وبغزة", "in Gaza", "0-0 0-1") == "in [Gaza]"
-  expect translated("وبغزة", "in and Gaza", "0-0 0-1 0-2") == "in [and Gaza]"
-  expect translated("وبغزة", "and in", "0-0 0-1") == "and [in]"
-  expect translated("وغزة", "and and Gaza", "0-0 0-1 0-2") == "and [and Gaza]"
-  expect translated("وبغزة", "and only then in old Gaza", "0-0 0-3 0-5")
+  expect english_for_gaza("وبغزة", "“AND, in Gaza", "0-0 0-1 0-2") == "“AND, in [Gaza]"
+  expect english_for_gaza("وبغزة", "in Gaza", "0-0 0-1") == "in [Gaza]"
+  expect english_for_gaza("وبغزة", "in and Gaza", "0-0 0-1 0-2") == "in [and Gaza]"
+  expect english_for_gaza("وبغزة", "and in", "0-0 0-1") == "and [in]"
+  expect english_for_gaza("وغزة", "and and Gaza", "0-0 0-1 0-2") == "and [and Gaza]"
+  expect english_for_gaza("وبغزة", "and only then in old Gaza", "0-0 0-3 0-5")
     == "and only then in old [Gaza]"
 }
 
 test "a prefix that was cut off isn't the occurrence's, and drops nothing" {
-  expect translated("و|غزة", "and Gaza", "1-0 1-1") == "[and Gaza]"
-  expect translated("و|بغزة", "and in Gaza", "1-0 1-1 1-2") == "[and in Gaza]"
+  expect english_for_gaza("و|غزة", "and Gaza", "1-0 1-1") == "[and Gaza]"
+  expect english_for_gaza("و|بغزة", "and in Gaza", "1-0 1-1 1-2") == "[and in Gaza]"
   report = index_of([("ل|لأمم", "to nations", "1-0 1-1")]).wide_search(:arabic, "الأمم").report
   expect summary(report) == "1: 1 to nations, 0 unclear"
 }
@@ -206,7 +199,7 @@ test "a prefix drops the same however its stretch was cut" {
 
   for text in [english, english.replace("|", "")] {
     links = List.filled_by(text.replace("|", " ").words().count(), at => "0-{at}").join(" ")
-    expect translated("بغزة", text, links) == expected
+    expect english_for_gaza("بغزة", text, links) == expected
   }
 }
 
