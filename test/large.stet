@@ -1,7 +1,7 @@
 // Checks indexes that are too large for an ordinary test.
 import precedent { Builder, Link, Report, Segmented }
 import random
-import ../bench/archive
+import ./archive
 import ../index/sentences
 import ../index/writer { Writer }
 

@@ -1,4 +1,4 @@
-// Makes up pairs for test/large.stet. Its words are nonsense, but their frequencies follow Zipf's
+// Makes up pairs for large.stet. Its words are nonsense, but their frequencies follow Zipf's
 // law, and its links have an aligner's gaps, swaps, long moves and mistakes.
 import precedent { Link }
 import random { Rng }
