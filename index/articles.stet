@@ -59,9 +59,9 @@ fn is_cut_from_word(target: Corpus, piece: Size) -> Bool {
   // The next sentence's boundary starts with a space, so this goes no further.
   var next = piece + 1
   loop {
-    form = target.text_at(next)
-    skipped = ends.after_first(form, characters.is_punctuation)
-    if form.decode_char(skipped) is some((char, _)) { return not char.is_space() }
+    token = target.text_at(next)
+    skipped = ends.after_first(token, characters.is_punctuation)
+    if token.decode_char(skipped) is some((char, _)) { return not char.is_space() }
     next += 1
   }
 }

@@ -1,6 +1,6 @@
-// All the sentences of one language, as one run of form numbers under a suffix array.
+// All the sentences of one language, as one run of token numbers under a suffix array.
 //
-// A *boundary* comes before each sentence and after the last. Its form is a space and any
+// A *boundary* comes before each sentence and after the last. Its token is a space and any
 // whitespace that the sentence starts with, and its key is the empty one. No word has that key, so
 // no phrase matches across it. Positions count boundaries as well as words.
 import unicode
@@ -52,7 +52,7 @@ pub type Corpus {
     @link_table.exceptions,
   )
   claim every n in 0..@boundaries.size {
-    Keys { cells: @cells, of_forms: @vocabulary.keys }.key(@boundaries.number(n)) == 0
+    Keys { cells: @cells, of_tokens: @vocabulary.keys }.key(@boundaries.number(n)) == 0
   }
   // English has no article to take in.
   claim @ledger.side == 0 or @article_key is none
@@ -61,7 +61,7 @@ pub type Corpus {
     every n in 0..@boundaries.size - 1 {
       passages.published(
         @cells,
-        @vocabulary.forms,
+        @vocabulary.tokens,
         @boundaries.number(n),
         @boundaries.number(n + 1),
       ) == draft.boundary_mark.bytes + @ledger.sentences()[n]
@@ -70,12 +70,12 @@ pub type Corpus {
 // The same, before the boundaries are packed.
 pub spec fn has_sentences(
   cells: Cells,
-  forms: Texts,
+  tokens: Texts,
   boundaries: [u32],
   sentences: [List<u8>],
 ) -> Bool {
   boundaries.size == sentences.size and every n in 0..boundaries.size - 1 {
-    passages.published(cells, forms, boundaries[n], boundaries[n + 1])
+    passages.published(cells, tokens, boundaries[n], boundaries[n + 1])
       == draft.boundary_mark.bytes + sentences[n]
   }
 }
@@ -100,7 +100,7 @@ pub fn Corpus.new(
     link_table.anchors,
     link_table.exceptions,
   )
-  proved require has_sentences(cells, vocabulary.forms, boundaries, ledger.sentences())
+  proved require has_sentences(cells, vocabulary.tokens, boundaries, ledger.sentences())
 
   claim identical(result.ledger, old ledger)
 
@@ -109,7 +109,7 @@ pub fn Corpus.new(
     page_sentences.grow_to(Int(end).ceil_div(page_size), u32(number))
   }
 
-  keys = Keys { cells, of_forms: vocabulary.keys }
+  keys = Keys { cells, of_tokens: vocabulary.keys }
   packed = Packed.of(boundaries.size, cells.items.size, n => boundaries[n])
   for n in 0..packed.size {
     if packed.at(n) != boundaries[n] { panic("a boundary doesn't read back") }
@@ -132,7 +132,7 @@ pub fn Corpus.new(
   }
 }
 
-inline fn Corpus.keys(self) -> Keys { Keys { cells: @cells, of_forms: @vocabulary.keys } }
+inline fn Corpus.keys(self) -> Keys { Keys { cells: @cells, of_tokens: @vocabulary.keys } }
 
 // The claims about finding a phrase suppose this, which is only tested.
 pub spec fn Corpus.is_sorted(self) -> Bool { sortedness.are_sorted(@keys(), @suffixes.buckets) }
@@ -197,23 +197,23 @@ pub spec fn Corpus.translation_at(self, start: u32, size: Size) -> Span? {
   })
 }
 
-pub inline fn Corpus.form_at(self, position: Size) -> u32 {
-  claim result == @form(position)
+pub inline fn Corpus.token_at(self, position: Size) -> u32 {
+  claim result == @token(position)
 
-  @cells.form_at(position)
+  @cells.token_at(position)
 }
 
-pub spec fn Corpus.form(self, position: Int) -> Int { @cells.form(position) }
+pub spec fn Corpus.token(self, position: Int) -> Int { @cells.token(position) }
 
 // Returns the word at this position, with any whitespace that was published after it.
 pub inline fn Corpus.text_at(self, position: Size) -> Str {
-  @vocabulary.forms.at(@form_at(position))
+  @vocabulary.tokens.at(@token_at(position))
 }
 
 // Whether the word at this position was published with whitespace after it.
 pub inline fn Corpus.is_spaced(self, position: Size) -> Bool {
-  form = @text_at(position)
-  form.ends_with(" ") or unicode.trim(form).size < form.size
+  token = @text_at(position)
+  token.ends_with(" ") or unicode.trim(token).size < token.size
 }
 
 pub inline fn Corpus.key_at(self, position: Size) -> u32 {
@@ -231,13 +231,13 @@ pub fn Corpus.published_key(self, pieces: Span) -> List<u8> {
   words.key(unicode.trim(word))
 }
 
-pub proof fn same_forms_have_same_text(corpus: Corpus, first: Int, second: Int, size: Int) {
-  require every i in 0..size { corpus.form(first + i) == corpus.form(second + i) }
+pub proof fn same_tokens_have_same_text(corpus: Corpus, first: Int, second: Int, size: Int) {
+  require every i in 0..size { corpus.token(first + i) == corpus.token(second + i) }
   decreases size
 
   claim corpus.text(first, first + size) == corpus.text(second, second + size)
 
-  if size > 0 { same_forms_have_same_text(corpus, first, second, size - 1) }
+  if size > 0 { same_tokens_have_same_text(corpus, first, second, size - 1) }
 }
 
 pub inline fn Corpus.links(self) -> Reaches {
@@ -247,7 +247,7 @@ pub inline fn Corpus.links(self) -> Reaches {
 }
 
 inline fn Corpus.prefetch_keys(self, positions: Span) {
-  for at in positions.start..positions.end { @vocabulary.keys.prefetch(@form_at(at)) }
+  for at in positions.start..positions.end { @vocabulary.keys.prefetch(@token_at(at)) }
 }
 
 pub inline fn Corpus.prefetch_sentence(self, number: Size) { @boundaries.prefetch(number) }
@@ -260,7 +260,7 @@ pub data Wording { text: Text, group: Size }
 
 // The text at some positions, with the whitespace after the last.
 pub spec fn Corpus.text(self, start: Int, end: Int) -> [u8] {
-  passages.published(@cells, @vocabulary.forms, start, end)
+  passages.published(@cells, @vocabulary.tokens, start, end)
 }
 
 // How a stretch is spelled. It depends only on its text, and not on how that was cut.
@@ -285,7 +285,7 @@ pub fn Corpus.wordings(self, stretches: [Span]) -> List<Wording> {
   }
 
   for stretch in stretches { @prefetch_keys(stretch) }
-  decoded = Passages(@cells, @vocabulary.forms, stretches)
+  decoded = Passages(@cells, @vocabulary.tokens, stretches)
   var groups = Runs(stretches.size), keys = List<u32>(), new_keys = Map<List<u8>, u32>(), done = 0
   var found = List<Wording>(), known = Map<Text, Size>()
   known.reserve(stretches.size)
@@ -299,17 +299,17 @@ pub fn Corpus.wordings(self, stretches: [Span]) -> List<Wording> {
     }
 
     shift = done - stretch.start
-    forms = stretch.moved(shift)
-    done = forms.end
-    bytes = decoded.wording(forms)
-    text = decoded.text_of(forms)[bytes.start..bytes.end]
+    tokens = stretch.moved(shift)
+    done = tokens.end
+    bytes = decoded.wording(tokens)
+    text = decoded.text_of(tokens)[bytes.start..bytes.end]
     reading = readings.reading(text)
     group = known.get_or_insert_by(reading, () => {
       keys.clear()
       if reading == text {
-        decoded.visit_words(forms, bytes, word => {
+        decoded.visit_words(tokens, bytes, word => {
           keys.push(match word {
-            :form(form) => @vocabulary.keys[@form_at(form - shift)]
+            :token(token) => @vocabulary.keys[@token_at(token - shift)]
             :text(joined) => @key_number(joined, edit new_keys)
           })
         })
@@ -363,7 +363,7 @@ pub inline fn Corpus.quotes(self, numbers: [Size], marked_at: fn(Int) -> Span?) 
     }
   }
 
-  decoded = Passages(@cells, @vocabulary.forms, wholes)
+  decoded = Passages(@cells, @vocabulary.tokens, wholes)
   var found = List<Quote>(), done = 0
   found.reserve(wholes.size)
   for n, whole in wholes {
@@ -376,7 +376,7 @@ pub inline fn Corpus.quotes(self, numbers: [Size], marked_at: fn(Int) -> Span?) 
   found
 }
 
-// The sentence's forms are those of `decoded` from `first` on.
+// The sentence's tokens are those of `decoded` from `first` on.
 inline fn Corpus.quote(
   self,
   decoded: Passages,
@@ -388,22 +388,22 @@ inline fn Corpus.quote(
   proved require whole.start == @boundaries.number(number),
     whole.end == @boundaries.number(number + 1)
   proved require number + 1 < @boundaries.size
-  proved require decoded.has(first, @cells, @vocabulary.forms, whole)
+  proved require decoded.has(first, @cells, @vocabulary.tokens, whole)
 
   claim @is_quote(number, marked, result)
 
   shift = first - whole.start
-  forms = whole.moved(shift)
+  tokens = whole.moved(shift)
   mark = marked.map(part => {
     if not whole.start < part.start <= part.end <= whole.end {
       panic("a mark is outside its sentence")
     }
 
-    before = decoded.text_of(Span { start: forms.start, end: part.start + shift })
+    before = decoded.text_of(Span { start: tokens.start, end: part.start + shift })
     decoded.wording(part.moved(shift)).moved(before.size - draft.boundary_mark.size)
   })
 
-  Quote { text: decoded.text_of(forms)[draft.boundary_mark.size..], mark }
+  Quote { text: decoded.text_of(tokens)[draft.boundary_mark.size..], mark }
 }
 
 pub fn Corpus.sentence_count(self) -> Size { @boundaries.size - 1 }

@@ -2,39 +2,39 @@
 import ./sentences { Sentence }
 import ./texts
 
-// A boundary's form is this and then the sentence's indent, so that no form is empty.
+// A boundary's token is this and then the sentence's indent, so that no token is empty.
 pub const boundary_mark = " "
 
-// `text` is all of their forms, end to end. `cuts` has offsets in it.
+// `text` is all of their tokens, end to end. `cuts` has offsets in it.
 pub type Draft {
   pub readonly text: List<u8> = [],
   pub readonly boundaries: List<Boundary> = [],
   cuts: List<Size> = [],
-  pub readonly form_count: Size = 0,
+  pub readonly token_count: Size = 0,
 }
 
-// Where a sentence starts in the text, and how many forms come before it.
-pub data Boundary { offset: Size, form: Size }
+// Where a sentence starts in the text, and how many tokens come before it.
+pub data Boundary { offset: Size, token: Size }
 
 // Where sentence n starts, or where the last one ends.
 pub spec fn Draft.boundary(self, n: Int) -> (Int, Int) {
   if @boundaries.get(n) is some(found) {
-    (found.offset, found.form)
+    (found.offset, found.token)
   } else {
-    (@text.size, @form_count)
+    (@text.size, @token_count)
   }
 }
 
-// Whether the forms from `first` up to `end` are one sentence, which has this text.
+// Whether the tokens from `first` up to `end` are one sentence, which has this text.
 pub spec fn Draft.has(self, first: Int, end: Int, text: [u8]) -> Bool {
   any n in 0..@boundaries.size { @is_at(n, first, end, text) }
 }
 
 spec fn Draft.is_at(self, n: Int, first: Int, end: Int, text: [u8]) -> Bool {
-  (start, first_form) = @boundary(n)
-  (stop, end_form) = @boundary(n + 1)
-  first_form == first
-    and end_form == end
+  (start, first_token) = @boundary(n)
+  (stop, end_token) = @boundary(n + 1)
+  first_token == first
+    and end_token == end
     and first < end
     and 0 <= start <= stop <= @text.size
     and @text[start..stop] == boundary_mark.bytes + text
@@ -43,23 +43,23 @@ spec fn Draft.is_at(self, n: Int, first: Int, end: Int, text: [u8]) -> Bool {
 pub fn Draft.new() -> Draft { Draft {} }
 
 pub inline fn Draft.push(edit self, sentence: Sentence) {
-  claim @form_count == old @form_count + 1 + sentence.word_count,
-    @has(old @form_count, @form_count, sentence.text)
+  claim @token_count == old @token_count + 1 + sentence.word_count,
+    @has(old @token_count, @token_count, sentence.text)
   claim every first: Size, end: Size, text: List<u8> {
     if (old self).has(first, end, text) { @has(first, end, text) }
   }
 
-  @boundaries.push(Boundary { offset: @text.size, form: @form_count })
+  @boundaries.push(Boundary { offset: @text.size, token: @token_count })
   @text.extend(boundary_mark)
   for cut in sentence.cuts { @cuts.push(@text.size + cut) }
   @text.extend(sentence.text)
-  @form_count += 1 + sentence.word_count
+  @token_count += 1 + sentence.word_count
 }
 
-// Returns where each form starts, and then where the last ends. It pads the text, which then has to
-// be cleared before any more is pushed.
+// Returns where each token starts, and then where the last ends. It pads the text, which then has
+// to be cleared before any more is pushed.
 pub simd fn Draft.close(edit self) -> List<Size> {
-  claim result.size == @form_count + 1, @form_count == old @form_count
+  claim result.size == @token_count + 1, @token_count == old @token_count
   claim (old @text).is_prefix_of(@text)
   claim every n in 0..@boundaries.size + 1 {
     result.get((old self).boundary(n).1) == (old self).boundary(n).0
@@ -69,7 +69,7 @@ pub simd fn Draft.close(edit self) -> List<Size> {
 
   boundaries = as_bits(@boundaries.map(boundary => boundary.offset), @text.size)
   cuts = as_bits(@cuts, @text.size)
-  var bounds = List.filled(@form_count + 1 + burst, Size(0)), count: Size = 0
+  var bounds = List.filled(@token_count + 1 + burst, Size(0)), count: Size = 0
   sentences.scan(@text, (at, word_starts, filled) => {
     var starts = word_starts | boundaries[at / 64] | (cuts[at / 64] & filled), done = count
     count += starts.count_ones()
@@ -87,7 +87,8 @@ pub simd fn Draft.close(edit self) -> List<Size> {
   bounds.push(@text.size)
 
   // Otherwise links would be stored at the wrong words, and words in the wrong sentences.
-  if count != @form_count or @boundaries.any(boundary => bounds[boundary.form] != boundary.offset) {
+  if count != @token_count
+      or @boundaries.any(boundary => bounds[boundary.token] != boundary.offset) {
     panic("the words that were found aren't those that were counted")
   }
 
@@ -109,5 +110,5 @@ pub fn Draft.clear(edit self) {
   @text.clear()
   @boundaries.clear()
   @cuts.clear()
-  @form_count = 0
+  @token_count = 0
 }

@@ -1,14 +1,14 @@
 import random
 import unicode
 
-// Returns the sentence's indent and its words' forms, with bars between.
+// Returns the sentence's indent and its words' tokens, with bars between.
 fn shown(sentence: Sentence) -> Text {
   var draft = Draft()
   draft.push(sentence)
   bounds = draft.close()
   expect bounds.size == sentence.word_count + 2
-  forms = List.filled_by(bounds.size - 1, i => draft.text[bounds[i]..bounds[i + 1]].utf8_lossy())
-  "{forms[0][boundary_mark.size..]}|{forms[1..].join("|")}"
+  tokens = List.filled_by(bounds.size - 1, i => draft.text[bounds[i]..bounds[i + 1]].utf8_lossy())
+  "{tokens[0][boundary_mark.size..]}|{tokens[1..].join("|")}"
 }
 
 fn cuts_of(text: Str) -> Text { shown(sentences.split(text)) }
@@ -35,15 +35,15 @@ test cuts_as {
 // This goes a character at a time.
 fn plain_cuts_as(text: Str, spaced: Str) -> Text? {
   (indent, after_indent) = unicode.split_prefix_where(text, char => char.is_space())
-  var forms = List<Text>(), rest = after_indent
+  var tokens = List<Text>(), rest = after_indent
   for word in unicode.words(spaced) {
     (space, after) =
       unicode.split_prefix_where(try rest.strip_prefix(word), char => char.is_space())
-    forms.push(word + space)
+    tokens.push(word + space)
     rest = after
   }
 
-  if rest.is_empty() { "{indent}|{forms.join("|")}" } else { none }
+  if rest.is_empty() { "{indent}|{tokens.join("|")}" } else { none }
 }
 
 test "a sentence splits as itself in the usual way" (text: Text) {

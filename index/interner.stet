@@ -171,8 +171,8 @@ inline fn Interner.look_further(
   claim @is_settled(padded, bounds, max_number, strangers, place, result)
 
   if stranger.image[0] == long_image[0] {
-    text =
-      padded[bounds[stranger.place]..bounds[stranger.place + 1]].utf8() else panic("forms are text")
+    text = padded[bounds[stranger.place]..bounds[stranger.place + 1]].utf8()
+      else panic("tokens are text")
     if @long.get(text) is some(number) and number <= max_number { return number }
     stranger.image[1] = u64(u32(strangers.long.size))
     strangers.long.push(text)

@@ -11,23 +11,23 @@ import ./texts { Texts, padding, unit_size }
 import ./words
 
 const lookahead = 48
-const usual_form_size = 12
+const usual_token_size = 12
 
-// `text` has all the passages' forms, end to end. Form n is from bounds[n] to bounds[n + 1].
+// `text` has all the passages' tokens, end to end. Token n is from bounds[n] to bounds[n + 1].
 pub type Passages { text: Text, bounds: List<Size> }
 
-// The forms at some positions, end to end. Nothing about it depends on where words were cut.
-pub spec fn published(cells: Cells, forms: Texts, start: Int, end: Int) -> [u8] {
+// The tokens at some positions, end to end. Nothing about it depends on where words were cut.
+pub spec fn published(cells: Cells, tokens: Texts, start: Int, end: Int) -> [u8] {
   decreases end - start
 
   if end <= start {
     []
   } else {
-    published(cells, forms, start, end - 1) + forms.text(cells.form(end - 1))
+    published(cells, tokens, start, end - 1) + tokens.text(cells.token(end - 1))
   }
 }
 
-// The number of forms in the first `count` passages.
+// The number of tokens in the first `count` passages.
 pub spec fn size_of_first(passages: [Span], count: Int) -> Int {
   passages[..count.clamp(0, passages.size)].sum(passage => passage.size())
 }
@@ -39,33 +39,33 @@ pub spec fn Passages.between(self, first: Int, end: Int) -> [u8] {
   if from <= to <= @text.size { @text.bytes[from..to] } else { [] }
 }
 
-// Whether the forms from `first` on are this passage's, so that any run of them has its text.
-pub spec fn Passages.has(self, first: Int, cells: Cells, forms: Texts, passage: Span) -> Bool {
+// Whether the tokens from `first` on are this passage's, so that any run of them has its text.
+pub spec fn Passages.has(self, first: Int, cells: Cells, tokens: Texts, passage: Span) -> Bool {
   passage.start <= passage.end and every start in passage.start..passage.end + 1 {
     every end in start..passage.end + 1 {
       @between(first + start - passage.start, first + end - passage.start)
-        == published(cells, forms, start, end)
+        == published(cells, tokens, start, end)
     }
   }
 }
 
-pub simd fn Passages.new(cells: Cells, forms: Texts, passages: [Span]) -> Passages {
+pub simd fn Passages.new(cells: Cells, tokens: Texts, passages: [Span]) -> Passages {
   claim every i, passage in passages {
-    result.has(size_of_first(passages, i), cells, forms, passage)
+    result.has(size_of_first(passages, i), cells, tokens, passage)
   }
 
   numbers = numbers_of(cells, passages)
-  decoded = decode(forms, numbers)
+  decoded = decode(tokens, numbers)
   prove every i, passage in passages {
-    decoded.has(size_of_first(passages, i), cells, forms, passage)
+    decoded.has(size_of_first(passages, i), cells, tokens, passage)
   } by {
-    runs_are_published(decoded, numbers, size_of_first(passages, i), cells, forms, passage)
+    runs_are_published(decoded, numbers, size_of_first(passages, i), cells, tokens, passage)
   }
 
   decoded
 }
 
-// Returns the numbers of these passages' forms, and then `lookahead` spare ones.
+// Returns the numbers of these passages' tokens, and then `lookahead` spare ones.
 inline fn numbers_of(cells: Cells, passages: [Span]) -> List<u32> {
   claim result.size >= lookahead
   claim every i, passage in passages {
@@ -80,59 +80,59 @@ inline fn numbers_of(cells: Cells, passages: [Span]) -> List<u32> {
       are_numbers_of(cells, passages[i], numbers, size_of_first(passages, i), done)
     }
 
-    cells.read_forms(passage.start, edit numbers[done..done + passage.size()])
+    cells.read_tokens(passage.start, edit numbers[done..done + passage.size()])
     done += passage.size()
   }
 
   numbers
 }
 
-inline fn decode(forms: Texts, numbers: [u32]) -> Passages {
+inline fn decode(tokens: Texts, numbers: [u32]) -> Passages {
   proved require numbers.size >= lookahead
 
-  claim are_copied(forms, numbers, numbers.size - lookahead, result.text, result.bounds)
+  claim are_copied(tokens, numbers, numbers.size - lookahead, result.text, result.bounds)
 
   count = numbers.size - lookahead
-  units = forms.units.bytes
+  units = tokens.units.bytes
   for number in numbers[..min(count, lookahead)] { prefetch(units, number) }
   var bounds = List.filled(count + 1, Size(0)), size: Size = 0, done: Size = 0
-  var text = List.filled(count * usual_form_size + padding, u8(0))
+  var text = List.filled(count * usual_token_size + padding, u8(0))
   loop {
-    // Whatever is in the text after the forms that are done will be replaced.
-    invariant are_copied(forms, numbers, done, text, bounds)
+    // Whatever is in the text after the tokens that are done will be replaced.
+    invariant are_copied(tokens, numbers, done, text, bounds)
 
-    done = copy_short_forms(forms, numbers, done, edit text, edit bounds)
+    done = copy_short_tokens(tokens, numbers, done, edit text, edit bounds)
     size = bounds[done]
     if done == count { break }
-    form = forms.at(numbers[done])
+    token = tokens.at(numbers[done])
     done += 1
-    bounds[done] = size + form.size
+    bounds[done] = size + token.size
     text.grow_to(bounds[done] + (count - done + 1) * padding, 0)
-    text[size..bounds[done]].copy_from(form)
+    text[size..bounds[done]].copy_from(token)
   }
 
   text.truncate(size)
-  Passages { text: text.into_text() else panic("forms are text"), bounds }
+  Passages { text: text.into_text() else panic("tokens are text"), bounds }
 }
 
-// Copies forms from numbers[first] on, up to one that's long or that there may be no room for, and
+// Copies tokens from numbers[first] on, up to one that's long or that there may be no room for, and
 // returns its position. `numbers` has `lookahead` spare ones at its end.
-inline fn copy_short_forms(
-  forms: Texts,
+inline fn copy_short_tokens(
+  tokens: Texts,
   numbers: [u32],
   first: Size,
   edit text: [u8],
   edit bounds: [Size],
 ) -> Size {
   require numbers.size == bounds.size - 1 + lookahead
-  proved require first < bounds.size, are_copied(forms, numbers, first, text, bounds)
+  proved require first < bounds.size, are_copied(tokens, numbers, first, text, bounds)
 
-  claim result < bounds.size, are_copied(forms, numbers, result, text, bounds)
+  claim result < bounds.size, are_copied(tokens, numbers, result, text, bounds)
 
-  units = forms.units.bytes
+  units = tokens.units.bytes
   var size = bounds[first]
   for i in first..bounds.size - 1 {
-    invariant size == bounds[i], are_copied(forms, numbers, i, text, bounds)
+    invariant size == bounds[i], are_copied(tokens, numbers, i, text, bounds)
 
     prefetch(units, numbers[i + lookahead])
     source = Int(numbers[i]) * unit_size
@@ -146,7 +146,7 @@ inline fn copy_short_forms(
   bounds.size - 1
 }
 
-// Copying whole units is faster, and the next form replaces what's too much.
+// Copying whole units is faster, and the next token replaces what's too much.
 inline fn copy_units(stored: [u8], edit out: [u8]) {
   require stored.size == padding + 1, out.size == padding
 
@@ -165,31 +165,31 @@ inline fn prefetch(units: [u8], number: u32) {
   units.prefetch(Int(number) * unit_size + unit_size)
 }
 
-// Returns the text of these forms, which are counted from the start of the first passage.
-pub inline fn Passages.text_of(self, forms: Span) -> Str {
-  claim result == @between(forms.start, forms.end)
+// Returns the text of these tokens, which are counted from the start of the first passage.
+pub inline fn Passages.text_of(self, tokens: Span) -> Str {
+  claim result == @between(tokens.start, tokens.end)
 
-  @text[@bounds[forms.start]..@bounds[forms.end]]
+  @text[@bounds[tokens.start]..@bounds[tokens.end]]
 }
 
-// Returns the part of text_of(forms) that's left without the sentence's punctuation around it.
-pub fn Passages.wording(self, forms: Span) -> Span {
-  claim words.wording_of(@between(forms.start, forms.end)) == result
+// Returns the part of text_of(tokens) that's left without the sentence's punctuation around it.
+pub fn Passages.wording(self, tokens: Span) -> Span {
+  claim words.wording_of(@between(tokens.start, tokens.end)) == result
 
-  words.wording(@text_of(forms))
+  words.wording(@text_of(tokens))
 }
 
-// What whitespace separates. It's given as a form if it's sure to have that form's key.
-pub type Word = form(Size) | text(Str)
+// What whitespace separates. It's given as a token if it's sure to have that token's key.
+pub type Word = token(Size) | text(Str)
 
-// Calls `visit` with each word in the `wording` of these forms. Pieces that were cut apart are one
+// Calls `visit` with each word in the `wording` of these tokens. Pieces that were cut apart are one
 // word again, and the words at the ends have only the punctuation that the wording keeps.
-pub inline fn Passages.visit_words(self, forms: Span, wording: Span, visit: fn(Word)) {
-  kept = wording.moved(@bounds[forms.start])
-  var first = forms.start
-  for last in forms.start..forms.end {
+pub inline fn Passages.visit_words(self, tokens: Span, wording: Span, visit: fn(Word)) {
+  kept = wording.moved(@bounds[tokens.start])
+  var first = tokens.start
+  for last in tokens.start..tokens.end {
     var word = Span { start: @bounds[first], end: @bounds[last + 1] }
-    if last + 1 == forms.end {
+    if last + 1 == tokens.end {
       // A wording has the whitespace after each of its words but the last.
       word.end = word.start + unicode.trim(@text[word.start..word.end]).size
     } else if not @ends_with_space(last) {
@@ -198,7 +198,7 @@ pub inline fn Passages.visit_words(self, forms: Span, wording: Span, visit: fn(W
 
     if first == last
         and (kept.covers(word) or words.has_plain_letter(@text[word.start..word.end])) {
-      visit(:form(last))
+      visit(:token(last))
     } else {
       visit(:text(unicode.trim(@text[max(word.start, kept.start)..min(word.end, kept.end)])))
     }
@@ -207,7 +207,7 @@ pub inline fn Passages.visit_words(self, forms: Span, wording: Span, visit: fn(W
   }
 }
 
-inline fn Passages.ends_with_space(self, form: Size) -> Bool {
-  end = @bounds[form + 1]
-  @text[end - 1] == ' ' or unicode.trim(@text[@bounds[form]..end]).size < end - @bounds[form]
+inline fn Passages.ends_with_space(self, token: Size) -> Bool {
+  end = @bounds[token + 1]
+  @text[end - 1] == ' ' or unicode.trim(@text[@bounds[token]..end]).size < end - @bounds[token]
 }

@@ -15,17 +15,17 @@ pub const key_limit = 1 << 31
 pub const max_keys = size.ceil_div(width_bits)
 
 // The key at each position of a language. The last has to be 0.
-pub data Keys { cells: read Cells, of_forms: [u32] }
+pub data Keys { cells: read Cells, of_tokens: [u32] }
 
 pub inline fn Keys.at(self, position: Int) -> u32 {
   claim result == @key(position)
 
-  @of_forms[@cells.form_at(position)]
+  @of_tokens[@cells.token_at(position)]
 }
 
 // The same for proofs, which take every position outside the language to end a sentence.
 pub spec fn Keys.key(self, position: Int) -> u32 {
-  if 0 <= position < @cells.items.size { @of_forms.get(@cells.form(position)) else 0 } else { 0 }
+  if 0 <= position < @cells.items.size { @of_tokens.get(@cells.token(position)) else 0 } else { 0 }
 }
 
 // It's 0 if the suffix at `start` begins with the phrase, -1 if it sorts before it, and 1 if after.
@@ -75,11 +75,11 @@ pub inline fn Keys.count(self) -> Size { @cells.items.size }
 pub inline fn Keys.look_up(self, edit items: [u32]) {
   for i in 0..items.size {
     if items.get(i + 32) is some(upcoming) { @cells.items.prefetch(upcoming) }
-    items[i] = @cells.form_at(items[i])
-    @of_forms.prefetch(items[i])
+    items[i] = @cells.token_at(items[i])
+    @of_tokens.prefetch(items[i])
   }
 
-  for edit item in items { item = @of_forms[item] }
+  for edit item in items { item = @of_tokens[item] }
 }
 
 // Returns the prefix of a suffix that has this key and then `rest`. A key has at most 31 bits.

@@ -88,7 +88,7 @@ inline fn is_loose(target: Corpus, piece: Size) -> Bool {
 
 // Whether the piece at this position has quotes, brackets or stops, and nothing else.
 fn is_quotes_and_stops(target: Corpus, piece: Size) -> Bool {
-  form = target.text_at(piece)
-  size = ends.after_first(form, characters.is_quote_or_stop)
-  size > 0 and size == unicode.trim(form).size
+  token = target.text_at(piece)
+  size = ends.after_first(token, characters.is_quote_or_stop)
+  size > 0 and size == unicode.trim(token).size
 }

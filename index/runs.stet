@@ -1,5 +1,5 @@
-// Numbers short runs of forms or keys, in the order that they're first seen. Unlike a Map of Lists,
-// it allocates nothing for each.
+// Numbers short runs of tokens or keys, in the order that they're first seen. Unlike a Map of
+// Lists, it allocates nothing for each.
 
 const vacant = u32.max_value()
 

@@ -6,7 +6,7 @@ import ./sorting { Bucket, bucket_of, sample_interval, tail_of }
 
 // Whether these buckets have the suffix at every word, once each and in order.
 pub spec fn are_sorted(keys: Keys, buckets: [Bucket]) -> Bool {
-  (every key in keys.of_forms { key < prefixes.key_limit })
+  (every key in keys.of_tokens { key < prefixes.key_limit })
     and (every j in 0..buckets.size {
       every i in 0..j { buckets[i].number < buckets[j].number }
     })
@@ -43,7 +43,7 @@ spec fn is_in_order(keys: Keys, bucket: Bucket) -> Bool {
 pub fn check(keys: Keys, buckets: [Bucket]) -> Bool {
   claim if result { are_sorted(keys, buckets) }
 
-  if keys.of_forms.any(key => key >= prefixes.key_limit) { return false }
+  if keys.of_tokens.any(key => key >= prefixes.key_limit) { return false }
   all_prefixes = prefixes_of(keys)
   var places = List<(Int, Int)?>.filled(keys.count(), none)
   for n, bucket in buckets {

@@ -98,13 +98,13 @@ simd fn deal(keys: Keys, first: Size) -> Chunk {
     prefix = prefixes.prepend(keys.at(position), prefix)
   }
 
-  var forms = List.filled(count, u32(0)), found = List.filled(count, u64(0))
-  keys.cells.read_forms(first, edit forms)
-  of_forms = keys.of_forms
+  var tokens = List.filled(count, u32(0)), found = List.filled(count, u64(0))
+  keys.cells.read_tokens(first, edit tokens)
+  of_tokens = keys.of_tokens
   var starts = [u32(0); bucket_count + 1]
   for i in reverse 0..count {
-    if i >= lookahead { of_forms.prefetch(forms[i - lookahead]) }
-    prefix = prefixes.prepend(of_forms[forms[i]], prefix)
+    if i >= lookahead { of_tokens.prefetch(tokens[i - lookahead]) }
+    prefix = prefixes.prepend(of_tokens[tokens[i]], prefix)
     found[i] = prefix
     starts[bucket_of(prefix)] += 1
   }

@@ -4,11 +4,11 @@ import ./cells
 test "a search finds what a scan does, with keys of every width" (seed: u32) {
   var rng = random.new(seed)
   max_width = [2, 8, 31][rng.below(3)]
-  of_forms = [u32(0)] + List.filled_by(7, _ => u32(1 + rng.below((2 << rng.below(max_width)) - 1)))
-  forms = sorting.draw_forms(edit rng, 600, 8)
-  text = cells.of_forms(forms)
-  keys = Keys { cells: text, of_forms }
-  plain = forms.map(form => of_forms[form])
+  of_tokens = [u32(0)] + List.filled_by(7, _ => u32(1 + rng.below((2 << rng.below(max_width)) - 1)))
+  tokens = sorting.draw_tokens(edit rng, 600, 8)
+  text = cells.of_tokens(tokens)
+  keys = Keys { cells: text, of_tokens }
+  plain = tokens.map(token => of_tokens[token])
   array = SuffixArray(sorting.sort(keys, 1 << 31, patience: 1000))
   expect sortedness.check(keys, array.buckets)
   for _ in 0..20 {

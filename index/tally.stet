@@ -14,7 +14,7 @@ import ./span { Span }
 // is started this many hits before the next step, and has arrived by the time that it's needed.
 const lookahead = 12
 
-// Some stretches that are the same form for form. `stretch` is the first of them.
+// Some stretches that are the same token for token. `stretch` is the first of them.
 pub data Variant { stretch: Span, count: Size }
 
 // Where a phrase is, and where its translation is, or none if that's unclear.
@@ -183,7 +183,7 @@ pub fn count_phrases(source: Corpus, starts: [u32], size: Size) -> List<Variant>
   take tally.variants
 }
 
-// `seen` numbers the variants' forms.
+// `seen` numbers the variants' tokens.
 inline fn Tally.add(
   edit self,
   target: Corpus,
@@ -203,10 +203,10 @@ inline fn Tally.add(
     return
   }
 
-  variant = seen.number(stretch.size(), k => target.form_at(stretch.start + k))
+  variant = seen.number(stretch.size(), k => target.token_at(stretch.start + k))
   if variant == @variants.size { @variants.push(Variant { stretch, count: 0 }) }
   prove are_runs_of(target, @variants, seen.all)
-  proof corpus.same_forms_have_same_text(
+  proof corpus.same_tokens_have_same_text(
     target,
     @variants[variant].stretch.start,
     stretch.start,

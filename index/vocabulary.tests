@@ -1,23 +1,23 @@
-test "forms that share a key have its number, and common keys come first" {
-  (forms, _) = texts.of(["", "The ", "talks ", "the\t", "Talks.", "  ", "end"])
-  vocabulary = Vocabulary(forms, [1, 2, 4], shard_size: each(1, 3, 100))
+test "tokens that share a key have its number, and common keys come first" {
+  (tokens, _) = texts.of(["", "The ", "talks ", "the\t", "Talks.", "  ", "end"])
+  vocabulary = Vocabulary(tokens, [1, 2, 4], shard_size: each(1, 3, 100))
   expect vocabulary.keys == [0, 2, 1, 2, 1, 0, 3]
   expect vocabulary.key_count == 4
   expect vocabulary.find_key("TALKS") == 1
   expect vocabulary.find_key(each("a", "talk", "zone")) is none
 }
 
-test "each form keeps its text, and is found by its word" (some_forms: List<Text>) {
-  forms = some_forms + some_forms.map(form => "{form}, ")
-  (stored, numbers) = texts.of(forms)
+test "each token keeps its text, and is found by its word" (some_tokens: List<Text>) {
+  tokens = some_tokens + some_tokens.map(token => "{token}, ")
+  (stored, numbers) = texts.of(tokens)
   vocabulary = Vocabulary(stored, [], shard_size: 8)
   var model = Map<List<u8>, u32>()
-  for i, form in forms {
+  for i, token in tokens {
     number = numbers[i]
-    expect vocabulary.forms.at(number) == form
+    expect vocabulary.tokens.at(number) == token
     key = vocabulary.keys[number]
-    expect vocabulary.find_key(unicode.trim(form)) == key
-    expect key == model.get_or_insert(words.key(unicode.trim(form)), u32(model.size))
+    expect vocabulary.find_key(unicode.trim(token)) == key
+    expect key == model.get_or_insert(words.key(unicode.trim(token)), u32(model.size))
   }
 }
 

@@ -57,20 +57,20 @@ pub type Column {
   pub readonly ledger: Ledger,
   boundaries: List<u32> = [],
   link_table: reaches.Table = reaches.Table(),
-  forms: Interner = Interner(),
+  tokens: Interner = Interner(),
   coded: List<Coded> = [],
   cells: Cells = Cells(),
 }
 
-// One language of a part. The strangers' cells don't have their forms yet.
+// One language of a part. The strangers' cells don't have their tokens yet.
 type Coded {
   first: Size,
   cells: List<u32>,
   strangers: Strangers,
   exceptions: List<Exception>,
-  forms: Unseen<List<List<u8>>>,
+  tokens: Unseen<List<List<u8>>>,
 }
-  claim @strangers.are_from(@forms.value()), @forms.value().size == @cells.size
+  claim @strangers.are_from(@tokens.value()), @tokens.value().size == @cells.size
 
 pub fn Writer.new(part_size: Size = usual_part_size) -> Writer {
   Writer {
@@ -201,7 +201,7 @@ fn commit_while_coding(edit ready: Column, edit other: Column, side: Side, edit 
 fn Column.code_all(self, edit parts: [Part], side: Side) -> List<Coded> {
   claim result.size == parts.size
   claim every k, part in old parts { is_coding_of(side, @link_table.anchors, part, result[k]) }
-  claim every k, part in old parts { has_text_of(@forms, part.drafts[side], result[k]) }
+  claim every k, part in old parts { has_text_of(@tokens, part.drafts[side], result[k]) }
   claim every k, part in old parts { is_emptied(side, part, parts[k]) }
 
   each_part = List.filled_by(parts.size + 1, n => n)
@@ -211,21 +211,21 @@ fn Column.code_all(self, edit parts: [Part], side: Side) -> List<Coded> {
 simd fn Column.code(self, edit part: Part, side: Side) -> Coded {
   claim is_coding_of(side, @link_table.anchors, old part, result), is_emptied(side, old part, part)
 
-  claim has_text_of(@forms, (old part).drafts[side], result)
+  claim has_text_of(@tokens, (old part).drafts[side], result)
 
   edit text = part.drafts[side]
   bounds = text.close()
   var items = List.filled(bounds.size - 1, u32(0))
-  strangers = @forms.look_up(text.text, bounds, cells.max_short_form, edit items)
-  forms: ProofOnly<List<List<u8>>> = proof_only(interner.pieces(text.text, bounds))
-  proof sentences_are_their_forms((old part).drafts[side], text.text, bounds)
+  strangers = @tokens.look_up(text.text, bounds, cells.max_short_token, edit items)
+  tokens: ProofOnly<List<List<u8>>> = proof_only(interner.pieces(text.text, bounds))
+  proof sentences_are_their_tokens((old part).drafts[side], text.text, bounds)
   text.clear()
 
-  for edit item in items { item = cells.of_form(item) }
+  for edit item in items { item = cells.of_token(item) }
   first = part.firsts[side]
   exceptions =
     @link_table.encode(first, links.reaches_of(part.links, side, first, items.size), edit items)
-  Coded { first, cells: items, strangers, exceptions, forms: Unseen.of(forms) }
+  Coded { first, cells: items, strangers, exceptions, tokens: Unseen.of(tokens) }
 }
 
 fn Column.commit(edit self) {
@@ -240,7 +240,7 @@ fn Column.commit(edit self) {
     invariant @cells.items.size == (old self).start_of(done)
 
     @link_table.add_exceptions(coded.exceptions)
-    store(coded, edit @cells, edit @forms)
+    store(coded, edit @cells, edit @tokens)
   }
 
   prove every n in 0..@boundaries.size { not (old self).has_coded(n) or @has_stored(n) } by {
@@ -249,22 +249,23 @@ fn Column.commit(edit self) {
 }
 
 // Adds a coded part's cells, and numbers its strangers.
-fn store(coded: Coded, edit all: Cells, edit forms: Interner) {
-  proved require coded.first == all.items.size, coded.is_looked_up_in(forms)
+fn store(coded: Coded, edit all: Cells, edit tokens: Interner) {
+  proved require coded.first == all.items.size, coded.is_looked_up_in(tokens)
 
   claim cells.have_same_codes(all.items, old all.items + coded.cells)
-  claim keeps_forms(old all, old forms, all, forms), (old forms.stored).is_kept_in(forms.stored)
-  claim has_forms_of(coded, all, forms)
+  claim keeps_tokens(old all, old tokens, all, tokens),
+    (old tokens.stored).is_kept_in(tokens.stored)
+  claim has_tokens_of(coded, all, tokens)
 
   all.extend(coded.cells)
-  numbered = forms.add(coded.strangers, coded.forms.value())
+  numbered = tokens.add(coded.strangers, coded.tokens.value())
   for done, each in numbered {
-    invariant every place, form in coded.forms.value() {
-      forms.has(all.form(coded.first + place), form)
+    invariant every place, token in coded.tokens.value() {
+      tokens.has(all.token(coded.first + place), token)
         or any k in done..numbered.size { numbered[k].place == place }
     }
 
-    all.set_form(coded.first + each.place, each.number)
+    all.set_token(coded.first + each.place, each.number)
   }
 }
 
@@ -296,20 +297,20 @@ fn Column.take_vocabulary(edit self) -> Vocabulary {
   proved require are_all_coded(self)
 
   claim is_committed(@ledger, @cells.items, @link_table), has_same_contents(self, old self)
-  claim corpus.has_sentences(@cells, result.forms, @boundaries, @ledger.sentences())
+  claim corpus.has_sentences(@cells, result.tokens, @boundaries, @ledger.sentences())
 
   @commit()
   count = min(@size, sample_size)
-  sample = List.filled_by(count, i => @cells.form_at(i * @size / count))
+  sample = List.filled_by(count, i => @cells.token_at(i * @size / count))
   spec committed = self
-  stored = replace(edit @forms, Interner()).finish()
+  stored = replace(edit @tokens, Interner()).finish()
   proof finishing_keeps_sentences(committed, stored)
   Vocabulary(stored, sample)
 }
 
 fn Column.finish(take self, take words: Vocabulary) -> Corpus {
   proved require is_committed(@ledger, @cells.items, @link_table)
-  proved require corpus.has_sentences(@cells, words.forms, @boundaries, @ledger.sentences())
+  proved require corpus.has_sentences(@cells, words.tokens, @boundaries, @ledger.sentences())
 
   claim identical(result.ledger, old @ledger)
 

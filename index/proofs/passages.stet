@@ -1,4 +1,4 @@
-// Shows that decoding passages gives their forms' text.
+// Shows that decoding passages gives their tokens' text.
 part of passages
 
 spec fn are_numbers_of(
@@ -12,18 +12,18 @@ spec fn are_numbers_of(
     and 0 <= first
     and first + passage.size() <= limit <= numbers.size
     and every at in first..first + passage.size() {
-      numbers[at] == cells.form(passage.start + at - first)
+      numbers[at] == cells.token(passage.start + at - first)
     }
 }
 
-// Whether the text has the first `count` forms, each between its bounds.
-spec fn are_copied(forms: Texts, numbers: [u32], count: Int, text: [u8], bounds: [Size]) -> Bool {
+// Whether the text has the first `count` tokens, each between its bounds.
+spec fn are_copied(tokens: Texts, numbers: [u32], count: Int, text: [u8], bounds: [Size]) -> Bool {
   0 <= count < bounds.size
     and count <= numbers.size
     and bounds[count] <= text.size
     and every i in 0..count {
       bounds[i] <= bounds[i + 1] <= bounds[count]
-        and text[bounds[i]..bounds[i + 1]] == forms.text(numbers[i])
+        and text[bounds[i]..bounds[i + 1]] == tokens.text(numbers[i])
     }
 }
 
@@ -32,23 +32,23 @@ proof fn runs_are_published(
   numbers: [u32],
   first: Int,
   cells: Cells,
-  forms: Texts,
+  tokens: Texts,
   passage: Span,
 ) {
   spec count = numbers.size - lookahead
 
-  require are_copied(forms, numbers, count, decoded.text, decoded.bounds)
+  require are_copied(tokens, numbers, count, decoded.text, decoded.bounds)
   require are_numbers_of(cells, passage, numbers, first, count)
 
-  claim decoded.has(first, cells, forms, passage)
+  claim decoded.has(first, cells, tokens, passage)
 
   prove every start in passage.start..passage.end + 1 {
     every end in start..passage.end + 1 {
       decoded.between(first + start - passage.start, first + end - passage.start)
-        == published(cells, forms, start, end)
+        == published(cells, tokens, start, end)
     }
   } by {
-    run_is_published(decoded, numbers, first - passage.start, cells, forms, start, end)
+    run_is_published(decoded, numbers, first - passage.start, cells, tokens, start, end)
   }
 }
 
@@ -57,21 +57,21 @@ proof fn run_is_published(
   numbers: [u32],
   shift: Int,
   cells: Cells,
-  forms: Texts,
+  tokens: Texts,
   start: Int,
   end: Int,
 ) {
   spec count = numbers.size - lookahead
 
-  require are_copied(forms, numbers, count, decoded.text, decoded.bounds)
+  require are_copied(tokens, numbers, count, decoded.text, decoded.bounds)
   require 0 <= start + shift <= end + shift <= count
-  require every at in start..end { numbers[at + shift] == cells.form(at) }
+  require every at in start..end { numbers[at + shift] == cells.token(at) }
   decreases end - start
 
   claim decoded.bounds[start + shift] <= decoded.bounds[end + shift] <= decoded.text.size
-  claim decoded.between(start + shift, end + shift) == published(cells, forms, start, end)
+  claim decoded.between(start + shift, end + shift) == published(cells, tokens, start, end)
 
   if start < end {
-    run_is_published(decoded, numbers, shift, cells, forms, start, end - 1)
+    run_is_published(decoded, numbers, shift, cells, tokens, start, end - 1)
   }
 }

@@ -9,7 +9,7 @@ pub spec fn rounded_up(prefix: u64, bits: Int) -> u64 {
 // The first bits of a suffix's prefix compare with a phrase's as the suffix does with the phrase,
 // except that they may tie if they aren't all of the phrase's bits.
 pub proof fn prefix_tells_order(keys: Keys, start: Int, phrase: [u32], bits: Int) {
-  require are_words(phrase), every key in keys.of_forms { key < key_limit }
+  require are_words(phrase), every key in keys.of_tokens { key < key_limit }
   require 0 <= bits <= min(bits_in(phrase), size)
   decreases phrase.size
 

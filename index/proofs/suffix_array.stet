@@ -9,7 +9,7 @@ spec fn is_range_of(phrase: [u32], range: Range) -> Bool {
 }
 
 spec fn is_searchable(keys: Keys, bucket: Bucket, phrase: [u32], range: Range) -> Bool {
-  (every key in keys.of_forms { key < prefixes.key_limit })
+  (every key in keys.of_tokens { key < prefixes.key_limit })
     and sortedness.is_sorted(keys, bucket)
     and prefixes.are_words(phrase)
     and is_range_of(phrase, range)
@@ -99,7 +99,7 @@ proof fn neighbors_rise(keys: Keys, first: Int, second: Int, phrase: [u32]) {
 spec fn top(prefix: u64) -> Int { prefix >> (64 - prefixes.size) }
 
 proof fn top_tells_order(keys: Keys, start: Int, phrase: [u32], range: Range) {
-  require every key in keys.of_forms { key < prefixes.key_limit }
+  require every key in keys.of_tokens { key < prefixes.key_limit }
   require prefixes.are_words(phrase), is_range_of(phrase, range)
 
   spec found = top(keys.prefix(start))

@@ -4,7 +4,7 @@ part of tally
 spec fn are_runs_of(target: Corpus, variants: [Variant], runs: [List<u32>]) -> Bool {
   runs.size == variants.size and every n, variant in variants {
     runs[n].size == variant.stretch.size()
-      and every i in 0..runs[n].size { runs[n][i] == target.form(variant.stretch.start + i) }
+      and every i in 0..runs[n].size { runs[n][i] == target.token(variant.stretch.start + i) }
   }
 }
 

@@ -18,11 +18,11 @@ spec fn keeps_links(column: Column, parts: [Part], current: Int) -> Bool {
     })
     and (every link in parts[current].links { link[side] < column.size })
     and every k in current + 1..parts.size {
-      parts[k].drafts[side].form_count == 0 and parts[k].links.is_empty()
+      parts[k].drafts[side].token_count == 0 and parts[k].links.is_empty()
     }
 }
 
-spec fn Part.end(self, side: Side) -> Int { @firsts[side] + @drafts[side].form_count }
+spec fn Part.end(self, side: Side) -> Int { @firsts[side] + @drafts[side].token_count }
 
 spec fn has_its_links(all: [Ends], side: Side, part: Part) -> Bool {
   every word in part.firsts[side]..part.end(side) {
@@ -68,7 +68,7 @@ spec fn is_coding_of(side: Side, anchors: [Position], part: Part, coded: Coded) 
 
 // Whether all that has happened to a part is that one language's draft was cleared.
 spec fn is_emptied(side: Side, before: Part, after: Part) -> Bool {
-  after.drafts[side].form_count == 0
+  after.drafts[side].token_count == 0
     and identical(after.drafts[1 - side], before.drafts[1 - side])
     and after.firsts == before.firsts
     and after.links == before.links

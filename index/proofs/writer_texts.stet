@@ -40,7 +40,7 @@ spec fn are_all_coded(column: Column) -> Bool {
 spec fn Column.has_coded(self, n: Int) -> Bool {
   @has_stored(n) or any coded in @coded {
     has_sentence(
-      coded.forms.value(),
+      coded.tokens.value(),
       @boundary(n) - coded.first,
       @boundary(n + 1) - coded.first,
       @sentence(n),
@@ -51,61 +51,67 @@ spec fn Column.has_coded(self, n: Int) -> Bool {
 spec fn Column.has_stored(self, n: Int) -> Bool {
   (first, end) = (@boundary(n), @boundary(n + 1))
   end <= @cells.items.size
-    and (every position in first..end { @forms.stored.has(@cells.form(position)) })
-    and stored_text(@cells, @forms, first, end) == draft.boundary_mark.bytes + @sentence(n)
+    and (every position in first..end { @tokens.stored.has(@cells.token(position)) })
+    and stored_text(@cells, @tokens, first, end) == draft.boundary_mark.bytes + @sentence(n)
 }
 
-spec fn stored_text(all: Cells, forms: Interner, first: Int, end: Int) -> [u8] {
+spec fn stored_text(all: Cells, tokens: Interner, first: Int, end: Int) -> [u8] {
   decreases end - first
 
   if end <= first {
     []
   } else {
-    stored_text(all, forms, first, end - 1) + forms.stored.text(all.form(end - 1))
+    stored_text(all, tokens, first, end - 1) + tokens.stored.text(all.token(end - 1))
   }
 }
 
-spec fn has_sentence(forms: [List<u8>], first: Int, end: Int, text: [u8]) -> Bool {
-  0 <= first <= end <= forms.size and joined(forms, first, end) == draft.boundary_mark.bytes + text
+spec fn has_sentence(tokens: [List<u8>], first: Int, end: Int, text: [u8]) -> Bool {
+  0 <= first <= end <= tokens.size
+    and joined(tokens, first, end) == draft.boundary_mark.bytes + text
 }
 
-spec fn joined(forms: [List<u8>], first: Int, end: Int) -> [u8] {
+spec fn joined(tokens: [List<u8>], first: Int, end: Int) -> [u8] {
   decreases end - first
 
-  if end <= first { [] } else { joined(forms, first, end - 1) + (forms.get(end - 1) else []) }
+  if end <= first {
+    []
+  } else {
+    joined(tokens, first, end - 1) + (tokens.get(end - 1) else [])
+  }
 }
 
 spec fn are_looked_up(column: Column) -> Bool {
-  every coded in column.coded { coded.is_looked_up_in(column.forms) }
+  every coded in column.coded { coded.is_looked_up_in(column.tokens) }
 }
 
-// Whether every cell but the strangers' has its form's number.
-spec fn Coded.is_looked_up_in(self, forms: Interner) -> Bool {
-  every place, form in @forms.value() {
+// Whether every cell but the strangers' has its token's number.
+spec fn Coded.is_looked_up_in(self, tokens: Interner) -> Bool {
+  every place, token in @tokens.value() {
     @strangers.has(place)
-      or @cells.get(place) is some(cell) and forms.has(cell >> cells.code_bits, form)
+      or @cells.get(place) is some(cell) and tokens.has(cell >> cells.code_bits, token)
   }
 }
 
-spec fn has_text_of(forms: Interner, drafted: Draft, coded: Coded) -> Bool {
-  coded.is_looked_up_in(forms) and are_forms_of(drafted, coded.forms.value())
+spec fn has_text_of(tokens: Interner, drafted: Draft, coded: Coded) -> Bool {
+  coded.is_looked_up_in(tokens) and are_tokens_of(drafted, coded.tokens.value())
 }
 
-spec fn are_forms_of(drafted: Draft, forms: [List<u8>]) -> Bool {
+spec fn are_tokens_of(drafted: Draft, tokens: [List<u8>]) -> Bool {
   every first: Size, end: Size, text: List<u8> {
-    if drafted.has(first, end, text) { has_sentence(forms, first, end, text) }
+    if drafted.has(first, end, text) { has_sentence(tokens, first, end, text) }
   }
 }
 
-spec fn keeps_forms(before: Cells, known: Interner, after: Cells, forms: Interner) -> Bool {
+spec fn keeps_tokens(before: Cells, known: Interner, after: Cells, tokens: Interner) -> Bool {
   before.items.size <= after.items.size
-    and known.stored.is_kept_in(forms.stored)
-    and every position in 0..before.items.size { after.form(position) == before.form(position) }
+    and known.stored.is_kept_in(tokens.stored)
+    and every position in 0..before.items.size { after.token(position) == before.token(position) }
 }
 
-spec fn has_forms_of(coded: Coded, all: Cells, forms: Interner) -> Bool {
-  coded.end() <= all.items.size
-    and every place, form in coded.forms.value() { forms.has(all.form(coded.first + place), form) }
+spec fn has_tokens_of(coded: Coded, all: Cells, tokens: Interner) -> Bool {
+  coded.end() <= all.items.size and every place, token in coded.tokens.value() {
+    tokens.has(all.token(coded.first + place), token)
+  }
 }
 
 proof fn pushing_keeps_sentences(
@@ -130,10 +136,10 @@ proof fn pushing_keeps_sentences(
   require grown.boundaries[column.boundaries.size] == column.size
   require identical(grown.cells, column.cells),
     identical(grown.coded, column.coded),
-    identical(grown.forms, column.forms)
+    identical(grown.tokens, column.tokens)
   require every k in 0..current { identical(filled[k], parts[k]) }
   require filled[current].firsts == parts[current].firsts, filled[current].end(side) == grown.size
-  require longer.has(drafted.form_count, longer.form_count, text)
+  require longer.has(drafted.token_count, longer.token_count, text)
   require every first: Size, end: Size, other: List<u8> {
     if drafted.has(first, end, other) { longer.has(first, end, other) }
   }
@@ -141,14 +147,14 @@ proof fn pushing_keeps_sentences(
   claim keeps_sentences(grown, filled, current)
 }
 
-proof fn sentences_are_their_forms(drafted: Draft, padded: [u8], bounds: [Size]) {
+proof fn sentences_are_their_tokens(drafted: Draft, padded: [u8], bounds: [Size]) {
   require drafted.text.is_prefix_of(padded),
     every n in 1..bounds.size { bounds[n - 1] <= bounds[n] }
   require every n in 0..drafted.boundaries.size + 1 {
     bounds.get(drafted.boundary(n).1) == drafted.boundary(n).0
   }
 
-  claim are_forms_of(drafted, interner.pieces(padded, bounds))
+  claim are_tokens_of(drafted, interner.pieces(padded, bounds))
 
   prove every first in 0..bounds.size {
     every end in first..bounds.size {
@@ -163,15 +169,15 @@ proof fn sentences_are_their_forms(drafted: Draft, padded: [u8], bounds: [Size])
 
 proof fn committing_keeps_sentence(before: Column, after: Column, n: Int) {
   require has_same_contents(after, before),
-    keeps_forms(before.cells, before.forms, after.cells, after.forms)
-  require every coded in before.coded { has_forms_of(coded, after.cells, after.forms) }
+    keeps_tokens(before.cells, before.tokens, after.cells, after.tokens)
+  require every coded in before.coded { has_tokens_of(coded, after.cells, after.tokens) }
 
   claim not before.has_coded(n) or after.has_stored(n)
 
   (first, end) = (before.boundary(n), before.boundary(n + 1))
   prove every coded in before.coded {
     if has_sentence(
-      coded.forms.value(),
+      coded.tokens.value(),
       first - coded.first,
       end - coded.first,
       before.sentence(n),
@@ -184,19 +190,19 @@ proof fn committing_keeps_sentence(before: Column, after: Column, n: Int) {
 }
 
 proof fn stored_text_is_joined(column: Column, coded: Coded, first: Int, end: Int) {
-  require has_forms_of(coded, column.cells, column.forms),
+  require has_tokens_of(coded, column.cells, column.tokens),
     coded.first <= first <= end <= coded.end()
   decreases end - first
 
-  claim stored_text(column.cells, column.forms, first, end)
-    == joined(coded.forms.value(), first - coded.first, end - coded.first)
+  claim stored_text(column.cells, column.tokens, first, end)
+    == joined(coded.tokens.value(), first - coded.first, end - coded.first)
 
   if first < end { stored_text_is_joined(column, coded, first, end - 1) }
 }
 
 proof fn finishing_keeps_sentences(column: Column, stored: Texts) {
   require are_bounded(column), every n in 0..column.boundaries.size { column.has_stored(n) }
-  require is_finished(column.forms, stored)
+  require is_finished(column.tokens, stored)
 
   claim corpus.has_sentences(column.cells, stored, column.boundaries, column.ledger.sentences())
 
@@ -208,19 +214,19 @@ proof fn finishing_keeps_sentences(column: Column, stored: Texts) {
   }
 }
 
-spec fn is_finished(forms: Interner, stored: Texts) -> Bool {
+spec fn is_finished(tokens: Interner, stored: Texts) -> Bool {
   every number: u32 {
-    if forms.stored.has(number) { stored.text(number) == forms.stored.text(number) }
+    if tokens.stored.has(number) { stored.text(number) == tokens.stored.text(number) }
   }
 }
 
 proof fn stored_text_is_published(column: Column, stored: Texts, first: Int, end: Int) {
-  require is_finished(column.forms, stored),
-    every position in first..end { column.forms.stored.has(column.cells.form(position)) }
+  require is_finished(column.tokens, stored),
+    every position in first..end { column.tokens.stored.has(column.cells.token(position)) }
   decreases end - first
 
   claim passages.published(column.cells, stored, first, end)
-    == stored_text(column.cells, column.forms, first, end)
+    == stored_text(column.cells, column.tokens, first, end)
 
   if first < end { stored_text_is_published(column, stored, first, end - 1) }
 }
