@@ -11,7 +11,7 @@ import ./ledger { Ledger }
 import ./links
 import ./packed { Packed }
 import ./passages { Passages }
-import ./prefixes { Keys }
+import ./sketches { Keys }
 import ./quote { Quote }
 import ./reaches { Reaches }
 import ./readings
@@ -20,13 +20,13 @@ import ./sortedness
 import ./sorting
 import ./span { Span }
 import ./suffix_array { SuffixArray }
-import ./suffixes
+import ./induced_sorting
 import ./texts { Texts }
 import ./vocabulary { Vocabulary }
 import ./words
 
 // The last boundary takes a position too.
-pub const max_positions = suffixes.max_size - 1
+pub const max_positions = induced_sorting.max_size - 1
 
 const page_size = 128
 

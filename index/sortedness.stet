@@ -1,12 +1,12 @@
 // What a search needs of the sorted suffixes. The sort isn't proved, so tests give its results to
 // `check`, which is proved to accept only what a search is proved right for. Building an index
 // doesn't call it, since it would take longer than the sort.
-import ./prefixes { Keys }
+import ./sketches { Keys }
 import ./sorting { Bucket, bucket_of, sample_interval, tail_of }
 
 // Whether these buckets have the suffix at every word, once each and in order.
 pub spec fn are_sorted(keys: Keys, buckets: [Bucket]) -> Bool {
-  (every key in keys.of_tokens { key < prefixes.key_limit })
+  (every key in keys.of_tokens { key < sketches.key_limit })
     and (every j in 0..buckets.size {
       every i in 0..j { buckets[i].number < buckets[j].number }
     })
@@ -30,10 +30,10 @@ spec fn is_in_order(keys: Keys, bucket: Bucket) -> Bool {
   count = bucket.positions.size
   bucket.samples.size == count.ceil_div(sample_interval)
     and (every i, tail in bucket.samples {
-      tail == tail_of(keys.prefix(bucket.positions.number(i * sample_interval)))
+      tail == tail_of(keys.sketch(bucket.positions.number(i * sample_interval)))
     })
     and (every rank in 0..count {
-      bucket_of(keys.prefix(bucket.positions.number(rank))) == bucket.number
+      bucket_of(keys.sketch(bucket.positions.number(rank))) == bucket.number
     })
     and (every rank in 1..count {
       keys.are_in_order(bucket.positions.number(rank - 1), bucket.positions.number(rank))
@@ -43,8 +43,8 @@ spec fn is_in_order(keys: Keys, bucket: Bucket) -> Bool {
 pub fn check(keys: Keys, buckets: [Bucket]) -> Bool {
   claim if result { are_sorted(keys, buckets) }
 
-  if keys.of_tokens.any(key => key >= prefixes.key_limit) { return false }
-  all_prefixes = prefixes_of(keys)
+  if keys.of_tokens.any(key => key >= sketches.key_limit) { return false }
+  all_sketches = sketches_of(keys)
   var places = List<(Int, Int)?>.filled(keys.count(), none)
   for n, bucket in buckets {
     invariant every j in 0..n {
@@ -56,7 +56,7 @@ pub fn check(keys: Keys, buckets: [Bucket]) -> Bool {
   }
 
   for n, bucket in buckets {
-    if not check_bucket(keys, all_prefixes, bucket) { return false }
+    if not check_bucket(keys, all_sketches, bucket) { return false }
 
     // A position that came twice would have only its second place.
     for rank in 0..bucket.positions.size {
@@ -77,31 +77,31 @@ pub fn check(keys: Keys, buckets: [Bucket]) -> Bool {
   true
 }
 
-fn prefixes_of(keys: Keys) -> List<u64> {
+fn sketches_of(keys: Keys) -> List<u64> {
   claim result.size == keys.count() + 1,
-    every start, prefix in result { prefix == keys.prefix(start) }
+    every start, sketch in result { sketch == keys.sketch(start) }
 
   var found = List.filled(keys.count() + 1, u64(0))
   for start in reverse 0..keys.count() {
-    found[start] = prefixes.prepend(keys.at(start), found[start + 1])
+    found[start] = sketches.prepend(keys.at(start), found[start + 1])
   }
 
   found
 }
 
-fn check_bucket(keys: Keys, all_prefixes: [u64], bucket: Bucket) -> Bool {
-  proved require every start, prefix in all_prefixes { prefix == keys.prefix(start) }
+fn check_bucket(keys: Keys, all_sketches: [u64], bucket: Bucket) -> Bool {
+  proved require every start, sketch in all_sketches { sketch == keys.sketch(start) }
 
   claim if result { is_in_order(keys, bucket) }
 
   positions = bucket.positions
   if bucket.samples.size != positions.size.ceil_div(sample_interval) { return false }
   for i, tail in bucket.samples {
-    if tail != tail_of(all_prefixes[positions.at(i * sample_interval)]) { return false }
+    if tail != tail_of(all_sketches[positions.at(i * sample_interval)]) { return false }
   }
 
   for rank in 0..positions.size {
-    if bucket_of(all_prefixes[positions.at(rank)]) != bucket.number { return false }
+    if bucket_of(all_sketches[positions.at(rank)]) != bucket.number { return false }
     if rank > 0 and not check_order(keys, positions.at(rank - 1), positions.at(rank)) {
       return false
     }

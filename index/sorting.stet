@@ -1,17 +1,17 @@
 // Sorts the suffixes of a language's words, each as far as the end of its sentence, on all cores.
 //
-// The first 12 bits of a suffix's prefix choose its *bucket*, which is small enough to be sorted in
+// The first 12 bits of a suffix's sketch choose its *bucket*, which is small enough to be sorted in
 // a core's cache by the other 24, its *tail*. Only suffixes that still tie have their text read
 // again.
 import masks
 import parallel
 import sorted/numbers
 import ./packed { Packed }
-import ./prefixes { Keys }
-import ./suffixes
+import ./sketches { Keys }
+import ./induced_sorting
 
 const tail_bits = 24
-const bucket_bits = prefixes.size - tail_bits
+const bucket_bits = sketches.size - tail_bits
 const bucket_count = 1 << bucket_bits
 
 // The buckets are sorted in rounds, so that each round's results reuse the last one's memory.
@@ -23,12 +23,12 @@ const record_size = 5
 pub const sample_interval = 32
 
 // `positions` says where its suffixes start, in sorted order. `samples` has the tail of the first
-// one's prefix, and of every 32nd after it.
+// one's sketch, and of every 32nd after it.
 pub data Bucket { number: Size, positions: Packed, samples: List<u32> }
 
-pub inline fn bucket_of(prefix: u64) -> Size { Int(prefix >> (64 - bucket_bits)) }
+pub inline fn bucket_of(sketch: u64) -> Size { Int(sketch >> (64 - bucket_bits)) }
 
-pub inline fn tail_of(prefix: u64) -> u32 { u32((prefix <<% bucket_bits) >> (64 - tail_bits)) }
+pub inline fn tail_of(sketch: u64) -> u32 { u32((sketch <<% bucket_bits) >> (64 - tail_bits)) }
 
 // Returns the buckets that aren't empty, in order, without the boundaries' bucket 0.
 //
@@ -45,17 +45,17 @@ pub fn sort(keys: Keys, key_count: Size, patience: Size = 32) -> List<Bucket> {
   var ranks = List<u32>(), buckets = List<Bucket>(), allowance = patience * keys.count() / 8
   for round in in_use.chunks_by(number => number / round_size) {
     attempts = parallel.map(round, number => {
-      items = sorted_by_prefix(chunks, number)
+      items = sorted_by_sketch(chunks, number)
       var budget = patience * (items.size + keys.count() / bucket_count)
       sort_by_keys(keys, number, items, edit budget)
     })
 
     for i, attempt in take attempts {
       sorted = take attempt
-        else sort_by_keys(keys, round[i], sorted_by_prefix(chunks, round[i]), edit allowance)
+        else sort_by_keys(keys, round[i], sorted_by_sketch(chunks, round[i]), edit allowance)
       if sorted is none and ranks.is_empty() { ranks = induced_ranks(keys, key_count) }
       buckets.push(
-        take sorted else sort_by_ranks(ranks, round[i], sorted_by_prefix(chunks, round[i]))
+        take sorted else sort_by_ranks(ranks, round[i], sorted_by_sketch(chunks, round[i]))
       )
     }
 
@@ -79,7 +79,7 @@ fn sort_by_ranks(ranks: [u32], number: Size, take items: List<u64>) -> Bucket {
 }
 
 // The suffixes at some consecutive positions, in the order of their buckets. Each has a *record*,
-// which is its prefix's tail and its position in the chunk. `starts` has the number of records
+// which is its sketch's tail and its position in the chunk. `starts` has the number of records
 // before each bucket, and `rounds` has the records for each round.
 data Chunk { starts: List<u32>, rounds: List<List<u8>> }
 
@@ -93,9 +93,9 @@ inline fn Chunk.records_of(self, bucket: Size) -> [u8] {
 
 simd fn deal(keys: Keys, first: Size) -> Chunk {
   count = min(chunk_size, keys.count() - first)
-  var prefix = u64(0)
-  for position in reverse first + count..min(first + count + prefixes.max_keys, keys.count()) {
-    prefix = prefixes.prepend(keys.at(position), prefix)
+  var sketch = u64(0)
+  for position in reverse first + count..min(first + count + sketches.max_keys, keys.count()) {
+    sketch = sketches.prepend(keys.at(position), sketch)
   }
 
   var tokens = List.filled(count, u32(0)), found = List.filled(count, u64(0))
@@ -104,9 +104,9 @@ simd fn deal(keys: Keys, first: Size) -> Chunk {
   var starts = [u32(0); bucket_count + 1]
   for i in reverse 0..count {
     if i >= lookahead { of_tokens.prefetch(tokens[i - lookahead]) }
-    prefix = prefixes.prepend(of_tokens[tokens[i]], prefix)
-    found[i] = prefix
-    starts[bucket_of(prefix)] += 1
+    sketch = sketches.prepend(of_tokens[tokens[i]], sketch)
+    found[i] = sketch
+    starts[bucket_of(sketch)] += 1
   }
 
   counts_to_starts(edit starts)
@@ -139,7 +139,7 @@ inline fn order_of(item: u64) -> u32 { u32(item >> 32) }
 
 inline fn position_of(item: u64) -> u32 { u32.wrap(item) }
 
-fn sorted_by_prefix(chunks: [Chunk], bucket: Size) -> List<u64> {
+fn sorted_by_sketch(chunks: [Chunk], bucket: Size) -> List<u64> {
   if bucket == 0 { return [] }
   runs = chunks.map(chunk => chunk.records_of(bucket))
   var items = List.filled(runs.sum(run => run.size) / record_size, u64(0)), done = 0
@@ -200,8 +200,8 @@ data Tie { start: Size, end: Size, depth: Size }
 simd fn break_ties(keys: Keys, bucket: Size, edit items: [u64], edit budget: Int) -> Bool {
   var ties = List<Tie>(), deeper = List<Tie>(), next_keys = List<u32>()
   for_each_tie(items, (start, end) => {
-    prefix = ((u64(bucket) << tail_bits) | u64(order_of(items[start]))) << (64 - prefixes.size)
-    if prefixes.whole_keys(prefix) is some(depth) { ties.push(Tie { start, end, depth }) }
+    sketch = ((u64(bucket) << tail_bits) | u64(order_of(items[start]))) << (64 - sketches.size)
+    if sketches.whole_keys(sketch) is some(depth) { ties.push(Tie { start, end, depth }) }
   })
 
   while not ties.is_empty() {
@@ -260,7 +260,7 @@ inline fn for_each_tie(items: [u64], visit: fn(Size, Size)) {
 
 // This takes linear time, however much the text repeats itself.
 fn induced_ranks(keys: Keys, key_count: Size) -> List<u32> {
-  order = suffixes.sort(List.filled_by(keys.count(), at => keys.at(at)), key_count)
+  order = induced_sorting.sort(List.filled_by(keys.count(), at => keys.at(at)), key_count)
   var ranks = List.filled(order.size, u32(0))
   for rank, position in order { ranks[position] = u32(rank) }
   ranks

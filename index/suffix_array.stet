@@ -2,7 +2,7 @@
 part proofs/suffix_array
 
 import ./packed { Packed }
-import ./prefixes { Keys }
+import ./sketches { Keys }
 import ./sortedness
 import ./sorting { Bucket, sample_interval }
 import ./span { Span }
@@ -32,7 +32,7 @@ pub spec fn are_occurrences(keys: Keys, phrase: [u32], found: [u32]) -> Bool {
 // Returns each position at which these keys come in a row, in no useful order.
 pub fn SuffixArray.find(self, keys: Keys, phrase: [u32]) -> List<u32> {
   // Key 0 ends a sentence, so a phrase that had it would match across two.
-  require phrase.size > 0, every key in phrase { 0 < key < prefixes.key_limit }
+  require phrase.size > 0, every key in phrase { 0 < key < sketches.key_limit }
 
   spec is_sorted = sortedness.are_sorted(keys, @buckets)
 
@@ -62,18 +62,18 @@ pub fn SuffixArray.find(self, keys: Keys, phrase: [u32]) -> List<u32> {
   found
 }
 
-// The prefixes that a phrase's suffixes can have. If `is_exact`, no other suffix has one of those.
+// The sketches that a phrase's suffixes can have. If `is_exact`, no other suffix has one of those.
 data Range { lowest: u64, highest: u64, is_exact: Bool }
 
 inline fn range_of(phrase: [u32]) -> Range {
   claim is_range_of(phrase, result)
 
   var lowest = u64(0)
-  for key in reverse phrase { lowest = prefixes.prepend(key, lowest) }
+  for key in reverse phrase { lowest = sketches.prepend(key, lowest) }
 
-  bits = phrase.sum(key => prefixes.code_size(key.bit_width()))
-  highest = lowest | (u64.max_value() >> min(bits, prefixes.size))
-  Range { lowest, highest, is_exact: bits <= prefixes.size }
+  bits = phrase.sum(key => sketches.code_size(key.bit_width()))
+  highest = lowest | (u64.max_value() >> min(bits, sketches.size))
+  Range { lowest, highest, is_exact: bits <= sketches.size }
 }
 
 // Returns the ranks of a bucket's suffixes that begin with the phrase.

@@ -2,16 +2,16 @@
 part of suffix_array
 
 spec fn is_range_of(phrase: [u32], range: Range) -> Bool {
-  bits = prefixes.bits_in(phrase)
-  range.lowest == prefixes.of_phrase(phrase)
-    and range.highest == prefixes.rounded_up(range.lowest, min(bits, prefixes.size))
-    and range.is_exact == (bits <= prefixes.size)
+  bits = sketches.bits_in(phrase)
+  range.lowest == sketches.of_phrase(phrase)
+    and range.highest == sketches.rounded_up(range.lowest, min(bits, sketches.size))
+    and range.is_exact == (bits <= sketches.size)
 }
 
 spec fn is_searchable(keys: Keys, bucket: Bucket, phrase: [u32], range: Range) -> Bool {
-  (every key in keys.of_tokens { key < prefixes.key_limit })
+  (every key in keys.of_tokens { key < sketches.key_limit })
     and sortedness.is_sorted(keys, bucket)
-    and prefixes.are_words(phrase)
+    and sketches.are_words(phrase)
     and is_range_of(phrase, range)
 }
 
@@ -61,7 +61,7 @@ spec fn are_hits_in(
     and (every start in found {
       keys.order(start, phrase) == 0
         and (buckets.get(count - 1) is some(last)
-          and sorting.bucket_of(keys.prefix(start)) <= last.number)
+          and sorting.bucket_of(keys.sketch(start)) <= last.number)
     })
     and every n in 0..min(count, buckets.size) {
       every rank in 0..buckets[n].positions.size {
@@ -72,7 +72,7 @@ spec fn are_hits_in(
 }
 
 proof fn order_rises(keys: Keys, bucket: Bucket, phrase: [u32]) {
-  require sortedness.is_sorted(keys, bucket), prefixes.are_words(phrase)
+  require sortedness.is_sorted(keys, bucket), sketches.are_words(phrase)
 
   claim rises(keys, bucket.positions, phrase)
 
@@ -85,7 +85,7 @@ proof fn order_rises(keys: Keys, bucket: Bucket, phrase: [u32]) {
 }
 
 proof fn neighbors_rise(keys: Keys, first: Int, second: Int, phrase: [u32]) {
-  require keys.are_in_order(first, second), prefixes.are_words(phrase)
+  require keys.are_in_order(first, second), sketches.are_words(phrase)
   decreases phrase.size
 
   claim keys.order(first, phrase) <= keys.order(second, phrase)
@@ -95,14 +95,14 @@ proof fn neighbors_rise(keys: Keys, first: Int, second: Int, phrase: [u32]) {
   }
 }
 
-// The first 36 bits of a prefix, which are its bucket and its tail.
-spec fn top(prefix: u64) -> Int { prefix >> (64 - prefixes.size) }
+// The first 36 bits of a sketch, which are its bucket and its tail.
+spec fn top(sketch: u64) -> Int { sketch >> (64 - sketches.size) }
 
 proof fn top_tells_order(keys: Keys, start: Int, phrase: [u32], range: Range) {
-  require every key in keys.of_tokens { key < prefixes.key_limit }
-  require prefixes.are_words(phrase), is_range_of(phrase, range)
+  require every key in keys.of_tokens { key < sketches.key_limit }
+  require sketches.are_words(phrase), is_range_of(phrase, range)
 
-  spec found = top(keys.prefix(start))
+  spec found = top(keys.sketch(start))
 
   claim if found < top(range.lowest) { keys.order(start, phrase) < 0 }
   claim if found > top(range.highest) { keys.order(start, phrase) > 0 }
@@ -112,10 +112,10 @@ proof fn top_tells_order(keys: Keys, start: Int, phrase: [u32], range: Range) {
 
   claim is_aligned(range)
 
-  bits = min(prefixes.bits_in(phrase), prefixes.size)
-  prefixes.prefix_tells_order(keys, start, phrase, bits)
-  if range.is_exact { prefixes.ends_in_zeros(phrase) }
-  range_by_bits(keys.prefix(start), range, bits)
+  bits = min(sketches.bits_in(phrase), sketches.size)
+  sketches.sketch_tells_order(keys, start, phrase, bits)
+  if range.is_exact { sketches.ends_in_zeros(phrase) }
+  range_by_bits(keys.sketch(start), range, bits)
 }
 
 // A range is within one bucket, or else has whole buckets.
@@ -125,20 +125,20 @@ spec fn is_aligned(range: Range) -> Bool {
       or sorting.tail_of(range.lowest) == 0 and sorting.tail_of(range.highest) == (1 << 24) - 1)
 }
 
-proof fn range_by_bits(prefix: u64, range: Range, bits: Int) {
-  require 0 <= bits <= prefixes.size, range.highest == prefixes.rounded_up(range.lowest, bits)
-  require bits == prefixes.size or range.lowest & (u64.max_value() >> bits) == 0
+proof fn range_by_bits(sketch: u64, range: Range, bits: Int) {
+  require 0 <= bits <= sketches.size, range.highest == sketches.rounded_up(range.lowest, bits)
+  require bits == sketches.size or range.lowest & (u64.max_value() >> bits) == 0
 
-  claim (top(prefix) < top(range.lowest)) == (prefixes.rounded_up(prefix, bits) < range.highest)
+  claim (top(sketch) < top(range.lowest)) == (sketches.rounded_up(sketch, bits) < range.highest)
 
-  claim (top(prefix) > top(range.highest)) == (prefixes.rounded_up(prefix, bits) > range.highest)
+  claim (top(sketch) > top(range.highest)) == (sketches.rounded_up(sketch, bits) > range.highest)
 
   claim is_aligned(range)
 }
 
-proof fn top_is_bucket_and_tail(prefix: u64) {
-  claim top(prefix) == sorting.bucket_of(prefix) * (1 << 24) + sorting.tail_of(prefix)
-  claim sorting.tail_of(prefix) < 1 << 24
+proof fn top_is_bucket_and_tail(sketch: u64) {
+  claim top(sketch) == sorting.bucket_of(sketch) * (1 << 24) + sorting.tail_of(sketch)
+  claim sorting.tail_of(sketch) < 1 << 24
 }
 
 proof fn other_buckets_have_no_hits(keys: Keys, bucket: Bucket, phrase: [u32], range: Range) {
@@ -176,6 +176,6 @@ proof fn sample_tells_order(keys: Keys, bucket: Bucket, phrase: [u32], range: Ra
 
   top_is_bucket_and_tail(range.lowest)
   top_is_bucket_and_tail(range.highest)
-  top_is_bucket_and_tail(keys.prefix(start))
+  top_is_bucket_and_tail(keys.sketch(start))
   top_tells_order(keys, start, phrase, range)
 }

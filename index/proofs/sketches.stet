@@ -1,19 +1,19 @@
-// Shows that prefixes sort as their keys do.
-part of prefixes
+// Shows that sketches sort as their keys do.
+part of sketches
 
-// The largest prefix that has the same first `bits` bits.
-pub spec fn rounded_up(prefix: u64, bits: Int) -> u64 {
-  if 0 <= bits < 64 { prefix | (u64.max_value() >> bits) } else { prefix }
+// The largest sketch that has the same first `bits` bits.
+pub spec fn rounded_up(sketch: u64, bits: Int) -> u64 {
+  if 0 <= bits < 64 { sketch | (u64.max_value() >> bits) } else { sketch }
 }
 
-// The first bits of a suffix's prefix compare with a phrase's as the suffix does with the phrase,
+// The first bits of a suffix's sketch compare with a phrase's as the suffix does with the phrase,
 // except that they may tie if they aren't all of the phrase's bits.
-pub proof fn prefix_tells_order(keys: Keys, start: Int, phrase: [u32], bits: Int) {
+pub proof fn sketch_tells_order(keys: Keys, start: Int, phrase: [u32], bits: Int) {
   require are_words(phrase), every key in keys.of_tokens { key < key_limit }
   require 0 <= bits <= min(bits_in(phrase), size)
   decreases phrase.size
 
-  spec found = rounded_up(keys.prefix(start), bits)
+  spec found = rounded_up(keys.sketch(start), bits)
   spec wanted = rounded_up(of_phrase(phrase), bits)
 
   claim if found < wanted { keys.order(start, phrase) < 0 }
@@ -23,17 +23,17 @@ pub proof fn prefix_tells_order(keys: Keys, start: Int, phrase: [u32], bits: Int
   if phrase.first() is some(key) {
     taken = code_size(key.bit_width())
     if keys.key(start) == key {
-      prefix_tells_order(keys, start + 1, phrase[1..], max(bits - taken, 0))
-      same_key_keeps_order(key, keys.prefix(start + 1), of_phrase(phrase[1..]), bits)
+      sketch_tells_order(keys, start + 1, phrase[1..], max(bits - taken, 0))
+      same_key_keeps_order(key, keys.sketch(start + 1), of_phrase(phrase[1..]), bits)
     } else if keys.key(start) < key {
-      first_key_decides(keys.key(start), keys.prefix(start + 1), key, of_phrase(phrase[1..]), bits)
+      first_key_decides(keys.key(start), keys.sketch(start + 1), key, of_phrase(phrase[1..]), bits)
     } else {
-      first_key_decides(key, of_phrase(phrase[1..]), keys.key(start), keys.prefix(start + 1), bits)
+      first_key_decides(key, of_phrase(phrase[1..]), keys.key(start), keys.sketch(start + 1), bits)
     }
   }
 }
 
-// A code is followed by the rest of the prefix.
+// A code is followed by the rest of the sketch.
 proof fn is_code_then_rest(key: u32, rest: u64) {
   require 0 < key < key_limit
 
@@ -145,7 +145,7 @@ proof fn rounding_keeps_order(low: u64, high: u64, code: u64, taken: Int, bits: 
   claim if bits >= taken { rounded_up(low, bits) < rounded_up(high, bits) }
 }
 
-// A short phrase's prefix has only zeros after its codes.
+// A short phrase's sketch has only zeros after its codes.
 pub proof fn ends_in_zeros(phrase: [u32]) {
   require are_words(phrase), bits_in(phrase) <= size
   decreases phrase.size

@@ -1,9 +1,9 @@
-// Squeezes the first few keys of a suffix into one number, which sorts as those keys do.
+// Squeezes the first few keys of a suffix into one number, its *sketch*, which sorts as they do.
 //
 // A key's code is its width in five bits, and then its bits after the leading 1. Common keys have
-// small numbers, so the 36 bits of a *prefix* hold about three words, and tell most suffixes apart.
-// A prefix is in the top bits of a u64. Key 0 ends a sentence, and only zeros follow it.
-part proofs/prefixes
+// small numbers, so the 36 bits of a sketch hold about three words, and tell most suffixes apart.
+// A sketch is in the top bits of a u64. Key 0 ends a sentence, and only zeros follow it.
+part proofs/sketches
 
 import ./cells { Cells }
 
@@ -11,7 +11,7 @@ pub const size = 36
 const width_bits = 5
 pub const key_limit = 1 << 31
 
-// No prefix depends on more keys than this.
+// No sketch depends on more keys than this.
 pub const max_keys = size.ceil_div(width_bits)
 
 // The key at each position of a language. The last has to be 0.
@@ -46,14 +46,14 @@ pub spec fn Keys.are_in_order(self, first: Int, second: Int) -> Bool {
   @key(first) == 0 or @are_in_order(first + 1, second + 1)
 }
 
-// The prefix of the suffix at a position.
-pub spec fn Keys.prefix(self, start: Int) -> u64 {
+// The sketch of the suffix at a position.
+pub spec fn Keys.sketch(self, start: Int) -> u64 {
   decreases @cells.items.size - start
 
-  if @key(start) == 0 { 0 } else { prepend(@key(start), @prefix(start + 1)) }
+  if @key(start) == 0 { 0 } else { prepend(@key(start), @sketch(start + 1)) }
 }
 
-// The prefix of a phrase that ends its sentence.
+// The sketch of a phrase that ends its sentence.
 pub spec fn of_phrase(phrase: [u32]) -> u64 {
   key = phrase.first() else return 0
   prepend(key, of_phrase(phrase[1..]))
@@ -82,7 +82,7 @@ pub inline fn Keys.look_up(self, edit items: [u32]) {
   for edit item in items { item = @of_tokens[item] }
 }
 
-// Returns the prefix of a suffix that has this key and then `rest`. A key has at most 31 bits.
+// Returns the sketch of a suffix that has this key and then `rest`. A key has at most 31 bits.
 pub inline fn prepend(key: u32, rest: u64) -> u64 {
   width = key.bit_width()
   with_leading_one = u64(key).rotate_right(width) | (rest >> width)
@@ -93,11 +93,11 @@ pub inline fn prepend(key: u32, rest: u64) -> u64 {
 // The number of bits in the code of a key of this width.
 pub inline fn code_size(width: Int) -> Int { width_bits + width - 1 }
 
-// Returns how many keys a prefix has all of, or none if it reaches the end of the sentence.
-pub inline fn whole_keys(prefix: u64) -> Size? {
+// Returns how many keys a sketch has all of, or none if it reaches the end of the sentence.
+pub inline fn whole_keys(sketch: u64) -> Size? {
   var count = 0, used = 0
   while used + width_bits <= size {
-    width = Int((prefix <<% used) >> (64 - width_bits))
+    width = Int((sketch <<% used) >> (64 - width_bits))
     if width == 0 { return none }
     used += code_size(width)
     count += Int(used <= size)
