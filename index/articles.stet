@@ -2,7 +2,7 @@
 // العراق was never published by itself.
 import ./characters
 import ./corpus { Corpus }
-import ./ends
+import ./char_scan
 import ./span { Span }
 
 // The stretch of the `size` words from `start` on, with its article, or none if that's unclear.
@@ -60,7 +60,7 @@ fn is_cut_from_word(target: Corpus, piece: Size) -> Bool {
   var next = piece + 1
   loop {
     token = target.text_at(next)
-    skipped = ends.after_first(token, characters.is_punctuation)
+    skipped = char_scan.after_first(token, characters.is_punctuation)
     if token.decode_char(skipped) is some((char, _)) { return not char.is_space() }
     next += 1
   }

@@ -2,7 +2,7 @@
 // the usual characters are worked out when the package is built.
 import text_search
 import unicode
-import ./ends
+import ./char_scan
 
 const hamza_above = '\u{654}'
 const iota_below = '\u{345}'
@@ -79,7 +79,7 @@ pub fn is_plain(char: Char) -> Bool {
 pub proof fn plain_bytes_are_enough(text: Str, end: Int) {
   require has_plain_bytes(text, end), text.is_boundary(end)
 
-  claim ends.all_between(text, 0, end, is_plain), every at in 0..end { text[at] != '.' }
+  claim char_scan.all_between(text, 0, end, is_plain), every at in 0..end { text[at] != '.' }
   claim [',', '.', '،'].all(char => is_punctuation(char) and not role(char).is_dash)
 
   prove is_table_sound

@@ -18,7 +18,7 @@ type Slot { hash: u32 = 0, number: u32 = 0 }
 
 // The slots are for the `count` short texts, and at most half are in use.
 pub type Interner {
-  pub readonly stored: texts.Writer,
+  pub readonly stored: texts.Appender,
   slots: List<Slot>,
   count: Size,
   long: Map<Text, u32>,
@@ -26,7 +26,7 @@ pub type Interner {
   claim every text, number in @long { @stored.has(number) and @stored.text(number) == text }
 
 pub fn Interner.new() -> Interner {
-  Interner { stored: texts.Writer(), slots: List.filled(16, Slot {}), count: 0, long: Map() }
+  Interner { stored: texts.Appender(), slots: List.filled(16, Slot {}), count: 0, long: Map() }
 }
 
 // Each has the place that it had among the texts that were looked up. `long` has the texts of those

@@ -4,7 +4,7 @@ import unicode
 import ./characters
 import ./corpus { Corpus }
 import ./dropping { Prefixes }
-import ./ends
+import ./char_scan
 import ./span { Span }
 
 // What's shown as the translation of the `size` words from `start` on, or none if that's unclear.
@@ -89,6 +89,6 @@ inline fn is_loose(target: Corpus, piece: Size) -> Bool {
 // Whether the piece at this position has quotes, brackets or stops, and nothing else.
 fn is_quotes_and_stops(target: Corpus, piece: Size) -> Bool {
   token = target.text_at(piece)
-  size = ends.after_first(token, characters.is_quote_or_stop)
+  size = char_scan.after_first(token, characters.is_quote_or_stop)
   size > 0 and size == unicode.trim(token).size
 }

@@ -5,7 +5,7 @@ import ./characters
 // Returns a text without its invisible characters, with one space between its words, and with its
 // letters and marks encoded in one way.
 pub fn reading(text: Str) -> Text {
-  if is_plain(text) { text } else { long_reading(text) }
+  if is_own_reading(text) { text } else { long_reading(text) }
 }
 
 fn long_reading(text: Str) -> Text {
@@ -20,7 +20,7 @@ fn long_reading(text: Str) -> Text {
 
 // Most texts are their own reading, which this can tell without Unicode's tables. It's false for a
 // few such texts too.
-pub fn is_plain(text: Str) -> Bool {
+pub fn is_own_reading(text: Str) -> Bool {
   var previous = ' '
   for char in text.chars {
     is_kept = match char {

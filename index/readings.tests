@@ -8,17 +8,17 @@ test reading {
   "10² \u{fefb} محـمد"      => "10² \u{fefb} محـمد"
 }
 
-test "a plain text is its own reading, whichever characters meet in it" {
+test "a text that takes the shortcut is its own reading, whichever characters meet in it" {
   set_time_limit(120s)
   var chars = List<Char>()
   for char in '\0'..'\u{3100}' {
-    if is_plain("a{char}a") { chars.push(char) }
+    if is_own_reading("a{char}a") { chars.push(char) }
   }
 
   for first in chars {
     for second in chars {
       for text in ["{first}{second}", "ا{first}{second}ا"] {
-        if is_plain(text) { expect long_reading(text) == text }
+        if is_own_reading(text) { expect long_reading(text) == text }
       }
     }
   }

@@ -449,7 +449,7 @@ fn merge(edit spellings: List<Spelling>) {
   claim are_among(spellings, old spellings)
 
   add_up_copies(edit spellings)
-  if spellings.any(spelling => not readings.is_plain(spelling.text)) {
+  if spellings.any(spelling => not readings.is_own_reading(spelling.text)) {
     spellings = joined_by_reading(spellings)
   }
 

@@ -101,11 +101,12 @@ inline fn has_image(units: [u8], number: u32, image: Image) -> Bool {
   is_same
 }
 
-pub type Writer { pub readonly units: List<u8> = [], long: List<Text> = [] }
+// Texts that are still being added to.
+pub type Appender { pub readonly units: List<u8> = [], long: List<Text> = [] }
   claim @units.size % unit_size == 0
 
 // Whether all of the text with this number has been written.
-pub spec fn Writer.has(self, number: Int) -> Bool {
+pub spec fn Appender.has(self, number: Int) -> Bool {
   start = number * unit_size
   size = @units.get(start) else return false
   if size != long_mark { return start + 1 + size <= @units.size }
@@ -114,25 +115,25 @@ pub spec fn Writer.has(self, number: Int) -> Bool {
     and 0 <= at < @long.size
 }
 
-pub spec fn Writer.text(self, number: Int) -> [u8] { text_in(@units, @long, number) }
+pub spec fn Appender.text(self, number: Int) -> [u8] { text_in(@units, @long, number) }
 
 // Whether every text that this has is still there, under the same number.
-pub spec fn Writer.is_kept_in(self, later: Writer) -> Bool {
+pub spec fn Appender.is_kept_in(self, later: Appender) -> Bool {
   every number: u32 {
     if @has(number) { later.has(number) and later.text(number) == @text(number) }
   }
 }
 
-pub fn Writer.new() -> Writer { Writer {} }
+pub fn Appender.new() -> Appender { Appender {} }
 
-pub inline fn Writer.is_at(self, number: u32, image: Image) -> Bool {
+pub inline fn Appender.is_at(self, number: u32, image: Image) -> Bool {
   claim if result and is_short(image) { @has(number) and @text(number) == text_of(image) }
 
   has_image(@units, number, image)
 }
 
 // Adds a text, and returns its number.
-pub inline fn Writer.push(edit self, image: Image) -> u32 {
+pub inline fn Appender.push(edit self, image: Image) -> u32 {
   claim (old self).is_kept_in(self)
   claim if is_short(image) { @has(result) and @text(result) == text_of(image) }
 
@@ -143,7 +144,7 @@ pub inline fn Writer.push(edit self, image: Image) -> u32 {
   u32(number)
 }
 
-pub fn Writer.push_long(edit self, text: Str) -> u32 {
+pub fn Appender.push_long(edit self, text: Str) -> u32 {
   claim (old self).is_kept_in(self), @has(result), @text(result) == text
 
   digits = @long.size.zero_pad(unit_size - 1)
@@ -153,7 +154,7 @@ pub fn Writer.push_long(edit self, text: Str) -> u32 {
   u32(@units.size / unit_size - 1)
 }
 
-pub fn Writer.finish(take self) -> Texts {
+pub fn Appender.finish(take self) -> Texts {
   claim every number: u32 {
     if (old self).has(number) { result.text(number) == (old self).text(number) }
   }

@@ -1,11 +1,11 @@
 // Returns these texts, and their numbers.
 pub fn of(list: [Text]) -> (Texts, List<u32>) {
-  var writer = Writer()
+  var appender = Appender()
   numbers = list.map(text => {
-    if text.size > max_short_size { writer.push_long(text) } else { writer.push(image(text)) }
+    if text.size > max_short_size { appender.push_long(text) } else { appender.push(image(text)) }
   })
 
-  (writer.finish(), numbers)
+  (appender.finish(), numbers)
 }
 
 pub fn image(text: Str) -> Image {

@@ -3,7 +3,7 @@ part proofs/words
 
 import unicode
 import ./characters
-import ./ends
+import ./char_scan
 import ./span { Span }
 
 // Returns what a word is searched and counted by. It ignores the punctuation around the word, and
@@ -35,7 +35,9 @@ pub fn write_key(word: Str, edit out: List<u8>) {
 
 // A word that has one of these keeps its key when it loses the punctuation around it. One that's
 // all tatweel or marks doesn't.
-pub inline fn has_plain_letter(word: Str) -> Bool { ends.has_any(word, characters.is_plain_letter) }
+pub inline fn has_plain_letter(word: Str) -> Bool {
+  char_scan.has_any(word, characters.is_plain_letter)
+}
 
 // That shortcut is safe, however much of its punctuation the word loses.
 pub proof fn plain_letter_keeps_key(word: Str, kept: Span) {
@@ -81,8 +83,8 @@ pub spec fn spelling_of(text: [u8]) -> [u8] {
 
 fn long_wording(text: Str) -> Span {
   // No letter, digit or symbol is ever left out.
-  claim ends.all_between(text, 0, result.start, characters.is_punctuation)
-  claim ends.all_between(
+  claim char_scan.all_between(text, 0, result.start, characters.is_punctuation)
+  claim char_scan.all_between(
     text,
     result.end,
     text.size,
@@ -94,9 +96,9 @@ fn long_wording(text: Str) -> Span {
     if is_plain_up_to(text, size) { result.start == 0 and result.end == size }
   }
 
-  stretch = text[..ends.before_last(text, char => char.is_space())]
-  first_word = stretch[..ends.after_first(stretch, char => not char.is_space())]
-  last_start = ends.before_last(stretch, char => not char.is_space())
+  stretch = text[..char_scan.before_last(text, char => char.is_space())]
+  first_word = stretch[..char_scan.after_first(stretch, char => not char.is_space())]
+  last_start = char_scan.before_last(stretch, char => not char.is_space())
   last_word = stretch[last_start..]
   last = core(last_word)
   start = core(first_word).start
@@ -108,11 +110,11 @@ fn long_wording(text: Str) -> Span {
     plain_words_are_bare(stretch, size, first_word.size, last_start, core(first_word), last)
   }
 
-  proof ends.same_in_part(text, 0, stretch.size)
-  proof ends.same_in_part(stretch, 0, first_word.size)
-  proof ends.same_in_part(stretch, last_start, stretch.size)
-  prove ends.all_between(text, 0, start, characters.is_punctuation)
-  prove ends.all_between(text, end, stretch.size, characters.is_punctuation)
+  proof char_scan.same_in_part(text, 0, stretch.size)
+  proof char_scan.same_in_part(stretch, 0, first_word.size)
+  proof char_scan.same_in_part(stretch, last_start, stretch.size)
+  prove char_scan.all_between(text, 0, start, characters.is_punctuation)
+  prove char_scan.all_between(text, end, stretch.size, characters.is_punctuation)
   has_own_stop =
     ends_in_initials(last_word[last.start..last.end]) and stretch[end..].starts_with(".")
   own_end = end + Int(has_own_stop)
@@ -120,8 +122,9 @@ fn long_wording(text: Str) -> Span {
 
   // Trimming "United Nations (UN)," as usual would leave its bracket open.
   Span {
-    start: ends.after_first(stretch[..start], char => not characters.role(char).encloses),
-    end: own_end + ends.before_last(stretch[own_end..], char => not characters.role(char).encloses),
+    start: char_scan.after_first(stretch[..start], char => not characters.role(char).encloses),
+    end: own_end
+      + char_scan.before_last(stretch[own_end..], char => not characters.role(char).encloses),
   }
 }
 
@@ -129,11 +132,11 @@ fn long_wording(text: Str) -> Span {
 // word, as in "Workers’ Party", so it only counts if there's a single quote outside to pair it
 // with.
 inline fn has_enclosure(text: Str, start: Size, end: Size) -> Bool {
-  claim if ends.all_between(text, start, end, characters.is_plain) { not result }
+  claim if char_scan.all_between(text, start, end, characters.is_plain) { not result }
 
   part = text[start..end]
-  if not ends.has_any(part, char => characters.role(char).encloses) { return false }
-  ends.has_any(part, char => characters.role(char).encloses and not is_apostrophe(char))
+  if not char_scan.has_any(part, char => characters.role(char).encloses) { return false }
+  char_scan.has_any(part, char => characters.role(char).encloses and not is_apostrophe(char))
     or (has_single_quote(text[..start]) or has_single_quote(text[end..])) and has_single_quote(part)
 }
 
@@ -174,10 +177,10 @@ fn core(word: Str) -> Span {
   claim is_core_of(word, result)
 
   (first, last) = edges_of(word)
-  start = ends.after_first(word, char => can_lead(char, first))
-  size = ends.before_last(word[start..], char => can_trail(char, last))
-  proof ends.is_whole(word, start)
-  proof ends.same_in_part(word, start, word.size)
+  start = char_scan.after_first(word, char => can_lead(char, first))
+  size = char_scan.before_last(word[start..], char => can_trail(char, last))
+  proof char_scan.is_whole(word, start)
+  proof char_scan.same_in_part(word, start, word.size)
   if size == 0 { return Span { start: 0, end: word.size } }
   Span { start, end: start + size }
 }
@@ -196,14 +199,14 @@ fn Edge.of(char: Char) -> Edge {
 }
 
 inline fn edges_of(word: Str) -> (Edge, Edge) {
-  claim ends.all_between(word, 0, word.size, characters.is_punctuation)
+  claim char_scan.all_between(word, 0, word.size, characters.is_punctuation)
     or are_edges_of(word, result.0, result.1)
 
-  end = ends.before_last(word, characters.is_punctuation)
+  end = char_scan.before_last(word, characters.is_punctuation)
   if end == 0 { return (:nothing, :nothing) }
-  start = ends.after_first(word, characters.is_punctuation)
+  start = char_scan.after_first(word, characters.is_punctuation)
   (first, _) = word.decode_char(start) else panic("it isn't all punctuation")
-  (last, _) = ends.char_before(word, end)
+  (last, _) = char_scan.char_before(word, end)
   (Edge.of(first), Edge.of(last))
 }
 
@@ -226,7 +229,7 @@ fn can_lead(char: Char, edge: Edge) -> Bool {
 // Whether this is something like "U.S", "anti-U.S" or "10a.m".
 fn ends_in_initials(word: Str) -> Bool {
   if not word.has('.') { return false }
-  tail = word[ends.before_last(word, char => char is 'a'..='z' | 'A'..='Z' | '.')..]
+  tail = word[char_scan.before_last(word, char => char is 'a'..='z' | 'A'..='Z' | '.')..]
   tail.has('.') and tail.split('.').all(part => part.size == 1)
 }
 

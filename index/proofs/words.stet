@@ -3,7 +3,7 @@ part of words
 
 spec fn is_core_of(word: [u8], part: Span) -> Bool {
   is_only_trimmed(word, part)
-    and (ends.all_between(word, 0, word.size, characters.is_punctuation)
+    and (char_scan.all_between(word, 0, word.size, characters.is_punctuation)
       or any first: Edge, last: Edge {
         are_edges_of(word, first, last) and is_trimmed_for(word, first, last, part)
       })
@@ -14,13 +14,13 @@ spec fn are_edges_of(word: [u8], first: Edge, last: Edge) -> Bool {
   (any at in 0..word.size {
     word.decode_char(at) is some((char, _))
       and not characters.is_punctuation(char)
-      and ends.all_between(word, 0, at, characters.is_punctuation)
+      and char_scan.all_between(word, 0, at, characters.is_punctuation)
       and first == Edge.of(char)
   })
     and any at in 0..word.size {
       word.decode_char(at) is some((char, size))
         and not characters.is_punctuation(char)
-        and ends.all_between(word, at + size, word.size, characters.is_punctuation)
+        and char_scan.all_between(word, at + size, word.size, characters.is_punctuation)
         and last == Edge.of(char)
     }
 }
@@ -28,8 +28,8 @@ spec fn are_edges_of(word: [u8], first: Edge, last: Edge) -> Bool {
 // Whether this part leaves out all that can lead or trail at such edges, and no more.
 spec fn is_trimmed_for(word: [u8], first: Edge, last: Edge, part: Span) -> Bool {
   part.start < part.end
-    and ends.all_between(word, 0, part.start, char => can_lead(char, first))
-    and ends.all_between(word, part.end, word.size, char => can_trail(char, last))
+    and char_scan.all_between(word, 0, part.start, char => can_lead(char, first))
+    and char_scan.all_between(word, part.end, word.size, char => can_trail(char, last))
     and word.decode_char(part.start) is some((head, _))
     and not can_lead(head, first)
     and any at in part.start..part.end {
@@ -44,8 +44,8 @@ spec fn is_only_trimmed(text: [u8], part: Span) -> Bool {
   part.start <= part.end
     and text.is_boundary(part.start)
     and text.is_boundary(part.end)
-    and ends.all_between(text, 0, part.start, characters.is_punctuation)
-    and ends.all_between(text, part.end, text.size, characters.is_punctuation)
+    and char_scan.all_between(text, 0, part.start, characters.is_punctuation)
+    and char_scan.all_between(text, part.end, text.size, characters.is_punctuation)
 }
 
 // Whether a text is `size` plain bytes, then perhaps a comma or a stop, and then only spaces.
@@ -70,8 +70,8 @@ spec fn is_plain_text(text: [u8], size: Int) -> Bool {
   0 < size <= text.size
     and text.is_boundary(size)
     and (every at in 0..size { text[at] != '.' })
-    and ends.all_between(text, 0, size, characters.is_plain)
-    and ends.all_between(
+    and char_scan.all_between(text, 0, size, characters.is_plain)
+    and char_scan.all_between(
       text,
       size,
       text.size,
@@ -84,7 +84,7 @@ spec fn is_plain_text(text: [u8], size: Int) -> Bool {
 
 proof fn plain_text_ends(text: Str, size: Int, end: Int) {
   require is_plain_up_to(text, size), text.is_boundary(end)
-  require ends.all_between(text, end, text.size, char => char.is_space())
+  require char_scan.all_between(text, end, text.size, char => char.is_space())
   require end == 0 or any at in 0..end {
     text.decode_char(at) is some((char, width)) and at + width == end and not char.is_space()
   }
@@ -92,14 +92,14 @@ proof fn plain_text_ends(text: Str, size: Int, end: Int) {
   claim is_plain_text(text[..end], size)
 
   characters.plain_bytes_are_enough(text, size)
-  ends.is_whole(text, size)
+  char_scan.is_whole(text, size)
   stop = after_stop(text, size)
   prove stop == size
     or text.decode_char(size) is some((char, width))
       and char is ',' | '.' | '،'
       and size + width == stop
   prove every at in stop..text.size { text.decode_char(at) == (' ', 1) }
-  ends.has_char_before(text, size)
+  char_scan.has_char_before(text, size)
   prove end == stop
 }
 
@@ -120,10 +120,10 @@ proof fn plain_words_are_bare(
 
   claim first.start == 0, last_start + last.end == size
 
-  ends.is_whole(text, 0)
-  ends.same_in_part(text, 0, first_end)
-  ends.same_in_part(text, last_start, text.size)
-  ends.has_char_before(text, size)
+  char_scan.is_whole(text, 0)
+  char_scan.same_in_part(text, 0, first_end)
+  char_scan.same_in_part(text, last_start, text.size)
+  char_scan.has_char_before(text, size)
 }
 
 proof fn trimming_keeps_core(word: Str, kept: Span, whole: Span, part: Span) {
@@ -141,5 +141,5 @@ proof fn trimming_keeps_core(word: Str, kept: Span, whole: Span, part: Span) {
   }
 
   characters.plain_letters_arent_punctuation()
-  ends.same_in_part(word, kept.start, kept.end)
+  char_scan.same_in_part(word, kept.start, kept.end)
 }
