@@ -227,7 +227,7 @@ pub fn Builder.finish(take self) -> Index {
 
 // It never changes once it's built.
 pub type Index { arabic: Corpus, english: Corpus }
-  claim @arabic.ledger.side == 0, corpus.are_paired(@arabic, @english)
+  claim @arabic.ledger.is_arabic(), corpus.are_paired(@arabic, @english)
 
 // The links that it was built from.
 spec fn Index.links(self) -> [Ends] { @arabic.ledger.links() }

@@ -1,10 +1,12 @@
-import ./links { Link }
+import ./links { Link, arabic_side, english_side }
 import ./reaches
 
 fn translate(all: [Link], start: Size, end: Size) -> (Size, Size)? {
-  coded = [0, 1].map(side => reaches.code(links.reaches_of(all.map(links.ends), side, 0, 4)))
+  coded = [arabic_side, english_side].map(
+    side => reaches.code(links.reaches_of(all.map(links.ends), side, 0, 4))
+  )
   phrase = Span { start, end }
-  stretch = try translation(coded[0].reaches(), coded[1].reaches(), Ledger(0), phrase)
+  stretch = try translation(coded[0].reaches(), coded[1].reaches(), Ledger(arabic_side), phrase)
   (stretch.start, stretch.end)
 }
 

@@ -11,7 +11,7 @@ pub spec fn translation_at(source: Corpus, target: Corpus, start: u32, size: Siz
 
   // An article never decides whether it's unclear, and only an Arabic translation takes one in.
   claim (result is none) == (linked is none)
-  claim target.ledger.side == 0 or result == linked
+  claim target.ledger.is_arabic() or result == linked
 
   // It loses nothing, and here gains nothing but an article that was cut from its first word.
   claim if result is some(shown) and linked is some(stretch) {

@@ -55,7 +55,7 @@ pub type Corpus {
     Keys { cells: @cells, of_tokens: @vocabulary.keys }.key(@boundaries.number(n)) == 0
   }
   // English has no article to take in.
-  claim @ledger.side == 0 or @article_key is none
+  claim @ledger.is_arabic() or @article_key is none
   // It holds each sentence byte for byte. The ledger's last is the empty one that ends the corpus.
   claim @boundaries.size == @ledger.sentences().size,
     every n in 0..@boundaries.size - 1 {
@@ -119,7 +119,7 @@ pub fn Corpus.new(
   }
 
   suffixes = SuffixArray(sorting.sort(keys, vocabulary.key_count))
-  article_key = if ledger.side == 0 { vocabulary.find_key("ال") } else { none }
+  article_key = if ledger.is_arabic() { vocabulary.find_key("ال") } else { none }
   Corpus {
     page_sentences,
     suffixes,

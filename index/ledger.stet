@@ -14,6 +14,8 @@ pub fn Ledger.new(side: Side) -> Ledger {
   Ledger { all_links: Unseen.of(proof_only([])), texts: Unseen.of(proof_only([])), side }
 }
 
+pub inline fn Ledger.is_arabic(self) -> Bool { @side == links.arabic_side }
+
 pub spec fn Ledger.links(self) -> [Ends] { @all_links.value() }
 
 pub spec fn Ledger.sentences(self) -> [List<u8>] { @texts.value() }

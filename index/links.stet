@@ -91,13 +91,16 @@ pub spec fn is_followed_by(
   all: [Ends],
 ) -> Bool {
   all.size == earlier.size + pair.size and earlier.is_prefix_of(all) and every i, link in pair {
-    all[earlier.size + i][0] == arabic + link.arabic
-      and all[earlier.size + i][1] == english + link.english
+    all[earlier.size + i][arabic_side] == arabic + link.arabic
+      and all[earlier.size + i][english_side] == english + link.english
   }
 }
 
-// Which of a link's ends is in the language at hand.
+// Which of a link's ends is in the language at hand. The other end is at `1 - side`.
 pub type Side = Int where 0 <= it <= 1
+
+pub const arabic_side: Side = 0
+pub const english_side: Side = 1
 
 // Returns the reaches of `count` words on one side of these links, from position `first` on.
 pub fn reaches_of(links: [Ends], side: Side, first: Size, count: Size) -> List<Reach> {

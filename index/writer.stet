@@ -11,7 +11,7 @@ import ./corpus { Corpus }
 import ./draft { Draft }
 import ./interner { Interner, Strangers }
 import ./ledger { Ledger }
-import ./links { Ends, Link, Side }
+import ./links { Ends, Link, Side, arabic_side, english_side }
 import ./passages
 import ./reaches { Exception, Position }
 import ./sentences { Sentence }
@@ -27,7 +27,7 @@ const max_parts = 48
 // The keys are ranked by how common they are at this many positions.
 const sample_size = 1 << 14
 
-// `firsts` has the position at which each draft starts. Arabic comes first.
+// `firsts` has the position at which each draft starts. Both are indexed by Side.
 type Part {
   drafts: [Draft; 2] = [Draft(), Draft()],
   firsts: [Size; 2] = [0, 0],
@@ -43,7 +43,7 @@ pub type Writer {
   part_size: Size,
 }
   claim @current < @parts.size, @english.coded.is_empty()
-  claim @arabic.ledger.side == 0, @english.ledger.side == 1
+  claim @arabic.ledger.side == arabic_side, @english.ledger.side == english_side
   claim @arabic.ledger.links() == @english.ledger.links()
   claim keeps_links(@arabic, @parts, @current), keeps_links(@english, @parts, @current)
   claim keeps_sentences(@arabic, @parts, @current), keeps_sentences(@english, @parts, @current)
@@ -74,8 +74,8 @@ type Coded {
 
 pub fn Writer.new(part_size: Size = usual_part_size) -> Writer {
   Writer {
-    arabic: Column { ledger: Ledger(0) },
-    english: Column { ledger: Ledger(1) },
+    arabic: Column { ledger: Ledger(arabic_side) },
+    english: Column { ledger: Ledger(english_side) },
     parts: [Part {}],
     current: 0,
     part_size,
@@ -107,8 +107,8 @@ pub simd fn Writer.push(edit self, arabic: Sentence, english: Sentence, word_lin
   // Links are stored as positions in the whole of the other language, so that a search can follow
   // them without finding the sentence first.
   edit part = @parts[@current]
-  part.drafts[0].push(arabic)
-  part.drafts[1].push(english)
+  part.drafts[arabic_side].push(arabic)
+  part.drafts[english_side].push(english)
   spec before = part.links
   for done, link in word_links {
     invariant links.is_followed_by(
@@ -125,7 +125,10 @@ pub simd fn Writer.push(edit self, arabic: Sentence, english: Sentence, word_lin
     ])
   }
 
-  is_full = part.drafts[0].text.size + part.drafts[1].text.size + part.links.size >= @part_size
+  is_full = part.drafts[arabic_side].text.size
+      + part.drafts[english_side].text.size
+      + part.links.size
+    >= @part_size
   added: ProofOnly<List<Ends>> = proof_only(part.links[before.size..])
   @arabic.ledger.record(arabic.text, added)
   @english.ledger.record(english.text, added)
@@ -162,12 +165,17 @@ fn Writer.flush(edit self) {
   proved require @current + 1 == @parts.size
 
   claim has_same_contents(@arabic, old @arabic), has_same_contents(@english, old @english)
-  claim @current == 0, @parts[0].firsts[0] == @arabic.size, @parts[0].firsts[1] == @english.size
+  claim @current == 0,
+    @parts[0].firsts[arabic_side] == @arabic.size,
+    @parts[0].firsts[english_side] == @english.size
   claim are_all_coded(@arabic), are_all_coded(@english)
 
-  commit_while_coding(edit @arabic, edit @english, 1, edit @parts)
-  prove every k, part in @parts { identical(part.drafts[0], (old @parts)[k].drafts[0]) }
-  commit_while_coding(edit @english, edit @arabic, 0, edit @parts)
+  commit_while_coding(edit @arabic, edit @english, english_side, edit @parts)
+  prove every k, part in @parts {
+    identical(part.drafts[arabic_side], (old @parts)[k].drafts[arabic_side])
+  }
+
+  commit_while_coding(edit @english, edit @arabic, arabic_side, edit @parts)
   prove are_all_coded(@arabic) and are_all_coded(@english)
   for edit part in @parts { part.links.clear() }
   @current = 0
@@ -271,7 +279,7 @@ fn store(coded: Coded, edit all: Cells, edit tokens: Interner) {
 
 // Returns the Arabic corpus and the English one.
 pub fn Writer.finish(take self) -> (Corpus, Corpus) {
-  claim result.0.ledger.links() == (old self).links(), result.0.ledger.side == 0
+  claim result.0.ledger.links() == (old self).links(), result.0.ledger.side == arabic_side
   claim corpus.are_paired(result.0, result.1)
 
   // The empty sentence is the last boundary.
