@@ -254,9 +254,9 @@ pub inline fn Corpus.prefetch_sentence(self, number: Size) { @boundaries.prefetc
 
 pub fn Corpus.position_count(self) -> Size { @cells.items.size }
 
-// A stretch's text, without the sentence's punctuation around it. Wordings are in the same group if
-// the words of their readings have the same keys, so it makes no difference how they were cut.
-pub data Wording { text: Text, group: Size }
+// A stretch's text, without the sentence's punctuation around it. Spellings are in the same group
+// if the words of their readings have the same keys, so it makes no difference how they were cut.
+pub data GroupedSpelling { text: Text, group: Size }
 
 // The text at some positions, with the whitespace after the last.
 pub spec fn Corpus.text(self, start: Int, end: Int) -> [u8] {
@@ -272,10 +272,10 @@ pub spec fn Corpus.is_read_as(self, stretch: Span, text: [u8]) -> Bool {
   readings.are_same(@spelling(stretch), text)
 }
 
-// Returns each stretch's wording. The groups are numbered in the order that they're first seen.
-pub fn Corpus.wordings(self, stretches: [Span]) -> List<Wording> {
+// Returns each stretch's spelling. The groups are numbered in the order that they're first seen.
+pub fn Corpus.grouped_spellings(self, stretches: [Span]) -> List<GroupedSpelling> {
   claim result.size == stretches.size
-  claim every i, wording in result { wording.text == @spelling(stretches[i]) }
+  claim every i, spelling in result { spelling.text == @spelling(stretches[i]) }
 
   // Texts that read the same are never in two groups.
   claim every first in result {
@@ -287,21 +287,21 @@ pub fn Corpus.wordings(self, stretches: [Span]) -> List<Wording> {
   for stretch in stretches { @prefetch_keys(stretch) }
   decoded = Passages(@cells, @vocabulary.tokens, stretches)
   var groups = Runs(stretches.size), keys = List<u32>(), new_keys = Map<List<u8>, u32>(), done = 0
-  var found = List<Wording>(), known = Map<Text, Size>()
+  var found = List<GroupedSpelling>(), known = Map<Text, Size>()
   known.reserve(stretches.size)
   found.reserve(stretches.size)
   for n, stretch in stretches {
     invariant found.size == n, done == passages.size_of_first(stretches, n)
-    invariant every wording in found {
+    invariant every spelling in found {
       any reading, group in known {
-        reading == readings.reading_of(wording.text) and group == wording.group
+        reading == readings.reading_of(spelling.text) and group == spelling.group
       }
     }
 
     shift = done - stretch.start
     tokens = stretch.moved(shift)
     done = tokens.end
-    bytes = decoded.wording(tokens)
+    bytes = decoded.spelled_part(tokens)
     text = decoded.text_of(tokens)[bytes.start..bytes.end]
     reading = readings.reading(text)
     group = known.get_or_insert_by(reading, () => {
@@ -320,7 +320,7 @@ pub fn Corpus.wordings(self, stretches: [Span]) -> List<Wording> {
       groups.number(keys.size, k => keys[k])
     })
 
-    found.push(Wording { text, group })
+    found.push(GroupedSpelling { text, group })
   }
 
   found
@@ -334,7 +334,7 @@ fn Corpus.key_number(self, word: Str, edit new_keys: Map<List<u8>, u32>) -> u32 
   @vocabulary.number_of(key) else new_keys.get_or_insert(key, next)
 }
 
-// Whether a quote is a sentence just as it was added, with the wording at these positions in it
+// Whether a quote is a sentence just as it was added, with the spelling at these positions in it
 // marked.
 pub spec fn Corpus.is_quote(self, number: Int, marked: Span?, quote: Quote) -> Bool {
   opaque
@@ -345,13 +345,13 @@ pub spec fn Corpus.is_quote(self, number: Int, marked: Span?, quote: Quote) -> B
   part = marked else return quote.mark is none
   before = @text(start, part.start).size - draft.boundary_mark.size
   start < part.start <= part.end <= end
-    and words.wording_of(@text(part.start, part.end)) is some(kept)
+    and words.spelled_part_of(@text(part.start, part.end)) is some(kept)
     and quote.mark is some(mark)
     and mark.start == before + kept.start
     and mark.end == before + kept.end
 }
 
-// Returns whole sentences, each with the wording at the positions marked_at(i) marked.
+// Returns whole sentences, each with the spelling at the positions marked_at(i) marked.
 pub inline fn Corpus.quotes(self, numbers: [Size], marked_at: fn(Int) -> Span?) -> List<Quote> {
   claim result.size == numbers.size
   claim every i, quote in result { @is_quote(numbers[i], marked_at(i), quote) }
@@ -400,7 +400,7 @@ inline fn Corpus.quote(
     }
 
     before = decoded.text_of(Span { start: tokens.start, end: part.start + shift })
-    decoded.wording(part.moved(shift)).moved(before.size - draft.boundary_mark.size)
+    decoded.spelled_part(part.moved(shift)).moved(before.size - draft.boundary_mark.size)
   })
 
   Quote { text: decoded.text_of(tokens)[draft.boundary_mark.size..], mark }

@@ -26,12 +26,12 @@ test "any sentence reads back byte for byte" (sentences: List<Text>) {
   }
 }
 
-fn wording_of(sentence: Text) -> Text {
+fn spelling_of_whole(sentence: Text) -> Text {
   corpus = corpus_of([sentence])
-  corpus.wordings([Span { start: 1, end: corpus.sentence(0).end }])[0].text
+  corpus.grouped_spellings([Span { start: 1, end: corpus.sentence(0).end }])[0].text
 }
 
-test wording_of {
+test spelling_of_whole {
   "Gaza. "               => "Gaza"
   "(“United Nations”),"  => "United Nations"
   "«الأُمم المتحدة»،"     => "الأُمم المتحدة"

@@ -173,24 +173,24 @@ pub inline fn Passages.text_of(self, tokens: Span) -> Str {
 }
 
 // Returns the part of text_of(tokens) that's left without the sentence's punctuation around it.
-pub fn Passages.wording(self, tokens: Span) -> Span {
-  claim words.wording_of(@between(tokens.start, tokens.end)) == result
+pub fn Passages.spelled_part(self, tokens: Span) -> Span {
+  claim words.spelled_part_of(@between(tokens.start, tokens.end)) == result
 
-  words.wording(@text_of(tokens))
+  words.spelled_part(@text_of(tokens))
 }
 
 // What whitespace separates. It's given as a token if it's sure to have that token's key.
 pub type Word = token(Size) | text(Str)
 
-// Calls `visit` with each word in the `wording` of these tokens. Pieces that were cut apart are one
-// word again, and the words at the ends have only the punctuation that the wording keeps.
-pub inline fn Passages.visit_words(self, tokens: Span, wording: Span, visit: fn(Word)) {
-  kept = wording.moved(@bounds[tokens.start])
+// Calls `visit` with each word in the spelled `part` of these tokens. Pieces that were cut apart
+// are one word again, and the words at the ends have only the punctuation that the spelling keeps.
+pub inline fn Passages.visit_words(self, tokens: Span, part: Span, visit: fn(Word)) {
+  kept = part.moved(@bounds[tokens.start])
   var first = tokens.start
   for last in tokens.start..tokens.end {
     var word = Span { start: @bounds[first], end: @bounds[last + 1] }
     if last + 1 == tokens.end {
-      // A wording has the whitespace after each of its words but the last.
+      // A spelling has the whitespace after each of its words but the last.
       word.end = word.start + unicode.trim(@text[word.start..word.end]).size
     } else if not @ends_with_space(last) {
       continue

@@ -5,7 +5,7 @@ import parallel
 import unicode
 import sorted/numbers
 import ../precedent { Example, Form, Report, Translation, Unclear }
-import ./corpus { Corpus, Wording }
+import ./corpus { Corpus, GroupedSpelling }
 import ./dropping { Prefixes }
 import ./quote { Quote }
 import ./readings
@@ -378,7 +378,7 @@ fn part_start(n: Int, part_count: Size, part_size: Size) -> Int {
   if n == part_count { Int.max_value() } else { n * part_size }
 }
 
-// Puts the variants whose wordings match together. Returns their translations, in the order that
+// Puts the variants whose spellings match together. Returns their translations, in the order that
 // they were first seen and with no examples, and the position of each variant's among them.
 fn translations_of(target: Corpus, variants: [Variant]) -> (List<Translation>, List<Size>) {
   proved require every variant in variants { variant.count > 0 }
@@ -421,12 +421,12 @@ inline fn group_variants(target: Corpus, variants: [Variant]) -> (List<Translati
   var translations = List<Translation>(), groups = List<Size>()
   translations.reserve(variants.size)
   groups.reserve(variants.size)
-  wordings = target.wordings(variants.map(variant => variant.stretch))
-  spec all = wordings
-  for i, wording in take wordings {
+  spellings = target.grouped_spellings(variants.map(variant => variant.stretch))
+  spec all = spellings
+  for i, spelling in take spellings {
     invariant are_grouped(target, variants[..i], groups, translations), are_from(all, translations)
 
-    Wording { text, group } = take wording
+    GroupedSpelling { text, group } = take spelling
     count = variants[i].count
     prove text == target.spelling(variants[i].stretch)
     groups.push(group)

@@ -49,39 +49,39 @@ pub proof fn plain_letter_keeps_key(word: Str, kept: Span) {
   trimming_keeps_core(word, kept, core(word), core(word[kept.start..kept.end]))
 }
 
-// Returns the part of a stretch of text that's shown as its wording, which leaves out the
+// Returns the part of a stretch of text that's shown as its *spelling*, which leaves out the
 // punctuation that belongs to the sentence around it, and the whitespace after it.
-pub inline fn wording(text: Str) -> Span {
-  claim same as long_wording
+pub inline fn spelled_part(text: Str) -> Span {
+  claim same as long_spelled_part
 
-  if plain_wording_size(text) is some(size) { return Span { start: 0, end: size } }
-  long_wording(text)
+  if plain_spelling_size(text) is some(size) { return Span { start: 0, end: size } }
+  long_spelled_part(text)
 }
 
 // The same for proofs, whose texts are any bytes.
-pub spec fn wording_of(text: [u8]) -> Span? {
+pub spec fn spelled_part_of(text: [u8]) -> Span? {
   opaque
 
-  if is_utf8(text) and text.size <= 1 << 48 and known_wording(text) returns _ {
-    known_wording(text)
+  if is_utf8(text) and text.size <= 1 << 48 and known_spelled_part(text) returns _ {
+    known_spelled_part(text)
   } else {
     none
   }
 }
 
 // To a proof, this is none if the call would panic.
-fn known_wording(text: Str) -> Span? { wording(text) }
+fn known_spelled_part(text: Str) -> Span? { spelled_part(text) }
 
 // What a report shows of a stretch that was published as this text.
 pub spec fn spelling_of(text: [u8]) -> [u8] {
-  if wording_of(text) is some(part) and part.start <= part.end <= text.size {
+  if spelled_part_of(text) is some(part) and part.start <= part.end <= text.size {
     text[part.start..part.end]
   } else {
     []
   }
 }
 
-fn long_wording(text: Str) -> Span {
+fn long_spelled_part(text: Str) -> Span {
   // No letter, digit or symbol is ever left out.
   claim char_scan.all_between(text, 0, result.start, characters.is_punctuation)
   claim char_scan.all_between(
@@ -151,8 +151,8 @@ fn has_single_quote(text: Str) -> Bool {
 }
 
 // Most stretches have no punctuation but a comma or a stop at the end. This returns the size of
-// such a one's wording, and may be given the spaces after it too.
-inline fn plain_wording_size(stretch: [u8]) -> Size? {
+// such a one's spelling, and may be given the spaces after it too.
+inline fn plain_spelling_size(stretch: [u8]) -> Size? {
   claim if result is some(size) { is_plain_up_to(stretch, size) }
 
   var bare = stretch

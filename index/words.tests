@@ -44,7 +44,7 @@ test "different words have different keys" {
 test "a stop is ignored on either side of a word" {
   for stop in ".,;:!?…،؛؟".chars {
     expect key("talks{stop}") == key("talks") and key("{stop}talks") == key("talks")
-    expect wording("talks{stop} ") == Span { start: 0, end: 5 }
+    expect spelled_part("talks{stop} ") == Span { start: 0, end: 5 }
   }
 }
 
@@ -71,7 +71,7 @@ test "folding never drops a plain letter, whatever is beside it" {
   }
 }
 
-test "the shortcut to a wording agrees with the long way" (seed: u32) {
+test "the shortcut to a spelling agrees with the long way" (seed: u32) {
   var rng = random.new(seed)
   pieces: List<Text> = [
     "U",
@@ -92,7 +92,7 @@ test "the shortcut to a wording agrees with the long way" (seed: u32) {
   for _ in 0..100 {
     text =
       List.filled_by(1 + rng.below(6), _ => pieces[rng.below(1 + rng.below(pieces.size))]).join("")
-    size = plain_wording_size(text) else continue
-    expect long_wording(text) == Span { start: 0, end: size }
+    size = plain_spelling_size(text) else continue
+    expect long_spelled_part(text) == Span { start: 0, end: size }
   }
 }

@@ -53,11 +53,11 @@ spec fn are_grouped(
     and every translation in translations { is_unmerged(translation) }
 }
 
-// Whether each spelling is a wording from its translation's group.
-spec fn are_from(wordings: [Wording], translations: [Translation]) -> Bool {
+// Whether each spelling was put in its translation's group.
+spec fn are_from(all: [GroupedSpelling], translations: [Translation]) -> Bool {
   every group, translation in translations {
     every spelling in translation.spellings {
-      any wording in wordings { wording.text == spelling.text and wording.group == group }
+      any one in all { one.text == spelling.text and one.group == group }
     }
   }
 }
