@@ -5,40 +5,11 @@ import ./corpus { Corpus }
 import ./char_scan
 import ./span { Span }
 
-// The stretch of the `size` words from `start` on, with its article, or none if that's unclear.
-pub spec fn translation_at(source: Corpus, target: Corpus, start: u32, size: Size) -> Span? {
-  spec linked = source.translation_at(start, size)
-
-  // An article never decides whether it's unclear, and only an Arabic translation takes one in.
-  claim (result is none) == (linked is none)
-  claim target.ledger.is_arabic() or result == linked
-
-  // It loses nothing, and here gains nothing but an article that was cut from its first word.
-  claim if result is some(shown) and linked is some(stretch) {
-    shown == stretch
-      or shown.end == stretch.end
-        and shown.start == stretch.start - 1
-        and is_cut_article(target, shown.start)
-  }
-
-  // Only a link outside the occurrence keeps an article out.
-  claim if result is some(shown) and linked is some(stretch) {
-    if is_cut_article(target, stretch.start - 1) and shown == stretch {
-      any link in source.ledger.links() {
-        link[1 - source.ledger.side] == stretch.start - 1
-          and not start <= link[source.ledger.side] < start + size
-      }
-    }
-  }
-
-  restored_of(source, target, try source.translation_at(start, size))
-}
-
 // Returns a clear occurrence's stretch, with its first word's article if that was cut off.
-pub inline fn restored(source: Corpus, target: Corpus, stretch: Span) -> Span {
+pub inline fn with_article(source: Corpus, target: Corpus, stretch: Span) -> Span {
   proved require corpus.are_paired(source, target)
 
-  claim result == restored_of(source, target, stretch)
+  claim result == with_article_by_rule(source, target, stretch)
 
   article = target.article_key else return stretch
 
@@ -66,8 +37,17 @@ fn is_cut_from_word(target: Corpus, piece: Size) -> Bool {
   }
 }
 
-// The same as `restored`, in terms of the links as they were added.
-spec fn restored_of(source: Corpus, target: Corpus, stretch: Span) -> Span {
+// The same as `with_article`, in terms of the links as they were added.
+pub spec fn with_article_by_rule(source: Corpus, target: Corpus, stretch: Span) -> Span {
+  // Only an Arabic translation takes one in.
+  claim target.ledger.is_arabic() or result == stretch
+
+  // It loses nothing, and gains nothing but an article that was cut from its first word.
+  claim result == stretch
+    or result.end == stretch.end
+      and result.start == stretch.start - 1
+      and is_cut_article(target, result.start)
+
   piece = Size.of(stretch.start - 1) else return stretch
   is_unlinked = every link in source.ledger.links() { link[1 - source.ledger.side] != piece }
   if is_unlinked and is_cut_article(target, piece) {
@@ -75,6 +55,12 @@ spec fn restored_of(source: Corpus, target: Corpus, stretch: Span) -> Span {
   } else {
     stretch
   }
+}
+
+// Whether there's a cut article just before this stretch, and it isn't taken in.
+pub spec fn is_left_out(source: Corpus, target: Corpus, stretch: Span) -> Bool {
+  is_cut_article(target, stretch.start - 1)
+    and with_article_by_rule(source, target, stretch) == stretch
 }
 
 // Whether the piece at this position matches ال, and was cut from the front of a word.

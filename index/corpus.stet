@@ -4,7 +4,6 @@
 // whitespace that the sentence starts with, and its key is the empty one. No word has that key, so
 // no phrase matches across it. Positions count boundaries as well as words.
 import unicode
-import ./alignment
 import ./cells { Cells }
 import ./draft
 import ./ledger { Ledger }
@@ -187,14 +186,6 @@ pub spec fn Corpus.are_within_sentences(self, starts: [u32], size: Int) -> Bool 
   every start in starts {
     every n in 0..@boundaries.size { not start <= @boundaries.number(n) < start + size }
   }
-}
-
-// Where the `size` words from `start` on were translated, or none if that's unclear.
-pub spec fn Corpus.translation_at(self, start: u32, size: Size) -> Span? {
-  alignment.translation_of(@ledger.links(), @ledger.side, Span {
-    start,
-    end: try Size.of(start + size),
-  })
 }
 
 pub inline fn Corpus.token_at(self, position: Size) -> u32 {

@@ -1,40 +1,12 @@
 // Drops the words that translate an occurrence's prefix, since "and Lebanon" isn't another name for
 // Lebanon.
 import ./affixes
-import ./articles
 import ./corpus { Corpus }
 import ./span { Span }
 
 // The letters of the prefix that an occurrence has, by the number of its first word's key. A plain
 // search has none.
 pub type Prefixes = Map<u32, Text>
-
-// The translation of the `size` words from `start` on, before it takes in its cut punctuation, or
-// none if that's unclear.
-pub spec fn translation_at(
-  source: Corpus,
-  target: Corpus,
-  prefixes: Prefixes,
-  start: u32,
-  size: Size,
-) -> Span? {
-  // No word of it links outside the occurrence.
-  claim if result is some(shown) {
-    shown.size() > 0 and every link in source.ledger.links() {
-      not shown.has(link[1 - source.ledger.side])
-        or start <= link[source.ledger.side] < start + size
-    }
-  }
-
-  // A prefix never decides whether it's unclear, and without one it's as in a plain search.
-  claim (result is none) == (source.translation_at(start, size) is none)
-  claim prefixes.has(source.key(start))
-    or result == articles.translation_at(source, target, start, size)
-
-  stretch = try articles.translation_at(source, target, start, size)
-  prefix = prefixes.get(source.key(start)) else return stretch
-  remainder_of(target, prefix, stretch)
-}
 
 // Returns what's left of the stretch of a clear occurrence that has this prefix.
 pub fn remainder(target: Corpus, prefix: Str, stretch: Span) -> Span {
@@ -59,7 +31,7 @@ spec fn is_end_of(stretch: Span, rest: Span) -> Bool {
 }
 
 // The same as `remainder`, for proofs.
-pub spec fn remainder_of(target: Corpus, prefix: Text, stretch: Span) -> Span {
+pub spec fn remainder_by_code(target: Corpus, prefix: Text, stretch: Span) -> Span {
   opaque
 
   claim is_end_of(stretch, result)

@@ -3,38 +3,12 @@
 import unicode
 import ./characters
 import ./corpus { Corpus }
-import ./dropping { Prefixes }
 import ./char_scan
 import ./span { Span }
 
-// What's shown as the translation of the `size` words from `start` on, or none if that's unclear.
-pub spec fn translation_at(
-  source: Corpus,
-  target: Corpus,
-  prefixes: Prefixes,
-  start: u32,
-  size: Size,
-) -> Span? {
-  spec bare = dropping.translation_at(source, target, prefixes, start, size)
-
-  // No word that's shown links outside the occurrence.
-  claim if corpus.are_paired(source, target) and result is some(shown) {
-    shown.size() > 0 and every link in source.ledger.links() {
-      not shown.has(link[1 - source.ledger.side])
-        or start <= link[source.ledger.side] < start + size
-    }
-  }
-
-  // Punctuation never decides whether it's unclear.
-  claim (result is none) == (bare is none)
-  claim if result is some(shown) and bare is some(stretch) { is_widened(target, stretch, shown) }
-
-  restored_of(target, try dropping.translation_at(source, target, prefixes, start, size))
-}
-
 // Returns a translation with the unlinked punctuation that was cut from its ends. A piece with
 // links could only link outside the phrase, since the translation has the phrase's own.
-pub inline fn restored(target: Corpus, stretch: Span) -> Span {
+pub inline fn with_punctuation(target: Corpus, stretch: Span) -> Span {
   claim is_widened(target, stretch, result)
 
   // It leaves none behind.
@@ -67,8 +41,8 @@ spec fn is_cut_off(target: Corpus, position: Int, joint: Int) -> Bool {
     and not target.is_spaced(before)
 }
 
-// The same as `restored`, for proofs.
-pub spec fn restored_of(target: Corpus, stretch: Span) -> Span {
+// The same as `with_punctuation`, for proofs.
+pub spec fn with_punctuation_by_code(target: Corpus, stretch: Span) -> Span {
   opaque
 
   claim is_widened(target, stretch, result)
@@ -76,11 +50,13 @@ pub spec fn restored_of(target: Corpus, stretch: Span) -> Span {
     result.has(link[target.ledger.side]) == stretch.has(link[target.ledger.side])
   }
 
-  known_restored(target, stretch) else stretch
+  known_with_punctuation(target, stretch) else stretch
 }
 
 // To a proof, this is none if the call would panic.
-fn known_restored(target: Corpus, stretch: Span) -> Span? { restored(target, stretch) }
+fn known_with_punctuation(target: Corpus, stretch: Span) -> Span? {
+  with_punctuation(target, stretch)
+}
 
 inline fn is_loose(target: Corpus, piece: Size) -> Bool {
   target.links().is_unlinked(piece) and is_quotes_and_stops(target, piece)

@@ -1,14 +1,12 @@
 // Follows the links of a phrase's occurrences, and counts them by the stretches that they lead to.
 part proofs/tally
 
-import ./alignment
-import ./articles
 import ./corpus { Corpus }
 import ./dropping { Prefixes }
-import ./punctuation
 import ./reaches { Reaches }
 import ./runs { Runs }
 import ./span { Span }
+import ./translating
 
 // Following a hit takes two reads from memory, the first of which says where the second is. So each
 // is started this many hits before the next step, and has arrived by the time that it's needed.
@@ -44,7 +42,7 @@ pub spec data Hits {
 
 // The stretch that a hit is counted under, or none if it's unclear.
 pub spec fn Hits.stretch_at(self, start: u32) -> Span? {
-  punctuation.translation_at(@source, @target, @prefixes, start, @size)
+  translating.translation_at(@source, @target, @prefixes, start, @size)
 }
 
 pub spec fn Hits.count_unclear(self) -> Int { @starts.count(start => @stretch_at(start) is none) }
@@ -137,16 +135,7 @@ pub simd fn count(
     if starts.get(i + lookahead) is some(later) { prefetch_stretch(outward, back, later, size) }
 
     phrase = Span { start, end: start + size }
-    var stretch = alignment.translation(outward, back, source.ledger, phrase)
-    if stretch is some(linked) { stretch = articles.restored(source, target, linked) }
-    if not prefixes.is_empty()
-        and stretch is some(whole)
-        and prefixes.get(source.key_at(start)) is some(prefix) {
-      stretch = dropping.remainder(target, prefix, whole)
-    }
-
-    if stretch is some(bare) { stretch = punctuation.restored(target, bare) }
-
+    stretch = translating.translate(source, target, prefixes, start, size)
     spec before = tally
     tally.add(target, Occurrence { phrase, stretch }, max_examples, edit seen)
     proof adding_a_hit(
