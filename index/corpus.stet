@@ -285,7 +285,7 @@ pub fn Corpus.grouped_spellings(self, stretches: [Span]) -> List<GroupedSpelling
     invariant found.size == n, done == passages.size_of_first(stretches, n)
     invariant every spelling in found {
       any reading, group in known {
-        reading == readings.reading_of(spelling.text) and group == spelling.group
+        reading == readings.reading_by_code(spelling.text) and group == spelling.group
       }
     }
 
@@ -336,7 +336,7 @@ pub spec fn Corpus.is_quote(self, number: Int, marked: Span?, quote: Quote) -> B
   part = marked else return quote.mark is none
   before = @text(start, part.start).size - draft.boundary_mark.size
   start < part.start <= part.end <= end
-    and words.spelled_part_of(@text(part.start, part.end)) is some(kept)
+    and words.spelled_part_by_code(@text(part.start, part.end)) is some(kept)
     and quote.mark is some(mark)
     and mark.start == before + kept.start
     and mark.end == before + kept.end

@@ -30,18 +30,17 @@ spec fn is_end_of(stretch: Span, rest: Span) -> Bool {
   rest.end == stretch.end and (rest.start == stretch.start or stretch.start < rest.start < rest.end)
 }
 
-// The same as `remainder`, for proofs.
+// Calls `remainder` for proofs, which need an answer even for a stretch that it would panic on.
 pub spec fn remainder_by_code(target: Corpus, prefix: Text, stretch: Span) -> Span {
   opaque
 
   claim is_end_of(stretch, result)
 
-  known_remainder(target, prefix, stretch) else stretch
-}
-
-// To a proof, this is none if the call would panic.
-fn known_remainder(target: Corpus, prefix: Str, stretch: Span) -> Span? {
-  remainder(target, prefix, stretch)
+  if remainder(target, prefix, stretch) returns _ {
+    remainder(target, prefix, stretch)
+  } else {
+    stretch
+  }
 }
 
 // Returns the pieces of a stretch's first word, or none if that's its only word.

@@ -174,7 +174,7 @@ pub inline fn Passages.text_of(self, tokens: Span) -> Str {
 
 // Returns the part of text_of(tokens) that's left without the sentence's punctuation around it.
 pub fn Passages.spelled_part(self, tokens: Span) -> Span {
-  claim words.spelled_part_of(@between(tokens.start, tokens.end)) == result
+  claim words.spelled_part_by_code(@between(tokens.start, tokens.end)) == result
 
   words.spelled_part(@text_of(tokens))
 }

@@ -41,7 +41,8 @@ spec fn is_cut_off(target: Corpus, position: Int, joint: Int) -> Bool {
     and not target.is_spaced(before)
 }
 
-// The same as `with_punctuation`, for proofs.
+// Calls `with_punctuation` for proofs, which need an answer even for a stretch that it would panic
+// on.
 pub spec fn with_punctuation_by_code(target: Corpus, stretch: Span) -> Span {
   opaque
 
@@ -50,12 +51,11 @@ pub spec fn with_punctuation_by_code(target: Corpus, stretch: Span) -> Span {
     result.has(link[target.ledger.side]) == stretch.has(link[target.ledger.side])
   }
 
-  known_with_punctuation(target, stretch) else stretch
-}
-
-// To a proof, this is none if the call would panic.
-fn known_with_punctuation(target: Corpus, stretch: Span) -> Span? {
-  with_punctuation(target, stretch)
+  if with_punctuation(target, stretch) returns _ {
+    with_punctuation(target, stretch)
+  } else {
+    stretch
+  }
 }
 
 inline fn is_loose(target: Corpus, piece: Size) -> Bool {

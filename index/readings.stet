@@ -38,18 +38,17 @@ pub fn is_own_reading(text: Str) -> Bool {
   previous != ' '
 }
 
-// The same as `reading` for proofs, whose texts are any bytes.
-pub spec fn reading_of(text: [u8]) -> [u8] {
+// Calls `reading` for proofs, which need an answer for any bytes, even those that it can't take.
+pub spec fn reading_by_code(text: [u8]) -> [u8] {
   opaque
 
-  if is_utf8(text) and text.size <= 1 << 48 and known_reading(text) is some(found) {
-    found
+  if is_utf8(text) and text.size <= 1 << 48 and reading(text) returns _ {
+    reading(text)
   } else {
     text
   }
 }
 
-// To a proof, this is none if the call would panic.
-fn known_reading(text: Str) -> Text? { reading(text) }
-
-pub spec fn are_same(first: [u8], second: [u8]) -> Bool { reading_of(first) == reading_of(second) }
+pub spec fn are_same(first: [u8], second: [u8]) -> Bool {
+  reading_by_code(first) == reading_by_code(second)
+}

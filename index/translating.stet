@@ -7,7 +7,8 @@
 //
 // `translate` runs them, and `translation_at` states them for the claims about a report. There, a
 // step that's `_by_rule` is written again, apart from its code. One that's `_by_code` only calls
-// the code, so all that's proved of it is what it claims.
+// the code, so all that's proved of it is what it claims. It first asks whether the call `returns`,
+// since a spec function needs a value for every input, and a call that panics has none.
 import ./alignment
 import ./articles
 import ./corpus { Corpus }

@@ -58,23 +58,21 @@ pub inline fn spelled_part(text: Str) -> Span {
   long_spelled_part(text)
 }
 
-// The same for proofs, whose texts are any bytes.
-pub spec fn spelled_part_of(text: [u8]) -> Span? {
+// Calls `spelled_part` for proofs, which need an answer for any bytes, even those that it can't
+// take.
+pub spec fn spelled_part_by_code(text: [u8]) -> Span? {
   opaque
 
-  if is_utf8(text) and text.size <= 1 << 48 and known_spelled_part(text) returns _ {
-    known_spelled_part(text)
+  if is_utf8(text) and text.size <= 1 << 48 and spelled_part(text) returns _ {
+    spelled_part(text)
   } else {
     none
   }
 }
 
-// To a proof, this is none if the call would panic.
-fn known_spelled_part(text: Str) -> Span? { spelled_part(text) }
-
 // What a report shows of a stretch that was published as this text.
 pub spec fn spelling_of(text: [u8]) -> [u8] {
-  if spelled_part_of(text) is some(part) and part.start <= part.end <= text.size {
+  if spelled_part_by_code(text) is some(part) and part.start <= part.end <= text.size {
     text[part.start..part.end]
   } else {
     []

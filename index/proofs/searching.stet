@@ -79,11 +79,11 @@ spec fn are_among(spellings: [Spelling], all: [Spelling]) -> Bool {
 // Whether the map has the position of each spelling by its reading, and nothing else.
 spec fn are_places(places: Map<Text, Size>, spellings: [Spelling]) -> Bool {
   (every reading, at in places {
-    at < spellings.size and reading == readings.reading_of(spellings[at].text)
+    at < spellings.size and reading == readings.reading_by_code(spellings[at].text)
   })
     and every at, spelling in spellings {
       any reading, place in places {
-        place == at and reading == readings.reading_of(spelling.text)
+        place == at and reading == readings.reading_by_code(spelling.text)
       }
     }
 }
