@@ -10,7 +10,7 @@ import ./dropping { Prefixes }
 import ./quote { Quote }
 import ./readings
 import ./span { Span }
-import ./tally { Hits, Occurrence, Tally, Variant }
+import ./tally { Hits, Occurrence, Query, Tally, Variant }
 
 // Fewer hits or examples than these aren't worth waking another core for.
 const hits_per_part = 2000
@@ -140,38 +140,32 @@ pub fn search(source: Corpus, target: Corpus, phrase: Str, max_examples: Size) -
   }
 
   words = unicode.words(phrase)
-  report_on(source, target, source.find(words), words.size, Prefixes(), max_examples)
+  prefixes = Prefixes()
+  report_on(Query { source, target, size: words.size, prefixes, max_examples }, source.find(words))
 }
 
-// `starts` has the positions of a phrase of `size` words, in any order.
-pub fn report_on(
-  source: Corpus,
-  target: Corpus,
-  take starts: List<u32>,
-  size: Size,
-  prefixes: Prefixes,
-  max_examples: Size,
-) -> Report {
-  proved require corpus.are_paired(source, target)
+// `starts` has the positions of the phrase, in any order.
+pub fn report_on(query: Query, take starts: List<u32>) -> Report {
+  proved require corpus.are_paired(query.source, query.target)
 
   claim result.counted() == result.occurrences
-  claim is_report_on(Hits { source, target, size, starts: old starts, prefixes }, result)
+  claim is_report_on(query.hits(old starts), result)
 
   occurrences = starts.size
   if occurrences == 0 {
     return Report { occurrences, translations: [], unclear: Unclear { count: 0, examples: [] } }
   }
 
-  hits: ProofOnly<Hits> = proof_only(Hits { source, target, size, starts, prefixes })
-  counts = count_all(source, target, starts, size, prefixes, max_examples)
-  (translations, groups) = translations_of(target, counts.variants)
+  hits: ProofOnly<Hits> = proof_only(query.hits(starts))
+  counts = count_all(query, starts)
+  (translations, groups) = translations_of(query.target, counts.variants)
   var report = Report {
     occurrences,
     translations,
     unclear: Unclear { count: counts.unclear_count, examples: [] },
   }
 
-  add_examples(source, target, counts, groups, max_examples, hits, edit report)
+  add_examples(query, counts, groups, hits, edit report)
   prove is_report_on(hits, report)
   report.translations.sort_by(translation => -translation.count)
   report
@@ -194,27 +188,25 @@ pub fn forms_of(source: Corpus, starts: [u32], size: Size) -> List<Form> {
 
 // `groups` has the position of each variant's translation in the report.
 fn add_examples(
-  source: Corpus,
-  target: Corpus,
+  query: Query,
   counts: Tally,
   groups: [Size],
-  max_examples: Size,
   hits: ProofOnly<Hits>,
   edit report: Report,
 ) {
-  proved require identical(hits.source, source), identical(hits.target, target), counts.is_of(hits)
-  proved require has_true_examples(hits, report),
-    are_groups_of(target, counts.variants, groups, report.translations)
+  proved require identical(hits.source, query.source), identical(hits.target, query.target)
+  proved require counts.is_of(hits), has_true_examples(hits, report)
+  proved require are_groups_of(query.target, counts.variants, groups, report.translations)
 
   claim report.counted() == (old report).counted(), have_same_counts(report, old report)
   claim has_true_examples(hits, report)
 
-  (chosen, owners) = choose(counts, groups, report.translations.size, max_examples)
+  (chosen, owners) = choose(counts, groups, report.translations.size, query.max_examples)
   prove every i, occurrence in chosen {
     belongs(hits, report.translations, occurrence, owners.get(i))
   }
 
-  batches = quote_all(source, target, chosen)
+  batches = quote_all(query.source, query.target, chosen)
   for n, batch in take batches {
     for i, example in take batch {
       place = n * batch_size + i
@@ -277,39 +269,28 @@ inline fn add_example(
 }
 
 // For a common phrase, each core takes the hits in one part of the archive.
-fn count_all(
-  source: Corpus,
-  target: Corpus,
-  take starts: List<u32>,
-  size: Size,
-  prefixes: Prefixes,
-  max_examples: Size,
-) -> Tally {
-  proved require corpus.are_paired(source, target)
+fn count_all(query: Query, take starts: List<u32>) -> Tally {
+  proved require corpus.are_paired(query.source, query.target)
 
   claim result.counted() == old starts.size
-  claim result.is_of(Hits { source, target, size, starts: old starts, prefixes })
+  claim result.is_of(query.hits(old starts))
 
-  spec hits = Hits { source, target, size, starts, prefixes }
+  spec hits = query.hits(starts)
   part_count = min(starts.size / hits_per_part, max_parts)
   if part_count <= 1 {
     numbers.sort_u32s(edit starts)
-    counts = tally.count(source, target, starts, size, prefixes, max_examples)
+    counts = tally.count(query, starts)
     proof tally.reordering(hits, starts, counts)
     return counts
   }
 
-  part_size = source.position_count().ceil_div(part_count)
+  part_size = query.source.position_count().ceil_div(part_count)
   parts = parallel.filled_by(part_count, n => {
     count_within(
-      source,
-      target,
+      query,
       starts,
       part_start(n, part_count, part_size),
       part_start(n + 1, part_count, part_size),
-      size,
-      prefixes,
-      max_examples,
     )
   })
 
@@ -339,20 +320,11 @@ fn count_all(
 }
 
 // Counts the hits from position `first` up to `end`.
-fn count_within(
-  source: Corpus,
-  target: Corpus,
-  starts: [u32],
-  first: Int,
-  end: Int,
-  size: Size,
-  prefixes: Prefixes,
-  max_examples: Size,
-) -> Tally {
+fn count_within(query: Query, starts: [u32], first: Int, end: Int) -> Tally {
   require 0 <= first <= end
-  proved require corpus.are_paired(source, target)
+  proved require corpus.are_paired(query.source, query.target)
 
-  spec hits = Hits { source, target, size, starts: within(starts, first, end), prefixes }
+  spec hits = query.hits(within(starts, first, end))
 
   claim result.counted() == hits.starts.size, result.is_of(hits)
 
@@ -368,7 +340,7 @@ fn count_within(
 
   kept.truncate(count)
   numbers.sort_u32s(edit kept)
-  counts = tally.count(source, target, kept, size, prefixes, max_examples)
+  counts = tally.count(query, kept)
   proof tally.reordering(hits, kept, counts)
   counts
 }

@@ -12,6 +12,15 @@ import ./translating
 // is started this many hits before the next step, and has arrived by the time that it's needed.
 const lookahead = 12
 
+// What a search needs besides its hits. The phrase has `size` words, and is in `source`.
+pub data Query {
+  source: read Corpus,
+  target: read Corpus,
+  size: Size,
+  prefixes: read Prefixes,
+  max_examples: Size,
+}
+
 // Some stretches that are the same token for token. `stretch` is the first of them.
 pub data Variant { stretch: Span, count: Size }
 
@@ -38,6 +47,10 @@ pub spec data Hits {
   size: Size,
   starts: List<u32>,
   prefixes: Prefixes,
+}
+
+pub spec fn Query.hits(self, starts: [u32]) -> Hits {
+  Hits { source: @source, target: @target, size: @size, starts, prefixes: @prefixes }
 }
 
 // The stretch that a hit is counted under, or none if it's unclear.
@@ -103,20 +116,14 @@ pub spec fn Tally.is_of(self, hits: Hits) -> Bool {
     }
 }
 
-// `starts` has the positions of a phrase of `size` words, in increasing order.
-pub simd fn count(
-  source: Corpus,
-  target: Corpus,
-  starts: [u32],
-  size: Size,
-  prefixes: Prefixes,
-  max_examples: Size,
-) -> Tally {
-  proved require corpus.are_paired(source, target)
+// `starts` has the positions of the phrase, in increasing order.
+pub simd fn count(query: Query, starts: [u32]) -> Tally {
+  proved require corpus.are_paired(query.source, query.target)
 
   claim result.counted() == starts.size
-  claim result.is_of(Hits { source, target, size, starts, prefixes })
+  claim result.is_of(query.hits(starts))
 
+  Query { source, target, size, prefixes, max_examples } = query
   outward = source.links()
   back = target.links()
   for start in starts.first_items(2 * lookahead) { outward.prefetch(start, start + size - 1) }
@@ -128,23 +135,19 @@ pub simd fn count(
 
   for i, start in starts {
     // The tally is true of the hits so far.
-    invariant tally.counted() == i,
-      tally.is_of(Hits { source, target, size, starts: starts[..i], prefixes })
+    invariant tally.counted() == i, tally.is_of(query.hits(starts[..i]))
 
     if starts.get(i + 2 * lookahead) is some(later) { outward.prefetch(later, later + size - 1) }
     if starts.get(i + lookahead) is some(later) { prefetch_stretch(outward, back, later, size) }
 
-    phrase = Span { start, end: start + size }
-    stretch = translating.translate(source, target, prefixes, start, size)
+    occurrence = Occurrence {
+      phrase: Span { start, end: start + size },
+      stretch: translating.translate(source, target, prefixes, start, size),
+    }
+
     spec before = tally
-    tally.add(target, Occurrence { phrase, stretch }, max_examples, edit seen)
-    proof adding_a_hit(
-      Hits { source, target, size, starts: starts[..i], prefixes },
-      start,
-      Occurrence { phrase, stretch },
-      before,
-      tally,
-    )
+    tally.add(target, occurrence, max_examples, edit seen)
+    proof adding_a_hit(query.hits(starts[..i]), start, occurrence, before, tally)
   }
 
   tally

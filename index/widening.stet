@@ -9,7 +9,7 @@ import ./affixes
 import ./corpus { Corpus }
 import ./dropping { Prefixes }
 import ./searching
-import ./tally { Hits }
+import ./tally { Hits, Query }
 import ./words
 
 pub spec fn is_report_on(
@@ -42,8 +42,8 @@ pub fn search(
   typed = unicode.words(phrase)
   Found { starts, prefixes } = find(source, language, typed, skip)
   forms = searching.forms_of(source, starts, typed.size)
-  report = searching.report_on(source, target, starts, typed.size, prefixes, max_examples)
-  WideReport { report, forms }
+  query = Query { source, target, size: typed.size, prefixes, max_examples }
+  WideReport { report: searching.report_on(query, starts), forms }
 }
 
 // `starts` has the positions of some occurrences.
