@@ -16,6 +16,7 @@ import ./index/searching
 import ./index/sentences { Sentence }
 import ./index/span
 import ./index/tally { Hits }
+import ./index/true_report
 import ./index/widening
 import ./index/writer { Writer }
 
@@ -24,7 +25,6 @@ pub type Link = links.Link
 pub type BadLink = links.BadLink
 pub type Quote = quote.Quote
 pub type Span = span.Span
-pub type Spelling = searching.Spelling
 
 // Why a pair wasn't added.
 pub type Refusal =
@@ -83,6 +83,10 @@ pub data Form { text: Text, count: Size }
 
 // `text` is the commonest of the spellings, which are in the same order as a Report's translations.
 pub data Translation { text: Text, count: Size, spellings: List<Spelling>, examples: List<Example> }
+
+// One way of writing a translation, and how often it was used. Texts that differ only in what can't
+// be seen are one spelling, and `text` is the one that was published most often.
+pub data Spelling { text: Text, count: Size }
 
 // The occurrences that have no links, or whose stretch has a word that links outside the phrase.
 pub data Unclear { count: Size, examples: List<Example> }
@@ -243,7 +247,7 @@ pub fn Index.search(self, language: Language, phrase: Str, max_examples: Size = 
   spec target = if language == :arabic { @english } else { @arabic }
 
   claim if unicode.words(phrase) returns words and source.find(words) returns starts {
-    searching.is_report_on(
+    true_report.is_report_on(
       Hits { source, target, size: words.size, starts, prefixes: Prefixes() },
       result,
     )

@@ -4,13 +4,13 @@ part proofs/searching
 import parallel
 import unicode
 import sorted/numbers
-import ../precedent { Example, Form, Report, Translation, Unclear }
+import ../precedent { Example, Form, Report, Spelling, Translation, Unclear }
 import ./corpus { Corpus, GroupedSpelling }
 import ./dropping { Prefixes }
 import ./quote { Quote }
 import ./readings
-import ./span { Span }
 import ./tally { Hits, Occurrence, Query, Tally, Variant }
+import ./true_report
 
 // Fewer hits or examples than these aren't worth waking another core for.
 const hits_per_part = 2000
@@ -20,120 +20,12 @@ const max_parts = 4
 // This many examples are decoded together.
 const batch_size = 32
 
-// One way of writing a translation, and how often it was used. Texts that differ only in what can't
-// be seen are one spelling, and `text` is the one that was published most often.
-pub data Spelling { text: Text, count: Size }
-
-// Whether a report says just what the links do of these hits.
-pub spec fn is_report_on(hits: Hits, report: Report) -> Bool {
-  report.occurrences == hits.starts.size
-    and report.unclear.count == hits.count_unclear()
-    // Each spelling is counted as often as a hit's translation reads the same.
-    and (every text: Text {
-      count_listed(report.translations, text) == hits.count_spelled(text)
-    })
-    and are_published(hits, report.translations)
-    and (every translation in report.translations { is_consistent(translation) })
-    and share_no_spelling(report.translations)
-    and has_true_examples(hits, report)
-}
-
-// Whether each spelling is shown just as one of its hits was published.
-spec fn are_published(hits: Hits, translations: [Translation]) -> Bool {
-  every translation in translations {
-    every spelling in translation.spellings { hits.has_published(spelling.text) }
-  }
-}
-
-spec fn share_no_spelling(translations: [Translation]) -> Bool {
-  every j in 0..translations.size {
-    every i in 0..j {
-      are_apart(translations[i].spellings, translations[j].spellings)
-    }
-  }
-}
-
-spec fn are_apart(first: [Spelling], second: [Spelling]) -> Bool {
-  every one in first {
-    every other in second { not readings.are_same(one.text, other.text) }
-  }
-}
-
-spec fn count_listed(translations: [Translation], text: [u8]) -> Int {
-  translations.sum(translation => count_among(translation.spellings, text))
-}
-
-spec fn count_among(spellings: [Spelling], text: [u8]) -> Int {
-  spellings.sum(spelling => if readings.are_same(spelling.text, text) { spelling.count } else { 0 })
-}
-
-// Whether a translation is its spellings added up, and is shown as the commonest.
-spec fn is_consistent(translation: Translation) -> Bool {
-  spellings = translation.spellings
-  translation.count == spellings.sum(spelling => spelling.count)
-    and are_distinct(spellings)
-    and spellings.first() is some(first)
-    and translation.text == first.text
-    and every spelling in spellings { 0 < spelling.count <= first.count }
-}
-
-spec fn are_distinct(spellings: [Spelling]) -> Bool {
-  every j in 0..spellings.size {
-    every i in 0..j { not readings.are_same(spellings[i].text, spellings[j].text) }
-  }
-}
-
-// Whether each example quotes a hit that's counted where the example is listed.
-spec fn has_true_examples(hits: Hits, report: Report) -> Bool {
-  (every example in report.unclear.examples { is_unclear_example(hits, example) })
-    and every translation in report.translations {
-      every example in translation.examples { is_example_of(hits, translation.spellings, example) }
-    }
-}
-
-spec fn is_unclear_example(hits: Hits, example: Example) -> Bool {
-  any occurrence: Occurrence {
-    hits.has(occurrence)
-      and occurrence.stretch is none
-      and quotes(hits.source, hits.target, occurrence, example)
-  }
-}
-
-spec fn is_example_of(hits: Hits, spellings: [Spelling], example: Example) -> Bool {
-  any occurrence: Occurrence {
-    hits.has(occurrence)
-      and is_spelled_among(hits.target, spellings, occurrence.stretch)
-      and quotes(hits.source, hits.target, occurrence, example)
-  }
-}
-
-spec fn is_spelled_among(target: Corpus, spellings: [Spelling], stretch: Span?) -> Bool {
-  stretch is some(found) and any spelling in spellings { target.is_read_as(found, spelling.text) }
-}
-
-spec fn quotes(source: Corpus, target: Corpus, occurrence: Occurrence, example: Example) -> Bool {
-  source.is_quote(example.pair, occurrence.phrase, example.source)
-    and target.is_quote(example.pair, occurrence.stretch, example.target)
-}
-
-// Whether each form is spelled as one of the phrases at these positions is, and no text is listed
-// twice.
-pub spec fn are_forms_of(source: Corpus, starts: [u32], size: Size, forms: [Form]) -> Bool {
-  (every form in forms {
-    tally.has_written(source, starts, size, form.text)
-      and tally.count_written(source, starts, size, form.text) <= form.count
-  })
-    and every j in 0..forms.size {
-      every i in 0..j { not readings.are_same(forms[i].text, forms[j].text) }
-    }
-}
-
 pub fn search(source: Corpus, target: Corpus, phrase: Str, max_examples: Size) -> Report {
   proved require corpus.are_paired(source, target)
 
   claim result.counted() == result.occurrences
   claim if unicode.words(phrase) returns typed and source.find(typed) returns found {
-    is_report_on(
+    true_report.is_report_on(
       Hits { source, target, size: typed.size, starts: found, prefixes: Prefixes() },
       result,
     )
@@ -149,7 +41,7 @@ pub fn report_on(query: Query, take starts: List<u32>) -> Report {
   proved require corpus.are_paired(query.source, query.target)
 
   claim result.counted() == result.occurrences
-  claim is_report_on(query.hits(old starts), result)
+  claim true_report.is_report_on(query.hits(old starts), result)
 
   occurrences = starts.size
   if occurrences == 0 {
@@ -166,7 +58,7 @@ pub fn report_on(query: Query, take starts: List<u32>) -> Report {
   }
 
   add_examples(query, counts, groups, hits, edit report)
-  prove is_report_on(hits, report)
+  prove true_report.is_report_on(hits, report)
   report.translations.sort_by(translation => -translation.count)
   report
 }
@@ -174,10 +66,13 @@ pub fn report_on(query: Query, take starts: List<u32>) -> Report {
 // Groups, spells and orders the phrases at these positions as if they were translations. `starts`
 // is in increasing order.
 pub fn forms_of(source: Corpus, starts: [u32], size: Size) -> List<Form> {
-  claim result.sum(form => form.count) == starts.size, are_forms_of(source, starts, size, result)
+  claim result.sum(form => form.count) == starts.size,
+    true_report.are_forms_of(source, starts, size, result)
 
   (groups, _) = translations_of(source, tally.count_phrases(source, starts, size))
-  prove every n, group in groups { 0 < count_listed(groups, group.text) <= group.count } by {
+  prove every n, group in groups {
+    0 < true_report.count_listed(groups, group.text) <= group.count
+  } by {
     counted_in_own_translation(groups, n)
   }
 
@@ -195,11 +90,11 @@ fn add_examples(
   edit report: Report,
 ) {
   proved require identical(hits.source, query.source), identical(hits.target, query.target)
-  proved require counts.is_of(hits), has_true_examples(hits, report)
+  proved require counts.is_of(hits), true_report.has_true_examples(hits, report)
   proved require are_groups_of(query.target, counts.variants, groups, report.translations)
 
   claim report.counted() == (old report).counted(), have_same_counts(report, old report)
-  claim has_true_examples(hits, report)
+  claim true_report.has_true_examples(hits, report)
 
   (chosen, owners) = choose(counts, groups, report.translations.size, query.max_examples)
   prove every i, occurrence in chosen {
@@ -255,12 +150,12 @@ inline fn add_example(
   occurrence: ProofOnly<Occurrence>,
   edit report: Report,
 ) {
-  proved require has_true_examples(hits, report),
+  proved require true_report.has_true_examples(hits, report),
     belongs(hits, report.translations, occurrence, owner)
-  proved require quotes(hits.source, hits.target, occurrence, example)
+  proved require true_report.quotes(hits.source, hits.target, occurrence, example)
 
   claim report.counted() == (old report).counted(), have_same_counts(report, old report)
-  claim has_true_examples(hits, report)
+  claim true_report.has_true_examples(hits, report)
 
   match owner {
     some(group) => report.translations[group].examples.push(example)
@@ -357,14 +252,14 @@ fn translations_of(target: Corpus, variants: [Variant]) -> (List<Translation>, L
 
   claim result.0.sum(translation => translation.count) == variants.sum(variant => variant.count)
   claim every text: Text {
-    count_listed(result.0, text) == tally.count_spelled(target, variants, text)
+    true_report.count_listed(result.0, text) == tally.count_spelled(target, variants, text)
   }
 
   claim every translation in result.0 {
-    is_consistent(translation) and translation.examples.is_empty()
+    true_report.is_consistent(translation) and translation.examples.is_empty()
   }
 
-  claim are_groups_of(target, variants, result.1, result.0), share_no_spelling(result.0)
+  claim are_groups_of(target, variants, result.1, result.0), true_report.share_no_spelling(result.0)
   claim are_spellings_of(target, variants, result.0)
 
   (unmerged, groups) = group_variants(target, variants)
@@ -387,7 +282,7 @@ fn translations_of(target: Corpus, variants: [Variant]) -> (List<Translation>, L
 inline fn group_variants(target: Corpus, variants: [Variant]) -> (List<Translation>, List<Size>) {
   proved require every variant in variants { variant.count > 0 }
 
-  claim are_grouped(target, variants, result.1, result.0), share_no_spelling(result.0)
+  claim are_grouped(target, variants, result.1, result.0), true_report.share_no_spelling(result.0)
   claim are_spellings_of(target, variants, result.0)
 
   var translations = List<Translation>(), groups = List<Size>()
@@ -416,7 +311,7 @@ inline fn group_variants(target: Corpus, variants: [Variant]) -> (List<Translati
 // Adds up the spellings that read the same, and puts the commonest first. A tie goes to the one
 // that was seen first.
 fn merge(edit spellings: List<Spelling>) {
-  claim have_same_totals(spellings, old spellings), are_distinct(spellings)
+  claim have_same_totals(spellings, old spellings), true_report.are_distinct(spellings)
   claim every spelling in spellings { 0 < spelling.count <= spellings[0].count }
   claim are_among(spellings, old spellings)
 
@@ -462,7 +357,9 @@ inline fn add_up_copies(edit spellings: List<Spelling>) {
 fn joined_by_reading(spellings: [Spelling]) -> List<Spelling> {
   proved require every spelling in spellings { spelling.count > 0 }
 
-  claim have_same_totals(result, spellings), are_distinct(result), are_among(result, spellings)
+  claim have_same_totals(result, spellings),
+    true_report.are_distinct(result),
+    are_among(result, spellings)
   claim every spelling in result { spelling.count > 0 }
 
   var joined = List<Spelling>(), shown_counts = List<Size>(), places = Map<Text, Size>()

@@ -10,6 +10,7 @@ import ./corpus { Corpus }
 import ./dropping { Prefixes }
 import ./searching
 import ./tally { Hits, Query }
+import ./true_report
 import ./words
 
 pub spec fn is_report_on(
@@ -20,8 +21,8 @@ pub spec fn is_report_on(
   wide: WideReport,
 ) -> Bool {
   hits = Hits { source, target, size, starts: found.starts, prefixes: found.prefixes }
-  searching.is_report_on(hits, wide.report)
-    and searching.are_forms_of(source, found.starts, size, wide.forms)
+  true_report.is_report_on(hits, wide.report)
+    and true_report.are_forms_of(source, found.starts, size, wide.forms)
 }
 
 pub fn search(

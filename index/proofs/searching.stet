@@ -35,7 +35,7 @@ spec fn are_groups_of(
 ) -> Bool {
   groups.size == variants.size and every i, group in groups {
     group < translations.size
-      and is_spelled_among(target, translations[group].spellings, variants[i].stretch)
+      and true_report.is_spelled_among(target, translations[group].spellings, variants[i].stretch)
   }
 }
 
@@ -48,7 +48,7 @@ spec fn are_grouped(
   are_groups_of(target, variants, groups, translations)
     and translations.sum(translation => translation.count) == variants.sum(variant => variant.count)
     and (every text: Text {
-      count_listed(translations, text) == tally.count_spelled(target, variants, text)
+      true_report.count_listed(translations, text) == tally.count_spelled(target, variants, text)
     })
     and every translation in translations { is_unmerged(translation) }
 }
@@ -96,7 +96,9 @@ spec fn is_unmerged(translation: Translation) -> Bool {
 
 spec fn have_same_totals(first: [Spelling], second: [Spelling]) -> Bool {
   first.sum(spelling => spelling.count) == second.sum(spelling => spelling.count)
-    and every text: Text { count_among(first, text) == count_among(second, text) }
+    and every text: Text {
+      true_report.count_among(first, text) == true_report.count_among(second, text)
+    }
 }
 
 // Whether the map has the first position of each text among the first `count`.
@@ -109,7 +111,7 @@ spec fn are_firsts(firsts: Map<Text, Size>, spellings: [Spelling], count: Int) -
 }
 
 spec fn is_merged(before: Translation, after: Translation) -> Bool {
-  is_consistent(after)
+  true_report.is_consistent(after)
     and after.count == before.count
     and after.examples.is_empty()
     and have_same_totals(after.spellings, before.spellings)
@@ -121,7 +123,10 @@ proof fn merging_keeps_counts(before: [Translation], after: [Translation]) {
     every i in 0..before.size { is_unmerged(before[i]) and is_merged(before[i], after[i]) }
 
   claim after.sum(translation => translation.count) == before.sum(translation => translation.count)
-  claim every text: Text { count_listed(after, text) == count_listed(before, text) }
+  claim every text: Text {
+    true_report.count_listed(after, text) == true_report.count_listed(before, text)
+  }
+
   claim every i in 0..before.size {
     every spelling in before[i].spellings {
       any kept in after[i].spellings { readings.are_same(kept.text, spelling.text) }
@@ -133,20 +138,22 @@ proof fn merging_keeps_counts(before: [Translation], after: [Translation]) {
 
 proof fn listed_if_counted(before: [Spelling], after: [Spelling], text: Text) {
   require any spelling in before { spelling.text == text and spelling.count > 0 }
-  require count_among(after, text) == count_among(before, text)
+  require true_report.count_among(after, text) == true_report.count_among(before, text)
 
   claim any spelling in after { readings.are_same(spelling.text, text) }
 }
 
 proof fn counted_in_own_translation(translations: [Translation], n: Int) {
-  require 0 <= n < translations.size, share_no_spelling(translations)
-  require every translation in translations { is_consistent(translation) }
+  require 0 <= n < translations.size, true_report.share_no_spelling(translations)
+  require every translation in translations { true_report.is_consistent(translation) }
 
   spec own = translations[n]
 
-  claim 0 < count_listed(translations, own.text) <= own.count
+  claim 0 < true_report.count_listed(translations, own.text) <= own.count
 
-  prove every i, other in translations { i == n or count_among(other.spellings, own.text) == 0 }
+  prove every i, other in translations {
+    i == n or true_report.count_among(other.spellings, own.text) == 0
+  }
 }
 
 // Whether two reports differ only in their examples.
@@ -177,7 +184,7 @@ spec fn belongs(
   if not hits.has(occurrence) { return false }
   group = owner else return occurrence.stretch is none
   group < translations.size
-    and is_spelled_among(hits.target, translations[group].spellings, occurrence.stretch)
+    and true_report.is_spelled_among(hits.target, translations[group].spellings, occurrence.stretch)
 }
 
 spec fn is_batch_of(
@@ -188,6 +195,7 @@ spec fn is_batch_of(
   batch: [Example],
 ) -> Bool {
   every i, example in batch {
-    all.get(n * batch_size + i) is some(occurrence) and quotes(source, target, occurrence, example)
+    all.get(n * batch_size + i) is some(occurrence)
+      and true_report.quotes(source, target, occurrence, example)
   }
 }
