@@ -6,6 +6,7 @@ import unicode
 import ../precedent { Example, Form, Report, Spelling, Translation, Unclear }
 import ./corpus { Corpus, GroupedSpelling }
 import ./dropping { Prefixes }
+import ./merging
 import ./parallel_tally
 import ./quote { Quote }
 import ./readings
@@ -186,7 +187,7 @@ fn translations_of(target: Corpus, variants: [Variant]) -> (List<Translation>, L
     invariant every i in 0..n { is_merged(listed[i], translations[i]) }
     invariant every i in n..listed.size { translations[i] == listed[i] }
 
-    if translation.spellings.size > 1 { merge(edit translation.spellings) }
+    if translation.spellings.size > 1 { merging.merge(edit translation.spellings) }
     translation.text = translation.spellings[0].text
   }
 
@@ -222,82 +223,6 @@ inline fn group_variants(target: Corpus, variants: [Variant]) -> (List<Translati
   }
 
   (translations, groups)
-}
-
-// Adds up the spellings that read the same, and puts the commonest first. A tie goes to the one
-// that was seen first.
-fn merge(edit spellings: List<Spelling>) {
-  claim have_same_totals(spellings, old spellings), true_report.are_distinct(spellings)
-  claim every spelling in spellings { 0 < spelling.count <= spellings[0].count }
-  claim are_among(spellings, old spellings)
-
-  add_up_copies(edit spellings)
-  if spellings.any(spelling => not readings.is_own_reading(spelling.text)) {
-    spellings = joined_by_reading(spellings)
-  }
-
-  spellings.sort_by(spelling => -spelling.count)
-}
-
-// Adds up the spellings that have the same bytes, where the first of them was.
-inline fn add_up_copies(edit spellings: List<Spelling>) {
-  claim have_same_totals(spellings, old spellings), are_among(spellings, old spellings)
-  claim every j, spelling in spellings {
-    spelling.count > 0 and every i in 0..j { spellings[i].text != spelling.text }
-  }
-
-  var firsts = Map<Text, Size>()
-  for i in 0..spellings.size {
-    invariant spellings.size == old spellings.size, have_same_totals(spellings, old spellings)
-    invariant every j, spelling in spellings { spelling.text == (old spellings)[j].text }
-    invariant every j in 0..i {
-      spellings[j].count == 0 or every k in 0..j { spellings[k].text != spellings[j].text }
-    }
-
-    invariant spellings.size <= 32 or are_firsts(firsts, spellings, i)
-
-    first = if spellings.size <= 32 {
-      spellings[..i].find_where(earlier => earlier.text == spellings[i].text) else i
-    } else {
-      firsts.get_or_insert(spellings[i].text, i)
-    }
-
-    count = replace(edit spellings[i].count, 0)
-    spellings[first].count += count
-  }
-
-  spellings.retain(spelling => spelling.count > 0)
-}
-
-// The same for those that read the same. Each is shown as it was most often published, or first.
-fn joined_by_reading(spellings: [Spelling]) -> List<Spelling> {
-  proved require every spelling in spellings { spelling.count > 0 }
-
-  claim have_same_totals(result, spellings),
-    true_report.are_distinct(result),
-    are_among(result, spellings)
-  claim every spelling in result { spelling.count > 0 }
-
-  var joined = List<Spelling>(), shown_counts = List<Size>(), places = Map<Text, Size>()
-  for n, spelling in spellings {
-    invariant have_same_totals(joined, spellings[..n]), are_among(joined, spellings)
-    invariant are_places(places, joined), every one in joined { one.count > 0 }
-
-    at = places.get_or_insert(readings.reading(spelling.text), joined.size)
-    if at == joined.size {
-      joined.push(spelling)
-      shown_counts.push(spelling.count)
-      continue
-    }
-
-    joined[at].count += spelling.count
-    if spelling.count > shown_counts[at] {
-      joined[at].text = spelling.text
-      shown_counts[at] = spelling.count
-    }
-  }
-
-  joined
 }
 
 // Returns the examples in batches. These are the only whole sentences that a search decodes.
