@@ -3,14 +3,13 @@ part proofs/searching
 
 import parallel
 import unicode
-import ../precedent { Example, Form, Report, Spelling, Translation, Unclear }
-import ./corpus { Corpus, GroupedSpelling }
+import ../precedent { Example, Report, Translation, Unclear }
+import ./corpus { Corpus }
 import ./dropping { Prefixes }
-import ./merging
+import ./grouping
 import ./parallel_tally
 import ./quote { Quote }
-import ./readings
-import ./tally { Hits, Occurrence, Query, Tally, Variant }
+import ./tally { Hits, Occurrence, Query, Tally }
 import ./true_report
 
 // Fewer examples than this aren't worth waking another core for.
@@ -49,7 +48,7 @@ pub fn report_on(query: Query, take starts: List<u32>) -> Report {
 
   hits: ProofOnly<Hits> = proof_only(query.hits(starts))
   counts = parallel_tally.count(query, starts)
-  (translations, groups) = translations_of(query.target, counts.variants)
+  (translations, groups) = grouping.translations_of(query.target, counts.variants)
   var report = Report {
     occurrences,
     translations,
@@ -62,24 +61,6 @@ pub fn report_on(query: Query, take starts: List<u32>) -> Report {
   report
 }
 
-// Groups, spells and orders the phrases at these positions as if they were translations. `starts`
-// is in increasing order.
-pub fn forms_of(source: Corpus, starts: [u32], size: Size) -> List<Form> {
-  claim result.sum(form => form.count) == starts.size,
-    true_report.are_forms_of(source, starts, size, result)
-
-  (groups, _) = translations_of(source, tally.count_phrases(source, starts, size))
-  prove every n, group in groups {
-    0 < true_report.count_listed(groups, group.text) <= group.count
-  } by {
-    counted_in_own_translation(groups, n)
-  }
-
-  var forms = groups.map(group => Form { text: group.text, count: group.count })
-  forms.sort_by(form => -form.count)
-  forms
-}
-
 // `groups` has the position of each variant's translation in the report.
 fn add_examples(
   query: Query,
@@ -90,7 +71,7 @@ fn add_examples(
 ) {
   proved require identical(hits.source, query.source), identical(hits.target, query.target)
   proved require counts.is_of(hits), true_report.has_true_examples(hits, report)
-  proved require are_groups_of(query.target, counts.variants, groups, report.translations)
+  proved require grouping.are_groups_of(query.target, counts.variants, groups, report.translations)
 
   claim report.counted() == (old report).counted(), have_same_counts(report, old report)
   claim true_report.has_true_examples(hits, report)
@@ -160,69 +141,6 @@ inline fn add_example(
     some(group) => report.translations[group].examples.push(example)
     none => report.unclear.examples.push(example)
   }
-}
-
-// Puts the variants whose spellings match together. Returns their translations, in the order that
-// they were first seen and with no examples, and the position of each variant's among them.
-fn translations_of(target: Corpus, variants: [Variant]) -> (List<Translation>, List<Size>) {
-  proved require every variant in variants { variant.count > 0 }
-
-  claim result.0.sum(translation => translation.count) == variants.sum(variant => variant.count)
-  claim every text: Text {
-    true_report.count_listed(result.0, text) == tally.count_spelled(target, variants, text)
-  }
-
-  claim every translation in result.0 {
-    true_report.is_consistent(translation) and translation.examples.is_empty()
-  }
-
-  claim are_groups_of(target, variants, result.1, result.0), true_report.share_no_spelling(result.0)
-  claim are_spellings_of(target, variants, result.0)
-
-  (unmerged, groups) = group_variants(target, variants)
-  var translations = unmerged
-  spec listed = translations
-  for n, edit translation in translations {
-    invariant translations.size == listed.size
-    invariant every i in 0..n { is_merged(listed[i], translations[i]) }
-    invariant every i in n..listed.size { translations[i] == listed[i] }
-
-    if translation.spellings.size > 1 { merging.merge(edit translation.spellings) }
-    translation.text = translation.spellings[0].text
-  }
-
-  proof merging_keeps_counts(listed, translations)
-  (translations, groups)
-}
-
-// The same, but with a spelling for each variant, and no text for a translation.
-inline fn group_variants(target: Corpus, variants: [Variant]) -> (List<Translation>, List<Size>) {
-  proved require every variant in variants { variant.count > 0 }
-
-  claim are_grouped(target, variants, result.1, result.0), true_report.share_no_spelling(result.0)
-  claim are_spellings_of(target, variants, result.0)
-
-  var translations = List<Translation>(), groups = List<Size>()
-  translations.reserve(variants.size)
-  groups.reserve(variants.size)
-  spellings = target.grouped_spellings(variants.map(variant => variant.stretch))
-  spec all = spellings
-  for i, spelling in take spellings {
-    invariant are_grouped(target, variants[..i], groups, translations), are_from(all, translations)
-
-    GroupedSpelling { text, group } = take spelling
-    count = variants[i].count
-    prove text == target.spelling(variants[i].stretch)
-    groups.push(group)
-    if group == translations.size {
-      translations.push(Translation { text: "", count: 0, spellings: [], examples: [] })
-    }
-
-    translations[group].count += count
-    translations[group].spellings.push(Spelling { text, count })
-  }
-
-  (translations, groups)
 }
 
 // Returns the examples in batches. These are the only whole sentences that a search decodes.

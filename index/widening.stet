@@ -8,6 +8,7 @@ import ../precedent { Language, WideReport }
 import ./affixes
 import ./corpus { Corpus }
 import ./dropping { Prefixes }
+import ./forms { forms_of }
 import ./searching
 import ./tally { Hits, Query }
 import ./true_report
@@ -42,7 +43,7 @@ pub fn search(
 
   typed = unicode.words(phrase)
   Found { starts, prefixes } = find(source, language, typed, skip)
-  forms = searching.forms_of(source, starts, typed.size)
+  forms = forms_of(source, starts, typed.size)
   query = Query { source, target, size: typed.size, prefixes, max_examples }
   WideReport { report: searching.report_on(query, starts), forms }
 }
