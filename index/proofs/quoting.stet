@@ -1,5 +1,5 @@
-// Follows a tally's counts and occurrences into the report.
-part of searching
+// Follows a tally's occurrences into the report's examples.
+part of quoting
 
 // Whether two reports differ only in their examples.
 spec fn have_same_counts(first: Report, second: Report) -> Bool {
@@ -29,7 +29,7 @@ spec fn belongs(
   if not hits.has(occurrence) { return false }
   group = owner else return occurrence.stretch is none
   group < translations.size
-    and true_report.is_spelled_among(hits.target, translations[group].spellings, occurrence.stretch)
+    and is_spelled_among(hits.target, translations[group].spellings, occurrence.stretch)
 }
 
 spec fn is_batch_of(
@@ -40,7 +40,6 @@ spec fn is_batch_of(
   batch: [Example],
 ) -> Bool {
   every i, example in batch {
-    all.get(n * batch_size + i) is some(occurrence)
-      and true_report.quotes(source, target, occurrence, example)
+    all.get(n * batch_size + i) is some(occurrence) and quotes(source, target, occurrence, example)
   }
 }
