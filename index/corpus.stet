@@ -202,10 +202,7 @@ pub inline fn Corpus.text_at(self, position: Size) -> Str {
 }
 
 // Whether the word at this position was published with whitespace after it.
-pub inline fn Corpus.is_spaced(self, position: Size) -> Bool {
-  token = @text_at(position)
-  token.ends_with(" ") or unicode.trim(token).size < token.size
-}
+pub inline fn Corpus.is_spaced(self, position: Size) -> Bool { words.is_spaced(@text_at(position)) }
 
 pub inline fn Corpus.key_at(self, position: Size) -> u32 {
   claim result == @key(position)

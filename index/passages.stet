@@ -192,7 +192,7 @@ pub inline fn Passages.visit_words(self, tokens: Span, part: Span, visit: fn(Wor
     if last + 1 == tokens.end {
       // A spelling has the whitespace after each of its words but the last.
       word.end = word.start + unicode.trim(@text[word.start..word.end]).size
-    } else if not @ends_with_space(last) {
+    } else if not words.is_spaced(@text_of(Span { start: last, end: last + 1 })) {
       continue
     }
 
@@ -205,9 +205,4 @@ pub inline fn Passages.visit_words(self, tokens: Span, part: Span, visit: fn(Wor
 
     first = last + 1
   }
-}
-
-inline fn Passages.ends_with_space(self, token: Size) -> Bool {
-  end = @bounds[token + 1]
-  @text[end - 1] == ' ' or unicode.trim(@text[@bounds[token]..end]).size < end - @bounds[token]
 }

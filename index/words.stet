@@ -49,6 +49,11 @@ pub proof fn plain_letter_keeps_key(word: Str, kept: Span) {
   trimming_keeps_core(word, kept, core(word), core(word[kept.start..kept.end]))
 }
 
+// Whether a word's token has whitespace after the word.
+pub inline fn is_spaced(token: Str) -> Bool {
+  token.ends_with(" ") or unicode.trim(token).size < token.size
+}
+
 // Returns the part of a stretch of text that's shown as its *spelling*, which leaves out the
 // punctuation that belongs to the sentence around it, and the whitespace after it.
 pub inline fn spelled_part(text: Str) -> Span {
