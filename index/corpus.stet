@@ -14,7 +14,6 @@ import ./sketches { Keys }
 import ./quote { Quote }
 import ./reaches { Reaches }
 import ./readings
-import ./runs { Runs }
 import ./sortedness
 import ./sorting
 import ./span { Span }
@@ -152,6 +151,8 @@ pub fn Corpus.keys_of(self, phrase: [Str]) -> List<u32>? {
   keys
 }
 
+pub fn Corpus.key_count(self) -> Size { @vocabulary.key_count }
+
 pub fn Corpus.number_of(self, key: [u8]) -> u32? { @vocabulary.number_of(key) }
 
 // Returns each position at which these words come in a row, in no useful order.
@@ -242,10 +243,6 @@ pub inline fn Corpus.prefetch_sentence(self, number: Size) { @boundaries.prefetc
 
 pub fn Corpus.position_count(self) -> Size { @cells.items.size }
 
-// A stretch's text, without the sentence's punctuation around it. Spellings are in the same group
-// if the words of their readings have the same keys, so it makes no difference how they were cut.
-pub data GroupedSpelling { text: Text, group: Size }
-
 // The text at some positions, with the whitespace after the last.
 pub spec fn Corpus.text(self, start: Int, end: Int) -> [u8] {
   passages.published(@cells, @vocabulary.tokens, start, end)
@@ -260,66 +257,44 @@ pub spec fn Corpus.is_read_as(self, stretch: Span, text: [u8]) -> Bool {
   readings.are_same(@spelling(stretch), text)
 }
 
-// Returns each stretch's spelling. The groups are numbered in the order that they're first seen.
-pub fn Corpus.grouped_spellings(self, stretches: [Span]) -> List<GroupedSpelling> {
-  claim result.size == stretches.size
-  claim every i, spelling in result { spelling.text == @spelling(stretches[i]) }
-
-  // Texts that read the same are never in two groups.
-  claim every first in result {
-    every second in result {
-      not readings.are_same(first.text, second.text) or first.group == second.group
-    }
-  }
+// Decodes some stretches together. It also starts loading their keys, which are wanted next.
+pub inline fn Corpus.decode(self, stretches: [Span]) -> Passages {
+  claim @is_decoded(stretches, result)
 
   for stretch in stretches { @prefetch_keys(stretch) }
-  decoded = Passages(@cells, @vocabulary.tokens, stretches)
-  var groups = Runs(stretches.size), keys = List<u32>(), new_keys = Map<List<u8>, u32>(), done = 0
-  var found = List<GroupedSpelling>(), known = Map<Text, Size>()
-  known.reserve(stretches.size)
-  found.reserve(stretches.size)
-  for n, stretch in stretches {
-    invariant found.size == n, done == passages.size_of_first(stretches, n)
-    invariant every spelling in found {
-      any reading, group in known {
-        reading == readings.reading_by_code(spelling.text) and group == spelling.group
-      }
-    }
-
-    shift = done - stretch.start
-    tokens = stretch.moved(shift)
-    done = tokens.end
-    bytes = decoded.spelled_part(tokens)
-    text = decoded.text_of(tokens)[bytes.start..bytes.end]
-    reading = readings.reading(text)
-    group = known.get_or_insert_by(reading, () => {
-      keys.clear()
-      if reading == text {
-        decoded.visit_words(tokens, bytes, word => {
-          keys.push(match word {
-            :token(token) => @vocabulary.keys[@token_at(token - shift)]
-            :text(joined) => @key_number(joined, edit new_keys)
-          })
-        })
-      } else {
-        for word in unicode.words(reading) { keys.push(@key_number(word, edit new_keys)) }
-      }
-
-      groups.number(keys.size, k => keys[k])
-    })
-
-    found.push(GroupedSpelling { text, group })
-  }
-
-  found
+  Passages(@cells, @vocabulary.tokens, stretches)
 }
 
-// The vocabulary may not have a word's key, as when the word was only ever added in pieces.
-// `new_keys` numbers such keys after the vocabulary's.
-fn Corpus.key_number(self, word: Str, edit new_keys: Map<List<u8>, u32>) -> u32 {
-  key = words.key(word)
-  next = u32(@vocabulary.key_count + new_keys.size)
-  @vocabulary.number_of(key) else new_keys.get_or_insert(key, next)
+pub spec fn Corpus.is_decoded(self, stretches: [Span], decoded: Passages) -> Bool {
+  every i, stretch in stretches {
+    decoded.has(passages.size_of_first(stretches, i), @cells, @vocabulary.tokens, stretch)
+  }
+}
+
+// The stretch at position `start` was decoded as these `tokens`. Its spelling is `text`, which is
+// this `part` of their bytes.
+pub data SpelledStretch { start: Size, tokens: Span, part: Span, text: Str }
+
+pub fn Corpus.spell(self, stretches: [Span], decoded: Passages) -> List<SpelledStretch> {
+  from decoded
+  proved require @is_decoded(stretches, decoded)
+
+  claim result.size == stretches.size
+  claim every i, spelled in result { spelled.text == @spelling(stretches[i]) }
+
+  var all = List<SpelledStretch>(), done = 0
+  all.reserve(stretches.size)
+  for n, stretch in stretches {
+    invariant all.size == n, done == passages.size_of_first(stretches, n)
+
+    tokens = stretch.moved(done - stretch.start)
+    done = tokens.end
+    part = decoded.spelled_part(tokens)
+    text = decoded.text_of(tokens)[part.start..part.end]
+    all.push(SpelledStretch { start: stretch.start, tokens, part, text })
+  }
+
+  all
 }
 
 // Whether a quote is a sentence just as it was added, with the spelling at these positions in it

@@ -28,7 +28,9 @@ test "any sentence reads back byte for byte" (sentences: List<Text>) {
 
 fn spelling_of_whole(sentence: Text) -> Text {
   corpus = corpus_of([sentence])
-  corpus.grouped_spellings([Span { start: 1, end: corpus.sentence(0).end }])[0].text
+  whole = [Span { start: 1, end: corpus.sentence(0).end }]
+  decoded = corpus.decode(whole)
+  corpus.spell(whole, decoded)[0].text
 }
 
 test spelling_of_whole {

@@ -2,7 +2,8 @@
 part proofs/grouping
 
 import ../precedent { Spelling, Translation }
-import ./corpus { Corpus, GroupedSpelling }
+import ./corpus { Corpus, SpelledStretch }
+import ./matching
 import ./merging
 import ./readings
 import ./tally { Variant }
@@ -50,18 +51,20 @@ inline fn group_variants(target: Corpus, variants: [Variant]) -> (List<Translati
   claim are_grouped(target, variants, result.1, result.0), share_no_spelling(result.0)
   claim are_spellings_of(target, variants, result.0)
 
-  var translations = List<Translation>(), groups = List<Size>()
-  translations.reserve(variants.size)
-  groups.reserve(variants.size)
-  spellings = target.grouped_spellings(variants.map(variant => variant.stretch))
-  spec all = spellings
-  for i, spelling in take spellings {
-    invariant are_grouped(target, variants[..i], groups, translations), are_from(all, translations)
+  stretches = variants.map(variant => variant.stretch)
+  decoded = target.decode(stretches)
+  all = target.spell(stretches, decoded)
+  groups = matching.groups_of(target, decoded, all)
 
-    GroupedSpelling { text, group } = take spelling
+  var translations = List<Translation>()
+  translations.reserve(variants.size)
+  for i, group in groups {
+    invariant are_grouped(target, variants[..i], groups[..i], translations)
+    invariant are_from(all, groups, translations)
+
+    text = all[i].text
     count = variants[i].count
     prove text == target.spelling(variants[i].stretch)
-    groups.push(group)
     if group == translations.size {
       translations.push(Translation { text: "", count: 0, spellings: [], examples: [] })
     }

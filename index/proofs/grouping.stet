@@ -29,10 +29,10 @@ spec fn are_grouped(
 }
 
 // Whether each spelling was put in its translation's group.
-spec fn are_from(all: [GroupedSpelling], translations: [Translation]) -> Bool {
+spec fn are_from(all: [SpelledStretch], groups: [Size], translations: [Translation]) -> Bool {
   every group, translation in translations {
     every spelling in translation.spellings {
-      any one in all { one.text == spelling.text and one.group == group }
+      any i, one in all { one.text == spelling.text and groups.get(i) == group }
     }
   }
 }
