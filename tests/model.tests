@@ -7,45 +7,7 @@ import ./drawing {
   draw_wide_phrase, draw_wide_stock, english_words, tidy, untidy, wide_english,
 }
 import ./helpers { pick }
-import ./plain {
-  Pair, Sentence, meanings_as_read, plain_search, spellings_of, text_in_mark, wide_search,
-}
-
-fn expect_report(report: Report, all: [Example], max_examples: Size) {
-  expect report.occurrences == all.size
-  unclear = all.filter(example => example.target.mark is none)
-  expect report.unclear.count == unclear.size
-  expect report.unclear.examples == unclear.first_items(max_examples)
-
-  groups = all
-    .filter(example => example.target.mark is not none)
-    .group_by(example => meanings_as_read(text_in_mark(example.target)))
-    .values()
-    .sorted_by(group => -group.size)
-
-  expect report.translations.size == groups.size
-  for i, translation in report.translations {
-    examples = groups[i]
-    expect translation.count == examples.size
-    expect translation.examples == examples.first_items(max_examples)
-
-    spellings = spellings_of(examples.map(example => text_in_mark(example.target)))
-    expect translation.spellings.map(spelling => (spelling.text, Int(spelling.count))) == spellings
-    expect translation.text == spellings[0].0
-  }
-}
-
-fn expect_wide_report(wide: WideReport, all: [Example], max_examples: Size) {
-  expect_report(wide.report, all, max_examples)
-  forms = all
-    .map(example => text_in_mark(example.source))
-    .group_by(text => meanings_as_read(text))
-    .values()
-    .sorted_by(texts => -texts.size)
-
-  expect wide.forms.map(form => (form.text, Int(form.count)))
-    == forms.map(texts => (spellings_of(texts)[0].0, texts.size))
-}
+import ./plain { Pair, Sentence }
 
 fn Sentence.spaced(self) -> Text {
   @indent
@@ -84,7 +46,7 @@ test "searches agree with a plain version" (seed: u32, has_cuts: Bool) {
       typed = phrase.words[..size].map(word => word.text).join(" ")
       max_examples = [0, 2, 1000][rng.below(3)]
       report = index.search(language, typed, max_examples)
-      expect_report(report, plain_search(pairs, language, typed), max_examples)
+      expect report == plain.report(plain.occurrences(pairs, language, typed), max_examples)
     }
   }
 }
@@ -102,7 +64,7 @@ fn expect_drawn_searches(edit rng: random.Rng, pairs: [Pair], index: Index, coun
       typed = words[rng.below(words.size)..].first_items(1 + rng.below(1 + rng.below(9))).join(" ")
       max_examples = [0, 2, 1000][rng.below(3)]
       report = index.search(language, typed, max_examples)
-      expect_report(report, plain_search(pairs, language, typed), max_examples)
+      expect report == plain.report(plain.occurrences(pairs, language, typed), max_examples)
     }
   }
 }
@@ -153,9 +115,9 @@ test "a common word's report agrees with the plain version" {
   })
 
   index = index_of_drawn(pairs)
-  found = plain_search(pairs, :arabic, "امن")
+  found = plain.occurrences(pairs, :arabic, "امن")
   for max_examples in [3, 1000] {
-    expect_report(index.search(:arabic, "امن", max_examples), found, max_examples)
+    expect index.search(:arabic, "امن", max_examples) == plain.report(found, max_examples)
   }
 }
 
@@ -172,7 +134,8 @@ test "wide searches agree with the plain version" (seed: u32) {
       skip = List.filled_by(rng.below(4), _ => pick(edit rng, words))
       max_examples = [0, 2, 1000][rng.below(3)]
       wide = index.wide_search(language, typed, max_examples, skip)
-      expect_wide_report(wide, wide_search(pairs, language, typed, skip), max_examples)
+      expect wide
+        == plain.wide_report(plain.wide_occurrences(pairs, language, typed, skip), max_examples)
     }
   }
 }
@@ -183,9 +146,9 @@ test "a common word's wide report agrees with the plain version" {
   var rng = random.new(4)
   stock = Stock { ..tidy, arabic: [["غزة", "وغزة", "وبغزة", "لـ«غزة"]], english: wide_english }
   pairs = List.filled_by(1700, _ => draw_wide_pair(edit rng, stock, false))
-  found = wide_search(pairs, :arabic, "غزة", [])
+  found = plain.wide_occurrences(pairs, :arabic, "غزة", [])
   expect found.size > 4000
-  expect_wide_report(index_of_drawn(pairs).wide_search(:arabic, "غزة"), found, 3)
+  expect index_of_drawn(pairs).wide_search(:arabic, "غزة") == plain.wide_report(found, 3)
 }
 
 fn examples_of(report: Report) -> List<Example> {
@@ -217,7 +180,7 @@ test "searches among cut articles agree with the plain version" (seed: u32, is_t
   expect_drawn_searches(edit rng, pairs, index, 3)
   for (language, typed) in [(Language.english, "un"), (Language.arabic, "عراق")] {
     wide = index.wide_search(language, typed, 1000)
-    expect_wide_report(wide, wide_search(pairs, language, typed, []), 1000)
+    expect wide == plain.wide_report(plain.wide_occurrences(pairs, language, typed, []), 1000)
   }
 }
 
@@ -226,7 +189,7 @@ test "a common word's report among cut articles agrees with the plain version" {
   set_time_limit(120s)
   var rng = random.new(5)
   pairs = draw_article_pairs(edit rng, tidy, 1400)
-  found = plain_search(pairs, :english, "un")
+  found = plain.occurrences(pairs, :english, "un")
   expect found.size > 4000
-  expect_report(index_of_drawn(pairs).search(:english, "un"), found, 3)
+  expect index_of_drawn(pairs).search(:english, "un") == plain.report(found, 3)
 }
