@@ -1,8 +1,8 @@
 // Takes in the article that was cut from the front of an Arabic translation, since the عراق of
 // العراق was never published by itself.
+import ./char_scan
 import ./characters
 import ./corpus { Corpus }
-import ./char_scan
 import ./span { Span }
 
 // Returns a clear occurrence's stretch, with its first word's article if that was cut off.

@@ -6,19 +6,19 @@
 import unicode
 import ./cells { Cells }
 import ./draft
+import ./induced_sorting
 import ./ledger { Ledger }
 import ./links
 import ./packed { Packed }
 import ./passages { Passages }
-import ./sketches { Keys }
 import ./quote { Quote }
 import ./reaches { Reaches }
 import ./readings
+import ./sketches { Keys }
 import ./sortedness
 import ./sorting
 import ./span { Span }
 import ./suffix_array { SuffixArray }
-import ./induced_sorting
 import ./texts { Texts }
 import ./vocabulary { Vocabulary }
 import ./words

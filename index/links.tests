@@ -20,9 +20,9 @@ pub fn ends(link: Link) -> Ends { [Position(link.arabic), Position(link.english)
 test "links may come in any order, and more than once" {
   all = parse("0-3 2-0 0-1 0-3 2-1").map(ends)
   first = Reach { start: 0, end: 1 }
-  expect reaches_of(all, 0, 0, 3)
+  expect reaches_of(all, arabic_side, 0, 3)
     == [Reach { start: 1, end: 4 }, Reach {}, Reach { start: 0, end: 2 }]
-  expect reaches_of(all, 1, 0, 4)
+  expect reaches_of(all, english_side, 0, 4)
     == [Reach { start: 2, end: 3 }, Reach { start: 0, end: 3 }, Reach {}, first]
 }
 

@@ -1,9 +1,9 @@
 // Takes in the quotes, brackets and stops that were cut from a translation's ends, since حزب «الله
 // was never published with its quote left open.
 import unicode
+import ./char_scan
 import ./characters
 import ./corpus { Corpus }
-import ./char_scan
 import ./span { Span }
 
 // Returns a translation with the unlinked punctuation that was cut from its ends. A piece with

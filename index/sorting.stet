@@ -6,9 +6,9 @@
 import masks
 import parallel
 import sorted/numbers
+import ./induced_sorting
 import ./packed { Packed }
 import ./sketches { Keys }
-import ./induced_sorting
 
 const tail_bits = 24
 const bucket_bits = sketches.size - tail_bits

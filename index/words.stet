@@ -2,8 +2,8 @@
 part proofs/words
 
 import unicode
-import ./characters
 import ./char_scan
+import ./characters
 import ./span { Span }
 
 // Returns what a word is searched and counted by. It ignores the punctuation around the word, and

@@ -1,5 +1,5 @@
 // Compares the package's reports with those of the plain version, on drawn archives.
-import precedent { Builder, Example, Index, Language, Link, Report, Segmented, WideReport }
+import precedent { Builder, Example, Index, Language, Link, Report, Segmented }
 import random
 import unicode
 import ./drawing {
