@@ -2,48 +2,30 @@
 
 ## Rules that must always hold
 1. I'm never shown a translation in which a word links outside its occurrence of my phrase.
-2. Every occurrence of my phrase is counted exactly once, under a translation or as unclear.
+2. Every occurrence of my phrase is counted exactly once, under a translation or as unclear. In a wide
+   report, it's also counted exactly once under a form.
 3. An occurrence is only unclear if it has no links, or if rule 1 forbids its translation.
-4. An example reads exactly as it was written, byte for byte.
+4. Every example, translation, spelling and form is shown exactly as it was published, byte for byte.
 5. A phrase never matches across two sentences.
 6. A pair that's refused leaves the index as it was.
-7. One report never lists the same text twice, as a translation, a spelling or a form. Two texts are
-   the same if they differ only in how Unicode encodes their letters and marks, in the invisible
-   characters that matching ignores, or in the kind or amount of whitespace between their words.
+7. One report never lists two translations, two spellings or two forms that read the same, as
+   README.md defines that.
 8. A stretch of published text is spelled the same, and counted under the same translation, however
    it was cut.
 9. A wide search counts every occurrence that the plain search does, and marks the same translation
    for it, or leaves it unclear just the same.
-10. Every occurrence in a wide report is counted exactly once under a form.
-11. A cut article never changes which occurrences a search finds, or the report of a search in
-    Arabic.
-12. A translation gains nothing beyond its stretch but its own first word's article, and the quotes,
+10. A translation gains nothing beyond its stretch but its own first word's article, and the quotes,
     brackets and stops that were cut from its ends.
-13. Every translation, spelling and form that's listed was published exactly so.
 
 ## Other rules
-- A word is what whitespace separates, or a piece that the caller cut. Only a wide search looks
-  inside one.
-- A translation is the shortest stretch that holds every word that the phrase links to, even when
-  only some of the phrase's words are linked. So unlinked words count inside it but not at its ends.
-  It may then take in an article, a wide search may drop words from its front, and last it takes in
-  cut punctuation.
-- In a search of English, plain or wide, a translation takes in the piece just before its stretch if
-  that matches ال, has no links, and is followed in its published word by more than punctuation. It's
-  then counted, spelled and marked like any other. Dashes and invisible characters count as
-  punctuation there, so the آل of "آل،" or "آل-" stays out.
-- An article that links outside the phrase stays out, and the occurrence stays clear.
-- Only that one piece is taken in, so a و or ب before it stays out. The piece وال, the ل of ل لعراق
-  and the English "al-" aren't articles.
-- At each end, a translation takes in one piece after another, while the piece has only quotes,
-  brackets and stops, has no links, and was published with no whitespace between them. A phrase and a
-  form take in nothing.
-- A » that was cut off together with a direction mark stays out, so its quote is left open.
-- An invisible character can change which punctuation a spelling keeps. "U.S." with a direction mark
-  before its last stop is spelled "U.S", and "Lebanon," keeps its comma if the stretch ends with a
-  mark that stands alone. Each is then another spelling, under the same translation.
-- A stop that's taken in before a number is its decimal point, so the 5 of "3.5", cut as "3 . 5",
-  gives ".5".
+These are the ones that neither SPEC.md nor README.md gives.
+
+### Adding pairs
+- Links may be in any order, and may repeat. A sentence may be empty, and a pair may have no links.
+- A pair that's added twice counts twice.
+- A language holds at most 2,147,483,646 words and sentences together, and `add` fails beyond that.
+
+### Matching
 - ى and ي, ة and ه, and ؤ and ئ against و and ي all stay distinct, since على is "on" and علي is "Ali".
 - A stroke counts as an accent, so ł, ø and đ match l, o and d. The Turkish ı matches i, and æ and œ
   match ae and oe.
@@ -57,29 +39,42 @@
   hyphen or an en dash is taken for a sign unless the word's nearest character is an Arabic letter. So
   Lebanon doesn't find "Lebanon-".
 - A direction mark with whitespace on both sides is a word, and the links number it. So a phrase
-  isn't found across one. But in a translation or a form it makes no difference to the counts.
+  isn't found across one.
 - A word of nothing but tatweel or vowel marks is found only with the punctuation that it was written
   with, so ـ doesn't find «ـ». But at either end of a translation it's counted as it's spelled,
   without that punctuation, as rule 7 needs.
 - Overlapping occurrences each count, so "no no" occurs twice in "no no no".
 - A phrase with no words has no occurrences.
-- Translations whose published words match are counted together, and shown in their commonest
-  spelling. So "Lebanon ." is apart from "Lebanon" only if it was published with that space.
-- A spelling leaves out that punctuation around it. It keeps the stop of Latin initials such as
-  "U.S.", and its outer quotes and brackets if it has others inside. An example marks that part.
+
+### Translations
+- An occurrence has a translation even when only some of its words are linked. Unlinked words count
+  inside a stretch, but not at its ends.
+- Dashes and invisible characters count as punctuation after an article, so the آل of "آل،" or "آل-"
+  isn't one, and nor is that of آل سعود.
+- A و or ب before a cut article stays out. The piece وال, the ل of ل لعراق and the English "al-" aren't
+  articles.
+- A cut piece isn't taken in as punctuation if it has a dash or a direction mark. So a » that was cut
+  off together with a direction mark stays out, and its quote is left open.
+- A stop that's taken in before a number is its decimal point, so the 5 of "3.5", cut as "3 . 5",
+  gives ".5".
+- A phrase and a form take in nothing.
+- "Lebanon ." is counted apart from "Lebanon" only if it was published with that space.
+- Ties between translations, spellings or ways of publishing one spelling go to the one that was
+  added first.
+
+### Spellings
+- A spelling leaves out the punctuation around it that matching ignores. It keeps the stop of Latin
+  initials such as "U.S.", and its outer quotes and brackets if it has others inside. An example marks
+  that part.
 - Arabic initials don't keep their last stop, so "ق.م." is spelled "ق.م".
 - A ' or ’ inside a spelling counts as a quote if there's a single quote around the spelling too,
   unless it's between two Latin letters. So “Workers’ Party” loses its quotes, and ‘Workers’ Party’
   keeps them.
-- Texts that are the same by rule 7 are one spelling, which is shown as it was most often published.
-  Any other difference makes another, even a tatweel or a presentation form.
-- Ties between translations, spellings or ways of publishing one spelling go to the one that was
-  added first.
-- Links may be in any order, and may repeat. A sentence may be empty, and a pair may have no links.
-- A pair that's added twice counts twice.
-- A language holds at most 2,147,483,646 words and sentences together, and `add` fails beyond that.
+- An invisible character can change which punctuation a spelling keeps. "U.S." with a direction mark
+  before its last stop is spelled "U.S", and "Lebanon," keeps its comma if the stretch ends with a
+  mark that stands alone. Each is then another spelling, under the same translation.
 
-## Other rules of a wide search
+### Wide searches
 - It also finds an Arabic phrase with a prefix on its first word: و or ف, or ب, ل or ك, or one of the
   two and then one of the three. One of `«` `"` `“` `”` `(` may come between the prefix and the word.
 - Directly after a prefix's ل, a word that starts with ال may be whole or shortened. Shortened, it
@@ -101,9 +96,9 @@
 - A letter drops the first word as that was published, with all of its pieces, and never just one of
   them. So "(and Lebanon)" gives "Lebanon", and "in." and "for-profit" stay whole, however they were
   cut.
+- Words are dropped before cut punctuation is taken in.
 - Ties and first examples go by the archive's order, across all forms together.
 - The forms are the marked phrases of all the occurrences, unclear ones too. They're grouped, spelled
   and ordered as translations are.
-- An occurrence is left out of the whole report if its first Arabic word or last English word matches
-  a word to skip, unless a plain search finds it. An item to skip that has whitespace in it names
-  each of its words.
+- A word to skip leaves out every word that matches it. An item that has whitespace in it names each
+  of its words.
