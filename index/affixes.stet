@@ -1,5 +1,5 @@
 // What may be attached to a word in a wide search. It all goes by keys, so it ignores whatever they
-// do, such as vowel marks, tatweel and the token of an alef or an apostrophe.
+// do, such as vowel marks, tatweel and the shape of an alef or an apostrophe.
 
 const prefixes: List<Text> = ["و", "ف", "ب", "ل", "ك", "وب", "ول", "وك", "فب", "فل", "فك"]
 
