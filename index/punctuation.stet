@@ -23,7 +23,7 @@ pub inline fn with_punctuation(target: Corpus, stretch: Span) -> Span {
 }
 
 // Whether `shown` loses nothing of the stretch, and gains only punctuation that was cut from it.
-spec fn is_widened(target: Corpus, stretch: Span, shown: Span) -> Bool {
+pub spec fn is_widened(target: Corpus, stretch: Span, shown: Span) -> Bool {
   shown.covers(stretch)
     and (every piece in shown.start..stretch.start { is_cut_off(target, piece, piece) })
     and every piece in stretch.end..shown.end { is_cut_off(target, piece, piece - 1) }

@@ -74,6 +74,13 @@ pub spec fn translation_at(
     result == punctuation.with_punctuation_by_code(target, kept)
   }
 
+  // With one, what's left gains nothing but its cut punctuation.
+  claim if found is some(stretch) and prefixes.get(source.key(start)) is some(letters) {
+    kept = articles.with_article_by_rule(source, target, stretch)
+    rest = dropping.remainder_by_code(target, letters, kept)
+    result is some(shown) and punctuation.is_widened(target, rest, shown)
+  }
+
   linked = try stretch_by_rule(source, start, size)
   whole = articles.with_article_by_rule(source, target, linked)
   bare = if prefixes.get(source.key(start)) is some(prefix) {
